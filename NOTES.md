@@ -1,0 +1,19 @@
+# Notes
+
+## Open questions about the spec
+- **What does a position count?** The spec doesn't say. Here it counts bytes of UTF-8. An editor that counts UTF-16 units, as browsers do, has to convert.
+- **May the clock go backward?** A student's clock can be reset, and refusing those events would lose edits, so they're kept as given. Seeking to a time stops before the first event that's later than it.
+- **Is a session one file with one selection?** It's taken to be. Typing with several cursors is recorded as one edit for each.
+
+## Rules that must always hold
+1. Replay gives back every edit, selection and timestamp exactly, including mistakes that were later erased.
+2. Seeking shows the same document as playing from the start.
+3. An edit outside the document is refused and leaves no trace in the recording. An edit inside it is never refused.
+4. A damaged or forged recording is reported. It never crashes the teacher's program, or edits outside the document.
+5. A recording is small: words that are already there, jumps to likely places, and pasted or retyped text cost little.
+6. A recording that was saved can still be played by later versions.
+
+## Other rules
+- A position in the middle of a character is refused, like one outside the document.
+- An empty insertion or deletion is kept, like any other event.
+- After an insertion the cursor is at the end of the new text, and after a deletion it's where the text was. Either ends the selection.
