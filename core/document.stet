@@ -1,0 +1,146 @@
+// The text that's being edited, and its selection.
+//
+// It's a gap buffer: the spare room is kept where the last edit was, so a keystroke moves no text.
+import ./event { Action, Refusal, Selection }
+
+pub type Document {
+  buffer: List<u8> = [],
+  gap_start: Size = 0,
+  gap_end: Size = 0,
+  pub readonly selection: Selection = Selection {},
+} where gap_start <= gap_end <= buffer.size
+
+pub fn Document.new(text: Str) -> Document {
+  claim result.content() == text.bytes
+
+  Document { buffer: copy text.bytes }
+}
+
+// The document's bytes, as claims see them.
+pub spec fn Document.content(self) -> [u8] { @buffer[..@gap_start] + @buffer[@gap_end..] }
+
+pub fn Document.size(self) -> Size {
+  claim result == @content().size
+
+  @buffer.size - (@gap_end - @gap_start)
+}
+
+pub fn Document.byte(self, at: Int) -> u8 {
+  require 0 <= at < @size()
+  claim result == @content()[at]
+
+  @buffer[if at < @gap_start { at } else { at + (@gap_end - @gap_start) }]
+}
+
+// Appends a range of the document to `out`.
+pub fn Document.copy_to(self, from: Int, to: Int, edit out: List<u8>) {
+  require 0 <= from <= to <= @size()
+  claim out == old out + @content()[from..to]
+
+  gap = @gap_end - @gap_start
+  if from < @gap_start { out.extend(@buffer[from..min(to, @gap_start)]) }
+  if to > @gap_start { out.extend(@buffer[max(from, @gap_start) + gap..to + gap]) }
+}
+
+pub fn Document.text(self) -> Text {
+  var bytes = List<u8>()
+  @copy_to(0, @size(), edit bytes)
+  bytes.into_text() else panic("edits only add or remove whole characters")
+}
+
+// Whether a byte of UTF-8 belongs to a character that started before it.
+pub fn is_continuation(byte: u8) -> Bool { 0x80 <= byte < 0xc0 }
+
+// Whether a position is in the text, and not in the middle of a character.
+pub spec fn is_position(text: [u8], at: Int) -> Bool {
+  at == text.size or (0 <= at < text.size and (text[at] <= 0x7f or text[at] >= 0xc0))
+}
+
+pub spec fn fits(text: [u8], action: Action) -> Bool {
+  match action {
+    :insert(at, _) => is_position(text, at)
+    :delete(from, to) => from <= to and is_position(text, from) and is_position(text, to)
+    :select(anchor, head) => is_position(text, anchor) and is_position(text, head)
+  }
+}
+
+// What an action that fits does to a text.
+pub spec fn edited(text: [u8], action: Action) -> [u8] {
+  if not fits(text, action) { return text }
+  match action {
+    :insert(at, added) => text[..at] + added.bytes + text[at..]
+    :delete(from, to) => text[..from] + text[to..]
+    :select(_, _) => text
+  }
+}
+
+pub fn Document.check(self, action: Action) fails Refusal {
+  claim succeeds == fits(@content(), action)
+
+  match action {
+    :insert(at, _) => @check_position(at)
+    :delete(from, to) => {
+      @check_position(from)
+      @check_position(to)
+      if from > to { fail :backward_range(from, to) }
+    }
+    :select(anchor, head) => {
+      @check_position(anchor)
+      @check_position(head)
+    }
+  }
+}
+
+pub fn Document.check_position(self, at: Int) fails Refusal {
+  claim succeeds == is_position(@content(), at)
+
+  if at < 0 or at > @size() { fail :outside_document(at, @size()) }
+  if at < @size() and is_continuation(@byte(at)) { fail :inside_character(at) }
+}
+
+// Carries out an action that has passed `check`.
+pub fn Document.apply(edit self, action: Action) {
+  proved require fits(@content(), action)
+  claim @content() == edited((old self).content(), action)
+
+  match action {
+    :insert(at, text) => {
+      @move_gap(at)
+      if @gap_end - @gap_start < text.size { @widen_gap(text.size + @buffer.size / 2 + 64) }
+      @buffer[at..at + text.size].copy_from(text.bytes)
+      @gap_start += text.size
+      @selection = Selection { anchor: @gap_start, head: @gap_start }
+    }
+    :delete(from, to) => {
+      @move_gap(to)
+      @gap_start = from
+      @selection = Selection { anchor: from, head: from }
+    }
+    :select(anchor, head) => @selection = Selection { anchor, head }
+  }
+}
+
+fn Document.move_gap(edit self, to: Int) {
+  require 0 <= to <= @size()
+  claim @content() == (old self).content() and @gap_start == to
+
+  if to == @gap_start { return }
+  end = to + (@gap_end - @gap_start)
+  if to < @gap_start {
+    @buffer.copy_items(to, end, @gap_start - to)
+  } else {
+    @buffer.copy_items(@gap_end, @gap_start, to - @gap_start)
+  }
+
+  (@gap_start, @gap_end) = (to, end)
+}
+
+fn Document.widen_gap(edit self, extra: Size) {
+  claim @content() == (old self).content()
+  claim @gap_start == old @gap_start and @gap_end == old @gap_end + extra
+
+  tail_size = @buffer.size - @gap_end
+  @buffer.grow_by(extra, 0)
+  @buffer.copy_items(@gap_end, @gap_end + extra, tail_size)
+  @gap_end += extra
+}

@@ -1,0 +1,33 @@
+test "an action that doesn't fit says why" {
+  document = Document("aé")
+  expect document.check(:insert(3, "x")) succeeds
+  expect document.check(:insert(4, "x")) fails :outside_document(4, 3)
+  expect document.check(:insert(-1, "x")) fails :outside_document(-1, 3)
+  expect document.check(:delete(0, 2)) fails :inside_character(2)
+  expect document.check(:delete(1, 0)) fails :backward_range(1, 0)
+  expect document.check(:select(3, 0)) succeeds
+  expect document.check(:select(0, Int.max_value())) fails :outside_document(_, 3)
+}
+
+test "the cursor follows an edit" {
+  var document = Document("hello")
+  document.apply(:select(4, 1))
+  expect document.selection == Selection { anchor: 4, head: 1 }
+  document.apply(:delete(1, 4))
+  expect document.selection == Selection { anchor: 1, head: 1 }
+  document.apply(:insert(1, "é"))
+  expect document.selection == Selection { anchor: 3, head: 3 }
+  expect document.text() == "héo"
+}
+
+test "it agrees with a plain text" (start: Text, replacements: List<(u8, u8, Text)>) {
+  var document = Document(start), plain = copy start
+  for (first, second, text) in replacements {
+    from = plain.first_bytes(Int(first) % (plain.size + 1)).size
+    to = plain.first_bytes(from + Int(second) % 8).size
+    document.apply(:delete(from, to))
+    document.apply(:insert(from, text))
+    plain.replace_range(from, to, text)
+    expect document.text() == plain
+  }
+}

@@ -1,0 +1,29 @@
+// What an editor reports. Positions count bytes of UTF-8 from the start of the document.
+
+pub type Action =
+  | insert(at: Int, text: Text)
+  | delete(from: Int, to: Int)
+  | select(anchor: Int, head: Int)
+
+// The time can be in any unit, and from any starting point.
+pub data Event { time: Int, action: Action }
+
+// The head is the end that has the cursor. It equals the anchor if nothing is selected.
+pub data Selection { anchor: Int = 0, head: Int = 0 }
+
+// Why an action doesn't fit the document.
+pub type Refusal =
+  | outside_document(position: Int, size: Int)
+  | inside_character(position: Int)
+  | backward_range(from: Int, to: Int)
+
+Refusal is Shown {
+  fn text(self) -> Text {
+    match self {
+      :outside_document(position, size) =>
+        "position {position} is outside a document of {size} bytes"
+      :inside_character(position) => "position {position} is in the middle of a character"
+      :backward_range(from, to) => "the deletion from {from} to {to} ends before it starts"
+    }
+  }
+}
