@@ -1,0 +1,124 @@
+// A binary range coder, which spends less than a bit on a decision that was expected.
+//
+// Each model is written once, for any Coder, so that packing and replay can't drift apart. A model
+// passes the value that it wants to write, and goes on with the value that comes back. A Writer
+// returns what it was given. A Reader ignores that, and returns what the stream says.
+
+// The probability that a decision is true, in 65,536ths.
+pub type Chance = Int where 0 < it < 1 << 16
+
+pub type Count = Int where 1 <= it <= 1 << 16
+
+pub trait Coder {
+  is_writing(self) -> Bool
+
+  // Whether a Reader has used more bytes than it was given, so that its answers mean nothing.
+  has_overrun(self) -> Bool
+
+  bit(edit self, chance: Chance, wanted: Bool) -> Bool
+
+  // Codes a number from 0 to count - 1, all of which are equally likely.
+  below(edit self, count: Count, wanted: Int) -> Int
+}
+
+// Both sides look at 7 bytes of the stream, and move on by 4 when the range gets narrow.
+const window_bytes = 7
+const full_range = 1 << 56
+const narrow_range = 1 << 24
+
+pub type Writer { output: List<u8> = [], low: Int = 0, range: Int = full_range }
+
+pub fn Writer.new() -> Writer { Writer {} }
+
+pub Writer is Coder {
+  fn is_writing(self) -> Bool { true }
+  fn has_overrun(self) -> Bool { false }
+
+  inline fn bit(edit self, chance: Chance, wanted: Bool) -> Bool {
+    split = (@range >> 16) * chance
+    @low += if wanted { 0 } else { split }
+    @range = if wanted { split } else { @range - split }
+    if @range < narrow_range { @advance() }
+    wanted
+  }
+
+  fn below(edit self, count: Count, wanted: Int) -> Int {
+    if not (0 <= wanted < count) { panic("a model's value is outside the range that it gave") }
+    step = @range / count
+    @low += step * wanted
+    @range = if wanted == count - 1 { @range - step * wanted } else { step }
+    if @range < narrow_range { @advance() }
+    wanted
+  }
+}
+
+fn Writer.advance(edit self) {
+  if @low >= full_range { carry(edit @output) }
+  @output.put_be32(u32.wrap(@low >> 24))
+  @low = (@low % narrow_range) << 32
+  @range <<= 32
+}
+
+// Returns a stream of all that has been written so far. Writing can go on afterward.
+pub fn Writer.bytes(self) -> List<u8> {
+  var output = copy @output
+
+  // A Reader takes the bytes past the end to be zeros, so the range's roundest number is shortest.
+  var spare_bits = 56
+  while @low.round_up(1 << spare_bits) >= @low + @range { spare_bits -= 8 }
+  last = @low.round_up(1 << spare_bits)
+  if last >= full_range { carry(edit output) }
+  for shift in reverse spare_bits / 8..window_bytes { output.push(u8.wrap(last >> (8 * shift))) }
+  output
+}
+
+// Adds one to the number that the bytes spell.
+fn carry(edit output: List<u8>) {
+  for at in reverse 0..output.size {
+    output[at] = output[at] +% 1
+    if output[at] != 0 { return }
+  }
+}
+
+// `offset` is how far the stream's number is above the bottom of the range.
+pub type Reader { input: List<u8>, position: Int = 0, offset: Int = 0, range: Int = full_range }
+
+pub fn Reader.new(input: [u8]) -> Reader {
+  var reader = Reader { input: copy input }
+  reader.take_bytes(window_bytes)
+  reader
+}
+
+pub Reader is Coder {
+  fn is_writing(self) -> Bool { false }
+  fn has_overrun(self) -> Bool { @position > @input.size + window_bytes }
+
+  inline fn bit(edit self, chance: Chance, _wanted: Bool) -> Bool {
+    split = (@range >> 16) * chance
+    value = @offset < split
+    @offset -= if value { 0 } else { split }
+    @range = if value { split } else { @range - split }
+    if @range < narrow_range { @advance() }
+    value
+  }
+
+  fn below(edit self, count: Count, _wanted: Int) -> Int {
+    // The last value also gets what's left over from the division.
+    step = @range / count
+    value = min(@offset / step, count - 1)
+    @offset -= step * value
+    @range = if value == count - 1 { @range - step * value } else { step }
+    if @range < narrow_range { @advance() }
+    value
+  }
+}
+
+fn Reader.advance(edit self) {
+  @take_bytes(4)
+  @range <<= 32
+}
+
+fn Reader.take_bytes(edit self, count: Size) {
+  for at in @position..@position + count { @offset = (@offset << 8) | Int(@input.get(at) else 0) }
+  @position += count
+}
