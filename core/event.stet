@@ -27,3 +27,17 @@ Refusal is Shown {
     }
   }
 }
+
+// Why a recording can't be played.
+pub type Unplayable = not_a_recording | unknown_version(u8) | damaged | too_large(max_size: Size)
+
+Unplayable is Shown {
+  fn text(self) -> Text {
+    match self {
+      :not_a_recording => "this isn't a recording of an editing session"
+      :unknown_version(version) => "the recording has format {version}, which needs a newer player"
+      :damaged => "the recording is damaged"
+      :too_large(max_size) => "the recording needs more than max_size, which is {max_size} bytes"
+    }
+  }
+}

@@ -1,0 +1,67 @@
+// The outer format of a recording, which can be read without decoding any events.
+//
+//   4 bytes   "RPLY"
+//   1 byte    the format's version
+//   one or more segments, each of which starts at a checkpoint:
+//     varint  how many events it has, which is 0 only if the whole session has none
+//     varint  the latest time of any event in it or before it, zigzag encoded
+//     varint  the size of its stream
+//     bytes   its stream, as model.stet describes
+//   4 bytes   the CRC-32 of all the above, lowest byte first
+import crc
+import leb128
+import ./event { Unplayable }
+
+must not panic
+
+const magic = "RPLY"
+const version: u8 = 1
+const header_size = 5
+const checksum_size = 4
+
+// It has the events from `first_event` up to `end_event`, in the bytes from `start` up to `end`.
+pub data Segment { first_event: Int, end_event: Int, latest_time: Int, start: Size, end: Size }
+
+pub fn begin() -> List<u8> { concat([magic, [version]]) }
+
+pub fn add_segment(edit output: List<u8>, event_count: Size, latest_time: Int, stream: [u8]) {
+  leb128.put(edit output, u64(event_count))
+  leb128.put_zigzag(edit output, latest_time)
+  leb128.put(edit output, u64(stream.size))
+  output.extend(stream)
+}
+
+pub fn finish(edit output: List<u8>) { output.put_le32(crc.crc32(0, output)) }
+
+// Checks a recording's checksum, and lists its segments.
+pub fn segments(input: [u8]) -> List<Segment> fails Unplayable {
+  claim if succeeds { result.size > 0 }
+  claim if succeeds {
+    every segment in result { segment.start <= segment.end <= input.size }
+  }
+
+  if not input.starts_with(magic) { fail :not_a_recording }
+  if input.size <= header_size + checksum_size { fail :damaged }
+  body = input[..input.size - checksum_size]
+  if crc.crc32(0, body) != input.load_le32(body.size) { fail :damaged }
+  if input[magic.size] != version { fail :unknown_version(input[magic.size]) }
+
+  var found = List<Segment>(), at = header_size, first_event = 0, time_so_far = Int.min_value()
+  while at < body.size {
+    event_count = read_size(body, edit at)
+    latest_time = leb128.from_zigzag(leb128.read(body, edit at) else fail :damaged)
+    stream_size = read_size(body, edit at)
+    if stream_size > body.size - at or latest_time < time_so_far { fail :damaged }
+    end = at + stream_size
+    if event_count == 0 and (found.size > 0 or end < body.size) { fail :damaged }
+    end_event = first_event.checked_add(event_count) else fail :damaged
+    found.push(Segment { first_event, end_event, latest_time, start: at, end })
+    (at, first_event, time_so_far) = (end, end_event, latest_time)
+  }
+
+  found
+}
+
+fn read_size(body: [u8], edit at: Int) -> Size fails Unplayable {
+  Size.of(leb128.read(body, edit at) else fail :damaged) else fail :damaged
+}
