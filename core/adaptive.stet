@@ -6,6 +6,8 @@ import ./coder { Chance, Coder }
 // The odds of one decision. They move quickly at first, and then settle.
 pub type Odds { chance: u16 = 1 << 15, seen: u8 = 0 }
 
+pub fn Odds.new() -> Odds { Odds {} }
+
 const learning_rates: [u16; 256] = arrays.filled_by(seen => u16((2 << 16) / (2 * seen + 3)))
 
 // No chance comes closer than this to certainty, which limits what a surprise can cost.
@@ -48,6 +50,8 @@ pub const wide = 15
 // Codes any u64 as its width in bits, and then its digits.
 pub type Numbers { widths: [Odds; 16] = [Odds {}; 16], digits: Digits = Digits {} }
 
+pub fn Numbers.new() -> Numbers { Numbers {} }
+
 pub fn Numbers.code(edit self, edit coder: any Coder, wanted: u64) -> u64 {
   symbol = code_tree(edit coder, edit @widths, 4, min(wanted.bit_width(), wide))
   @digits.code(edit coder, symbol, wanted)
@@ -59,6 +63,8 @@ pub fn Numbers.code_signed(edit self, edit coder: any Coder, wanted: Int) -> Int
 
 // Only the first two digits after a number's leading 1 are learned. The rest are mostly noise.
 pub type Digits { leading: [[Odds; 4]; 16] = [[Odds {}; 4]; 16] }
+
+pub fn Digits.new() -> Digits { Digits {} }
 
 // Codes the rest of a number whose width, or else `wide`, has been coded as `symbol`.
 pub fn Digits.code(edit self, edit coder: any Coder, symbol: Int, wanted: u64) -> u64 {

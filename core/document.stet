@@ -48,6 +48,13 @@ pub fn Document.text(self) -> Text {
   bytes.into_text() else panic("edits only add or remove whole characters")
 }
 
+// Where the character that ends at a position starts. At the start of the text, that's 0.
+pub fn Document.char_before(self, at: Int) -> Int {
+  var start = max(at - 1, 0)
+  while start > 0 and is_continuation(@byte(start)) { start -= 1 }
+  start
+}
+
 // Whether a byte of UTF-8 belongs to a character that started before it.
 pub fn is_continuation(byte: u8) -> Bool { 0x80 <= byte < 0xc0 }
 

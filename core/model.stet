@@ -1,0 +1,161 @@
+// Turns events into a stream and back, by predicting each one from the document and the events
+// before it.
+//
+// A stream starts with a checkpoint, which is the whole document and its selection. Each event is
+// then its kind, whatever positions and text the kind leaves open, and its time.
+import ./adaptive { Numbers, Odds, code_rank, code_tree }
+import ./coder { Coder }
+import ./document { Document, fits }
+import ./event { Action, Event, Selection, Unplayable }
+
+// What an event does, as seen from the selection before it. The commonest come first.
+type Kind =
+  | typing
+  | backspace
+  | same_selection  // Some editors report the cursor again after each edit.
+  | move
+  | extend_selection
+  | delete_selection
+  | delete_onward
+  | insert_elsewhere
+  | delete_elsewhere
+  | new_selection
+
+const kind_count = 10
+
+// The stand-in that a reader passes for the event that it wants.
+pub const unknown_event = Event { time: 0, action: :select(0, 0) }
+
+pub type Model {
+  max_size: Size,
+  last_kind: Kind = :move,
+  last_time: Int = 0,
+  kind_odds: [[Odds; kind_count - 1]; kind_count] = [[Odds(); kind_count - 1]; kind_count],
+  distances: Numbers = Numbers(),
+  delays: Numbers = Numbers(),
+  sizes: Numbers = Numbers(),
+  letters: [Odds; 256] = [Odds(); 256],
+}
+
+// Reading fails if the document would be larger than max_size.
+pub fn Model.new(max_size: Size) -> Model { Model { max_size } }
+
+// Codes the checkpoint that a stream starts with, and returns its document.
+pub fn Model.code_checkpoint(edit self, edit coder: any Coder, wanted: Document) -> Document
+    fails Unplayable {
+  var document = Document(@code_text(edit coder, Document(""), wanted.text()))
+  anchor = @code_position(edit coder, document, 0, wanted.selection.anchor)
+  head = @code_position(edit coder, document, anchor, wanted.selection.head)
+  if coder.has_overrun() { fail :damaged }
+  document.check(:select(anchor, head)) catch _ { fail :damaged }
+  document.apply(:select(anchor, head))
+  document
+}
+
+// Codes the event that comes next, which the caller then has to apply to the document.
+pub fn Model.code_event(
+  edit self,
+  edit coder: any Coder,
+  document: Document,
+  wanted: Event,
+) -> Event fails Unplayable {
+  claim if succeeds { fits(document.content(), result.action) }
+
+  kind = @code_kind(
+    edit coder,
+    if coder.is_writing() { kind_of(document, wanted.action) } else { :typing },
+  )
+  action = @code_action(edit coder, document, kind, wanted.action)
+  document.check(action) catch _ { fail :damaged }
+  @last_time = @last_time +% @delays.code_signed(edit coder, wanted.time -% @last_time)
+  if coder.has_overrun() { fail :damaged }
+  Event { time: @last_time, action }
+}
+
+fn kind_of(document: Document, action: Action) -> Kind {
+  Selection { anchor, head } = document.selection
+  match action {
+    :insert(at, _) if at == head => :typing
+    :insert(_, _) => :insert_elsewhere
+    :delete(from, to) if from == min(anchor, head) and to == max(anchor, head) => :delete_selection
+    :delete(from, to) if to == head and from == document.char_before(head) => :backspace
+    :delete(from, _) if from == head => :delete_onward
+    :delete(_, _) => :delete_elsewhere
+    :select(from, to) if from == anchor and to == head => :same_selection
+    :select(from, to) if from == to => :move
+    :select(from, _) if from == anchor => :extend_selection
+    :select(_, _) => :new_selection
+  }
+}
+
+fn Model.code_kind(edit self, edit coder: any Coder, wanted: Kind) -> Kind {
+  @last_kind = Kind.all[code_rank(edit coder, edit @kind_odds[Int(@last_kind)], Int(wanted))]
+  @last_kind
+}
+
+fn Model.code_action(
+  edit self,
+  edit coder: any Coder,
+  document: Document,
+  kind: Kind,
+  wanted: Action,
+) -> Action fails Unplayable {
+  Selection { anchor, head } = document.selection
+  (first, second, text) = parts_of(wanted)
+  match kind {
+    :typing => :insert(head, @code_text(edit coder, document, text))
+    :backspace => :delete(document.char_before(head), head)
+    :same_selection => :select(anchor, head)
+    :move => {
+      to = @code_position(edit coder, document, head, second)
+      :select(to, to)
+    }
+    :extend_selection => :select(anchor, @code_position(edit coder, document, head, second))
+    :delete_selection => :delete(min(anchor, head), max(anchor, head))
+    :delete_onward => :delete(head, @code_position(edit coder, document, head, second))
+    :insert_elsewhere => {
+      at = @code_position(edit coder, document, head, first)
+      :insert(at, @code_text(edit coder, document, text))
+    }
+    :delete_elsewhere => {
+      to = @code_position(edit coder, document, head, second)
+      :delete(@code_position(edit coder, document, to, first), to)
+    }
+    :new_selection => {
+      from = @code_position(edit coder, document, head, first)
+      :select(from, @code_position(edit coder, document, from, second))
+    }
+  }
+}
+
+fn parts_of(action: Action) -> (Int, Int, Str) {
+  match action {
+    :insert(at, text) => (at, at, text[..])
+    :delete(from, to) | :select(from, to) => (from, to, "")
+  }
+}
+
+fn Model.code_position(
+  edit self,
+  edit coder: any Coder,
+  document: Document,
+  from: Int,
+  wanted: Int,
+) -> Int fails Unplayable {
+  position = from.checked_add(@distances.code_signed(edit coder, wanted - from)) else fail :damaged
+  document.check_position(position) catch _ { fail :damaged }
+  position
+}
+
+fn Model.code_text(edit self, edit coder: any Coder, document: Document, wanted: Str) -> Text
+    fails Unplayable {
+  size = Size.of(@sizes.code(edit coder, u64(wanted.size))) else fail :damaged
+  if size > @max_size - document.size() { fail :too_large(@max_size) }
+  var text = List<u8>()
+  for at in 0..size {
+    if coder.has_overrun() { fail :damaged }
+    text.push(u8(code_tree(edit coder, edit @letters, 8, Int(wanted.get(at) else 0))))
+  }
+
+  text.into_text() else fail :damaged
+}

@@ -1,0 +1,66 @@
+import replaypack { Action, Event, Packer }
+import ./sessions { Delay, Gesture, Session, session_of }
+
+test "replay gives back every event and every document" (
+  start: Text,
+  gestures: List<(Delay, Gesture)>,
+) {
+  session = session_of(start, gestures)
+  session.expect_replay(session.packed())
+}
+
+test "a mistake that was erased is still replayed" {
+  var session = Session()
+  session.type_keys("pritn")
+  session.add(900, :delete(4, 5))
+  session.add(1050, :delete(3, 4))
+  session.type_keys("nt")
+  expect session.states[5].text == "pritn" and session.now().text == "print"
+  session.expect_replay(session.packed())
+}
+
+test "a session may have no events, empty edits, and any times" {
+  var session = Session(each("", "é"))
+  session.expect_replay(session.packed())
+  for time in [Int.max_value(), Int.min_value(), 0, Int.min_value(), -1, -1, Int.max_value()] {
+    session.add(time, :insert(0, ""))
+    session.add(time, :delete(0, 0))
+  }
+
+  session.expect_replay(session.packed())
+}
+
+test "a refused edit leaves no trace in the recording" (gestures: List<(Delay, Gesture)>) {
+  session = session_of("", gestures)
+  var packer = Packer()
+  for position, event in session.events {
+    text = session.states[position].text
+    var misfits: List<Action> = [
+      :insert(text.size + 1, "x"),
+      :delete(-1, 0),
+      :select(0, text.size + 1),
+    ]
+    if text.size > 0 { misfits.push(:delete(text.size, 0)) }
+    for at in 0..text.size {
+      if not text.is_boundary(at) { misfits.push(:insert(at, "x")) }
+    }
+
+    for action in misfits {
+      expect packer.add(Event { time: Int.max_value(), action }) fails _
+    }
+
+    packer.add(event)
+  }
+
+  expect packer.bytes() == session.packed()
+}
+
+test "a recording can be saved partway, and then go on" (gestures: List<(Delay, Gesture)>) {
+  session = session_of("", gestures)
+  var packer = Packer()
+  half = gestures.size / 2
+  for event in session.events[..half] { packer.add(event) }
+  session_of("", gestures[..half]).expect_replay(packer.bytes())
+  for event in session.events[half..] { packer.add(event) }
+  session.expect_replay(packer.bytes())
+}

@@ -1,0 +1,135 @@
+// Makes sessions for the tests, along with what a plain Text says that each event leads to.
+import replaypack { Action, Event, Packer, Player, Selection }
+
+pub const max_size = 1 << 20
+
+pub data State { text: Text, selection: Selection = Selection {} }
+
+// states[n] is the state after n events.
+pub data Session { events: List<Event> = [], states: List<State> }
+
+pub fn Session.new(start: Str = "") -> Session { Session { states: [State { text: start }] } }
+
+pub fn Session.now(self) -> read State { @states[@states.size - 1] }
+
+pub fn Session.add(edit self, time: Int, action: Action) {
+  var text = copy @now().text
+  (anchor, head) = match action {
+    :insert(at, added) => {
+      text.insert(at, added)
+      (at + added.size, at + added.size)
+    }
+    :delete(from, to) => {
+      text.replace_range(from, to, "")
+      (from, from)
+    }
+    :select(from, to) => (from, to)
+  }
+
+  @events.push(Event { time, action })
+  @states.push(State { text, selection: Selection { anchor, head } })
+}
+
+// Types a text at the cursor, with an event for each character.
+pub fn Session.type_keys(edit self, text: Str) {
+  for key in text.chars { @add(0, :insert(@now().selection.head, "{key}")) }
+}
+
+pub fn Session.packed(self) -> List<u8> {
+  var packer = Packer(@states[0].text)
+  for event in @events { packer.add(event) }
+  expect packer.document() == @now().text
+  packer.bytes()
+}
+
+pub fn Session.expect_at(self, player: Player, position: Int) {
+  expect player.position == position
+  expect State { text: player.document(), selection: player.selection() } == @states[position]
+}
+
+pub fn Session.expect_replay(self, recording: [u8]) {
+  var player = Player(recording, max_size)
+  expect player.event_count() == @events.size
+  for position, event in @events {
+    @expect_at(player, position)
+    expect player.next() == event
+  }
+
+  expect player.next() is none
+  @expect_at(player, @events.size)
+}
+
+pub type Place = cursor | anchor | near(i8) | anywhere(u16) | end
+pub type Snippet = letter | accent | emoji | newline | word | block | other(Text)
+pub type Delay = short(u8) | ticks(u8) | back(u8) | reset(Int)
+
+// Any list of these makes a valid session.
+pub type Gesture =
+  | insert(Place, Snippet)
+  | duplicate(Place, Place, Place)
+  | backspace
+  | delete(Place, Place)
+  | move(Place)
+  | select(Place, Place)
+
+pub fn session_of(start: Str, gestures: [(Delay, Gesture)]) -> Session {
+  var session = Session(start), time = 0
+  for (delay, gesture) in gestures {
+    time = match delay {
+      :short(n) => time +% Int(n)
+      :ticks(n) => time +% 16 * Int(n)
+      :back(n) => time -% Int(n)
+      :reset(to) => to
+    }
+
+    session.add(time, action_of(session.now(), gesture))
+  }
+
+  session
+}
+
+fn action_of(state: State, gesture: Gesture) -> Action {
+  match gesture {
+    :insert(place, snippet) => :insert(position_of(state, place), text_of(snippet))
+    :duplicate(a, b, place) => {
+      (from, to) = range_of(state, a, b)
+      :insert(position_of(state, place), state.text[from..to].first_bytes(500))
+    }
+    :backspace => :delete(position_of(state, :near(-1)), state.selection.head)
+    :delete(a, b) => {
+      (from, to) = range_of(state, a, b)
+      :delete(from, to)
+    }
+    :move(place) => :select(position_of(state, place), position_of(state, place))
+    :select(a, b) => :select(position_of(state, a), position_of(state, b))
+  }
+}
+
+fn range_of(state: State, a: Place, b: Place) -> (Int, Int) {
+  (first, second) = (position_of(state, a), position_of(state, b))
+  (min(first, second), max(first, second))
+}
+
+fn position_of(state: State, place: Place) -> Int {
+  rough = match place {
+    :cursor => state.selection.head
+    :anchor => state.selection.anchor
+    :near(distance) => max(state.selection.head + Int(distance), 0)
+    :anywhere(at) => Int(at) % (state.text.size + 1)
+    :end => state.text.size
+  }
+
+  state.text.first_bytes(rough).size
+}
+
+fn text_of(snippet: Snippet) -> Text {
+  match snippet {
+    :letter => "e"
+    :accent => "é"
+    :emoji => "🐍"
+    :newline => "\n    "
+    :word => "total"
+    :block => "for größe in sizes:\r\n\ttotal += größe\n\n    print(total)  # 合計\n"
+    :other(text) => text
+  }
+}
