@@ -28,6 +28,9 @@ pub const unknown_event = Event { time: 0, action: :select(0, 0) }
 
 pub type Model {
   max_size: Size,
+
+  // Roughly how many steps it takes to decode the events since the checkpoint.
+  pub readonly work: Int = 0,
   last_kind: Kind = :move,
   last_time: Int = 0,
   kind_odds: [[Odds; kind_count - 1]; kind_count] = [[Odds(); kind_count - 1]; kind_count],
@@ -69,6 +72,7 @@ pub fn Model.code_event(
   document.check(action) catch _ { fail :damaged }
   @last_time = @last_time +% @delays.code_signed(edit coder, wanted.time -% @last_time)
   if coder.has_overrun() { fail :damaged }
+  @work += if action is :insert(_, text) { max(text.size, 1) } else { 1 }
   Event { time: @last_time, action }
 }
 

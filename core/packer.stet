@@ -5,14 +5,23 @@ import ./document { Document, edited, fits }
 import ./event { Event, Refusal }
 import ./model { Model }
 
+// A session of an hour or two has a few checkpoints at this spacing.
+const default_checkpoint_interval = 8192
+
 pub type Packer { current: Document, recording: Recording }
 
 // Starts a session whose document begins as `text`, with the cursor at its start.
-pub fn Packer.new(text: Str = "") -> Packer {
+//
+// A checkpoint is saved about every `checkpoint_interval` events. It holds the whole document, so
+// in a large one they're further apart.
+pub fn Packer.new(
+  text: Str = "",
+  checkpoint_interval: Size = default_checkpoint_interval,
+) -> Packer {
   claim result.content() == text.bytes
 
   current = Document(text)
-  Packer { recording: Recording { segment: OpenSegment(current) }, current }
+  Packer { recording: Recording { checkpoint_interval, segment: OpenSegment(current) }, current }
 }
 
 // Records an event, unless it doesn't fit the document.
@@ -26,6 +35,9 @@ pub fn Packer.add(edit self, event: Event) fails Refusal {
   @current.apply(event.action)
 }
 
+// Asks for a checkpoint before the next event, for a moment that teachers are likely to seek to.
+pub fn Packer.checkpoint(edit self) { @recording.is_checkpoint_wanted = true }
+
 // The document after the events so far.
 pub fn Packer.document(self) -> Text {
   claim result.bytes == @content()
@@ -37,22 +49,44 @@ pub spec fn Packer.content(self) -> [u8] { @current.content() }
 
 // Returns a recording of the events so far. More can be added afterward, so this suits an autosave.
 pub fn Packer.bytes(self) -> List<u8> {
-  var output = container.begin()
-  container.add_segment(
-    edit output,
-    @recording.segment.event_count,
-    @recording.latest_time,
-    @recording.segment.writer.bytes(),
-  )
+  var output = @recording.with_open_segment(copy @recording.closed)
   container.finish(edit output)
   output
 }
 
-type Recording { segment: OpenSegment, latest_time: Int = Int.min_value() }
+type Recording {
+  checkpoint_interval: Size,
+  is_checkpoint_wanted: Bool = false,
+
+  // The header, and the segments before the open one.
+  closed: List<u8> = container.begin(),
+  segment: OpenSegment,
+  latest_time: Int = Int.min_value(),
+}
 
 fn Recording.add(edit self, document: Document, event: Event) {
+  if @is_checkpoint_due(document) {
+    @closed = @with_open_segment(@closed.take())
+    @segment = OpenSegment(document)
+  }
+
+  @is_checkpoint_wanted = false
   @segment.add(document, event)
   @latest_time = max(@latest_time, event.time)
+}
+
+// A checkpoint takes about a step of work for each byte of the document. Waiting for twice that
+// much keeps checkpoints a small part of the recording, and a seek within a few times the cost of
+// one.
+fn Recording.is_checkpoint_due(self, document: Document) -> Bool {
+  if @segment.event_count == 0 { return false }
+  @is_checkpoint_wanted or @segment.model.work >= max(@checkpoint_interval, 2 * document.size())
+}
+
+fn Recording.with_open_segment(self, take before: List<u8>) -> List<u8> {
+  var output = take before
+  container.add_segment(edit output, @segment.event_count, @latest_time, @segment.writer.bytes())
+  output
 }
 
 type OpenSegment { model: Model, writer: Writer, event_count: Size = 0 }

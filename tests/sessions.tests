@@ -35,9 +35,13 @@ pub fn Session.type_keys(edit self, text: Str) {
   for key in text.chars { @add(0, :insert(@now().selection.head, "{key}")) }
 }
 
-pub fn Session.packed(self) -> List<u8> {
+pub fn Session.packed(self, checkpoints: [Int] = []) -> List<u8> {
   var packer = Packer(@states[0].text)
-  for event in @events { packer.add(event) }
+  for position, event in @events {
+    if checkpoints.has(position) { packer.checkpoint() }
+    packer.add(event)
+  }
+
   expect packer.document() == @now().text
   packer.bytes()
 }

@@ -1,0 +1,99 @@
+import replaypack { Event, Packer, Player }
+import ./sessions { Delay, Gesture, Session, max_size, session_of }
+
+// Each number picks one of the session's positions or events.
+type Request = seek(u8) | seek_time(u8, i8) | next | next_time
+type Picks = List<u8> where it.size <= 4
+type Requests = List<Request> where it.size <= 12
+
+test "seeking gives what playing from the start does" (
+  gestures: List<(Delay, Gesture)>,
+  picks: Picks,
+  requests: Requests,
+) {
+  session = session_of("def main():\n", gestures + [(Delay.short(1), Gesture.backspace)])
+  events = session.events
+  recording = session.packed(picks.map(pick => Int(pick) % events.size))
+  session.expect_replay(recording)
+
+  var player = Player(recording, max_size), position = 0
+  expect player.end_time() == events.map(event => event.time).max()
+  for request in requests {
+    match request {
+      :seek(pick) => {
+        position = Int(pick) % (events.size + 1)
+        player.seek(position)
+      }
+      :seek_time(pick, offset) => {
+        time = events[Int(pick) % events.size].time +% Int(offset)
+        position = events.find_where(event => event.time > time) else events.size
+        player.seek_time(time)
+      }
+      :next => {
+        expect player.next() == events.get(position)
+        position = min(position + 1, events.size)
+      }
+      :next_time => expect player.next_time() == events.get(position)?.time
+    }
+
+    session.expect_at(player, position)
+  }
+}
+
+test "every seek from every position, with ties and a clock that goes back" {
+  var session = Session()
+  for time in [10, 20, 20, 20, 50, 5, 30, 60] { session.add(time, :insert(0, "{time} ")) }
+  var player = Player(session.packed([2, 5, 7]), max_size)
+  expect player.checkpoints() == [0, 2, 5, 7]
+  from = each(0..=8)
+  for to in 0..=8 {
+    player.seek(from)
+    player.seek(to)
+    session.expect_at(player, to)
+  }
+
+  for (time, to) in [
+    (Int.min_value(), 0),
+    (9, 0),
+    (10, 1),
+    (20, 4),
+    (49, 4),
+    (50, 7),
+    (60, 8),
+    (Int.max_value(), 8),
+  ] {
+    player.seek(from)
+    player.seek_time(time)
+    session.expect_at(player, to)
+  }
+}
+
+test "a session with no events can be sought in" {
+  var player = Player(Session("x").packed(), max_size)
+  player.seek(0)
+  player.seek_time(5)
+  expect player.document() == "x" and player.end_time() is none and player.next_time() is none
+}
+
+fn checkpoints_in(start: Str, interval: Size) -> List<Int> {
+  var packer = Packer(start, interval)
+  for time in 0..350 { packer.add(Event { time, action: :select(0, time % 2) }) }
+  Player(packer.bytes(), max_size).checkpoints()
+}
+
+test "checkpoints come at the interval, or less often in a large document" {
+  expect checkpoints_in("x", 100) == [0, 100, 200, 300]
+  expect checkpoints_in("x".repeat(80), 100) == [0, 160, 320]
+}
+
+test "asking twice, or at either end, adds no empty segment" {
+  var packer = Packer()
+  for time in 0..2 {
+    packer.checkpoint()
+    packer.checkpoint()
+    packer.add(Event { time, action: :insert(0, "x") })
+  }
+
+  packer.checkpoint()
+  expect Player(packer.bytes(), max_size).checkpoints() == [0, 1]
+}
