@@ -75,12 +75,11 @@ fn Recording.add(edit self, document: Document, event: Event) {
   @latest_time = max(@latest_time, event.time)
 }
 
-// A checkpoint takes about a step of work for each byte of the document. Waiting for twice that
-// much keeps checkpoints a small part of the recording, and a seek within a few times the cost of
-// one.
+// A checkpoint costs about as much as one event for every four bytes of the document. Waiting for
+// twice that many keeps checkpoints the smaller part of a recording, however large the document is.
 fn Recording.is_checkpoint_due(self, document: Document) -> Bool {
   if @segment.event_count == 0 { return false }
-  @is_checkpoint_wanted or @segment.model.work >= max(@checkpoint_interval, 2 * document.size())
+  @is_checkpoint_wanted or @segment.model.work >= max(@checkpoint_interval, document.size() / 2)
 }
 
 fn Recording.with_open_segment(self, take before: List<u8>) -> List<u8> {

@@ -83,7 +83,7 @@ fn checkpoints_in(start: Str, interval: Size) -> List<Int> {
 
 test "checkpoints come at the interval, or less often in a large document" {
   expect checkpoints_in("x", 100) == [0, 100, 200, 300]
-  expect checkpoints_in("x".repeat(80), 100) == [0, 160, 320]
+  expect checkpoints_in("x".repeat(320), 100) == [0, 160, 320]
 }
 
 test "asking twice, or at either end, adds no empty segment" {

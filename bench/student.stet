@@ -1,0 +1,126 @@
+// A simulated student, who writes out a given program with typos and second thoughts.
+import random
+import replaypack { Action, Event }
+
+type Student {
+  rng: random.Rng,
+  text: Text = "",
+  cursor: Int = 0,
+  time: Int = 1_800_000_000_000,
+  events: List<Event> = [],
+}
+
+// Returns a session that starts with an empty document and ends with `program`. Times are in ms.
+pub fn write_out(program: Str, seed: Int) -> List<Event> {
+  var student = Student { rng: random.new(seed) }
+  for number, line in program.split('\n').list() {
+    code = line.trim_start()
+
+    // The editor indents each new line by itself.
+    student.insert(500.0, "{if number > 0 { "\n" } else { "" }}{line[..line.size - code.size]}")
+    student.type_words(code)
+    match student.rng.below(100) {
+      0..=14 => student.retype_earlier_word()
+      15..=24 => student.look_around()
+      25..=27 => student.cut_and_undo()
+      28..=30 => student.try_a_copy()
+      else => {}
+    }
+
+    if student.cursor != student.text.size {
+      student.select(900.0, student.text.size, student.text.size)
+    }
+  }
+
+  student.events
+}
+
+fn Student.type_words(edit self, code: Str) {
+  for word in code.split_inclusive(' ') {
+    var pause = 260.0
+    for key in word.chars {
+      if @rng.chance(0.03) { @make_typo() }
+      @insert(pause, "{key}")
+      pause = if key is 'a'..='z' { 130.0 } else { 240.0 }
+    }
+  }
+}
+
+fn Student.make_typo(edit self) {
+  count = 1 + @rng.below(3)
+  for _ in 0..count { @insert(130.0, "{Char(u8(97 + @rng.below(26)))}") }
+  for erased in 0..count {
+    @delete(if erased == 0 { 400.0 } else { 110.0 }, @cursor - 1, @cursor)
+  }
+}
+
+fn Student.retype_earlier_word(edit self) {
+  click = @boundary(@text.size - @rng.below(1500))
+  from = (@text.bytes[..click].find_last_where(byte => not byte.is_letter()) else -1) + 1
+  to = click + (@text.bytes[click..].find_where(byte => not byte.is_letter()) else 0)
+  word = copy @text[from..to]
+  @select(2500.0, click, click)
+  @select(150.0, from, to)
+  @delete(600.0, from, to)
+  @type_words(word)
+}
+
+// Holds down the up arrow.
+fn Student.look_around(edit self) {
+  column = @cursor - @line_start(@cursor)
+  for step in 0..1 + @rng.below(12) {
+    end = max(@line_start(@cursor) - 1, 0)
+    to = @boundary(min(@line_start(end) + column, end))
+    @select(if step == 0 { 1500.0 } else { 35.0 }, to, to)
+  }
+}
+
+fn Student.cut_and_undo(edit self) {
+  (from, lines) = @select_lines()
+  @delete(700.0, from, from + lines.size)
+  @insert(4000.0, lines)
+}
+
+fn Student.try_a_copy(edit self) {
+  (_, lines) = @select_lines()
+  end = @text.size
+  @select(1200.0, end, end)
+  @insert(500.0, lines)
+  @delete(6000.0, end, @text.size)
+}
+
+fn Student.select_lines(edit self) -> (Int, Text) {
+  to = @line_start(@boundary(@text.size - @rng.below(1500)))
+  from = @line_start(@boundary(to - @rng.below(300)))
+  @select(2500.0, from, from)
+  @select(800.0, from, to)
+  (from, copy @text[from..to])
+}
+
+fn Student.boundary(self, rough: Int) -> Int { @text.first_bytes(max(rough, 0)).size }
+
+fn Student.line_start(self, at: Int) -> Int { (@text.bytes[..at].find_last('\n') else -1) + 1 }
+
+fn Student.insert(edit self, pause: F64, text: Str) {
+  if text.is_empty() { return }
+  @record(pause, :insert(@cursor, text))
+  @text.insert(@cursor, text)
+  @cursor += text.size
+}
+
+fn Student.delete(edit self, pause: F64, from: Int, to: Int) {
+  @record(pause, :delete(from, to))
+  @text.replace_range(from, to, "")
+  @cursor = from
+}
+
+fn Student.select(edit self, pause: F64, anchor: Int, head: Int) {
+  @record(pause, :select(anchor, head))
+  @cursor = head
+}
+
+// People's pauses vary around a typical one by a factor, and not by a fixed amount.
+fn Student.record(edit self, pause: F64, take action: Action) {
+  @time += (pause * (0.45 * @rng.normal()).exp()).to_int() else panic("a pause is finite")
+  @events.push(Event { time: @time, action })
+}
