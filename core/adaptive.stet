@@ -4,7 +4,7 @@ import leb128
 import ./coder { Chance, Coder }
 
 // The odds of one decision. They move quickly at first, and then settle.
-pub type Odds { chance: u16 = 1 << 15, seen: u8 = 0 }
+pub type Odds { pub readonly chance: u16 = 1 << 15, seen: u8 = 0 }
 
 pub fn Odds.new() -> Odds { Odds {} }
 

@@ -55,6 +55,11 @@ pub fn Document.char_before(self, at: Int) -> Int {
   start
 }
 
+// Everything outside ASCII counts as part of a word.
+pub fn is_word_byte(byte: u8) -> Bool {
+  byte.is_letter() or byte.is_digit() or byte == '_' or byte >= 0x80
+}
+
 // Whether a byte of UTF-8 belongs to a character that started before it.
 pub fn is_continuation(byte: u8) -> Bool { 0x80 <= byte < 0xc0 }
 

@@ -3,10 +3,12 @@
 //
 // A stream starts with a checkpoint, which is the whole document and its selection. Each event is
 // then its kind, whatever positions and text the kind leaves open, and its time.
-import ./adaptive { Numbers, Odds, code_rank, code_tree }
+import ./adaptive { Numbers, Odds, code_tree }
 import ./coder { Coder }
-import ./document { Document, fits }
+import ./document { Document, fits, is_word_byte }
 import ./event { Action, Event, Selection, Unplayable }
+import ./mixer { Mixer }
+import ./timing { Class, Timing }
 
 // What an event does, as seen from the selection before it. The commonest come first.
 type Kind =
@@ -23,6 +25,16 @@ type Kind =
 
 const kind_count = 10
 
+// What's on one side of the cursor.
+type Neighbor = word | space | line_break | other
+
+const neighbor_count = 4
+
+// A kind is predicted from the last one with the character before the cursor, and from the last
+// two.
+const situation_count = 2 * kind_count
+const kind_contexts = situation_count * (neighbor_count + kind_count)
+
 // The stand-in that a reader passes for the event that it wants.
 pub const unknown_event = Event { time: 0, action: :select(0, 0) }
 
@@ -31,11 +43,15 @@ pub type Model {
 
   // Roughly how many steps it takes to decode the events since the checkpoint.
   pub readonly work: Int = 0,
+
+  // The last two kinds other than same_selection, and whether that has come since.
   last_kind: Kind = :move,
-  last_time: Int = 0,
-  kind_odds: [[Odds; kind_count - 1]; kind_count] = [[Odds(); kind_count - 1]; kind_count],
+  kind_before: Kind = :move,
+  was_selection_repeated: Bool = false,
+  kind_odds: [Odds; kind_contexts * kind_count] = [Odds(); kind_contexts * kind_count],
+  kind_mixer: Mixer<2> = Mixer<2>.new(),
+  timing: Timing = Timing(),
   distances: Numbers = Numbers(),
-  delays: Numbers = Numbers(),
   sizes: Numbers = Numbers(),
   letters: [Odds; 256] = [Odds(); 256],
 }
@@ -64,16 +80,39 @@ pub fn Model.code_event(
 ) -> Event fails Unplayable {
   claim if succeeds { fits(document.content(), result.action) }
 
-  kind = @code_kind(
-    edit coder,
-    if coder.is_writing() { kind_of(document, wanted.action) } else { :typing },
-  )
+  head = document.selection.head
+  before = if head > 0 { neighbor_of(document.byte(head - 1)) } else { Neighbor.line_break }
+  wanted_kind = if coder.is_writing() { kind_of(document, wanted.action) } else { Kind.typing }
+  kind = @code_kind(edit coder, before, wanted_kind)
   action = @code_action(edit coder, document, kind, wanted.action)
   document.check(action) catch _ { fail :damaged }
-  @last_time = @last_time +% @delays.code_signed(edit coder, wanted.time -% @last_time)
+  time = @timing.code(edit coder, @rhythm_of(kind, before, action), wanted.time)
   if coder.has_overrun() { fail :damaged }
+  @remember(kind, action)
+  Event { time, action }
+}
+
+fn Model.remember(edit self, kind: Kind, action: Action) {
+  @was_selection_repeated = kind is :same_selection
+  if not @was_selection_repeated { (@last_kind, @kind_before) = (kind, @last_kind) }
   @work += if action is :insert(_, text) { max(text.size, 1) } else { 1 }
-  Event { time: @last_time, action }
+}
+
+// Steady typing is sorted by the characters on each side of the pause, and the rest by their kinds.
+fn Model.rhythm_of(self, kind: Kind, before: Neighbor, action: Action) -> Class {
+  if kind is :typing and @last_kind is :typing and action is :insert(_, text) and text.size > 0 {
+    return kind_count * kind_count + neighbor_count * Int(before) + Int(neighbor_of(text[0]))
+  }
+
+  kind_count * Int(kind) + Int(@last_kind)
+}
+
+fn neighbor_of(byte: u8) -> Neighbor {
+  match byte {
+    ' ' | '\t' => :space
+    '\n' | '\r' => :line_break
+    else => if is_word_byte(byte) { :word } else { :other }
+  }
 }
 
 fn kind_of(document: Document, action: Action) -> Kind {
@@ -92,9 +131,19 @@ fn kind_of(document: Document, action: Action) -> Kind {
   }
 }
 
-fn Model.code_kind(edit self, edit coder: any Coder, wanted: Kind) -> Kind {
-  @last_kind = Kind.all[code_rank(edit coder, edit @kind_odds[Int(@last_kind)], Int(wanted))]
-  @last_kind
+// Asks of each kind in turn whether it's the one, so a keystroke takes just one decision.
+fn Model.code_kind(edit self, edit coder: any Coder, before: Neighbor, wanted: Kind) -> Kind {
+  situation = 2 * Int(@last_kind) + Int(@was_selection_repeated)
+  by_text = situation * (neighbor_count + kind_count) + Int(before)
+  by_kinds = situation * (neighbor_count + kind_count) + neighbor_count + Int(@kind_before)
+  for rank in 0..kind_count - 1 {
+    slots = [by_text * kind_count + rank, by_kinds * kind_count + rank]
+    if @kind_mixer.code(edit coder, edit @kind_odds, slots, rank == Int(wanted)) {
+      return Kind.all[rank]
+    }
+  }
+
+  Kind.all[kind_count - 1]
 }
 
 fn Model.code_action(
