@@ -3,10 +3,11 @@
 //
 // A stream starts with a checkpoint, which is the whole document and its selection. Each event is
 // then its kind, whatever positions and text the kind leaves open, and its time.
-import ./adaptive { Numbers, Odds, code_tree }
+import ./adaptive { Numbers, Odds }
 import ./coder { Coder }
 import ./document { Document, fits, is_word_byte }
 import ./event { Action, Event, Selection, Unplayable }
+import ./keys { Keys, max_burst }
 import ./mixer { Mixer }
 import ./timing { Class, Timing }
 
@@ -19,11 +20,12 @@ type Kind =
   | extend_selection
   | delete_selection
   | delete_onward
-  | insert_elsewhere
+  | typing_elsewhere
   | delete_elsewhere
   | new_selection
+  | paste
 
-const kind_count = 10
+const kind_count = 11
 
 // What's on one side of the cursor.
 type Neighbor = word | space | line_break | other
@@ -33,7 +35,9 @@ const neighbor_count = 4
 // A kind is predicted from the last one with the character before the cursor, and from the last
 // two.
 const situation_count = 2 * kind_count
-const kind_contexts = situation_count * (neighbor_count + kind_count)
+const surprise_count = 3
+const text_count = neighbor_count * surprise_count
+const kind_contexts = situation_count * (text_count + kind_count)
 
 // The stand-in that a reader passes for the event that it wants.
 pub const unknown_event = Event { time: 0, action: :select(0, 0) }
@@ -53,7 +57,7 @@ pub type Model {
   timing: Timing = Timing(),
   distances: Numbers = Numbers(),
   sizes: Numbers = Numbers(),
-  letters: [Odds; 256] = [Odds(); 256],
+  keys: Keys = Keys(),
 }
 
 // Reading fails if the document would be larger than max_size.
@@ -62,7 +66,7 @@ pub fn Model.new(max_size: Size) -> Model { Model { max_size } }
 // Codes the checkpoint that a stream starts with, and returns its document.
 pub fn Model.code_checkpoint(edit self, edit coder: any Coder, wanted: Document) -> Document
     fails Unplayable {
-  var document = Document(@code_text(edit coder, Document(""), wanted.text()))
+  var document = Document(@code_paste(edit coder, Document(""), 0, wanted.text()))
   anchor = @code_position(edit coder, document, 0, wanted.selection.anchor)
   head = @code_position(edit coder, document, anchor, wanted.selection.head)
   if coder.has_overrun() { fail :damaged }
@@ -88,13 +92,14 @@ pub fn Model.code_event(
   document.check(action) catch _ { fail :damaged }
   time = @timing.code(edit coder, @rhythm_of(kind, before, action), wanted.time)
   if coder.has_overrun() { fail :damaged }
-  @remember(kind, action)
+  @remember(document, kind, action)
   Event { time, action }
 }
 
-fn Model.remember(edit self, kind: Kind, action: Action) {
+fn Model.remember(edit self, document: Document, kind: Kind, action: Action) {
   @was_selection_repeated = kind is :same_selection
   if not @was_selection_repeated { (@last_kind, @kind_before) = (kind, @last_kind) }
+  if action is :delete(from, to) { @keys.note_deletion(document, from, to) }
   @work += if action is :insert(_, text) { max(text.size, 1) } else { 1 }
 }
 
@@ -118,8 +123,9 @@ fn neighbor_of(byte: u8) -> Neighbor {
 fn kind_of(document: Document, action: Action) -> Kind {
   Selection { anchor, head } = document.selection
   match action {
+    :insert(_, text) if text.is_empty() or text.size > max_burst => :paste
     :insert(at, _) if at == head => :typing
-    :insert(_, _) => :insert_elsewhere
+    :insert(_, _) => :typing_elsewhere
     :delete(from, to) if from == min(anchor, head) and to == max(anchor, head) => :delete_selection
     :delete(from, to) if to == head and from == document.char_before(head) => :backspace
     :delete(from, _) if from == head => :delete_onward
@@ -134,8 +140,9 @@ fn kind_of(document: Document, action: Action) -> Kind {
 // Asks of each kind in turn whether it's the one, so a keystroke takes just one decision.
 fn Model.code_kind(edit self, edit coder: any Coder, before: Neighbor, wanted: Kind) -> Kind {
   situation = 2 * Int(@last_kind) + Int(@was_selection_repeated)
-  by_text = situation * (neighbor_count + kind_count) + Int(before)
-  by_kinds = situation * (neighbor_count + kind_count) + neighbor_count + Int(@kind_before)
+  surprise = min(Int(@keys.since_surprise), surprise_count - 1)
+  by_text = situation * (text_count + kind_count) + neighbor_count * surprise + Int(before)
+  by_kinds = situation * (text_count + kind_count) + text_count + Int(@kind_before)
   for rank in 0..kind_count - 1 {
     slots = [by_text * kind_count + rank, by_kinds * kind_count + rank]
     if @kind_mixer.code(edit coder, edit @kind_odds, slots, rank == Int(wanted)) {
@@ -156,7 +163,7 @@ fn Model.code_action(
   Selection { anchor, head } = document.selection
   (first, second, text) = parts_of(wanted)
   match kind {
-    :typing => :insert(head, @code_text(edit coder, document, text))
+    :typing => :insert(head, @code_typing(edit coder, document, head, text))
     :backspace => :delete(document.char_before(head), head)
     :same_selection => :select(anchor, head)
     :move => {
@@ -166,9 +173,9 @@ fn Model.code_action(
     :extend_selection => :select(anchor, @code_position(edit coder, document, head, second))
     :delete_selection => :delete(min(anchor, head), max(anchor, head))
     :delete_onward => :delete(head, @code_position(edit coder, document, head, second))
-    :insert_elsewhere => {
+    :typing_elsewhere => {
       at = @code_position(edit coder, document, head, first)
-      :insert(at, @code_text(edit coder, document, text))
+      :insert(at, @code_typing(edit coder, document, at, text))
     }
     :delete_elsewhere => {
       to = @code_position(edit coder, document, head, second)
@@ -177,6 +184,10 @@ fn Model.code_action(
     :new_selection => {
       from = @code_position(edit coder, document, head, first)
       :select(from, @code_position(edit coder, document, from, second))
+    }
+    :paste => {
+      at = @code_position(edit coder, document, head, first)
+      :insert(at, @code_paste(edit coder, document, at, text))
     }
   }
 }
@@ -200,15 +211,38 @@ fn Model.code_position(
   position
 }
 
-fn Model.code_text(edit self, edit coder: any Coder, document: Document, wanted: Str) -> Text
-    fails Unplayable {
+fn Model.code_typing(
+  edit self,
+  edit coder: any Coder,
+  document: Document,
+  at: Int,
+  wanted: Str,
+) -> Text fails Unplayable {
+  @keys.start_at(document, at)
+  text = @keys.code_burst(edit coder, wanted).into_text() else fail :damaged
+  @check_room(document, text.size)
+  text
+}
+
+fn Model.code_paste(
+  edit self,
+  edit coder: any Coder,
+  document: Document,
+  at: Int,
+  wanted: Str,
+) -> Text fails Unplayable {
   size = Size.of(@sizes.code(edit coder, u64(wanted.size))) else fail :damaged
-  if size > @max_size - document.size() { fail :too_large(@max_size) }
+  @check_room(document, size)
+  @keys.start_at(document, at)
   var text = List<u8>()
-  for at in 0..size {
+  for offset in 0..size {
     if coder.has_overrun() { fail :damaged }
-    text.push(u8(code_tree(edit coder, edit @letters, 8, Int(wanted.get(at) else 0))))
+    text.push(@keys.code_byte(edit coder, wanted.get(offset) else 0))
   }
 
   text.into_text() else fail :damaged
+}
+
+fn Model.check_room(self, document: Document, extra: Size) fails Unplayable {
+  if extra > @max_size - document.size() { fail :too_large(@max_size) }
 }

@@ -4,7 +4,7 @@ import ./coder { Coder }
 import ./mixer { Mixer }
 
 // The model sorts events into this many classes that have a rhythm of their own.
-pub const class_count = 128
+pub const class_count = 144
 pub type Class = Int where 0 <= it < class_count
 
 const symbol_count = wide + 1

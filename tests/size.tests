@@ -1,0 +1,44 @@
+// Each test measures what something adds to a recording. All times are 0, so that they cost
+// nothing.
+import random
+import ./sessions { Session }
+
+// Random letters take 4.7 bits each, unless they've been seen before.
+fn gibberish(size: Size, seed: Int) -> Text {
+  var rng = random.new(seed)
+  Text.from_chars(List.filled_by(size, _ => Char(u8(97 + rng.below(26)))))
+}
+
+// Checks the session's replay too, since a small recording that's wrong is no use.
+fn cost(take start: Session, go_on: fn(edit Session)) -> Int {
+  var session = take start
+  size_before = session.packed().size
+  go_on(edit session)
+  recording = session.packed()
+  session.expect_replay(recording)
+  recording.size - size_before
+}
+
+fn words(seed: Int) -> List<Text> {
+  List.filled_by(20, number => gibberish(12, 100 * seed + number))
+}
+
+test "words that the document has cost less than half as much to type" {
+  start = Session(words(1).join("\n"))
+  known = cost(start, (edit session) => session.type_keys(words(1).reversed().join(" ")))
+  unknown = cost(start, (edit session) => session.type_keys(words(2).join(" ")))
+  expect unknown > 140 and known < unknown / 2
+}
+
+test "text that's erased and typed again costs under a bit a key" {
+  text = gibberish(200, 1)
+  var start = Session()
+  start.type_keys(text)
+  if each(true, false) {
+    start.add(0, :delete(0, 200))
+  } else {
+    for at in reverse 0..200 { start.add(0, :delete(at, at + 1)) }
+  }
+
+  expect cost(start, (edit session) => session.type_keys(text)) < 20
+}
