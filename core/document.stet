@@ -55,6 +55,28 @@ pub fn Document.char_before(self, at: Int) -> Int {
   start
 }
 
+// Where the character that starts at a position ends. At the end of the text, that's the end.
+pub fn Document.char_after(self, at: Int) -> Int {
+  var end = min(at + 1, @size())
+  while end < @size() and is_continuation(@byte(end)) { end += 1 }
+  end
+}
+
+pub fn Document.line_start(self, at: Int) -> Int {
+  if at > @gap_start and @buffer[@gap_end..][..at - @gap_start].find_last('\n') is some(found) {
+    return @gap_start + found + 1
+  }
+
+  (@buffer[..min(at, @gap_start)].find_last('\n') else -1) + 1
+}
+
+// The position of the line's LF, or the end of the text if it has none.
+pub fn Document.line_break(self, at: Int) -> Int {
+  if at < @gap_start and @buffer[at..@gap_start].find('\n') is some(found) { return at + found }
+  from = max(at, @gap_start)
+  from + @buffer[from + (@gap_end - @gap_start)..].find_or_end('\n')
+}
+
 // Everything outside ASCII counts as part of a word.
 pub fn is_word_byte(byte: u8) -> Bool {
   byte.is_letter() or byte.is_digit() or byte == '_' or byte >= 0x80

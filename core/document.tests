@@ -31,3 +31,13 @@ test "it agrees with a plain text" (start: Text, replacements: List<(u8, u8, Tex
     expect document.text() == plain
   }
 }
+
+test "lines are found on both sides of the gap" {
+  text = "ab\n\ncde\nf"
+  var document = Document(text)
+  gap = each(0..=text.size)
+  document.apply(:insert(gap, "\n\n"))
+  document.apply(:delete(gap, gap + 2))
+  expect List.filled_by(10, at => document.line_start(at)) == [0, 0, 0, 3, 4, 4, 4, 4, 8, 8]
+  expect List.filled_by(10, at => document.line_break(at)) == [2, 2, 2, 3, 7, 7, 7, 7, 9, 9]
+}

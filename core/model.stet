@@ -7,6 +7,7 @@ import ./adaptive { Numbers, Odds }
 import ./coder { Coder }
 import ./document { Document, fits, is_word_byte }
 import ./event { Action, Event, Selection, Unplayable }
+import ./jumps { Jumps }
 import ./keys { Keys, max_burst }
 import ./mixer { Mixer }
 import ./timing { Class, Timing }
@@ -55,7 +56,7 @@ pub type Model {
   kind_odds: [Odds; kind_contexts * kind_count] = [Odds(); kind_contexts * kind_count],
   kind_mixer: Mixer<2> = Mixer<2>.new(),
   timing: Timing = Timing(),
-  distances: Numbers = Numbers(),
+  jumps: Jumps = Jumps(),
   sizes: Numbers = Numbers(),
   keys: Keys = Keys(),
 }
@@ -67,8 +68,8 @@ pub fn Model.new(max_size: Size) -> Model { Model { max_size } }
 pub fn Model.code_checkpoint(edit self, edit coder: any Coder, wanted: Document) -> Document
     fails Unplayable {
   var document = Document(@code_paste(edit coder, Document(""), 0, wanted.text()))
-  anchor = @code_position(edit coder, document, 0, wanted.selection.anchor)
-  head = @code_position(edit coder, document, anchor, wanted.selection.head)
+  anchor = @jumps.code(edit coder, document, :anchor, 0, wanted.selection.anchor)
+  head = @jumps.code(edit coder, document, :head, anchor, wanted.selection.head)
   if coder.has_overrun() { fail :damaged }
   document.check(:select(anchor, head)) catch _ { fail :damaged }
   document.apply(:select(anchor, head))
@@ -99,7 +100,15 @@ pub fn Model.code_event(
 fn Model.remember(edit self, document: Document, kind: Kind, action: Action) {
   @was_selection_repeated = kind is :same_selection
   if not @was_selection_repeated { (@last_kind, @kind_before) = (kind, @last_kind) }
-  if action is :delete(from, to) { @keys.note_deletion(document, from, to) }
+  match action {
+    :insert(at, text) => @jumps.note_edit(at, at, text.size)
+    :delete(from, to) => {
+      @jumps.note_edit(from, to, 0)
+      @keys.note_deletion(document, from, to)
+    }
+    :select(_, _) => {}
+  }
+
   @work += if action is :insert(_, text) { max(text.size, 1) } else { 1 }
 }
 
@@ -167,26 +176,26 @@ fn Model.code_action(
     :backspace => :delete(document.char_before(head), head)
     :same_selection => :select(anchor, head)
     :move => {
-      to = @code_position(edit coder, document, head, second)
+      to = @jumps.code(edit coder, document, :move, head, second)
       :select(to, to)
     }
-    :extend_selection => :select(anchor, @code_position(edit coder, document, head, second))
+    :extend_selection => :select(anchor, @jumps.code(edit coder, document, :extend, head, second))
     :delete_selection => :delete(min(anchor, head), max(anchor, head))
-    :delete_onward => :delete(head, @code_position(edit coder, document, head, second))
+    :delete_onward => :delete(head, @jumps.code(edit coder, document, :delete_onward, head, second))
     :typing_elsewhere => {
-      at = @code_position(edit coder, document, head, first)
+      at = @jumps.code(edit coder, document, :edit_at, head, first)
       :insert(at, @code_typing(edit coder, document, at, text))
     }
     :delete_elsewhere => {
-      to = @code_position(edit coder, document, head, second)
-      :delete(@code_position(edit coder, document, to, first), to)
+      to = @jumps.code(edit coder, document, :edit_at, head, second)
+      :delete(@jumps.code(edit coder, document, :delete_back, to, first), to)
     }
     :new_selection => {
-      from = @code_position(edit coder, document, head, first)
-      :select(from, @code_position(edit coder, document, from, second))
+      from = @jumps.code(edit coder, document, :anchor, head, first)
+      :select(from, @jumps.code(edit coder, document, :head, from, second))
     }
     :paste => {
-      at = @code_position(edit coder, document, head, first)
+      at = @jumps.code(edit coder, document, :edit_at, head, first)
       :insert(at, @code_paste(edit coder, document, at, text))
     }
   }
@@ -197,18 +206,6 @@ fn parts_of(action: Action) -> (Int, Int, Str) {
     :insert(at, text) => (at, at, text[..])
     :delete(from, to) | :select(from, to) => (from, to, "")
   }
-}
-
-fn Model.code_position(
-  edit self,
-  edit coder: any Coder,
-  document: Document,
-  from: Int,
-  wanted: Int,
-) -> Int fails Unplayable {
-  position = from.checked_add(@distances.code_signed(edit coder, wanted - from)) else fail :damaged
-  document.check_position(position) catch _ { fail :damaged }
-  position
 }
 
 fn Model.code_typing(

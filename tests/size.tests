@@ -42,3 +42,35 @@ test "text that's erased and typed again costs under a bit a key" {
 
   expect cost(start, (edit session) => session.type_keys(text)) < 20
 }
+
+fn ragged_lines() -> List<Text> {
+  List.filled_by(200, line => gibberish(5 + line * line % 37, line))
+}
+
+test "an arrow key that's held down is nearly free, through long lines and short" {
+  lines = ragged_lines()
+  added = cost(Session(lines.join("\n")), (edit session) => {
+    var start = 0
+    for line in lines {
+      at = start + min(line.size, 20)
+      session.add(0, :select(at, at))
+      start += line.size + 1
+    }
+  })
+
+  expect added < 20
+}
+
+test "going back to a recent edit takes a few bits, however far away it is" {
+  var rng = random.new(1), sites: List<Int> = [300, 1900, 2500, 4000]
+  added = cost(Session(ragged_lines().join("\n")), (edit session) => {
+    for _ in 0..200 {
+      chosen = rng.below(4)
+      session.add(0, :insert(sites[chosen], "x"))
+      for later in chosen..4 { sites[later] += 1 }
+    }
+  })
+
+  // The choice itself is worth 50 bytes, and offsets would take over 200.
+  expect added < 90
+}
