@@ -1,7 +1,8 @@
 // Models that learn how likely each value is from the values that they've coded.
 import arrays
 import leb128
-import ./coder { Chance, Coder }
+import ./coder { Coder }
+import ./event { Unplayable }
 
 // The odds of one decision. They move quickly at first, and then settle.
 pub type Odds { pub readonly chance: u16 = 1 << 15, seen: u8 = 0 }
@@ -59,6 +60,10 @@ pub fn Numbers.code(edit self, edit coder: any Coder, wanted: u64) -> u64 {
 
 pub fn Numbers.code_signed(edit self, edit coder: any Coder, wanted: Int) -> Int {
   leb128.from_zigzag(@code(edit coder, leb128.zigzag(wanted)))
+}
+
+pub fn Numbers.code_size(edit self, edit coder: any Coder, wanted: Size) -> Size fails Unplayable {
+  Size.of(@code(edit coder, u64(wanted))) else fail :damaged
 }
 
 // Only the first two digits after a number's leading 1 are learned. The rest are mostly noise.

@@ -27,6 +27,10 @@ pub fn Context.at(document: Document, position: Int) -> Context {
   context
 }
 
+pub fn Context.push_all(edit self, bytes: [u8]) {
+  for byte in bytes.last_items(reach) { @push(byte) }
+}
+
 pub inline fn Context.push(edit self, byte: u8) {
   if is_word_byte(byte) {
     @word = (@word +% u64(byte)) *% 0x2545_f491_4f6c_dd1d

@@ -77,6 +77,16 @@ pub fn Document.line_break(self, at: Int) -> Int {
   from + @buffer[from + (@gap_end - @gap_start)..].find_or_end('\n')
 }
 
+// The first position that has the text.
+pub fn Document.find(self, text: [u8]) -> Int? {
+  if @buffer[..@gap_start].find_bytes(text) is some(at) { return at }
+  seam_start = max(@gap_start - text.size, 0)
+  var seam = List<u8>()
+  @copy_to(seam_start, min(@gap_start + text.size, @size()), edit seam)
+  if seam.find_bytes(text) is some(at) { return seam_start + at }
+  @buffer[@gap_end..].find_bytes(text).map(at => @gap_start + at)
+}
+
 // Everything outside ASCII counts as part of a word.
 pub fn is_word_byte(byte: u8) -> Bool {
   byte.is_letter() or byte.is_digit() or byte == '_' or byte >= 0x80

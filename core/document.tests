@@ -32,7 +32,7 @@ test "it agrees with a plain text" (start: Text, replacements: List<(u8, u8, Tex
   }
 }
 
-test "lines are found on both sides of the gap" {
+test "lines and text are found on both sides of the gap" {
   text = "ab\n\ncde\nf"
   var document = Document(text)
   gap = each(0..=text.size)
@@ -40,4 +40,5 @@ test "lines are found on both sides of the gap" {
   document.apply(:delete(gap, gap + 2))
   expect List.filled_by(10, at => document.line_start(at)) == [0, 0, 0, 3, 4, 4, 4, 4, 8, 8]
   expect List.filled_by(10, at => document.line_break(at)) == [2, 2, 2, 3, 7, 7, 7, 7, 9, 9]
+  expect document.find("b\n\ncd") == 1 and document.find("\nf") == 7 and document.find("ba") is none
 }

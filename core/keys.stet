@@ -68,6 +68,13 @@ pub fn Keys.start_at(edit self, document: Document, position: Int) {
   @context_position = position
 }
 
+// Moves past text that a reference has supplied. Its words were learned when they first came.
+pub fn Keys.pass_over(edit self, text: [u8]) {
+  @context.push_all(text)
+  @context_position = @context_position.map(position => position + text.size)
+  @erased.clear()
+}
+
 // Takes note of a deletion, before the document changes.
 pub fn Keys.note_deletion(edit self, document: Document, from: Int, to: Int) {
   if to != document.selection.head { @erased.clear() }

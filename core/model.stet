@@ -10,6 +10,7 @@ import ./event { Action, Event, Selection, Unplayable }
 import ./jumps { Jumps }
 import ./keys { Keys, max_burst }
 import ./mixer { Mixer }
+import ./pastes { Pastes }
 import ./timing { Class, Timing }
 
 // What an event does, as seen from the selection before it. The commonest come first.
@@ -46,9 +47,6 @@ pub const unknown_event = Event { time: 0, action: :select(0, 0) }
 pub type Model {
   max_size: Size,
 
-  // Roughly how many steps it takes to decode the events since the checkpoint.
-  pub readonly work: Int = 0,
-
   // The last two kinds other than same_selection, and whether that has come since.
   last_kind: Kind = :move,
   kind_before: Kind = :move,
@@ -57,12 +55,16 @@ pub type Model {
   kind_mixer: Mixer<2> = Mixer<2>.new(),
   timing: Timing = Timing(),
   jumps: Jumps = Jumps(),
-  sizes: Numbers = Numbers(),
   keys: Keys = Keys(),
+  pastes: Pastes = Pastes(),
+  paste_sizes: Numbers = Numbers(),
 }
 
 // Reading fails if the document would be larger than max_size.
 pub fn Model.new(max_size: Size) -> Model { Model { max_size } }
+
+// How much of the checkpoint and the pastes so far had to be coded a byte at a time.
+pub fn Model.fresh_size(self) -> Int { @pastes.fresh_size }
 
 // Codes the checkpoint that a stream starts with, and returns its document.
 pub fn Model.code_checkpoint(edit self, edit coder: any Coder, wanted: Document) -> Document
@@ -105,11 +107,10 @@ fn Model.remember(edit self, document: Document, kind: Kind, action: Action) {
     :delete(from, to) => {
       @jumps.note_edit(from, to, 0)
       @keys.note_deletion(document, from, to)
+      @pastes.note_deletion(document, from, to)
     }
     :select(_, _) => {}
   }
-
-  @work += if action is :insert(_, text) { max(text.size, 1) } else { 1 }
 }
 
 // Steady typing is sorted by the characters on each side of the pause, and the rest by their kinds.
@@ -218,6 +219,7 @@ fn Model.code_typing(
   @keys.start_at(document, at)
   text = @keys.code_burst(edit coder, wanted).into_text() else fail :damaged
   @check_room(document, text.size)
+  @pastes.note_typing(document, text)
   text
 }
 
@@ -228,16 +230,10 @@ fn Model.code_paste(
   at: Int,
   wanted: Str,
 ) -> Text fails Unplayable {
-  size = Size.of(@sizes.code(edit coder, u64(wanted.size))) else fail :damaged
+  size = @paste_sizes.code_size(edit coder, wanted.size)
   @check_room(document, size)
   @keys.start_at(document, at)
-  var text = List<u8>()
-  for offset in 0..size {
-    if coder.has_overrun() { fail :damaged }
-    text.push(@keys.code_byte(edit coder, wanted.get(offset) else 0))
-  }
-
-  text.into_text() else fail :damaged
+  @pastes.code(edit coder, edit @keys, document, size, wanted).into_text() else fail :damaged
 }
 
 fn Model.check_room(self, document: Document, extra: Size) fails Unplayable {

@@ -79,7 +79,7 @@ fn Recording.add(edit self, document: Document, event: Event) {
 // twice that many keeps checkpoints the smaller part of a recording, however large the document is.
 fn Recording.is_checkpoint_due(self, document: Document) -> Bool {
   if @segment.event_count == 0 { return false }
-  @is_checkpoint_wanted or @segment.model.work >= max(@checkpoint_interval, document.size() / 2)
+  @is_checkpoint_wanted or @segment.weight() >= max(@checkpoint_interval, document.size() / 2)
 }
 
 fn Recording.with_open_segment(self, take before: List<u8>) -> List<u8> {
@@ -88,7 +88,12 @@ fn Recording.with_open_segment(self, take before: List<u8>) -> List<u8> {
   output
 }
 
-type OpenSegment { model: Model, writer: Writer, event_count: Size = 0 }
+type OpenSegment {
+  model: Model,
+  writer: Writer,
+  event_count: Size = 0,
+  fresh_at_checkpoint: Int = 0,
+}
 
 fn OpenSegment.new(document: Document) -> OpenSegment {
   var segment = OpenSegment { model: Model(Size.largest()), writer: Writer() }
@@ -96,7 +101,14 @@ fn OpenSegment.new(document: Document) -> OpenSegment {
     panic("any document can be written")
   }
 
+  segment.fresh_at_checkpoint = segment.model.fresh_size()
   segment
+}
+
+// Pasted text slows a seek too, but it counts for little, since a checkpoint would only repeat it
+// unless it has been deleted again.
+fn OpenSegment.weight(self) -> Int {
+  @event_count + (@model.fresh_size() - @fresh_at_checkpoint) / 8
 }
 
 fn OpenSegment.add(edit self, document: Document, event: Event) {

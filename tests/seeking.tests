@@ -97,3 +97,12 @@ test "asking twice, or at either end, adds no empty segment" {
   packer.checkpoint()
   expect Player(packer.bytes(), max_size).checkpoints() == [0, 1]
 }
+
+test "a large paste brings on a checkpoint only once it's gone" {
+  var packer = Packer(checkpoint_interval: 10)
+  text = List.filled_by(100, number => "{number}").join(" ")
+  packer.add(Event { time: 0, action: :insert(0, text) })
+  packer.add(Event { time: 1, action: :delete(0, text.size) })
+  packer.add(Event { time: 2, action: :insert(0, "x") })
+  expect Player(packer.bytes(), max_size).checkpoints() == [0, 2]
+}

@@ -74,3 +74,31 @@ test "going back to a recent edit takes a few bits, however far away it is" {
   // The choice itself is worth 50 bytes, and offsets would take over 200.
   expect added < 90
 }
+
+test "pasting a part of the document takes a few bytes, even where it was typed with typos" {
+  var start = Session()
+  for word in words(1) {
+    start.type_keys("{word}?")
+    start.add(0, :delete(start.now().text.size - 1, start.now().text.size))
+  }
+
+  start.add(0, :insert(100, "!"))
+  expect cost(start, (edit session) => session.add(0, :insert(101, start.now().text[20..220]))) <= 9
+}
+
+test "pasting what was cut takes a few bytes, even after other cuts" {
+  text = gibberish(3000, 1)
+  var start = Session(text)
+  start.add(0, :delete(1000, 3000))
+  expect cost(start, (edit session) => session.add(0, :insert(1000, text[1000..]))) <= 6
+  start.add(0, :delete(0, 1000))
+  expect cost(start, (edit session) => session.add(0, :insert(0, text[1000..]))) <= 9
+}
+
+test "a paste that changes a little costs little" {
+  text = gibberish(3000, 1)
+  var start = Session(text)
+  start.add(0, :delete(0, 3000))
+  changed = "{text[..1000]} é {text[2000..]}\n{text[1000..2000]}"
+  expect cost(start, (edit session) => session.add(0, :insert(0, changed))) <= 35
+}
