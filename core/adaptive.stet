@@ -5,7 +5,10 @@ import ./coder { Coder }
 import ./event { Unplayable }
 
 // The odds of one decision. They move quickly at first, and then settle.
-pub type Odds { pub readonly chance: u16 = 1 << 15, seen: u8 = 0 }
+pub type Odds { pub readonly chance: u16 = 1 << 15, seen: Experience = 0 }
+
+// It's two bytes wide so that a table of odds is aligned.
+type Experience = u16 where it <= 255
 
 pub fn Odds.new() -> Odds { Odds {} }
 
@@ -23,7 +26,7 @@ pub inline fn Odds.code(edit self, edit coder: any Coder, wanted: Bool) -> Bool 
 pub inline fn Odds.learn(edit self, value: Bool) {
   goal = if value { (1 << 16) - margin } else { margin }
   @chance = u16(Int(@chance) + (((goal - Int(@chance)) * Int(learning_rates[@seen])) >> 16))
-  @seen = @seen.saturating_add(1)
+  @seen = min(@seen + 1, 255)
 }
 
 // Codes a number of `bits` bits, from the highest down, each in the light of those above it.

@@ -29,11 +29,13 @@ const max_erased = 64
 // How the erased text has fared, which takes the place of its guess's confidence.
 type Retyping = after_backspace | after_deletion | corrected | matching
 
+// An offer has from 0 to 3 or more sources against it, and may have a second one for it.
+const backing_count = 4 * 2
+
 // Where each group of odds starts in `Keys.odds`.
-const verdict_count = 2 * max_confidence + 1
-const by_source = 0
-const by_agreement = by_source + max_offers * source_count * verdict_count
-const by_pair = by_agreement + (max_offers << source_count)
+const by_agreement = 0
+const by_strength = by_agreement + (max_offers << source_count) * max_confidence
+const by_pair = by_strength + max_offers * source_count * max_confidence * backing_count
 const spelling_alone = by_pair + (1 << 12)
 const spelling_by_byte = spelling_alone + 256
 const spelling_by_pair = spelling_by_byte + 256 * 128
@@ -52,7 +54,7 @@ pub type Keys {
   erased: Deque<u8> = Deque(),
   retyping: Retyping = :after_deletion,
   odds: List<Odds> = List.filled(odds_count, Odds()),
-  offer_mixers: [Mixer<source_count + 2>; max_offers] = [Mixer<source_count + 2>.new(); max_offers],
+  offer_mixers: [Mixer<3>; max_offers] = [Mixer<3>.new(); max_offers],
   spelling_mixer: Mixer<3> = Mixer<3>.new(),
   ending_mixer: Mixer<2> = Mixer<2>.new(),
 
@@ -190,18 +192,21 @@ fn Keys.code_offers(
   for source, guess in guesses { untried |= Int(guess.confidence > 0) << source }
   for offer in 0..max_offers {
     if untried == 0 { break }
-    byte = guesses[untried.trailing_zeros()].byte
-    var slots = [0; source_count + 2], agreeing = 0
-    for source, guess in guesses {
-      is_untried = (untried >> source) & 1
-      agrees = is_untried & Int(guess.byte == byte)
-      verdict = is_untried * Int(guess.confidence) + agrees * max_confidence
-      slots[source] = by_source + (offer * source_count + source) * verdict_count + verdict
-      agreeing |= agrees << source
-    }
+    leader = untried.trailing_zeros()
+    Guess { byte, confidence, .. } = guesses[leader]
+    var agreeing = 0
+    for source, guess in guesses { agreeing |= Int(guess.byte == byte) << source }
+    agreeing &= untried
+    strength = Int(confidence) - 1
+    backing = 2 * min((untried & ~agreeing).count_ones(), 3) + Int(agreeing.count_ones() > 1)
+    slots = [
+      by_agreement + ((offer << source_count) + agreeing) * max_confidence + strength,
+      by_strength
+        + ((offer * source_count + leader) * max_confidence + strength) * backing_count
+        + backing,
+      by_pair + Int(mix((u64(@context.last()) << 8) | u64(byte), 8) >> 52),
+    ]
 
-    slots[source_count] = by_agreement + (offer << source_count) + agreeing
-    slots[source_count + 1] = by_pair + Int(mix(u64(@context.last()) << 8 | u64(byte), 8) >> 52)
     if @offer_mixers[offer].code(edit coder, edit @odds, slots, byte == wanted) { return byte }
     untried &= ~agreeing
   }
