@@ -5,8 +5,8 @@ import ./document { Document, edited, fits }
 import ./event { Event, Refusal }
 import ./model { Model }
 
-// A session of an hour or two has a few checkpoints at this spacing.
-const default_checkpoint_interval = 8192
+// This is about an hour of steady typing, and takes about one frame of a screen to decode.
+const default_checkpoint_interval = 16_384
 
 pub type Packer { current: Document, recording: Recording }
 
