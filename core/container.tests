@@ -42,7 +42,11 @@ test "impossible headers are refused, even with the right checksum" {
   expect segments(recording([(1, 5, ""), (1, 4, "")])) fails :damaged
   expect segments(recording([(1, 5, ""), (0, 5, "")])) fails :damaged
   expect segments(recording([(0, 5, ""), (1, 5, "")])) fails :damaged
-  var overlong = begin() + [1, 0, 9, 0]
-  finish(edit overlong)
-  expect segments(overlong) fails :damaged
+}
+
+test "a header that's cut short or too large is refused" {
+  header: List<u8> = each([1], [1, 0], [1, 0, 9, 0], List.filled(9, u8(0xff)) + [1, 0, 0])
+  var bytes = begin() + header
+  finish(edit bytes)
+  expect segments(bytes) fails :damaged
 }

@@ -1,0 +1,109 @@
+// A student can write any bytes, and give them the right checksum.
+import random
+import replaypack { Player, verify }
+import ../core/container
+import ./sessions { Delay, Gesture, Session, max_size, session_of }
+
+data Part { event_count: Size, latest_time: Int, stream: List<u8> }
+
+fn parts_of(recording: [u8]) -> List<Part> {
+  container.segments(recording).map(segment => Part {
+    event_count: segment.end_event - segment.first_event,
+    latest_time: segment.latest_time,
+    stream: copy recording[segment.start..segment.end],
+  })
+}
+
+fn forged(parts: [Part]) -> List<u8> {
+  var output = container.begin()
+  for part in parts {
+    container.add_segment(edit output, part.event_count, part.latest_time, part.stream)
+  }
+
+  container.finish(edit output)
+  output
+}
+
+// Plays as far as it can. A plain Text follows along, and panics at an edit that doesn't fit it.
+fn expect_safe(recording: [u8]) {
+  limit = 2000
+  var player = Player(recording, limit) catch _ { return }
+  var session = Session(player.document())
+  while (player.next() catch _ { none }) is some(event) {
+    session.add(event.time, event.action)
+    selection = player.selection()
+    expect player.document() == session.now().text and player.document().size <= limit
+    expect [selection.anchor, selection.head].all(at => session.now().text.is_boundary(at))
+  }
+}
+
+test "a stream that's been tampered with never edits outside the document" (
+  gestures: List<(Delay, Gesture)>,
+  seed: u32,
+) {
+  var rng = random.new(seed)
+  parts = parts_of(session_of("größe = 1\n\nprint(größe)\n", gestures).packed())
+  for _ in 0..8 {
+    var part = copy parts[0]
+    at = rng.below(part.stream.size)
+    part.stream[at] ^= u8(1 + rng.below(255))
+    part.stream.extend(rng.bytes(40))
+    expect_safe(forged([Part { ..part, event_count: 100, latest_time: Int.max_value() }]))
+  }
+}
+
+test "a stream that claims endless events runs out" (stream: List<u8>) {
+  var player = Player(
+    forged([Part { event_count: 1 << 50, latest_time: Int.max_value(), stream }]),
+    2000,
+  ) catch _ {
+    return
+  }
+
+  expect player.seek(1 << 50) fails _
+}
+
+fn counting(start: Str) -> Session {
+  var session = Session(start)
+  for time in 1..=4 { session.add(10 * time, :insert(0, "{time}")) }
+  session
+}
+
+test "playing refuses a checkpoint that the events don't lead to" {
+  honest = counting("mine")
+  var moved = Session("21mine")
+  moved.add(40, :insert(0, "3"))
+  other = each(parts_of(counting("ours").packed([2]))[1], parts_of(moved.packed())[0])
+  recording = forged([parts_of(honest.packed([2]))[0], other])
+  expect verify(honest.packed([2]), max_size) succeeds
+  expect verify(recording, max_size) fails :damaged
+
+  var player = Player(recording, max_size)
+  expect player.next() == honest.events[0] and player.next() == honest.events[1]
+  expect player.next() fails :damaged
+
+  // It stays where it was, and can still go back.
+  expect player.next() fails :damaged
+  honest.expect_at(player, 2)
+  player.seek(1)
+  honest.expect_at(player, 1)
+}
+
+test "playing refuses a time that would send a seek to the wrong segment" {
+  var parts = parts_of(counting("").packed([2]))
+  parts[0].latest_time = each(19, 21)
+  var player = Player(forged(parts), max_size)
+  _ = player.next()
+  expect player.next() fails :damaged
+}
+
+test "max_size is exact, for a checkpoint, a keystroke and a paste" {
+  var session = Session("x".repeat(100))
+  added = each("y", "x".repeat(100))
+  session.add(0, :insert(0, added))
+  recording = session.packed()
+  expect Player(recording, 99) fails :too_large(99)
+  var small = Player(recording, 99 + added.size), large = Player(recording, 100 + added.size)
+  expect small.next() fails :too_large(_)
+  expect large.next() == session.events[0]
+}
