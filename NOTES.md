@@ -17,3 +17,7 @@
 - A position in the middle of a character is refused, like one outside the document.
 - An empty insertion or deletion is kept, like any other event.
 - After an insertion the cursor is at the end of the new text, and after a deletion it's where the text was. Either ends the selection.
+- A session starts with the cursor at the start of the document.
+- Checkpoints are at least as many events apart as half the document's size in bytes, unless one is asked for. Eight bytes of new pasted text count as an event.
+- A checkpoint that's asked for is only saved if there are events both before and after it.
+- When a player meets damage, it stays at the last good event and repeats the failure until a seek takes it elsewhere.
