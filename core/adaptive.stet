@@ -1,5 +1,4 @@
 // Models that learn how likely each value is from the values that they've coded.
-import arrays
 import leb128
 import ./coder { Coder }
 import ./event { Unplayable }
@@ -12,7 +11,7 @@ type Experience = u16 where it <= 255
 
 pub fn Odds.new() -> Odds { Odds {} }
 
-const learning_rates: [u16; 256] = arrays.filled_by(seen => u16((2 << 16) / (2 * seen + 3)))
+const learning_rates: List<u16> = List.filled_by(256, seen => u16((2 << 16) / (2 * seen + 3)))
 
 // No chance comes closer than this to certainty, which limits what a surprise can cost.
 const margin = 32

@@ -2,7 +2,6 @@
 //
 // This is logistic mixing, as in the PAQ compressors. It uses only integers, so that a recording
 // plays the same on every machine.
-import arrays
 import ./adaptive { Odds }
 import ./coder { Coder }
 
@@ -16,7 +15,7 @@ const weight_limit = 16 * one
 const chance_of_logit: [u16; 2 * logit_limit + 1] = chance_table()
 
 // It's indexed by a chance's top 12 bits.
-const logit_of_chance: [i16; 4096] = arrays.filled_by(top => {
+const logit_of_chance: List<i16> = List.filled_by(4096, top => {
   i16(
     min(chance_of_logit.partition_point(chance => chance < 16 * top + 8) - logit_limit, logit_limit)
   )
@@ -78,7 +77,8 @@ pub inline fn Mixer.code_tree(
 ) -> Int {
   var node = 1
   for shift in reverse 0..bits {
-    slots = arrays.map(trees, tree => tree + node)
+    var slots = [0; n]
+    for input in 0..n { slots[input] = trees[input] + node }
     node = 2 * node + Int(@code(edit coder, edit odds, slots, (wanted >> shift) & 1 == 1))
   }
 
