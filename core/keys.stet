@@ -118,6 +118,7 @@ fn Keys.code_ending(edit self, edit coder: any Coder, stage: Int, wanted: Bool) 
   @ending_mixer.code(edit coder, edit @odds, slots, wanted)
 }
 
+// Codes the next byte at the position where the keys were started, and learns from it.
 pub fn Keys.code_byte(edit self, edit coder: any Coder, wanted: u8) -> u8 {
   hashes = hashes_of(@context)
   var guesses = [Guess {}; source_count]

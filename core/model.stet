@@ -34,8 +34,8 @@ type Neighbor = word | space | line_break | other
 
 const neighbor_count = 4
 
-// A kind is predicted from the last one with the character before the cursor, and from the last
-// two.
+// A kind is predicted twice: from the last kind with the text before the cursor and how recently
+// that was a surprise, and from the last two kinds.
 const situation_count = 2 * kind_count
 const surprise_count = 3
 const text_count = neighbor_count * surprise_count
