@@ -6,6 +6,9 @@ type Student {
   rng: random.Rng,
   text: Text = "",
   cursor: Int = 0,
+
+  // How much of the text comes after the place where new lines are going.
+  tail_size: Int = 0,
   time: Int = 1_800_000_000_000,
   events: List<Event> = [],
 }
@@ -14,25 +17,57 @@ type Student {
 pub fn write_out(program: Str, seed: Int) -> List<Event> {
   var student = Student { rng: random.new(seed) }
   for number, line in program.split('\n').list() {
-    code = line.trim_start()
+    student.write_line(if number > 0 { "\n" } else { "" }, line)
+  }
 
-    // The editor indents each new line by itself.
-    student.insert(500.0, "{if number > 0 { "\n" } else { "" }}{line[..line.size - code.size]}")
-    student.type_words(code)
-    match student.rng.below(100) {
-      0..=14 => student.retype_earlier_word()
-      15..=24 => student.look_around()
-      25..=27 => student.cut_and_undo()
-      28..=30 => student.try_a_copy()
-      else => {}
-    }
+  student.events
+}
 
-    if student.cursor != student.text.size {
-      student.select(900.0, student.text.size, student.text.size)
+// Returns a session that adds lines of `program` here and there in `starter`, and pastes a few of
+// them from outside. It ends once it has `event_count` events.
+pub fn build_on(starter: Str, program: Str, event_count: Int, seed: Int) -> List<Event> {
+  var student = Student { rng: random.new(seed), text: starter }, number = 0
+  lines = program.lines()
+  while student.events.size < event_count and number < lines.size {
+    if number == 0 or student.rng.chance(0.05) { student.move_on() }
+    if student.rng.chance(0.02) {
+      pasted = lines[number..].first_items(2 + student.rng.below(10))
+      student.insert(3000.0, pasted.map(line => "\n{line}").join(""))
+      number += pasted.size
+    } else {
+      student.write_line("\n", lines[number])
+      number += 1
     }
   }
 
   student.events
+}
+
+fn Student.write_line(edit self, line_break: Str, line: Str) {
+  code = line.trim_start()
+
+  // The editor indents each new line by itself.
+  @insert(500.0, "{line_break}{line[..line.size - code.size]}")
+  @type_words(code)
+  match @rng.below(100) {
+    0..=14 => @retype_earlier_word()
+    15..=24 => @look_around()
+    25..=27 => @cut_and_undo()
+    28..=30 => @try_a_copy()
+    else => {}
+  }
+
+  if @cursor != @work_end() { @select(900.0, @work_end(), @work_end()) }
+}
+
+fn Student.work_end(self) -> Int { @text.size - @tail_size }
+
+// Goes to the end of any line, to write there.
+fn Student.move_on(edit self) {
+  click = @rng.below(@text.size + 1)
+  end = click + @text.bytes[click..].find_or_end('\n')
+  @tail_size = @text.size - end
+  @select(5000.0, end, end)
 }
 
 fn Student.type_words(edit self, code: Str) {
@@ -55,9 +90,9 @@ fn Student.make_typo(edit self) {
 }
 
 fn Student.retype_earlier_word(edit self) {
-  click = @boundary(@text.size - @rng.below(1500))
+  click = @boundary(@work_end() - @rng.below(1500))
   from = (@text.bytes[..click].find_last_where(byte => not byte.is_letter()) else -1) + 1
-  to = click + (@text.bytes[click..].find_where(byte => not byte.is_letter()) else 0)
+  to = click + (@text.bytes[click..@work_end()].find_where(byte => not byte.is_letter()) else 0)
   word = copy @text[from..to]
   @select(2500.0, click, click)
   @select(150.0, from, to)
@@ -83,14 +118,14 @@ fn Student.cut_and_undo(edit self) {
 
 fn Student.try_a_copy(edit self) {
   (_, lines) = @select_lines()
-  end = @text.size
+  end = @work_end()
   @select(1200.0, end, end)
   @insert(500.0, lines)
-  @delete(6000.0, end, @text.size)
+  @delete(6000.0, end, @work_end())
 }
 
 fn Student.select_lines(edit self) -> (Int, Text) {
-  to = @line_start(@boundary(@text.size - @rng.below(1500)))
+  to = @line_start(@boundary(@work_end() - @rng.below(1500)))
   from = @line_start(@boundary(to - @rng.below(300)))
   @select(2500.0, from, from)
   @select(800.0, from, to)

@@ -11,3 +11,12 @@ test "a simulated lesson is replayed exactly, and ends with the program" {
   for event in events { expect player.next() == event }
   expect player.document() == gradebook
 }
+
+test "a lesson that builds on a starter file is replayed exactly" {
+  events = build_on(gradebook, gradebook, 1000, each(0..3))
+  var packer = Packer(gradebook, checkpoint_interval: 500)
+  for event in events { packer.add(event) }
+  var player = Player(packer.bytes(), max_size: 10_000)
+  for event in events { expect player.next() == event }
+  expect events.size >= 1000 and player.document() == packer.document()
+}
