@@ -3,7 +3,7 @@ import ./coder { Writer }
 import ./container
 import ./document { Document, edited, fits }
 import ./event { Event, Refusal }
-import ./model { Model }
+import ./format1/model { Model }
 
 // This is about an hour of steady typing, and takes about one frame of a screen to decode.
 const default_checkpoint_interval = 16_384

@@ -3,7 +3,7 @@ import ./coder { Reader }
 import ./container { Segment }
 import ./document { Document, edited, fits }
 import ./event { Event, Selection, Unplayable }
-import ./model { Model, unknown_event }
+import ./format1/model { Model, unknown_event }
 
 pub type Player {
   recording: List<u8>,

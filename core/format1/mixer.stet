@@ -3,7 +3,7 @@
 // This is logistic mixing, as in the PAQ compressors. It uses only integers, so that a recording
 // plays the same on every machine.
 import ./adaptive { Odds }
-import ./coder { Coder }
+import ../coder { Coder }
 
 // A logit is ln(p / (1 - p)) in 256ths, and is kept within this much of 0.
 const logit_limit = 2047

@@ -1,10 +1,10 @@
 // Predicts where the cursor goes: by some route from where it is, or from a place that was edited.
 import ./adaptive { Numbers, Odds, code_tree }
-import ./coder { Coder, Count }
-import ./document { Document }
-import ./event { Unplayable }
+import ../coder { Coder, Count }
+import ../document { Document }
+import ../event { Unplayable }
 import ./mixer { Mixer }
-import ./routes { Route, Way, column_of, destination, line_from, route_between }
+import ../routes { Route, Way, column_of, destination, line_from, route_between }
 
 // What a position is wanted for. Each purpose has its own habits.
 pub type Purpose = move | extend | anchor | head | edit_at | delete_onward | delete_back | from_site

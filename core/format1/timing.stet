@@ -1,6 +1,6 @@
 // Predicts the pause before an event, from what the event does and from the pause before.
 import ./adaptive { Digits, Numbers, Odds, wide }
-import ./coder { Coder }
+import ../coder { Coder }
 import ./mixer { Mixer }
 
 // The model sorts events into this many classes that have a rhythm of their own.

@@ -1,5 +1,5 @@
 import random
-import ./coder { Writer }
+import ../coder { Writer }
 
 test "the tables follow the logistic curve" {
   for logit in -logit_limit..=logit_limit {

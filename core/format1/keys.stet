@@ -3,10 +3,10 @@
 // Each of several sources guesses the next byte. The guesses are offered in turn, so a byte that
 // was expected takes one decision. Only a byte that nobody guessed is spelled out in bits.
 import ./adaptive { Odds }
-import ./coder { Coder }
+import ../coder { Coder }
 import ./context { Context }
-import ./document { Document, is_continuation, is_word_byte }
-import ./event { Unplayable }
+import ../document { Document, is_continuation, is_word_byte }
+import ../event { Unplayable }
 import ./mixer { Mixer }
 
 // An insertion of up to this many bytes is a keystroke, or an editor's response to one.

@@ -1,7 +1,7 @@
 // Models that learn how likely each value is from the values that they've coded.
 import leb128
-import ./coder { Coder }
-import ./event { Unplayable }
+import ../coder { Coder }
+import ../event { Unplayable }
 
 // The odds of one decision. They move quickly at first, and then settle.
 pub type Odds { pub readonly chance: u16 = 1 << 15, seen: Experience = 0 }

@@ -1,5 +1,5 @@
 import random
-import ./coder { Reader, Writer }
+import ../coder { Reader, Writer }
 
 fn written(times: [Int]) -> List<u8> {
   var writer = Writer(), timing = Timing()

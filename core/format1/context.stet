@@ -1,5 +1,5 @@
 // A summary of the text just before a position, which says where to look for the next byte.
-import ./document { Document, is_word_byte }
+import ../document { Document, is_word_byte }
 
 // This is enough to take in the start of the line above, in ordinary code.
 const reach = 128

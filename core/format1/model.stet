@@ -4,9 +4,9 @@
 // A stream starts with a checkpoint, which is the whole document and its selection. Each event is
 // then its kind, whatever positions and text the kind leaves open, and its time.
 import ./adaptive { Numbers, Odds }
-import ./coder { Coder }
-import ./document { Document, fits, is_word_byte }
-import ./event { Action, Event, Selection, Unplayable }
+import ../coder { Coder }
+import ../document { Document, fits, is_word_byte }
+import ../event { Action, Event, Selection, Unplayable }
 import ./jumps { Jumps }
 import ./keys { Keys, max_burst }
 import ./mixer { Mixer }

@@ -1,8 +1,8 @@
 // Codes a long text as references to text that has been seen, with the rest predicted like typing.
 import ./adaptive { Numbers, Odds, code_rank }
-import ./coder { Coder }
-import ./document { Document }
-import ./event { Unplayable }
+import ../coder { Coder }
+import ../document { Document }
+import ../event { Unplayable }
 import ./history { History, min_copy }
 import ./keys { Keys }
 

@@ -1,5 +1,5 @@
 // The text that has lately been typed, pasted or deleted, so that a paste can refer back to it.
-import ./document { Document }
+import ../document { Document }
 
 // A reference takes about as many bits as predicting this much text does.
 pub const min_copy = 24

@@ -1,4 +1,4 @@
-import ./coder { Reader, Writer }
+import ../coder { Reader, Writer }
 
 fn written(values: [Int]) -> List<u8> {
   var writer = Writer(), numbers = Numbers {}
