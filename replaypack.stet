@@ -17,6 +17,5 @@ pub type Player = player.Player
 // Plays a whole recording, to check that its checkpoints agree with its events. A seek skips the
 // events before a checkpoint, so call this once when a recording is submitted.
 pub fn verify(recording: [u8], max_size: Size) fails Unplayable {
-  var whole = Player(recording, max_size)
-  while whole.next() is not none {}
+  player.verify(recording, max_size)
 }

@@ -48,6 +48,41 @@ pub fn Document.text(self) -> Text {
   bytes.into_text() else panic("edits only add or remove whole characters")
 }
 
+pub fn Document.into_text(take self) -> Text {
+  var document = take self
+  document.move_gap(document.size())
+  Document { buffer, gap_start, .. } = take document
+  var bytes = take buffer
+  bytes.truncate(gap_start)
+  bytes.into_text() else panic("edits only add or remove whole characters")
+}
+
+// A copy whose gap has a given size.
+pub fn Document.copy_with_room(self, room: Size) -> Document {
+  var buffer = List<u8>()
+  buffer.reserve_exact(@size() + room)
+  buffer.extend(@buffer[..@gap_start])
+  buffer.grow_by(room, 0)
+  buffer.extend(@buffer[@gap_end..])
+  Document { buffer, gap_start: @gap_start, gap_end: @gap_start + room, selection: @selection }
+}
+
+// Whether two documents have the same text and selection.
+pub fn Document.matches(self, other: Document) -> Bool {
+  @selection == other.selection
+    and @size() == other.size()
+    and @has_at(0, other.buffer[..other.gap_start])
+    and @has_at(other.gap_start, other.buffer[other.gap_end..])
+}
+
+// Whether the document has a text at a position.
+pub fn Document.has_at(self, at: Size, text: [u8]) -> Bool {
+  if at + text.size > @size() { return false }
+  split = (@gap_start - at).clamp(0, text.size)
+  @buffer[at..at + split] == text[..split]
+    and @buffer[at + split + (@gap_end - @gap_start)..].starts_with(text[split..])
+}
+
 // Where the character that ends at a position starts. At the start of the text, that's 0.
 pub fn Document.char_before(self, at: Int) -> Int {
   var start = max(at - 1, 0)
@@ -149,19 +184,40 @@ pub fn Document.apply(edit self, action: Action) {
 
   match action {
     :insert(at, text) => {
-      @move_gap(at)
-      if @gap_end - @gap_start < text.size { @widen_gap(text.size + @buffer.size / 2 + 64) }
-      @buffer[at..at + text.size].copy_from(text.bytes)
-      @gap_start += text.size
+      @replace(at, at, text)
       @selection = Selection { anchor: @gap_start, head: @gap_start }
     }
     :delete(from, to) => {
-      @move_gap(to)
-      @gap_start = from
+      @replace(from, to, [])
       @selection = Selection { anchor: from, head: from }
     }
     :select(anchor, head) => @selection = Selection { anchor, head }
   }
+}
+
+// About how many bytes an action that fits would move.
+pub fn Document.work_of(self, action: Action) -> Int {
+  match action {
+    :insert(at, text) => (at - @gap_start).abs() + text.size
+    :delete(from, to) => (to - @gap_start).abs() + (to - from)
+    :select(_, _) => 0
+  }
+}
+
+pub fn Document.select(edit self, selection: Selection) { @selection = selection }
+
+// Changes the text, and leaves the selection for the caller to set.
+pub fn Document.replace(edit self, from: Int, to: Int, text: [u8]) {
+  require 0 <= from <= to <= @size()
+  claim @content() == (old self).content()[..from] + text + (old self).content()[to..]
+  claim @gap_start == from + text.size
+
+  @move_gap(to)
+  @gap_start = from
+  if text.is_empty() { return }
+  if @gap_end - @gap_start < text.size { @widen_gap(text.size + @buffer.size / 2 + 64) }
+  @buffer[from..from + text.size].copy_from(text)
+  @gap_start += text.size
 }
 
 fn Document.move_gap(edit self, to: Int) {

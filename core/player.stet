@@ -1,40 +1,49 @@
 // Plays a recording back, and seeks in it.
-import ./coder { Reader }
+import ./block { Block, block_size }
 import ./container { Segment }
-import ./document { Document, edited, fits }
+import ./document { Document }
 import ./event { Event, Selection, Unplayable }
-import ./format1/model { Model, unknown_event }
+import ./format1/stream as format1
+import ./tape { Tape }
+
+// The tape starts afresh once it's this much larger than the document, which takes about half a
+// million events. A seek to before that starts from a checkpoint.
+const default_tape_allowance = 4 << 20
 
 pub type Player {
   recording: List<u8>,
   segments: List<Segment>,
   max_size: Size,
-  stream: Stream,
-  current: Document,
 
-  // An event that has been decoded, but not yet played.
-  upcoming: Event? = none,
+  // The segment that's being decoded onto the end of the tape.
+  segment: Int = 0,
+  stream: format1.Stream,
+  block: Block = Block {},
+  tape: Tape,
+  tape_allowance: Int = default_tape_allowance,
 
   // How many events have been played.
   pub readonly position: Int = 0,
 
-  // The latest time of any of those events.
-  latest_time: Int = Int.min_value(),
-
-  // The stream is of no use after a failure, so the failure is repeated until a seek replaces it.
+  // Why the event after the tape's last can't be decoded.
   failure: Unplayable? = none,
 }
-  claim if @upcoming is some(event) { fits(@current.content(), event.action) }
-
-// A segment that's being decoded.
-type Stream { segment: Int, model: Model, reader: Reader }
 
 // Opens a recording, before its first event. A few bytes can stand for gigabytes of text, so
 // max_size says how large the document may get.
 pub fn Player.new(recording: [u8], max_size: Size) -> Player fails Unplayable {
   segments = container.segments(recording)
-  (stream, current) = open_segment(recording, segments, 0, max_size)
-  Player { recording: copy recording, segments, max_size, stream, current }
+  (stream, document) = format1.open(recording[segments[0].start..segments[0].end], max_size)
+  tape = Tape(document, 0, Int.min_value())
+  Player { recording: copy recording, segments, max_size, stream, tape }
+}
+
+// Decodes every event, and keeps none.
+pub fn verify(recording: [u8], max_size: Size) fails Unplayable {
+  var player = Player(recording, max_size)
+  player.tape_allowance = Int.min_value()
+  player.decode_while(_ => true)
+  if player.failure is some(failure) { fail failure }
 }
 
 pub fn Player.event_count(self) -> Int { @segments[@segments.size - 1].end_event }
@@ -48,38 +57,31 @@ pub fn Player.end_time(self) -> Int? {
 pub fn Player.checkpoints(self) -> List<Int> { @segments.map(segment => segment.first_event) }
 
 // The document after the events that have been played.
-pub fn Player.document(self) -> Text {
-  claim result.bytes == @content()
+pub fn Player.document(self) -> Text { @tape.text() }
 
-  @current.text()
-}
+pub spec fn Player.content(self) -> [u8] { @document().bytes }
 
-pub spec fn Player.content(self) -> [u8] { @current.content() }
-
-pub fn Player.selection(self) -> Selection { @current.selection }
+pub fn Player.selection(self) -> Selection { @tape.selection() }
 
 // Plays one event and returns it, or returns none at the end.
-pub fn Player.next(edit self) -> Event? fails Unplayable {
-  claim if succeeds and result is some(event) {
-    fits((old self).content(), event.action)
-      and @content() == edited((old self).content(), event.action)
-      and @position == old @position + 1
-  } else {
-    @content() == (old self).content() and @position == old @position
-  }
-
-  @decode_upcoming()
-  event = try @upcoming.take()
-  @current.apply(event.action)
+pub inline fn Player.next(edit self) -> Event? fails Unplayable {
+  if not @tape.is_ready() and not @get_ready() { return none }
   @position += 1
-  @latest_time = max(@latest_time, event.time)
-  event
+  @tape.next()
 }
 
 // The time of the event that `next` would play, or none at the end.
 pub fn Player.next_time(edit self) -> Int? fails Unplayable {
-  @decode_upcoming()
-  @upcoming?.time
+  if @tape.is_ready() or @get_ready() { @tape.next_time() } else { none }
+}
+
+// Gets the tape ready for the next event, or returns false if there are no more.
+fn Player.get_ready(edit self) -> Bool fails Unplayable {
+  position = @position
+  @decode_while(tape => tape.end_position() == position)
+  @tape.enter_next_block()
+  if not @tape.is_ready() and @failure is some(failure) { fail failure }
+  @tape.is_ready()
 }
 
 // Goes to just after the first `position` events.
@@ -87,73 +89,72 @@ pub fn Player.seek(edit self, position: Int) fails Unplayable {
   require 0 <= position <= @event_count()
 
   segment = @segments.partition_point(each => each.first_event <= position) - 1
-  if position < @position or not @is_playing(segment) { @go_to_checkpoint(segment) }
-  while @position < position { _ = @next() }
+  if position < @tape.first_position or segment > @segment { @go_to_checkpoint(segment) }
+  @decode_while(tape => tape.end_position() < position)
+  @go_to(min(position, @tape.end_position()))
+  if @position < position and @failure is some(failure) { fail failure }
 }
 
 // Goes to just before the first event that's later than `time`, or to the end if none is.
 pub fn Player.seek_time(edit self, time: Int) fails Unplayable {
   segment = min(@segments.partition_point(each => each.latest_time <= time), @segments.size - 1)
-  if time < @latest_time or not @is_playing(segment) { @go_to_checkpoint(segment) }
-  while @next_time() is some(next) and next <= time { _ = @next() }
+  if time < @tape.latest_before() or segment > @segment { @go_to_checkpoint(segment) }
+  @decode_while(tape => tape.latest_time <= time)
+  @go_to(@tape.position_after(time))
+  if @position == @tape.end_position() and @failure is some(failure) { fail failure }
 }
 
-fn Player.is_playing(self, segment: Int) -> Bool { @stream.segment == segment and @failure is none }
+fn Player.go_to(edit self, position: Int) {
+  @tape.seek(position)
+  @position = position
+}
 
 fn Player.go_to_checkpoint(edit self, segment: Int) fails Unplayable {
-  (stream, document) = open_segment(@recording, @segments, segment, @max_size)
-  @upcoming = none
-  @failure = none
-  @stream = stream
-  @current = document
+  (stream, document) = @open(segment)
+  latest_time = if segment > 0 { @segments[segment - 1].latest_time } else { Int.min_value() }
   @position = @segments[segment].first_event
-  @latest_time = if segment > 0 { @segments[segment - 1].latest_time } else { Int.min_value() }
+  @tape = Tape(document, @position, latest_time)
+  (@segment, @stream, @failure) = (segment, stream, none)
 }
 
-fn Player.decode_upcoming(edit self) fails Unplayable {
-  claim identical(@current, old @current) and @position == old @position
+// Starts to decode a segment, and returns the document at its checkpoint too.
+fn Player.open(self, segment: Int) -> (format1.Stream, Document) fails Unplayable {
+  format1.open(@recording[@segments[segment].start..@segments[segment].end], @max_size)
+}
 
-  if @failure is some(failure) { fail failure }
-  if @upcoming is not none or @position == @event_count() { return }
-  @upcoming = @decode_event() catch failure {
-    @failure = failure
-    fail failure
+// It also stops at the end of the recording, and at a failure.
+fn Player.decode_while(edit self, needs_more: fn(Tape) -> Bool) {
+  while needs_more(@tape) and @failure is none and @tape.end_position() < @event_count() {
+    @decode_block() catch failure { @failure = failure }
   }
 }
 
 // Seeking trusts each checkpoint and each segment's latest time, so playing refuses any that
 // disagree with the events. Otherwise a forged recording could show a teacher two different
 // stories.
-fn Player.decode_event(edit self) -> Event fails Unplayable {
-  claim identical(@current, old @current) and @position == old @position
-  claim if succeeds { fits(@current.content(), result.action) }
-
-  if @position == @segments[@stream.segment].end_event {
-    (stream, checkpoint) = open_segment(@recording, @segments, @stream.segment + 1, @max_size)
-    if checkpoint.text() != @current.text() or checkpoint.selection != @current.selection {
-      fail :damaged
-    }
-
-    @stream = stream
+fn Player.decode_block(edit self) fails Unplayable {
+  @tape.wind_to_end()
+  if @tape.footprint() - @tape.document.size() > @tape_allowance { @tape.forget() }
+  start = @tape.end_position()
+  if start == @segments[@segment].end_event {
+    (stream, checkpoint) = @open(@segment + 1)
+    if not checkpoint.matches(@tape.document) { fail :damaged }
+    (@segment, @stream) = (@segment + 1, stream)
   }
 
-  segment = @segments[@stream.segment]
-  event = @stream.model.code_event(edit @stream.reader, @current, unknown_event)
-  latest_time = max(@latest_time, event.time)
-  if latest_time > segment.latest_time { fail :damaged }
-  if @position + 1 == segment.end_event and latest_time < segment.latest_time { fail :damaged }
-  event
-}
+  Segment { end_event, latest_time, .. } = @segments[@segment]
+  var failure: Unplayable? = none
+  @block.count = 0
+  @tape.begin_block()
+  @stream.read_block(edit @tape, edit @block, min(end_event - start, block_size)) catch reason {
+    failure = reason
+  }
 
-// Starts to decode a segment, and returns the document at its checkpoint too.
-fn open_segment(
-  recording: [u8],
-  segments: [Segment],
-  segment: Int,
-  max_size: Size,
-) -> (Stream, Document) fails Unplayable {
-  var model = Model(max_size)
-  var reader = Reader(recording[segments[segment].start..segments[segment].end])
-  checkpoint = model.code_checkpoint(edit reader, Document(""))
-  (Stream { segment, model, reader }, checkpoint)
+  @tape.end_block(@block, latest_time)
+  if @tape.end_position() < start + @block.count { fail :damaged }
+  if failure is some(reason) { fail reason }
+  if @tape.end_position() == end_event and @tape.latest_time < latest_time {
+    @tape.drop_last()
+    fail :damaged
+  }
 }

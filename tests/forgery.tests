@@ -29,12 +29,16 @@ fn expect_safe(recording: [u8]) {
   limit = 2000
   var player = Player(recording, limit) catch _ { return }
   var session = Session(player.document())
+  session.states[0].selection = player.selection()
   while (player.next() catch _ { none }) is some(event) {
     session.add(event.time, event.action)
     selection = player.selection()
     expect player.document() == session.now().text and player.document().size <= limit
     expect [selection.anchor, selection.head].all(at => session.now().text.is_boundary(at))
   }
+
+  // The call that failed, or found the end, changed nothing.
+  session.expect_at(player, session.events.size)
 }
 
 test "a stream that's been tampered with never edits outside the document" (

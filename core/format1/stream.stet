@@ -1,0 +1,57 @@
+// Decodes a segment of a recording in format 1.
+import ../block { Block, backspace_mark, deletion_mark, insertion_mark, selection_mark, work_limit }
+import ../coder { Reader }
+import ../document { Document }
+import ../event { Action, Selection, Unplayable }
+import ../tape { Tape }
+import ./model { Model, unknown_event }
+
+pub type Stream { model: Model, reader: Reader }
+
+// Returns the document at the segment's checkpoint too.
+pub fn open(bytes: [u8], max_size: Size) -> (Stream, Document) fails Unplayable {
+  var stream = Stream { model: Model(max_size), reader: Reader(bytes) }
+  checkpoint = stream.model.code_checkpoint(edit stream.reader, Document(""))
+  (stream, checkpoint)
+}
+
+// Decodes up to `limit` events into an empty block. If it fails, the block has those before that.
+pub fn Stream.read_block(edit self, edit tape: Tape, edit block: Block, limit: Int)
+    fails Unplayable {
+  var time = tape.last_time, work = 0
+  while block.count < limit and work < work_limit(tape.document.size()) {
+    event = @model.code_event(edit @reader, tape.document, unknown_event)
+    work += tape.document.work_of(event.action)
+    block.marks[block.count] = record(edit tape, event.action)
+    block.pauses[block.count] = u64.wrap(event.time -% time)
+    block.count += 1
+    time = event.time
+  }
+}
+
+// Puts an action on the tape, and returns its mark.
+fn record(edit tape: Tape, action: Action) -> u8 {
+  head = tape.document.selection.head
+  match action {
+    :insert(at, text) => {
+      tape.change(at, at, text)
+      tape.select(Selection { anchor: at + text.size, head: at + text.size })
+      if at == head and text.size == 1 { return text[0] }
+      tape.add_pair(at, text.size)
+      tape.add_text(text)
+      insertion_mark
+    }
+    :delete(from, to) => {
+      tape.change(from, to, [])
+      tape.select(Selection { anchor: from, head: from })
+      if to == head and from == to - 1 { return backspace_mark }
+      tape.add_pair(from, to)
+      deletion_mark
+    }
+    :select(anchor, to) => {
+      tape.select(Selection { anchor, head: to })
+      tape.add_pair(anchor, to)
+      selection_mark
+    }
+  }
+}

@@ -1,0 +1,346 @@
+// The events that a player has decoded, kept so that it can move among them without decoding again.
+//
+// They're kept twice. The marks give each event, and are only read forward. The changes give what
+// the events did to the text, with a stretch of typing as one change, and can be undone. So a seek
+// winds the document to the start of a block, and playing an event doesn't touch it at all.
+import ./block { Block, backspace_mark, deletion_mark, insertion_mark, is_key, selection_mark }
+import ./document { Document }
+import ./event { Action, Event, Selection }
+
+// This stands for a pause that's in `long_pauses`.
+const long_pause: u16 = 0xffff
+
+// A place on the tape: how far each list has been read, and what the events before it left.
+data Cursor {
+  mark: Size = 0,
+  pair: Size = 0,
+  text: Size = 0,
+  long_pause: Size = 0,
+  selection: Selection,
+  time: Int,
+}
+
+// `removed_size` is the total for the changes before `change`.
+data BlockStart { cursor: Cursor, change: Size = 0, removed_size: Size = 0, latest_before: Int }
+
+data Change { at: Size, removed: Size, added: Size }
+
+// What an event that isn't a key does. For an insertion, `second` is the size of its text.
+data Step { mark: u8, first: Int, second: Int }
+
+pub type Tape {
+  // How many events of the session come before the tape's first.
+  pub readonly first_position: Int,
+  marks: List<u8> = [],
+  pairs: List<(Int, Int)> = [],
+  texts: List<u8> = [],
+  pauses: List<u16> = [],
+  long_pauses: List<u64> = [],
+  starts: List<BlockStart>,
+
+  // The last event's time, and the latest time of any event up to there.
+  pub readonly last_time: Int,
+  pub readonly latest_time: Int,
+
+  // The text after the first `applied` changes, which is never before the playhead's block. Its
+  // selection is always the one at the end of the tape.
+  pub readonly document: Document,
+  changes: List<Change> = [],
+  applied: Size = 0,
+
+  // What the changes removed, and how much of that the applied ones did.
+  removed: List<u8> = [],
+  removed_size: Size = 0,
+
+  // What the other changes had added, with the next to be applied last.
+  undone: List<u8> = [],
+  playhead: Cursor,
+  block: Size = 0,
+  block_end: Size = 0,
+}
+
+pub fn Tape.new(take document: Document, first_position: Int, latest_time: Int) -> Tape {
+  playhead = Cursor { selection: document.selection, time: 0 }
+  starts: List<BlockStart> = [BlockStart { cursor: playhead, latest_before: latest_time }]
+  Tape { first_position, starts, last_time: 0, latest_time, document, playhead }
+}
+
+pub fn Tape.end_position(self) -> Int { @first_position + @marks.size }
+
+// The latest time of any event before the tape's first.
+pub fn Tape.latest_before(self) -> Int { @starts[0].latest_before }
+
+// About how many bytes the events take.
+pub fn Tape.footprint(self) -> Int {
+  3 * @marks.size
+    + @texts.size
+    + @removed.size
+    + 8 * (@long_pauses.size + 2 * @pairs.size + 3 * @changes.size + 10 * @starts.size)
+}
+
+// Brings the document up to the end of the tape, where a decoder needs it.
+pub fn Tape.wind_to_end(edit self) { @wind(@changes.size) }
+
+// Drops all the events, and leaves the playhead after them.
+pub fn Tape.forget(edit self) {
+  @wind_to_end()
+  @first_position = @end_position()
+  @marks.clear()
+  @pairs.clear()
+  @texts.clear()
+  @pauses.clear()
+  @long_pauses.clear()
+  @changes.clear()
+  @removed.clear()
+  (@applied, @removed_size, @block, @block_end) = (0, 0, 0, 0)
+  @starts.clear()
+  @begin_block()
+  @playhead = @starts[0].cursor
+}
+
+// A decoder calls this, then adds what the block's marks need and makes its changes, and then calls
+// `end_block`.
+pub fn Tape.begin_block(edit self) {
+  @wind_to_end()
+  cursor = Cursor {
+    mark: @marks.size,
+    pair: @pairs.size,
+    text: @texts.size,
+    long_pause: @long_pauses.size,
+    selection: @document.selection,
+    time: @last_time,
+  }
+
+  @starts.push(BlockStart {
+    cursor,
+    change: @changes.size,
+    removed_size: @removed.size,
+    latest_before: @latest_time,
+  })
+}
+
+pub fn Tape.add_pair(edit self, first: Int, second: Int) { @pairs.push((first, second)) }
+
+pub fn Tape.add_text(edit self, text: [u8]) { @texts.extend(text) }
+
+pub fn Tape.select(edit self, selection: Selection) { @document.select(selection) }
+
+// Replaces a range of the document.
+pub fn Tape.change(edit self, from: Size, to: Size, text: [u8]) {
+  @document.copy_to(from, to, edit @removed)
+  @document.replace(from, to, text)
+  @removed_size = @removed.size
+  if from == to and @changes.size > @starts[@starts.size - 1].change {
+    edit last = @changes[@changes.size - 1]
+    if last.at + last.added == from {
+      last.added += text.size
+      return
+    }
+  }
+
+  @changes.push(Change { at: from, removed: to - from, added: text.size })
+  @applied = @changes.size
+}
+
+// Adds the block's events, up to the first that's later than `time_limit`.
+pub simd fn Tape.end_block(edit self, block: Block, time_limit: Int) {
+  pauses = block.pauses[..block.count]
+  var all_bits = u64(0), total = u64(0)
+  for pause in pauses {
+    all_bits |= pause | (pause +% 1)
+    total = total +% pause
+  }
+
+  // Usually the pauses are all short, so the last event is the latest.
+  end_time = @last_time +% Int.wrap(total)
+  if all_bits <= u64(long_pause) and @last_time <= end_time <= time_limit and pauses.size > 0 {
+    for pause in pauses { @pauses.push(u16.wrap(pause)) }
+    (@last_time, @latest_time) = (end_time, max(@latest_time, end_time))
+  } else {
+    for pause in pauses {
+      time = @last_time +% Int.wrap(pause)
+      if time > time_limit { break }
+      if pause >= u64(long_pause) { @long_pauses.push(pause) }
+      @pauses.push(u16(min(pause, u64(long_pause))))
+      (@last_time, @latest_time) = (time, max(@latest_time, time))
+    }
+  }
+
+  @marks.extend(block.marks[..@pauses.size - @marks.size])
+}
+
+// Takes back the event that was added last, after which no more can be added.
+pub fn Tape.drop_last(edit self) {
+  @marks.pop()
+  @pauses.pop()
+}
+
+pub fn Tape.selection(self) -> Selection { @playhead.selection }
+
+// Whether `next` can be called without `enter_next_block`.
+pub fn Tape.is_ready(self) -> Bool { @playhead.mark < @block_end }
+
+// Gets ready for the next event, unless the playhead is at the end of the tape.
+pub fn Tape.enter_next_block(edit self) {
+  while not @is_ready() and @block + 1 < @starts.size { @enter(@block + 1) }
+  if @applied < @starts[@block].change { @wind(@starts[@block].change) }
+}
+
+fn Tape.enter(edit self, block: Size) {
+  @block = block
+  @block_end = @starts.get(block + 1)?.cursor.mark else @marks.size
+}
+
+pub inline fn Tape.next(edit self) -> Event {
+  time = @next_time()
+  @playhead.time = time
+  if @pauses[@playhead.mark] == long_pause { @playhead.long_pause += 1 }
+  mark = @marks[@playhead.mark]
+  if not is_key(mark) { return Event { time, action: @next_action() } }
+  at = @playhead.selection.head
+  @playhead.selection = Selection { anchor: at + 1, head: at + 1 }
+  @playhead.mark += 1
+  var text = ""
+  text.push(Ascii(mark))
+  Event { time, action: :insert(at, text) }
+}
+
+pub inline fn Tape.next_time(self) -> Int {
+  pause = @pauses[@playhead.mark]
+  if pause != long_pause { return @playhead.time +% Int(pause) }
+  @playhead.time +% Int.wrap(@long_pauses[@playhead.long_pause])
+}
+
+fn Tape.next_action(edit self) -> Action {
+  var cursor = @playhead
+  Step { mark, first, second } = @pass_step(edit cursor)
+  @playhead = cursor
+  if mark == deletion_mark { return :delete(first, second) }
+  if mark == selection_mark { return :select(first, second) }
+  text = @texts[cursor.text - second..cursor.text].utf8() else panic("a decoder checks each text")
+  :insert(first, text)
+}
+
+// Moves a cursor past an event that isn't a key, but leaves its time alone.
+inline fn Tape.pass_step(self, edit cursor: Cursor) -> Step {
+  mark = @marks[cursor.mark]
+  head = cursor.selection.head
+  cursor.mark += 1
+  var step = Step { mark: deletion_mark, first: head - 1, second: head }
+  if mark != backspace_mark {
+    (first, second) = @pairs[cursor.pair]
+    cursor.pair += 1
+    step = Step { mark, first, second }
+  }
+
+  if step.mark == selection_mark {
+    cursor.selection = Selection { anchor: step.first, head: step.second }
+  } else {
+    added = if step.mark == insertion_mark { step.second } else { 0 }
+    cursor.text += added
+    cursor.selection = Selection { anchor: step.first + added, head: step.first + added }
+  }
+
+  step
+}
+
+// Moves a cursor up to a mark, but leaves its time alone. `replace` is given each edit.
+inline fn Tape.pass(self, edit cursor: Cursor, end: Size, replace: fn(Int, Int, [u8])) {
+  while cursor.mark < end {
+    rest = @marks[cursor.mark..end]
+    keys = rest[..rest.find_where(mark => not is_key(mark)) else rest.size]
+    if keys.size > 0 {
+      head = cursor.selection.head
+      replace(head, head, keys)
+      cursor.selection = Selection { anchor: head + keys.size, head: head + keys.size }
+      cursor.mark += keys.size
+    }
+
+    if cursor.mark == end { return }
+    Step { mark, first, second } = @pass_step(edit cursor)
+    if mark == deletion_mark { replace(first, second, []) }
+    if mark == insertion_mark {
+      replace(first, first, @texts[cursor.text - second..cursor.text])
+    }
+  }
+}
+
+// Puts the playhead at a position that's on the tape.
+pub simd fn Tape.seek(edit self, position: Int) {
+  require @first_position <= position <= @end_position()
+
+  mark = position - @first_position
+  @enter(@starts.partition_point(start => start.cursor.mark <= mark) - 1)
+  @wind(@starts[@block].change)
+  var cursor = @starts[@block].cursor, short_total = 0, long_count = 0
+  for pause in @pauses[cursor.mark..mark] {
+    short_total = short_total +% Int(pause)
+    long_count += Int(pause == long_pause)
+  }
+
+  cursor.time = cursor.time +% (short_total - long_count * Int(long_pause))
+  for pause in @long_pauses[cursor.long_pause..][..long_count] {
+    cursor.time = cursor.time +% Int.wrap(pause)
+  }
+
+  cursor.long_pause += long_count
+  @pass(edit cursor, mark, (_, _, _) => {})
+  @playhead = cursor
+}
+
+// The position of the first event that's later than a time, or else the end of the tape.
+pub fn Tape.position_after(self, limit: Int) -> Int {
+  require @latest_before() <= limit
+
+  start = @starts[@starts.partition_point(each => each.latest_before <= limit) - 1].cursor
+  var time = start.time, long = start.long_pause
+  for offset, pause in @pauses[start.mark..] {
+    if pause == long_pause {
+      time = time +% Int.wrap(@long_pauses[long])
+      long += 1
+    } else {
+      time = time +% Int(pause)
+    }
+
+    if time > limit { return @first_position + start.mark + offset }
+  }
+
+  @end_position()
+}
+
+// The text at the playhead.
+pub simd fn Tape.text(self) -> Text {
+  start = @starts[@block]
+  var document = @document.copy_with_room(1024), removed_size = @removed_size
+  for change in reverse @changes[start.change..@applied] {
+    removed_size -= change.removed
+    document.replace(
+      change.at,
+      change.at + change.added,
+      @removed[removed_size..][..change.removed],
+    )
+  }
+
+  var cursor = start.cursor
+  @pass(edit cursor, @playhead.mark, (from, to, text) => document.replace(from, to, text))
+  document.into_text()
+}
+
+// Undoes or redoes changes, until the first `count` are applied.
+fn Tape.wind(edit self, count: Size) {
+  while @applied > count {
+    @applied -= 1
+    Change { at, removed, added } = @changes[@applied]
+    @removed_size -= removed
+    @document.copy_to(at, at + added, edit @undone)
+    @document.replace(at, at + added, @removed[@removed_size..][..removed])
+  }
+
+  while @applied < count {
+    Change { at, removed, added } = @changes[@applied]
+    @document.replace(at, at + removed, @undone[@undone.size - added..])
+    @undone.truncate(@undone.size - added)
+    @removed_size += removed
+    @applied += 1
+  }
+}
