@@ -1,0 +1,63 @@
+// Streams of bits, with the highest bit of each byte first.
+
+// The most that can be written or read at once.
+pub type Width = Int where 0 <= it <= 56
+
+// There's spare room after the last bit, so that eight bytes can always be stored at once.
+pub type BitWriter { buffer: List<u8> = [], position: Size = 0, recent: u64 = 0 }
+
+pub fn BitWriter.new() -> BitWriter { BitWriter {} }
+
+// The value has to fit in the width.
+pub inline fn BitWriter.put(edit self, value: u64, width: Width) {
+  at = @position >> 3
+  if at + 8 > @buffer.size { @buffer.grow_by(@buffer.size / 2 + 256, 0) }
+  @recent = (@recent <<% width) | value
+  @buffer.store_be64(at, (@recent <<% 1) <<% (63 - (@position & 7) - width))
+  @position += width
+}
+
+// Writes any number, as its width and then its digits.
+pub fn BitWriter.put_number(edit self, value: u64) {
+  width = value.bit_width()
+  @put(u64(width), 7)
+  @put(value >> 32, max(width - 32, 0))
+  @put(value & 0xffff_ffff, min(width, 32))
+}
+
+pub fn BitWriter.bytes(self) -> [u8] { @buffer[..(@position + 7) >> 3] }
+
+// It reads zeros after the end of its input.
+pub type BitReader { padded: List<u8>, position: Size = 0 }
+
+const padding = 8
+
+pub fn BitReader.new(input: [u8]) -> BitReader {
+  BitReader { padded: concat([input, [u8(0); padding]]) }
+}
+
+// The next 57 bits or more, at the top of the result.
+pub inline fn BitReader.peek(self) -> u64 {
+  (@padded.be64(@position >> 3) else 0) <<% (@position & 7)
+}
+
+pub inline fn BitReader.skip(edit self, width: Int) { @position += width }
+
+pub inline fn BitReader.read(edit self, width: Width) -> u64 {
+  value = top_bits(@peek(), width)
+  @skip(width)
+  value
+}
+
+pub fn BitReader.read_number(edit self) -> u64? {
+  width = Int(@read(7))
+  if width > 64 { return none }
+  high = @read(max(width - 32, 0))
+  (high << 32) | @read(min(width, 32))
+}
+
+pub fn BitReader.has_overrun(self) -> Bool { @position > 8 * (@padded.size - padding) }
+
+pub inline fn top_bits(bits: u64, width: Width) -> u64 { (bits >> 1) >> (63 - width) }
+
+pub inline fn low_bits(bits: u64, width: Width) -> u64 { bits & ((u64(1) << width) - 1) }
