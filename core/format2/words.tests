@@ -1,0 +1,55 @@
+import random
+
+const gradebook: Str = embed "../../bench/gradebook.py"
+
+// Writes each part as a stream, checks that it reads back, and returns the streams' sizes. Halfway
+// through each, it checks a preview of the rest too.
+fn sizes_of(parts: [List<u8>]) -> List<Int> {
+  var writer = WordWriter(), reader = WordReader(), text = empty_text(), sizes = List<Int>()
+  for part in parts {
+    text.extend(part[..part.size / 2])
+    writer.catch_up(text)
+    preview = writer.preview(text, part[part.size / 2..])
+    text.extend(part[part.size / 2..])
+    var previewer = copy reader
+    expect previewer.read(preview.bytes(), part.size) and previewer.padded[..text.size] == text
+
+    stream = writer.finish(edit text)
+    expect reader.read(stream, part.size) and reader.padded[..reader.size] == text
+    sizes.push(stream.size)
+  }
+
+  sizes
+}
+
+test "any bytes read back" (parts: List<List<u8>>) { _ = sizes_of(parts.first_items(4)) }
+
+test "texts that are full of repeats read back" (seed: u32, size: u8) {
+  var rng = random.new(seed)
+  phrases = List.filled_by(8, length => rng.bytes(1 + length * length).map(byte => byte % 4))
+  _ = sizes_of(List.filled_by(3, _ => List.filled_by(size, _ => phrases[rng.below(8)]).flatten()))
+}
+
+test "a text reads back when the oldest continuations are out of reach" {
+  var rng = random.new(1)
+  rare = concat(["\x7frare word\x7f"])
+  filler = rng.bytes((1 << 16) - rare.size + each(-1, 0, 1)).map(byte => 'a' + byte % 2)
+  _ = sizes_of([rare + filler, rare, rare])
+}
+
+test "a program takes under half its size, and much less the second time" {
+  [first, second] = sizes_of([copy gradebook.bytes, copy gradebook.bytes]) else panic("two parts")
+  expect first < gradebook.size / 2 and second < gradebook.size / 8
+}
+
+test "the code adapts to another alphabet" {
+  var rng = random.new(1)
+  text = Text.from_chars(List.filled_by(5000, _ => Char.of(u32(0x430 + rng.below(32))) else 'а'))
+  expect sizes_of([copy text.bytes])[0] < text.size * 6 / 10
+}
+
+test "no stream crashes the reader" (stream: List<u8>, size: u16) {
+  var reader = WordReader()
+  is_read = reader.read(stream, size)
+  expect reader.size == 1 + (if is_read { Int(size) } else { 0 })
+}
