@@ -52,6 +52,17 @@ pub Writer is Coder {
   }
 }
 
+// A symbol of a larger alphabet is coded by its share of this many parts.
+pub const share_bits = 15
+
+// Writes the symbol that has the parts from `start` up to `end`.
+pub inline fn Writer.put_share(edit self, start: u16, end: u16) {
+  step = @range >> share_bits
+  @low += step * Int(start)
+  @range = step * Int(end - start)
+  if @range < narrow_range { @advance() }
+}
+
 fn Writer.advance(edit self) {
   if @low >= full_range { carry(edit @output) }
   @output.put_be32(u32.wrap(@low >> 24))
@@ -113,8 +124,28 @@ pub Reader is Coder {
   }
 }
 
-fn Reader.advance(edit self) {
-  @take_bytes(4)
+// One of the next symbol's parts. A damaged stream may have none.
+pub inline fn Reader.part(self) -> Int? {
+  part = @offset / (@range >> share_bits)
+  if part < 1 << share_bits { part } else { none }
+}
+
+// Moves past the symbol that has that part.
+pub inline fn Reader.take_share(edit self, start: u16, end: u16) {
+  step = @range >> share_bits
+  @offset -= step * Int(start)
+  @range = step * Int(end - start)
+  if @range < narrow_range { @advance() }
+}
+
+inline fn Reader.advance(edit self) {
+  if @input.be32(@position) is some(word) {
+    @offset = (@offset << 32) | Int(word)
+    @position += 4
+  } else {
+    @take_bytes(4)
+  }
+
   @range <<= 32
 }
 

@@ -112,6 +112,13 @@ pub fn Document.line_break(self, at: Int) -> Int {
   from + @buffer[from + (@gap_end - @gap_start)..].find_or_end('\n')
 }
 
+// How many LFs a range has.
+pub inline fn Document.count_breaks(self, from: Int, to: Int) -> Int {
+  gap = @gap_end - @gap_start
+  @buffer[min(from, @gap_start)..min(to, @gap_start)].count(byte => byte == '\n')
+    + @buffer[max(from, @gap_start) + gap..max(to, @gap_start) + gap].count(byte => byte == '\n')
+}
+
 // The first position that has the text.
 pub fn Document.find(self, text: [u8]) -> Int? {
   if @buffer[..@gap_start].find_bytes(text) is some(at) { return at }

@@ -52,11 +52,7 @@ pub fn route_between(document: Document, from: Int, to: Int, goal: Int?) -> Rout
 }
 
 fn route_by_lines(document: Document, from: Int, to: Int, goal: Int?) -> Route? {
-  lines = if to > from {
-    count_breaks(document, from, to)
-  } else {
-    -count_breaks(document, to, from)
-  }
+  lines = if to > from { document.count_breaks(from, to) } else { -document.count_breaks(to, from) }
 
   line = line_at(document, document.line_start(to))
   if lines == 0 and to == word_left(document, from) { return Route { way: :word_left } }
@@ -119,24 +115,14 @@ fn line_at(document: Document, start: Int) -> Line {
   Line { start, end: if end > start and document.byte(end - 1) == '\r' { end - 1 } else { end } }
 }
 
-fn count_breaks(document: Document, from: Int, to: Int) -> Int {
-  var count = 0, at = document.line_break(from)
-  while at < to {
-    count += 1
-    at = document.line_break(at + 1)
-  }
-
-  count
-}
-
-fn indent_end(document: Document, line: Line) -> Int {
+pub fn indent_end(document: Document, line: Line) -> Int {
   var at = line.start
   while at < line.end and document.byte(at) is ' ' | '\t' { at += 1 }
   at
 }
 
 // These pass over whatever isn't a word, and then over a word, as Ctrl and an arrow do.
-fn word_left(document: Document, from: Int) -> Int {
+pub fn word_left(document: Document, from: Int) -> Int {
   limit = max(from - word_reach, 0)
   var at = from
   while at > limit and not is_word_byte(document.byte(at - 1)) { at -= 1 }
@@ -144,7 +130,7 @@ fn word_left(document: Document, from: Int) -> Int {
   at
 }
 
-fn word_right(document: Document, from: Int) -> Int {
+pub fn word_right(document: Document, from: Int) -> Int {
   limit = min(from + word_reach, document.size())
   var at = from
   while at < limit and not is_word_byte(document.byte(at)) { at += 1 }

@@ -216,7 +216,7 @@ fn Tape.next_action(edit self) -> Action {
   Step { mark, first, second } = @pass_step(edit cursor)
   @playhead = cursor
   if mark == deletion_mark { return :delete(first, second) }
-  if mark == selection_mark { return :select(first, second) }
+  if mark >= selection_mark { return :select(first, second) }
   text = @texts[cursor.text - second..cursor.text].utf8() else panic("a decoder checks each text")
   :insert(first, text)
 }
@@ -233,7 +233,7 @@ inline fn Tape.pass_step(self, edit cursor: Cursor) -> Step {
     step = Step { mark, first, second }
   }
 
-  if step.mark == selection_mark {
+  if step.mark >= selection_mark {
     cursor.selection = Selection { anchor: step.first, head: step.second }
   } else {
     added = if step.mark == insertion_mark { step.second } else { 0 }

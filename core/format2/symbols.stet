@@ -1,0 +1,125 @@
+// Codes one of sixteen symbols in a single step of the range coder, and numbers on top of that.
+//
+// As with coder.stet, a model is written once for any Channel. It passes the value that it wants to
+// write, and goes on with the value that comes back.
+import masks
+import ../coder { Reader, Writer, share_bits }
+import ./bits { BitReader, BitWriter, Width, low_bits }
+
+pub const symbol_count = 16
+pub type Symbol = Int where 0 <= it < symbol_count
+
+const part_count = 1 << share_bits
+
+// How likely each symbol is. It has the parts from its own start up to the next, and at least one.
+pub type Shares { starts: [u16; symbol_count + 1] = even_starts(), seen: u16 = 0 }
+
+pub fn Shares.new() -> Shares { Shares {} }
+
+fn even_starts() -> [u16; symbol_count + 1] {
+  var starts = [u16(0); symbol_count + 1]
+  for symbol in 0..=symbol_count { starts[symbol] = u16(symbol * part_count / symbol_count) }
+  starts
+}
+
+// For each symbol, the starts that would give it all the parts that the others can spare.
+const goals: List<List<i16>> = List.filled_by(symbol_count, symbol => {
+  List.filled_by(symbol_count, other => {
+    i16(if other <= symbol { other } else { part_count - symbol_count + other })
+  })
+})
+
+const all_goals: List<i16> = goals.flatten()
+
+// The shares move quickly at first, and then settle.
+inline fn Shares.learn(edit self, symbol: Symbol) {
+  shift = (@seen + 3).bit_width() & 7
+  goal = all_goals[symbol * symbol_count..][..symbol_count]
+  var starts = [i16(0); symbol_count]
+  for lane in 0..symbol_count { starts[lane] = i16.wrap(@starts[lane]) }
+  for lane in 0..symbol_count { starts[lane] +%= (goal[lane] -% starts[lane]) >> shift }
+  for lane in 0..symbol_count { @starts[lane] = u16.wrap(starts[lane]) }
+  @seen = min(@seen + 1, 60)
+}
+
+pub trait Channel {
+  is_writing(self) -> Bool
+  symbol(edit self, edit shares: Shares, wanted: Symbol) -> Symbol
+
+  // Codes the lowest bits of a number as they are.
+  digits(edit self, width: Width, wanted: u64) -> u64
+}
+
+pub type SymbolWriter { coder: Writer = Writer(), bits: BitWriter = BitWriter() }
+
+pub fn SymbolWriter.new() -> SymbolWriter { SymbolWriter {} }
+
+// The symbols and the digits are separate streams.
+pub fn SymbolWriter.symbol_bytes(self) -> List<u8> { @coder.bytes() }
+
+pub fn SymbolWriter.digit_bytes(self) -> [u8] { @bits.bytes() }
+
+pub SymbolWriter is Channel {
+  fn is_writing(self) -> Bool { true }
+
+  inline fn symbol(edit self, edit shares: Shares, wanted: Symbol) -> Symbol {
+    @coder.put_share(shares.starts[wanted], shares.starts[wanted + 1])
+    shares.learn(wanted)
+    wanted
+  }
+
+  inline fn digits(edit self, width: Width, wanted: u64) -> u64 {
+    @bits.put(low_bits(wanted, width), width)
+    low_bits(wanted, width)
+  }
+}
+
+pub type SymbolReader { coder: Reader, bits: BitReader, has_strayed: Bool = false }
+
+pub fn SymbolReader.new(symbols: [u8], digits: [u8]) -> SymbolReader {
+  SymbolReader { coder: Reader(symbols), bits: BitReader(digits) }
+}
+
+// Whether it has read something that no writer wrote, so that its answers mean nothing.
+pub inline fn SymbolReader.is_lost(self) -> Bool {
+  @has_strayed or @coder.has_overrun() or @bits.has_overrun()
+}
+
+pub SymbolReader is Channel {
+  fn is_writing(self) -> Bool { false }
+
+  inline fn symbol(edit self, edit shares: Shares, _wanted: Symbol) -> Symbol {
+    part = @coder.part() else {
+      @has_strayed = true
+      return 0
+    }
+
+    later = masks.bitmask_x16(lane => i16.wrap(shares.starts[lane]) > i16.wrap(part))
+    symbol = Symbol(later.trailing_zeros() - 1)
+    @coder.take_share(shares.starts[symbol], shares.starts[symbol + 1])
+    shares.learn(symbol)
+    symbol
+  }
+
+  inline fn digits(edit self, width: Width, _wanted: u64) -> u64 { @bits.read(width) }
+}
+
+// Widths from this one up share a symbol.
+const wide = symbol_count - 1
+
+// Codes a number as its width in bits, and then the digits after its leading 1.
+pub inline fn code_number(edit channel: any Channel, edit widths: Shares, wanted: Int) -> Int {
+  var width: Int = channel.symbol(edit widths, min(wanted.bit_width(), wide))
+  if width == wide {
+    width = min(wide + Int(channel.digits(6, u64.wrap(wanted.bit_width() - wide))), 57)
+  }
+
+  ((1 << width) >> 1) | Int(channel.digits(max(width - 1, 0), u64(wanted)))
+}
+
+// Codes the difference between two sizes.
+pub inline fn code_signed(edit channel: any Channel, edit widths: Shares, wanted: Int) -> Int {
+  size = code_number(edit channel, edit widths, wanted.abs())
+  is_negative = channel.digits(Int(size > 0), u64(wanted < 0)) == 1
+  if is_negative { -size } else { size }
+}
