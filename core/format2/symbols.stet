@@ -44,6 +44,9 @@ inline fn Shares.learn(edit self, symbol: Symbol) {
 
 pub trait Channel {
   is_writing(self) -> Bool
+
+  // Whether a reader has read something that no writer wrote, so that its answers mean nothing.
+  is_lost(self) -> Bool
   symbol(edit self, edit shares: Shares, wanted: Symbol) -> Symbol
 
   // Codes the lowest bits of a number as they are.
@@ -61,6 +64,7 @@ pub fn SymbolWriter.digit_bytes(self) -> [u8] { @bits.bytes() }
 
 pub SymbolWriter is Channel {
   fn is_writing(self) -> Bool { true }
+  fn is_lost(self) -> Bool { false }
 
   inline fn symbol(edit self, edit shares: Shares, wanted: Symbol) -> Symbol {
     @coder.put_share(shares.starts[wanted], shares.starts[wanted + 1])
@@ -80,13 +84,9 @@ pub fn SymbolReader.new(symbols: [u8], digits: [u8]) -> SymbolReader {
   SymbolReader { coder: Reader(symbols), bits: BitReader(digits) }
 }
 
-// Whether it has read something that no writer wrote, so that its answers mean nothing.
-pub inline fn SymbolReader.is_lost(self) -> Bool {
-  @has_strayed or @coder.has_overrun() or @bits.has_overrun()
-}
-
 pub SymbolReader is Channel {
   fn is_writing(self) -> Bool { false }
+  inline fn is_lost(self) -> Bool { @has_strayed or @coder.has_overrun() or @bits.has_overrun() }
 
   inline fn symbol(edit self, edit shares: Shares, _wanted: Symbol) -> Symbol {
     part = @coder.part() else {

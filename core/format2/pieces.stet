@@ -1,0 +1,152 @@
+// Codes a long text as pieces, most of which refer to text that both sides already have.
+//
+// The history is all the text that words.stet has coded: what was typed and kept, and what was new
+// in a paste or a checkpoint.
+import ../document { Document }
+import ../event { Unplayable }
+import ./repeats { Index }
+import ./symbols { Channel, Shares, code_number, code_signed }
+
+// A shorter deletion is soon typed again, so it isn't kept.
+const min_kept = 25
+
+// Where a piece comes from. A fresh one is the next text in the history.
+pub type Source = fresh | history | document | last_deletion | itself
+
+// `place` is where it starts in the history, the document, or the text so far.
+pub data Piece { source: Source, size: Size, place: Size = 0 }
+
+pub type Pieces {
+  last_deletion: List<u8> = [],
+  last_source: Source = :fresh,
+  sources: [Shares; Source.all.size] = [Shares(); Source.all.size],
+  sizes: Shares = Shares(),
+
+  // A piece often starts near where the last one from its source ended.
+  ends: [Size; Source.all.size] = [0; Source.all.size],
+  places: [Shares; Source.all.size] = [Shares(); Source.all.size],
+}
+
+pub fn Pieces.new() -> Pieces { Pieces {} }
+
+// Takes note of a deletion, before the document changes.
+pub inline fn Pieces.note_deletion(edit self, document: Document, from: Int, to: Int) {
+  if to - from < min_kept { return }
+  @last_deletion.clear()
+  document.copy_to(from, to, edit @last_deletion)
+}
+
+// Finds a whole paste in the last deletion or the document.
+pub fn Pieces.find(self, document: Document, text: [u8]) -> Piece? {
+  if @last_deletion.starts_with(text) { return Piece { source: :last_deletion, size: text.size } }
+  Piece { source: :document, size: text.size, place: try document.find(text) }
+}
+
+// Splits a text into pieces, and adds the fresh ones to the history. `offset` is how much of a
+// longer text comes before it.
+pub fn plan(
+  edit index: Index,
+  edit history: List<u8>,
+  text: [u8],
+  offset: Size,
+  edit pieces: List<Piece>,
+) {
+  var done = 0
+  for repeat in index.repeats(history, text) {
+    add_fresh(edit history, text[done..repeat.offset], edit pieces)
+    pieces.push(
+      if repeat.is_in_history {
+        Piece { source: :history, size: repeat.size, place: repeat.source }
+      } else {
+        Piece { source: :itself, size: repeat.size, place: offset + repeat.source }
+      }
+    )
+
+    done = repeat.offset + repeat.size
+  }
+
+  add_fresh(edit history, text[done..], edit pieces)
+}
+
+// Only the writer knows a fresh piece's place.
+fn add_fresh(edit history: List<u8>, text: [u8], edit pieces: List<Piece>) {
+  if text.is_empty() { return }
+  pieces.push(Piece { source: :fresh, size: text.size, place: history.size })
+  history.extend(text)
+}
+
+// Writes the pieces of a text whose size the reader knows.
+pub simd fn Pieces.write(edit self, edit channel: any Channel, pieces: [Piece]) {
+  var left = pieces.sum(piece => Int(piece.size))
+  for piece in pieces {
+    _ = @code(edit channel, left, piece) catch _ { panic("any piece can be written") }
+    left -= piece.size
+  }
+}
+
+inline fn Pieces.code(edit self, edit channel: any Channel, left: Size, wanted: Piece) -> Piece
+    fails Unplayable {
+  rank = channel.symbol(edit @sources[Int(@last_source)], Int(wanted.source))
+  source = Source.all.get(rank) else fail :damaged
+
+  // A size of 0 stands for all that's left.
+  size = code_number(edit channel, edit @sizes, if wanted.size == left { 0 } else { wanted.size })
+  if size >= left { fail :damaged }
+  var piece = Piece { source, size: if size == 0 { left } else { size } }
+  if source is not :fresh | :last_deletion {
+    step = code_signed(edit channel, edit @places[rank], wanted.place - @ends[rank])
+    piece.place = Size.of(@ends[rank] + step) else fail :damaged
+    @ends[rank] = Size.of(piece.place + piece.size) else fail :damaged
+  }
+
+  @last_source = source
+  piece
+}
+
+// Reads a text of `size` bytes. The history has been used up to `used`, and has fresh text after
+// that.
+pub simd fn Pieces.read(
+  edit self,
+  edit channel: any Channel,
+  document: Document,
+  history: [u8],
+  edit used: Int,
+  size: Size,
+) -> List<u8> fails Unplayable {
+  var text = List<u8>()
+  text.reserve_exact(min(size, document.size() + history.size))
+  while text.size < size {
+    piece = @code(edit channel, size - text.size, Piece { source: :fresh, size: 0 })
+    if channel.is_lost() { fail :damaged }
+    end = piece.place + piece.size
+    match piece.source {
+      :fresh => {
+        text.extend(history.slice(used, used + piece.size) else fail :damaged)
+        used += piece.size
+      }
+      :history => text.extend(history[..used].slice(piece.place, end) else fail :damaged)
+      :last_deletion => text.extend(@last_deletion.slice(0, end) else fail :damaged)
+      :document => {
+        if end > document.size() { fail :damaged }
+        document.copy_to(piece.place, end, edit text)
+      }
+      :itself => {
+        if piece.place >= text.size { fail :damaged }
+        repeat(edit text, piece.place, piece.size)
+      }
+    }
+  }
+
+  text
+}
+
+// Adds `size` bytes from a place in the text, which may run on into those that are being added.
+fn repeat(edit text: List<u8>, from: Size, size: Size) {
+  var to = text.size
+  text.grow_by(size, 0)
+  while to < text.size {
+    count = min(to - from, text.size - to)
+    text.copy_items(from, to, count)
+    to += count
+  }
+}
