@@ -23,8 +23,15 @@ pub type Count = Int where 0 <= it <= block_size
 // A pause is the time since the event before, modulo 2^64.
 pub data Block {
   count: Count = 0,
-  marks: [u8; block_size] = [0; block_size],
+
+  // There's room after the last, so that marks can be copied in 32 at a time.
+  marks: [u8; block_size + 32] = [0; block_size + 32],
   pauses: [u64; block_size] = [0; block_size],
+}
+
+pub inline fn Block.add(edit self, mark: u8) {
+  @marks[@count] = mark
+  @count += 1
 }
 
 pub fn is_key(mark: u8) -> Bool { mark < 0x80 }

@@ -22,9 +22,8 @@ pub fn Stream.read_block(edit self, edit tape: Tape, edit block: Block, limit: I
   while block.count < limit and work < work_limit(tape.document.size()) {
     event = @model.code_event(edit @reader, tape.document, unknown_event)
     work += tape.document.work_of(event.action)
-    block.marks[block.count] = record(edit tape, event.action)
     block.pauses[block.count] = u64.wrap(event.time -% time)
-    block.count += 1
+    block.add(record(edit tape, event.action))
     time = event.time
   }
 }

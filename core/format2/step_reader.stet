@@ -1,0 +1,268 @@
+// Reads steps, and puts their events on a tape.
+part of steps
+
+import ../event { Unplayable }
+import ../tape { Tape }
+import ./symbols { SymbolReader }
+
+pub type StepReader {
+  channel: SymbolReader,
+  model: Model = Model {},
+  max_size: Size,
+
+  // How much of the history has been used, and where this segment's part of it ends.
+  used: Int,
+  history_end: Size,
+
+  // Whether that part is all ASCII, which saves checking each step's text.
+  is_ascii: Bool,
+
+  // The history from here on has been typed before the cursor, but isn't in the document yet.
+  typed_from: Int = 0,
+  selection: Selection = Selection {},
+
+  // How much this block has pasted.
+  pasted: Int = 0,
+}
+
+// The segment's text is the part of the history from `start` up to `end`.
+pub fn StepReader.new(
+  take channel: SymbolReader,
+  history: [u8],
+  start: Size,
+  end: Size,
+  max_size: Size,
+) -> StepReader {
+  StepReader {
+    channel,
+    max_size,
+    used: start,
+    history_end: end,
+    is_ascii: history[start..end].is_ascii(),
+  }
+}
+
+// Reads the checkpoint that the steps start from. Its pieces may come from the `previous` one.
+pub simd fn StepReader.read_checkpoint(edit self, history: [u8], previous: Document) -> Document
+    fails Unplayable {
+  size = @model.code_paste_size(edit @channel, 0)
+  anchor = @model.code_paste_size(edit @channel, 0)
+  head = @model.code_paste_size(edit @channel, 0)
+  if @channel.is_lost() { fail :damaged }
+  if size > @max_size { fail :too_large(@max_size) }
+  bytes = @model.pieces.read(edit @channel, previous, history[..@history_end], edit @used, size)
+  var document = Document(bytes.into_text() else fail :damaged)
+  document.check(:select(anchor, head)) catch _ { fail :damaged }
+  @selection = Selection { anchor, head }
+  document.select(@selection)
+  document
+}
+
+// Decodes the marks of a block of up to `limit` events. If it fails, the block has those before
+// that. The history has to have 32 bytes after its end.
+pub simd fn StepReader.read_block(
+  edit self,
+  edit tape: Tape,
+  edit block: Block,
+  limit: Int,
+  history: [u8],
+) fails Unplayable {
+  (@typed_from, @pasted) = (@used, 0)
+  loop {
+    ending = @model.code_ending(edit @channel, :block_end) else fail :damaged
+    @read_keys(tape, edit block, limit, history, ending)
+    if ending is :block_end { break }
+    if block.count == limit { fail :damaged }
+    match ending {
+      :line | :burst => @read_burst(edit tape, edit block, history)
+      :slip => @read_slip(tape, edit block, limit)
+      :echo => @select(edit tape, edit block, @selection, echo_mark)
+      else => {
+        @end_typing(edit tape, history)
+        @read_other(edit tape, edit block, limit, history, ending)
+      }
+    }
+  }
+
+  if block.count == 0 { fail :damaged }
+  @end_typing(edit tape, history)
+  tape.select(@selection)
+}
+
+// How many more bytes the document may take.
+inline fn StepReader.room(self, tape: Tape) -> Int {
+  @max_size - tape.document.size() - (@used - @typed_from)
+}
+
+inline fn StepReader.put_cursor(edit self, at: Int) {
+  @selection = Selection { anchor: at, head: at }
+}
+
+inline fn StepReader.read_keys(
+  edit self,
+  tape: Tape,
+  edit block: Block,
+  limit: Int,
+  history: [u8],
+  ending: Ending,
+) fails Unplayable {
+  text = history[@used..@history_end]
+  count = if ending is :line {
+    text.find('\n') else fail :damaged
+  } else {
+    @model.code_key_count(edit @channel, 0)
+  }
+
+  if @channel.is_lost() or count > min(limit - block.count, text.size) { fail :damaged }
+  if count == 0 { return }
+  if not @is_ascii and not text[..count].is_ascii() { fail :damaged }
+  for offset in 0..count by 32 {
+    block.marks[block.count + offset..][..32].copy_from(history[@used + offset..][..32])
+  }
+
+  @count_keys(tape, edit block, count)
+  @used += count
+  @put_cursor(@selection.head + count)
+}
+
+// Counts the keys whose marks have just been put in the block, as far as there's room for them.
+inline fn StepReader.count_keys(self, tape: Tape, edit block: Block, count: Int) fails Unplayable {
+  room = @room(tape)
+  block.count += min(count, room)
+  if count > room { fail :too_large(@max_size) }
+}
+
+inline fn StepReader.read_burst(edit self, edit tape: Tape, edit block: Block, history: [u8])
+    fails Unplayable {
+  size = @model.code_size(edit @channel, 0)
+  text = history[..@history_end].slice(@used, @used + size) else fail :damaged
+  if not @is_ascii and text.utf8() is none { fail :damaged }
+  if size > @room(tape) { fail :too_large(@max_size) }
+  tape.add_pair(@selection.head, size)
+  tape.add_text(text)
+  block.add(insertion_mark)
+  @used += size
+  @put_cursor(@selection.head + size)
+}
+
+inline fn StepReader.read_slip(edit self, tape: Tape, edit block: Block, limit: Int)
+    fails Unplayable {
+  count = @model.code_size(edit @channel, 0)
+  if count > max_slip or 2 * count > limit - block.count { fail :damaged }
+  for at in block.count..block.count + count {
+    block.marks[at] = code_slipped_key(edit @channel, 0)
+  }
+
+  @count_keys(tape, edit block, count)
+  block.marks[block.count..][..8].fill(backspace_mark)
+  block.count += count
+  @put_cursor(@selection.head)
+}
+
+inline fn StepReader.select(
+  edit self,
+  edit tape: Tape,
+  edit block: Block,
+  to: Selection,
+  mark: u8,
+) {
+  tape.add_pair(to.anchor, to.head)
+  block.add(mark)
+  @selection = to
+}
+
+// Puts what has been typed into the document, as one edit.
+inline fn StepReader.end_typing(edit self, edit tape: Tape, history: [u8]) {
+  if @used == @typed_from { return }
+  at = @selection.head - (@used - @typed_from)
+  @replace(edit tape, at, at, history[@typed_from..@used])
+}
+
+simd fn StepReader.replace(edit self, edit tape: Tape, from: Size, to: Size, text: [u8]) {
+  tape.change(from, to, text)
+  @model.jumps.note_edit(from, to, text.size)
+  @typed_from = @used
+}
+
+// Reads an ending that needs the document.
+inline fn StepReader.read_other(
+  edit self,
+  edit tape: Tape,
+  edit block: Block,
+  limit: Int,
+  history: [u8],
+  ending: Ending,
+) fails Unplayable {
+  Selection { anchor, head } = @selection
+  match ending {
+    :move | :extend_selection | :new_selection => {
+      var to = Selection { anchor, head: 0 }
+      if ending is :new_selection {
+        to.anchor = @read_jump(tape, :anchor, head)
+        to.head = @read_jump(tape, :other_end, to.anchor)
+      } else {
+        to.head = @read_jump(tape, if ending is :move { :move } else { :extend }, head)
+        if ending is :move { to.anchor = to.head }
+      }
+
+      mark = if @model.jumps.was_arrow() { arrow_mark } else { selection_mark }
+      @select(edit tape, edit block, to, mark)
+    }
+    :backspaces => {
+      count = @model.code_size(edit @channel, 0)
+      if count > min(limit - block.count, head) { fail :damaged }
+      for at in head - count..head {
+        if tape.document.byte(at) >= 0x80 { fail :damaged }
+      }
+
+      for _ in 0..count { block.add(backspace_mark) }
+      @replace(edit tape, head - count, head, [])
+      @put_cursor(head - count)
+    }
+    :delete_selection => @delete(edit tape, edit block, anchor, head)
+    :delete_from_cursor => @delete(edit tape, edit block, head, @read_jump(tape, :other_end, head))
+    :delete_elsewhere => {
+      end = @read_jump(tape, :edit_at, head)
+      @delete(edit tape, edit block, end, @read_jump(tape, :other_end, end))
+    }
+    :burst_elsewhere => {
+      @put_cursor(@read_jump(tape, :edit_at, head))
+      @read_burst(edit tape, edit block, history)
+    }
+    :paste => @read_paste(edit tape, edit block, history[..@history_end])
+    :line | :burst | :slip | :echo | :block_end => panic("these don't need the document")
+  }
+}
+
+inline fn StepReader.read_jump(edit self, tape: Tape, purpose: Purpose, from: Int) -> Int
+    fails Unplayable {
+  @model.jumps.code(edit @channel, tape.document, purpose, from, 0)
+}
+
+// The ends may be in either order.
+fn StepReader.delete(edit self, edit tape: Tape, edit block: Block, one_end: Int, other_end: Int) {
+  (from, to) = (min(one_end, other_end), max(one_end, other_end))
+  @model.pieces.note_deletion(tape.document, from, to)
+  tape.add_pair(from, to)
+  block.add(deletion_mark)
+  @replace(edit tape, from, to, [])
+  @put_cursor(from)
+}
+
+simd fn StepReader.read_paste(edit self, edit tape: Tape, edit block: Block, history: [u8])
+    fails Unplayable {
+  at = @read_jump(tape, :edit_at, @selection.head)
+  size = @model.code_paste_size(edit @channel, 0)
+
+  // The tape keeps all of a block's pastes, so one that should have ended could use up the memory.
+  if @channel.is_lost() or @pasted >= work_limit(@max_size) { fail :damaged }
+  if size > @room(tape) { fail :too_large(@max_size) }
+  @pasted += size
+  text = @model.pieces.read(edit @channel, tape.document, history, edit @used, size)
+  if text.utf8() is none { fail :damaged }
+  tape.add_pair(at, size)
+  tape.add_text(text)
+  block.add(insertion_mark)
+  @replace(edit tape, at, at, text)
+  @put_cursor(at + size)
+}

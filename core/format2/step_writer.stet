@@ -1,0 +1,290 @@
+// Gathers events into steps, and writes each step once it has ended.
+part of steps
+
+import ../block {
+  Block, arrow_mark, backspace_mark, deletion_mark, echo_mark, insertion_mark, selection_mark,
+  work_limit,
+}
+import ../document { Document }
+import ../event { Action, Event, Selection }
+import ./pauses { PauseWriter }
+import ./pieces { Piece, plan }
+import ./repeats { Index }
+import ./symbols { SymbolWriter }
+
+pub type StepWriter {
+  pub readonly channel: SymbolWriter = SymbolWriter(),
+  pub readonly pauses: PauseWriter = PauseWriter(),
+  model: Model = Model {},
+
+  // The open block, how many bytes its edits have moved, and how many events came before it.
+  block: Block = Block {},
+  work: Int = 0,
+  closed_count: Size = 0,
+
+  // `add_key` may fill the block up to here.
+  key_limit: Int = 0,
+
+  // Where the open step starts in the block, and how many backspaces have come after its keys.
+  step_start: Int = 0,
+  erased: Int = 0,
+
+  // Where the latest stretch of typing began, and how many bytes of it have been written.
+  typed_at: Size = 0,
+  typed_size: Size = 0,
+
+  // The time that the first pause counts from, the last event's time, and the latest of any.
+  pub readonly start_time: Int,
+  pub readonly last_time: Int,
+  pub readonly latest_time: Int,
+
+  // How many pasted bytes weren't references.
+  pub readonly fresh_size: Size = 0,
+}
+
+// Starts with a checkpoint, whose text is made of the pieces.
+pub fn StepWriter.new(
+  pieces: [Piece],
+  selection: Selection,
+  start_time: Int,
+  latest_time: Int,
+) -> StepWriter {
+  var writer = StepWriter {
+    start_time,
+    last_time: start_time,
+    latest_time,
+    typed_at: selection.head,
+  }
+
+  for number in [pieces.sum(piece => Int(piece.size)), selection.anchor, selection.head] {
+    _ = writer.model.code_paste_size(edit writer.channel, number)
+  }
+
+  writer.model.pieces.write(edit writer.channel, pieces)
+  writer
+}
+
+pub fn StepWriter.event_count(self) -> Size { @closed_count + @block.count }
+
+// Sets the clock, before the session's first event.
+pub fn StepWriter.start_at(edit self, time: Int) { (@start_time, @last_time) = (time, time) }
+
+// Lets up to `count` keys go through `add_key`, until the next call of `add`.
+pub fn StepWriter.allow_keys(edit self, count: Int, document_size: Size) {
+  is_open = @erased == 0 and @work < work_limit(document_size)
+  @key_limit = if is_open { min(@block.count + count, block_size) } else { 0 }
+}
+
+// The quick way to add one byte that's typed at the cursor. If it returns false, use `add`.
+pub inline fn StepWriter.add_key(edit self, key: u8, time: Int) -> Bool {
+  if @block.count >= @key_limit or key == '\n' { return false }
+  @add_mark(key, time)
+  true
+}
+
+inline fn StepWriter.add_mark(edit self, mark: u8, time: Int) {
+  count = @block.count
+  @block.pauses[count] = u64.wrap(time -% @last_time)
+  @block.marks[count] = mark
+  @block.count = count + 1
+  (@last_time, @latest_time) = (time, max(@latest_time, time))
+}
+
+// Adds any event that fits the document, which the caller then has to apply.
+pub simd fn StepWriter.add(
+  edit self,
+  edit history: List<u8>,
+  edit index: Index,
+  document: Document,
+  event: Event,
+) {
+  if @block.count == block_size or @work >= work_limit(document.size()) { @end_block(edit history) }
+  @work += document.work_of(event.action)
+  head = document.selection.head
+  if event.action is :delete(from, to) and to == head and from == to - 1 {
+    @erased += 1
+    @add_mark(backspace_mark, event.time)
+    return
+  }
+
+  if @erased > 0 { @end_erasing(edit history) }
+  mark = match event.action {
+    :insert(at, text) if at == head and text.size == 1 and text[0] != '\n' => {
+      @add_mark(text[0], event.time)
+      return
+    }
+    :insert(at, text) if at == head and 1 <= text.size <= max_burst => {
+      @end_keys(edit history, if text[0] == '\n' { :line } else { :burst }, @block.count)
+      @write_burst(edit history, text)
+      insertion_mark
+    }
+    :insert(at, text) => @write_insertion(edit history, edit index, document, at, text)
+    :delete(from, to) => @write_deletion(edit history, document, from, to)
+    :select(anchor, to) => @write_selection(edit history, document, anchor, to)
+  }
+
+  @add_mark(mark, event.time)
+  @step_start = @block.count
+}
+
+// Writes all the events that are waiting.
+pub simd fn StepWriter.end_block(edit self, edit history: List<u8>) {
+  if @block.count == 0 { return }
+  if @erased > 0 { @end_erasing(edit history) }
+  @end_keys(edit history, :block_end, @block.count)
+  @end_typing()
+  @pauses.write(edit @block)
+  @closed_count += @block.count
+  (@block.count, @step_start, @work, @key_limit) = (0, 0, 0, 0)
+}
+
+// Writes the start of a step, whose keys go up to `end` in the block.
+inline fn StepWriter.end_keys(edit self, edit history: List<u8>, ending: Ending, end: Int) {
+  keys = @block.marks[@step_start..end]
+  _ = @model.code_ending(edit @channel, ending)
+  if ending is not :line { _ = @model.code_key_count(edit @channel, keys.size) }
+  if keys.size > 0 { history.extend(keys) }
+  @typed_size += keys.size
+}
+
+inline fn StepWriter.write_burst(edit self, edit history: List<u8>, text: [u8]) {
+  _ = @model.code_size(edit @channel, text.size)
+  history.extend(text)
+  @typed_size += text.size
+}
+
+// A stretch of typing counts as one edit.
+inline fn StepWriter.end_typing(edit self) {
+  if @typed_size > 0 { @note_edit(@typed_at, @typed_at, @typed_size) }
+}
+
+simd fn StepWriter.note_edit(edit self, from: Size, to: Size, added: Size) {
+  @model.jumps.note_edit(from, to, added)
+  (@typed_at, @typed_size) = (from + added, 0)
+}
+
+simd fn StepWriter.end_erasing(edit self, edit history: List<u8>) {
+  keys_end = @block.count - @erased
+  if @erased <= min(keys_end - @step_start, max_slip) {
+    @end_keys(edit history, :slip, keys_end - @erased)
+    _ = @model.code_size(edit @channel, @erased)
+    for key in @block.marks[keys_end - @erased..keys_end] {
+      _ = code_slipped_key(edit @channel, key)
+    }
+  } else {
+    @end_keys(edit history, :backspaces, keys_end)
+    _ = @model.code_size(edit @channel, @erased)
+    @end_typing()
+    @note_edit(@typed_at - @erased, @typed_at, 0)
+  }
+
+  (@step_start, @erased) = (@block.count, 0)
+}
+
+// These three write a whole step, and return its last event's mark.
+simd fn StepWriter.write_insertion(
+  edit self,
+  edit history: List<u8>,
+  edit index: Index,
+  document: Document,
+  at: Int,
+  text: [u8],
+) -> u8 {
+  is_burst = 1 <= text.size <= max_burst
+  @end_keys(edit history, if is_burst { :burst_elsewhere } else { :paste }, @block.count)
+  @end_typing()
+  @write_jump(document, :edit_at, document.selection.head, at)
+  @typed_at = at
+  if is_burst {
+    @write_burst(edit history, text)
+    return insertion_mark
+  }
+
+  var pieces = List<Piece>()
+  if text.size > 0 and @model.pieces.find(document, text) is some(piece) {
+    pieces.push(piece)
+  } else {
+    size_before = history.size
+    plan(edit index, edit history, text, 0, edit pieces)
+    @fresh_size += history.size - size_before
+  }
+
+  _ = @model.code_paste_size(edit @channel, text.size)
+  @model.pieces.write(edit @channel, pieces)
+  @note_edit(at, at, text.size)
+  insertion_mark
+}
+
+simd fn StepWriter.write_deletion(
+  edit self,
+  edit history: List<u8>,
+  document: Document,
+  from: Int,
+  to: Int,
+) -> u8 {
+  Selection { anchor, head } = document.selection
+  ending: Ending = if from == min(anchor, head) and to == max(anchor, head) {
+    :delete_selection
+  } else if from == head or to == head {
+    :delete_from_cursor
+  } else {
+    :delete_elsewhere
+  }
+
+  @end_keys(edit history, ending, @block.count)
+  @end_typing()
+  if ending is :delete_from_cursor {
+    @write_jump(document, :other_end, head, if to == head { from } else { to })
+  } else if ending is :delete_elsewhere {
+    @write_jump(document, :edit_at, head, to)
+    @write_jump(document, :other_end, to, from)
+  }
+
+  @model.pieces.note_deletion(document, from, to)
+  @note_edit(from, to, 0)
+  deletion_mark
+}
+
+inline fn StepWriter.write_selection(
+  edit self,
+  edit history: List<u8>,
+  document: Document,
+  anchor: Int,
+  head: Int,
+) -> u8 {
+  before = document.selection
+  ending: Ending = if before == (Selection { anchor, head }) {
+    :echo
+  } else if anchor == head {
+    :move
+  } else if anchor == before.anchor {
+    :extend_selection
+  } else {
+    :new_selection
+  }
+
+  @end_keys(edit history, ending, @block.count)
+  if ending is :echo { return echo_mark }
+  @end_typing()
+  if ending is :new_selection {
+    @write_jump(document, :anchor, before.head, anchor)
+    @write_jump(document, :other_end, anchor, head)
+  } else {
+    @write_jump(document, if ending is :move { :move } else { :extend }, before.head, head)
+  }
+
+  @typed_at = head
+  if @model.jumps.was_arrow() { arrow_mark } else { selection_mark }
+}
+
+inline fn StepWriter.write_jump(
+  edit self,
+  document: Document,
+  purpose: Purpose,
+  from: Int,
+  to: Int,
+) {
+  _ = @model.jumps.code(edit @channel, document, purpose, from, to) catch _ {
+    panic("any position in the document can be written")
+  }
+}

@@ -1,0 +1,71 @@
+// Codes what events do, a step at a time. A step is a run of keys, which may be empty, and then
+// whatever ends the run. The keys themselves are the next bytes of the history.
+import ../block { block_size }
+import ./jumps { Jumps, Purpose }
+import ./pieces { Pieces }
+import ./symbols { Channel, Shares, code_number, symbol_count }
+
+part step_reader, step_writer
+
+// An insertion of up to this many bytes is a keystroke, or an editor's response to one.
+const max_burst = 24
+
+// Up to this many keys that are erased at once are a slip, and stay out of the history.
+const max_slip = 6
+
+// What ends a run of keys.
+type Ending =
+  | line  // A burst that starts with the history's next LF, so the keys needn't be counted.
+  | burst
+  | slip
+  | backspaces
+  | block_end
+  | echo  // Some editors report the cursor again after each edit.
+  | move
+  | extend_selection
+  | new_selection
+  | delete_selection
+  | delete_from_cursor
+  | delete_elsewhere
+  | burst_elsewhere
+  | paste
+
+type Model {
+  last_ending: Ending = :block_end,
+  endings: [Shares; Ending.all.size] = [Shares(); Ending.all.size],
+  key_counts: [Shares; Ending.all.size] = [Shares(); Ending.all.size],
+  sizes: [Shares; Ending.all.size] = [Shares(); Ending.all.size],
+  jumps: Jumps = Jumps(),
+  pieces: Pieces = Pieces(),
+}
+
+// A damaged stream may have no ending.
+inline fn Model.code_ending(edit self, edit channel: any Channel, wanted: Ending) -> Ending? {
+  ending = try Ending.all.get(channel.symbol(edit @endings[Int(@last_ending)], Int(wanted)))
+  @last_ending = ending
+  ending
+}
+
+// These are for the step whose ending has just been coded.
+inline fn Model.code_key_count(edit self, edit channel: any Channel, wanted: Int) -> Int {
+  code_number(edit channel, edit @key_counts[Int(@last_ending)], wanted)
+}
+
+inline fn Model.code_paste_size(edit self, edit channel: any Channel, wanted: Int) -> Int {
+  code_number(edit channel, edit @sizes[Int(Ending.paste)], wanted)
+}
+
+// The size of a burst, or how many keys were erased. It's from 1 to block_size.
+inline fn Model.code_size(edit self, edit channel: any Channel, wanted: Int) -> Int {
+  size = 1 + channel.symbol(edit @sizes[Int(@last_ending)], (wanted - 1).clamp(0, symbol_count - 1))
+  if size < symbol_count { return size }
+  width = if @last_ending is :backspaces { (block_size - 1).bit_width() } else { 4 }
+  size + Int(channel.digits(width, u64.wrap(wanted - size)))
+}
+
+// A slip's keys are as good as random, but most are small letters.
+inline fn code_slipped_key(edit channel: any Channel, wanted: u8) -> u8 {
+  is_letter = channel.digits(1, u64(wanted >= 0x60)) == 1
+  u8(channel.digits(if is_letter { 5 } else { 7 }, u64(wanted)))
+    | (if is_letter { 0x60 } else { 0 })
+}

@@ -1,0 +1,49 @@
+import ../../tests/sessions { Delay, Gesture, Session, session_of }
+import ./pauses { PauseReader }
+
+// Writes a session's steps, with its history left as it is, and plays them from a tape.
+fn expect_round_trip(session: Session) {
+  var document = Document(session.states[0].text), history = List<u8>(), index = Index()
+  var pieces = List<Piece>()
+  plan(edit index, edit history, session.states[0].text, 0, edit pieces)
+  var writer = StepWriter(pieces, document.selection, 0, Int.min_value())
+  for event in session.events {
+    writer.add(edit history, edit index, document, event)
+    document.apply(event.action)
+  }
+
+  writer.end_block(edit history)
+  channel = SymbolReader(writer.channel.symbol_bytes(), writer.channel.digit_bytes())
+  var reader = StepReader(channel, history, 0, history.size, 1 << 20)
+  var tape = Tape(reader.read_checkpoint(history, Document("")), 0, Int.min_value())
+  var pauses = PauseReader(writer.pauses.bytes())
+  history.grow_by(32, 0)
+  while tape.end_position() < session.events.size {
+    var block = Block {}
+    tape.begin_block()
+    reader.read_block(edit tape, edit block, block_size, history)
+    pauses.read(edit block)
+    tape.end_block(block, Int.max_value())
+  }
+
+  for position, event in session.events {
+    tape.enter_next_block()
+    expect tape.next() == event and tape.text() == session.states[position + 1].text
+  }
+}
+
+test "any steps read back" (start: Text, gestures: List<(Delay, Gesture)>) {
+  expect_round_trip(session_of(start, gestures))
+}
+
+test "keys and backspaces read back, wherever a block ends among them" {
+  var session = Session("ab")
+  session.add(0, :select(0, 2))
+  session.type_keys("x".repeat(each(0, 2, 247, 252, 255, 256)) + "Wr0ng")
+  for _ in 0..min(each(1, 5, 7, 300), session.now().text.size) {
+    session.add(0, :delete(session.now().text.size - 1, session.now().text.size))
+  }
+
+  session.type_keys("right\n")
+  expect_round_trip(session)
+}
