@@ -6,7 +6,7 @@
 //     varint  how many events it has, which is 0 only if the whole session has none
 //     varint  the latest time of any event in it or before it, zigzag encoded
 //     varint  the size of its stream
-//     bytes   its stream, as format1/model.stet describes
+//     bytes   its stream, as format1/model.stet or format2/segment.stet describes
 //   4 bytes   the CRC-32 of all the above, lowest byte first
 import crc
 import leb128
@@ -15,16 +15,18 @@ import ./event { Unplayable }
 must not panic
 
 const magic = "RPLY"
-const version: u8 = 1
+const latest_version: u8 = 2
 const header_size = 5
 const checksum_size = 4
 
 // It has the events from `first_event` up to `end_event`, in the bytes from `start` up to `end`.
 pub data Segment { first_event: Int, end_event: Int, latest_time: Int, start: Size, end: Size }
 
-pub fn begin() -> List<u8> { concat([magic, [version]]) }
+pub fn begin(version: u8 = latest_version) -> List<u8> { concat([magic, [version]]) }
 
 pub fn add_segment(edit output: List<u8>, event_count: Size, latest_time: Int, stream: [u8]) {
+  claim output.size >= old output.size
+
   leb128.put(edit output, u64(event_count))
   leb128.put_zigzag(edit output, latest_time)
   leb128.put(edit output, u64(stream.size))
@@ -32,6 +34,30 @@ pub fn add_segment(edit output: List<u8>, event_count: Size, latest_time: Int, s
 }
 
 pub fn finish(edit output: List<u8>) { output.put_le32(crc.crc32(0, output)) }
+
+// A recording's first segments, with their checksum so far, so that each autosave needn't redo it.
+pub type Draft { bytes: List<u8>, checksum: u32 }
+
+pub fn Draft.new() -> Draft { Draft { bytes: begin(), checksum: crc.crc32(0, begin()) } }
+
+pub fn Draft.add(edit self, event_count: Size, latest_time: Int, stream: [u8]) {
+  start = @bytes.size
+  add_segment(edit @bytes, event_count, latest_time, stream)
+  @checksum = crc.crc32(@checksum, @bytes[start..])
+}
+
+// The whole recording, with one more segment.
+pub fn Draft.ended_with(self, event_count: Size, latest_time: Int, stream: [u8]) -> List<u8> {
+  var whole = Draft { bytes: [], checksum: @checksum }
+  whole.bytes.reserve_exact(@bytes.size + 3 * leb128.max_size + stream.size + checksum_size)
+  whole.bytes.extend(@bytes)
+  whole.add(event_count, latest_time, stream)
+  whole.bytes.put_le32(whole.checksum)
+  take whole.bytes
+}
+
+// The format of a recording whose segments have been listed.
+pub fn version_of(input: [u8]) -> u8? { input.get(magic.size) }
 
 // Checks a recording's checksum, and lists its segments.
 pub fn segments(input: [u8]) -> List<Segment> fails Unplayable {
@@ -44,7 +70,7 @@ pub fn segments(input: [u8]) -> List<Segment> fails Unplayable {
   if input.size <= header_size + checksum_size { fail :damaged }
   body = input[..input.size - checksum_size]
   if crc.crc32(0, body) != input.load_le32(body.size) { fail :damaged }
-  if input[magic.size] != version { fail :unknown_version(input[magic.size]) }
+  if not (1 <= input[magic.size] <= latest_version) { fail :unknown_version(input[magic.size]) }
 
   var found = List<Segment>(), at = header_size, first_event = 0, time_so_far = Int.min_value()
   while at < body.size {

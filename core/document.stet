@@ -202,6 +202,28 @@ pub fn Document.apply(edit self, action: Action) {
   }
 }
 
+// Whether a byte can go in at a position by `type_key`.
+pub inline fn Document.is_ready_for_key(self, at: Int) -> Bool {
+  claim if result { at == @gap_start < @gap_end and is_position(@content(), at) }
+
+  at == @gap_start
+    and at == @selection.head
+    and at < @gap_end
+    and not is_continuation(@buffer.get(@gap_end) else 0)
+}
+
+// The quick way to insert one byte where the last edit ended.
+pub inline fn Document.type_key(edit self, key: u8) {
+  require @gap_start < @gap_end
+  claim @content()
+    == (old self).content()[..old @gap_start] + [key] + (old self).content()[old @gap_start..]
+
+  at = @gap_start
+  @buffer[at] = key
+  @gap_start = at + 1
+  @selection = Selection { anchor: at + 1, head: at + 1 }
+}
+
 // About how many bytes an action that fits would move.
 pub fn Document.work_of(self, action: Action) -> Int {
   match action {

@@ -1,11 +1,11 @@
 // Records a session as it happens.
-import ./coder { Writer }
+import hint
 import ./container
 import ./document { Document, edited, fits }
 import ./event { Event, Refusal }
-import ./format1/model { Model }
+import ./format2/segment { SegmentWriter }
 
-// This is about an hour of steady typing, and takes about one frame of a screen to decode.
+// This is about an hour of steady typing.
 const default_checkpoint_interval = 16_384
 
 pub type Packer { current: Document, recording: Recording }
@@ -21,22 +21,43 @@ pub fn Packer.new(
   claim result.content() == text.bytes
 
   current = Document(text)
-  Packer { recording: Recording { checkpoint_interval, segment: OpenSegment(current) }, current }
+  segment = SegmentWriter(current, 0, Int.min_value())
+  Packer { recording: Recording { checkpoint_interval, segment }, current }
 }
 
 // Records an event, unless it doesn't fit the document.
-pub fn Packer.add(edit self, event: Event) fails Refusal {
+pub inline fn Packer.add(edit self, event: Event) fails Refusal {
   claim succeeds == fits((old self).content(), event.action)
   claim if fails { identical(self, old self) }
   claim @content() == edited((old self).content(), event.action)
 
+  if event.action is :insert(at, text)
+      and text.size == 1
+      and @current.is_ready_for_key(at)
+      and @recording.segment.steps.add_key(text[0], event.time) {
+    @current.type_key(text[0])
+  } else {
+    @add_any(event)
+  }
+}
+
+fn Packer.add_any(edit self, event: Event) fails Refusal {
+  claim succeeds == fits((old self).content(), event.action)
+  claim if fails { identical(self, old self) }
+  claim @content() == edited((old self).content(), event.action)
+
+  hint.no_inline()
   @current.check(event.action)
   @recording.add(@current, event)
   @current.apply(event.action)
+  @recording.allow_keys(@current.size())
 }
 
 // Asks for a checkpoint before the next event, for a moment that teachers are likely to seek to.
-pub fn Packer.checkpoint(edit self) { @recording.is_checkpoint_wanted = true }
+pub fn Packer.checkpoint(edit self) {
+  @recording.is_checkpoint_wanted = true
+  @recording.allow_keys(@current.size())
+}
 
 // The document after the events so far.
 pub fn Packer.document(self) -> Text {
@@ -49,9 +70,8 @@ pub spec fn Packer.content(self) -> [u8] { @current.content() }
 
 // Returns a recording of the events so far. More can be added afterward, so this suits an autosave.
 pub fn Packer.bytes(self) -> List<u8> {
-  var output = @recording.with_open_segment(copy @recording.closed)
-  container.finish(edit output)
-  output
+  steps = @recording.segment.steps
+  @recording.closed.ended_with(steps.event_count(), steps.latest_time, @recording.segment.preview())
 }
 
 type Recording {
@@ -59,62 +79,32 @@ type Recording {
   is_checkpoint_wanted: Bool = false,
 
   // The header, and the segments before the open one.
-  closed: List<u8> = container.begin(),
-  segment: OpenSegment,
-  latest_time: Int = Int.min_value(),
+  closed: container.Draft = container.Draft(),
+  segment: SegmentWriter,
 }
 
-fn Recording.add(edit self, document: Document, event: Event) {
-  if @is_checkpoint_due(document) {
-    @closed = @with_open_segment(@closed.take())
-    @segment = OpenSegment(document)
+inline fn Recording.add(edit self, document: Document, event: Event) {
+  if @segment.steps.event_count() == 0 {
+    @segment.steps.start_at(event.time)
+  } else if @events_before_checkpoint(document.size()) <= 0 {
+    (event_count, latest_time) = (@segment.steps.event_count(), @segment.steps.latest_time)
+    @closed.add(event_count, latest_time, @segment.finish(document))
   }
 
   @is_checkpoint_wanted = false
   @segment.add(document, event)
-  @latest_time = max(@latest_time, event.time)
 }
 
-// A checkpoint costs about as much as one event for every four bytes of the document. Waiting for
-// twice that many keeps checkpoints the smaller part of a recording, however large the document is.
-fn Recording.is_checkpoint_due(self, document: Document) -> Bool {
-  if @segment.event_count == 0 { return false }
-  @is_checkpoint_wanted or @segment.weight() >= max(@checkpoint_interval, document.size() / 2)
+// Keys only make the document larger, so they can't bring a checkpoint any sooner than this.
+inline fn Recording.allow_keys(edit self, document_size: Size) {
+  @segment.steps.allow_keys(@events_before_checkpoint(document_size), document_size)
 }
 
-fn Recording.with_open_segment(self, take before: List<u8>) -> List<u8> {
-  var output = take before
-  container.add_segment(edit output, @segment.event_count, @latest_time, @segment.writer.bytes())
-  output
-}
-
-type OpenSegment {
-  model: Model,
-  writer: Writer,
-  event_count: Size = 0,
-  fresh_at_checkpoint: Int = 0,
-}
-
-fn OpenSegment.new(document: Document) -> OpenSegment {
-  var segment = OpenSegment { model: Model(Size.largest()), writer: Writer() }
-  _ = segment.model.code_checkpoint(edit segment.writer, document) catch _ {
-    panic("any document can be written")
-  }
-
-  segment.fresh_at_checkpoint = segment.model.fresh_size()
-  segment
-}
-
-// Pasted text slows a seek too, but it counts for little, since a checkpoint would only repeat it
-// unless it has been deleted again.
-fn OpenSegment.weight(self) -> Int {
-  @event_count + (@model.fresh_size() - @fresh_at_checkpoint) / 8
-}
-
-fn OpenSegment.add(edit self, document: Document, event: Event) {
-  _ = @model.code_event(edit @writer, document, event) catch _ {
-    panic("any event that fits can be written")
-  }
-
-  @event_count += 1
+// A checkpoint takes longer to read in a larger document, so there they're further apart. Pasted
+// text slows a seek too, but it counts for little, since a checkpoint would only repeat it unless
+// it has been deleted again.
+inline fn Recording.events_before_checkpoint(self, document_size: Size) -> Int {
+  if @is_checkpoint_wanted { return 0 }
+  weight = @segment.steps.event_count() + @segment.steps.fresh_size / 8
+  max(@checkpoint_interval, document_size / 2) - weight
 }

@@ -2,7 +2,7 @@
 import random
 import replaypack { Player, verify }
 import ../core/container
-import ./sessions { Delay, Gesture, Session, max_size, session_of }
+import ./sessions { Delay, Gesture, Session, max_size, session_of, versions }
 
 data Part { event_count: Size, latest_time: Int, stream: List<u8> }
 
@@ -14,8 +14,8 @@ fn parts_of(recording: [u8]) -> List<Part> {
   })
 }
 
-fn forged(parts: [Part]) -> List<u8> {
-  var output = container.begin()
+fn forged(version: u8, parts: [Part]) -> List<u8> {
+  var output = container.begin(version)
   for part in parts {
     container.add_segment(edit output, part.event_count, part.latest_time, part.stream)
   }
@@ -45,20 +45,22 @@ test "a stream that's been tampered with never edits outside the document" (
   gestures: List<(Delay, Gesture)>,
   seed: u32,
 ) {
+  version = each(versions)
   var rng = random.new(seed)
-  parts = parts_of(session_of("größe = 1\n\nprint(größe)\n", gestures).packed())
+  parts = parts_of(session_of("größe = 1\n\nprint(größe)\n", gestures).packed_as(version))
   for _ in 0..8 {
     var part = copy parts[0]
     at = rng.below(part.stream.size)
     part.stream[at] ^= u8(1 + rng.below(255))
     part.stream.extend(rng.bytes(40))
-    expect_safe(forged([Part { ..part, event_count: 100, latest_time: Int.max_value() }]))
+    expect_safe(forged(version, [Part { ..part, event_count: 100, latest_time: Int.max_value() }]))
   }
 }
 
 test "a stream that claims endless events runs out" (stream: List<u8>) {
+  version = each(versions)
   var player = Player(
-    forged([Part { event_count: 1 << 50, latest_time: Int.max_value(), stream }]),
+    forged(version, [Part { event_count: 1 << 50, latest_time: Int.max_value(), stream }]),
     2000,
   ) catch _ {
     return
@@ -74,12 +76,16 @@ fn counting(start: Str) -> Session {
 }
 
 test "playing refuses a checkpoint that the events don't lead to" {
+  version = each(versions)
   honest = counting("mine")
   var moved = Session("21mine")
   moved.add(40, :insert(0, "3"))
-  other = each(parts_of(counting("ours").packed([2]))[1], parts_of(moved.packed())[0])
-  recording = forged([parts_of(honest.packed([2]))[0], other])
-  expect verify(honest.packed([2]), max_size) succeeds
+  other = each(
+    parts_of(counting("ours").packed_as(version, [2]))[1],
+    parts_of(moved.packed_as(version))[0],
+  )
+  recording = forged(version, [parts_of(honest.packed_as(version, [2]))[0], other])
+  expect verify(honest.packed_as(version, [2]), max_size) succeeds
   expect verify(recording, max_size) fails :damaged
 
   var player = Player(recording, max_size)
@@ -94,20 +100,33 @@ test "playing refuses a checkpoint that the events don't lead to" {
 }
 
 test "playing refuses a time that would send a seek to the wrong segment" {
-  var parts = parts_of(counting("").packed([2]))
+  version = each(versions)
+  var parts = parts_of(counting("").packed_as(version, [2]))
   parts[0].latest_time = each(19, 21)
-  var player = Player(forged(parts), max_size)
+  var player = Player(forged(version, parts), max_size)
   _ = player.next()
   expect player.next() fails :damaged
 }
 
 test "max_size is exact, for a checkpoint, a keystroke and a paste" {
+  version = each(versions)
   var session = Session("x".repeat(100))
   added = each("y", "x".repeat(100))
   session.add(0, :insert(0, added))
-  recording = session.packed()
+  recording = session.packed_as(version)
   expect Player(recording, 99) fails :too_large(99)
   var small = Player(recording, 99 + added.size), large = Player(recording, 100 + added.size)
   expect small.next() fails :too_large(_)
   expect large.next() == session.events[0]
+}
+
+test "max_size is exact in a run of keys, even of those that are erased at once" {
+  var session = Session("#")
+  session.type_keys("pritn")
+  for end in [6, 5] { session.add(0, :delete(end - 1, end)) }
+  session.add(0, :insert(4, "nt()"))
+  limit = each(1..8)
+  var player = Player(session.packed_as(each(versions)), limit)
+  expect player.seek(session.events.size) fails :too_large(_)
+  session.expect_at(player, if limit < 6 { limit - 1 } else { 7 })
 }

@@ -1,12 +1,12 @@
 import replaypack { Action, Event, Packer }
-import ./sessions { Delay, Gesture, Session, session_of }
+import ./sessions { Delay, Gesture, Session, session_of, versions }
 
 test "replay gives back every event and every document" (
   start: Text,
   gestures: List<(Delay, Gesture)>,
 ) {
   session = session_of(start, gestures)
-  session.expect_replay(session.packed())
+  session.expect_replay(session.packed_as(each(versions)))
 }
 
 test "a mistake that was erased is still replayed" {

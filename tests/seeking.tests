@@ -1,5 +1,5 @@
 import replaypack { Event, Packer, Player }
-import ./sessions { Delay, Gesture, Session, max_size, session_of }
+import ./sessions { Delay, Gesture, Session, max_size, session_of, versions }
 
 // Each number picks one of the session's positions or events.
 type Request = seek(u8) | seek_time(u8, i8) | next | next_time
@@ -13,7 +13,7 @@ test "seeking gives what playing from the start does" (
 ) {
   session = session_of("def main():\n", gestures + [(Delay.short(1), Gesture.backspace)])
   events = session.events
-  recording = session.packed(picks.map(pick => Int(pick) % events.size))
+  recording = session.packed_as(each(versions), picks.map(pick => Int(pick) % events.size))
   session.expect_replay(recording)
 
   var player = Player(recording, max_size), position = 0
@@ -43,7 +43,7 @@ test "seeking gives what playing from the start does" (
 test "every seek from every position, with ties and a clock that goes back" {
   var session = Session()
   for time in [10, 20, 20, 20, 50, 5, 30, 60] { session.add(time, :insert(0, "{time} ")) }
-  var player = Player(session.packed([2, 5, 7]), max_size)
+  var player = Player(session.packed_as(each(versions), [2, 5, 7]), max_size)
   expect player.checkpoints() == [0, 2, 5, 7]
   from = each(0..=8)
   for to in 0..=8 {

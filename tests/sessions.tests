@@ -1,5 +1,6 @@
 // Makes sessions for the tests, along with what a plain Text says that each event leads to.
 import replaypack { Action, Event, Packer, Player, Selection }
+import ./plain { PlainPacker }
 
 pub const max_size = 1 << 20
 
@@ -43,6 +44,20 @@ pub fn Session.packed(self, checkpoints: [Int] = []) -> List<u8> {
   }
 
   expect packer.document() == @now().text
+  packer.bytes()
+}
+
+// Old recordings have to keep every rule too, so many tests try each of these.
+pub const versions: [u8; 2] = [1, 2]
+
+pub fn Session.packed_as(self, version: u8, checkpoints: [Int] = []) -> List<u8> {
+  if version == 2 { return @packed(checkpoints) }
+  var packer = PlainPacker(@states[0].text)
+  for position, event in @events {
+    if checkpoints.has(position) { packer.checkpoint() }
+    packer.add(event)
+  }
+
   packer.bytes()
 }
 

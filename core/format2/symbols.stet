@@ -33,7 +33,7 @@ const all_goals: List<i16> = goals.flatten()
 
 // The shares move quickly at first, and then settle.
 inline fn Shares.learn(edit self, symbol: Symbol) {
-  shift = (@seen + 3).bit_width() & 7
+  shift = ((@seen + 4).bit_width() - 1) & 7
   goal = all_goals[symbol * symbol_count..][..symbol_count]
   var starts = [i16(0); symbol_count]
   for lane in 0..symbol_count { starts[lane] = i16.wrap(@starts[lane]) }
