@@ -16,6 +16,8 @@ pub fn Document.new(text: Str) -> Document {
   Document { buffer: copy text.bytes }
 }
 
+pub fn Document.of(take text: Text) -> Document { Document { buffer: text.into_bytes() } }
+
 // The document's bytes, as claims see them.
 pub spec fn Document.content(self) -> [u8] { @buffer[..@gap_start] + @buffer[@gap_end..] }
 

@@ -1,10 +1,8 @@
 // Plays a recording back, and seeks in it.
 import ./block { Block, block_size }
 import ./container { Segment }
-import ./document { Document }
 import ./event { Event, Selection, Unplayable }
-import ./format1/stream as format1
-import ./format2/segment as format2
+import ./stream { Stream }
 import ./tape { Tape }
 
 // The tape starts afresh once it's this much larger than the document, which takes about half a
@@ -30,14 +28,12 @@ pub type Player {
   failure: Unplayable? = none,
 }
 
-type Stream = format1(Box<format1.Stream>) | format2(Box<format2.SegmentReader>)
-
 // Opens a recording, before its first event. A few bytes can stand for gigabytes of text, so
 // max_size says how large the document may get.
 pub fn Player.new(recording: [u8], max_size: Size) -> Player fails Unplayable {
   segments = container.segments(recording)
-  (stream, document) = open(recording, segments[0], max_size)
-  tape = Tape(document, 0, Int.min_value())
+  stream = Stream(recording, segments, 0, max_size)
+  tape = Tape(stream.checkpoint(), 0, Int.min_value())
   Player { recording: copy recording, segments, max_size, stream, tape }
 }
 
@@ -113,30 +109,11 @@ fn Player.go_to(edit self, position: Int) {
 }
 
 fn Player.go_to_checkpoint(edit self, segment: Int) fails Unplayable {
-  (stream, document) = open(@recording, @segments[segment], @max_size)
+  @stream.go_to(@recording, @segments, segment, @max_size)
   latest_time = if segment > 0 { @segments[segment - 1].latest_time } else { Int.min_value() }
   @position = @segments[segment].first_event
-  @tape = Tape(document, @position, latest_time)
-  (@segment, @stream, @failure) = (segment, stream, none)
-}
-
-// Starts to decode a segment, and returns the document at its checkpoint too.
-fn open(recording: [u8], segment: Segment, max_size: Size) -> (Stream, Document) fails Unplayable {
-  bytes = recording[segment.start..segment.end]
-  if container.version_of(recording) == 1 {
-    (stream, document) = format1.open(bytes, max_size)
-    return (:format1(Box.of(stream)), document)
-  }
-
-  (stream, document) = format2.open(bytes, max_size)
-  (:format2(Box.of(stream)), document)
-}
-
-fn Stream.read_block(edit self, edit tape: Tape, edit block: Block, limit: Int) fails Unplayable {
-  match edit self {
-    :format1(stream) => stream.read_block(edit tape, edit block, limit)
-    :format2(stream) => stream.read_block(edit tape, edit block, limit)
-  }
+  @tape = Tape(@stream.checkpoint(), @position, latest_time)
+  (@segment, @failure) = (segment, none)
 }
 
 // It also stops at the end of the recording, and at a failure.
@@ -154,9 +131,9 @@ fn Player.decode_block(edit self) fails Unplayable {
   if @tape.footprint() - @tape.document.size() > @tape_allowance { @tape.forget() }
   start = @tape.end_position()
   if start == @segments[@segment].end_event {
-    (stream, checkpoint) = open(@recording, @segments[@segment + 1], @max_size)
-    if not checkpoint.matches(@tape.document) { fail :damaged }
-    (@segment, @stream) = (@segment + 1, stream)
+    @stream.go_to(@recording, @segments, @segment + 1, @max_size)
+    if not @stream.checkpoint().matches(@tape.document) { fail :damaged }
+    @segment += 1
   }
 
   Segment { end_event, latest_time, .. } = @segments[@segment]

@@ -130,3 +130,16 @@ test "max_size is exact in a run of keys, even of those that are erased at once"
   expect player.seek(session.events.size) fails :too_large(_)
   session.expect_at(player, if limit < 6 { limit - 1 } else { 7 })
 }
+
+test "playing refuses a checkpoint that's made from the last one by other edits" {
+  start = "a document that's long enough to refer to"
+  var other = Session(start)
+  for time in 1..=4 { other.add(10 * time, :insert(1, "{time}")) }
+  recording = forged(2, [parts_of(counting(start).packed([2]))[0], parts_of(other.packed([2]))[1]])
+  expect verify(recording, max_size) fails :damaged
+
+  // A seek trusts it, and doesn't decode the events before it.
+  var player = Player(recording, max_size)
+  player.seek(3)
+  other.expect_at(player, 3)
+}

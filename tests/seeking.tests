@@ -106,3 +106,43 @@ test "a large paste brings on a checkpoint only once it's gone" {
   packer.add(Event { time: 2, action: :insert(0, "x") })
   expect Player(packer.bytes(), max_size).checkpoints() == [0, 2]
 }
+
+test "any checkpoint can be reached from any other, as the document grows and shrinks" {
+  var session = Session("def main():\n    pass\n")
+  for round in 0..12 {
+    text = copy session.now().text
+    session.add(round, match round % 4 {
+      0 => :insert(4, "step_{round}_".repeat(9))
+      1 => :insert(text.size, text[3..])
+      2 => :insert(2, "#")
+      else => :delete(if round == 7 { 20 } else { text.size - 30 }, text.size)
+    })
+  }
+
+  var player = Player(session.packed(List.filled_by(12, position => position)), max_size)
+  from = each(0..=12)
+  for to in 0..=12 {
+    for position in [from, to] {
+      player.seek(position)
+      session.expect_at(player, position)
+    }
+  }
+}
+
+test "a seek can pass over a document that's larger than max_size" {
+  var session = Session("x".repeat(100))
+  added = each(50, 100, 101, 1000)
+  session.add(1, :insert(0, "y".repeat(added)))
+  session.add(2, :delete(0, added))
+  session.add(3, :select(1, 2))
+  var player = Player(session.packed_as(each(versions), [1, 2]), 100)
+  expect player.seek(1) fails :too_large(100)
+  session.expect_at(player, 0)
+  player.seek(3)
+  session.expect_at(player, 3)
+
+  session.add(4, :insert(0, "y".repeat(400)))
+  for time in 5..7 { session.add(time, :insert(0, "z")) }
+  player = Player(session.packed([4, 5]), 100)
+  expect player.seek(6) fails :too_large(100)
+}

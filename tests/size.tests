@@ -102,3 +102,15 @@ test "a paste that changes a little costs little" {
   changed = "{text[..1000]} é {text[2000..]}\n{text[1000..2000]}"
   expect cost(start, (edit session) => session.add(0, :insert(0, changed))) <= 35
 }
+
+test "a checkpoint costs about as much as what has changed since the last" {
+  var session = Session(gibberish(3000, 1))
+  for round in 0..10 {
+    session.add(0, :select(250 * round, 250 * round))
+    session.type_keys(gibberish(40, round + 2))
+  }
+
+  recording = session.packed(List.filled_by(10, round => 41 * round))
+  session.expect_replay(recording)
+  expect recording.size - session.packed().size < 9 * 40
+}

@@ -6,13 +6,12 @@ import ../event { Action, Selection, Unplayable }
 import ../tape { Tape }
 import ./model { Model, unknown_event }
 
-pub type Stream { model: Model, reader: Reader }
+pub type Stream { model: Model, reader: Reader, pub readonly checkpoint: Document }
 
-// Returns the document at the segment's checkpoint too.
-pub fn open(bytes: [u8], max_size: Size) -> (Stream, Document) fails Unplayable {
-  var stream = Stream { model: Model(max_size), reader: Reader(bytes) }
-  checkpoint = stream.model.code_checkpoint(edit stream.reader, Document(""))
-  (stream, checkpoint)
+pub fn Stream.new(bytes: [u8], max_size: Size) -> Stream fails Unplayable {
+  var model = Model(max_size), reader = Reader(bytes)
+  checkpoint = model.code_checkpoint(edit reader, Document(""))
+  Stream { model, reader, checkpoint }
 }
 
 // Decodes up to `limit` events into an empty block. If it fails, the block has those before that.

@@ -68,10 +68,9 @@ pub fn plan(
   add_fresh(edit history, text[done..], edit pieces)
 }
 
-// Only the writer knows a fresh piece's place.
 fn add_fresh(edit history: List<u8>, text: [u8], edit pieces: List<Piece>) {
   if text.is_empty() { return }
-  pieces.push(Piece { source: :fresh, size: text.size, place: history.size })
+  pieces.push(Piece { source: :fresh, size: text.size })
   history.extend(text)
 }
 

@@ -1,18 +1,23 @@
 // A segment's stream in format 2. Each sort of thing has a stream of its own inside it, so that a
 // tight loop can read many at once.
 //
-//   varint  how many bytes it adds to the history
+//   varint  twice the number of bytes that it adds to the history, plus 1 if it continues a chain
 //   varint  the time that its first pause counts from, zigzag encoded
 //   varint  the sizes of the next three, one after another
 //   bytes   the history, as words.stet codes it
 //   bytes   the pauses, as pauses.stet does
 //   bytes   the digits of the checkpoint and the steps, as steps.stet does
 //   bytes   their symbols
+//
+// The segments of a chain share a history, and each one's checkpoint is made from that and from the
+// checkpoint before. So a seek reads the chain's text and checkpoints, but none of its events.
 import leb128
 import ../block { Block }
+import ../container { Segment }
 import ../document { Document }
 import ../event { Event, Unplayable }
 import ../tape { Tape }
+import ./origins { origins }
 import ./pauses { PauseReader }
 import ./pieces { Piece, plan }
 import ./repeats { Index }
@@ -20,15 +25,45 @@ import ./steps { StepReader, StepWriter }
 import ./symbols { SymbolReader }
 import ./words { WordReader, WordWriter, empty_text }
 
-pub type SegmentWriter { history: List<u8>, index: Index, words: WordWriter, pub steps: StepWriter }
+// A document that's smaller than this takes less room than references to its parts would.
+const min_chained_size = 16
 
-// Starts a segment with a checkpoint of the document.
+// No checkpoint in a chain is more than this many times as large as a later one.
+const max_shrinking = 2
+
+pub type SegmentWriter {
+  history: List<u8>,
+  index: Index,
+  words: WordWriter,
+  pub steps: StepWriter,
+  continues_chain: Bool = false,
+
+  // The history's size before this segment, and after its checkpoint.
+  history_start: Size = 1,
+  first_typed: Size,
+
+  // The size of its checkpoint, and of the largest in the chain.
+  checkpoint_size: Size,
+  largest_size: Size,
+
+  // How many bytes of history would take as long to read as the chain's checkpoints.
+  checkpoints_effort: Int = 0,
+}
+
+// Starts a chain with a checkpoint of the whole document.
 pub fn SegmentWriter.new(document: Document, start_time: Int, latest_time: Int) -> SegmentWriter {
   var history = empty_text(), index = Index(), words = WordWriter(), pieces = List<Piece>()
   plan(edit index, edit history, document.text(), 0, edit pieces)
   words.catch_up(history)
-  steps = StepWriter(pieces, document.selection, start_time, latest_time)
-  SegmentWriter { history, index, words, steps }
+  SegmentWriter {
+    first_typed: history.size,
+    history,
+    index,
+    words,
+    steps: StepWriter(pieces, document.selection, start_time, latest_time),
+    checkpoint_size: document.size(),
+    largest_size: document.size(),
+  }
 }
 
 // Adds any event that fits the document, which the caller then has to apply.
@@ -41,22 +76,55 @@ pub inline fn SegmentWriter.add(edit self, document: Document, event: Event) {
 pub fn SegmentWriter.preview(self) -> List<u8> {
   var steps = copy @steps, more = List<u8>()
   steps.end_block(edit more)
-  stream_of(@history.size - 1 + more.size, @words.preview(@history, more).bytes(), steps)
+  @stream_of(@history.size + more.size, @words.preview(@history, more).bytes(), steps)
 }
 
 // Returns the stream, and starts the next segment.
 pub fn SegmentWriter.finish(edit self, document: Document) -> List<u8> {
   @steps.end_block(edit @history)
   text = @words.finish(edit @history)
-  stream = stream_of(@history.size - 1, text, @steps)
-  self = SegmentWriter(document, @steps.last_time, @steps.latest_time)
+  stream = @stream_of(@history.size, text, @steps)
+  @checkpoints_effort += 256 + @checkpoint_size / 64
+  if @can_chain(document.size()) {
+    @continue_chain(document)
+  } else {
+    self = SegmentWriter(document, @steps.last_time, @steps.latest_time)
+  }
+
   stream
 }
 
-fn stream_of(text_size: Size, text: [u8], steps: StepWriter) -> List<u8> {
+// A chain ends before reading it would take much longer than reading the document alone.
+fn SegmentWriter.can_chain(self, size: Size) -> Bool {
+  size >= min_chained_size
+    and max_shrinking * size >= @largest_size
+    and @history.size + @checkpoints_effort <= 4 * size + (1 << 16)
+}
+
+fn SegmentWriter.continue_chain(edit self, document: Document) {
+  @history_start = @history.size
+  var pieces = List<Piece>(), text = List<u8>(), at = 0
+  for piece in origins(@checkpoint_size, @first_typed, @steps.edits) {
+    if piece.source is :fresh {
+      text.clear()
+      document.copy_to(at, at + piece.size, edit text)
+      plan(edit @index, edit @history, text, at, edit pieces)
+    } else {
+      pieces.push(piece)
+    }
+
+    at += piece.size
+  }
+
+  @steps = StepWriter(pieces, document.selection, @steps.last_time, @steps.latest_time)
+  (@continues_chain, @first_typed) = (true, @history.size)
+  (@checkpoint_size, @largest_size) = (document.size(), max(@largest_size, document.size()))
+}
+
+fn SegmentWriter.stream_of(self, history_end: Size, text: [u8], steps: StepWriter) -> List<u8> {
   (pauses, digits) = (steps.pauses.bytes(), steps.channel.digit_bytes())
   var header = List<u8>()
-  leb128.put(edit header, u64(text_size))
+  leb128.put(edit header, u64(2 * (history_end - @history_start) + Int(@continues_chain)))
   leb128.put_zigzag(edit header, steps.start_time)
   for size in [text.size, pauses.size, digits.size] { leb128.put(edit header, u64(size)) }
   concat([header, text, pauses, digits, steps.channel.symbol_bytes()])
@@ -73,7 +141,7 @@ data Parts {
 
 fn parts_of(stream: [u8]) -> Parts? {
   var at = 0
-  text_size = try read_size(stream, edit at)
+  text_size = (try read_size(stream, edit at)) / 2
   start_time = leb128.from_zigzag(try leb128.read(stream, edit at))
   first = try read_size(stream, edit at)
   second = first + try read_size(stream, edit at)
@@ -93,31 +161,123 @@ fn parts_of(stream: [u8]) -> Parts? {
 fn read_size(stream: [u8], edit at: Int) -> Size? { Size.of(try leb128.read(stream, edit at)) }
 
 pub type SegmentReader {
-  words: WordReader,
+  chain: Chain,
   steps: StepReader,
   pauses: PauseReader,
+
+  // It's none once the first block has been read.
   start_time: Int?,
 }
 
-// Returns the document at the segment's checkpoint too.
-pub fn open(stream: [u8], max_size: Size) -> (SegmentReader, Document) fails Unplayable {
-  parts = parts_of(stream) else fail :damaged
-  var words = WordReader()
-  if not words.read(parts.text, parts.text_size) { fail :damaged }
-  var steps =
-    StepReader(SymbolReader(parts.symbols, parts.digits), words.padded, 1, words.size, max_size)
-  checkpoint = steps.read_checkpoint(words.padded, Document(""))
-  (
-    SegmentReader { words, steps, pauses: PauseReader(parts.pauses), start_time: parts.start_time },
-    checkpoint,
-  )
+// What has been read of a chain, which later seeks in it can use again.
+type Chain {
+  first_segment: Int,
+  words: WordReader = WordReader(),
+
+  // Where each segment's part of the history starts, and where the last that has been read ends.
+  history_starts: List<Size> = [1],
+  checkpoint: Document = Document(""),
+  checkpoint_segment: Int? = none,
+}
+
+// Starts to read a segment.
+pub fn SegmentReader.new(
+  recording: [u8],
+  segments: [Segment],
+  target: Int,
+  max_size: Size,
+) -> SegmentReader fails Unplayable {
+  var chain = Chain { first_segment: first_needed(recording, segments, target, none) }
+  (steps, parts) = chain.read(recording, segments[..target + 1], chain.first_segment, max_size)
+  SegmentReader { chain, steps, pauses: PauseReader(parts.pauses), start_time: parts.start_time }
+}
+
+// Moves to another segment. If it fails, it can still go on with the one that it was reading.
+pub fn SegmentReader.go_to(
+  edit self,
+  recording: [u8],
+  segments: [Segment],
+  target: Int,
+  max_size: Size,
+) fails Unplayable {
+  first = first_needed(recording, segments, target, @chain.checkpoint_segment)
+  if first != @chain.first_segment and not continues_chain(recording, segments[first]) {
+    self = SegmentReader(recording, segments, target, max_size)
+    return
+  }
+
+  (steps, parts) = @chain.read(recording, segments[..target + 1], first, max_size)
+  (@steps, @pauses, @start_time) = (steps, PauseReader(parts.pauses), parts.start_time)
+}
+
+// The document that the segment starts with.
+pub fn SegmentReader.checkpoint(self) -> read Document { @chain.checkpoint }
+
+// The first segment whose checkpoint has to be read on the way to the target's, if `known`'s has
+// been.
+fn first_needed(recording: [u8], segments: [Segment], target: Int, known: Int?) -> Int
+    fails Unplayable {
+  for segment in reverse 0..=target {
+    if not continues_chain(recording, segments[segment]) or known == segment - 1 { return segment }
+  }
+
+  fail :damaged
+}
+
+fn continues_chain(recording: [u8], segment: Segment) -> Bool {
+  segment.start < segment.end and recording[segment.start] % 2 == 1
+}
+
+// Reads the checkpoints from segment `first` on, and returns what the last one's events need.
+fn Chain.read(
+  edit self,
+  recording: [u8],
+  segments: [Segment],
+  first: Int,
+  max_size: Size,
+) -> (StepReader, Parts) fails Unplayable {
+  if first == @first_segment { (@checkpoint, @checkpoint_segment) = (Document(""), none) }
+  for segment in first..segments.size - 1 {
+    // max_size is only about the document that's asked for.
+    limit = min(max_shrinking * max_size, Size.largest())
+    _ = @read_next(recording, segments, segment, limit) catch :too_large(_) {
+      fail :too_large(max_size)
+    }
+  }
+
+  @read_next(recording, segments, segments.size - 1, max_size)
+}
+
+fn Chain.read_next(
+  edit self,
+  recording: [u8],
+  segments: [Segment],
+  segment: Int,
+  max_size: Size,
+) -> (StepReader, Parts) fails Unplayable {
+  parts = parts_of(recording[segments[segment].start..segments[segment].end]) else fail :damaged
+  link = segment - @first_segment
+  if link + 1 == @history_starts.size {
+    if not @words.read(parts.text, parts.text_size) { fail :damaged }
+    @history_starts.push(@words.size)
+  }
+
+  channel = SymbolReader(parts.symbols, parts.digits)
+  (start, end) = (@history_starts[link], @history_starts[link + 1])
+  var steps = StepReader(channel, @words.padded, start, end, max_size)
+  @checkpoint = steps.read_checkpoint(@words.padded, @checkpoint)
+  @checkpoint_segment = segment
+  (steps, parts)
 }
 
 // Decodes up to `limit` events into an empty block. If it fails, the block has those before that.
 pub fn SegmentReader.read_block(edit self, edit tape: Tape, edit block: Block, limit: Int)
     fails Unplayable {
   var failure: Unplayable? = none
-  @steps.read_block(edit tape, edit block, limit, @words.padded) catch reason { failure = reason }
+  @steps.read_block(edit tape, edit block, limit, @chain.words.padded) catch reason {
+    failure = reason
+  }
+
   @pauses.read(edit block) catch reason {
     block.count = 0
     fail reason

@@ -51,7 +51,7 @@ pub simd fn StepReader.read_checkpoint(edit self, history: [u8], previous: Docum
   if @channel.is_lost() { fail :damaged }
   if size > @max_size { fail :too_large(@max_size) }
   bytes = @model.pieces.read(edit @channel, previous, history[..@history_end], edit @used, size)
-  var document = Document(bytes.into_text() else fail :damaged)
+  var document = Document.of(bytes.into_text() else fail :damaged)
   document.check(:select(anchor, head)) catch _ { fail :damaged }
   @selection = Selection { anchor, head }
   document.select(@selection)

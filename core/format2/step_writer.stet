@@ -7,6 +7,7 @@ import ../block {
 }
 import ../document { Document }
 import ../event { Action, Event, Selection }
+import ./origins { Edit }
 import ./pauses { PauseWriter }
 import ./pieces { Piece, plan }
 import ./repeats { Index }
@@ -38,7 +39,8 @@ pub type StepWriter {
   pub readonly last_time: Int,
   pub readonly latest_time: Int,
 
-  // How many pasted bytes weren't references.
+  // The edits since the checkpoint, and how many pasted bytes weren't references.
+  pub readonly edits: List<Edit> = [],
   pub readonly fresh_size: Size = 0,
 }
 
@@ -158,7 +160,9 @@ inline fn StepWriter.end_typing(edit self) {
   if @typed_size > 0 { @note_edit(@typed_at, @typed_at, @typed_size) }
 }
 
+// Takes note that a range was replaced by `added` bytes that were typed.
 simd fn StepWriter.note_edit(edit self, from: Size, to: Size, added: Size) {
+  @edits.push(Edit { from, to, piece: Piece { source: :fresh, size: added } })
   @model.jumps.note_edit(from, to, added)
   (@typed_at, @typed_size) = (from + added, 0)
 }
@@ -211,7 +215,12 @@ simd fn StepWriter.write_insertion(
 
   _ = @model.code_paste_size(edit @channel, text.size)
   @model.pieces.write(edit @channel, pieces)
-  @note_edit(at, at, text.size)
+  @model.jumps.note_edit(at, at, text.size)
+  for piece in pieces {
+    @edits.push(Edit { from: @typed_at, to: @typed_at, piece })
+    @typed_at += piece.size
+  }
+
   insertion_mark
 }
 

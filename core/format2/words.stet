@@ -244,14 +244,16 @@ pub type WordReader {
   // The text, and then room to copy a whole match of the largest size from or to its end.
   pub readonly padded: List<u8> = empty_text(),
   pub readonly size: Size = 1,
+  is_lost: Bool = false,
 }
 
 pub fn WordReader.new() -> WordReader { WordReader {} }
 
-// Adds `size` bytes to the text. If it returns false, the stream is damaged, and the reader can't
-// go on.
+// Adds `size` bytes to the text. If it returns false, the stream is damaged, and so will
+// every later call.
 pub simd fn WordReader.read(edit self, stream: [u8], size: Size) -> Bool {
-  if size > max_ratio * stream.size { return false }
+  if @is_lost or size > max_ratio * stream.size { return false }
+  @is_lost = true
   end = @size + size
   @padded.grow_to(end + max_match, 0)
   var bits = BitReader(stream), at = @size, before = @padded[at - 1]
@@ -291,6 +293,6 @@ pub simd fn WordReader.read(edit self, stream: [u8], size: Size) -> Bool {
   }
 
   if at > end or bits.has_overrun() { return false }
-  @size = end
+  (@size, @is_lost) = (end, false)
   true
 }
