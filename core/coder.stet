@@ -55,11 +55,11 @@ pub Writer is Coder {
 // A symbol of a larger alphabet is coded by its share of this many parts.
 pub const share_bits = 15
 
-// Writes the symbol that has the parts from `start` up to `end`.
-pub inline fn Writer.put_share(edit self, start: u16, end: u16) {
+// Writes the symbol that has `size` parts from `start` on.
+pub inline fn Writer.put_share(edit self, start: u16, size: u16) {
   step = @range >> share_bits
   @low += step * Int(start)
-  @range = step * Int(end - start)
+  @range = step * Int(size)
   if @range < narrow_range { @advance() }
 }
 
@@ -125,16 +125,13 @@ pub Reader is Coder {
 }
 
 // One of the next symbol's parts. A damaged stream may have none.
-pub inline fn Reader.part(self) -> Int? {
-  part = @offset / (@range >> share_bits)
-  if part < 1 << share_bits { part } else { none }
-}
+pub inline fn Reader.part(self) -> i16? { i16.of(@offset / (@range >> share_bits)) }
 
 // Moves past the symbol that has that part.
-pub inline fn Reader.take_share(edit self, start: u16, end: u16) {
+pub inline fn Reader.take_share(edit self, start: u16, size: u16) {
   step = @range >> share_bits
   @offset -= step * Int(start)
-  @range = step * Int(end - start)
+  @range = step * Int(size)
   if @range < narrow_range { @advance() }
 }
 

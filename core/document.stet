@@ -1,6 +1,7 @@
 // The text that's being edited, and its selection.
 //
 // It's a gap buffer: the spare room is kept where the last edit was, so a keystroke moves no text.
+import masks
 import ./event { Action, Refusal, Selection }
 
 pub type Document {
@@ -99,19 +100,81 @@ pub fn Document.char_after(self, at: Int) -> Int {
   end
 }
 
-pub fn Document.line_start(self, at: Int) -> Int {
-  if at > @gap_start and @buffer[@gap_end..][..at - @gap_start].find_last('\n') is some(found) {
-    return @gap_start + found + 1
-  }
-
-  (@buffer[..min(at, @gap_start)].find_last('\n') else -1) + 1
-}
+pub inline fn Document.line_start(self, at: Int) -> Int { (@break_before(at, 1) else -1) + 1 }
 
 // The position of the line's LF, or the end of the text if it has none.
-pub fn Document.line_break(self, at: Int) -> Int {
-  if at < @gap_start and @buffer[at..@gap_start].find('\n') is some(found) { return at + found }
+pub inline fn Document.line_break(self, at: Int) -> Int { @break_after(at, 1) else @size() }
+
+// The position of the nth LF before a position, counting from 1. The text's start counts as one
+// at -1.
+pub simd fn Document.break_before(self, at: Int, n: Int) -> Int? {
+  var left = n
+  if at > @gap_start
+      and last_break(@buffer[@gap_end..][..at - @gap_start], edit left) is some(found) {
+    return @gap_start + found
+  }
+
+  last_break(@buffer[..min(at, @gap_start)], edit left)
+    else (if left == 1 { some(-1) } else { none })
+}
+
+// The position of the nth LF from a position on, counting from 1.
+pub simd fn Document.break_after(self, at: Int, n: Int) -> Int? {
+  var left = n
+  if at < @gap_start and first_break(@buffer[at..@gap_start], edit left) is some(found) {
+    return at + found
+  }
+
   from = max(at, @gap_start)
-  from + @buffer[from + (@gap_end - @gap_start)..].find_or_end('\n')
+  from + try first_break(@buffer[from + (@gap_end - @gap_start)..], edit left)
+}
+
+// These find the nth LF from one end, or else take from n those that they passed.
+inline fn last_break(bytes: [u8], edit n: Int) -> Int? {
+  var end = bytes.size
+  while end >= 64 {
+    end -= 64
+    var breaks = breaks_in(bytes[end..][..64])
+    if breaks.count_ones() >= n {
+      for _ in 1..n { breaks ^= u64(1) << (breaks.bit_width() - 1) }
+      return end + breaks.bit_width() - 1
+    }
+
+    n -= breaks.count_ones()
+  }
+
+  while bytes[..end].find_last('\n') is some(found) {
+    if n == 1 { return found }
+    (n, end) = (n - 1, found)
+  }
+
+  none
+}
+
+inline fn first_break(bytes: [u8], edit n: Int) -> Int? {
+  var start = 0
+  while start + 64 <= bytes.size {
+    var breaks = breaks_in(bytes[start..][..64])
+    if breaks.count_ones() >= n {
+      for _ in 1..n { breaks = masks.clear_first_set_bit(breaks) }
+      return start + breaks.trailing_zeros()
+    }
+
+    (n, start) = (n - breaks.count_ones(), start + 64)
+  }
+
+  while bytes[start..].find('\n') is some(found) {
+    if n == 1 { return start + found }
+    (n, start) = (n - 1, start + found + 1)
+  }
+
+  none
+}
+
+inline fn breaks_in(bytes: [u8]) -> u64 {
+  require bytes.size == 64
+
+  masks.bitmask_x64(lane => bytes[lane] == '\n')
 }
 
 // How many LFs a range has.
@@ -162,7 +225,7 @@ pub spec fn edited(text: [u8], action: Action) -> [u8] {
   }
 }
 
-pub fn Document.check(self, action: Action) fails Refusal {
+pub inline fn Document.check(self, action: Action) fails Refusal {
   claim succeeds == fits(@content(), action)
 
   match action {
@@ -179,7 +242,7 @@ pub fn Document.check(self, action: Action) fails Refusal {
   }
 }
 
-pub fn Document.check_position(self, at: Int) fails Refusal {
+pub inline fn Document.check_position(self, at: Int) fails Refusal {
   claim succeeds == is_position(@content(), at)
 
   if at < 0 or at > @size() { fail :outside_document(at, @size()) }

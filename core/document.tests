@@ -42,3 +42,19 @@ test "lines and text are found on both sides of the gap" {
   expect List.filled_by(10, at => document.line_break(at)) == [2, 2, 2, 3, 7, 7, 7, 7, 9, 9]
   expect document.find("b\n\ncd") == 1 and document.find("\nf") == 7 and document.find("ba") is none
 }
+
+test "the nth line break is found as a plain search would" (sizes: List<u8>, gap: u16, at: u16) {
+  text = sizes.map(size => "x".repeat(size % 50)).join("\n")
+  var document = Document(text)
+  document.replace(gap % (text.size + 1), gap % (text.size + 1), "\n\n")
+  document.replace(gap % (text.size + 1), gap % (text.size + 1) + 2, "")
+  from = at % (text.size + 1)
+  breaks = [-1] + text.bytes.find_all_bytes("\n")
+  (before, after) = (breaks.filter(each => each < from), breaks.filter(each => each >= from))
+  for n in 1..breaks.size + 2 {
+    expect document.break_before(from, n) == before.get(before.size - n)
+    expect document.break_after(from, n) == after.get(n - 1)
+  }
+
+  expect document.count_breaks(from, text.size) == after.size
+}

@@ -91,19 +91,15 @@ pub fn destination(document: Document, from: Int, route: Route, goal: Int?) -> I
 }
 
 // The line that's a number of lines below a position, or above it if the number is negative.
-pub fn line_from(document: Document, from: Int, lines: Int) -> Line? {
-  var start = document.line_start(from)
-  for _ in 0..lines {
-    start = document.line_break(start) + 1
-    if start > document.size() { return none }
+pub inline fn line_from(document: Document, from: Int, lines: Int) -> Line? {
+  if lines > 0 {
+    return line_at(document, 1 + try document.break_after(from, lines))
   }
 
-  for _ in lines..0 {
-    if start == 0 { return none }
-    start = document.line_start(start - 1)
-  }
-
-  line_at(document, start)
+  if lines == 0 { return line_at(document, document.line_start(from)) }
+  if lines < -from { return none }
+  end = try document.break_before(from, -lines)
+  if end < 0 { none } else { line_between(document, document.line_start(end), end) }
 }
 
 pub fn column_of(document: Document, at: Int, goal: Int?) -> Int {
@@ -111,7 +107,10 @@ pub fn column_of(document: Document, at: Int, goal: Int?) -> Int {
 }
 
 fn line_at(document: Document, start: Int) -> Line {
-  end = document.line_break(start)
+  line_between(document, start, document.line_break(start))
+}
+
+inline fn line_between(document: Document, start: Int, end: Int) -> Line {
   Line { start, end: if end > start and document.byte(end - 1) == '\r' { end - 1 } else { end } }
 }
 

@@ -3,6 +3,7 @@
 // They're kept twice. The marks give each event, and are only read forward. The changes give what
 // the events did to the text, with a stretch of typing as one change, and can be undone. So a seek
 // winds the document to the start of a block, and playing an event doesn't touch it at all.
+import hint
 import ./block { Block, backspace_mark, deletion_mark, insertion_mark, is_key, selection_mark }
 import ./document { Document }
 import ./event { Action, Event, Selection }
@@ -200,9 +201,7 @@ pub inline fn Tape.next(edit self) -> Event {
   at = @playhead.selection.head
   @playhead.selection = Selection { anchor: at + 1, head: at + 1 }
   @playhead.mark += 1
-  var text = ""
-  text.push(Ascii(mark))
-  Event { time, action: :insert(at, text) }
+  Event { time, action: :insert(at, Text.of([Ascii(mark)])) }
 }
 
 pub inline fn Tape.next_time(self) -> Int {
@@ -212,23 +211,22 @@ pub inline fn Tape.next_time(self) -> Int {
 }
 
 fn Tape.next_action(edit self) -> Action {
-  var cursor = @playhead
-  Step { mark, first, second } = @pass_step(edit cursor)
-  @playhead = cursor
+  hint.no_inline()
+  Step { mark, first, second } = pass_step(@marks, @pairs, edit @playhead)
   if mark == deletion_mark { return :delete(first, second) }
   if mark >= selection_mark { return :select(first, second) }
-  text = @texts[cursor.text - second..cursor.text].utf8() else panic("a decoder checks each text")
-  :insert(first, text)
+  text = @texts[..@playhead.text].last_items(second)
+  :insert(first, text.utf8() else panic("a decoder checks each text"))
 }
 
 // Moves a cursor past an event that isn't a key, but leaves its time alone.
-inline fn Tape.pass_step(self, edit cursor: Cursor) -> Step {
-  mark = @marks[cursor.mark]
+inline fn pass_step(marks: [u8], pairs: [(Int, Int)], edit cursor: Cursor) -> Step {
+  mark = marks[cursor.mark]
   head = cursor.selection.head
   cursor.mark += 1
   var step = Step { mark: deletion_mark, first: head - 1, second: head }
   if mark != backspace_mark {
-    (first, second) = @pairs[cursor.pair]
+    (first, second) = pairs[cursor.pair]
     cursor.pair += 1
     step = Step { mark, first, second }
   }
@@ -257,7 +255,7 @@ inline fn Tape.pass(self, edit cursor: Cursor, end: Size, replace: fn(Int, Int, 
     }
 
     if cursor.mark == end { return }
-    Step { mark, first, second } = @pass_step(edit cursor)
+    Step { mark, first, second } = pass_step(@marks, @pairs, edit cursor)
     if mark == deletion_mark { replace(first, second, []) }
     if mark == insertion_mark {
       replace(first, first, @texts[cursor.text - second..cursor.text])
@@ -274,7 +272,7 @@ pub simd fn Tape.seek(edit self, position: Int) {
   @wind(@starts[@block].change)
   var cursor = @starts[@block].cursor, short_total = 0, long_count = 0
   for pause in @pauses[cursor.mark..mark] {
-    short_total = short_total +% Int(pause)
+    short_total += Int(pause)
     long_count += Int(pause == long_pause)
   }
 

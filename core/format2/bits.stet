@@ -25,10 +25,31 @@ pub fn BitWriter.put_number(edit self, value: u64) {
   @put(value & 0xffff_ffff, min(width, 32))
 }
 
+// Lets a loop write up to `size` bytes, without making room or updating the writer each time.
+pub inline fn BitWriter.with_room(edit self, size: Size, write: fn(edit Pen, edit [u8])) {
+  at = @position >> 3
+  if at + size + 8 > @buffer.size { @buffer.grow_to(@buffer.size * 5 / 4 + size + 8, 0) }
+  var pen = Pen { at, used: @position & 7, recent: @recent }
+  write(edit pen, edit @buffer)
+  (@position, @recent) = (8 * pen.at + pen.used, pen.recent)
+}
+
+// It's at a byte of the buffer, and has used some of that byte's bits.
+pub type Pen { at: Int, used: Used, recent: u64 }
+
+type Used = Int where 0 <= it < 8
+
+pub inline fn Pen.put(edit self, edit buffer: [u8], value: u64, width: Width) {
+  used = @used + width
+  @recent = (@recent <<% width) | value
+  buffer.store_be64(@at, @recent <<% (-used & 63))
+  (@at, @used) = (@at + (used >> 3), used & 7)
+}
+
 pub fn BitWriter.bytes(self) -> [u8] { @buffer[..(@position + 7) >> 3] }
 
 // It reads zeros after the end of its input.
-pub type BitReader { padded: List<u8>, position: Size = 0 }
+pub type BitReader { pub readonly padded: List<u8>, pub readonly position: Size = 0 }
 
 const padding = 8
 

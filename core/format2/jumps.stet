@@ -65,7 +65,7 @@ pub inline fn Jumps.note_edit(edit self, from: Size, to: Size, added: Size) {
   for rank in 0..site_count {
     site = @sites[rank]
     touched |= Int((from <= site) & (site <= to)) << rank
-    moved[rank] = if site > to { site +% (added - (to - from)) } else { min(site, from) }
+    moved[rank] = if site > to { site + (added - (to - from)) } else { min(site, from) }
   }
 
   continued = touched.trailing_zeros()

@@ -3,15 +3,17 @@
 // Each event is put in a class by its mark and the one before. A class has one of a few fixed codes
 // for its pauses' magnitudes, centered where they've lately been, and the lower digits are written
 // as they are. A block starts by saying whether the clock's tick or any class's code has changed.
+import hint
 import ../block { Block, block_size, backspace_mark, echo_mark, insertion_mark, is_key }
 import ../event { Unplayable }
 import ./bits { BitReader, BitWriter, Width, low_bits, top_bits }
 import ./prefix { Codeword }
 
 const class_count = 8
+type Class = u8 where it < class_count
 
 // The arithmetic is all on bytes, so that a vector can do many at once.
-inline fn class_of(before: u8, mark: u8) -> u8 {
+inline fn class_of(before: u8, mark: u8) -> Class {
   in_word: u8 = if is_letter(mark) { 0 } else { 1 }
   between_words: u8 = if is_key(before) { 2 } else { 3 }
   of_key = if is_letter(before) { in_word } else { between_words }
@@ -23,8 +25,8 @@ inline fn class_of(before: u8, mark: u8) -> u8 {
 
 inline fn is_letter(mark: u8) -> Bool { mark -% 'a' < 26 }
 
-inline fn classes_of(block: Block) -> [u8; block_size] {
-  var classes = [u8(0); block_size]
+inline fn classes_of(block: Block) -> [Class; block_size] {
+  var classes = [Class(0); block_size]
   classes[0] = class_of(backspace_mark, block.marks[0])
   for at in 1..block_size { classes[at] = class_of(block.marks[at - 1], block.marks[at]) }
   classes
@@ -33,12 +35,12 @@ inline fn classes_of(block: Block) -> [u8; block_size] {
 // There are two magnitudes for each doubling of a pause plus two, and half the magnitude is how
 // many digits that leaves open. No code reaches the highest, which stands for all the longer
 // pauses.
-type Magnitude = Int where 0 <= it <= 82
+type Magnitude = u8 where it <= 82
 
 inline fn magnitude_of(pause: u64) -> Magnitude {
   raised = min(pause, 1 << 42) + 2
   digits = raised.bit_width() - 2
-  2 * digits + Int((raised >> digits) & 1)
+  Magnitude(2 * digits + Int((raised >> digits) & 1))
 }
 
 const shortest_pause: List<u64> =
@@ -55,18 +57,23 @@ const peak_count = 9
 // one magnitude, which takes no bits.
 const variances = [0, 4, 14, 34, 80, 250]
 
+const shape_count = variances.size * peak_count
+
 type Center = Int where 0 <= it < 64
 type Spread = Int where 0 <= it < variances.size
 
 // `shape` says which of the fixed codes it is, and `start` is the first magnitude in its span.
-data Code { center: Center = 0, spread: Spread = 0, shape: Int = 0, start: Int = 0 }
+data Code { center: Center = 0, spread: Spread = 0, shape: Shape = 0, start: Start = 0 }
+
+type Shape = Int where 0 <= it < shape_count
+type Start = Int where 0 <= it <= 56
 
 fn Code.new(center: Center, spread: Spread) -> Code {
   start = max(center - (peak_count - 2), 0) & ~1
   Code { center, spread, shape: spread * peak_count + center - start, start }
 }
 
-const shapes: List<List<Codeword>> = List.filled_by(variances.size * peak_count, shape => {
+const shapes: List<List<Codeword>> = List.filled_by(shape_count, shape => {
   (variance, peak) = (variances[shape / peak_count], shape % peak_count)
   if variance == 0 { return List.filled(span + 1, Codeword { bits: 0, width: 0 }) }
 
@@ -80,8 +87,21 @@ const shapes: List<List<Codeword>> = List.filled_by(variances.size * peak_count,
 
 const all_codewords: List<Codeword> = shapes.flatten()
 
+inline fn Code.codeword(self, offset: Int) -> Codeword {
+  all_codewords[@shape * (span + 1) + offset]
+}
+
+// What has to be added, modulo 2^64, to a codeword and the digits after it to get the pause.
+inline fn bias_of(code: Code, offset: Int) -> u64 {
+  magnitude = code.start + offset
+  shortest_pause[magnitude] -% (u64(code.codeword(offset).bits) << (magnitude / 2))
+}
+
 // `width` takes in the digits that would follow if the span started at 0.
-data Entry { offset: u8, width: u8 }
+data Entry { offset: Offset, width: FieldWidth }
+
+type Offset = u8 where it <= span
+type FieldWidth = u8 where it <= max_width + span / 2
 
 const entries: List<Entry> = List
   .filled_by(shapes.size, shape => {
@@ -132,28 +152,48 @@ pub fn PauseWriter.bytes(self) -> [u8] { @bits.bytes() }
 pub simd fn PauseWriter.write(edit self, edit block: Block) {
   @write_tick(edit block.pauses[..block.count])
   classes = classes_of(block)
-  var magnitudes = [u8(0); block_size], totals = [u64(0); class_count]
-  for at in 0..block.count {
-    magnitude = magnitude_of(block.pauses[at])
-    magnitudes[at] = u8(magnitude)
-    totals[classes[at] % class_count] +%= packed_moments[magnitude]
-  }
-
+  var magnitudes = [Magnitude(0); block_size], totals = [u64(0); class_count]
+  for at in 0..block.count { magnitudes[at] = magnitude_of(block.pauses[at]) }
+  for at in 0..block.count { totals[classes[at]] += packed_moments[magnitudes[at]] }
   @write_codes(totals)
-  for at in 0..block.count {
-    code = @codes[classes[at] % class_count]
-    (pause, magnitude) = (block.pauses[at], Int(magnitudes[at]))
-    offset = magnitude - code.start
-    if 0 <= offset < span {
-      Codeword { bits, width } = all_codewords[code.shape * (span + 1) + offset]
-      digits = magnitude / 2
-      @bits.put((u64(bits) <<% digits) | low_bits(pause +% 2, digits), Int(width) + digits)
-    } else {
-      escape = all_codewords[code.shape * (span + 1) + span]
-      @bits.put(u64(escape.bits), Int(escape.width))
-      @bits.put_number(pause)
-    }
+  var at = @write_run(block, classes, magnitudes, 0)
+  while at < block.count {
+    escape = @codes[classes[at]].codeword(span)
+    @bits.put(u64(escape.bits), Int(escape.width))
+    @bits.put_number(block.pauses[at])
+    at = @write_run(block, classes, magnitudes, at + 1)
   }
+}
+
+// Writes pauses from `start` on, and returns where it stopped: at the block's end, or at a pause
+// that needs an escape.
+simd fn PauseWriter.write_run(
+  edit self,
+  block: Block,
+  classes: [Class; block_size],
+  magnitudes: [Magnitude; block_size],
+  start: Size,
+) -> Size {
+  var at = start
+  codes = @codes
+  @bits.with_room(6 * block_size, (edit room, edit bytes) => {
+    while at < block.count {
+      code = codes[classes[at]]
+      magnitude = Int(magnitudes[at])
+      offset = magnitude - code.start
+      if not (0 <= offset < span) { break }
+      Codeword { bits, width } = code.codeword(offset)
+      digits = magnitude / 2
+      room.put(
+        edit bytes,
+        (u64(bits) << digits) | low_bits(block.pauses[at] +% 2, digits),
+        Int(width) + digits,
+      )
+      at += 1
+    }
+  })
+
+  at
 }
 
 fn PauseWriter.write_tick(edit self, edit pauses: [u64]) {
@@ -201,9 +241,22 @@ fn PauseWriter.choose_code(edit self, class: Int, block: Moments) -> Code {
   Code(center, min(1 + variances[1..].count(each => 3 * each < 2 * variance), variances.size - 1))
 }
 
+// A class's code, laid out for reading. The bias for an entry's offset turns its bits into the
+// pause.
+type Decoder { shape: Shape = 0, more_digits: MoreDigits = 0, biases: [u64; span] = [0; span] }
+
+// How many more digits each pause has than it would if the span started at 0.
+type MoreDigits = Int where 0 <= it <= 28
+
+fn Decoder.set(edit self, code: Code) {
+  hint.no_inline()
+  (@shape, @more_digits) = (code.shape, code.start / 2)
+  for offset in 0..span { @biases[offset] = bias_of(code, offset) }
+}
+
 pub type PauseReader {
   tick: u64 = 1,
-  codes: [Code; class_count] = [Code {}; class_count],
+  decoders: [Decoder; class_count] = [Decoder {}; class_count],
   bits: BitReader,
 }
 
@@ -212,37 +265,57 @@ pub fn PauseReader.new(stream: [u8]) -> PauseReader { PauseReader { bits: BitRea
 // Fills in the pauses of a block whose marks are known.
 pub simd fn PauseReader.read(edit self, edit block: Block) fails Unplayable {
   if @bits.read(1) == 1 { @tick = @bits.read_number() else fail :damaged }
-  for edit code in @codes {
+  for edit decoder in @decoders {
     if @bits.read(1) == 1 {
       center = Center(@bits.read(6))
-      code = Code(center, Spread.of(@bits.read(3)) else fail :damaged)
+      decoder.set(Code(center, Spread.of(@bits.read(3)) else fail :damaged))
     }
   }
 
   classes = classes_of(block)
-
-  // Each codeword is found in the bits that were loaded for the pause before, to save waiting.
-  var ahead = @bits.peek()
-  for at in 0..block.count {
-    code = @codes[classes[at] % class_count]
-    entry = entries[(code.shape << max_width) + Int(ahead >> (64 - max_width))]
-    if entry.offset == span {
-      @bits.skip(Int(entry.width) - span / 2)
-      block.pauses[at] = @bits.read_number() else fail :damaged
-      ahead = @bits.peek()
-      continue
-    }
-
-    window = @bits.peek()
-    width = Width(Int(entry.width) + code.start / 2)
-    magnitude = code.start + Int(entry.offset)
-    block.pauses[at] = shortest_pause[magnitude] +% low_bits(top_bits(window, width), magnitude / 2)
-    @bits.skip(width)
-    ahead = window <<% width
+  var at = @read_run(edit block, classes, 0)
+  while at < block.count {
+    if @bits.has_overrun() { fail :damaged }
+    block.pauses[at] = @bits.read_number() else fail :damaged
+    at = @read_run(edit block, classes, at + 1)
   }
 
   if @bits.has_overrun() { fail :damaged }
   if @tick != 1 {
     for edit pause in block.pauses[..block.count] { pause = pause *% @tick }
   }
+}
+
+// Reads pauses from `start` on, and returns where it stopped: at the block's end, just after an
+// escape, or when the bits ran out.
+simd fn PauseReader.read_run(
+  edit self,
+  edit block: Block,
+  classes: [Class; block_size],
+  start: Size,
+) -> Size {
+  bytes = @bits.padded
+  var position = @bits.position, at = start
+
+  // Each codeword is found in the bits that were loaded for the pause before, to save waiting.
+  var ahead = @bits.peek()
+  while at < block.count and position >> 3 <= bytes.size - 8 {
+    decoder = @decoders[classes[at]]
+    entry = entries[(decoder.shape << max_width) + Int(ahead >> (64 - max_width))]
+    offset = entry.offset
+    if offset == span {
+      position += Int(entry.width) - span / 2
+      break
+    }
+
+    width = Int(entry.width) + decoder.more_digits
+    window = bytes.load_be64(position >> 3) <<% (position & 7)
+    block.pauses[at] = top_bits(window, width) +% decoder.biases[offset]
+    position += width
+    ahead = window <<% width
+    at += 1
+  }
+
+  @bits.skip(position - @bits.position)
+  at
 }

@@ -11,34 +11,51 @@ pub type Symbol = Int where 0 <= it < symbol_count
 
 const part_count = 1 << share_bits
 
+// How many symbols have been seen, until that makes no more difference.
+type Experience = u16 where it <= 60
+
 // How likely each symbol is. It has the parts from its own start up to the next, and at least one.
-pub type Shares { starts: [u16; symbol_count + 1] = even_starts(), seen: u16 = 0 }
+pub type Shares { starts: [i16; symbol_count] = even_starts(), seen: Experience = 0 }
 
 pub fn Shares.new() -> Shares { Shares {} }
 
-fn even_starts() -> [u16; symbol_count + 1] {
-  var starts = [u16(0); symbol_count + 1]
-  for symbol in 0..=symbol_count { starts[symbol] = u16(symbol * part_count / symbol_count) }
+fn even_starts() -> [i16; symbol_count] {
+  var starts = [i16(0); symbol_count]
+  for symbol in 0..symbol_count { starts[symbol] = i16(symbol * part_count / symbol_count) }
   starts
 }
 
+// The last symbol's parts run around to the first one's start, which is always 0.
+inline fn Shares.share_of(self, symbol: Symbol) -> (u16, u16) {
+  (start, end) = (u16.wrap(@starts[symbol]), u16.wrap(@starts[(symbol + 1) % symbol_count]))
+  (start, (end -% start) % part_count)
+}
+
 // For each symbol, the starts that would give it all the parts that the others can spare.
-const goals: List<List<i16>> = List.filled_by(symbol_count, symbol => {
-  List.filled_by(symbol_count, other => {
-    i16(if other <= symbol { other } else { part_count - symbol_count + other })
-  })
-})
+const goals: [[i16; symbol_count]; symbol_count] = goal_table()
 
-const all_goals: List<i16> = goals.flatten()
+fn goal_table() -> [[i16; symbol_count]; symbol_count] {
+  var table = [[i16(0); symbol_count]; symbol_count]
+  for symbol in 0..symbol_count {
+    for other in 0..symbol_count {
+      table[symbol][other] =
+        i16(if other <= symbol { other } else { part_count - symbol_count + other })
+    }
+  }
 
-// The shares move quickly at first, and then settle.
+  table
+}
+
+// The shares move quickly at first, and then settle. A start and its goal are both from 0 to 2^15 -
+// 1, and it stays between the two, so nothing wraps.
 inline fn Shares.learn(edit self, symbol: Symbol) {
-  shift = ((@seen + 4).bit_width() - 1) & 7
-  goal = all_goals[symbol * symbol_count..][..symbol_count]
-  var starts = [i16(0); symbol_count]
-  for lane in 0..symbol_count { starts[lane] = i16.wrap(@starts[lane]) }
-  for lane in 0..symbol_count { starts[lane] +%= (goal[lane] -% starts[lane]) >> shift }
-  for lane in 0..symbol_count { @starts[lane] = u16.wrap(starts[lane]) }
+  shift = (@seen + 4).bit_width() - 1
+  var starts = @starts
+  for lane in 0..symbol_count {
+    starts[lane] +%= (goals[symbol][lane] -% starts[lane]) >> shift
+  }
+
+  @starts = starts
   @seen = min(@seen + 1, 60)
 }
 
@@ -67,7 +84,8 @@ pub SymbolWriter is Channel {
   fn is_lost(self) -> Bool { false }
 
   inline fn symbol(edit self, edit shares: Shares, wanted: Symbol) -> Symbol {
-    @coder.put_share(shares.starts[wanted], shares.starts[wanted + 1])
+    (start, size) = shares.share_of(wanted)
+    @coder.put_share(start, size)
     shares.learn(wanted)
     wanted
   }
@@ -94,9 +112,10 @@ pub SymbolReader is Channel {
       return 0
     }
 
-    later = masks.bitmask_x16(lane => i16.wrap(shares.starts[lane]) > i16.wrap(part))
+    later = masks.bitmask_x16(lane => shares.starts[lane] > part)
     symbol = Symbol(later.trailing_zeros() - 1)
-    @coder.take_share(shares.starts[symbol], shares.starts[symbol + 1])
+    (start, size) = shares.share_of(symbol)
+    @coder.take_share(start, size)
     shares.learn(symbol)
     symbol
   }

@@ -28,8 +28,8 @@ test "every symbol keeps a share" (runs: List<(Symbol, u8)>) {
   var shares = Shares()
   for (symbol, count) in runs {
     for _ in 0..4 * Int(count) { shares.learn(symbol) }
-    expect shares.starts[0] == 0 and shares.starts[symbol_count] == part_count
-    for at in 0..symbol_count { expect shares.starts[at] < shares.starts[at + 1] }
+    expect shares.starts[0] == 0 and shares.share_of(symbol_count - 1).1 > 0
+    for at in 1..symbol_count { expect shares.starts[at - 1] < shares.starts[at] }
   }
 }
 

@@ -3,8 +3,9 @@
 // Both sides keep all the text so far, and remember where it has lately gone on after each byte. A
 // token is either a byte that's spelled out, or says which of those continuations is right, and for
 // how long.
+import hint
 import masks
-import ./bits { BitReader, BitWriter, Width, low_bits, top_bits }
+import ./bits { BitReader, BitWriter, Pen, low_bits, top_bits }
 import ./prefix { Codeword }
 
 const min_match = 3
@@ -53,7 +54,7 @@ const first_code: List<Codeword> = prefix.codewords(
 
 fn match_size(token: Int) -> Int { min_match + (token - first_match) / reach_count }
 
-fn rank_width(token: Int) -> Int { 2 + 2 * (token % reach_count) }
+fn rank_width(token: Size) -> Int { 2 + 2 * (token % reach_count) }
 
 // Every text starts with this, so that its first byte has one before it.
 pub fn empty_text() -> List<u8> { ['\n'] }
@@ -62,7 +63,7 @@ pub fn empty_text() -> List<u8> { ['\n'] }
 type Continuations {
   turns: [u8; 128] = [0; 128],
   starts: List<u16> = List.filled(128 * rank_count, u16(0)),
-}
+} where starts.size == 128 * rank_count
 
 inline fn Continuations.add(edit self, context: Int, at: Int) {
   @starts[context * rank_count + Int(@turns[context])] = u16.wrap(at)
@@ -124,27 +125,29 @@ pub fn WordWriter.finish(edit self, edit text: List<u8>) -> List<u8> {
 pub simd fn WordWriter.preview(self, text: [u8], more: [u8]) -> BitWriter {
   rest = concat([text[@written - 1..], more, [u8(0); max_match]])
   var bits = copy @bits, passed = [0; 128], at = 1
-  while at < rest.size - max_match {
-    // The reader does learn, so each token here pushes the older continuations down a rank.
-    context = context_of(rest[at - 1])
-    slot = @slots[hash_of(rest, at)]
-    rank = Int(@continuations.turns[context] -% 1 -% slot) + passed[context]
-    source = @continuations.source(context, slot, @written)
-    is_usable = rank < rank_count
-      and source + max_match <= text.size
-      and @written + at - 1 - source <= 1 << 16
-    shared = if is_usable { shared_size(text, source, rest, at) } else { 0 }
-    size = min(shared, rest.size - max_match - at)
-    if size < min_match {
-      _ = put_byte(edit bits, @code, rest[at])
-      at += 1
-    } else {
-      _ = put_match(edit bits, @code, size, u8(rank))
-      at += size
-    }
+  bits.with_room(2 * rest.size, (edit pen, edit bytes) => {
+    while at < rest.size - max_match {
+      // The reader does learn, so each token here pushes the older continuations down a rank.
+      context = context_of(rest[at - 1])
+      slot = @slots[hash_of(rest, at)]
+      rank = Int(@continuations.turns[context] -% 1 -% slot) + passed[context]
+      source = @continuations.source(context, slot, @written)
+      is_usable = rank < rank_count
+        and source + max_match <= text.size
+        and @written + at - 1 - source <= 1 << 16
+      shared = if is_usable { shared_size(text, source, rest, at) } else { 0 }
+      size = min(shared, rest.size - max_match - at)
+      if size < min_match {
+        _ = put_byte(edit pen, edit bytes, @code, rest[at])
+        at += 1
+      } else {
+        _ = put_match(edit pen, edit bytes, @code, size, u8(rank))
+        at += size
+      }
 
-    passed[context] += 1
-  }
+      passed[context] += 1
+    }
+  })
 
   bits
 }
@@ -158,22 +161,28 @@ fn WordWriter.write(edit self, text: [u8], stop: Size, end: Size) {
 }
 
 simd fn WordWriter.write_tokens(edit self, text: [u8], stop: Size, end: Size) {
+  require stop <= end, stop + max_match <= text.size
+
+  code = @code[..token_count]
+  edit slots = @slots[..1 << hash_bits]
   var at = @written
-  while at < stop {
-    context = context_of(text[at - 1])
-    turn = @continuations.turns[context]
-    slot = replace(edit @slots[hash_of(text, at)], turn)
-    source = @continuations.source(context, slot, at)
-    @continuations.add(context, at)
-    size = min(shared_size(text, source, text, at), end - at)
-    if size < min_match {
-      @counts[put_byte(edit @bits, @code, text[at])] += 1
-      at += 1
-    } else {
-      @counts[put_match(edit @bits, @code, size, turn -% 1 -% slot)] += 1
-      at += size
+  @bits.with_room((stop - at) * max_width / 8 + 4, (edit pen, edit bytes) => {
+    while 1 <= at < stop {
+      context = context_of(text[at - 1])
+      turn = @continuations.turns[context]
+      slot = replace(edit slots[hash_of(text, at)], turn)
+      source = @continuations.source(context, slot, at)
+      @continuations.add(context, at)
+      size = min(shared_size(text, source, text, at), end - at)
+      if size < min_match {
+        @counts[put_byte(edit pen, edit bytes, code, text[at])] += 1
+        at += 1
+      } else {
+        @counts[put_match(edit pen, edit bytes, code, size, turn -% 1 -% slot)] += 1
+        at += size
+      }
     }
-  }
+  })
 
   @written = at
 }
@@ -189,16 +198,16 @@ inline fn shared_size(text: [u8], source: Int, other: [u8], at: Int) -> Int {
 }
 
 // These two return the token that they wrote.
-inline fn put_byte(edit bits: BitWriter, code: [Codeword], byte: u8) -> Int {
-  bits.put(u64(code[byte].bits), Int(code[byte].width))
+inline fn put_byte(edit pen: Pen, edit bytes: [u8], code: [Codeword], byte: u8) -> Int {
+  pen.put(edit bytes, u64(code[byte].bits), Int(code[byte].width))
   Int(byte)
 }
 
-inline fn put_match(edit bits: BitWriter, code: [Codeword], size: Int, rank: u8) -> Int {
+inline fn put_match(edit pen: Pen, edit bytes: [u8], code: [Codeword], size: Int, rank: u8) -> Int {
   reach = ((rank | 1).bit_width() - 1) / 2
   token = first_match + (size - min_match) * reach_count + reach
   extra = 2 + 2 * reach
-  bits.put((u64(code[token].bits) << extra) | u64(rank), Int(code[token].width) + extra)
+  pen.put(edit bytes, (u64(code[token].bits) << extra) | u64(rank), Int(code[token].width) + extra)
   token
 }
 
@@ -221,16 +230,24 @@ fn WordWriter.review_code(edit self) {
   @next_review = @written + min(@written, 1 << 15)
 }
 
-// A token, and its width with that of any rank after it.
-data Entry { token: u16, width: u16 }
+// What the reader needs to know about a token. `width` takes in the rank after it, if any.
+data Entry { token: Token, width: EntryWidth, size: EntrySize }
+
+type Token = u16 where it < token_count
+type EntryWidth = u8 where it <= max_width + 8
+type EntrySize = u8 where it <= max_match
 
 const first_table: List<Entry> = table_for(first_code)
 
 fn table_for(code: [Codeword]) -> List<Entry> {
-  var table = List.filled(1 << max_width, Entry { token: 0, width: 0 })
+  var table = List.filled(1 << max_width, Entry { token: 0, width: 0, size: 0 })
   prefix.fill_table(edit table, code, token => {
-    extra = if first_match <= token < relearn { rank_width(token) } else { 0 }
-    Entry { token: u16(token), width: code[token].width + u16(extra) }
+    is_match = first_match <= token < relearn
+    Entry {
+      token: Token(token),
+      width: EntryWidth(Int(code[token].width) + (if is_match { rank_width(token) } else { 0 })),
+      size: EntrySize(if is_match { match_size(token) } else { Int(token < first_match) }),
+    }
   })
 
   table
@@ -256,43 +273,69 @@ pub simd fn WordReader.read(edit self, stream: [u8], size: Size) -> Bool {
   @is_lost = true
   end = @size + size
   @padded.grow_to(end + max_match, 0)
-  var bits = BitReader(stream), at = @size, before = @padded[at - 1]
-  while at < end {
-    window = bits.peek()
-    entry = @table[Int(window >> (64 - max_width))]
-    token = Int(entry.token)
-    bits.skip(Int(entry.width))
-    context = context_of(before)
-    if token < first_match {
-      @continuations.add(context, at)
-      before = u8(token)
-      @padded[at] = before
-      at += 1
-    } else if token < relearn {
-      rank = low_bits(top_bits(window, Width(entry.width)), rank_width(token))
-      slot = @continuations.turns[context] -% 1 -% u8.wrap(rank)
-      source = @continuations.source(context, slot, at)
-      @continuations.add(context, at)
-      length = match_size(token)
-      if at - source >= length {
-        before = @padded[source + length - 1]
-        @padded.copy32(source, at)
-      } else {
-        for offset in 0..length { @padded[at + offset] = @padded[source + offset] }
-        before = @padded[at + length - 1]
-      }
-
-      at += length
-    } else {
-      if bits.has_overrun() { return false }
-      @table = table_for(relearned(edit @counts))
-      continue
-    }
-
-    @counts[token] += 1
+  var bits = BitReader(stream), at = @size
+  loop {
+    at = read_run(edit bits, @table, edit @continuations, edit @counts, edit @padded, at, end)
+    if at >= end or bits.has_overrun() { break }
+    bits.skip(Int(@table[Int(bits.peek() >> (64 - max_width))].width))
+    @table = table_for(relearned(edit @counts))
   }
 
-  if at > end or bits.has_overrun() { return false }
+  if at != end or bits.has_overrun() { return false }
   (@size, @is_lost) = (end, false)
   true
+}
+
+// Reads tokens until the text reaches `end`, the bits run out or `relearn` is next. It returns the
+// text's size.
+//
+// There's no telling whether a byte or a match will come, so both take the same steps.
+simd fn read_run(
+  edit bits: BitReader,
+  table: [Entry],
+  edit continuations: Continuations,
+  edit counts: [Int; token_count],
+  edit text: [u8],
+  start: Size,
+  end: Size,
+) -> Size {
+  require table.size == 1 << max_width, 1 <= start <= end, end + max_match <= text.size
+
+  bytes = bits.padded
+  var position = bits.position, at = start, before = text[start - 1]
+  while at < end and position >> 3 <= bytes.size - 8 {
+    window = bytes.load_be64(position >> 3) <<% (position & 7)
+    Entry { token, width, size } = table[Int(window >> (64 - max_width))]
+    if size == 0 { break }
+    position += width
+    counts[token] += 1
+
+    context = context_of(before)
+    rank = u8.wrap(low_bits(top_bits(window, width), rank_width(token)))
+    source = continuations.source(context, continuations.turns[context] -% 1 -% rank, at)
+    continuations.add(context, at)
+    if at - source < size {
+      hint.cold_path()
+      repeat(edit text, source, at, size)
+    }
+
+    is_byte = u8(0) -% u8(token < first_match)
+    first = (u8.wrap(token) & is_byte) | (text[source] & ~is_byte)
+    before = (u8.wrap(token) & is_byte) | (text[source + size - 1] & ~is_byte)
+    if at - source >= size { text.copy32(source, at) }
+    text[at] = first
+    at += size
+  }
+
+  bits.skip(position - bits.position)
+  at
+}
+
+// Copies a match that overlaps itself.
+inline fn repeat(edit text: [u8], source: Int, at: Int, size: Int) {
+  var offset = 0
+  while offset < size {
+    text[at + offset] = text[source + offset]
+    offset += 1
+  }
 }
