@@ -124,6 +124,12 @@ pub fn Tape.add_pair(edit self, first: Int, second: Int) { @pairs.push((first, s
 
 pub fn Tape.add_text(edit self, text: [u8]) { @texts.extend(text) }
 
+// Adds a long text, and inserts it in the document.
+pub fn Tape.paste(edit self, at: Size, take text: List<u8>) {
+  @change(at, at, text)
+  if @texts.is_empty() { @texts = text } else { @texts.extend(text) }
+}
+
 pub fn Tape.select(edit self, selection: Selection) { @document.select(selection) }
 
 // Replaces a range of the document.

@@ -261,8 +261,9 @@ simd fn StepReader.read_paste(edit self, edit tape: Tape, edit block: Block, his
   text = @model.pieces.read(edit @channel, tape.document, history, edit @used, size)
   if text.utf8() is none { fail :damaged }
   tape.add_pair(at, size)
-  tape.add_text(text)
+  tape.paste(at, text)
   block.add(insertion_mark)
-  @replace(edit tape, at, at, text)
+  @model.jumps.note_edit(at, at, size)
+  @typed_from = @used
   @put_cursor(at + size)
 }

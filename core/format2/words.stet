@@ -311,18 +311,21 @@ simd fn read_run(
     counts[token] += 1
 
     context = context_of(before)
-    rank = u8.wrap(low_bits(top_bits(window, width), rank_width(token)))
+    is_byte = u8(0) -% u8(token < first_match)
+    rank = u8(low_bits(top_bits(window, width), rank_width(token))) & ~is_byte
     source = continuations.source(context, continuations.turns[context] -% 1 -% rank, at)
     continuations.add(context, at)
-    if at - source < size {
+    byte = u8.wrap(token) & is_byte
+    first = byte | (text[source] & ~is_byte)
+    if at - source >= size {
+      before = byte | (text[source + size - 1] & ~is_byte)
+      text.copy32(source, at)
+    } else {
       hint.cold_path()
       repeat(edit text, source, at, size)
+      before = text[at + size - 1]
     }
 
-    is_byte = u8(0) -% u8(token < first_match)
-    first = (u8.wrap(token) & is_byte) | (text[source] & ~is_byte)
-    before = (u8.wrap(token) & is_byte) | (text[source + size - 1] & ~is_byte)
-    if at - source >= size { text.copy32(source, at) }
     text[at] = first
     at += size
   }
