@@ -1,5 +1,4 @@
 // Records a session as it happens.
-import hint
 import ./container
 import ./document { Document, edited, fits }
 import ./event { Event, Refusal }
@@ -12,8 +11,8 @@ pub type Packer { current: Document, recording: Recording }
 
 // Starts a session whose document begins as `text`, with the cursor at its start.
 //
-// A checkpoint is saved about every `checkpoint_interval` events. It holds the whole document, so
-// in a large one they're further apart.
+// A checkpoint is saved about every `checkpoint_interval` events. In a large document they're
+// further apart.
 pub fn Packer.new(
   text: Str = "",
   checkpoint_interval: Size = default_checkpoint_interval,
@@ -31,6 +30,7 @@ pub inline fn Packer.add(edit self, event: Event) fails Refusal {
   claim if fails { identical(self, old self) }
   claim @content() == edited((old self).content(), event.action)
 
+  // Most events are one key at the cursor, which takes only a few stores.
   if event.action is :insert(at, text)
       and text.size == 1
       and @current.is_ready_for_key(at)
@@ -46,7 +46,6 @@ fn Packer.add_any(edit self, event: Event) fails Refusal {
   claim if fails { identical(self, old self) }
   claim @content() == edited((old self).content(), event.action)
 
-  hint.no_inline()
   @current.check(event.action)
   @recording.add(@current, event)
   @current.apply(event.action)

@@ -3,7 +3,6 @@
 // They're kept twice. The marks give each event, and are only read forward. The changes give what
 // the events did to the text, with a stretch of typing as one change, and can be undone. So a seek
 // winds the document to the start of a block, and playing an event doesn't touch it at all.
-import hint
 import ./block { Block, backspace_mark, deletion_mark, insertion_mark, is_key, selection_mark }
 import ./document { Document }
 import ./event { Action, Event, Selection }
@@ -217,7 +216,6 @@ pub inline fn Tape.next_time(self) -> Int {
 }
 
 fn Tape.next_action(edit self) -> Action {
-  hint.no_inline()
   Step { mark, first, second } = pass_step(@marks, @pairs, edit @playhead)
   if mark == deletion_mark { return :delete(first, second) }
   if mark >= selection_mark { return :select(first, second) }

@@ -1,8 +1,10 @@
-// Turns events into a stream and back, by predicting each one from the document and the events
-// before it.
+// Format 1 turns events into a stream and back, by predicting each one from the document and the
+// events before it.
 //
 // A stream starts with a checkpoint, which is the whole document and its selection. Each event is
 // then its kind, whatever positions and text the kind leaves open, and its time.
+//
+// The packer no longer writes this format, but saved recordings are still read with these models.
 import ./adaptive { Numbers, Odds }
 import ../coder { Coder }
 import ../document { Document, fits, is_word_byte }

@@ -3,7 +3,6 @@
 // Each event is put in a class by its mark and the one before. A class has one of a few fixed codes
 // for its pauses' magnitudes, centered where they've lately been, and the lower digits are written
 // as they are. A block starts by saying whether the clock's tick or any class's code has changed.
-import hint
 import ../block { Block, block_size, backspace_mark, echo_mark, insertion_mark, is_key }
 import ../event { Unplayable }
 import ./bits { BitReader, BitWriter, Width, low_bits, top_bits }
@@ -44,13 +43,14 @@ inline fn magnitude_of(pause: u64) -> Magnitude {
 }
 
 const shortest_pause: List<u64> =
-  List.filled_by(83, magnitude => { (u64(2 + magnitude % 2) << (magnitude / 2)) - 2 })
+  List.filled_by(83, magnitude => (u64(2 + magnitude % 2) << (magnitude / 2)) - 2)
 
 // A code has codewords for this many magnitudes in a row, and one more that any number can follow.
 const span = 16
 const max_width = 8
 
-// The middle of the span, unless that's too near to 0. The span starts at an even magnitude.
+// A code's peak is one of the first nine in its span. It's in the middle, unless that's too near to
+// 0. The span starts at an even magnitude.
 const peak_count = 9
 
 // A variance of the magnitudes, in 16ths, that each spread is made for. With the first there's only
@@ -103,27 +103,27 @@ data Entry { offset: Offset, width: FieldWidth }
 type Offset = u8 where it <= span
 type FieldWidth = u8 where it <= max_width + span / 2
 
-const entries: List<Entry> = List
-  .filled_by(shapes.size, shape => {
-    entry_for = shape % peak_count
-    var table =
-      List.filled(1 << max_width, Entry { offset: u8(entry_for), width: u8(entry_for / 2) })
-    if shape >= peak_count {
-      prefix.fill_table(edit table, shapes[shape], offset => {
-        Entry { offset: u8(offset), width: u8(Int(shapes[shape][offset].width) + offset / 2) }
-      })
-    }
+// Each shape's table, one after another.
+const entries: List<Entry> = List.filled_by(shape_count, shape => table_of(shape)).flatten()
 
-    table
-  })
-  .flatten()
+fn table_of(shape: Int) -> List<Entry> {
+  peak = shape % peak_count
+  var table = List.filled(1 << max_width, Entry { offset: u8(peak), width: u8(peak / 2) })
+  if variances[shape / peak_count] > 0 {
+    prefix.fill_table(edit table, shapes[shape], offset => {
+      Entry { offset: u8(offset), width: u8(Int(shapes[shape][offset].width) + offset / 2) }
+    })
+  }
+
+  table
+}
 
 // How many magnitudes there were, with their sum and the sum of their squares.
 data Moments { count: Int = 0, sum: Int = 0, squares: Int = 0 }
 
 // The same for one magnitude, packed so that a block's can be summed by one addition each.
 const packed_moments: List<u64> =
-  List.filled_by(83, magnitude => { u64(1 + (magnitude << 16) + ((magnitude * magnitude) << 32)) })
+  List.filled_by(83, magnitude => u64(1 + (magnitude << 16) + ((magnitude * magnitude) << 32)))
 
 fn Moments.unpacked(packed: u64) -> Moments {
   Moments {
@@ -176,7 +176,7 @@ simd fn PauseWriter.write_run(
 ) -> Size {
   var at = start
   codes = @codes
-  @bits.with_room(6 * block_size, (edit room, edit bytes) => {
+  @bits.with_room(6 * block_size, (edit pen, edit bytes) => {
     while at < block.count {
       code = codes[classes[at]]
       magnitude = Int(magnitudes[at])
@@ -184,9 +184,9 @@ simd fn PauseWriter.write_run(
       if not (0 <= offset < span) { break }
       Codeword { bits, width } = code.codeword(offset)
       digits = magnitude / 2
-      room.put(
+      pen.put(
         edit bytes,
-        (u64(bits) << digits) | low_bits(block.pauses[at] +% 2, digits),
+        (u64(bits) << digits) | low_bits(block.pauses[at] + 2, digits),
         Int(width) + digits,
       )
       at += 1
@@ -249,7 +249,6 @@ type Decoder { shape: Shape = 0, more_digits: MoreDigits = 0, biases: [u64; span
 type MoreDigits = Int where 0 <= it <= 28
 
 fn Decoder.set(edit self, code: Code) {
-  hint.no_inline()
   (@shape, @more_digits) = (code.shape, code.start / 2)
   for offset in 0..span { @biases[offset] = bias_of(code, offset) }
 }

@@ -46,8 +46,8 @@ fn goal_table() -> [[i16; symbol_count]; symbol_count] {
   table
 }
 
-// The shares move quickly at first, and then settle. A start and its goal are both from 0 to 2^15 -
-// 1, and it stays between the two, so nothing wraps.
+// The shares move quickly at first, and then settle. A start moves part of the way to its goal, and
+// neither is ever negative, so nothing wraps.
 inline fn Shares.learn(edit self, symbol: Symbol) {
   shift = (@seen + 4).bit_width() - 1
   var starts = @starts

@@ -3,7 +3,6 @@
 // Both sides keep all the text so far, and remember where it has lately gone on after each byte. A
 // token is either a byte that's spelled out, or says which of those continuations is right, and for
 // how long.
-import hint
 import masks
 import ./bits { BitReader, BitWriter, Pen, low_bits, top_bits }
 import ./prefix { Codeword }
@@ -266,8 +265,7 @@ pub type WordReader {
 
 pub fn WordReader.new() -> WordReader { WordReader {} }
 
-// Adds `size` bytes to the text. If it returns false, the stream is damaged, and so will
-// every later call.
+// Adds `size` bytes to the text. It returns false if this stream or an earlier one is damaged.
 pub simd fn WordReader.read(edit self, stream: [u8], size: Size) -> Bool {
   if @is_lost or size > max_ratio * stream.size { return false }
   @is_lost = true
@@ -289,7 +287,8 @@ pub simd fn WordReader.read(edit self, stream: [u8], size: Size) -> Bool {
 // Reads tokens until the text reaches `end`, the bits run out or `relearn` is next. It returns the
 // text's size.
 //
-// There's no telling whether a byte or a match will come, so both take the same steps.
+// There's no telling whether a byte or a match will come, so both take the same steps, and
+// `is_byte` is a mask that picks the result.
 simd fn read_run(
   edit bits: BitReader,
   table: [Entry],
@@ -321,7 +320,6 @@ simd fn read_run(
       before = byte | (text[source + size - 1] & ~is_byte)
       text.copy32(source, at)
     } else {
-      hint.cold_path()
       repeat(edit text, source, at, size)
       before = text[at + size - 1]
     }
