@@ -4,8 +4,9 @@
 import crc
 import replaypack { Event, Player }
 
-// A simulated lesson, followed by random events of every kind on a coarse clock.
-const saved: [u8] = embed "saved/format-1.replay"
+// Each is a simulated lesson, followed by random events of every kind on a coarse clock.
+const format_1: [u8] = embed "saved/format-1.replay"
+const format_2: [u8] = embed "saved/format-2.replay"
 
 fn line_of(event: Event) -> Text {
   match event.action {
@@ -15,10 +16,18 @@ fn line_of(event: Event) -> Text {
   }
 }
 
-test "a recording that was saved in format 1 still plays" {
-  var player = Player(saved, max_size: 100_000), checksum = u32(0)
+// How many events a recording has, and their checksum.
+fn summary_of(recording: [u8]) -> (Int, u32) {
+  var player = Player(recording, max_size: 100_000), checksum = u32(0)
   while player.next() is some(event) { checksum = crc.crc32(checksum, line_of(event)) }
+  (player.position, checksum)
+}
 
-  // These were worked out from the events before they were packed.
-  expect player.position == 1177 and checksum == 0x23d8c272
+// The summaries were worked out from the events before they were packed.
+test "a recording that was saved in format 1 still plays" {
+  expect summary_of(format_1) == (1177, 0x23d8c272)
+}
+
+test "a recording that was saved in format 2 still plays" {
+  expect summary_of(format_2) == (3198, 0xf64b3a37)
 }
