@@ -4,6 +4,7 @@
 - **What does a position count?** The spec doesn't say. Here it counts bytes of UTF-8. An editor that counts UTF-16 units, as browsers do, has to convert.
 - **May the clock go backward?** A student's clock can be reset, and refusing those events would lose edits, so they're kept as given. Seeking to a time stops before the first event that's later than it.
 - **Is a session one file with one selection?** It's taken to be. Typing with several cursors is recorded as one edit for each.
+- **How small is small enough?** The spec gives no figure, and the tuning ticket puts time first. So a lesson with no checkpoints may be about a tenth larger than in format 1, or a fifth if it's mostly one large file or another alphabet, in return for speed.
 
 ## Rules that must always hold
 1. Replay gives back every edit, selection and timestamp exactly, including mistakes that were later erased.
@@ -18,6 +19,7 @@
 - An empty insertion or deletion is kept, like any other event.
 - After an insertion the cursor is at the end of the new text, and after a deletion it's where the text was. Either ends the selection.
 - A session starts with the cursor at the start of the document.
-- Checkpoints are at least as many events apart as half the document's size in bytes, unless one is asked for. Eight bytes of new pasted text count as an event.
+- Checkpoints are at least as many events apart as half the document's size in bytes, unless one is asked for. Eight bytes of new pasted text count as an event. Text is new unless the whole paste is in the document or was just deleted, or the packer finds a run of 48 bytes or more that it has seen.
 - A checkpoint that's asked for is only saved if there are events both before and after it.
 - When a player meets damage, it stays at the last good event and repeats the failure until a seek takes it elsewhere.
+- The packer writes format 2, which a player from before it refuses as an unknown version.

@@ -44,36 +44,54 @@ An action is `:insert(at, text)`, `:delete(from, to)` or `:select(anchor, head)`
 | `player.event_count()`, `end_time()`, `checkpoints()` | Describe the whole recording, for a timeline. |
 | `verify(recording, max_size)` | Plays a whole recording, to check it. |
 
-**Call `verify` when a student submits a recording.** Opening one checks its checksum, which catches accidents. But a student could forge a checkpoint that their edits don't lead to, and only playing up to it shows that. A few bytes can also stand for many thousands of events, so a server should look at `event_count()` first, and limit the time that it spends.
+**Call `verify` when a student submits a recording.** Opening one checks its checksum, which catches accidents. But a student could forge a checkpoint that their edits don't lead to, and only playing up to it shows that. A few bytes can also stand for many thousands of events, so a server should look at `event_count()` first, and limit the time that it spends. Besides the document, a player keeps the text that was typed and pasted, which a forger can make up to 86 times the size of the recording.
 
 ## Size and speed
 
 bench/main.stet has a simulated student write out a Python program, with typos, jumps and pastes, timed to the millisecond. No sessions of real students have been measured. The plain log has the same events as deltas in varints.
 
-| Program | Events | Plain log | With bzip2 -9 | Recording | Pack | Play | Average seek |
+| Program | Events | Plain log | With bzip2 -9 | Recording | Pack | Play | A seek after playing |
 |-|-:|-:|-:|-:|-:|-:|-:|
-| 1.7 KB | 1,796 | 9.5 KB | 4.6 KB | 2.9 KB | 2 ms | 2 ms | 0.6 ms |
-| 20 KB | 18,697 | 99 KB | 40 KB | 32 KB | 19 ms | 14 ms | 4 ms |
-| 2 MB | 1,907,739 | 10.3 MB | 3.8 MB | 3.2 MB | 1.3 s | 1.2 s | 180 ms |
+| 1.7 KB | 1,796 | 9.5 KB | 4.6 KB | 3.0 KB | 0.3 ms | 0.2 ms | 1 µs |
+| 20 KB | 20,149 | 109 KB | 43 KB | 32 KB | 1.2 ms | 1.5 ms | 4 µs |
+| 2 MB | 1,910,325 | 10.3 MB | 3.8 MB | 3.0 MB | 160 ms | 70 ms | 0.8 ms |
 
-xz and zstd did worse than bzip2. About two thirds of a recording is the jitter in its timestamps, which nothing can predict, so a coarser clock makes it much smaller. A checkpoint holds the whole document, so a seek takes about 0.2 s for each MB of that.
+About two thirds of a recording is the jitter in its timestamps, which nothing can predict, so a coarser clock makes it much smaller. A checkpoint mostly refers to the one before it, and takes about 100 bytes after 1,000 events of typing.
+
+**Keep one Player for as long as a recording is open.** It remembers the last half a million events or so that it has decoded, and seeks among those without decoding again. A seek anywhere else starts from a checkpoint, which takes a few tenths of a millisecond in a project of 100 KB, and about 15 ms for each MB of a larger one. `document()` copies the text, and repeats up to 256 events on the copy.
+
+bench/class.stet packs, verifies, plays and scrubs a class's submissions: 60 lessons and 2 projects, with 796,184 events. Format 1 is what this package wrote before it was tuned. Those recordings still play, though decoding them is no faster than it was.
+
+| | Format 1, before tuning | Format 2 |
+|-|-:|-:|
+| Pack, with autosaves | 1,990 ms | 54 ms |
+| Verify | 1,740 ms | 25 ms |
+| Play | 1,690 ms | 34 ms |
+| Scrub | 7,100 ms | 14 ms |
+| Recordings that ask for no checkpoints | 700 KB | 742 KB |
+| Those that ask for one every 1,000 events | 2,861 KB | 719 KB |
+| Peak memory to play a lesson | 2.6 MB | 0.6 MB |
+| Peak memory to play a project | 5.9 MB | 2.1 MB |
 
 ## What's proved
 
 - The packer accepts an event exactly when its positions are in the document and between characters, and a deletion doesn't run backward. A refused event changes nothing in the packer, including its model.
-- Each event changes the packer's text, and the player's, exactly as it says.
-- Whatever bytes it's given, the player never plays an event that's outside its document. That's because it checks every event that it decodes.
-- No input can crash the code that reads a recording's headers and checksum.
+- Each event changes the packer's text exactly as it says.
+- No input can crash the code that lists a recording's segments and checks its checksum.
 
-The first three are about calls that return.
+The first two are about calls that return.
 
 ## What's only tested
 
-- Replay gives back every event, and any seek gives the same text and selection as playing from the start. Generated sessions are compared with a plain text.
-- Cut, flipped and forged recordings don't crash the decoder, and `max_size` holds.
-- Known words, arrow keys, returns to an edit site, pastes and retyped text take little space.
-- A saved recording still plays, and sessions with megabytes of text round-trip.
+- Replay gives back every event, each of which changes the player's text as it says, and any seek gives the same text and selection as playing from the start. Generated sessions are compared with a plain text, and with the packer of format 1.
+- Cut, flipped and forged recordings don't crash the decoder or play an event outside the document, and `max_size` holds.
+- Known words, arrow keys, returns to an edit site, pastes, retyped text and checkpoints take little space.
+- A saved recording in each format still plays, and sessions with megabytes of text round-trip.
 
 ## The code
 
-replaypack.stet is the interface. In core/, container.stet describes the outer format, and model.stet codes each event with the help of keys, jumps, pastes and timing. Each of those is written once for both directions, over the range coder in coder.stet.
+replaypack.stet is the interface, and the rest is in core/.
+
+- container.stet describes the outer format, and format2/segment.stet what's inside it. There, steps.stet codes what the events do, with the help of jumps and pieces. words.stet codes their text, and pauses.stet their times.
+- format1/ has the models that older recordings need.
+- Either format is decoded a block at a time onto tape.stet, which the player plays and seeks in.
