@@ -112,6 +112,8 @@ pub simd fn Pieces.read(
   edit used: Int,
   size: Size,
 ) -> List<u8> fails Unplayable {
+  require 0 <= used <= history.size
+
   var text = List<u8>()
   text.reserve_exact(min(size, document.size() + history.size))
   while text.size < size {

@@ -33,6 +33,8 @@ pub fn StepReader.new(
   end: Size,
   max_size: Size,
 ) -> StepReader {
+  require start <= end <= history.size
+
   StepReader {
     channel,
     max_size,
@@ -45,6 +47,8 @@ pub fn StepReader.new(
 // Reads the checkpoint that the steps start from. Its pieces may come from the `previous` one.
 pub simd fn StepReader.read_checkpoint(edit self, history: [u8], previous: Document) -> Document
     fails Unplayable {
+  require @history_end <= history.size
+
   size = @model.code_paste_size(edit @channel, 0)
   anchor = @model.code_paste_size(edit @channel, 0)
   head = @model.code_paste_size(edit @channel, 0)
@@ -67,6 +71,8 @@ pub simd fn StepReader.read_block(
   limit: Int,
   history: [u8],
 ) fails Unplayable {
+  require @history_end + 32 <= history.size
+
   (@typed_from, @pasted) = (@used, 0)
   loop {
     ending = @model.code_ending(edit @channel, :block_end) else fail :damaged

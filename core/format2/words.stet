@@ -122,6 +122,8 @@ pub fn WordWriter.finish(edit self, edit text: List<u8>) -> List<u8> {
 
 // Returns a stream as `finish` would if `more` were added to the text, but learns nothing from it.
 pub simd fn WordWriter.preview(self, text: [u8], more: [u8]) -> BitWriter {
+  require 1 <= @written <= text.size
+
   rest = concat([text[@written - 1..], more, [u8(0); max_match]])
   var bits = copy @bits, passed = [0; 128], at = 1
   bits.with_room(2 * rest.size, (edit pen, edit bytes) => {
