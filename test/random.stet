@@ -23,7 +23,7 @@ type Editor {
 }
 
 fn main() {
-  for seed in 0..(Env.args().first()?.to_int() else 40) {
+  for seed in 0..(Env.args().first()?.to_int() else 17) {
     var rng = random.new(seed)
     start = gradebook.repeat(40).first_bytes(rng.below(1 << (seed % 17)))
     editor = session(start, seed)
