@@ -3,10 +3,12 @@
 // change, or give it a new version in container.stet, and keep a way to play the old one.
 import crc
 import replaypack { Event, Player }
+import ./saved/extremes { Extreme, Session }
 
 // Each is a simulated lesson, followed by random events of every kind on a coarse clock.
 const format_1: [u8] = embed "saved/format-1.replay"
 const format_2: [u8] = embed "saved/format-2.replay"
+const saved = embed "saved/extremes/"
 
 fn line_of(event: Event) -> Text {
   match event.action {
@@ -30,4 +32,26 @@ test "a recording that was saved in format 1 still plays" {
 
 test "a recording that was saved in format 2 still plays" {
   expect summary_of(format_2) == (3198, 0xf64b3a37)
+}
+
+// Those in format 1 were saved by the packer as it was released, before it was tuned.
+fn recording_of(extreme: Extreme, version: u8) -> [u8] {
+  (_, bytes) = saved.first_where(((name, _)) => name == "{extreme.name}-{version}.replay")
+    else panic("each is saved in every format")
+  bytes
+}
+
+test "a saved recording that goes to a format's limits still plays" {
+  extreme = each(Extreme.all)
+  session = Session(extreme)
+  var player = Player(recording_of(extreme, each(1, 2)), session.max_size)
+  for event in session.events { expect player.next() == event }
+  expect player.next() is none
+}
+
+test "a saved checkpoint can still be reached past one that's twice as large" {
+  session = Session(:large_document)
+  var player = Player(recording_of(:large_document, each(1, 2)), 800_000)
+  player.seek(session.checkpoints[1])
+  expect player.document().size == 800_000
 }

@@ -48,3 +48,16 @@ test "trimming keeps the newest text, which can still be found" {
     expect add_by_matches(edit history, noise).sum(part => part.size) == 90
   }
 }
+
+// A saved recording may refer to the oldest byte that was kept when it was packed.
+test "trimming happens at exactly the sizes that saved recordings count on" {
+  (document_size, kept) = each((0, 1_048_576), (1_100_000, 1_100_000))
+  var history = History()
+  history.trim(document_size)
+  history.add(List.filled(2 * kept, u8(0)))
+  history.trim(0)
+  expect history.size() == 2 * kept
+  history.add([0])
+  history.trim(0)
+  expect history.size() == kept
+}

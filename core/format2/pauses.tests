@@ -1,3 +1,4 @@
+import crc
 import random
 
 // The events alternate between a key and a backspace.
@@ -61,4 +62,10 @@ test "no stream crashes the reader" (stream: List<u8>) {
   for edit block in blocks {
     reader.read(edit block) catch _ { return }
   }
+}
+
+// No one recording uses them all.
+test "the fixed codes are those that saved recordings were written with" {
+  expect crc.crc32(0, all_codewords.map(each => "{each.bits} {each.width}").join(" "))
+    == 0x9be3_9198
 }
