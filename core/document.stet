@@ -12,7 +12,7 @@ pub type Document {
 } where gap_start <= gap_end <= buffer.size
 
 pub fn Document.new(text: Str) -> Document {
-  claim result.content() == text.bytes
+  claim result.content() == text.bytes and result.selection == (Selection {})
 
   Document { buffer: copy text.bytes }
 }
@@ -225,6 +225,21 @@ pub spec fn edited(text: [u8], action: Action) -> [u8] {
   }
 }
 
+// Whether this is the selection that an action leaves. An edit leaves a bare cursor, at the end of
+// the new text or where the old text was.
+pub spec fn is_left_by(selection: Selection, action: Action) -> Bool {
+  match action {
+    :insert(at, added) => selection.anchor == at + added.size and selection.head == at + added.size
+    :delete(from, _) => selection.anchor == from and selection.head == from
+    :select(anchor, head) => selection.anchor == anchor and selection.head == head
+  }
+}
+
+// Whether both ends of a selection are positions in the text.
+pub spec fn is_within(selection: Selection, text: [u8]) -> Bool {
+  is_position(text, selection.anchor) and is_position(text, selection.head)
+}
+
 pub inline fn Document.check(self, action: Action) fails Refusal {
   claim succeeds == fits(@content(), action)
 
@@ -253,6 +268,7 @@ pub inline fn Document.check_position(self, at: Int) fails Refusal {
 pub fn Document.apply(edit self, action: Action) {
   proved require fits(@content(), action)
   claim @content() == edited((old self).content(), action)
+  claim is_left_by(@selection, action) and is_within(@selection, @content())
 
   match action {
     :insert(at, text) => {
@@ -282,6 +298,7 @@ pub inline fn Document.type_key(edit self, key: u8) {
   require @gap_start < @gap_end
   claim @content()
     == (old self).content()[..old @gap_start] + [key] + (old self).content()[old @gap_start..]
+  claim @selection.anchor == old @gap_start + 1 and @selection.head == old @gap_start + 1
 
   at = @gap_start
   @buffer[at] = key

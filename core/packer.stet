@@ -1,13 +1,15 @@
 // Records a session as it happens.
 import ./container
-import ./document { Document, edited, fits }
-import ./event { Event, Refusal }
+import ./document { Document, edited, fits, is_left_by, is_within }
+import ./event { Event, Refusal, Selection }
 import ./format2/segment { SegmentWriter }
 
 // This is about an hour of steady typing.
 const default_checkpoint_interval = 16_384
 
 pub type Packer { current: Document, recording: Recording }
+  // The selection, which the models predict from and a checkpoint saves, is always in the document.
+  claim is_within(@current.selection, @current.content())
 
 // Starts a session whose document begins as `text`, with the cursor at its start.
 //
@@ -17,7 +19,7 @@ pub fn Packer.new(
   text: Str = "",
   checkpoint_interval: Size = default_checkpoint_interval,
 ) -> Packer {
-  claim result.content() == text.bytes
+  claim result.content() == text.bytes and result.selection() == (Selection {})
 
   current = Document(text)
   segment = SegmentWriter(current, 0, Int.min_value())
@@ -29,6 +31,7 @@ pub inline fn Packer.add(edit self, event: Event) fails Refusal {
   claim succeeds == fits((old self).content(), event.action)
   claim if fails { identical(self, old self) }
   claim @content() == edited((old self).content(), event.action)
+  claim if succeeds { is_left_by(@selection(), event.action) }
 
   // Most events are one key at the cursor, which takes only a few stores.
   if event.action is :insert(at, text)
@@ -45,6 +48,7 @@ fn Packer.add_any(edit self, event: Event) fails Refusal {
   claim succeeds == fits((old self).content(), event.action)
   claim if fails { identical(self, old self) }
   claim @content() == edited((old self).content(), event.action)
+  claim if succeeds { is_left_by(@selection(), event.action) }
 
   @current.check(event.action)
   @recording.add(@current, event)
@@ -54,6 +58,8 @@ fn Packer.add_any(edit self, event: Event) fails Refusal {
 
 // Asks for a checkpoint before the next event, for a moment that teachers are likely to seek to.
 pub fn Packer.checkpoint(edit self) {
+  claim @content() == (old self).content() and @selection() == (old self).selection()
+
   @recording.is_checkpoint_wanted = true
   @recording.allow_keys(@current.size())
 }
@@ -66,6 +72,8 @@ pub fn Packer.document(self) -> Text {
 }
 
 pub spec fn Packer.content(self) -> [u8] { @current.content() }
+
+pub spec fn Packer.selection(self) -> Selection { @current.selection }
 
 // Returns a recording of the events so far. More can be added afterward, so this suits an autosave.
 pub fn Packer.bytes(self) -> List<u8> {
