@@ -62,6 +62,8 @@ pub fn Document.into_text(take self) -> Text {
 
 // A copy whose gap has a given size.
 pub fn Document.copy_with_room(self, room: Size) -> Document {
+  claim result.content() == @content()
+
   var buffer = List<u8>()
   buffer.reserve_exact(@size() + room)
   buffer.extend(@buffer[..@gap_start])

@@ -128,11 +128,11 @@ fn Player.decode_while(edit self, needs_more: fn(Tape) -> Bool) {
 // stories.
 fn Player.decode_block(edit self) fails Unplayable {
   @tape.wind_to_end()
-  if @tape.footprint() - @tape.document.size() > @tape_allowance { @tape.forget() }
+  if @tape.footprint() - @tape.log.document.size() > @tape_allowance { @tape.forget() }
   start = @tape.end_position()
   if start == @segments[@segment].end_event {
     @stream.go_to(@recording, @segments, @segment + 1, @max_size)
-    if not @stream.checkpoint().matches(@tape.document) { fail :damaged }
+    if not @stream.checkpoint().matches(@tape.log.document) { fail :damaged }
     @segment += 1
   }
 

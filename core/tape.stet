@@ -6,6 +6,7 @@
 import ./block { Block, backspace_mark, deletion_mark, insertion_mark, is_key, selection_mark }
 import ./document { Document }
 import ./event { Action, Event, Selection }
+import ./undo { UndoLog }
 
 // This stands for a pause that's in `long_pauses`.
 const long_pause: u16 = 0xffff
@@ -20,10 +21,7 @@ data Cursor {
   time: Int,
 }
 
-// `removed_size` is the total for the changes before `change`.
-data BlockStart { cursor: Cursor, change: Size = 0, removed_size: Size = 0, latest_before: Int }
-
-data Change { at: Size, removed: Size, added: Size }
+data BlockStart { cursor: Cursor, change: Size = 0, latest_before: Int }
 
 // What an event that isn't a key does. For an insertion, `second` is the size of its text.
 data Step { mark: u8, first: Int, second: Int }
@@ -42,18 +40,9 @@ pub type Tape {
   pub readonly last_time: Int,
   pub readonly latest_time: Int,
 
-  // The text after the first `applied` changes, which is never before the playhead's block. Its
-  // selection is always the one at the end of the tape.
-  pub readonly document: Document,
-  changes: List<Change> = [],
-  applied: Size = 0,
-
-  // What the changes removed, and how much of that the applied ones did.
-  removed: List<u8> = [],
-  removed_size: Size = 0,
-
-  // What the other changes had added, with the next to be applied last.
-  undone: List<u8> = [],
+  // Its text is never from before the playhead's block. Its selection is always the one at the end
+  // of the tape.
+  pub readonly log: UndoLog,
   playhead: Cursor,
   block: Size = 0,
   block_end: Size = 0,
@@ -62,7 +51,7 @@ pub type Tape {
 pub fn Tape.new(take document: Document, first_position: Int, latest_time: Int) -> Tape {
   playhead = Cursor { selection: document.selection, time: 0 }
   starts: List<BlockStart> = [BlockStart { cursor: playhead, latest_before: latest_time }]
-  Tape { first_position, starts, last_time: 0, latest_time, document, playhead }
+  Tape { first_position, starts, last_time: 0, latest_time, log: UndoLog(document), playhead }
 }
 
 pub fn Tape.end_position(self) -> Int { @first_position + @marks.size }
@@ -74,12 +63,12 @@ pub fn Tape.latest_before(self) -> Int { @starts[0].latest_before }
 pub fn Tape.footprint(self) -> Int {
   3 * @marks.size
     + @texts.size
-    + @removed.size
-    + 8 * (@long_pauses.size + 2 * @pairs.size + 3 * @changes.size + 10 * @starts.size)
+    + @log.footprint()
+    + 8 * (@long_pauses.size + 2 * @pairs.size + 10 * @starts.size)
 }
 
 // Brings the document up to the end of the tape, where a decoder needs it.
-pub fn Tape.wind_to_end(edit self) { @wind(@changes.size) }
+pub fn Tape.wind_to_end(edit self) { @log.wind(@log.count()) }
 
 // Drops all the events, and leaves the playhead after them.
 pub fn Tape.forget(edit self) {
@@ -90,9 +79,8 @@ pub fn Tape.forget(edit self) {
   @texts.clear()
   @pauses.clear()
   @long_pauses.clear()
-  @changes.clear()
-  @removed.clear()
-  (@applied, @removed_size, @block, @block_end) = (0, 0, 0, 0)
+  @log.forget()
+  (@block, @block_end) = (0, 0)
   @starts.clear()
   @begin_block()
   @playhead = @starts[0].cursor
@@ -107,16 +95,12 @@ pub fn Tape.begin_block(edit self) {
     pair: @pairs.size,
     text: @texts.size,
     long_pause: @long_pauses.size,
-    selection: @document.selection,
+    selection: @log.document.selection,
     time: @last_time,
   }
 
-  @starts.push(BlockStart {
-    cursor,
-    change: @changes.size,
-    removed_size: @removed.size,
-    latest_before: @latest_time,
-  })
+  @log.seal()
+  @starts.push(BlockStart { cursor, change: @log.count(), latest_before: @latest_time })
 }
 
 pub fn Tape.add_pair(edit self, first: Int, second: Int) { @pairs.push((first, second)) }
@@ -129,24 +113,10 @@ pub fn Tape.paste(edit self, at: Size, take text: List<u8>) {
   if @texts.is_empty() { @texts = text } else { @texts.extend(text) }
 }
 
-pub fn Tape.select(edit self, selection: Selection) { @document.select(selection) }
+pub fn Tape.select(edit self, selection: Selection) { @log.select(selection) }
 
 // Replaces a range of the document.
-pub fn Tape.change(edit self, from: Size, to: Size, text: [u8]) {
-  @document.copy_to(from, to, edit @removed)
-  @document.replace(from, to, text)
-  @removed_size = @removed.size
-  if from == to and @changes.size > @starts[@starts.size - 1].change {
-    edit last = @changes[@changes.size - 1]
-    if last.at + last.added == from {
-      last.added += text.size
-      return
-    }
-  }
-
-  @changes.push(Change { at: from, removed: to - from, added: text.size })
-  @applied = @changes.size
-}
+pub fn Tape.change(edit self, from: Size, to: Size, text: [u8]) { @log.change(from, to, text) }
 
 // Adds the block's events, up to the first that's later than `time_limit`.
 pub simd fn Tape.end_block(edit self, block: Block, time_limit: Int) {
@@ -189,7 +159,7 @@ pub fn Tape.is_ready(self) -> Bool { @playhead.mark < @block_end }
 // Gets ready for the next event, unless the playhead is at the end of the tape.
 pub fn Tape.enter_next_block(edit self) {
   while not @is_ready() and @block + 1 < @starts.size { @enter(@block + 1) }
-  if @applied < @starts[@block].change { @wind(@starts[@block].change) }
+  if @log.applied < @starts[@block].change { @log.wind(@starts[@block].change) }
 }
 
 fn Tape.enter(edit self, block: Size) {
@@ -273,7 +243,7 @@ pub simd fn Tape.seek(edit self, position: Int) {
 
   mark = position - @first_position
   @enter(@starts.partition_point(start => start.cursor.mark <= mark) - 1)
-  @wind(@starts[@block].change)
+  @log.wind(@starts[@block].change)
   var cursor = @starts[@block].cursor, short_total = 0, long_count = 0
   for pause in @pauses[cursor.mark..mark] {
     short_total += Int(pause)
@@ -313,36 +283,7 @@ pub fn Tape.position_after(self, limit: Int) -> Int {
 // The text at the playhead.
 pub simd fn Tape.text(self) -> Text {
   start = @starts[@block]
-  var document = @document.copy_with_room(1024), removed_size = @removed_size
-  for change in reverse @changes[start.change..@applied] {
-    removed_size -= change.removed
-    document.replace(
-      change.at,
-      change.at + change.added,
-      @removed[removed_size..][..change.removed],
-    )
-  }
-
-  var cursor = start.cursor
+  var document = @log.copy_after(start.change), cursor = start.cursor
   @pass(edit cursor, @playhead.mark, (from, to, text) => document.replace(from, to, text))
   document.into_text()
-}
-
-// Undoes or redoes changes, until the first `count` are applied.
-fn Tape.wind(edit self, count: Size) {
-  while @applied > count {
-    @applied -= 1
-    Change { at, removed, added } = @changes[@applied]
-    @removed_size -= removed
-    @document.copy_to(at, at + added, edit @undone)
-    @document.replace(at, at + added, @removed[@removed_size..][..removed])
-  }
-
-  while @applied < count {
-    Change { at, removed, added } = @changes[@applied]
-    @document.replace(at, at + removed, @undone[@undone.size - added..])
-    @undone.truncate(@undone.size - added)
-    @removed_size += removed
-    @applied += 1
-  }
 }

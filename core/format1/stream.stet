@@ -18,9 +18,9 @@ pub fn Stream.new(bytes: [u8], max_size: Size) -> Stream fails Unplayable {
 pub fn Stream.read_block(edit self, edit tape: Tape, edit block: Block, limit: Int)
     fails Unplayable {
   var time = tape.last_time, work = 0
-  while block.count < limit and work < work_limit(tape.document.size()) {
-    event = @model.code_event(edit @reader, tape.document, unknown_event)
-    work += tape.document.work_of(event.action)
+  while block.count < limit and work < work_limit(tape.log.document.size()) {
+    event = @model.code_event(edit @reader, tape.log.document, unknown_event)
+    work += tape.log.document.work_of(event.action)
     block.pauses[block.count] = u64.wrap(event.time -% time)
     block.add(record(edit tape, event.action))
     time = event.time
@@ -29,7 +29,7 @@ pub fn Stream.read_block(edit self, edit tape: Tape, edit block: Block, limit: I
 
 // Puts an action on the tape, and returns its mark.
 fn record(edit tape: Tape, action: Action) -> u8 {
-  head = tape.document.selection.head
+  head = tape.log.document.selection.head
   match action {
     :insert(at, text) => {
       tape.change(at, at, text)

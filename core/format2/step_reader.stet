@@ -97,7 +97,7 @@ pub simd fn StepReader.read_block(
 
 // How many more bytes the document may take.
 inline fn StepReader.room(self, tape: Tape) -> Int {
-  @max_size - tape.document.size() - (@used - @typed_from)
+  @max_size - tape.log.document.size() - (@used - @typed_from)
 }
 
 inline fn StepReader.put_cursor(edit self, at: Int) {
@@ -218,7 +218,7 @@ inline fn StepReader.read_other(
       count = @model.code_size(edit @channel, 0)
       if count > min(limit - block.count, head) { fail :damaged }
       for at in head - count..head {
-        if tape.document.byte(at) >= 0x80 { fail :damaged }
+        if tape.log.document.byte(at) >= 0x80 { fail :damaged }
       }
 
       for _ in 0..count { block.add(backspace_mark) }
@@ -242,13 +242,13 @@ inline fn StepReader.read_other(
 
 inline fn StepReader.read_jump(edit self, tape: Tape, purpose: Purpose, from: Int) -> Int
     fails Unplayable {
-  @model.jumps.code(edit @channel, tape.document, purpose, from, 0)
+  @model.jumps.code(edit @channel, tape.log.document, purpose, from, 0)
 }
 
 // The ends may be in either order.
 fn StepReader.delete(edit self, edit tape: Tape, edit block: Block, one_end: Int, other_end: Int) {
   (from, to) = (min(one_end, other_end), max(one_end, other_end))
-  @model.pieces.note_deletion(tape.document, from, to)
+  @model.pieces.note_deletion(tape.log.document, from, to)
   tape.add_pair(from, to)
   block.add(deletion_mark)
   @replace(edit tape, from, to, [])
@@ -264,7 +264,7 @@ simd fn StepReader.read_paste(edit self, edit tape: Tape, edit block: Block, his
   if @channel.is_lost() or @pasted >= work_limit(@max_size) { fail :damaged }
   if size > @room(tape) { fail :too_large(@max_size) }
   @pasted += size
-  text = @model.pieces.read(edit @channel, tape.document, history, edit @used, size)
+  text = @model.pieces.read(edit @channel, tape.log.document, history, edit @used, size)
   if text.utf8() is none { fail :damaged }
   tape.add_pair(at, size)
   tape.paste(at, text)
