@@ -98,7 +98,7 @@ pub fn Player.seek(edit self, position: Int) fails Unplayable {
 pub fn Player.seek_time(edit self, time: Int) fails Unplayable {
   segment = min(@segments.partition_point(each => each.latest_time <= time), @segments.size - 1)
   if time < @tape.latest_before() or segment > @segment { @go_to_checkpoint(segment) }
-  @decode_while(tape => tape.latest_time <= time)
+  @decode_while(tape => tape.times.latest_time <= time)
   @go_to(@tape.position_after(time))
   if @position == @tape.end_position() and @failure is some(failure) { fail failure }
 }
@@ -147,7 +147,7 @@ fn Player.decode_block(edit self) fails Unplayable {
   @tape.end_block(@block, latest_time)
   if @tape.end_position() < start + @block.count { fail :damaged }
   if failure is some(reason) { fail reason }
-  if @tape.end_position() == end_event and @tape.latest_time < latest_time {
+  if @tape.end_position() == end_event and @tape.times.latest_time < latest_time {
     @tape.drop_last()
     fail :damaged
   }

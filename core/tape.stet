@@ -6,20 +6,11 @@
 import ./block { Block, backspace_mark, deletion_mark, insertion_mark, is_key, selection_mark }
 import ./document { Document }
 import ./event { Action, Event, Selection }
+import ./times { Place, Times }
 import ./undo { UndoLog }
 
-// This stands for a pause that's in `long_pauses`.
-const long_pause: u16 = 0xffff
-
 // A place on the tape: how far each list has been read, and what the events before it left.
-data Cursor {
-  mark: Size = 0,
-  pair: Size = 0,
-  text: Size = 0,
-  long_pause: Size = 0,
-  selection: Selection,
-  time: Int,
-}
+data Cursor { mark: Size = 0, pair: Size = 0, text: Size = 0, selection: Selection, clock: Place }
 
 data BlockStart { cursor: Cursor, change: Size = 0, latest_before: Int }
 
@@ -32,13 +23,8 @@ pub type Tape {
   marks: List<u8> = [],
   pairs: List<(Int, Int)> = [],
   texts: List<u8> = [],
-  pauses: List<u16> = [],
-  long_pauses: List<u64> = [],
+  pub readonly times: Times,
   starts: List<BlockStart>,
-
-  // The last event's time, and the latest time of any event up to there.
-  pub readonly last_time: Int,
-  pub readonly latest_time: Int,
 
   // Its text is never from before the playhead's block. Its selection is always the one at the end
   // of the tape.
@@ -49,9 +35,10 @@ pub type Tape {
 }
 
 pub fn Tape.new(take document: Document, first_position: Int, latest_time: Int) -> Tape {
-  playhead = Cursor { selection: document.selection, time: 0 }
+  times = Times(latest_time)
+  playhead = Cursor { selection: document.selection, clock: times.end() }
   starts: List<BlockStart> = [BlockStart { cursor: playhead, latest_before: latest_time }]
-  Tape { first_position, starts, last_time: 0, latest_time, log: UndoLog(document), playhead }
+  Tape { first_position, times, starts, log: UndoLog(document), playhead }
 }
 
 pub fn Tape.end_position(self) -> Int { @first_position + @marks.size }
@@ -61,10 +48,12 @@ pub fn Tape.latest_before(self) -> Int { @starts[0].latest_before }
 
 // About how many bytes the events take.
 pub fn Tape.footprint(self) -> Int {
-  3 * @marks.size
+  @marks.size
     + @texts.size
+    + 16 * @pairs.size
+    + 80 * @starts.size
+    + @times.footprint()
     + @log.footprint()
-    + 8 * (@long_pauses.size + 2 * @pairs.size + 10 * @starts.size)
 }
 
 // Brings the document up to the end of the tape, where a decoder needs it.
@@ -77,8 +66,7 @@ pub fn Tape.forget(edit self) {
   @marks.clear()
   @pairs.clear()
   @texts.clear()
-  @pauses.clear()
-  @long_pauses.clear()
+  @times.forget()
   @log.forget()
   (@block, @block_end) = (0, 0)
   @starts.clear()
@@ -94,13 +82,12 @@ pub fn Tape.begin_block(edit self) {
     mark: @marks.size,
     pair: @pairs.size,
     text: @texts.size,
-    long_pause: @long_pauses.size,
     selection: @log.document.selection,
-    time: @last_time,
+    clock: @times.end(),
   }
 
   @log.seal()
-  @starts.push(BlockStart { cursor, change: @log.count(), latest_before: @latest_time })
+  @starts.push(BlockStart { cursor, change: @log.count(), latest_before: @times.latest_time })
 }
 
 pub fn Tape.add_pair(edit self, first: Int, second: Int) { @pairs.push((first, second)) }
@@ -120,36 +107,12 @@ pub fn Tape.change(edit self, from: Size, to: Size, text: [u8]) { @log.change(fr
 
 // Adds the block's events, up to the first that's later than `time_limit`.
 pub simd fn Tape.end_block(edit self, block: Block, time_limit: Int) {
-  pauses = block.pauses[..block.count]
-  var all_bits = u64(0), total = u64(0)
-  for pause in pauses {
-    all_bits |= pause | (pause +% 1)
-    total = total +% pause
-  }
-
-  // Usually the pauses are all short, so the last event is the latest.
-  end_time = @last_time +% Int.wrap(total)
-  if all_bits <= u64(long_pause) and @last_time <= end_time <= time_limit and pauses.size > 0 {
-    for pause in pauses { @pauses.push(u16.wrap(pause)) }
-    (@last_time, @latest_time) = (end_time, max(@latest_time, end_time))
-  } else {
-    for pause in pauses {
-      time = @last_time +% Int.wrap(pause)
-      if time > time_limit { break }
-      if pause >= u64(long_pause) { @long_pauses.push(pause) }
-      @pauses.push(u16(min(pause, u64(long_pause))))
-      (@last_time, @latest_time) = (time, max(@latest_time, time))
-    }
-  }
-
-  @marks.extend(block.marks[..@pauses.size - @marks.size])
+  @times.add(block.pauses[..block.count], time_limit)
+  @marks.extend(block.marks[..@times.size() - @marks.size])
 }
 
 // Takes back the event that was added last, after which no more can be added.
-pub fn Tape.drop_last(edit self) {
-  @marks.pop()
-  @pauses.pop()
-}
+pub fn Tape.drop_last(edit self) { @marks.pop() }
 
 pub fn Tape.selection(self) -> Selection { @playhead.selection }
 
@@ -168,9 +131,8 @@ fn Tape.enter(edit self, block: Size) {
 }
 
 pub inline fn Tape.next(edit self) -> Event {
-  time = @next_time()
-  @playhead.time = time
-  if @pauses[@playhead.mark] == long_pause { @playhead.long_pause += 1 }
+  @times.pass_one(edit @playhead.clock, @playhead.mark)
+  time = @playhead.clock.time
   mark = @marks[@playhead.mark]
   if not is_key(mark) { return Event { time, action: @next_action() } }
   at = @playhead.selection.head
@@ -180,9 +142,9 @@ pub inline fn Tape.next(edit self) -> Event {
 }
 
 pub inline fn Tape.next_time(self) -> Int {
-  pause = @pauses[@playhead.mark]
-  if pause != long_pause { return @playhead.time +% Int(pause) }
-  @playhead.time +% Int.wrap(@long_pauses[@playhead.long_pause])
+  var clock = @playhead.clock
+  @times.pass_one(edit clock, @playhead.mark)
+  clock.time
 }
 
 fn Tape.next_action(edit self) -> Action {
@@ -244,18 +206,8 @@ pub simd fn Tape.seek(edit self, position: Int) {
   mark = position - @first_position
   @enter(@starts.partition_point(start => start.cursor.mark <= mark) - 1)
   @log.wind(@starts[@block].change)
-  var cursor = @starts[@block].cursor, short_total = 0, long_count = 0
-  for pause in @pauses[cursor.mark..mark] {
-    short_total += Int(pause)
-    long_count += Int(pause == long_pause)
-  }
-
-  cursor.time = cursor.time +% (short_total - long_count * Int(long_pause))
-  for pause in @long_pauses[cursor.long_pause..][..long_count] {
-    cursor.time = cursor.time +% Int.wrap(pause)
-  }
-
-  cursor.long_pause += long_count
+  var cursor = @starts[@block].cursor
+  @times.pass(edit cursor.clock, cursor.mark, mark)
   @pass(edit cursor, mark, (_, _, _) => {})
   @playhead = cursor
 }
@@ -265,19 +217,7 @@ pub fn Tape.position_after(self, limit: Int) -> Int {
   require @latest_before() <= limit
 
   start = @starts[@starts.partition_point(each => each.latest_before <= limit) - 1].cursor
-  var time = start.time, long = start.long_pause
-  for offset, pause in @pauses[start.mark..] {
-    if pause == long_pause {
-      time = time +% Int.wrap(@long_pauses[long])
-      long += 1
-    } else {
-      time = time +% Int(pause)
-    }
-
-    if time > limit { return @first_position + start.mark + offset }
-  }
-
-  @end_position()
+  @first_position + min(@times.first_later(start.clock, start.mark, limit), @marks.size)
 }
 
 // The text at the playhead.

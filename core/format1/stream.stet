@@ -17,7 +17,7 @@ pub fn Stream.new(bytes: [u8], max_size: Size) -> Stream fails Unplayable {
 // Decodes up to `limit` events into an empty block. If it fails, the block has those before that.
 pub fn Stream.read_block(edit self, edit tape: Tape, edit block: Block, limit: Int)
     fails Unplayable {
-  var time = tape.last_time, work = 0
+  var time = tape.times.last_time, work = 0
   while block.count < limit and work < work_limit(tape.log.document.size()) {
     event = @model.code_event(edit @reader, tape.log.document, unknown_event)
     work += tape.log.document.work_of(event.action)

@@ -283,6 +283,6 @@ pub fn SegmentReader.read_block(edit self, edit tape: Tape, edit block: Block, l
     fail reason
   }
 
-  if @start_time.take() is some(time) { block.pauses[0] +%= u64.wrap(time -% tape.last_time) }
+  if @start_time.take() is some(time) { block.pauses[0] +%= u64.wrap(time -% tape.times.last_time) }
   if failure is some(reason) { fail reason }
 }
