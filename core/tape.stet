@@ -17,6 +17,9 @@ data BlockStart { cursor: Cursor, change: Size = 0, latest_before: Int }
 // What an event that isn't a key does. For an insertion, `second` is the size of its text.
 data Step { mark: u8, first: Int, second: Int }
 
+// A range of the text, and what takes its place.
+data Splice { from: Int, to: Int, text: [u8] }
+
 pub type Tape {
   // How many events of the session come before the tape's first.
   pub readonly first_position: Int,
@@ -74,7 +77,7 @@ pub fn Tape.forget(edit self) {
   @playhead = @starts[0].cursor
 }
 
-// A decoder calls this, then adds what the block's marks need and makes its changes, and then calls
+// A decoder calls this, then adds the block's events and makes their changes, and then calls
 // `end_block`.
 pub fn Tape.begin_block(edit self) {
   @wind_to_end()
@@ -90,14 +93,40 @@ pub fn Tape.begin_block(edit self) {
   @starts.push(BlockStart { cursor, change: @log.count(), latest_before: @times.latest_time })
 }
 
-pub fn Tape.add_pair(edit self, first: Int, second: Int) { @pairs.push((first, second)) }
+// Adds the keys whose marks have been put just after the block's last event.
+pub inline fn Tape.add_keys(edit self, edit block: Block, count: Int) { block.count += count }
 
-pub fn Tape.add_text(edit self, text: [u8]) { @texts.extend(text) }
+pub inline fn Tape.add_backspaces(edit self, edit block: Block, count: Int) {
+  for offset in 0..count by 8 {
+    block.marks[block.count + offset..][..8].fill(backspace_mark)
+  }
 
-// Adds a long text, and inserts it in the document.
-pub fn Tape.paste(edit self, at: Size, take text: List<u8>) {
+  block.count += count
+}
+
+pub inline fn Tape.add_insertion(edit self, edit block: Block, at: Int, text: [u8]) {
+  @pairs.push((at, text.size))
+  @texts.extend(text)
+  block.add(insertion_mark)
+}
+
+// The same for a long text, which it also puts in the document.
+pub fn Tape.paste(edit self, edit block: Block, at: Size, take text: List<u8>) {
   @change(at, at, text)
+  @pairs.push((at, text.size))
   if @texts.is_empty() { @texts = text } else { @texts.extend(text) }
+  block.add(insertion_mark)
+}
+
+pub inline fn Tape.add_deletion(edit self, edit block: Block, from: Int, to: Int) {
+  @pairs.push((from, to))
+  block.add(deletion_mark)
+}
+
+// The mark can be any of those for a selection.
+pub inline fn Tape.add_selection(edit self, edit block: Block, to: Selection, mark: u8) {
+  @pairs.push((to.anchor, to.head))
+  block.add(mark)
 }
 
 pub fn Tape.select(edit self, selection: Selection) { @log.select(selection) }
@@ -131,14 +160,13 @@ fn Tape.enter(edit self, block: Size) {
 }
 
 pub inline fn Tape.next(edit self) -> Event {
-  @times.pass_one(edit @playhead.clock, @playhead.mark)
-  time = @playhead.clock.time
   mark = @marks[@playhead.mark]
-  if not is_key(mark) { return Event { time, action: @next_action() } }
+  if not is_key(mark) { return @next_step() }
+  @times.pass_one(edit @playhead.clock, @playhead.mark)
   at = @playhead.selection.head
   @playhead.selection = Selection { anchor: at + 1, head: at + 1 }
   @playhead.mark += 1
-  Event { time, action: :insert(at, Text.of([Ascii(mark)])) }
+  Event { time: @playhead.clock.time, action: :insert(at, Text.of([Ascii(mark)])) }
 }
 
 pub inline fn Tape.next_time(self) -> Int {
@@ -147,22 +175,26 @@ pub inline fn Tape.next_time(self) -> Int {
   clock.time
 }
 
-fn Tape.next_action(edit self) -> Action {
-  Step { mark, first, second } = pass_step(@marks, @pairs, edit @playhead)
-  if mark == deletion_mark { return :delete(first, second) }
-  if mark >= selection_mark { return :select(first, second) }
-  text = @texts[..@playhead.text].last_items(second)
-  :insert(first, text.utf8() else panic("a decoder checks each text"))
+fn Tape.next_step(edit self) -> Event {
+  var cursor = @playhead
+  @times.pass_one(edit cursor.clock, cursor.mark)
+  Step { mark, first, second } = @pass_step(edit cursor)
+  @playhead = cursor
+  time = cursor.clock.time
+  if mark == deletion_mark { return Event { time, action: :delete(first, second) } }
+  if mark >= selection_mark { return Event { time, action: :select(first, second) } }
+  text = @texts[cursor.text - second..cursor.text].utf8() else panic("a decoder checks each text")
+  Event { time, action: :insert(first, text) }
 }
 
 // Moves a cursor past an event that isn't a key, but leaves its time alone.
-inline fn pass_step(marks: [u8], pairs: [(Int, Int)], edit cursor: Cursor) -> Step {
-  mark = marks[cursor.mark]
+inline fn Tape.pass_step(self, edit cursor: Cursor) -> Step {
+  mark = @marks[cursor.mark]
   head = cursor.selection.head
   cursor.mark += 1
   var step = Step { mark: deletion_mark, first: head - 1, second: head }
   if mark != backspace_mark {
-    (first, second) = pairs[cursor.pair]
+    (first, second) = @pairs[cursor.pair]
     cursor.pair += 1
     step = Step { mark, first, second }
   }
@@ -178,25 +210,22 @@ inline fn pass_step(marks: [u8], pairs: [(Int, Int)], edit cursor: Cursor) -> St
   step
 }
 
-// Moves a cursor up to a mark, but leaves its time alone. `replace` is given each edit.
-inline fn Tape.pass(self, edit cursor: Cursor, end: Size, replace: fn(Int, Int, [u8])) {
-  while cursor.mark < end {
-    rest = @marks[cursor.mark..end]
-    keys = rest[..rest.find_where(mark => not is_key(mark)) else rest.size]
-    if keys.size > 0 {
-      head = cursor.selection.head
-      replace(head, head, keys)
-      cursor.selection = Selection { anchor: head + keys.size, head: head + keys.size }
-      cursor.mark += keys.size
-    }
-
-    if cursor.mark == end { return }
-    Step { mark, first, second } = pass_step(@marks, @pairs, edit cursor)
-    if mark == deletion_mark { replace(first, second, []) }
-    if mark == insertion_mark {
-      replace(first, first, @texts[cursor.text - second..cursor.text])
-    }
+// Moves a cursor past a run of keys that stops at `end`, or else past one other event, but leaves
+// its time alone. It returns what they do to the text.
+inline fn Tape.pass_run(self, edit cursor: Cursor, end: Size) -> Splice? {
+  rest = @marks[cursor.mark..end]
+  keys = rest[..rest.find_where(mark => not is_key(mark)) else rest.size]
+  if keys.size > 0 {
+    head = cursor.selection.head
+    cursor.selection = Selection { anchor: head + keys.size, head: head + keys.size }
+    cursor.mark += keys.size
+    return Splice { from: head, to: head, text: keys }
   }
+
+  Step { mark, first, second } = @pass_step(edit cursor)
+  if mark >= selection_mark { return none }
+  if mark == deletion_mark { return Splice { from: first, to: second, text: [] } }
+  Splice { from: first, to: first, text: @texts[cursor.text - second..cursor.text] }
 }
 
 // Puts the playhead at a position that's on the tape.
@@ -208,7 +237,7 @@ pub simd fn Tape.seek(edit self, position: Int) {
   @log.wind(@starts[@block].change)
   var cursor = @starts[@block].cursor
   @times.pass(edit cursor.clock, cursor.mark, mark)
-  @pass(edit cursor, mark, (_, _, _) => {})
+  while cursor.mark < mark { _ = @pass_run(edit cursor, mark) }
   @playhead = cursor
 }
 
@@ -224,6 +253,11 @@ pub fn Tape.position_after(self, limit: Int) -> Int {
 pub simd fn Tape.text(self) -> Text {
   start = @starts[@block]
   var document = @log.copy_after(start.change), cursor = start.cursor
-  @pass(edit cursor, @playhead.mark, (from, to, text) => document.replace(from, to, text))
+  while cursor.mark < @playhead.mark {
+    if @pass_run(edit cursor, @playhead.mark) is some(Splice { from, to, text }) {
+      document.replace(from, to, text)
+    }
+  }
+
   document.into_text()
 }

@@ -1,5 +1,5 @@
 // Decodes a segment of a recording in format 1.
-import ../block { Block, backspace_mark, deletion_mark, insertion_mark, selection_mark, work_limit }
+import ../block { Block, selection_mark, work_limit }
 import ../coder { Reader }
 import ../document { Document }
 import ../event { Action, Selection, Unplayable }
@@ -22,34 +22,39 @@ pub fn Stream.read_block(edit self, edit tape: Tape, edit block: Block, limit: I
     event = @model.code_event(edit @reader, tape.log.document, unknown_event)
     work += tape.log.document.work_of(event.action)
     block.pauses[block.count] = u64.wrap(event.time -% time)
-    block.add(record(edit tape, event.action))
+    record(edit tape, edit block, event.action)
     time = event.time
   }
 }
 
-// Puts an action on the tape, and returns its mark.
-fn record(edit tape: Tape, action: Action) -> u8 {
+// Puts an action on the tape.
+fn record(edit tape: Tape, edit block: Block, action: Action) {
   head = tape.log.document.selection.head
   match action {
     :insert(at, text) => {
+      if at == head and text.size == 1 {
+        block.marks[block.count] = text[0]
+        tape.add_keys(edit block, 1)
+      } else {
+        tape.add_insertion(edit block, at, text)
+      }
+
       tape.change(at, at, text)
       tape.select(Selection { anchor: at + text.size, head: at + text.size })
-      if at == head and text.size == 1 { return text[0] }
-      tape.add_pair(at, text.size)
-      tape.add_text(text)
-      insertion_mark
     }
     :delete(from, to) => {
+      if to == head and from == to - 1 {
+        tape.add_backspaces(edit block, 1)
+      } else {
+        tape.add_deletion(edit block, from, to)
+      }
+
       tape.change(from, to, [])
       tape.select(Selection { anchor: from, head: from })
-      if to == head and from == to - 1 { return backspace_mark }
-      tape.add_pair(from, to)
-      deletion_mark
     }
     :select(anchor, to) => {
+      tape.add_selection(edit block, Selection { anchor, head: to }, selection_mark)
       tape.select(Selection { anchor, head: to })
-      tape.add_pair(anchor, to)
-      selection_mark
     }
   }
 }

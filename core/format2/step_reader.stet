@@ -76,12 +76,12 @@ pub simd fn StepReader.read_block(
   (@typed_from, @pasted) = (@used, 0)
   loop {
     ending = @model.code_ending(edit @channel, :block_end) else fail :damaged
-    @read_keys(tape, edit block, limit, history, ending)
+    @read_keys(edit tape, edit block, limit, history, ending)
     if ending is :block_end { break }
     if block.count == limit { fail :damaged }
     match ending {
-      :line | :burst => @read_burst(edit tape, edit block, history)
-      :slip => @read_slip(tape, edit block, limit)
+      :line | :burst => @read_burst(edit tape, edit block, history, @selection.head)
+      :slip => @read_slip(edit tape, edit block, limit)
       :echo => @select(edit tape, edit block, @selection, echo_mark)
       else => {
         @end_typing(edit tape, history)
@@ -106,7 +106,7 @@ inline fn StepReader.put_cursor(edit self, at: Int) {
 
 inline fn StepReader.read_keys(
   edit self,
-  tape: Tape,
+  edit tape: Tape,
   edit block: Block,
   limit: Int,
   history: [u8],
@@ -126,32 +126,36 @@ inline fn StepReader.read_keys(
     block.marks[block.count + offset..][..32].copy_from(history[@used + offset..][..32])
   }
 
-  @count_keys(tape, edit block, count)
+  @count_keys(edit tape, edit block, count)
   @used += count
   @put_cursor(@selection.head + count)
 }
 
 // Counts the keys whose marks have just been put in the block, as far as there's room for them.
-inline fn StepReader.count_keys(self, tape: Tape, edit block: Block, count: Int) fails Unplayable {
+inline fn StepReader.count_keys(self, edit tape: Tape, edit block: Block, count: Int)
+    fails Unplayable {
   room = @room(tape)
-  block.count += min(count, room)
+  tape.add_keys(edit block, min(count, room))
   if count > room { fail :too_large(@max_size) }
 }
 
-inline fn StepReader.read_burst(edit self, edit tape: Tape, edit block: Block, history: [u8])
-    fails Unplayable {
+inline fn StepReader.read_burst(
+  edit self,
+  edit tape: Tape,
+  edit block: Block,
+  history: [u8],
+  at: Int,
+) fails Unplayable {
   size = @model.code_size(edit @channel, 0)
   text = history[..@history_end].slice(@used, @used + size) else fail :damaged
   if not @is_ascii and text.utf8() is none { fail :damaged }
   if size > @room(tape) { fail :too_large(@max_size) }
-  tape.add_pair(@selection.head, size)
-  tape.add_text(text)
-  block.add(insertion_mark)
+  tape.add_insertion(edit block, at, text)
   @used += size
-  @put_cursor(@selection.head + size)
+  @put_cursor(at + size)
 }
 
-inline fn StepReader.read_slip(edit self, tape: Tape, edit block: Block, limit: Int)
+inline fn StepReader.read_slip(edit self, edit tape: Tape, edit block: Block, limit: Int)
     fails Unplayable {
   count = @model.code_size(edit @channel, 0)
   if count > max_slip or 2 * count > limit - block.count { fail :damaged }
@@ -159,9 +163,8 @@ inline fn StepReader.read_slip(edit self, tape: Tape, edit block: Block, limit: 
     block.marks[at] = code_slipped_key(edit @channel, 0)
   }
 
-  @count_keys(tape, edit block, count)
-  block.marks[block.count..][..8].fill(backspace_mark)
-  block.count += count
+  @count_keys(edit tape, edit block, count)
+  tape.add_backspaces(edit block, count)
   @put_cursor(@selection.head)
 }
 
@@ -172,8 +175,7 @@ inline fn StepReader.select(
   to: Selection,
   mark: u8,
 ) {
-  tape.add_pair(to.anchor, to.head)
-  block.add(mark)
+  tape.add_selection(edit block, to, mark)
   @selection = to
 }
 
@@ -221,7 +223,7 @@ inline fn StepReader.read_other(
         if tape.log.document.byte(at) >= 0x80 { fail :damaged }
       }
 
-      for _ in 0..count { block.add(backspace_mark) }
+      tape.add_backspaces(edit block, count)
       @replace(edit tape, head - count, head, [])
       @put_cursor(head - count)
     }
@@ -231,10 +233,8 @@ inline fn StepReader.read_other(
       end = @read_jump(tape, :edit_at, head)
       @delete(edit tape, edit block, end, @read_jump(tape, :other_end, end))
     }
-    :burst_elsewhere => {
-      @put_cursor(@read_jump(tape, :edit_at, head))
-      @read_burst(edit tape, edit block, history)
-    }
+    :burst_elsewhere =>
+      @read_burst(edit tape, edit block, history, @read_jump(tape, :edit_at, head))
     :paste => @read_paste(edit tape, edit block, history[..@history_end])
     :line | :burst | :slip | :echo | :block_end => panic("these don't need the document")
   }
@@ -249,8 +249,7 @@ inline fn StepReader.read_jump(edit self, tape: Tape, purpose: Purpose, from: In
 fn StepReader.delete(edit self, edit tape: Tape, edit block: Block, one_end: Int, other_end: Int) {
   (from, to) = (min(one_end, other_end), max(one_end, other_end))
   @model.pieces.note_deletion(tape.log.document, from, to)
-  tape.add_pair(from, to)
-  block.add(deletion_mark)
+  tape.add_deletion(edit block, from, to)
   @replace(edit tape, from, to, [])
   @put_cursor(from)
 }
@@ -266,9 +265,7 @@ simd fn StepReader.read_paste(edit self, edit tape: Tape, edit block: Block, his
   @pasted += size
   text = @model.pieces.read(edit @channel, tape.log.document, history, edit @used, size)
   if text.utf8() is none { fail :damaged }
-  tape.add_pair(at, size)
-  tape.paste(at, text)
-  block.add(insertion_mark)
+  tape.paste(edit block, at, text)
   @model.jumps.note_edit(at, at, size)
   @typed_from = @used
   @put_cursor(at + size)
