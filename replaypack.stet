@@ -3,8 +3,10 @@
 pub module
 
 import ./core/event
+import ./core/frames
 import ./core/packer
 import ./core/player
+import ./core/tape
 
 pub type Event = event.Event
 pub type Action = event.Action
@@ -13,6 +15,11 @@ pub type Refusal = event.Refusal
 pub type Unplayable = event.Unplayable
 pub type Packer = packer.Packer
 pub type Player = player.Player
+
+// These are only for proofs. The player's claims are stated in terms of them.
+pub type Stop = tape.Stop
+pub type Scene = frames.Scene
+pub type Deed = frames.Deed
 
 // Plays a whole recording, to check that its checkpoints agree with its events. A seek skips the
 // events before a checkpoint, so call this once when a recording is submitted.

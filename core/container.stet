@@ -59,12 +59,33 @@ pub fn Draft.ended_with(self, event_count: Size, latest_time: Int, stream: [u8])
 // The format of a recording whose segments have been listed.
 pub fn version_of(input: [u8]) -> u8? { input.get(magic.size) }
 
+// Whether segments share out a session's events in order, and lie in a recording of this size.
+pub spec fn are_in_order(segments: [Segment], size: Int) -> Bool {
+  segments.size > 0
+    and segments[0].first_event == 0
+    and (every segment in segments {
+      segment.start <= segment.end <= size
+        and 0 <= segment.first_event <= segment.end_event
+        and (segment.first_event < segment.end_event or segments.size == 1)
+    })
+    and (every i in 1..segments.size { segments[i - 1].end_event == segments[i].first_event })
+    and every j in 0..segments.size {
+      every i in 0..j {
+        segments[i].end <= segments[j].start
+          and segments[i].end_event <= segments[j].first_event
+          and segments[i].latest_time <= segments[j].latest_time
+      }
+    }
+}
+
 // Checks a recording's checksum, and lists its segments.
 pub fn segments(input: [u8]) -> List<Segment> fails Unplayable {
   claim if succeeds { result.size > 0 }
   claim if succeeds {
     every segment in result { segment.start <= segment.end <= input.size }
   }
+
+  claim if succeeds { are_in_order(result, input.size) }
 
   if not input.starts_with(magic) { fail :not_a_recording }
   if input.size <= header_size + checksum_size { fail :damaged }
@@ -74,6 +95,18 @@ pub fn segments(input: [u8]) -> List<Segment> fails Unplayable {
 
   var found = List<Segment>(), at = header_size, first_event = 0, time_so_far = Int.min_value()
   while at < body.size {
+    invariant header_size <= at <= body.size
+    invariant if found.last() is some(last) {
+      are_in_order(found, at)
+        and last.end_event == first_event
+        and last.latest_time == time_so_far
+        and (last.first_event < last.end_event or at == body.size)
+    } else {
+      first_event == 0 and at == header_size
+    }
+
+    decreases body.size - at
+
     event_count = read_size(body, edit at)
     latest_time = leb128.from_zigzag(leb128.read(body, edit at) else fail :damaged)
     stream_size = read_size(body, edit at)
@@ -89,5 +122,7 @@ pub fn segments(input: [u8]) -> List<Segment> fails Unplayable {
 }
 
 fn read_size(body: [u8], edit at: Int) -> Size fails Unplayable {
+  claim if succeeds { old at < at <= body.size }
+
   Size.of(leb128.read(body, edit at) else fail :damaged) else fail :damaged
 }

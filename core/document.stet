@@ -17,7 +17,11 @@ pub fn Document.new(text: Str) -> Document {
   Document { buffer: copy text.bytes }
 }
 
-pub fn Document.of(take text: Text) -> Document { Document { buffer: text.into_bytes() } }
+pub fn Document.of(take text: Text) -> Document {
+  claim result.content() == (old text).bytes
+
+  Document { buffer: text.into_bytes() }
+}
 
 // The document's bytes, as claims see them.
 pub spec fn Document.content(self) -> [u8] { @buffer[..@gap_start] + @buffer[@gap_end..] }
@@ -52,6 +56,8 @@ pub fn Document.text(self) -> Text {
 }
 
 pub fn Document.into_text(take self) -> Text {
+  claim result.bytes == (old self).content()
+
   var document = take self
   document.move_gap(document.size())
   Document { buffer, gap_start, .. } = take document
@@ -74,6 +80,8 @@ pub fn Document.copy_with_room(self, room: Size) -> Document {
 
 // Whether two documents have the same text and selection.
 pub fn Document.matches(self, other: Document) -> Bool {
+  claim result == (@selection == other.selection and @content() == other.content())
+
   @selection == other.selection
     and @size() == other.size()
     and @has_at(0, other.buffer[..other.gap_start])
@@ -82,6 +90,8 @@ pub fn Document.matches(self, other: Document) -> Bool {
 
 // Whether the document has a text at a position.
 pub fn Document.has_at(self, at: Size, text: [u8]) -> Bool {
+  claim result == (at + text.size <= @size() and @content()[at..at + text.size] == text)
+
   if at + text.size > @size() { return false }
   split = (@gap_start - at).clamp(0, text.size)
   @buffer[at..at + split] == text[..split]

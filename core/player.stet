@@ -1,23 +1,16 @@
 // Plays a recording back, and seeks in it.
-import ./block { Block, block_size }
-import ./container { Segment }
+import ./decoder { Decoder }
+import ./document { edited, fits, is_left_by, is_within }
 import ./event { Event, Selection, Unplayable }
-import ./stream { Stream }
-import ./tape { Tape }
+import ./frames { deed_of, scene_of }
+import ./tape { Stop, Tape, shows_a_sound_scene }
 
 // The tape starts afresh once it's this much larger than the document, which takes about half a
 // million events. A seek to before that starts from a checkpoint.
 const default_tape_allowance = 4 << 20
 
 pub type Player {
-  recording: List<u8>,
-  segments: List<Segment>,
-  max_size: Size,
-
-  // The segment that's being decoded onto the end of the tape.
-  segment: Int = 0,
-  stream: Stream,
-  block: Block = Block {},
+  decoder: Decoder,
   tape: Tape,
   tape_allowance: Int = default_tape_allowance,
 
@@ -27,43 +20,88 @@ pub type Player {
   // Why the event after the tape's last can't be decoded.
   failure: Unplayable? = none,
 }
+  claim @position == @tape.position() and @decoder.is_at_end_of(@tape)
+  claim @failure is not none or @tape.is_whole()
 
 // Opens a recording, before its first event. A few bytes can stand for gigabytes of text, so
 // max_size says how large the document may get.
 pub fn Player.new(recording: [u8], max_size: Size) -> Player fails Unplayable {
-  segments = container.segments(recording)
-  stream = Stream(recording, segments, 0, max_size)
-  tape = Tape(stream.checkpoint(), 0, Int.min_value())
-  Player { recording: copy recording, segments, max_size, stream, tape }
+  claim if succeeds { result.position == 0 and result.max_size() == max_size }
+
+  decoder = Decoder(recording, max_size)
+  Player { tape: decoder.new_tape(), decoder }
 }
 
 // Decodes every event, and keeps none.
 pub fn verify(recording: [u8], max_size: Size) fails Unplayable {
   var player = Player(recording, max_size)
   player.tape_allowance = Int.min_value()
-  player.decode_while(_ => true)
+  player.decode_up_to(player.event_count(), Int.max_value())
   if player.failure is some(failure) { fail failure }
 }
 
-pub fn Player.event_count(self) -> Int { @segments[@segments.size - 1].end_event }
+pub fn Player.event_count(self) -> Int { @decoder.event_count() }
 
 // The latest time of any event, or none if there are no events.
 pub fn Player.end_time(self) -> Int? {
-  if @event_count() > 0 { @segments[@segments.size - 1].latest_time } else { none }
+  if @event_count() > 0 { @decoder.segments[@decoder.segments.size - 1].latest_time } else { none }
 }
 
 // The positions that a seek can start from. The first is always 0.
-pub fn Player.checkpoints(self) -> List<Int> { @segments.map(segment => segment.first_event) }
+pub fn Player.checkpoints(self) -> List<Int> {
+  @decoder.segments.map(segment => segment.first_event)
+}
 
 // The document after the events that have been played.
-pub fn Player.document(self) -> Text { @tape.text() }
+pub fn Player.document(self) -> Text {
+  claim result.bytes == @content() and result.size <= @max_size()
 
-pub spec fn Player.content(self) -> [u8] { @document().bytes }
+  proof shows_a_sound_scene(@tape)
+  @tape.text()
+}
 
-pub fn Player.selection(self) -> Selection { @tape.selection() }
+pub fn Player.selection(self) -> Selection {
+  claim scene_of(@content(), result) == @stop_at(@position).scene and is_within(result, @content())
+
+  proof shows_a_sound_scene(@tape)
+  @tape.selection()
+}
+
+pub spec fn Player.content(self) -> [u8] { @stop_at(@position).scene.text }
+
+pub spec fn Player.max_size(self) -> Int { @decoder.max_size }
+
+// A player remembers a stretch of the session, which always has its position. It shows one thing at
+// each position there, however it arrives.
+pub spec fn Player.remembers(self, position: Int) -> Bool {
+  @tape.first_position <= position <= @tape.end_position()
+}
+
+pub spec fn Player.stop_at(self, position: Int) -> Stop { @tape.stop_at(position) }
+
+pub spec fn Player.has_memory_of(self, other: Player) -> Bool { @tape.has_events_of(other.tape) }
+
+// Whether it's at the same position as another, with the same text and selection.
+pub spec fn Player.is_where(self, other: Player) -> Bool {
+  @position == other.position and @stop_at(@position).scene == other.stop_at(@position).scene
+}
 
 // Plays one event and returns it, or returns none at the end.
 pub inline fn Player.next(edit self) -> Event? fails Unplayable {
+  claim if succeeds and result is some(event) {
+    fits((old self).content(), event.action)
+      and @content() == edited((old self).content(), event.action)
+      and is_left_by(@selection(), event.action)
+      and @position == old @position + 1
+      and @stop_at(@position).time == event.time
+      and @stop_at(@position).deed == deed_of(event.action)
+  } else {
+    @is_where(old self)
+  }
+
+  claim if succeeds { (result is none) == (old @position == @event_count()) }
+  claim if (old self).remembers(old @position + 1) { succeeds and @has_memory_of(old self) }
+
   if not @tape.is_ready() and not @get_ready() { return none }
   @position += 1
   @tape.next()
@@ -71,13 +109,26 @@ pub inline fn Player.next(edit self) -> Event? fails Unplayable {
 
 // The time of the event that `next` would play, or none at the end.
 pub fn Player.next_time(edit self) -> Int? fails Unplayable {
+  claim @is_where(old self)
+  claim if succeeds and result is some(time) {
+    @remembers(@position + 1) and time == @stop_at(@position + 1).time
+  }
+
+  claim if succeeds { (result is none) == (@position == @event_count()) }
+
   if @tape.is_ready() or @get_ready() { @tape.next_time() } else { none }
 }
 
 // Gets the tape ready for the next event, or returns false if there are no more.
 fn Player.get_ready(edit self) -> Bool fails Unplayable {
-  position = @position
-  @decode_while(tape => tape.end_position() == position)
+  claim @is_where(old self)
+  claim if succeeds {
+    result == @tape.is_ready() and result == (@position < @event_count())
+  }
+
+  claim if (old self).remembers(old @position + 1) { succeeds and @has_memory_of(old self) }
+
+  if @position < @event_count() { @decode_up_to(@position + 1, Int.max_value()) }
   @tape.enter_next_block()
   if not @tape.is_ready() and @failure is some(failure) { fail failure }
   @tape.is_ready()
@@ -86,69 +137,78 @@ fn Player.get_ready(edit self) -> Bool fails Unplayable {
 // Goes to just after the first `position` events.
 pub fn Player.seek(edit self, position: Int) fails Unplayable {
   require 0 <= position <= @event_count()
+  claim if succeeds { @position == position }
+  claim if (old self).remembers(position) and (old self).remembers(position + 1) {
+    succeeds and @has_memory_of(old self)
+  }
 
-  segment = @segments.partition_point(each => each.first_event <= position) - 1
-  if position < @tape.first_position or segment > @segment { @go_to_checkpoint(segment) }
-  @decode_while(tape => tape.end_position() < position)
+  segment = @decoder.segments.partition_point(each => each.first_event <= position) - 1
+  if position < @tape.first_position or segment > @decoder.segment { @go_to_checkpoint(segment) }
+  @decode_up_to(position, Int.max_value())
   @go_to(min(position, @tape.end_position()))
   if @position < position and @failure is some(failure) { fail failure }
 }
 
 // Goes to just before the first event that's later than `time`, or to the end if none is.
 pub fn Player.seek_time(edit self, time: Int) fails Unplayable {
-  segment = min(@segments.partition_point(each => each.latest_time <= time), @segments.size - 1)
-  if time < @tape.latest_before() or segment > @segment { @go_to_checkpoint(segment) }
-  @decode_while(tape => tape.times.latest_time <= time)
+  claim if succeeds { @stop_at(@position).latest <= time }
+  claim if succeeds and @position < @event_count() {
+    @remembers(@position + 1) and @stop_at(@position + 1).time > time
+  }
+
+  segments = @decoder.segments
+  segment = min(segments.partition_point(each => each.latest_time <= time), segments.size - 1)
+  if time < @tape.latest_before() or segment > @decoder.segment { @go_to_checkpoint(segment) }
+  @decode_up_to(@event_count(), time)
   @go_to(@tape.position_after(time))
   if @position == @tape.end_position() and @failure is some(failure) { fail failure }
 }
 
 fn Player.go_to(edit self, position: Int) {
+  proved require @remembers(position)
+  claim @position == position
+
   @tape.seek(position)
   @position = position
 }
 
 fn Player.go_to_checkpoint(edit self, segment: Int) fails Unplayable {
-  @stream.go_to(@recording, @segments, segment, @max_size)
-  latest_time = if segment > 0 { @segments[segment - 1].latest_time } else { Int.min_value() }
-  @position = @segments[segment].first_event
-  @tape = Tape(@stream.checkpoint(), @position, latest_time)
-  (@segment, @failure) = (segment, none)
+  proved require 0 <= segment < @decoder.segments.size
+  claim if succeeds {
+    @tape.first_position == @decoder.segments[segment].first_event
+      and @tape.latest_before() == @decoder.latest_before(segment)
+  }
+
+  @decoder.go_to(segment)
+  @tape = @decoder.new_tape()
+  (@position, @failure) = (@tape.first_position, none)
 }
 
-// It also stops at the end of the recording, and at a failure.
-fn Player.decode_while(edit self, needs_more: fn(Tape) -> Bool) {
-  while needs_more(@tape) and @failure is none and @tape.end_position() < @event_count() {
-    @decode_block() catch failure { @failure = failure }
-  }
-}
+// Decodes until the tape reaches a position or has an event that's later than a time, or until
+// there's a failure. If the tape is forgotten on the way, the player moves to its new start.
+fn Player.decode_up_to(edit self, position: Int, time: Int) {
+  spec tape = old @tape
 
-// Seeking trusts each checkpoint and each segment's latest time, so playing refuses any that
-// disagree with the events. Otherwise a forged recording could show a teacher two different
-// stories.
-fn Player.decode_block(edit self) fails Unplayable {
-  @tape.wind_to_end()
-  if @tape.footprint() - @tape.log.document.size() > @tape_allowance { @tape.forget() }
-  start = @tape.end_position()
-  if start == @segments[@segment].end_event {
-    @stream.go_to(@recording, @segments, @segment + 1, @max_size)
-    if not @stream.checkpoint().matches(@tape.log.document) { fail :damaged }
-    @segment += 1
-  }
+  proved require position <= @event_count()
+  claim @failure is not none or @tape.end_position() >= position or @tape.times.latest_time > time
+  claim @tape.continues(tape) and @position == max(old @position, @tape.first_position)
+  claim @tape.first_position == tape.first_position or @tape.first_position < position
+  claim @tape.latest_before() <= max(tape.latest_before(), time)
+  claim if tape.end_position() >= position { identical(self, old self) }
 
-  Segment { end_event, latest_time, .. } = @segments[@segment]
-  var failure: Unplayable? = none
-  @block.count = 0
-  @tape.begin_block()
-  @stream.read_block(edit @tape, edit @block, min(end_event - start, block_size)) catch reason {
-    failure = reason
-  }
+  while @tape.end_position() < position and @tape.times.latest_time <= time and @failure is none {
+    invariant @tape.continues(tape) and @position == max(old @position, @tape.first_position)
+    invariant @tape.first_position == tape.first_position or @tape.first_position < position
+    invariant @tape.latest_before() <= max(tape.latest_before(), time)
+    invariant if tape.end_position() >= position { identical(self, old self) }
+    decreases if @failure is none { max(position - @tape.end_position(), 0) } else { 0 }
 
-  @tape.end_block(@block, latest_time)
-  if @tape.end_position() < start + @block.count { fail :damaged }
-  if failure is some(reason) { fail reason }
-  if @tape.end_position() == end_event and @tape.times.latest_time < latest_time {
-    @tape.drop_last()
-    fail :damaged
+    @tape.wind_to_end()
+    if @tape.footprint() - @tape.log.document.size() > @tape_allowance {
+      @tape.forget()
+      @position = @tape.first_position
+    }
+
+    @decoder.add_block(edit @tape) catch failure { @failure = failure }
   }
 }

@@ -3,11 +3,21 @@
 // They're kept twice. The marks give each event, and are only read forward. The changes give what
 // the events did to the text, with a stretch of typing as one change, and can be undone. So a seek
 // winds the document to the start of a block, and playing an event doesn't touch it at all.
-import ./block { Block, backspace_mark, deletion_mark, insertion_mark, is_key, selection_mark }
+//
+// The claims tie both to one list of frames, which frames.stet describes.
+import ./block { backspace_mark, deletion_mark, insertion_mark, is_key, selection_mark }
 import ./document { Document }
-import ./event { Action, Event, Selection }
-import ./times { Place, Times }
+import ./event { Event, Selection }
+import ./frames {
+  Deed, Frame, Lists, Scene, deed_of, frame_follows, frame_is_sound, is_film,
+  keys_are_one_insertion, last_of, scene_of,
+}
+import ./times { Place, Tick, Times }
 import ./undo { UndoLog }
+
+part drafting
+
+must only panic explicitly
 
 // A place on the tape: how far each list has been read, and what the events before it left.
 data Cursor { mark: Size = 0, pair: Size = 0, text: Size = 0, selection: Selection, clock: Place }
@@ -35,13 +45,112 @@ pub type Tape {
   playhead: Cursor,
   block: Size = 0,
   block_end: Size = 0,
+
+  // frames[n] is the one after n of the tape's events. The draft starts with the frame before the
+  // newest block, and has one for each event that a decoder has put in that.
+  frames: ProofOnly<List<Frame>>,
+  draft: ProofOnly<List<Frame>>,
+  pub readonly max_size: ProofOnly<Size>,
+}
+  claim 0 <= @first_position <= Int.max_value() - @marks.size, @marks.size <= @times.size()
+  claim @frames.size == @marks.size + 1, @draft.size > 0
+  claim every i in 0..@marks.size { @marks[i] == @frames[i + 1].mark }
+  claim is_film(@frames, @lists()), is_film(@draft, @lists())
+
+  // Undoing the changes leads to the text that the marks do, at the start of every block.
+  claim @starts.size > 0 and @starts[0].cursor.mark == 0
+  claim every start in @starts {
+    start.cursor.is_on(@frames)
+      and start.cursor.clock.is_at(@times.ticks[start.cursor.mark])
+      and start.latest_before == @times.ticks[start.cursor.mark].latest
+      and start.change <= @log.sealed
+      and @log.text_after(start.change) == @frames[start.cursor.mark].scene.text
+  }
+  claim every i in 1..@starts.size { @starts[i - 1].cursor.mark <= @starts[i].cursor.mark }
+
+  // The playhead is in its block.
+  claim @playhead.is_on(@frames) and @playhead.clock.is_at(@times.ticks[@playhead.mark])
+  claim @block < @starts.size
+    and @starts[@block].cursor.mark <= @playhead.mark <= @block_end
+    and @block_end == (@starts.get(@block + 1)?.cursor.mark else @marks.size)
+    and @starts[@block].change <= @log.applied
+
+spec fn Cursor.is_on(self, frames: [Frame]) -> Bool {
+  frames.get(@mark) is some(frame)
+    and @pair == frame.pair_end
+    and @text == frame.text_end
+    and @selection.anchor == frame.scene.anchor
+    and @selection.head == frame.scene.head
 }
 
-pub fn Tape.new(take document: Document, first_position: Int, latest_time: Int) -> Tape {
+spec fn Tape.lists(self) -> Lists { Lists { pairs: @pairs, texts: @texts, max_size: @max_size } }
+
+// What a position on the tape shows, and the event that led there. `latest` is the latest time of
+// any event up to there.
+pub spec data Stop { scene: Scene, deed: Deed, time: Int, latest: Int }
+
+pub spec fn Tape.stop_at(self, position: Int) -> Stop {
+  count = position - @first_position
+  frame = @frames.get(count) else last_of([])
+  tick = @times.ticks.get(count) else Tick { time: 0, long_count: 0, latest: 0 }
+  Stop { scene: frame.scene, deed: frame.deed, time: tick.time, latest: tick.latest }
+}
+
+// The playhead's position, and what it shows.
+pub spec fn Tape.position(self) -> Int { @first_position + @playhead.mark }
+
+pub spec fn Tape.scene(self) -> Scene { @stop_at(@position()).scene }
+
+// Whether it has just the same events as another.
+pub spec fn Tape.has_events_of(self, other: Tape) -> Bool {
+  @first_position == other.first_position
+    and @end_position() == other.end_position()
+    and @frames == other.frames
+    and @times.ticks == other.times.ticks
+}
+
+// Whether it's an earlier tape with events added at the end, or forgotten from the start.
+pub spec fn Tape.continues(self, earlier: Tape) -> Bool {
+  earlier.first_position <= @first_position
+    and earlier.end_position() <= @end_position()
+    and every position in @first_position..earlier.end_position() + 1 {
+      (now, then) = (@stop_at(position), earlier.stop_at(position))
+      now.scene == then.scene
+        and now.latest == then.latest
+        and (position == @first_position or now == then)
+    }
+}
+
+// Whether the changes lead to where the marks do, with nothing left over, so that a block can be
+// added. That's no longer so once a decoder has failed.
+pub spec fn Tape.is_whole(self) -> Bool {
+  end = @frames[@marks.size]
+  @times.size() == @marks.size
+    and end.pair_end == @pairs.size
+    and end.text_end == @texts.size
+    and end.scene == scene_of(@log.text_after(@log.count()), @log.document.selection)
+}
+
+// Starts from a checkpoint. The text will never be larger than `max_size`.
+pub fn Tape.new(
+  take document: Document,
+  first_position: Int,
+  latest_time: Int,
+  max_size: ProofOnly<Size>,
+) -> Tape {
+  spec scene = scene_of((old document).content(), (old document).selection)
+
+  proved require first_position >= 0, scene.is_sound(max_size)
+  claim result.first_position == first_position and result.end_position() == first_position
+  claim result.scene() == scene and result.latest_before() == latest_time
+  claim result.is_whole() and result.max_size == max_size
+
   times = Times(latest_time)
   playhead = Cursor { selection: document.selection, clock: times.end() }
   starts: List<BlockStart> = [BlockStart { cursor: playhead, latest_before: latest_time }]
-  Tape { first_position, times, starts, log: UndoLog(document), playhead }
+  frames: ProofOnly<List<Frame>> = proof_only([Frame.first(scene)])
+  log = UndoLog(document)
+  Tape { first_position, times, starts, log, playhead, frames, draft: frames, max_size }
 }
 
 pub fn Tape.end_position(self) -> Int { @first_position + @marks.size }
@@ -59,107 +168,45 @@ pub fn Tape.footprint(self) -> Int {
     + @log.footprint()
 }
 
-// Brings the document up to the end of the tape, where a decoder needs it.
-pub fn Tape.wind_to_end(edit self) { @log.wind(@log.count()) }
+pub fn Tape.selection(self) -> Selection {
+  claim result.anchor == @scene().anchor and result.head == @scene().head
 
-// Drops all the events, and leaves the playhead after them.
-pub fn Tape.forget(edit self) {
-  @wind_to_end()
-  @first_position = @end_position()
-  @marks.clear()
-  @pairs.clear()
-  @texts.clear()
-  @times.forget()
-  @log.forget()
-  (@block, @block_end) = (0, 0)
-  @starts.clear()
-  @begin_block()
-  @playhead = @starts[0].cursor
+  @playhead.selection
 }
-
-// A decoder calls this, then adds the block's events and makes their changes, and then calls
-// `end_block`.
-pub fn Tape.begin_block(edit self) {
-  @wind_to_end()
-  cursor = Cursor {
-    mark: @marks.size,
-    pair: @pairs.size,
-    text: @texts.size,
-    selection: @log.document.selection,
-    clock: @times.end(),
-  }
-
-  @log.seal()
-  @starts.push(BlockStart { cursor, change: @log.count(), latest_before: @times.latest_time })
-}
-
-// Adds the keys whose marks have been put just after the block's last event.
-pub inline fn Tape.add_keys(edit self, edit block: Block, count: Int) { block.count += count }
-
-pub inline fn Tape.add_backspaces(edit self, edit block: Block, count: Int) {
-  for offset in 0..count by 8 {
-    block.marks[block.count + offset..][..8].fill(backspace_mark)
-  }
-
-  block.count += count
-}
-
-pub inline fn Tape.add_insertion(edit self, edit block: Block, at: Int, text: [u8]) {
-  @pairs.push((at, text.size))
-  @texts.extend(text)
-  block.add(insertion_mark)
-}
-
-// The same for a long text, which it also puts in the document.
-pub fn Tape.paste(edit self, edit block: Block, at: Size, take text: List<u8>) {
-  @change(at, at, text)
-  @pairs.push((at, text.size))
-  if @texts.is_empty() { @texts = text } else { @texts.extend(text) }
-  block.add(insertion_mark)
-}
-
-pub inline fn Tape.add_deletion(edit self, edit block: Block, from: Int, to: Int) {
-  @pairs.push((from, to))
-  block.add(deletion_mark)
-}
-
-// The mark can be any of those for a selection.
-pub inline fn Tape.add_selection(edit self, edit block: Block, to: Selection, mark: u8) {
-  @pairs.push((to.anchor, to.head))
-  block.add(mark)
-}
-
-pub fn Tape.select(edit self, selection: Selection) { @log.select(selection) }
-
-// Replaces a range of the document.
-pub fn Tape.change(edit self, from: Size, to: Size, text: [u8]) { @log.change(from, to, text) }
-
-// Adds the block's events, up to the first that's later than `time_limit`.
-pub simd fn Tape.end_block(edit self, block: Block, time_limit: Int) {
-  @times.add(block.pauses[..block.count], time_limit)
-  @marks.extend(block.marks[..@times.size() - @marks.size])
-}
-
-// Takes back the event that was added last, after which no more can be added.
-pub fn Tape.drop_last(edit self) { @marks.pop() }
-
-pub fn Tape.selection(self) -> Selection { @playhead.selection }
 
 // Whether `next` can be called without `enter_next_block`.
-pub fn Tape.is_ready(self) -> Bool { @playhead.mark < @block_end }
+pub fn Tape.is_ready(self) -> Bool {
+  claim if result { @position() < @end_position() }
+
+  @playhead.mark < @block_end
+}
 
 // Gets ready for the next event, unless the playhead is at the end of the tape.
 pub fn Tape.enter_next_block(edit self) {
-  while not @is_ready() and @block + 1 < @starts.size { @enter(@block + 1) }
-  if @log.applied < @starts[@block].change { @log.wind(@starts[@block].change) }
+  claim @is_ready() == (@position() < @end_position())
+  claim @is_whole() == (old self).is_whole()
+
+  while not @is_ready() and @block + 1 < @starts.size {
+    invariant @is_whole() == (old self).is_whole()
+    decreases @starts.size - @block
+
+    change = @starts[@block + 1].change
+    if @log.applied < change { @log.wind(change) }
+    @block += 1
+    @block_end = end_of(@starts, @block, @marks.size)
+  }
 }
 
-fn Tape.enter(edit self, block: Size) {
-  @block = block
-  @block_end = @starts.get(block + 1)?.cursor.mark else @marks.size
+inline fn end_of(starts: [BlockStart], block: Size, mark_count: Size) -> Size {
+  starts.get(block + 1)?.cursor.mark else mark_count
 }
 
+// Plays the tape's next event.
 pub inline fn Tape.next(edit self) -> Event {
+  proved require @is_ready()
+  claim @position() == (old self).position() + 1 and @is_next((old self).scene(), result)
+
+  proof frame_follows(@frames, @playhead.mark, @lists())
   mark = @marks[@playhead.mark]
   if not is_key(mark) { return @next_step() }
   @times.pass_one(edit @playhead.clock, @playhead.mark)
@@ -169,13 +216,30 @@ pub inline fn Tape.next(edit self) -> Event {
   Event { time: @playhead.clock.time, action: :insert(at, Text.of([Ascii(mark)])) }
 }
 
+// Whether an event is the one before the playhead, and leads there from a scene that it fits.
+pub spec fn Tape.is_next(self, before: Scene, event: Event) -> Bool {
+  stop = @stop_at(@position())
+  stop.time == event.time
+    and stop.deed == deed_of(event.action)
+    and before.allows(stop.deed, @max_size)
+    and stop.scene == before.after(stop.deed)
+}
+
 pub inline fn Tape.next_time(self) -> Int {
+  proved require @is_ready()
+  claim result == @stop_at(@position() + 1).time
+
   var clock = @playhead.clock
   @times.pass_one(edit clock, @playhead.mark)
   clock.time
 }
 
+// Plays an event that isn't a key.
 fn Tape.next_step(edit self) -> Event {
+  proved require @is_ready() and not is_key(@marks[@playhead.mark])
+  claim @position() == (old self).position() + 1 and @is_next((old self).scene(), result)
+
+  proof frame_follows(@frames, @playhead.mark, @lists())
   var cursor = @playhead
   @times.pass_one(edit cursor.clock, cursor.mark)
   Step { mark, first, second } = @pass_step(edit cursor)
@@ -183,12 +247,27 @@ fn Tape.next_step(edit self) -> Event {
   time = cursor.clock.time
   if mark == deletion_mark { return Event { time, action: :delete(first, second) } }
   if mark >= selection_mark { return Event { time, action: :select(first, second) } }
-  text = @texts[cursor.text - second..cursor.text].utf8() else panic("a decoder checks each text")
+  text = @texts[cursor.text - second..cursor.text].utf8() else never
   Event { time, action: :insert(first, text) }
 }
 
 // Moves a cursor past an event that isn't a key, but leaves its time alone.
 inline fn Tape.pass_step(self, edit cursor: Cursor) -> Step {
+  proved require cursor.is_on(@frames),
+    cursor.mark < @marks.size and not is_key(@marks[cursor.mark])
+  claim cursor.mark == old cursor.mark + 1 and cursor.is_on(@frames)
+  claim result.mark >= insertion_mark
+    and if result.mark == insertion_mark {
+      0 <= result.second <= cursor.text <= @texts.size
+        and @frames[cursor.mark].deed
+          == Deed.insert(result.first, @texts[cursor.text - result.second..cursor.text])
+    } else if result.mark == deletion_mark {
+      @frames[cursor.mark].deed == Deed.delete(result.first, result.second)
+    } else {
+      @frames[cursor.mark].deed == Deed.select(result.first, result.second)
+    }
+
+  proof frame_follows(@frames, cursor.mark, @lists())
   mark = @marks[cursor.mark]
   head = cursor.selection.head
   cursor.mark += 1
@@ -213,9 +292,22 @@ inline fn Tape.pass_step(self, edit cursor: Cursor) -> Step {
 // Moves a cursor past a run of keys that stops at `end`, or else past one other event, but leaves
 // its time alone. It returns what they do to the text.
 inline fn Tape.pass_run(self, edit cursor: Cursor, end: Size) -> Splice? {
+  spec before = @frames[old cursor.mark].scene.text
+
+  proved require cursor.is_on(@frames), cursor.mark < end <= @marks.size
+  claim old cursor.mark < cursor.mark <= end and cursor.is_on(@frames)
+  claim if result is some(Splice { from, to, text }) {
+    0 <= from <= to <= before.size
+      and @frames[cursor.mark].scene.text == before[..from] + text + before[to..]
+  } else {
+    @frames[cursor.mark].scene.text == before
+  }
+
+  proof frame_follows(@frames, cursor.mark, @lists())
   rest = @marks[cursor.mark..end]
   keys = rest[..rest.find_where(mark => not is_key(mark)) else rest.size]
   if keys.size > 0 {
+    proof keys_are_one_insertion(@frames, cursor.mark, keys, @lists())
     head = cursor.selection.head
     cursor.selection = Selection { anchor: head + keys.size, head: head + keys.size }
     cursor.mark += keys.size
@@ -230,20 +322,29 @@ inline fn Tape.pass_run(self, edit cursor: Cursor, end: Size) -> Splice? {
 
 // Puts the playhead at a position that's on the tape.
 pub simd fn Tape.seek(edit self, position: Int) {
-  require @first_position <= position <= @end_position()
+  proved require @first_position <= position <= @end_position()
+  claim @position() == position and @is_whole() == (old self).is_whole()
 
   mark = position - @first_position
-  @enter(@starts.partition_point(start => start.cursor.mark <= mark) - 1)
-  @log.wind(@starts[@block].change)
-  var cursor = @starts[@block].cursor
+  block = @starts.partition_point(start => start.cursor.mark <= mark) - 1
+  var cursor = @starts[block].cursor
   @times.pass(edit cursor.clock, cursor.mark, mark)
-  while cursor.mark < mark { _ = @pass_run(edit cursor, mark) }
-  @playhead = cursor
+  while cursor.mark < mark {
+    invariant cursor.mark <= mark and cursor.is_on(@frames)
+    decreases mark - cursor.mark
+
+    _ = @pass_run(edit cursor, mark)
+  }
+
+  @log.wind(@starts[block].change)
+  (@playhead, @block, @block_end) = (cursor, block, end_of(@starts, block, @marks.size))
 }
 
 // The position of the first event that's later than a time, or else the end of the tape.
 pub fn Tape.position_after(self, limit: Int) -> Int {
-  require @latest_before() <= limit
+  proved require @latest_before() <= limit
+  claim @first_position <= result <= @end_position() and @stop_at(result).latest <= limit
+  claim result == @end_position() or @stop_at(result + 1).time > limit
 
   start = @starts[@starts.partition_point(each => each.latest_before <= limit) - 1].cursor
   @first_position + min(@times.first_later(start.clock, start.mark, limit), @marks.size)
@@ -251,13 +352,28 @@ pub fn Tape.position_after(self, limit: Int) -> Int {
 
 // The text at the playhead.
 pub simd fn Tape.text(self) -> Text {
+  claim result.bytes == @scene().text
+
   start = @starts[@block]
   var document = @log.copy_after(start.change), cursor = start.cursor
   while cursor.mark < @playhead.mark {
+    invariant cursor.mark <= @playhead.mark and cursor.is_on(@frames)
+    invariant document.content() == @frames[cursor.mark].scene.text
+    decreases @playhead.mark - cursor.mark
+
     if @pass_run(edit cursor, @playhead.mark) is some(Splice { from, to, text }) {
       document.replace(from, to, text)
     }
   }
 
+  proof frame_is_sound(@frames, cursor.mark, @lists())
   document.into_text()
+}
+
+// What the playhead shows is always valid text that's no larger than max_size, with the selection
+// inside it.
+pub proof fn shows_a_sound_scene(tape: Tape) {
+  claim tape.scene().is_sound(tape.max_size)
+
+  frame_is_sound(tape.frames, tape.playhead.mark, tape.lists())
 }

@@ -9,6 +9,7 @@ import ./adaptive { Numbers, Odds }
 import ../coder { Coder }
 import ../document { Document, fits, is_word_byte }
 import ../event { Action, Event, Selection, Unplayable }
+import ../frames { is_sound }
 import ./jumps { Jumps }
 import ./keys { Keys, max_burst }
 import ./mixer { Mixer }
@@ -47,7 +48,7 @@ const kind_contexts = situation_count * (text_count + kind_count)
 pub const unknown_event = Event { time: 0, action: :select(0, 0) }
 
 pub type Model {
-  max_size: Size,
+  pub readonly max_size: Size,
 
   // The last two kinds other than same_selection, and whether that has come since.
   last_kind: Kind = :move,
@@ -71,6 +72,8 @@ pub fn Model.fresh_size(self) -> Int { @pastes.fresh_size }
 // Codes the checkpoint that a stream starts with, and returns its document.
 pub fn Model.code_checkpoint(edit self, edit coder: any Coder, wanted: Document) -> Document
     fails Unplayable {
+  claim if succeeds { is_sound(result, @max_size) }
+
   var document = Document(@code_paste(edit coder, Document(""), 0, wanted.text()))
   anchor = @jumps.code(edit coder, document, :anchor, 0, wanted.selection.anchor)
   head = @jumps.code(edit coder, document, :head, anchor, wanted.selection.head)
@@ -87,7 +90,9 @@ pub fn Model.code_event(
   document: Document,
   wanted: Event,
 ) -> Event fails Unplayable {
-  claim if succeeds { fits(document.content(), result.action) }
+  claim if succeeds {
+    fits(document.content(), result.action) and @has_room(document, result.action)
+  }
 
   head = document.selection.head
   before = if head > 0 { neighbor_of(document.byte(head - 1)) } else { Neighbor.line_break }
@@ -172,6 +177,8 @@ fn Model.code_action(
   kind: Kind,
   wanted: Action,
 ) -> Action fails Unplayable {
+  claim if succeeds { @has_room(document, result) }
+
   Selection { anchor, head } = document.selection
   (first, second, text) = parts_of(wanted)
   match kind {
@@ -218,6 +225,8 @@ fn Model.code_typing(
   at: Int,
   wanted: Str,
 ) -> Text fails Unplayable {
+  claim if succeeds { document.size() + result.size <= @max_size }
+
   @keys.start_at(document, at)
   text = @keys.code_burst(edit coder, wanted).into_text() else fail :damaged
   @check_room(document, text.size)
@@ -232,10 +241,16 @@ fn Model.code_paste(
   at: Int,
   wanted: Str,
 ) -> Text fails Unplayable {
+  claim if succeeds { document.size() + result.size <= @max_size }
+
   size = @paste_sizes.code_size(edit coder, wanted.size)
   @check_room(document, size)
   @keys.start_at(document, at)
   @pastes.code(edit coder, edit @keys, document, size, wanted).into_text() else fail :damaged
+}
+
+pub spec fn Model.has_room(self, document: Document, action: Action) -> Bool {
+  if action is :insert(_, text) { document.size() + text.size <= @max_size } else { true }
 }
 
 fn Model.check_room(self, document: Document, extra: Size) fails Unplayable {

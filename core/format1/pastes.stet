@@ -56,6 +56,8 @@ pub fn Pastes.code(
   size: Size,
   wanted: [u8],
 ) -> List<u8> fails Unplayable {
+  claim if succeeds { result.size == size }
+
   @history.trim(document.size())
   plan = if coder.is_writing() { @plan(document, wanted) } else { [] }
   var done = 0, piece_count = 0

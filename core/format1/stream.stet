@@ -1,14 +1,20 @@
 // Decodes a segment of a recording in format 1.
-import ../block { Block, selection_mark, work_limit }
+import ../block { Block, block_size, selection_mark, work_limit }
 import ../coder { Reader }
 import ../document { Document }
 import ../event { Action, Selection, Unplayable }
-import ../tape { Tape }
+import ../frames { deed_of, is_sound }
+import ../tape { Tape, draft_is_sound }
 import ./model { Model, unknown_event }
 
 pub type Stream { model: Model, reader: Reader, pub readonly checkpoint: Document }
+  claim is_sound(@checkpoint, @model.max_size)
+
+pub spec fn Stream.max_size(self) -> Int { @model.max_size }
 
 pub fn Stream.new(bytes: [u8], max_size: Size) -> Stream fails Unplayable {
+  claim if succeeds { result.max_size() == max_size }
+
   var model = Model(max_size), reader = Reader(bytes)
   checkpoint = model.code_checkpoint(edit reader, Document(""))
   Stream { model, reader, checkpoint }
@@ -17,8 +23,17 @@ pub fn Stream.new(bytes: [u8], max_size: Size) -> Stream fails Unplayable {
 // Decodes up to `limit` events into an empty block. If it fails, the block has those before that.
 pub fn Stream.read_block(edit self, edit tape: Tape, edit block: Block, limit: Int)
     fails Unplayable {
+  proved require tape.is_drafting(block) and tape.is_caught_up() and tape.max_size == @max_size()
+  proved require block.count == 0, 0 < limit <= block_size
+  claim tape.is_drafting(block) and block.count <= limit
+  claim if succeeds { block.count > 0 and tape.is_caught_up() }
+
   var time = tape.times.last_time, work = 0
   while block.count < limit and work < work_limit(tape.log.document.size()) {
+    invariant tape.is_drafting(block) and tape.is_caught_up() and block.count <= limit
+    invariant block.count > 0 or work == 0
+    decreases limit - block.count
+
     event = @model.code_event(edit @reader, tape.log.document, unknown_event)
     work += tape.log.document.work_of(event.action)
     block.pauses[block.count] = u64.wrap(event.time -% time)
@@ -29,6 +44,10 @@ pub fn Stream.read_block(edit self, edit tape: Tape, edit block: Block, limit: I
 
 // Puts an action on the tape.
 fn record(edit tape: Tape, edit block: Block, action: Action) {
+  proved require tape.can_add(block, deed_of(action)) and tape.is_caught_up()
+  claim tape.is_drafting(block) and tape.is_caught_up() and block.count == old block.count + 1
+
+  proof draft_is_sound(tape)
   head = tape.log.document.selection.head
   match action {
     :insert(at, text) => {

@@ -1,5 +1,5 @@
 // Predicts where the cursor goes: by a key, to a place on some line, or back to where an edit was.
-import ../document { Document }
+import ../document { Document, is_position }
 import ../event { Unplayable }
 import ../routes { indent_end, line_from, word_left, word_right }
 import ./symbols { Channel, Shares, code_signed }
@@ -87,6 +87,8 @@ pub simd fn Jumps.code(
   from: Int,
   wanted: Int,
 ) -> Int fails Unplayable {
+  claim if succeeds and not channel.is_writing() { is_position(document.content(), result) }
+
   var route = if channel.is_writing() {
     @plan(document, from, wanted)
   } else {

@@ -85,6 +85,8 @@ pub simd fn Pieces.write(edit self, edit channel: any Channel, pieces: [Piece]) 
 
 inline fn Pieces.code(edit self, edit channel: any Channel, left: Size, wanted: Piece) -> Piece
     fails Unplayable {
+  claim if succeeds and left > 0 { 0 < result.size <= left }
+
   rank = channel.symbol(edit @sources[Int(@last_source)], Int(wanted.source))
   source = Source.all.get(rank) else fail :damaged
 
@@ -113,10 +115,15 @@ pub simd fn Pieces.read(
   size: Size,
 ) -> List<u8> fails Unplayable {
   require 0 <= used <= history.size
+  claim old used <= used <= history.size
+  claim if succeeds { result.size == size }
 
   var text = List<u8>()
   text.reserve_exact(min(size, document.size() + history.size))
   while text.size < size {
+    invariant old used <= used <= history.size and text.size <= size
+    decreases size - text.size
+
     piece = @code(edit channel, size - text.size, Piece { source: :fresh, size: 0 })
     if channel.is_lost() { fail :damaged }
     end = piece.place + piece.size
@@ -143,6 +150,9 @@ pub simd fn Pieces.read(
 
 // Adds `size` bytes from a place in the text, which may run on into those that are being added.
 fn repeat(edit text: List<u8>, from: Size, size: Size) {
+  proved require from < text.size
+  claim text.size == old text.size + size
+
   var to = text.size
   text.grow_by(size, 0)
   while to < text.size {

@@ -12,10 +12,11 @@
 // The segments of a chain share a history, and each one's checkpoint is made from that and from the
 // checkpoint before. So a seek reads the chain's text and checkpoints, but none of its events.
 import leb128
-import ../block { Block }
+import ../block { Block, block_size }
 import ../container { Segment }
 import ../document { Document }
 import ../event { Event, Unplayable }
+import ../frames { is_sound }
 import ../tape { Tape }
 import ./origins { origins }
 import ./pauses { PauseReader }
@@ -168,6 +169,15 @@ pub type SegmentReader {
   // It's none once the first block has been read.
   start_time: Int?,
 }
+  claim can_serve(@chain.words, @steps)
+
+spec fn can_serve(words: WordReader, steps: StepReader) -> Bool {
+  steps.is_for(words.padded)
+    and steps.history_end <= words.size
+    and steps.history_end + 32 <= words.padded.size
+}
+
+pub spec fn SegmentReader.max_size(self) -> Int { @steps.max_size }
 
 // What has been read of a chain, which later seeks in it can use again.
 type Chain {
@@ -179,6 +189,17 @@ type Chain {
   checkpoint: Document = Document(""),
   checkpoint_segment: Int? = none,
 }
+  claim @history_starts.size > 0 and @history_starts[@history_starts.size - 1] == @words.size
+  claim every start in @history_starts { start <= @words.size }
+  claim every i in 1..@history_starts.size { @history_starts[i - 1] <= @history_starts[i] }
+  claim @history_starts.size == 1 or @words.size + 32 <= @words.padded.size
+
+// Whether a history is an earlier one, with perhaps more after it.
+spec fn extends(words: WordReader, earlier: WordReader) -> Bool {
+  words.size >= earlier.size
+    and words.padded.size >= earlier.padded.size
+    and words.padded[..earlier.size] == earlier.padded[..earlier.size]
+}
 
 // Starts to read a segment.
 pub fn SegmentReader.new(
@@ -187,6 +208,10 @@ pub fn SegmentReader.new(
   target: Int,
   max_size: Size,
 ) -> SegmentReader fails Unplayable {
+  claim if succeeds {
+    result.max_size() == max_size and is_sound(result.checkpoint(), max_size)
+  }
+
   var chain = Chain { first_segment: first_needed(recording, segments, target, none) }
   (steps, parts) = chain.read(recording, segments[..target + 1], chain.first_segment, max_size)
   SegmentReader { chain, steps, pauses: PauseReader(parts.pauses), start_time: parts.start_time }
@@ -200,6 +225,9 @@ pub fn SegmentReader.go_to(
   target: Int,
   max_size: Size,
 ) fails Unplayable {
+  claim @max_size() == if succeeds { max_size } else { (old self).max_size() }
+  claim if succeeds { is_sound(@checkpoint(), max_size) }
+
   first = first_needed(recording, segments, target, @chain.checkpoint_segment)
   if first != @chain.first_segment and not continues_chain(recording, segments[first]) {
     self = SegmentReader(recording, segments, target, max_size)
@@ -236,8 +264,17 @@ fn Chain.read(
   first: Int,
   max_size: Size,
 ) -> (StepReader, Parts) fails Unplayable {
+  claim extends(@words, old @words)
+  claim if succeeds {
+    can_serve(@words, result.0)
+      and result.0.max_size == max_size
+      and is_sound(@checkpoint, max_size)
+  }
+
   if first == @first_segment { (@checkpoint, @checkpoint_segment) = (Document(""), none) }
   for segment in first..segments.size - 1 {
+    invariant extends(@words, old @words)
+
     // max_size is only about the document that's asked for.
     limit = min(max_shrinking * max_size, Size.largest())
     _ = @read_next(recording, segments, segment, limit) catch :too_large(_) {
@@ -255,6 +292,13 @@ fn Chain.read_next(
   segment: Int,
   max_size: Size,
 ) -> (StepReader, Parts) fails Unplayable {
+  claim extends(@words, old @words)
+  claim if succeeds {
+    can_serve(@words, result.0)
+      and result.0.max_size == max_size
+      and is_sound(@checkpoint, max_size)
+  }
+
   parts = parts_of(recording[segments[segment].start..segments[segment].end]) else fail :damaged
   link = segment - @first_segment
   if link + 1 == @history_starts.size {
@@ -273,6 +317,13 @@ fn Chain.read_next(
 // Decodes up to `limit` events into an empty block. If it fails, the block has those before that.
 pub fn SegmentReader.read_block(edit self, edit tape: Tape, edit block: Block, limit: Int)
     fails Unplayable {
+  proved require block.count == 0 and tape.is_drafting(block) and tape.is_caught_up()
+  proved require 0 < limit <= block_size, tape.max_size == @max_size()
+  claim tape.has_drafted(block) and block.count <= limit
+  claim if succeeds {
+    block.count > 0 and tape.is_drafting(block) and tape.is_caught_up()
+  }
+
   var failure: Unplayable? = none
   @steps.read_block(edit tape, edit block, limit, @chain.words.padded) catch reason {
     failure = reason

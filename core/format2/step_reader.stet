@@ -1,18 +1,20 @@
 // Reads steps, and puts their events on a tape.
 part of steps
 
+import ../document { is_position }
 import ../event { Unplayable }
-import ../tape { Tape }
+import ../frames { is_sound, scene_of }
+import ../tape { Tape, draft_is_sound }
 import ./symbols { SymbolReader }
 
 pub type StepReader {
   channel: SymbolReader,
   model: Model = Model {},
-  max_size: Size,
+  pub readonly max_size: Size,
 
   // How much of the history has been used, and where this segment's part of it ends.
   used: Int,
-  history_end: Size,
+  pub readonly history_end: Size,
 
   // Whether that part is all ASCII, which saves checking each step's text.
   is_ascii: Bool,
@@ -24,6 +26,34 @@ pub type StepReader {
   // How much this block has pasted.
   pasted: Int = 0,
 }
+  claim 0 <= @typed_from <= @used <= @history_end
+
+// Whether this is the history that the reader was made for.
+pub spec fn StepReader.is_for(self, history: [u8]) -> Bool {
+  @history_end <= history.size
+    and (not @is_ascii or every at in @used..@history_end { history[at] < 0x80 })
+}
+
+// Whether the block's events lead to the reader's selection, and to the tape's document with what
+// has been typed put in before the cursor.
+spec fn StepReader.is_in_step(self, tape: Tape, block: Block, history: [u8]) -> Bool {
+  (text, drafted) = (tape.log.document.content(), tape.drafted())
+  at = @selection.head - (@used - @typed_from)
+  @is_for(history)
+    and tape.is_drafting(block)
+    and tape.max_size == @max_size
+    and drafted.anchor == @selection.anchor
+    and drafted.head == @selection.head
+    and 0 <= at <= text.size
+    and drafted.text == text[..at] + history[@typed_from..@used] + text[at..]
+}
+
+// The same, when all that has been typed is in the document.
+spec fn StepReader.is_showing(self, tape: Tape, block: Block) -> Bool {
+  @typed_from == @used
+    and tape.is_drafting(block)
+    and tape.drafted() == scene_of(tape.log.document.content(), @selection)
+}
 
 // The segment's text is the part of the history from `start` up to `end`.
 pub fn StepReader.new(
@@ -34,6 +64,7 @@ pub fn StepReader.new(
   max_size: Size,
 ) -> StepReader {
   require start <= end <= history.size
+  claim result.is_for(history) and result.history_end == end and result.max_size == max_size
 
   StepReader {
     channel,
@@ -48,6 +79,8 @@ pub fn StepReader.new(
 pub simd fn StepReader.read_checkpoint(edit self, history: [u8], previous: Document) -> Document
     fails Unplayable {
   require @history_end <= history.size
+  claim if (old self).is_for(history) { @is_for(history) }
+  claim if succeeds { is_sound(result, @max_size) }
 
   size = @model.code_paste_size(edit @channel, 0)
   anchor = @model.code_paste_size(edit @channel, 0)
@@ -57,8 +90,7 @@ pub simd fn StepReader.read_checkpoint(edit self, history: [u8], previous: Docum
   bytes = @model.pieces.read(edit @channel, previous, history[..@history_end], edit @used, size)
   var document = Document.of(bytes.into_text() else fail :damaged)
   document.check(:select(anchor, head)) catch _ { fail :damaged }
-  @selection = Selection { anchor, head }
-  document.select(@selection)
+  document.select(Selection { anchor, head })
   document
 }
 
@@ -72,16 +104,25 @@ pub simd fn StepReader.read_block(
   history: [u8],
 ) fails Unplayable {
   require @history_end + 32 <= history.size
+  proved require @is_for(history), 0 < limit <= block_size, tape.max_size == @max_size
+  proved require block.count == 0 and tape.is_drafting(block) and tape.is_caught_up()
+  claim @is_for(history) and tape.is_drafting(block) and block.count <= limit
+  claim if succeeds { block.count > 0 and tape.is_caught_up() }
 
-  (@typed_from, @pasted) = (@used, 0)
+  proof draft_is_sound(tape)
+  (@typed_from, @pasted, @selection) = (@used, 0, tape.log.document.selection)
   loop {
+    invariant @is_in_step(tape, block, history) and block.count <= limit
+    decreases limit - block.count
+
     ending = @model.code_ending(edit @channel, :block_end) else fail :damaged
     @read_keys(edit tape, edit block, limit, history, ending)
     if ending is :block_end { break }
     if block.count == limit { fail :damaged }
+    proof draft_is_sound(tape)
     match ending {
       :line | :burst => @read_burst(edit tape, edit block, history, @selection.head)
-      :slip => @read_slip(edit tape, edit block, limit)
+      :slip => @read_slip(edit tape, edit block, limit, proof_only(history))
       :echo => @select(edit tape, edit block, @selection, echo_mark)
       else => {
         @end_typing(edit tape, history)
@@ -112,6 +153,11 @@ inline fn StepReader.read_keys(
   history: [u8],
   ending: Ending,
 ) fails Unplayable {
+  proved require @is_in_step(tape, block, history), block.count <= limit <= block_size
+  proved require @history_end + 32 <= history.size
+  claim @used >= old @used and tape.is_drafting(block) and old block.count <= block.count <= limit
+  claim if succeeds { @is_in_step(tape, block, history) }
+
   text = history[@used..@history_end]
   count = if ending is :line {
     text.find('\n') else fail :damaged
@@ -123,9 +169,16 @@ inline fn StepReader.read_keys(
   if count == 0 { return }
   if not @is_ascii and not text[..count].is_ascii() { fail :damaged }
   for offset in 0..count by 32 {
+    invariant every i in 0..block.count { block.marks[i] == (old block).marks[i] }
+    invariant every i in block.count..block.count + min(offset, count) {
+      block.marks[i] == history[@used + i - block.count]
+    }
+
     block.marks[block.count + offset..][..32].copy_from(history[@used + offset..][..32])
   }
 
+  proof draft_is_sound(tape)
+  prove block.marks[block.count..][..count] == history[@used..][..count]
   @count_keys(edit tape, edit block, count)
   @used += count
   @put_cursor(@selection.head + count)
@@ -146,23 +199,45 @@ inline fn StepReader.read_burst(
   history: [u8],
   at: Int,
 ) fails Unplayable {
+  proved require @is_in_step(tape, block, history), block.count < block_size
+  proved require is_position(tape.drafted().text, at), at == @selection.head or @typed_from == @used
+  claim @used >= old @used and tape.is_drafting(block)
+  claim block.count == old block.count + if succeeds { 1 } else { 0 }
+  claim if succeeds { @is_in_step(tape, block, history) }
+
   size = @model.code_size(edit @channel, 0)
   text = history[..@history_end].slice(@used, @used + size) else fail :damaged
   if not @is_ascii and text.utf8() is none { fail :damaged }
   if size > @room(tape) { fail :too_large(@max_size) }
+  proof if @is_ascii { utf8_ascii(text) }
   tape.add_insertion(edit block, at, text)
   @used += size
   @put_cursor(at + size)
 }
 
-inline fn StepReader.read_slip(edit self, edit tape: Tape, edit block: Block, limit: Int)
-    fails Unplayable {
+inline fn StepReader.read_slip(
+  edit self,
+  edit tape: Tape,
+  edit block: Block,
+  limit: Int,
+  history: ProofOnly<List<u8>>,
+) fails Unplayable {
+  proved require @is_in_step(tape, block, history), block.count < limit <= block_size
+  claim tape.is_drafting(block) and block.count <= limit
+  claim if succeeds {
+    @is_in_step(tape, block, history) and block.count > old block.count
+  }
+
   count = @model.code_size(edit @channel, 0)
   if count > max_slip or 2 * count > limit - block.count { fail :damaged }
   for at in block.count..block.count + count {
+    invariant every i in 0..block.count { block.marks[i] == (old block).marks[i] }
+    invariant every i in block.count..at { block.marks[i] < 0x80 }
+
     block.marks[at] = code_slipped_key(edit @channel, 0)
   }
 
+  proof draft_is_sound(tape)
   @count_keys(edit tape, edit block, count)
   tape.add_backspaces(edit block, count)
   @put_cursor(@selection.head)
@@ -175,18 +250,36 @@ inline fn StepReader.select(
   to: Selection,
   mark: u8,
 ) {
+  proved require tape.can_add(block, :select(to.anchor, to.head)), mark >= selection_mark
+  claim tape.is_drafting(block) and block.count == old block.count + 1 and @selection == to
+  claim tape.drafted() == scene_of((old tape).drafted().text, to)
+
   tape.add_selection(edit block, to, mark)
   @selection = to
 }
 
 // Puts what has been typed into the document, as one edit.
 inline fn StepReader.end_typing(edit self, edit tape: Tape, history: [u8]) {
+  spec text = old tape.log.document.content()
+  spec typed = history[old @typed_from..old @used]
+  spec at = old @selection.head - typed.size
+
+  proved require tape.is_open(), @used <= history.size, 0 <= at <= text.size
+  claim tape.is_open() and @typed_from == @used
+  claim tape.log.document.content() == text[..at] + typed + text[at..]
+
   if @used == @typed_from { return }
   at = @selection.head - (@used - @typed_from)
   @replace(edit tape, at, at, history[@typed_from..@used])
 }
 
 simd fn StepReader.replace(edit self, edit tape: Tape, from: Size, to: Size, text: [u8]) {
+  spec before = old tape.log.document.content()
+
+  proved require tape.is_open(), from <= to <= before.size
+  claim tape.is_open() and @typed_from == @used
+  claim tape.log.document.content() == before[..from] + text + before[to..]
+
   tape.change(from, to, text)
   @model.jumps.note_edit(from, to, text.size)
   @typed_from = @used
@@ -201,6 +294,16 @@ inline fn StepReader.read_other(
   history: [u8],
   ending: Ending,
 ) fails Unplayable {
+  proved require @is_in_step(tape, block, history), @typed_from == @used
+  proved require block.count < limit <= block_size
+  proved require ending is not :line | :burst | :slip | :echo | :block_end
+  claim @used >= old @used and tape.is_drafting(block) and block.count <= limit
+  claim if succeeds {
+    @is_in_step(tape, block, history) and block.count > old block.count
+  }
+
+  proof draft_is_sound(tape)
+  prove tape.drafted().text == tape.log.document.content()
   Selection { anchor, head } = @selection
   match ending {
     :move | :extend_selection | :new_selection => {
@@ -220,6 +323,8 @@ inline fn StepReader.read_other(
       count = @model.code_size(edit @channel, 0)
       if count > min(limit - block.count, head) { fail :damaged }
       for at in head - count..head {
+        invariant every i in head - count..at { tape.drafted().text[i] < 0x80 }
+
         if tape.log.document.byte(at) >= 0x80 { fail :damaged }
       }
 
@@ -236,17 +341,25 @@ inline fn StepReader.read_other(
     :burst_elsewhere =>
       @read_burst(edit tape, edit block, history, @read_jump(tape, :edit_at, head))
     :paste => @read_paste(edit tape, edit block, history[..@history_end])
-    :line | :burst | :slip | :echo | :block_end => panic("these don't need the document")
+    :line | :burst | :slip | :echo | :block_end => never
   }
 }
 
 inline fn StepReader.read_jump(edit self, tape: Tape, purpose: Purpose, from: Int) -> Int
     fails Unplayable {
+  claim if succeeds { is_position(tape.log.document.content(), result) }
+
   @model.jumps.code(edit @channel, tape.log.document, purpose, from, 0)
 }
 
 // The ends may be in either order.
 fn StepReader.delete(edit self, edit tape: Tape, edit block: Block, one_end: Int, other_end: Int) {
+  spec text = old tape.log.document.content()
+
+  proved require @is_showing(tape, block), block.count < block_size
+  proved require is_position(text, one_end), is_position(text, other_end)
+  claim @is_showing(tape, block) and block.count == old block.count + 1
+
   (from, to) = (min(one_end, other_end), max(one_end, other_end))
   @model.pieces.note_deletion(tape.log.document, from, to)
   tape.add_deletion(edit block, from, to)
@@ -256,6 +369,12 @@ fn StepReader.delete(edit self, edit tape: Tape, edit block: Block, one_end: Int
 
 simd fn StepReader.read_paste(edit self, edit tape: Tape, edit block: Block, history: [u8])
     fails Unplayable {
+  proved require @is_showing(tape, block), block.count < block_size
+  proved require tape.max_size == @max_size, history.size == @history_end
+  claim @used >= old @used and tape.is_drafting(block)
+  claim block.count == old block.count + if succeeds { 1 } else { 0 }
+  claim if succeeds { @is_showing(tape, block) }
+
   at = @read_jump(tape, :edit_at, @selection.head)
   size = @model.code_paste_size(edit @channel, 0)
 
@@ -265,7 +384,8 @@ simd fn StepReader.read_paste(edit self, edit tape: Tape, edit block: Block, his
   @pasted += size
   text = @model.pieces.read(edit @channel, tape.log.document, history, edit @used, size)
   if text.utf8() is none { fail :damaged }
-  tape.paste(edit block, at, text)
+  tape.change(at, at, text)
+  tape.add_paste(edit block, at, text)
   @model.jumps.note_edit(at, at, size)
   @typed_from = @used
   @put_cursor(at + size)

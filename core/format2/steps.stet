@@ -57,6 +57,8 @@ inline fn Model.code_paste_size(edit self, edit channel: any Channel, wanted: In
 
 // The size of a burst, or how many keys were erased. It's from 1 to block_size.
 inline fn Model.code_size(edit self, edit channel: any Channel, wanted: Int) -> Int {
+  claim result >= 1
+
   size = 1 + channel.symbol(edit @sizes[Int(@last_ending)], (wanted - 1).clamp(0, symbol_count - 1))
   if size < symbol_count { return size }
   width = if @last_ending is :backspaces { (block_size - 1).bit_width() } else { 4 }
@@ -65,6 +67,8 @@ inline fn Model.code_size(edit self, edit channel: any Channel, wanted: Int) -> 
 
 // A slip's keys are as good as random, but most are small letters.
 inline fn code_slipped_key(edit channel: any Channel, wanted: u8) -> u8 {
+  claim result < 0x80
+
   is_letter = channel.digits(1, u64(wanted >= 0x60)) == 1
   u8(channel.digits(if is_letter { 5 } else { 7 }, u64(wanted)))
     | (if is_letter { 0x60 } else { 0 })

@@ -15,12 +15,13 @@ fn expect_round_trip(session: Session) {
   writer.end_block(edit history)
   channel = SymbolReader(writer.channel.symbol_bytes(), writer.channel.digit_bytes())
   var reader = StepReader(channel, history, 0, history.size, 1 << 20)
-  var tape = Tape(reader.read_checkpoint(history, Document("")), 0, Int.min_value())
+  var tape =
+    Tape(reader.read_checkpoint(history, Document("")), 0, Int.min_value(), proof_only(1 << 20))
   var pauses = PauseReader(writer.pauses.bytes())
   history.grow_by(32, 0)
   while tape.end_position() < session.events.size {
     var block = Block {}
-    tape.begin_block()
+    tape.begin_block(edit block)
     reader.read_block(edit tape, edit block, block_size, history)
     pauses.read(edit block)
     tape.end_block(block, Int.max_value())

@@ -68,6 +68,7 @@ pub trait Channel {
 
   // Codes the lowest bits of a number as they are.
   digits(edit self, width: Width, wanted: u64) -> u64
+    claim result < 1 << width
 }
 
 pub type SymbolWriter { coder: Writer = Writer(), bits: BitWriter = BitWriter() }
@@ -128,6 +129,8 @@ const wide = symbol_count - 1
 
 // Codes a number as its width in bits, and then the digits after its leading 1.
 pub inline fn code_number(edit channel: any Channel, edit widths: Shares, wanted: Int) -> Int {
+  claim 0 <= result < 1 << 57
+
   var width: Int = channel.symbol(edit widths, min(wanted.bit_width(), wide))
   if width == wide {
     width = min(wide + Int(channel.digits(6, u64.wrap(wanted.bit_width() - wide))), 57)

@@ -264,17 +264,26 @@ pub type WordReader {
   pub readonly size: Size = 1,
   is_lost: Bool = false,
 }
+  claim 1 <= @size <= @padded.size
 
 pub fn WordReader.new() -> WordReader { WordReader {} }
 
 // Adds `size` bytes to the text. It returns false if this stream or an earlier one is damaged.
 pub simd fn WordReader.read(edit self, stream: [u8], size: Size) -> Bool {
+  claim @size == old @size + if result { size } else { 0 }
+  claim if result { @size + max_match <= @padded.size }
+
+  // The text so far never changes, so a segment can go on using it.
+  claim @padded.size >= old @padded.size and @padded[..old @size] == (old @padded)[..old @size]
+
   if @is_lost or size > max_ratio * stream.size { return false }
   @is_lost = true
   end = @size + size
   @padded.grow_to(end + max_match, 0)
   var bits = BitReader(stream), at = @size
   loop {
+    invariant @size <= at <= end and @padded[..@size] == (old @padded)[..@size]
+
     at = read_run(edit bits, @table, edit @continuations, edit @counts, edit @padded, at, end)
     if at >= end or bits.has_overrun() { break }
     bits.skip(Int(@table[Int(bits.peek() >> (64 - max_width))].width))
@@ -301,10 +310,13 @@ simd fn read_run(
   end: Size,
 ) -> Size {
   require table.size == 1 << max_width, 1 <= start <= end, end + max_match <= text.size
+  claim start <= result and text[..start] == (old text)[..start]
 
   bytes = bits.padded
   var position = bits.position, at = start, before = text[start - 1]
   while at < end and position >> 3 <= bytes.size - 8 {
+    invariant start <= at and text[..start] == (old text)[..start]
+
     window = bytes.load_be64(position >> 3) <<% (position & 7)
     Entry { token, width, size } = table[Int(window >> (64 - max_width))]
     if size == 0 { break }
@@ -336,6 +348,8 @@ simd fn read_run(
 
 // Copies a match that overlaps itself.
 inline fn repeat(edit text: [u8], source: Int, at: Int, size: Int) {
+  claim every i in 0..min(at, text.size) { text[i] == (old text)[i] }
+
   var offset = 0
   while offset < size {
     text[at + offset] = text[source + offset]
