@@ -3,7 +3,7 @@ import ./decoder { Decoder }
 import ./document { edited, fits, is_left_by, is_within }
 import ./event { Event, Selection, Unplayable }
 import ./frames { deed_of, scene_of }
-import ./tape { Stop, Tape, shows_a_sound_scene }
+import ./tape { Stop, Tape, latest_is_latest, shows_a_sound_scene }
 
 // The tape starts afresh once it's this much larger than the document, which takes about half a
 // million events. A seek to before that starts from a checkpoint.
@@ -22,6 +22,7 @@ pub type Player {
 }
   claim @position == @tape.position() and @decoder.is_at_end_of(@tape)
   claim @failure is not none or @tape.is_whole()
+  claim @tape.first_position > 0 or @tape.latest_before() == Int.min_value()
 
 // Opens a recording, before its first event. A few bytes can stand for gigabytes of text, so
 // max_size says how large the document may get.
@@ -71,15 +72,20 @@ pub spec fn Player.content(self) -> [u8] { @stop_at(@position).scene.text }
 
 pub spec fn Player.max_size(self) -> Int { @decoder.max_size }
 
-// A player remembers a stretch of the session, which always has its position. It shows one thing at
-// each position there, however it arrives.
+// A player remembers a stretch of the session, which always includes its position.
 pub spec fn Player.remembers(self, position: Int) -> Bool {
   @tape.first_position <= position <= @tape.end_position()
 }
 
+pub spec fn Player.remembers_all(self) -> Bool { @remembers(0) and @remembers(@event_count()) }
+
+// What it shows at a position that it remembers, however it gets there.
 pub spec fn Player.stop_at(self, position: Int) -> Stop { @tape.stop_at(position) }
 
-pub spec fn Player.has_memory_of(self, other: Player) -> Bool { @tape.has_events_of(other.tape) }
+// Whether it's playing as many events as another, and remembers just the same ones.
+pub spec fn Player.has_memory_of(self, other: Player) -> Bool {
+  @event_count() == other.event_count() and @tape.has_events_of(other.tape)
+}
 
 // Whether it's at the same position as another, with the same text and selection.
 pub spec fn Player.is_where(self, other: Player) -> Bool {
@@ -93,6 +99,7 @@ pub inline fn Player.next(edit self) -> Event? fails Unplayable {
       and @content() == edited((old self).content(), event.action)
       and is_left_by(@selection(), event.action)
       and @position == old @position + 1
+      and @remembers(old @position)
       and @stop_at(@position).time == event.time
       and @stop_at(@position).deed == deed_of(event.action)
   } else {
@@ -101,6 +108,7 @@ pub inline fn Player.next(edit self) -> Event? fails Unplayable {
 
   claim if succeeds { (result is none) == (old @position == @event_count()) }
   claim if (old self).remembers(old @position + 1) { succeeds and @has_memory_of(old self) }
+  claim @tape.continues(old @tape)
 
   if not @tape.is_ready() and not @get_ready() { return none }
   @position += 1
@@ -127,6 +135,7 @@ fn Player.get_ready(edit self) -> Bool fails Unplayable {
   }
 
   claim if (old self).remembers(old @position + 1) { succeeds and @has_memory_of(old self) }
+  claim @tape.continues(old @tape)
 
   if @position < @event_count() { @decode_up_to(@position + 1, Int.max_value()) }
   @tape.enter_next_block()
@@ -138,7 +147,8 @@ fn Player.get_ready(edit self) -> Bool fails Unplayable {
 pub fn Player.seek(edit self, position: Int) fails Unplayable {
   require 0 <= position <= @event_count()
   claim if succeeds { @position == position }
-  claim if (old self).remembers(position) and (old self).remembers(position + 1) {
+  claim if (old self).remembers_all()
+      or ((old self).remembers(position) and (old self).remembers(position + 1)) {
     succeeds and @has_memory_of(old self)
   }
 
@@ -151,7 +161,12 @@ pub fn Player.seek(edit self, position: Int) fails Unplayable {
 
 // Goes to just before the first event that's later than `time`, or to the end if none is.
 pub fn Player.seek_time(edit self, time: Int) fails Unplayable {
+  claim if (old self).remembers_all() { @has_memory_of(old self) }
   claim if succeeds { @stop_at(@position).latest <= time }
+  claim if succeeds {
+    every position in @tape.first_position + 1..@position + 1 { @stop_at(position).time <= time }
+  }
+
   claim if succeeds and @position < @event_count() {
     @remembers(@position + 1) and @stop_at(@position + 1).time > time
   }
@@ -161,6 +176,7 @@ pub fn Player.seek_time(edit self, time: Int) fails Unplayable {
   if time < @tape.latest_before() or segment > @decoder.segment { @go_to_checkpoint(segment) }
   @decode_up_to(@event_count(), time)
   @go_to(@tape.position_after(time))
+  proof latest_is_latest(@tape, @position)
   if @position == @tape.end_position() and @failure is some(failure) { fail failure }
 }
 

@@ -377,3 +377,12 @@ pub proof fn shows_a_sound_scene(tape: Tape) {
 
   frame_is_sound(tape.frames, tape.playhead.mark, tape.lists())
 }
+
+pub proof fn latest_is_latest(tape: Tape, position: Int) {
+  require tape.first_position <= position <= tape.end_position()
+  claim every earlier in tape.first_position + 1..position + 1 {
+    tape.stop_at(earlier).time <= tape.stop_at(position).latest
+  }
+
+  if position > tape.first_position { latest_is_latest(tape, position - 1) }
+}

@@ -1,0 +1,49 @@
+// Rules that take several calls. Each function makes the real calls, and is proved to return true.
+import ./replaypack { Player }
+
+// Once a player has been through a recording and still remembers it, a seek from anywhere shows
+// the same text and selection as playing from the start.
+pub fn seeking_equals_playing_from_the_start(player: Player, position: Size) -> Bool {
+  proved require player.remembers_all() and position <= player.event_count()
+  claim succeeds and result
+
+  var seeker = copy player, viewer = copy player
+  seeker.seek(position)
+  viewer.seek(0)
+  for played in 0..position {
+    invariant viewer.position == played and viewer.has_memory_of(player)
+
+    _ = viewer.next()
+  }
+
+  seeker.document() == viewer.document() and seeker.selection() == viewer.selection()
+}
+
+// In a longer one, that holds within the stretch that it remembers.
+pub fn seeking_ahead_equals_playing(player: Player, position: Size) -> Bool {
+  proved require player.position <= position and player.remembers(position + 1)
+  claim succeeds and result
+
+  var seeker = copy player, viewer = copy player
+  seeker.seek(position)
+  for played in player.position..position {
+    invariant viewer.position == played and viewer.has_memory_of(player)
+
+    _ = viewer.next()
+  }
+
+  seeker.document() == viewer.document() and seeker.selection() == viewer.selection()
+}
+
+// Stepping back over an event undoes it, whether or not it had to be decoded, and it then plays
+// again as it did the first time.
+pub fn stepping_back_undoes_an_event(player: Player) -> Bool {
+  claim succeeds and result
+
+  var viewer = copy player
+  event = (viewer.next() catch _ { none }) else return true
+  viewer.seek(player.position)
+  viewer.document() == player.document()
+    and viewer.selection() == player.selection()
+    and viewer.next() == event
+}
