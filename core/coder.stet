@@ -19,6 +19,7 @@ pub trait Coder {
 
   // Codes a number from 0 to count - 1, all of which are equally likely.
   below(edit self, count: Count, wanted: Int) -> Int
+    claim 0 <= result < count
 }
 
 // Both sides look at 7 bytes of the stream, and move on by 4 when the range gets narrow.
@@ -92,12 +93,11 @@ fn carry(edit output: List<u8>) {
 }
 
 // `offset` is how far the stream's number is above the bottom of the range.
-pub type Reader { input: List<u8>, position: Int = 0, offset: Int = 0, range: Int = full_range }
+pub type Reader { input: List<u8>, position: Size, offset: Int, range: Int = full_range }
+  claim 0 <= @offset < @range and narrow_range <= @range <= full_range
 
 pub fn Reader.new(input: [u8]) -> Reader {
-  var reader = Reader { input: copy input }
-  reader.take_bytes(window_bytes)
-  reader
+  Reader { input: copy input, position: window_bytes, offset: number_at(input, 0, window_bytes) }
 }
 
 pub Reader is Coder {
@@ -105,48 +105,73 @@ pub Reader is Coder {
   fn has_overrun(self) -> Bool { @position > @input.size + window_bytes }
 
   inline fn bit(edit self, chance: Chance, _wanted: Bool) -> Bool {
+    claim never panics
+
     split = (@range >> 16) * chance
     value = @offset < split
-    @offset -= if value { 0 } else { split }
-    @range = if value { split } else { @range - split }
-    if @range < narrow_range { @advance() }
+    @narrow(if value { 0 } else { split }, if value { split } else { @range - split })
     value
   }
 
   fn below(edit self, count: Count, _wanted: Int) -> Int {
+    claim never panics
+
     // The last value also gets what's left over from the division.
     step = @range / count
     value = min(@offset / step, count - 1)
-    @offset -= step * value
-    @range = if value == count - 1 { @range - step * value } else { step }
-    if @range < narrow_range { @advance() }
+    @narrow(step * value, if value == count - 1 { @range - step * value } else { step })
     value
   }
 }
 
 // One of the next symbol's parts. A damaged stream may have none.
-pub inline fn Reader.part(self) -> i16? { i16.of(@offset / (@range >> share_bits)) }
+pub inline fn Reader.part(self) -> i16? {
+  claim if result is some(part) { part >= 0 }
+  claim never panics
+
+  i16.of(@offset / (@range >> share_bits))
+}
 
 // Moves past the symbol that has that part.
 pub inline fn Reader.take_share(edit self, start: u16, size: u16) {
+  proved require @part() is some(part) and start <= part < start + size <= 1 << share_bits
+  claim never panics
+
   step = @range >> share_bits
-  @offset -= step * Int(start)
-  @range = step * Int(size)
-  if @range < narrow_range { @advance() }
+  @narrow(step * Int(start), step * Int(size))
 }
 
-inline fn Reader.advance(edit self) {
+// Keeps the part of the range that has the stream's number.
+inline fn Reader.narrow(edit self, start: Int, size: Int) {
+  proved require 0 <= start <= @offset < start + size, size <= full_range
+  claim never panics
+
+  (@offset, @range) = (@offset - start, size)
+  if size >= narrow_range { return }
   if @input.be32(@position) is some(word) {
     @offset = (@offset << 32) | Int(word)
     @position += 4
   } else {
-    @take_bytes(4)
+    // It stops counting once it has overrun.
+    @offset = (@offset << 32) | number_at(@input, @position, 4)
+    @position = min(@position + 4, @input.size + window_bytes + 1)
   }
 
   @range <<= 32
 }
 
-fn Reader.take_bytes(edit self, count: Size) {
-  for at in @position..@position + count { @offset = (@offset << 8) | Int(@input.get(at) else 0) }
-  @position += count
+// The number that some bytes spell, with zeros for those past the end.
+fn number_at(input: [u8], start: Size, count: Size) -> Int {
+  require count <= window_bytes
+  claim 0 <= result < 1 << (8 * count)
+  claim never panics
+
+  var number = 0
+  for done in 0..count {
+    invariant 0 <= number < 1 << (8 * done)
+
+    number = (number << 8) | Int(input.get(start + done) else 0)
+  }
+
+  number
 }

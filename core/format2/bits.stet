@@ -50,6 +50,7 @@ pub fn BitWriter.bytes(self) -> [u8] { @buffer[..(@position + 7) >> 3] }
 
 // It reads zeros after the end of its input.
 pub type BitReader { pub readonly padded: List<u8>, pub readonly position: Size = 0 }
+  claim padding <= @padded.size and @position <= 8 * @padded.size
 
 const padding = 8
 
@@ -62,7 +63,10 @@ pub inline fn BitReader.peek(self) -> u64 {
   (@padded.be64(@position >> 3) else 0) <<% (@position & 7)
 }
 
-pub inline fn BitReader.skip(edit self, width: Int) { @position += width }
+// It stops at the end of the padding, where it has already overrun.
+pub inline fn BitReader.skip(edit self, width: Size) {
+  @position = min(@position + width, 8 * @padded.size)
+}
 
 pub inline fn BitReader.read(edit self, width: Width) -> u64 {
   value = top_bits(@peek(), width)

@@ -98,7 +98,7 @@ inline fn bias_of(code: Code, offset: Int) -> u64 {
 }
 
 // `width` takes in the digits that would follow if the span started at 0.
-data Entry { offset: Offset, width: FieldWidth }
+data Entry { offset: Offset, width: FieldWidth } where width >= offset / 2
 
 type Offset = u8 where it <= span
 type FieldWidth = u8 where it <= max_width + span / 2
@@ -263,6 +263,9 @@ pub fn PauseReader.new(stream: [u8]) -> PauseReader { PauseReader { bits: BitRea
 
 // Fills in the pauses of a block whose marks are known.
 pub simd fn PauseReader.read(edit self, edit block: Block) fails Unplayable {
+  claim never panics
+  claim terminates
+
   if @bits.read(1) == 1 { @tick = @bits.read_number() else fail :damaged }
   for edit decoder in @decoders {
     if @bits.read(1) == 1 {
@@ -274,6 +277,8 @@ pub simd fn PauseReader.read(edit self, edit block: Block) fails Unplayable {
   classes = classes_of(block)
   var at = @read_run(edit block, classes, 0)
   while at < block.count {
+    decreases block.count - at
+
     if @bits.has_overrun() { fail :damaged }
     block.pauses[at] = @bits.read_number() else fail :damaged
     at = @read_run(edit block, classes, at + 1)
@@ -293,12 +298,20 @@ simd fn PauseReader.read_run(
   classes: [Class; block_size],
   start: Size,
 ) -> Size {
+  claim start <= result <= max(start, block.count)
+  claim never panics
+  claim terminates
+
   bytes = @bits.padded
   var position = @bits.position, at = start
 
   // Each codeword is found in the bits that were loaded for the pause before, to save waiting.
   var ahead = @bits.peek()
   while at < block.count and position >> 3 <= bytes.size - 8 {
+    invariant @bits.position <= position <= 8 * bytes.size
+      and start <= at <= max(start, block.count)
+    decreases block.count - at
+
     decoder = @decoders[classes[at]]
     entry = entries[(decoder.shape << max_width) + Int(ahead >> (64 - max_width))]
     offset = entry.offset

@@ -14,3 +14,13 @@ test "commoner symbols get shorter codewords, up to the limit" {
   expect codewords(weights, 8).map(codeword => Int(codeword.width)) == [4, 7, 1, 6, 2, 7, 3, 5]
   expect codewords(weights, 3).all(codeword => codeword.width == 3)
 }
+
+// A forger chooses which tokens the reader counts, and Fibonacci's numbers make the deepest tree.
+test "the most lopsided weights still fill the table" {
+  var weights: List<Int> = [1, 1]
+  for at in 2..60 { weights.push(weights[at - 1] + weights[at - 2]) }
+  weights.grow_to(377, each(0, 1, max_weight))
+  var table = [-1; 4096]
+  fill_table(edit table, codewords(weights, 12), symbol => symbol)
+  expect Set.of(table) == Set.of(List.filled_by(377, symbol => symbol))
+}

@@ -16,6 +16,7 @@ type Experience = u16 where it <= 60
 
 // How likely each symbol is. It has the parts from its own start up to the next, and at least one.
 pub type Shares { starts: [i16; symbol_count] = even_starts(), seen: Experience = 0 }
+  claim @starts[0] == 0 and every symbol in 0..symbol_count { @starts[symbol] >= symbol }
 
 pub fn Shares.new() -> Shares { Shares {} }
 
@@ -49,9 +50,14 @@ fn goal_table() -> [[i16; symbol_count]; symbol_count] {
 // The shares move quickly at first, and then settle. A start moves part of the way to its goal, and
 // neither is ever negative, so nothing wraps.
 inline fn Shares.learn(edit self, symbol: Symbol) {
+  claim never panics
+
   shift = (@seen + 4).bit_width() - 1
   var starts = @starts
   for lane in 0..symbol_count {
+    invariant starts[0] == 0 and every other in 0..symbol_count { starts[other] >= other }
+
+    prove lane <= goals[symbol][lane] and goals[symbol][0] == 0
     starts[lane] +%= (goals[symbol][lane] -% starts[lane]) >> shift
   }
 
@@ -108,6 +114,8 @@ pub SymbolReader is Channel {
   inline fn is_lost(self) -> Bool { @has_strayed or @coder.has_overrun() or @bits.has_overrun() }
 
   inline fn symbol(edit self, edit shares: Shares, _wanted: Symbol) -> Symbol {
+    claim never panics
+
     part = @coder.part() else {
       @has_strayed = true
       return 0

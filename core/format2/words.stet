@@ -5,7 +5,7 @@
 // how long.
 import masks
 import ./bits { BitReader, BitWriter, Pen, low_bits, top_bits }
-import ./prefix { Codeword }
+import ./prefix { Codeword, is_code, max_weight }
 
 const min_match = 3
 const max_match = 32
@@ -51,7 +51,7 @@ const first_code: List<Codeword> = prefix.codewords(
   max_width,
 )
 
-fn match_size(token: Int) -> Int { min_match + (token - first_match) / reach_count }
+fn match_size(token: Size) -> Int { min_match + (token - first_match) / reach_count }
 
 fn rank_width(token: Size) -> Int { 2 + 2 * (token % reach_count) }
 
@@ -77,7 +77,11 @@ inline fn Continuations.source(self, context: Int, slot: u8, at: Int) -> Int {
 fn context_of(before: u8) -> Int { Int(before & 0x7f) }
 
 // Makes the code that `relearn` stands for. The counts fade, so that later text can outweigh them.
-fn relearned(edit counts: [Int]) -> List<Codeword> {
+fn relearned(edit counts: [Int; token_count]) -> List<Codeword> {
+  require counts.all(count => 0 <= count <= max_weight)
+  claim result.size == token_count and is_code(result, max_width)
+  claim every token in 0..token_count { 0 <= counts[token] <= (old counts)[token] }
+
   code = prefix.codewords(counts, max_width)
   for edit count in counts { count /= 2 }
   code
@@ -235,13 +239,20 @@ fn WordWriter.review_code(edit self) {
 data Entry { token: Token, width: EntryWidth, size: EntrySize }
 
 type Token = u16 where it < token_count
-type EntryWidth = u8 where it <= max_width + 8
+type EntryWidth = u8 where 1 <= it <= max_width + 8
 type EntrySize = u8 where it <= max_match
 
 const first_table: List<Entry> = table_for(first_code)
 
 fn table_for(code: [Codeword]) -> List<Entry> {
-  var table = List.filled(1 << max_width, Entry { token: 0, width: 0, size: 0 })
+  require code.size == token_count
+  require code.all(
+    codeword => 1 <= codeword.width <= max_width and Int(codeword.bits) < 1 << Int(codeword.width)
+  )
+  claim result.size == 1 << max_width
+  claim never panics
+
+  var table = List.filled(1 << max_width, Entry { token: relearn, width: max_width, size: 0 })
   prefix.fill_table(edit table, code, token => {
     is_match = first_match <= token < relearn
     Entry {
@@ -264,17 +275,33 @@ pub type WordReader {
   pub readonly size: Size = 1,
   is_lost: Bool = false,
 }
-  claim 1 <= @size <= @padded.size
+  claim 1 <= @size <= @padded.size and @table.size == 1 << max_width
+  claim @is_lost or are_learned_from(@continuations, @counts, @size)
+
+// Whether they could have come from a text of this size.
+spec fn are_learned_from(
+  continuations: Continuations,
+  counts: [Int; token_count],
+  size: Int,
+) -> Bool {
+  (every start in continuations.starts { start < size })
+    and every count in counts { 0 <= count <= size }
+}
 
 pub fn WordReader.new() -> WordReader { WordReader {} }
 
 // Adds `size` bytes to the text. It returns false if this stream or an earlier one is damaged.
 pub simd fn WordReader.read(edit self, stream: [u8], size: Size) -> Bool {
   claim @size == old @size + if result { size } else { 0 }
-  claim if result { @size + max_match <= @padded.size }
+  claim @padded.size <= max(old @padded.size, old @size + max_ratio * stream.size + max_match)
+  claim if result {
+    size <= max_ratio * stream.size and @size + max_match <= @padded.size
+  }
 
   // The text so far never changes, so a segment can go on using it.
   claim @padded.size >= old @padded.size and @padded[..old @size] == (old @padded)[..old @size]
+  claim never panics
+  claim terminates
 
   if @is_lost or size > max_ratio * stream.size { return false }
   @is_lost = true
@@ -282,6 +309,10 @@ pub simd fn WordReader.read(edit self, stream: [u8], size: Size) -> Bool {
   @padded.grow_to(end + max_match, 0)
   var bits = BitReader(stream), at = @size
   loop {
+    invariant @padded.size == max(old @padded.size, end + max_match)
+      and @table.size == 1 << max_width
+    invariant are_learned_from(@continuations, @counts, at)
+    decreases 8 * bits.padded.size - bits.position
     invariant @size <= at <= end and @padded[..@size] == (old @padded)[..@size]
 
     at = read_run(edit bits, @table, edit @continuations, edit @counts, edit @padded, at, end)
@@ -310,11 +341,18 @@ simd fn read_run(
   end: Size,
 ) -> Size {
   require table.size == 1 << max_width, 1 <= start <= end, end + max_match <= text.size
+  proved require are_learned_from(continuations, counts, start)
+  claim are_learned_from(continuations, counts, result) and bits.position >= old bits.position
+  claim never panics
+  claim terminates
   claim start <= result and text[..start] == (old text)[..start]
 
   bytes = bits.padded
   var position = bits.position, at = start, before = text[start - 1]
   while at < end and position >> 3 <= bytes.size - 8 {
+    invariant are_learned_from(continuations, counts, at)
+      and bits.position <= position <= 8 * bytes.size
+    decreases end - at
     invariant start <= at and text[..start] == (old text)[..start]
 
     window = bytes.load_be64(position >> 3) <<% (position & 7)
