@@ -24,5 +24,8 @@ pub type Deed = frames.Deed
 // Plays a whole recording, to check that its checkpoints agree with its events. A seek skips the
 // events before a checkpoint, so call this once when a recording is submitted.
 pub fn verify(recording: [u8], max_size: Size) fails Unplayable {
+  claim never panics
+  claim terminates
+
   player.verify(recording, max_size)
 }

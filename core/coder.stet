@@ -106,6 +106,7 @@ pub Reader is Coder {
 
   inline fn bit(edit self, chance: Chance, _wanted: Bool) -> Bool {
     claim never panics
+    claim terminates
 
     split = (@range >> 16) * chance
     value = @offset < split
@@ -115,6 +116,7 @@ pub Reader is Coder {
 
   fn below(edit self, count: Count, _wanted: Int) -> Int {
     claim never panics
+    claim terminates
 
     // The last value also gets what's left over from the division.
     step = @range / count
@@ -128,6 +130,7 @@ pub Reader is Coder {
 pub inline fn Reader.part(self) -> i16? {
   claim if result is some(part) { part >= 0 }
   claim never panics
+  claim terminates
 
   i16.of(@offset / (@range >> share_bits))
 }
@@ -135,7 +138,9 @@ pub inline fn Reader.part(self) -> i16? {
 // Moves past the symbol that has that part.
 pub inline fn Reader.take_share(edit self, start: u16, size: u16) {
   proved require @part() is some(part) and start <= part < start + size <= 1 << share_bits
+  claim @range >= narrow_range
   claim never panics
+  claim terminates
 
   step = @range >> share_bits
   @narrow(step * Int(start), step * Int(size))
@@ -144,7 +149,9 @@ pub inline fn Reader.take_share(edit self, start: u16, size: u16) {
 // Keeps the part of the range that has the stream's number.
 inline fn Reader.narrow(edit self, start: Int, size: Int) {
   proved require 0 <= start <= @offset < start + size, size <= full_range
+  claim @range == if size < narrow_range { size << 32 } else { size }
   claim never panics
+  claim terminates
 
   (@offset, @range) = (@offset - start, size)
   if size >= narrow_range { return }
@@ -165,6 +172,7 @@ fn number_at(input: [u8], start: Size, count: Size) -> Int {
   require count <= window_bytes
   claim 0 <= result < 1 << (8 * count)
   claim never panics
+  claim terminates
 
   var number = 0
   for done in 0..count {

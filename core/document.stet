@@ -56,7 +56,10 @@ pub fn Document.text(self) -> Text {
 }
 
 pub fn Document.into_text(take self) -> Text {
+  proved require is_utf8(@content())
   claim result.bytes == (old self).content()
+  claim never panics
+  claim terminates
 
   var document = take self
   document.move_gap(document.size())
@@ -100,6 +103,11 @@ pub fn Document.has_at(self, at: Size, text: [u8]) -> Bool {
 
 // Where the character that ends at a position starts. At the start of the text, that's 0.
 pub fn Document.char_before(self, at: Int) -> Int {
+  require 0 <= at <= @size()
+  claim 0 <= result <= at
+  claim never panics
+  claim terminates
+
   var start = max(at - 1, 0)
   while start > 0 and is_continuation(@byte(start)) { start -= 1 }
   start
@@ -107,19 +115,39 @@ pub fn Document.char_before(self, at: Int) -> Int {
 
 // Where the character that starts at a position ends. At the end of the text, that's the end.
 pub fn Document.char_after(self, at: Int) -> Int {
+  require 0 <= at <= @size()
+  claim at <= result <= @size()
+  claim never panics
+  claim terminates
+
   var end = min(at + 1, @size())
   while end < @size() and is_continuation(@byte(end)) { end += 1 }
   end
 }
 
-pub inline fn Document.line_start(self, at: Int) -> Int { (@break_before(at, 1) else -1) + 1 }
+pub inline fn Document.line_start(self, at: Int) -> Int {
+  require 0 <= at <= @size()
+  claim 0 <= result <= at
+
+  (@break_before(at, 1) else -1) + 1
+}
 
 // The position of the line's LF, or the end of the text if it has none.
-pub inline fn Document.line_break(self, at: Int) -> Int { @break_after(at, 1) else @size() }
+pub inline fn Document.line_break(self, at: Int) -> Int {
+  require 0 <= at <= @size()
+  claim at <= result <= @size()
+
+  @break_after(at, 1) else @size()
+}
 
 // The position of the nth LF before a position, counting from 1. The text's start counts as one
 // at -1.
 pub simd fn Document.break_before(self, at: Int, n: Int) -> Int? {
+  require 0 <= at <= @size(), n >= 1
+  claim if result is some(found) { -1 <= found < at }
+  claim never panics
+  claim terminates
+
   var left = n
   if at > @gap_start
       and last_break(@buffer[@gap_end..][..at - @gap_start], edit left) is some(found) {
@@ -132,6 +160,11 @@ pub simd fn Document.break_before(self, at: Int, n: Int) -> Int? {
 
 // The position of the nth LF from a position on, counting from 1.
 pub simd fn Document.break_after(self, at: Int, n: Int) -> Int? {
+  require 0 <= at <= @size(), n >= 1
+  claim if result is some(found) { at <= found < @size() }
+  claim never panics
+  claim terminates
+
   var left = n
   if at < @gap_start and first_break(@buffer[at..@gap_start], edit left) is some(found) {
     return at + found
@@ -143,12 +176,22 @@ pub simd fn Document.break_after(self, at: Int, n: Int) -> Int? {
 
 // These find the nth LF from one end, or else take from n those that they passed.
 inline fn last_break(bytes: [u8], edit n: Int) -> Int? {
+  proved require n >= 1
+  claim n >= 1 and if result is some(found) { 0 <= found < bytes.size } else { true }
+  claim never panics
+  claim terminates
+
   var end = bytes.size
   while end >= 64 {
     end -= 64
     var breaks = breaks_in(bytes[end..][..64])
     if breaks.count_ones() >= n {
-      for _ in 1..n { breaks ^= u64(1) << (breaks.bit_width() - 1) }
+      for passed in 1..n {
+        invariant breaks.count_ones() > n - passed
+
+        breaks ^= u64(1) << (breaks.bit_width() - 1)
+      }
+
       return end + breaks.bit_width() - 1
     }
 
@@ -164,11 +207,21 @@ inline fn last_break(bytes: [u8], edit n: Int) -> Int? {
 }
 
 inline fn first_break(bytes: [u8], edit n: Int) -> Int? {
+  proved require n >= 1
+  claim n >= 1 and if result is some(found) { 0 <= found < bytes.size } else { true }
+  claim never panics
+  claim terminates
+
   var start = 0
   while start + 64 <= bytes.size {
     var breaks = breaks_in(bytes[start..][..64])
     if breaks.count_ones() >= n {
-      for _ in 1..n { breaks = masks.clear_first_set_bit(breaks) }
+      for passed in 1..n {
+        invariant breaks.count_ones() > n - passed
+
+        breaks = masks.clear_first_set_bit(breaks)
+      }
+
       return start + breaks.trailing_zeros()
     }
 
@@ -320,6 +373,8 @@ pub inline fn Document.type_key(edit self, key: u8) {
 
 // About how many bytes an action that fits would move.
 pub fn Document.work_of(self, action: Action) -> Int {
+  claim if fits(@content(), action) { 0 <= result <= 1 << 58 }
+
   match action {
     :insert(at, text) => (at - @gap_start).abs() + text.size
     :delete(from, to) => (to - @gap_start).abs() + (to - from)

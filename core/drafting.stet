@@ -61,6 +61,8 @@ pub fn Tape.forget(edit self) {
   proved require @is_whole()
   claim @first_position == (old self).end_position() and @end_position() == @first_position
   claim @continues(old self) and @is_whole()
+  claim never panics
+  claim terminates
 
   @wind_to_end()
   proof frame_is_sound(@frames, @marks.size, @lists())
@@ -82,6 +84,9 @@ pub fn Tape.forget(edit self) {
 pub fn Tape.begin_block(edit self, edit block: Block) {
   proved require @is_whole()
   claim block.count == 0 and @is_drafting(block) and @is_caught_up()
+  claim @drafted() == @stop_at(@end_position()).scene
+  claim never panics
+  claim terminates
 
   @wind_to_end()
   proof frame_is_sound(@frames, @marks.size, @lists())
@@ -116,6 +121,9 @@ pub inline fn Tape.add_keys(edit self, edit block: Block, count: Int) {
 }
 
 pub inline fn Tape.add_backspaces(edit self, edit block: Block, count: Int) {
+  claim never panics
+  claim terminates
+
   spec before = (old self).drafted()
 
   proved require @is_drafting(block), 0 < count <= block_size - block.count
@@ -224,12 +232,16 @@ pub fn Tape.change(edit self, from: Size, to: Size, text: [u8]) {
 
 // Adds the block's events, up to the first that's later than `time_limit`.
 pub simd fn Tape.end_block(edit self, block: Block, time_limit: Int) {
+  claim never panics
+  claim terminates
+
   spec start = (old self).end_position()
 
   proved require @has_drafted(block), start + block.count <= Int.max_value()
   claim start <= @end_position() <= start + block.count and @continues(old self)
   claim if (old self).is_drafting(block) and (old self).is_caught_up() {
-    @end_position() < start + block.count or @is_whole()
+    @end_position() < start + block.count
+      or (@is_whole() and @stop_at(@end_position()).scene == @drafted())
   }
 
   claim @end_position() == start or @can_drop_last()

@@ -21,13 +21,15 @@ pub type Player {
   failure: Unplayable? = none,
 }
   claim @position == @tape.position() and @decoder.is_at_end_of(@tape)
-  claim @failure is not none or @tape.is_whole()
+  claim @failure is not none or @decoder.can_add_to(@tape)
   claim @tape.first_position > 0 or @tape.latest_before() == Int.min_value()
 
 // Opens a recording, before its first event. A few bytes can stand for gigabytes of text, so
 // max_size says how large the document may get.
 pub fn Player.new(recording: [u8], max_size: Size) -> Player fails Unplayable {
   claim if succeeds { result.position == 0 and result.max_size() == max_size }
+  claim never panics
+  claim terminates
 
   decoder = Decoder(recording, max_size)
   Player { tape: decoder.new_tape(), decoder }
@@ -35,27 +37,43 @@ pub fn Player.new(recording: [u8], max_size: Size) -> Player fails Unplayable {
 
 // Decodes every event, and keeps none.
 pub fn verify(recording: [u8], max_size: Size) fails Unplayable {
+  claim never panics
+  claim terminates
+
   var player = Player(recording, max_size)
   player.tape_allowance = Int.min_value()
   player.decode_up_to(player.event_count(), Int.max_value())
   if player.failure is some(failure) { fail failure }
 }
 
-pub fn Player.event_count(self) -> Int { @decoder.event_count() }
+pub fn Player.event_count(self) -> Int {
+  claim never panics
+  claim terminates
+
+  @decoder.event_count()
+}
 
 // The latest time of any event, or none if there are no events.
 pub fn Player.end_time(self) -> Int? {
+  claim never panics
+  claim terminates
+
   if @event_count() > 0 { @decoder.segments[@decoder.segments.size - 1].latest_time } else { none }
 }
 
 // The positions that a seek can start from. The first is always 0.
 pub fn Player.checkpoints(self) -> List<Int> {
+  claim never panics
+  claim terminates
+
   @decoder.segments.map(segment => segment.first_event)
 }
 
 // The document after the events that have been played.
 pub fn Player.document(self) -> Text {
   claim result.bytes == @content() and result.size <= @max_size()
+  claim never panics
+  claim terminates
 
   proof shows_a_sound_scene(@tape)
   @tape.text()
@@ -63,6 +81,8 @@ pub fn Player.document(self) -> Text {
 
 pub fn Player.selection(self) -> Selection {
   claim scene_of(@content(), result) == @stop_at(@position).scene and is_within(result, @content())
+  claim never panics
+  claim terminates
 
   proof shows_a_sound_scene(@tape)
   @tape.selection()
@@ -92,6 +112,12 @@ pub spec fn Player.is_where(self, other: Player) -> Bool {
   @position == other.position and @stop_at(@position).scene == other.stop_at(@position).scene
 }
 
+// However a recording was forged, format 2 holds at most 86 times its size for the text that was
+// typed and pasted.
+pub proof fn history_is_bounded(player: Player) {
+  claim player.decoder.history_size() <= 86 * player.decoder.recording_size() + 33
+}
+
 // Plays one event and returns it, or returns none at the end.
 pub inline fn Player.next(edit self) -> Event? fails Unplayable {
   claim if succeeds and result is some(event) {
@@ -109,6 +135,8 @@ pub inline fn Player.next(edit self) -> Event? fails Unplayable {
   claim if succeeds { (result is none) == (old @position == @event_count()) }
   claim if (old self).remembers(old @position + 1) { succeeds and @has_memory_of(old self) }
   claim @tape.continues(old @tape)
+  claim never panics
+  claim terminates
 
   if not @tape.is_ready() and not @get_ready() { return none }
   @position += 1
@@ -123,6 +151,8 @@ pub fn Player.next_time(edit self) -> Int? fails Unplayable {
   }
 
   claim if succeeds { (result is none) == (@position == @event_count()) }
+  claim never panics
+  claim terminates
 
   if @tape.is_ready() or @get_ready() { @tape.next_time() } else { none }
 }
@@ -136,6 +166,8 @@ fn Player.get_ready(edit self) -> Bool fails Unplayable {
 
   claim if (old self).remembers(old @position + 1) { succeeds and @has_memory_of(old self) }
   claim @tape.continues(old @tape)
+  claim never panics
+  claim terminates
 
   if @position < @event_count() { @decode_up_to(@position + 1, Int.max_value()) }
   @tape.enter_next_block()
@@ -151,6 +183,9 @@ pub fn Player.seek(edit self, position: Int) fails Unplayable {
       or ((old self).remembers(position) and (old self).remembers(position + 1)) {
     succeeds and @has_memory_of(old self)
   }
+
+  claim never panics
+  claim terminates
 
   segment = @decoder.segments.partition_point(each => each.first_event <= position) - 1
   if position < @tape.first_position or segment > @decoder.segment { @go_to_checkpoint(segment) }
@@ -170,6 +205,9 @@ pub fn Player.seek_time(edit self, time: Int) fails Unplayable {
   claim if succeeds and @position < @event_count() {
     @remembers(@position + 1) and @stop_at(@position + 1).time > time
   }
+
+  claim never panics
+  claim terminates
 
   segments = @decoder.segments
   segment = min(segments.partition_point(each => each.latest_time <= time), segments.size - 1)
@@ -195,6 +233,9 @@ fn Player.go_to_checkpoint(edit self, segment: Int) fails Unplayable {
       and @tape.latest_before() == @decoder.latest_before(segment)
   }
 
+  claim never panics
+  claim terminates
+
   @decoder.go_to(segment)
   @tape = @decoder.new_tape()
   (@position, @failure) = (@tape.first_position, none)
@@ -203,6 +244,9 @@ fn Player.go_to_checkpoint(edit self, segment: Int) fails Unplayable {
 // Decodes until the tape reaches a position or has an event that's later than a time, or until
 // there's a failure. If the tape is forgotten on the way, the player moves to its new start.
 fn Player.decode_up_to(edit self, position: Int, time: Int) {
+  claim never panics
+  claim terminates
+
   spec tape = old @tape
 
   proved require position <= @event_count()

@@ -38,7 +38,7 @@ pub fn Way.moves_by_lines(self) -> Bool {
 pub fn Route.is_one_key(self) -> Bool { @way is not :column | :offset and @lines.abs() <= 1 }
 
 // Finds the simplest route. `goal` is the column that the up and down arrows are aiming for.
-pub fn route_between(document: Document, from: Int, to: Int, goal: Int?) -> Route {
+pub fn route_between(document: Document, from: Int, to: Int, goal: Size?) -> Route {
   if to == from { return Route { way: :stay } }
   if to == document.char_before(from) { return Route { way: :char_left } }
   if to == document.char_after(from) { return Route { way: :char_right } }
@@ -51,7 +51,7 @@ pub fn route_between(document: Document, from: Int, to: Int, goal: Int?) -> Rout
   Route { way: :offset, amount: to - from }
 }
 
-fn route_by_lines(document: Document, from: Int, to: Int, goal: Int?) -> Route? {
+fn route_by_lines(document: Document, from: Int, to: Int, goal: Size?) -> Route? {
   lines = if to > from { document.count_breaks(from, to) } else { -document.count_breaks(to, from) }
 
   line = line_at(document, document.line_start(to))
@@ -69,7 +69,11 @@ fn route_by_lines(document: Document, from: Int, to: Int, goal: Int?) -> Route? 
 }
 
 // Where a route leads. If it came from a damaged stream, that may be nowhere, or outside the text.
-pub fn destination(document: Document, from: Int, route: Route, goal: Int?) -> Int? {
+pub fn destination(document: Document, from: Int, route: Route, goal: Size?) -> Int? {
+  require 0 <= from <= document.size()
+  claim never panics
+  claim terminates
+
   match route.way {
     :stay => from
     :char_left => document.char_before(from)
@@ -92,6 +96,11 @@ pub fn destination(document: Document, from: Int, route: Route, goal: Int?) -> I
 
 // The line that's a number of lines below a position, or above it if the number is negative.
 pub inline fn line_from(document: Document, from: Int, lines: Int) -> Line? {
+  require 0 <= from <= document.size()
+  claim if result is some(line) { 0 <= line.start <= line.end <= document.size() }
+  claim never panics
+  claim terminates
+
   if lines > 0 {
     return line_at(document, 1 + try document.break_after(from, lines))
   }
@@ -102,7 +111,7 @@ pub inline fn line_from(document: Document, from: Int, lines: Int) -> Line? {
   if end < 0 { none } else { line_between(document, document.line_start(end), end) }
 }
 
-pub fn column_of(document: Document, at: Int, goal: Int?) -> Int {
+pub fn column_of(document: Document, at: Int, goal: Size?) -> Size {
   goal else (at - document.line_start(at))
 }
 
@@ -115,6 +124,10 @@ inline fn line_between(document: Document, start: Int, end: Int) -> Line {
 }
 
 pub fn indent_end(document: Document, line: Line) -> Int {
+  require 0 <= line.start <= line.end <= document.size()
+  claim never panics
+  claim terminates
+
   var at = line.start
   while at < line.end and document.byte(at) is ' ' | '\t' { at += 1 }
   at
@@ -122,6 +135,10 @@ pub fn indent_end(document: Document, line: Line) -> Int {
 
 // These pass over whatever isn't a word, and then over a word, as Ctrl and an arrow do.
 pub fn word_left(document: Document, from: Int) -> Int {
+  require 0 <= from <= document.size()
+  claim never panics
+  claim terminates
+
   limit = max(from - word_reach, 0)
   var at = from
   while at > limit and not is_word_byte(document.byte(at - 1)) { at -= 1 }
@@ -130,6 +147,10 @@ pub fn word_left(document: Document, from: Int) -> Int {
 }
 
 pub fn word_right(document: Document, from: Int) -> Int {
+  require 0 <= from <= document.size()
+  claim never panics
+  claim terminates
+
   limit = min(from + word_reach, document.size())
   var at = from
   while at < limit and not is_word_byte(document.byte(at)) { at += 1 }

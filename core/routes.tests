@@ -2,7 +2,7 @@ const sample = "def total(xs):\r\n    größe = 0\r\n\n\tfor x in xs: go(x)\n  e
 
 test "every route leads where it should" {
   document = Document(sample)
-  goal: Int? = each(none, some(0), some(7), some(100))
+  goal: Size? = each(none, some(0), some(7), some(100))
   for from in 0..=sample.size {
     for to in 0..=sample.size {
       expect destination(document, from, route_between(document, from, to, goal), goal) == to

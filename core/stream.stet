@@ -1,6 +1,6 @@
 // A segment that's being decoded, in either format.
 import ./block { Block, block_size }
-import ./container { Segment, version_of }
+import ./container { Segment, are_in_order, version_of }
 import ./document { Document }
 import ./event { Unplayable }
 import ./format1/stream as format1
@@ -17,11 +17,31 @@ pub spec fn Stream.max_size(self) -> Int {
   }
 }
 
+// Whether it's decoding one of these segments.
+pub spec fn Stream.is_of(self, segments: [Segment], recording_size: Int) -> Bool {
+  if self is :format2(reader) { reader.is_of(segments, recording_size) } else { true }
+}
+
+// Whether it can go on from a document of this size.
+pub spec fn Stream.suits(self, document_size: Int) -> Bool {
+  if self is :format1(stream) { stream.suits(document_size) } else { true }
+}
+
+// How many bytes format 2 holds for the text that was typed and pasted.
+pub spec fn Stream.history_size(self) -> Int {
+  if self is :format2(reader) { reader.history_size() } else { 0 }
+}
+
 pub fn Stream.new(recording: [u8], segments: [Segment], target: Int, max_size: Size) -> Stream
     fails Unplayable {
+  proved require are_in_order(segments, recording.size), 0 <= target < segments.size
+  claim if succeeds { result.is_of(segments, recording.size) and result.suits(0) }
   claim if succeeds {
     result.max_size() == max_size and is_sound(result.checkpoint(), max_size)
   }
+
+  claim never panics
+  claim terminates
 
   if version_of(recording) == 1 {
     Segment { start, end, .. } = segments[target]
@@ -34,8 +54,19 @@ pub fn Stream.new(recording: [u8], segments: [Segment], target: Int, max_size: S
 // Moves to another segment. If it fails, it can still go on with the one that it was decoding.
 pub fn Stream.go_to(edit self, recording: [u8], segments: [Segment], target: Int, max_size: Size)
     fails Unplayable {
+  proved require are_in_order(segments, recording.size), 0 <= target < segments.size
+  proved require @is_of(segments, recording.size)
+  claim @is_of(segments, recording.size)
+  claim if succeeds {
+    @suits(0)
+  } else {
+    every size: Size { @suits(size) == (old self).suits(size) }
+  }
+
   claim @max_size() == if succeeds { max_size } else { (old self).max_size() }
   claim if succeeds { is_sound(@checkpoint(), max_size) }
+  claim never panics
+  claim terminates
 
   match edit self {
     :format1(_) => self = Stream(recording, segments, target, max_size)
@@ -54,12 +85,21 @@ pub fn Stream.checkpoint(self) -> read Document {
 // Decodes up to `limit` events into an empty block. If it fails, the block has those before that.
 pub fn Stream.read_block(edit self, edit tape: Tape, edit block: Block, limit: Int)
     fails Unplayable {
+  proved require @suits(tape.drafted().text.size)
+  claim if succeeds { @suits(tape.drafted().text.size) }
+  claim every segments: List<Segment> {
+    every size: Size { @is_of(segments, size) == (old self).is_of(segments, size) }
+  }
+
   proved require block.count == 0 and tape.is_drafting(block) and tape.is_caught_up()
   proved require 0 < limit <= block_size, tape.max_size == @max_size()
   claim tape.has_drafted(block) and block.count <= limit and @max_size() == (old self).max_size()
   claim if succeeds {
     block.count > 0 and tape.is_drafting(block) and tape.is_caught_up()
   }
+
+  claim never panics
+  claim terminates
 
   match edit self {
     :format1(stream) => stream.read_block(edit tape, edit block, limit)

@@ -185,6 +185,8 @@ pub fn Tape.is_ready(self) -> Bool {
 pub fn Tape.enter_next_block(edit self) {
   claim @is_ready() == (@position() < @end_position())
   claim @is_whole() == (old self).is_whole()
+  claim never panics
+  claim terminates
 
   while not @is_ready() and @block + 1 < @starts.size {
     invariant @is_whole() == (old self).is_whole()
@@ -238,6 +240,8 @@ pub inline fn Tape.next_time(self) -> Int {
 fn Tape.next_step(edit self) -> Event {
   proved require @is_ready() and not is_key(@marks[@playhead.mark])
   claim @position() == (old self).position() + 1 and @is_next((old self).scene(), result)
+  claim never panics
+  claim terminates
 
   proof frame_follows(@frames, @playhead.mark, @lists())
   var cursor = @playhead
@@ -324,6 +328,8 @@ inline fn Tape.pass_run(self, edit cursor: Cursor, end: Size) -> Splice? {
 pub simd fn Tape.seek(edit self, position: Int) {
   proved require @first_position <= position <= @end_position()
   claim @position() == position and @is_whole() == (old self).is_whole()
+  claim never panics
+  claim terminates
 
   mark = position - @first_position
   block = @starts.partition_point(start => start.cursor.mark <= mark) - 1
@@ -345,6 +351,8 @@ pub fn Tape.position_after(self, limit: Int) -> Int {
   proved require @latest_before() <= limit
   claim @first_position <= result <= @end_position() and @stop_at(result).latest <= limit
   claim result == @end_position() or @stop_at(result + 1).time > limit
+  claim never panics
+  claim terminates
 
   start = @starts[@starts.partition_point(each => each.latest_before <= limit) - 1].cursor
   @first_position + min(@times.first_later(start.clock, start.mark, limit), @marks.size)
@@ -353,6 +361,8 @@ pub fn Tape.position_after(self, limit: Int) -> Int {
 // The text at the playhead.
 pub simd fn Tape.text(self) -> Text {
   claim result.bytes == @scene().text
+  claim never panics
+  claim terminates
 
   start = @starts[@block]
   var document = @log.copy_after(start.change), cursor = start.cursor

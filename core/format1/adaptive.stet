@@ -5,6 +5,7 @@ import ../event { Unplayable }
 
 // The odds of one decision. They move quickly at first, and then settle.
 pub type Odds { pub readonly chance: u16 = 1 << 15, seen: Experience = 0 }
+  claim @chance >= margin
 
 // It's two bytes wide so that a table of odds is aligned.
 type Experience = u16 where it <= 255
@@ -30,8 +31,15 @@ pub inline fn Odds.learn(edit self, value: Bool) {
 
 // Codes a number of `bits` bits, from the highest down, each in the light of those above it.
 pub inline fn code_tree(edit coder: any Coder, edit tree: [Odds], bits: Int, wanted: Int) -> Int {
+  proved require 0 <= bits <= 4, tree.size >= 1 << bits
+  claim 0 <= result < 1 << bits
+  claim never panics
+  claim terminates
+
   var node = 1
   for shift in reverse 0..bits {
+    invariant 1 << (bits - shift) <= node < 2 << (bits - shift)
+
     node = 2 * node + Int(tree[node].code(edit coder, (wanted >> shift) & 1 == 1))
   }
 
@@ -56,6 +64,9 @@ pub type Numbers { widths: [Odds; 16] = [Odds {}; 16], digits: Digits = Digits {
 pub fn Numbers.new() -> Numbers { Numbers {} }
 
 pub fn Numbers.code(edit self, edit coder: any Coder, wanted: u64) -> u64 {
+  claim never panics
+  claim terminates
+
   symbol = code_tree(edit coder, edit @widths, 4, min(wanted.bit_width(), wide))
   @digits.code(edit coder, symbol, wanted)
 }
@@ -75,6 +86,10 @@ pub fn Digits.new() -> Digits { Digits {} }
 
 // Codes the rest of a number whose width, or else `wide`, has been coded as `symbol`.
 pub fn Digits.code(edit self, edit coder: any Coder, symbol: Int, wanted: u64) -> u64 {
+  require 0 <= symbol <= wide
+  claim never panics
+  claim terminates
+
   if symbol <= 1 { return u64(symbol) }
   width = if symbol < wide {
     symbol
@@ -89,6 +104,8 @@ pub fn Digits.code(edit self, edit coder: any Coder, symbol: Int, wanted: u64) -
       + code_tree(edit coder, edit @leading[symbol], learned, Int((wanted >> left) & 3))
   )
   while left > 0 {
+    invariant 0 <= left < width and value < 1 << (width - left)
+
     count = min(left, 16)
     left -= count
     value =

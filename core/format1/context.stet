@@ -14,6 +14,8 @@ pub type Context {
 
   // Whether the line has only had blanks so far.
   pub readonly is_indenting: Bool = true,
+
+  // Only the difference between these two is used, so they can count modulo 2^64.
   indent: Int = 0,
   indent_above: Int = 0,
   last_above: u8 = 0,
@@ -22,6 +24,10 @@ pub type Context {
 pub fn Context.new() -> Context { Context {} }
 
 pub fn Context.at(document: Document, position: Int) -> Context {
+  require 0 <= position <= document.size()
+  claim never panics
+  claim terminates
+
   var context = Context {}
   for at in max(position - reach, 0)..position { context.push(document.byte(at)) }
   context
@@ -46,7 +52,7 @@ pub inline fn Context.push(edit self, byte: u8) {
 
     (@indent, @is_indenting) = (0, true)
   } else if @is_indenting and byte is ' ' | '\t' {
-    @indent += 1
+    @indent +%= 1
   } else if byte != '\r' {
     @is_indenting = false
   }
@@ -60,6 +66,6 @@ pub fn Context.last(self) -> u8 { u8.wrap(@recent) }
 // block.
 pub fn Context.indent_shape(self) -> u8 {
   u8(
-    2 * ((@indent - @indent_above).clamp(-15, 15) + 16) + Int(@last_above is ':' | '{' | '(' | '[')
+    2 * ((@indent -% @indent_above).clamp(-15, 15) + 16) + Int(@last_above is ':' | '{' | '(' | '[')
   )
 }

@@ -37,11 +37,17 @@ pub fn History.add_from(edit self, document: Document, from: Int, to: Int) {
 // Adds `size` bytes, each of which is the same as the one `distance` before it.
 pub fn History.repeat(edit self, distance: Size, size: Size) {
   require 1 <= distance <= @bytes.size
+  claim @size() == old @size() + size
+  claim never panics
+  claim terminates
 
   from = @bytes.size - distance
   var to = @bytes.size
   @bytes.grow_by(size, 0)
   while to < @bytes.size {
+    invariant from < to <= @bytes.size
+    decreases @bytes.size - to
+
     count = min(to - from, @bytes.size - to)
     @bytes.copy_items(from, to, count)
     to += count

@@ -15,6 +15,7 @@ const site_count = 1 << site_bits
 
 // A jump starts with a symbol, which is a Way or else this.
 const way_bits = 4
+type Symbol = Int where 0 <= it < 1 << way_bits
 const via_site = (1 << way_bits) - 1
 
 // Each purpose has a tree of odds for each last symbol, and then one for them all.
@@ -27,8 +28,8 @@ pub type Jumps {
   site_odds: [Odds; site_count] = [Odds(); site_count],
 
   // The column that a run of up and down arrows started in, which short lines don't change.
-  goal: Int? = none,
-  last_symbol: Int = 0,
+  goal: Size? = none,
+  last_symbol: Symbol = 0,
   last_lines: Int = 0,
   way_odds: [Odds; way_odds_count] = [Odds(); way_odds_count],
   way_mixer: Mixer<2> = Mixer<2>.new(),
@@ -41,8 +42,20 @@ pub type Jumps {
 
 pub fn Jumps.new() -> Jumps { Jumps {} }
 
+pub spec fn Jumps.suits(self, document_size: Int) -> Bool {
+  every site in @sites { 0 <= site <= document_size }
+}
+
 // Takes note that a range was replaced by `added` bytes.
-pub fn Jumps.note_edit(edit self, from: Int, to: Int, added: Int) {
+pub fn Jumps.note_edit(edit self, from: Int, to: Int, added: Size) {
+  proved require @suits(Size.largest()), 0 <= from <= to <= Size.largest()
+  claim every size: Size {
+    if (old self).suits(size) and to <= size { @suits(size - (to - from) + added) }
+  }
+
+  claim never panics
+  claim terminates
+
   // An edit that touches a site continues it. Any other takes the place of the oldest.
   continued = @sites.find_where(site => from <= site <= to) else site_count - 1
   for rank in reverse 0..continued { @sites[rank + 1] = @sites[rank] }
@@ -63,6 +76,11 @@ pub fn Jumps.code(
   from: Int,
   wanted: Int,
 ) -> Int fails Unplayable {
+  proved require @suits(document.size()), 0 <= from <= document.size()
+  claim if succeeds { 0 <= result <= document.size() }
+  claim never panics
+  claim terminates
+
   var route = Route { way: :stay }, site: Int? = none
   if coder.is_writing() { (site, route) = @plan(document, from, wanted) }
 
@@ -95,6 +113,10 @@ fn Jumps.plan(self, document: Document, from: Int, to: Int) -> (Int?, Route) {
 }
 
 fn Jumps.code_symbol(edit self, edit coder: any Coder, purpose: Purpose, wanted: Int) -> Int {
+  claim 0 <= result < 1 << way_bits
+  claim never panics
+  claim terminates
+
   first = Int(purpose) * trees_per_purpose
   trees = [(first + @last_symbol) << way_bits, (first + trees_per_purpose - 1) << way_bits]
   @last_symbol = @way_mixer.code_tree(edit coder, edit @way_odds, trees, way_bits, wanted)
@@ -109,6 +131,10 @@ fn Jumps.code_details(
   start: Int,
   edit route: Route,
 ) fails Unplayable {
+  proved require 0 <= start <= document.size()
+  claim never panics
+  claim terminates
+
   if route.way is :same_column {
     direction = if @goal is none { 0 } else { @last_lines.sign() }
     route.lines = @arrow_lines[direction + 1].code_signed(edit coder, route.lines)

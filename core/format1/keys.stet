@@ -13,7 +13,8 @@ import ./mixer { Mixer }
 pub const max_burst = 24
 
 // The byte that last followed some context, and how often in a row. A confidence of 0 is no guess.
-type Guess { byte: u8 = 0, confidence: u8 = 0, check: u16 = 0 }
+type Guess { byte: u8 = 0, confidence: Confidence = 0, check: u16 = 0 }
+type Confidence = u8 where it <= max_confidence
 
 const max_confidence = 4
 const guess_bits = 17
@@ -46,7 +47,8 @@ const odds_count = ending_by_shape + 256 * 3
 pub type Keys {
   context: Context = Context(),
 
-  // The position that `context` is for, unless the text before it has changed.
+  // The position that `context` is for, unless the text before it has changed. It's only
+  // compared, so it can count modulo 2^64.
   context_position: Int? = none,
   guesses: List<Guess> = List.filled(1 << guess_bits, Guess {}),
 
@@ -60,12 +62,16 @@ pub type Keys {
 
   // How many bytes ago the guesses last failed. A typo is seldom guessed, and is soon erased.
   pub readonly since_surprise: u8 = 0,
-}
+} where guesses.size == 1 << guess_bits and odds.size == odds_count
 
 pub fn Keys.new() -> Keys { Keys {} }
 
 // Gets ready to code text that's inserted at a position.
 pub fn Keys.start_at(edit self, document: Document, position: Int) {
+  require 0 <= position <= document.size()
+  claim never panics
+  claim terminates
+
   if @context_position != position { @context = Context.at(document, position) }
   @context_position = position
 }
@@ -73,12 +79,16 @@ pub fn Keys.start_at(edit self, document: Document, position: Int) {
 // Moves past text that a reference has supplied. Its words were learned when they first came.
 pub fn Keys.pass_over(edit self, text: [u8]) {
   @context.push_all(text)
-  @context_position = @context_position.map(position => position + text.size)
+  @context_position = @context_position.map(position => position +% text.size)
   @erased.clear()
 }
 
 // Takes note of a deletion, before the document changes.
 pub fn Keys.note_deletion(edit self, document: Document, from: Int, to: Int) {
+  require 0 <= from <= to <= document.size()
+  claim never panics
+  claim terminates
+
   if to != document.selection.head { @erased.clear() }
   for at in reverse from..min(to, from + max_erased) { @erased.push_front(document.byte(at)) }
   while @erased.size > max_erased { @erased.pop_back() }
@@ -89,8 +99,14 @@ pub fn Keys.note_deletion(edit self, document: Document, from: Int, to: Int) {
 // Codes the text of a keystroke, which has from 1 to max_burst bytes.
 pub fn Keys.code_burst(edit self, edit coder: any Coder, wanted: [u8]) -> List<u8>
     fails Unplayable {
+  claim never panics
+  claim terminates
+
   var text = List<u8>(), chars = 0
   loop {
+    invariant 0 <= chars <= text.size <= max_burst
+    decreases max_burst - text.size
+
     first = @code_byte(edit coder, wanted.get(text.size) else 0)
     text.push(first)
     for _ in 1..(~first).leading_zeros() {
@@ -105,6 +121,10 @@ pub fn Keys.code_burst(edit self, edit coder: any Coder, wanted: [u8]) -> List<u
 
 // An editor's indent ends where the line above suggests, and a completion at the end of a word.
 fn Keys.code_ending(edit self, edit coder: any Coder, stage: Int, wanted: Bool) -> Bool {
+  require 0 <= stage <= 2
+  claim never panics
+  claim terminates
+
   shape = if @context.is_indenting {
     2 + Int(@context.indent_shape())
   } else {
@@ -120,6 +140,9 @@ fn Keys.code_ending(edit self, edit coder: any Coder, stage: Int, wanted: Bool) 
 
 // Codes the next byte at the position where the keys were started, and learns from it.
 pub fn Keys.code_byte(edit self, edit coder: any Coder, wanted: u8) -> u8 {
+  claim never panics
+  claim terminates
+
   hashes = hashes_of(@context)
   var guesses = [Guess {}; source_count]
   if @erased.first() is some(byte) {
@@ -134,7 +157,7 @@ pub fn Keys.code_byte(edit self, edit coder: any Coder, wanted: u8) -> u8 {
   for hash in hashes { @guesses[slot_of(hash)].learn(u16.wrap(hash >> 16), byte) }
   @follow_erased(byte)
   @context.push(byte)
-  @context_position = @context_position.map(position => position + 1)
+  @context_position = @context_position.map(position => position +% 1)
   byte
 }
 
@@ -188,10 +211,24 @@ fn Keys.code_offers(
   guesses: [Guess; source_count],
   wanted: u8,
 ) -> u8? {
+  claim never panics
+  claim terminates
+
   // These have a bit for each source.
   var untried = 0
-  for source, guess in guesses { untried |= Int(guess.confidence > 0) << source }
+  for source, guess in guesses {
+    invariant 0 <= untried < 1 << source
+    invariant every done in 0..source { (untried >> done) & 1 == 0 or guesses[done].confidence > 0 }
+
+    untried |= Int(guess.confidence > 0) << source
+  }
+
   for offer in 0..max_offers {
+    invariant 0 <= untried < 1 << source_count
+    invariant every source in 0..source_count {
+      (untried >> source) & 1 == 0 or guesses[source].confidence > 0
+    }
+
     if untried == 0 { break }
     leader = untried.trailing_zeros()
     Guess { byte, confidence, .. } = guesses[leader]
@@ -216,6 +253,9 @@ fn Keys.code_offers(
 }
 
 fn Keys.spell(edit self, edit coder: any Coder, wanted: u8) -> u8 {
+  claim never panics
+  claim terminates
+
   trees = [
     spelling_alone,
     spelling_by_byte + 256 * Int(@context.last() % 128),

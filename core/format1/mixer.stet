@@ -47,6 +47,10 @@ pub inline fn Mixer.code(
   slots: [Int; n],
   wanted: Bool,
 ) -> Bool {
+  proved require every slot in slots { 0 <= slot < odds.size }
+  claim never panics
+  claim terminates
+
   var logits = [0; n], sum = 0
   for input in 0..n {
     logits[input] = Int(logit_of_chance[odds[slots[input]].chance >> 4])
@@ -75,8 +79,15 @@ pub inline fn Mixer.code_tree(
   bits: Int,
   wanted: Int,
 ) -> Int {
+  proved require 0 <= bits <= 8, every tree in trees { 0 <= tree <= odds.size - (1 << bits) }
+  claim 0 <= result < 1 << bits
+  claim never panics
+  claim terminates
+
   var node = 1
   for shift in reverse 0..bits {
+    invariant 1 << (bits - shift) <= node < 2 << (bits - shift)
+
     var slots = [0; n]
     for input in 0..n { slots[input] = trees[input] + node }
     node = 2 * node + Int(@code(edit coder, edit odds, slots, (wanted >> shift) & 1 == 1))

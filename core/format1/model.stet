@@ -7,7 +7,7 @@
 // The packer no longer writes this format, but saved recordings are still read with these models.
 import ./adaptive { Numbers, Odds }
 import ../coder { Coder }
-import ../document { Document, fits, is_word_byte }
+import ../document { Document, edited, fits, is_within, is_word_byte }
 import ../event { Action, Event, Selection, Unplayable }
 import ../frames { is_sound }
 import ./jumps { Jumps }
@@ -63,8 +63,15 @@ pub type Model {
   paste_sizes: Numbers = Numbers(),
 }
 
+// Whether the places that it remembers are all in a document of this size.
+pub spec fn Model.suits(self, document_size: Int) -> Bool { @jumps.suits(document_size) }
+
 // Reading fails if the document would be larger than max_size.
-pub fn Model.new(max_size: Size) -> Model { Model { max_size } }
+pub fn Model.new(max_size: Size) -> Model {
+  claim result.suits(0) and result.max_size == max_size
+
+  Model { max_size }
+}
 
 // How much of the checkpoint and the pastes so far had to be coded a byte at a time.
 pub fn Model.fresh_size(self) -> Int { @pastes.fresh_size }
@@ -72,7 +79,11 @@ pub fn Model.fresh_size(self) -> Int { @pastes.fresh_size }
 // Codes the checkpoint that a stream starts with, and returns its document.
 pub fn Model.code_checkpoint(edit self, edit coder: any Coder, wanted: Document) -> Document
     fails Unplayable {
+  proved require @suits(0) and is_utf8(wanted.content())
+  claim @suits(0)
   claim if succeeds { is_sound(result, @max_size) }
+  claim never panics
+  claim terminates
 
   var document = Document(@code_paste(edit coder, Document(""), 0, wanted.text()))
   anchor = @jumps.code(edit coder, document, :anchor, 0, wanted.selection.anchor)
@@ -90,9 +101,14 @@ pub fn Model.code_event(
   document: Document,
   wanted: Event,
 ) -> Event fails Unplayable {
+  proved require @suits(document.size()) and is_within(document.selection, document.content())
+  claim if succeeds { @suits(edited(document.content(), result.action).size) }
   claim if succeeds {
     fits(document.content(), result.action) and @has_room(document, result.action)
   }
+
+  claim never panics
+  claim terminates
 
   head = document.selection.head
   before = if head > 0 { neighbor_of(document.byte(head - 1)) } else { Neighbor.line_break }
@@ -107,6 +123,11 @@ pub fn Model.code_event(
 }
 
 fn Model.remember(edit self, document: Document, kind: Kind, action: Action) {
+  proved require @suits(document.size()) and fits(document.content(), action)
+  claim @suits(edited(document.content(), action).size)
+  claim never panics
+  claim terminates
+
   @was_selection_repeated = kind is :same_selection
   if not @was_selection_repeated { (@last_kind, @kind_before) = (kind, @last_kind) }
   match action {
@@ -156,6 +177,9 @@ fn kind_of(document: Document, action: Action) -> Kind {
 
 // Asks of each kind in turn whether it's the one, so a keystroke takes just one decision.
 fn Model.code_kind(edit self, edit coder: any Coder, before: Neighbor, wanted: Kind) -> Kind {
+  claim never panics
+  claim terminates
+
   situation = 2 * Int(@last_kind) + Int(@was_selection_repeated)
   surprise = min(Int(@keys.since_surprise), surprise_count - 1)
   by_text = situation * (text_count + kind_count) + neighbor_count * surprise + Int(before)
@@ -177,7 +201,10 @@ fn Model.code_action(
   kind: Kind,
   wanted: Action,
 ) -> Action fails Unplayable {
+  proved require @suits(document.size()) and is_within(document.selection, document.content())
   claim if succeeds { @has_room(document, result) }
+  claim never panics
+  claim terminates
 
   Selection { anchor, head } = document.selection
   (first, second, text) = parts_of(wanted)
@@ -225,7 +252,10 @@ fn Model.code_typing(
   at: Int,
   wanted: Str,
 ) -> Text fails Unplayable {
+  proved require 0 <= at <= document.size()
   claim if succeeds { document.size() + result.size <= @max_size }
+  claim never panics
+  claim terminates
 
   @keys.start_at(document, at)
   text = @keys.code_burst(edit coder, wanted).into_text() else fail :damaged
@@ -241,7 +271,10 @@ fn Model.code_paste(
   at: Int,
   wanted: Str,
 ) -> Text fails Unplayable {
+  proved require 0 <= at <= document.size()
   claim if succeeds { document.size() + result.size <= @max_size }
+  claim never panics
+  claim terminates
 
   size = @paste_sizes.code_size(edit coder, wanted.size)
   @check_room(document, size)

@@ -27,7 +27,7 @@ pub type Pastes {
   sizes: [Numbers; source_count] = [Numbers(); source_count],
   places: Numbers = Numbers(),
 
-  // How many bytes weren't references, and so took time to decode.
+  // How many bytes weren't references, and so took time to decode, modulo 2^64.
   pub readonly fresh_size: Int = 0,
 }
 
@@ -36,7 +36,12 @@ pub fn Pastes.new() -> Pastes { Pastes {} }
 pub fn Pastes.note_typing(edit self, document: Document, text: [u8]) {
   @history.trim(document.size())
   @history.add(text)
-  @deletion_distance += text.size
+  @note_added(text.size)
+}
+
+// No history is as long as the largest distance, so all that are past it mean the same.
+fn Pastes.note_added(edit self, size: Size) {
+  @deletion_distance = min(@deletion_distance + size, Size.largest())
 }
 
 // Takes note of a deletion, before the document changes.
@@ -57,26 +62,33 @@ pub fn Pastes.code(
   wanted: [u8],
 ) -> List<u8> fails Unplayable {
   claim if succeeds { result.size == size }
+  claim never panics
+  claim terminates
 
   @history.trim(document.size())
   plan = if coder.is_writing() { @plan(document, wanted) } else { [] }
   var done = 0, piece_count = 0
   while done < size {
+    invariant 0 <= piece_count <= done <= size and done <= @history.size()
+    decreases size - done
+
     piece = @code_piece(edit coder, size - done, plan.get(piece_count)
       else Piece { source: :fresh, size: 1 })
     if piece.source is :fresh {
       for at in done..done + piece.size {
+        invariant at <= @history.size()
+
         if coder.has_overrun() { fail :damaged }
         @history.add([keys.code_byte(edit coder, wanted.get(at) else 0)])
       }
 
-      @fresh_size += piece.size
+      @fresh_size +%= piece.size
     } else {
       @copy_piece(document, piece)
       keys.pass_over(@history.last(piece.size))
     }
 
-    @deletion_distance += piece.size
+    @note_added(piece.size)
     done += piece.size
     piece_count += 1
   }
@@ -114,6 +126,10 @@ fn Pastes.plan(edit self, document: Document, text: [u8]) -> List<Piece> {
 
 fn Pastes.code_piece(edit self, edit coder: any Coder, left: Size, wanted: Piece) -> Piece
     fails Unplayable {
+  claim if succeeds { 0 < result.size <= left }
+  claim never panics
+  claim terminates
+
   rank = code_rank(edit coder, edit @source_odds[Int(@last_source)], Int(wanted.source))
   var piece = Piece { source: Source.all[rank], size: left }
   if not @is_last_piece[rank].code(edit coder, wanted.size == left) {

@@ -12,8 +12,12 @@ pub type Stream { model: Model, reader: Reader, pub readonly checkpoint: Documen
 
 pub spec fn Stream.max_size(self) -> Int { @model.max_size }
 
+pub spec fn Stream.suits(self, document_size: Int) -> Bool { @model.suits(document_size) }
+
 pub fn Stream.new(bytes: [u8], max_size: Size) -> Stream fails Unplayable {
-  claim if succeeds { result.max_size() == max_size }
+  claim if succeeds { result.max_size() == max_size and result.suits(0) }
+  claim never panics
+  claim terminates
 
   var model = Model(max_size), reader = Reader(bytes)
   checkpoint = model.code_checkpoint(edit reader, Document(""))
@@ -23,17 +27,23 @@ pub fn Stream.new(bytes: [u8], max_size: Size) -> Stream fails Unplayable {
 // Decodes up to `limit` events into an empty block. If it fails, the block has those before that.
 pub fn Stream.read_block(edit self, edit tape: Tape, edit block: Block, limit: Int)
     fails Unplayable {
+  proved require @suits(tape.drafted().text.size)
+  claim if succeeds { @suits(tape.drafted().text.size) }
   proved require tape.is_drafting(block) and tape.is_caught_up() and tape.max_size == @max_size()
   proved require block.count == 0, 0 < limit <= block_size
   claim tape.is_drafting(block) and block.count <= limit
   claim if succeeds { block.count > 0 and tape.is_caught_up() }
+  claim never panics
+  claim terminates
 
   var time = tape.times.last_time, work = 0
   while block.count < limit and work < work_limit(tape.log.document.size()) {
     invariant tape.is_drafting(block) and tape.is_caught_up() and block.count <= limit
-    invariant block.count > 0 or work == 0
+    invariant @suits(tape.drafted().text.size)
+    invariant 0 <= work <= 1 << 60 and (block.count > 0 or work == 0)
     decreases limit - block.count
 
+    proof draft_is_sound(tape)
     event = @model.code_event(edit @reader, tape.log.document, unknown_event)
     work += tape.log.document.work_of(event.action)
     block.pauses[block.count] = u64.wrap(event.time -% time)
@@ -44,8 +54,11 @@ pub fn Stream.read_block(edit self, edit tape: Tape, edit block: Block, limit: I
 
 // Puts an action on the tape.
 fn record(edit tape: Tape, edit block: Block, action: Action) {
+  claim tape.drafted() == (old tape).drafted().after(deed_of(action))
   proved require tape.can_add(block, deed_of(action)) and tape.is_caught_up()
   claim tape.is_drafting(block) and tape.is_caught_up() and block.count == old block.count + 1
+  claim never panics
+  claim terminates
 
   proof draft_is_sound(tape)
   head = tape.log.document.selection.head

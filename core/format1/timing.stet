@@ -8,6 +8,7 @@ pub const class_count = 144
 pub type Class = Int where 0 <= it < class_count
 
 const symbol_count = wide + 1
+type Symbol = Int where 0 <= it < symbol_count
 
 pub type Timing {
   last_time: Int? = none,
@@ -15,7 +16,7 @@ pub type Timing {
   // All the pauses so far are multiples of this, as when a clock ticks every 10 or 16 ms.
   tick: u64 = 0,
   on_tick: Odds = Odds(),
-  last_symbol: Int = 0,
+  last_symbol: Symbol = 0,
 
   // A tree of odds for the pause's width in each class, and then one for each last symbol.
   widths: [Odds; (class_count + symbol_count) * symbol_count] =
@@ -29,6 +30,9 @@ pub fn Timing.new() -> Timing { Timing {} }
 
 // A pause is taken modulo 2^64, so a clock that goes back makes a very long one.
 pub fn Timing.code(edit self, edit coder: any Coder, class: Class, wanted: Int) -> Int {
+  claim never panics
+  claim terminates
+
   time = if @last_time is some(last) {
     last +% Int.wrap(@code_pause(edit coder, class, u64.wrap(wanted -% last)))
   } else {
@@ -50,6 +54,9 @@ fn Timing.code_pause(edit self, edit coder: any Coder, class: Class, wanted: u64
 }
 
 fn Timing.code_number(edit self, edit coder: any Coder, class: Class, wanted: u64) -> u64 {
+  claim never panics
+  claim terminates
+
   trees = [class * symbol_count, (class_count + @last_symbol) * symbol_count]
   @last_symbol = @mixer.code_tree(edit coder, edit @widths, trees, 4, min(wanted.bit_width(), wide))
   @digits.code(edit coder, @last_symbol, wanted)

@@ -38,11 +38,12 @@ const line_reach = 4096
 const word_reach = 64
 
 pub type Jumps {
-  // Where the latest edits ended, newest first. Each moves along with the text around it.
+  // Where the latest edits ended, newest first. Each moves along with the text around it. They're
+  // only guesses, and where one leads is checked, so their sums are left to wrap.
   sites: [Int; site_count] = [0; site_count],
 
   // The column that a run of up and down arrows started in, which short lines don't change.
-  goal: Int? = none,
+  goal: Size? = none,
 
   // A key is often pressed again, so a move is predicted from the way that the last one went.
   last_way: Way = :stay,
@@ -65,7 +66,7 @@ pub inline fn Jumps.note_edit(edit self, from: Size, to: Size, added: Size) {
   for rank in 0..site_count {
     site = @sites[rank]
     touched |= Int((from <= site) & (site <= to)) << rank
-    moved[rank] = if site > to { site + (added - (to - from)) } else { min(site, from) }
+    moved[rank] = if site > to { site +% (added - (to - from)) } else { min(site, from) }
   }
 
   continued = touched.trailing_zeros()
@@ -87,6 +88,7 @@ pub simd fn Jumps.code(
   from: Int,
   wanted: Int,
 ) -> Int fails Unplayable {
+  require 0 <= from <= document.size()
   claim if succeeds and not channel.is_writing() { is_position(document.content(), result) }
 
   var route = if channel.is_writing() {
@@ -176,6 +178,11 @@ inline fn place_on_line(document: Document, at: Int) -> Way? {
 
 // Where a route leads. If it came from a damaged stream, that may be nowhere, or outside the text.
 inline fn Jumps.destination(self, document: Document, from: Int, route: Route) -> Int? {
+  require 0 <= from <= document.size(), 0 <= route.site < site_count
+  proved require route.way is not :offset or route.amount.abs() < 1 << 57
+  claim never panics
+  claim terminates
+
   match route.way {
     :char_left => document.char_before(from)
     :char_right => document.char_after(from)
@@ -192,11 +199,11 @@ inline fn Jumps.destination(self, document: Document, from: Int, route: Route) -
     :line_start => line_from(document, from, route.amount)?.start
     :line_indent => indent_end(document, try line_from(document, from, route.amount))
     :site => @sites[route.site]
-    :near_site => @sites[route.site] + route.amount
+    :near_site => @sites[route.site] +% route.amount
     :offset => from + route.amount
   }
 }
 
-inline fn Jumps.column(self, document: Document, at: Int) -> Int {
+inline fn Jumps.column(self, document: Document, at: Int) -> Size {
   @goal else (at - document.line_start(at))
 }

@@ -13,7 +13,7 @@
 // checkpoint before. So a seek reads the chain's text and checkpoints, but none of its events.
 import leb128
 import ../block { Block, block_size }
-import ../container { Segment }
+import ../container { Segment, are_in_order }
 import ../document { Document }
 import ../event { Event, Unplayable }
 import ../frames { is_sound }
@@ -24,7 +24,7 @@ import ./pieces { Piece, plan }
 import ./repeats { Index }
 import ./steps { StepReader, StepWriter }
 import ./symbols { SymbolReader }
-import ./words { WordReader, WordWriter, empty_text }
+import ./words { WordReader, WordWriter, empty_text, max_ratio }
 
 // A document that's smaller than this takes less room than references to its parts would.
 const min_chained_size = 16
@@ -141,6 +141,10 @@ data Parts {
 }
 
 fn parts_of(stream: [u8]) -> Parts? {
+  claim if result is some(parts) { parts.text.size <= stream.size }
+  claim never panics
+  claim terminates
+
   var at = 0
   text_size = (try read_size(stream, edit at)) / 2
   start_time = leb128.from_zigzag(try leb128.read(stream, edit at))
@@ -177,6 +181,12 @@ spec fn can_serve(words: WordReader, steps: StepReader) -> Bool {
     and steps.history_end + 32 <= words.padded.size
 }
 
+pub spec fn SegmentReader.is_of(self, segments: [Segment], recording_size: Int) -> Bool {
+  @chain.is_of(segments, recording_size)
+}
+
+pub spec fn SegmentReader.history_size(self) -> Int { @chain.words.padded.size }
+
 pub spec fn SegmentReader.max_size(self) -> Int { @steps.max_size }
 
 // What has been read of a chain, which later seeks in it can use again.
@@ -194,6 +204,21 @@ type Chain {
   claim every i in 1..@history_starts.size { @history_starts[i - 1] <= @history_starts[i] }
   claim @history_starts.size == 1 or @words.size + 32 <= @words.padded.size
 
+// Whether what it has read is of these segments. Each of them has added no more than `max_ratio`
+// bytes to the history for each of its own.
+spec fn Chain.is_of(self, segments: [Segment], recording_size: Int) -> Bool {
+  unread = @first_segment + @history_starts.size - 1
+  0 <= @first_segment
+    and unread <= segments.size
+    and (if @checkpoint_segment is some(known) { @first_segment <= known < unread } else { true })
+    and @words.size
+      <= 1 + max_ratio * if unread > @first_segment { segments[unread - 1].end } else { 0 }
+    and @words.padded.size <= max_history(recording_size)
+}
+
+// The most that a reader holds for its history, however the recording was forged.
+pub spec fn max_history(recording_size: Int) -> Int { 86 * recording_size + 33 }
+
 // Whether a history is an earlier one, with perhaps more after it.
 spec fn extends(words: WordReader, earlier: WordReader) -> Bool {
   words.size >= earlier.size
@@ -208,12 +233,17 @@ pub fn SegmentReader.new(
   target: Int,
   max_size: Size,
 ) -> SegmentReader fails Unplayable {
+  proved require are_in_order(segments, recording.size), 0 <= target < segments.size
+  claim if succeeds { result.is_of(segments, recording.size) }
   claim if succeeds {
     result.max_size() == max_size and is_sound(result.checkpoint(), max_size)
   }
 
+  claim never panics
+  claim terminates
+
   var chain = Chain { first_segment: first_needed(recording, segments, target, none) }
-  (steps, parts) = chain.read(recording, segments[..target + 1], chain.first_segment, max_size)
+  (steps, parts) = chain.read(recording, segments, chain.first_segment, target, max_size)
   SegmentReader { chain, steps, pauses: PauseReader(parts.pauses), start_time: parts.start_time }
 }
 
@@ -225,8 +255,13 @@ pub fn SegmentReader.go_to(
   target: Int,
   max_size: Size,
 ) fails Unplayable {
+  proved require are_in_order(segments, recording.size), 0 <= target < segments.size
+  proved require @is_of(segments, recording.size)
+  claim @is_of(segments, recording.size)
   claim @max_size() == if succeeds { max_size } else { (old self).max_size() }
   claim if succeeds { is_sound(@checkpoint(), max_size) }
+  claim never panics
+  claim terminates
 
   first = first_needed(recording, segments, target, @chain.checkpoint_segment)
   if first != @chain.first_segment and not continues_chain(recording, segments[first]) {
@@ -234,7 +269,7 @@ pub fn SegmentReader.go_to(
     return
   }
 
-  (steps, parts) = @chain.read(recording, segments[..target + 1], first, max_size)
+  (steps, parts) = @chain.read(recording, segments, first, target, max_size)
   (@steps, @pauses, @start_time) = (steps, PauseReader(parts.pauses), parts.start_time)
 }
 
@@ -245,6 +280,15 @@ pub fn SegmentReader.checkpoint(self) -> read Document { @chain.checkpoint }
 // been.
 fn first_needed(recording: [u8], segments: [Segment], target: Int, known: Int?) -> Int
     fails Unplayable {
+  proved require are_in_order(segments, recording.size), 0 <= target < segments.size
+  claim if succeeds {
+    0 <= result <= target
+      and (not continues_chain(recording, segments[result]) or known == result - 1)
+  }
+
+  claim never panics
+  claim terminates
+
   for segment in reverse 0..=target {
     if not continues_chain(recording, segments[segment]) or known == segment - 1 { return segment }
   }
@@ -256,14 +300,19 @@ fn continues_chain(recording: [u8], segment: Segment) -> Bool {
   segment.start < segment.end and recording[segment.start] % 2 == 1
 }
 
-// Reads the checkpoints from segment `first` on, and returns what the last one's events need.
+// Reads the checkpoints of segments `first` to `last`, and returns what the last one's events need.
 fn Chain.read(
   edit self,
   recording: [u8],
   segments: [Segment],
   first: Int,
+  last: Int,
   max_size: Size,
 ) -> (StepReader, Parts) fails Unplayable {
+  proved require are_in_order(segments, recording.size) and @is_of(segments, recording.size)
+  proved require @first_segment <= first < @first_segment + @history_starts.size,
+    first <= last < segments.size
+  claim @is_of(segments, recording.size)
   claim extends(@words, old @words)
   claim if succeeds {
     can_serve(@words, result.0)
@@ -271,8 +320,12 @@ fn Chain.read(
       and is_sound(@checkpoint, max_size)
   }
 
+  claim never panics
+  claim terminates
+
   if first == @first_segment { (@checkpoint, @checkpoint_segment) = (Document(""), none) }
-  for segment in first..segments.size - 1 {
+  for segment in first..last {
+    invariant @is_of(segments, recording.size) and segment < @first_segment + @history_starts.size
     invariant extends(@words, old @words)
 
     // max_size is only about the document that's asked for.
@@ -282,7 +335,7 @@ fn Chain.read(
     }
   }
 
-  @read_next(recording, segments, segments.size - 1, max_size)
+  @read_next(recording, segments, last, max_size)
 }
 
 fn Chain.read_next(
@@ -292,12 +345,20 @@ fn Chain.read_next(
   segment: Int,
   max_size: Size,
 ) -> (StepReader, Parts) fails Unplayable {
+  proved require are_in_order(segments, recording.size) and @is_of(segments, recording.size)
+  proved require @first_segment <= segment < @first_segment + @history_starts.size,
+    segment < segments.size
+  claim @is_of(segments, recording.size)
+    and if succeeds { @checkpoint_segment == segment } else { true }
   claim extends(@words, old @words)
   claim if succeeds {
     can_serve(@words, result.0)
       and result.0.max_size == max_size
       and is_sound(@checkpoint, max_size)
   }
+
+  claim never panics
+  claim terminates
 
   parts = parts_of(recording[segments[segment].start..segments[segment].end]) else fail :damaged
   link = segment - @first_segment
@@ -323,6 +384,9 @@ pub fn SegmentReader.read_block(edit self, edit tape: Tape, edit block: Block, l
   claim if succeeds {
     block.count > 0 and tape.is_drafting(block) and tape.is_caught_up()
   }
+
+  claim never panics
+  claim terminates
 
   var failure: Unplayable? = none
   @steps.read_block(edit tape, edit block, limit, @chain.words.padded) catch reason {

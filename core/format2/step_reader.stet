@@ -81,6 +81,8 @@ pub simd fn StepReader.read_checkpoint(edit self, history: [u8], previous: Docum
   require @history_end <= history.size
   claim if (old self).is_for(history) { @is_for(history) }
   claim if succeeds { is_sound(result, @max_size) }
+  claim never panics
+  claim terminates
 
   size = @model.code_paste_size(edit @channel, 0)
   anchor = @model.code_paste_size(edit @channel, 0)
@@ -108,6 +110,8 @@ pub simd fn StepReader.read_block(
   proved require block.count == 0 and tape.is_drafting(block) and tape.is_caught_up()
   claim @is_for(history) and tape.is_drafting(block) and block.count <= limit
   claim if succeeds { block.count > 0 and tape.is_caught_up() }
+  claim never panics
+  claim terminates
 
   proof draft_is_sound(tape)
   (@typed_from, @pasted, @selection) = (@used, 0, tape.log.document.selection)
@@ -274,6 +278,9 @@ inline fn StepReader.end_typing(edit self, edit tape: Tape, history: [u8]) {
 }
 
 simd fn StepReader.replace(edit self, edit tape: Tape, from: Size, to: Size, text: [u8]) {
+  claim never panics
+  claim terminates
+
   spec before = old tape.log.document.content()
 
   proved require tape.is_open(), from <= to <= before.size
@@ -347,6 +354,7 @@ inline fn StepReader.read_other(
 
 inline fn StepReader.read_jump(edit self, tape: Tape, purpose: Purpose, from: Int) -> Int
     fails Unplayable {
+  proved require is_position(tape.log.document.content(), from)
   claim if succeeds { is_position(tape.log.document.content(), result) }
 
   @model.jumps.code(edit @channel, tape.log.document, purpose, from, 0)
@@ -354,6 +362,9 @@ inline fn StepReader.read_jump(edit self, tape: Tape, purpose: Purpose, from: In
 
 // The ends may be in either order.
 fn StepReader.delete(edit self, edit tape: Tape, edit block: Block, one_end: Int, other_end: Int) {
+  claim never panics
+  claim terminates
+
   spec text = old tape.log.document.content()
 
   proved require @is_showing(tape, block), block.count < block_size
@@ -374,6 +385,8 @@ simd fn StepReader.read_paste(edit self, edit tape: Tape, edit block: Block, his
   claim @used >= old @used and tape.is_drafting(block)
   claim block.count == old block.count + if succeeds { 1 } else { 0 }
   claim if succeeds { @is_showing(tape, block) }
+  claim never panics
+  claim terminates
 
   at = @read_jump(tape, :edit_at, @selection.head)
   size = @model.code_paste_size(edit @channel, 0)

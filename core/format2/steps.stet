@@ -57,7 +57,8 @@ inline fn Model.code_paste_size(edit self, edit channel: any Channel, wanted: In
 
 // The size of a burst, or how many keys were erased. It's from 1 to block_size.
 inline fn Model.code_size(edit self, edit channel: any Channel, wanted: Int) -> Int {
-  claim result >= 1
+  require 0 <= wanted <= block_size
+  claim 1 <= result <= 2 * block_size
 
   size = 1 + channel.symbol(edit @sizes[Int(@last_ending)], (wanted - 1).clamp(0, symbol_count - 1))
   if size < symbol_count { return size }

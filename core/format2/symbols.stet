@@ -50,7 +50,9 @@ fn goal_table() -> [[i16; symbol_count]; symbol_count] {
 // The shares move quickly at first, and then settle. A start moves part of the way to its goal, and
 // neither is ever negative, so nothing wraps.
 inline fn Shares.learn(edit self, symbol: Symbol) {
+  claim @seen >= old @seen
   claim never panics
+  claim terminates
 
   shift = (@seen + 4).bit_width() - 1
   var starts = @starts
@@ -114,7 +116,9 @@ pub SymbolReader is Channel {
   inline fn is_lost(self) -> Bool { @has_strayed or @coder.has_overrun() or @bits.has_overrun() }
 
   inline fn symbol(edit self, edit shares: Shares, _wanted: Symbol) -> Symbol {
+    claim if old @has_strayed { @has_strayed }
     claim never panics
+    claim terminates
 
     part = @coder.part() else {
       @has_strayed = true
@@ -137,6 +141,7 @@ const wide = symbol_count - 1
 
 // Codes a number as its width in bits, and then the digits after its leading 1.
 pub inline fn code_number(edit channel: any Channel, edit widths: Shares, wanted: Int) -> Int {
+  require wanted >= 0
   claim 0 <= result < 1 << 57
 
   var width: Int = channel.symbol(edit widths, min(wanted.bit_width(), wide))
@@ -149,6 +154,8 @@ pub inline fn code_number(edit channel: any Channel, edit widths: Shares, wanted
 
 // Codes the difference between two sizes.
 pub inline fn code_signed(edit channel: any Channel, edit widths: Shares, wanted: Int) -> Int {
+  claim -(1 << 57) < result < 1 << 57
+
   size = code_number(edit channel, edit widths, wanted.abs())
   is_negative = channel.digits(Int(size > 0), u64(wanted < 0)) == 1
   if is_negative { -size } else { size }

@@ -251,6 +251,7 @@ fn table_for(code: [Codeword]) -> List<Entry> {
   )
   claim result.size == 1 << max_width
   claim never panics
+  claim terminates
 
   var table = List.filled(1 << max_width, Entry { token: relearn, width: max_width, size: 0 })
   prefix.fill_table(edit table, code, token => {
@@ -343,9 +344,9 @@ simd fn read_run(
   require table.size == 1 << max_width, 1 <= start <= end, end + max_match <= text.size
   proved require are_learned_from(continuations, counts, start)
   claim are_learned_from(continuations, counts, result) and bits.position >= old bits.position
+  claim start <= result and text[..start] == (old text)[..start]
   claim never panics
   claim terminates
-  claim start <= result and text[..start] == (old text)[..start]
 
   bytes = bits.padded
   var position = bits.position, at = start, before = text[start - 1]
