@@ -1,5 +1,16 @@
 // Rules that take several calls. Each function makes the real calls, and is proved to return true.
-import ./replaypack { Player }
+import ./replaypack { Packer, Player }
+
+// A player that opens a recording has as many events as the packer accepted, and the same end time.
+pub fn no_event_goes_missing(packer: Packer, max_size: Size) -> ProofOnly<Bool> {
+  proved require 0 < packer.event_count() <= Int.max_value()
+  claim if succeeds { result }
+
+  player = Player(packer.bytes(), max_size)
+  proof_only(
+    player.event_count() == packer.event_count() and player.end_time() == packer.latest_time()
+  )
+}
 
 // Once a player has been through a recording and still remembers it, a seek from anywhere shows
 // the same text and selection as playing from the start.

@@ -41,6 +41,10 @@ pub spec fn Decoder.history_size(self) -> Int { @stream.history_size() }
 // Checks a recording's checksum, and moves to its first segment.
 pub fn Decoder.new(recording: [u8], max_size: Size) -> Decoder fails Unplayable {
   claim if succeeds {
+    container.segments(recording) returns found and result.segments == found
+  }
+
+  claim if succeeds {
     result.segment == 0
       and result.max_size == max_size
       and result.recording_size() == recording.size

@@ -1,5 +1,5 @@
 // Records a session as it happens.
-import ./container
+import ./container { are_closed, events_in }
 import ./document { Document, edited, fits, is_left_by, is_within }
 import ./event { Event, Refusal, Selection }
 import ./format2/segment { SegmentWriter }
@@ -11,6 +11,12 @@ pub type Packer { current: Document, recording: Recording }
   // The selection, which the models predict from and a checkpoint saves, is always in the document.
   claim is_within(@current.selection, @current.content())
 
+  // No segment is empty unless the session is, and their latest times never go down.
+  claim are_closed(@recording.closed.parts)
+  claim if @recording.closed.parts.last() is some(part) {
+    @recording.segment.steps.added() > 0 and part.latest_time <= @latest_time()
+  }
+
 // Starts a session whose document begins as `text`, with the cursor at its start.
 //
 // A checkpoint is saved about every `checkpoint_interval` events. In a large document they're
@@ -20,6 +26,7 @@ pub fn Packer.new(
   checkpoint_interval: Size = default_checkpoint_interval,
 ) -> Packer {
   claim result.content() == text.bytes and result.selection() == (Selection {})
+  claim result.event_count() == 0 and result.latest_time() == Int.min_value()
 
   current = Document(text)
   segment = SegmentWriter(current, 0, Int.min_value())
@@ -31,7 +38,11 @@ pub inline fn Packer.add(edit self, event: Event) fails Refusal {
   claim succeeds == fits((old self).content(), event.action)
   claim if fails { identical(self, old self) }
   claim @content() == edited((old self).content(), event.action)
-  claim if succeeds { is_left_by(@selection(), event.action) }
+  claim if succeeds {
+    is_left_by(@selection(), event.action)
+      and @event_count() == (old self).event_count() + 1
+      and @latest_time() == max((old self).latest_time(), event.time)
+  }
 
   // Most events are one key at the cursor, which takes only a few stores.
   if event.action is :insert(at, text)
@@ -48,7 +59,11 @@ fn Packer.add_any(edit self, event: Event) fails Refusal {
   claim succeeds == fits((old self).content(), event.action)
   claim if fails { identical(self, old self) }
   claim @content() == edited((old self).content(), event.action)
-  claim if succeeds { is_left_by(@selection(), event.action) }
+  claim if succeeds {
+    is_left_by(@selection(), event.action)
+      and @event_count() == (old self).event_count() + 1
+      and @latest_time() == max((old self).latest_time(), event.time)
+  }
 
   @current.check(event.action)
   @recording.add(@current, event)
@@ -59,6 +74,7 @@ fn Packer.add_any(edit self, event: Event) fails Refusal {
 // Asks for a checkpoint before the next event, for a moment that teachers are likely to seek to.
 pub fn Packer.checkpoint(edit self) {
   claim @content() == (old self).content() and @selection() == (old self).selection()
+  claim @event_count() == (old self).event_count() and @latest_time() == (old self).latest_time()
 
   @recording.is_checkpoint_wanted = true
   @recording.allow_keys(@current.size())
@@ -75,8 +91,21 @@ pub spec fn Packer.content(self) -> [u8] { @current.content() }
 
 pub spec fn Packer.selection(self) -> Selection { @current.selection }
 
+// How many events it has accepted, and the latest of their times.
+pub spec fn Packer.event_count(self) -> Int {
+  events_in(@recording.closed.parts) + @recording.segment.steps.added()
+}
+
+pub spec fn Packer.latest_time(self) -> Int { @recording.segment.steps.latest_time }
+
 // Returns a recording of the events so far. More can be added afterward, so this suits an autosave.
 pub fn Packer.bytes(self) -> List<u8> {
+  claim if @event_count() <= Int.max_value() {
+    container.segments(result) returns found
+      and found.last()?.end_event == @event_count()
+      and found.last()?.latest_time == @latest_time()
+  }
+
   steps = @recording.segment.steps
   @recording.closed.ended_with(steps.event_count(), steps.latest_time, @recording.segment.preview())
 }

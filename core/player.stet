@@ -1,4 +1,5 @@
 // Plays a recording back, and seeks in it.
+import ./container
 import ./decoder { Decoder }
 import ./document { edited, fits, is_left_by, is_within }
 import ./event { Event, Selection, Unplayable }
@@ -28,6 +29,12 @@ pub type Player {
 // max_size says how large the document may get.
 pub fn Player.new(recording: [u8], max_size: Size) -> Player fails Unplayable {
   claim if succeeds { result.position == 0 and result.max_size() == max_size }
+  claim if succeeds {
+    container.segments(recording) returns found
+      and found.last()?.end_event == result.event_count()
+      and (result.event_count() == 0 or result.end_time() == found.last()?.latest_time)
+  }
+
   claim never panics
   claim terminates
 

@@ -53,6 +53,8 @@ pub type SegmentWriter {
 
 // Starts a chain with a checkpoint of the whole document.
 pub fn SegmentWriter.new(document: Document, start_time: Int, latest_time: Int) -> SegmentWriter {
+  claim result.steps.added() == 0 and result.steps.latest_time == latest_time
+
   var history = empty_text(), index = Index(), words = WordWriter(), pieces = List<Piece>()
   plan(edit index, edit history, document.text(), 0, edit pieces)
   words.catch_up(history)
@@ -82,6 +84,8 @@ pub fn SegmentWriter.preview(self) -> List<u8> {
 
 // Returns the stream, and starts the next segment.
 pub fn SegmentWriter.finish(edit self, document: Document) -> List<u8> {
+  claim @steps.added() == 0 and @steps.latest_time == old @steps.latest_time
+
   @steps.end_block(edit @history)
   text = @words.finish(edit @history)
   stream = @stream_of(@history.size, text, @steps)
@@ -103,6 +107,8 @@ fn SegmentWriter.can_chain(self, size: Size) -> Bool {
 }
 
 fn SegmentWriter.continue_chain(edit self, document: Document) {
+  claim @steps.added() == 0 and @steps.latest_time == old @steps.latest_time
+
   @history_start = @history.size
   var pieces = List<Piece>(), text = List<u8>(), at = 0
   for piece in origins(@checkpoint_size, @first_typed, @steps.edits) {

@@ -51,6 +51,8 @@ pub fn StepWriter.new(
   start_time: Int,
   latest_time: Int,
 ) -> StepWriter {
+  claim result.added() == 0 and result.latest_time == latest_time
+
   var writer = StepWriter {
     start_time,
     last_time: start_time,
@@ -67,6 +69,9 @@ pub fn StepWriter.new(
 }
 
 pub fn StepWriter.event_count(self) -> Size { @closed_count + @block.count }
+
+// The same for proofs, which know of no limit on it.
+pub spec fn StepWriter.added(self) -> Int { @closed_count + @block.count }
 
 // Sets the clock, before the session's first event.
 pub fn StepWriter.start_at(edit self, time: Int) { (@start_time, @last_time) = (time, time) }
@@ -100,6 +105,9 @@ pub simd fn StepWriter.add(
   document: Document,
   event: Event,
 ) {
+  claim @added() == (old self).added() + 1
+  claim @latest_time == max(old @latest_time, event.time)
+
   if @block.count == block_size or @work >= work_limit(document.size()) { @end_block(edit history) }
   @work += document.work_of(event.action)
   head = document.selection.head
@@ -131,6 +139,8 @@ pub simd fn StepWriter.add(
 
 // Writes all the events that are waiting.
 pub simd fn StepWriter.end_block(edit self, edit history: List<u8>) {
+  claim @added() == (old self).added()
+
   if @block.count == 0 { return }
   if @erased > 0 { @end_erasing(edit history) }
   @end_keys(edit history, :block_end, @block.count)
