@@ -1,6 +1,9 @@
+import leb128
 import random
 import ../bench/student
-import ../tests/sessions { Session, max_size }
+import ../tests/sessions { Session, max_size, versions }
+import ./block { work_limit }
+import ./format2/words { WordWriter, empty_text }
 
 const gradebook: Str = embed "../bench/gradebook.py"
 
@@ -60,4 +63,42 @@ test "the tape doesn't grow past its allowance" {
   player.tape_allowance = 0
   player.seek(session.events.size)
   expect player.tape.first_position > 0 and player.tape.footprint() < 5000
+}
+
+// A recording of no events, whose first segment has a stream of text and says that it holds `size`
+// bytes. Its checkpoint is empty, so none of that text is ever in the document.
+fn with_history(stream: [u8], size: Size) -> List<u8> {
+  var segment = List<u8>(), recording = container.begin()
+  for number in [2 * size, 0, stream.size, 0, 0] { leb128.put(edit segment, u64(number)) }
+  container.add_segment(edit recording, 0, 0, concat([segment, stream]))
+  container.finish(edit recording)
+  recording
+}
+
+test "the densest text that the packer writes is within a player's limit" {
+  var writer = WordWriter(), text = empty_text()
+  text.grow_by(300_000, 'a')
+  stream = writer.finish(edit text)
+  expect 300_000 / stream.size >= 80
+  expect Player(with_history(stream, 300_000), 100).document() == ""
+}
+
+test "a recording that claims more text than it could hold is refused before room is made" {
+  size = each(86 * 100 + 1, 1 << 50)
+  expect Player(with_history(List.filled(100, u8(0)), size), 100) fails :damaged
+}
+
+test "scrubbing over large pastes keeps no more than the allowance and one block" {
+  var session = Session()
+  for round in 0..60 {
+    session.add(round, :insert(0, "{round % 10}".repeat(20_000)))
+    session.add(round, :delete(0, 20_000))
+  }
+
+  var player = Player(session.packed_as(each(versions)), 20_000)
+  player.tape_allowance = 100_000
+  for position in 0..=session.events.size {
+    player.seek(position)
+    expect player.tape.footprint() <= 100_000 + 20_000 + work_limit(20_000) + 2 * 20_000
+  }
 }

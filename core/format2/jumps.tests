@@ -48,3 +48,21 @@ test "jumps read back" (picks: List<(Purpose, u8)>) {
     expect at == to
   }
 }
+
+// The packer doesn't check most routes, so one that led elsewhere would change the event.
+test "every route leads where it should, in every short text" {
+  letters = ["a", " ", "\r", "\n", "é"]
+  first = each(letters)
+  for number in 0..letters.size.pow(4) {
+    text = first + List.filled_by(4, at => letters[number / 5.pow(at) % 5]).join("")
+    (document, jumps) = (Document("{text}."[..text.size + number % 2]), Jumps())
+    stops = List
+      .filled_by(document.size() + 1, at => at)
+      .filter(at => at > text.size or text.is_boundary(at))
+    for from in stops {
+      for to in stops {
+        expect jumps.destination(document, from, jumps.plan(document, from, to)) == to
+      }
+    }
+  }
+}
