@@ -1,4 +1,6 @@
-import replaypack { Action, Event, Packer }
+import random
+import replaypack { Action, Event, Packer, Player }
+import ./saved/extremes
 import ./sessions { Delay, Gesture, Session, session_of, versions }
 
 test "replay gives back every event and every document" (
@@ -63,4 +65,22 @@ test "a recording can be saved partway, and then go on" (gestures: List<(Delay, 
   session_of("", gestures[..half]).expect_replay(packer.bytes())
   for event in session.events[half..] { packer.add(event) }
   session.expect_replay(packer.bytes())
+}
+
+test "a whole block of very long pauses comes back" {
+  var rng = random.new(1), session = Session(), time = 0
+  width = each(24..44)
+  for _ in 0..300 {
+    time += (1 << width) + rng.below(7 << width)
+    session.add(time, :select(0, 0))
+  }
+
+  session.expect_replay(session.packed())
+}
+
+test "sessions that go to the formats' limits come back" {
+  session = extremes.Session(each(extremes.Extreme.all))
+  var player = Player(session.packed(), session.max_size)
+  for event in session.events { expect player.next() == event }
+  expect player.next() is none and player.checkpoints() == [0] + session.checkpoints
 }

@@ -1,3 +1,4 @@
+import random
 import replaypack { Event, Packer, Player }
 import ./sessions { Delay, Gesture, Session, max_size, session_of, versions }
 
@@ -145,4 +146,36 @@ test "a seek can pass over a document that's larger than max_size" {
   for time in 5..7 { session.add(time, :insert(0, "z")) }
   player = Player(session.packed([4, 5]), 100)
   expect player.seek(6) fails :too_large(100)
+}
+
+test "a seek can reach a document that has shrunk a little at each checkpoint" {
+  var session = Session("x".repeat(400))
+  for size in [250, 150, 90] { session.add(0, :delete(size, session.now().text.size)) }
+  session.add(0, :select(1, 2))
+  position = each(1..=3)
+  limit = session.states[position].text.size
+  var packer = Packer()
+  packer.add(Event { time: 0, action: :insert(0, session.states[0].text) })
+  for event in session.events {
+    packer.checkpoint()
+    packer.add(event)
+  }
+
+  var player = Player(packer.bytes(), limit)
+  player.seek(position + 1)
+  expect player.document() == session.states[position].text
+}
+
+test "a checkpoint can refer to text from far into a long history" {
+  var rng = random.new(1), session = Session()
+  text = Text.from_chars(List.filled_by(100_000, _ => Char(u8(97 + rng.below(26)))))
+  session.add(1, :insert(0, text))
+  session.add(2, :delete(60_000, 100_000))
+  session.add(3, :insert(10, text[90_000..95_000]))
+  session.add(4, :select(1, 2))
+  recording = session.packed([1, 3])
+  session.expect_replay(recording)
+  var player = Player(recording, max_size)
+  player.seek(3)
+  session.expect_at(player, 3)
 }

@@ -48,3 +48,26 @@ test "keys and backspaces read back, wherever a block ends among them" {
   session.type_keys("right\n")
   expect_round_trip(session)
 }
+
+// A tape keeps all of a block's pastes, so a forger could use one to fill the memory.
+test "a block that should have ended is refused before it pastes more" {
+  text = "ab".repeat(5000)
+  var document = Document(""), history = List<u8>(), index = Index()
+  var writer = StepWriter([], document.selection, 0, Int.min_value())
+  for _ in 0..100 {
+    for action in [Action.insert(0, text), :delete(0, text.size)] {
+      writer.work = 0
+      writer.add(edit history, edit index, document, Event { time: 0, action })
+      document.apply(action)
+    }
+  }
+
+  writer.end_block(edit history)
+  channel = SymbolReader(writer.channel.symbol_bytes(), writer.channel.digit_bytes())
+  var reader = StepReader(channel, history, 0, history.size, text.size), block = Block {}
+  var tape = Tape(reader.read_checkpoint(history, document), 0, 0, proof_only(text.size))
+  history.grow_by(32, 0)
+  tape.begin_block(edit block)
+  expect reader.read_block(edit tape, edit block, block_size, history) fails :damaged
+  expect block.count == 2 * work_limit(text.size).ceil_div(text.size)
+}

@@ -26,14 +26,7 @@ pub type Session {
 fn main() {
   [folder] = Env.args() else panic("usage: extremes FOLDER")
   for extreme in Extreme.all {
-    session = Session(extreme)
-    var packer = Packer(checkpoint_interval: 1 << 30)
-    for position, event in session.events {
-      if session.checkpoints.has(position) { packer.checkpoint() }
-      packer.add(event)
-    }
-
-    recording = packer.bytes()
+    recording = Session(extreme).packed()
     io.save("{folder}/{extreme.name}-{recording[4]}.replay", recording)
   }
 }
@@ -50,6 +43,16 @@ pub fn Session.new(extreme: Extreme) -> Session {
   }
 
   session
+}
+
+pub fn Session.packed(self) -> List<u8> {
+  var packer = Packer(checkpoint_interval: 1 << 30)
+  for position, event in @events {
+    if @checkpoints.has(position) { packer.checkpoint() }
+    packer.add(event)
+  }
+
+  packer.bytes()
 }
 
 // Format 1 keeps the last 1 MB of text, and lets that grow to 2 MB. Each repeat here reaches to
