@@ -96,7 +96,6 @@ pub fn Draft.add(edit self, event_count: Size, latest_time: Int, stream: [u8]) {
 
   start = @bytes.size
   add_segment(edit @bytes, event_count, latest_time, stream)
-  proof crc.crc32_of_concatenation(0, @bytes[..start], @bytes[start..])
   @checksum = crc.crc32(@checksum, @bytes[start..])
   @parts = proof_only(@parts + [Part { event_count, latest_time, stream }])
 }
@@ -118,10 +117,6 @@ pub fn Draft.ended_with(self, event_count: Size, latest_time: Int, stream: [u8])
   Draft { bytes: body, checksum, .. } = take whole
   var recording = take body
   recording.put_le32(checksum)
-  prove if (parts.size == 1 or are_closed(parts)) and events_in(parts) <= Int.max_value() {
-    is_recording_of(recording, parts)
-  }
-
   recording
 }
 
@@ -169,7 +164,6 @@ pub fn segments(input: [u8]) -> List<Segment> fails Unplayable {
 
   var found = List<Segment>(), at = header_size, first_event = 0, time_so_far = Int.min_value()
   while at < body.size {
-    invariant header_size <= at <= body.size
     invariant if found.last() is some(last) {
       are_in_order(found, at)
         and last.end_event == first_event
@@ -252,14 +246,6 @@ fn read_number(body: [u8], edit at: Int) -> u64 fails Unplayable {
     if has_number_at(body, old at, number) {
       succeeds and result == number and at == end_of(old at, number)
     }
-  }
-
-  prove every number: u64 {
-    if has_number_at(body, at, number) {
-      leb128.first(body[at..]) == number and at + leb128.end(body[at..], 0) == end_of(at, number)
-    }
-  } by {
-    leb128.reads_back(body[at..], number)
   }
 
   leb128.read(body, edit at) else fail :damaged

@@ -177,7 +177,8 @@ pub simd fn Document.break_after(self, at: Int, n: Int) -> Int? {
 // These find the nth LF from one end, or else take from n those that they passed.
 inline fn last_break(bytes: [u8], edit n: Int) -> Int? {
   proved require n >= 1
-  claim n >= 1 and if result is some(found) { 0 <= found < bytes.size } else { true }
+  claim n >= 1
+  claim if result is some(found) { 0 <= found < bytes.size }
   claim never panics
   claim terminates
 
@@ -208,7 +209,8 @@ inline fn last_break(bytes: [u8], edit n: Int) -> Int? {
 
 inline fn first_break(bytes: [u8], edit n: Int) -> Int? {
   proved require n >= 1
-  claim n >= 1 and if result is some(found) { 0 <= found < bytes.size } else { true }
+  claim n >= 1
+  claim if result is some(found) { 0 <= found < bytes.size }
   claim never panics
   claim terminates
 

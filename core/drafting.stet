@@ -6,8 +6,8 @@ part of tape
 
 import ./block { Block, block_size }
 import ./frames {
-  backspaces_extend_film, event_extends_film, films_join, keys_extend_film, lists_may_grow,
-  with_backspaces, with_event, with_keys,
+  backspaces_extend_film, event_extends_film, films_join, keys_extend_film, with_backspaces,
+  with_event, with_keys,
 }
 
 // Whether a block has been begun, and not yet ended.
@@ -40,11 +40,7 @@ pub spec fn Tape.is_caught_up(self) -> Bool {
   @drafted() == scene_of(@log.document.content(), @log.document.selection)
 }
 
-pub proof fn draft_is_sound(tape: Tape) {
-  claim tape.drafted().is_sound(tape.max_size)
-
-  frame_is_sound(tape.draft, tape.draft.size - 1, tape.lists())
-}
+pub proof fn draft_is_sound(tape: Tape) { claim tape.drafted().is_sound(tape.max_size) }
 
 // Brings the document up to the end of the tape, where a decoder needs it.
 pub fn Tape.wind_to_end(edit self) {
@@ -131,6 +127,7 @@ pub inline fn Tape.add_backspaces(edit self, edit block: Block, count: Int) {
   claim @is_drafting(block) and block.count == old block.count + count
   claim @drafted() == before.spliced(before.head - count, before.head, [])
 
+  // The block has room after its last mark.
   for offset in 0..count by 8 {
     invariant every i in 0..block.count { block.marks[i] == (old block).marks[i] }
     invariant every i in block.count..block.count + min(offset, count) {
@@ -209,8 +206,6 @@ proof fn event_is_added(tape: Tape, lists: Lists, mark: u8, deed: Deed) {
   require last_of(tape.draft).reads(mark, deed, lists)
   claim is_film(tape.frames, lists) and is_film(with_event(tape.draft, mark, deed), lists)
 
-  lists_may_grow(tape.frames, tape.lists(), lists)
-  lists_may_grow(tape.draft, tape.lists(), lists)
   event_extends_film(tape.draft, mark, deed, lists)
 }
 

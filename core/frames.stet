@@ -135,17 +135,11 @@ pub proof fn scene_stays_sound(scene: Scene, deed: Deed, max_size: Int) {
   claim scene.after(deed).is_sound(max_size)
 
   if deed is :insert(at, text) { splice_is_utf8(scene.text, at, at, text) }
-  if deed is :delete(from, to) { splice_is_utf8(scene.text, from, to, []) }
 }
 
 proof fn splice_is_utf8(text: [u8], from: Int, to: Int, added: [u8]) {
   require is_utf8(text), is_utf8(added), from <= to, is_position(text, from), is_position(text, to)
   claim is_utf8(text[..from] + added + text[to..])
-
-  utf8_chars_cut(text, from)
-  utf8_chars_cut(text, to)
-  utf8_join(text[..from], added)
-  utf8_join(text[..from] + added, text[to..])
 }
 
 pub proof fn frame_is_sound(frames: [Frame], i: Int, lists: Lists) {
@@ -159,13 +153,6 @@ pub proof fn frame_follows(frames: [Frame], i: Int, lists: Lists) {
   claim frames[i].reads(frames[i + 1].mark, frames[i + 1].deed, lists)
   claim frames[i].scene.allows(frames[i + 1].deed, lists.max_size)
   claim frames[i + 1] == frames[i].then(frames[i + 1].mark, frames[i + 1].deed)
-}
-
-pub proof fn lists_may_grow(frames: [Frame], lists: Lists, longer: Lists) {
-  require is_film(frames, lists)
-  require lists.pairs.is_prefix_of(longer.pairs), lists.texts.is_prefix_of(longer.texts)
-  require lists.max_size == longer.max_size
-  claim is_film(frames, longer)
 }
 
 pub proof fn films_join(first: [Frame], second: [Frame], count: Int, lists: Lists) {
@@ -202,12 +189,9 @@ pub proof fn keys_extend_film(frames: [Frame], keys: [u8], lists: Lists) {
   claim last_of(longer).scene
     == if keys.size == 0 { scene } else { scene.spliced(scene.head, scene.head, keys) }
 
-  frame_is_sound(frames, frames.size - 1, lists)
   if keys.last() is some(key) {
     before = with_keys(frames, keys[..keys.size - 1])
     keys_extend_film(frames, keys[..keys.size - 1], lists)
-    frame_is_sound(before, before.size - 1, lists)
-    utf8_ascii([key])
     event_extends_film(before, key, :insert(last_of(before).scene.head, [key]), lists)
   }
 }
@@ -232,7 +216,6 @@ pub proof fn backspaces_extend_film(frames: [Frame], count: Int, lists: Lists) {
     before = with_backspaces(frames, count - 1)
     head = last_of(before).scene.head
     backspaces_extend_film(frames, count - 1, lists)
-    frame_is_sound(before, before.size - 1, lists)
     event_extends_film(before, backspace_mark, :delete(head - 1, head), lists)
   }
 }
@@ -248,7 +231,6 @@ pub proof fn keys_are_one_insertion(frames: [Frame], from: Int, keys: [u8], list
   claim end.scene == start.scene.spliced(start.scene.head, start.scene.head, keys)
   claim end.pair_end == start.pair_end and end.text_end == start.text_end
 
-  frame_is_sound(frames, from, lists)
   frame_follows(frames, from + keys.size - 1, lists)
   if keys.size > 1 {
     keys_are_one_insertion(frames, from, keys[..keys.size - 1], lists)

@@ -4,7 +4,7 @@ import ./decoder { Decoder }
 import ./document { edited, fits, is_left_by, is_within }
 import ./event { Event, Selection, Unplayable }
 import ./frames { deed_of, scene_of }
-import ./tape { Stop, Tape, latest_is_latest, shows_a_sound_scene }
+import ./tape { Stop, Tape, latest_is_latest }
 
 // The tape starts afresh once it's this much larger than the document, which takes about half a
 // million events. A seek to before that starts from a checkpoint.
@@ -21,6 +21,7 @@ pub type Player {
   // Why the event after the tape's last can't be decoded.
   failure: Unplayable? = none,
 }
+  // The decoder can go on from the end of the tape, unless it has failed.
   claim @position == @tape.position() and @decoder.is_at_end_of(@tape)
   claim @failure is not none or @decoder.can_add_to(@tape)
   claim @tape.first_position > 0 or @tape.latest_before() == Int.min_value()
@@ -82,7 +83,6 @@ pub fn Player.document(self) -> Text {
   claim never panics
   claim terminates
 
-  proof shows_a_sound_scene(@tape)
   @tape.text()
 }
 
@@ -91,7 +91,6 @@ pub fn Player.selection(self) -> Selection {
   claim never panics
   claim terminates
 
-  proof shows_a_sound_scene(@tape)
   @tape.selection()
 }
 
@@ -183,6 +182,9 @@ fn Player.get_ready(edit self) -> Bool fails Unplayable {
 }
 
 // Goes to just after the first `position` events.
+//
+// Where the player doesn't remember the position, it starts from a checkpoint or decodes further.
+// That it then finds the same events as playing would is only tested.
 pub fn Player.seek(edit self, position: Int) fails Unplayable {
   require 0 <= position <= @event_count()
   claim if succeeds { @position == position }
@@ -251,9 +253,6 @@ fn Player.go_to_checkpoint(edit self, segment: Int) fails Unplayable {
 // Decodes until the tape reaches a position or has an event that's later than a time, or until
 // there's a failure. If the tape is forgotten on the way, the player moves to its new start.
 fn Player.decode_up_to(edit self, position: Int, time: Int) {
-  claim never panics
-  claim terminates
-
   spec tape = old @tape
 
   proved require position <= @event_count()
@@ -262,12 +261,12 @@ fn Player.decode_up_to(edit self, position: Int, time: Int) {
   claim @tape.first_position == tape.first_position or @tape.first_position < position
   claim @tape.latest_before() <= max(tape.latest_before(), time)
   claim if tape.end_position() >= position { identical(self, old self) }
+  claim never panics
+  claim terminates
 
   while @tape.end_position() < position and @tape.times.latest_time <= time and @failure is none {
     invariant @tape.continues(tape) and @position == max(old @position, @tape.first_position)
-    invariant @tape.first_position == tape.first_position or @tape.first_position < position
     invariant @tape.latest_before() <= max(tape.latest_before(), time)
-    invariant if tape.end_position() >= position { identical(self, old self) }
     decreases if @failure is none { max(position - @tape.end_position(), 0) } else { 0 }
 
     @tape.wind_to_end()

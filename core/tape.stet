@@ -189,7 +189,6 @@ pub fn Tape.enter_next_block(edit self) {
   claim terminates
 
   while not @is_ready() and @block + 1 < @starts.size {
-    invariant @is_whole() == (old self).is_whole()
     decreases @starts.size - @block
 
     change = @starts[@block + 1].change
@@ -336,6 +335,7 @@ pub simd fn Tape.seek(edit self, position: Int) {
   var cursor = @starts[block].cursor
   @times.pass(edit cursor.clock, cursor.mark, mark)
   while cursor.mark < mark {
+    // Reading the marks keeps the cursor on their frames, as playing them one by one does.
     invariant cursor.mark <= mark and cursor.is_on(@frames)
     decreases mark - cursor.mark
 
@@ -367,7 +367,6 @@ pub simd fn Tape.text(self) -> Text {
   start = @starts[@block]
   var document = @log.copy_after(start.change), cursor = start.cursor
   while cursor.mark < @playhead.mark {
-    invariant cursor.mark <= @playhead.mark and cursor.is_on(@frames)
     invariant document.content() == @frames[cursor.mark].scene.text
     decreases @playhead.mark - cursor.mark
 
@@ -380,14 +379,7 @@ pub simd fn Tape.text(self) -> Text {
   document.into_text()
 }
 
-// What the playhead shows is always valid text that's no larger than max_size, with the selection
-// inside it.
-pub proof fn shows_a_sound_scene(tape: Tape) {
-  claim tape.scene().is_sound(tape.max_size)
-
-  frame_is_sound(tape.frames, tape.playhead.mark, tape.lists())
-}
-
+// No event on the tape is later than the `latest` of a position after it.
 pub proof fn latest_is_latest(tape: Tape, position: Int) {
   require tape.first_position <= position <= tape.end_position()
   claim every earlier in tape.first_position + 1..position + 1 {

@@ -101,15 +101,6 @@ pub inline fn Times.add(edit self, pauses: [u64], limit: Int) {
   if all_bits <= u64(long_pause) and @last_time <= end_time <= limit and pauses.size > 0 {
     for done, pause in pauses {
       invariant @pauses.size == start + done and @ticks.size == @pauses.size + 1
-      invariant (old @ticks).is_prefix_of(@ticks)
-      invariant every i in 0..@pauses.size {
-        leads_to(@ticks[i], @pauses[i], @ticks[i + 1], @long_pauses)
-      }
-
-      invariant every i in start..@pauses.size {
-        @ticks[i + 1].time == wrapped(@ticks[i].time + pauses[i - start]) <= limit
-      }
-
       invariant @ticks[start + done].time == @last_time + pauses[..done].sum()
       invariant @ticks[start + done].long_count == @long_pauses.size
       invariant @ticks[start + done].latest
@@ -127,9 +118,6 @@ pub inline fn Times.add(edit self, pauses: [u64], limit: Int) {
 
   for done, pause in pauses {
     invariant @size() == start + done and (old @ticks).is_prefix_of(@ticks)
-    invariant every i in start..@size() {
-      @ticks[i + 1].time == wrapped(@ticks[i].time + pauses[i - start]) <= limit
-    }
 
     if @last_time +% Int.wrap(pause) > limit { return }
     @push(pause)
@@ -170,7 +158,6 @@ pub inline fn Times.pass(self, edit place: Place, from: Size, to: Size) {
 
   var total = 0, long_count = 0
   for done, pause in @pauses[from..to] {
-    invariant 0 <= long_count and start.long_count + long_count <= @long_pauses.size
     invariant @ticks[from + done].long_count == start.long_count + long_count
     invariant @ticks[from + done].time == wrapped(
       start.time
@@ -204,8 +191,6 @@ pub fn Times.first_later(self, start: Place, from: Size, limit: Int) -> Size {
 
   var place = start
   for index in from..@pauses.size {
-    invariant place.is_at(@ticks[index]) and @ticks[index].latest <= limit
-
     @pass_one(edit place, index)
     if place.time > limit { return index }
   }

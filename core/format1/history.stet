@@ -45,7 +45,6 @@ pub fn History.repeat(edit self, distance: Size, size: Size) {
   var to = @bytes.size
   @bytes.grow_by(size, 0)
   while to < @bytes.size {
-    invariant from < to <= @bytes.size
     decreases @bytes.size - to
 
     count = min(to - from, @bytes.size - to)

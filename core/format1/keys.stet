@@ -104,7 +104,6 @@ pub fn Keys.code_burst(edit self, edit coder: any Coder, wanted: [u8]) -> List<u
 
   var text = List<u8>(), chars = 0
   loop {
-    invariant 0 <= chars <= text.size <= max_burst
     decreases max_burst - text.size
 
     first = @code_byte(edit coder, wanted.get(text.size) else 0)

@@ -308,8 +308,6 @@ simd fn PauseReader.read_run(
   // Each codeword is found in the bits that were loaded for the pause before, to save waiting.
   var ahead = @bits.peek()
   while at < block.count and position >> 3 <= bytes.size - 8 {
-    invariant @bits.position <= position <= 8 * bytes.size
-      and start <= at <= max(start, block.count)
     decreases block.count - at
 
     decoder = @decoders[classes[at]]

@@ -156,7 +156,6 @@ fn repeat(edit text: List<u8>, from: Size, size: Size) {
   var to = text.size
   text.grow_by(size, 0)
   while to < text.size {
-    invariant from < to <= text.size
     decreases text.size - to
 
     count = min(to - from, text.size - to)

@@ -136,10 +136,8 @@ fn assigned(order: [Int], depths: [Int], max_width: Int) -> List<Codeword> {
     invariant code.size == order.size and is_code(code, max_width)
     invariant used == room_taken(depths[rank..], max_width)
 
-    prove room_taken(depths[rank..], max_width) <= room_taken(depths, max_width)
     prove used + room_of(depths[rank], max_width) <= 1 << max_width
     spare = max_width - depths[rank]
-    prove used >> spare < 1 << depths[rank] by bits
     code[symbol] = Codeword { bits: u16(used >> spare), width: Width(depths[rank]) }
     used += 1 << spare
   }

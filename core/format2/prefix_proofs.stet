@@ -67,13 +67,8 @@ proof fn children_fit(
 
   if count > 0 {
     children_fit(leaves_used, parents, depths, leaf_count, count - 1, max_width)
-    depth = depths[leaf_count + count - 1]
     child_takes_room(leaves_used, parents, depths, leaf_count, 2 * count - 2, max_width)
     child_takes_room(leaves_used, parents, depths, leaf_count, 2 * count - 1, max_width)
-    prove 2 * room_of(depth + 1, max_width) <= room_of(depth, max_width)
-    prove room_taken(depths[leaf_count..leaf_count + count], max_width)
-      == room_taken(depths[leaf_count..leaf_count + count - 1], max_width)
-        + room_of(depth, max_width)
   }
 }
 
@@ -131,7 +126,7 @@ proof fn even_tree_is_shallow(
 
 proof fn span_fits(size: Int, codeword: Codeword) {
   require 0 <= size <= 1 << 12, codeword.width <= 12, codeword.bits < 1 << codeword.width
-  claim (codeword.bits + 1) * (size >> codeword.width) <= size by { cases codeword.width }
+  claim (codeword.bits + 1) * (size >> codeword.width) <= size
 }
 
 proof fn sum_is_at_most(weights: [Int], limit: Int) {

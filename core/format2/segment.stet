@@ -331,9 +331,6 @@ fn Chain.read(
 
   if first == @first_segment { (@checkpoint, @checkpoint_segment) = (Document(""), none) }
   for segment in first..last {
-    invariant @is_of(segments, recording.size) and segment < @first_segment + @history_starts.size
-    invariant extends(@words, old @words)
-
     // max_size is only about the document that's asked for.
     limit = min(max_shrinking * max_size, Size.largest())
     _ = @read_next(recording, segments, segment, limit) catch :too_large(_) {
@@ -355,7 +352,7 @@ fn Chain.read_next(
   proved require @first_segment <= segment < @first_segment + @history_starts.size,
     segment < segments.size
   claim @is_of(segments, recording.size)
-    and if succeeds { @checkpoint_segment == segment } else { true }
+  claim if succeeds { @checkpoint_segment == segment }
   claim extends(@words, old @words)
   claim if succeeds {
     can_serve(@words, result.0)

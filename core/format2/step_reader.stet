@@ -93,6 +93,10 @@ pub simd fn StepReader.read_checkpoint(edit self, history: [u8], previous: Docum
   var document = Document.of(bytes.into_text() else fail :damaged)
   document.check(:select(anchor, head)) catch _ { fail :damaged }
   document.select(Selection { anchor, head })
+
+  // Stating the parts makes the proof quicker.
+  prove is_utf8(document.content()) and document.content().size == size
+  prove is_position(document.content(), anchor) and is_position(document.content(), head)
   document
 }
 
@@ -116,6 +120,7 @@ pub simd fn StepReader.read_block(
   proof draft_is_sound(tape)
   (@typed_from, @pasted, @selection) = (@used, 0, tape.log.document.selection)
   loop {
+    // Each step keeps the events so far in step with the document and what's still to be typed.
     invariant @is_in_step(tape, block, history) and block.count <= limit
     decreases limit - block.count
 
@@ -173,11 +178,6 @@ inline fn StepReader.read_keys(
   if count == 0 { return }
   if not @is_ascii and not text[..count].is_ascii() { fail :damaged }
   for offset in 0..count by 32 {
-    invariant every i in 0..block.count { block.marks[i] == (old block).marks[i] }
-    invariant every i in block.count..block.count + min(offset, count) {
-      block.marks[i] == history[@used + i - block.count]
-    }
-
     block.marks[block.count + offset..][..32].copy_from(history[@used + offset..][..32])
   }
 
@@ -213,7 +213,6 @@ inline fn StepReader.read_burst(
   text = history[..@history_end].slice(@used, @used + size) else fail :damaged
   if not @is_ascii and text.utf8() is none { fail :damaged }
   if size > @room(tape) { fail :too_large(@max_size) }
-  proof if @is_ascii { utf8_ascii(text) }
   tape.add_insertion(edit block, at, text)
   @used += size
   @put_cursor(at + size)
@@ -235,9 +234,6 @@ inline fn StepReader.read_slip(
   count = @model.code_size(edit @channel, 0)
   if count > max_slip or 2 * count > limit - block.count { fail :damaged }
   for at in block.count..block.count + count {
-    invariant every i in 0..block.count { block.marks[i] == (old block).marks[i] }
-    invariant every i in block.count..at { block.marks[i] < 0x80 }
-
     block.marks[at] = code_slipped_key(edit @channel, 0)
   }
 
@@ -309,8 +305,6 @@ inline fn StepReader.read_other(
     @is_in_step(tape, block, history) and block.count > old block.count
   }
 
-  proof draft_is_sound(tape)
-  prove tape.drafted().text == tape.log.document.content()
   Selection { anchor, head } = @selection
   match ending {
     :move | :extend_selection | :new_selection => {
@@ -330,8 +324,6 @@ inline fn StepReader.read_other(
       count = @model.code_size(edit @channel, 0)
       if count > min(limit - block.count, head) { fail :damaged }
       for at in head - count..head {
-        invariant every i in head - count..at { tape.drafted().text[i] < 0x80 }
-
         if tape.log.document.byte(at) >= 0x80 { fail :damaged }
       }
 

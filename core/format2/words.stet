@@ -310,11 +310,8 @@ pub simd fn WordReader.read(edit self, stream: [u8], size: Size) -> Bool {
   @padded.grow_to(end + max_match, 0)
   var bits = BitReader(stream), at = @size
   loop {
-    invariant @padded.size == max(old @padded.size, end + max_match)
-      and @table.size == 1 << max_width
-    invariant are_learned_from(@continuations, @counts, at)
-    decreases 8 * bits.padded.size - bits.position
     invariant @size <= at <= end and @padded[..@size] == (old @padded)[..@size]
+    decreases 8 * bits.padded.size - bits.position
 
     at = read_run(edit bits, @table, edit @continuations, edit @counts, edit @padded, at, end)
     if at >= end or bits.has_overrun() { break }
@@ -354,7 +351,6 @@ simd fn read_run(
     invariant are_learned_from(continuations, counts, at)
       and bits.position <= position <= 8 * bytes.size
     decreases end - at
-    invariant start <= at and text[..start] == (old text)[..start]
 
     window = bytes.load_be64(position >> 3) <<% (position & 7)
     Entry { token, width, size } = table[Int(window >> (64 - max_width))]
