@@ -5,12 +5,13 @@
 - **May the clock go backward?** A student's clock can be reset, and refusing those events would lose edits, so they're kept as given. Seeking to a time stops before the first event that's later than it.
 - **Is a session one file with one selection?** It's taken to be. Typing with several cursors is recorded as one edit for each.
 - **How small is small enough?** The spec gives no figure, and the tuning ticket puts time first. So a lesson with no checkpoints may be about a tenth larger than in format 1, or a fifth if it's mostly one large file or another alphabet, in return for speed.
+- **May a player's memory depend on the recording's size?** The spec doesn't say. In format 2 it does, by up to 86 times, whatever `max_size` is. An honest session can type and paste far more than its document ever holds, so a limit tied to `max_size` would refuse good recordings. A server has to limit the size of a submission instead.
 
 ## Rules that must always hold
 1. Replay gives back every edit, selection and timestamp exactly, including mistakes that were later erased.
 2. Seeking shows the same document as playing from the start.
 3. An edit outside the document is refused and leaves no trace in the recording. An edit inside it is never refused.
-4. A damaged or forged recording is reported. It never crashes the teacher's program, or edits outside the document.
+4. A damaged or forged recording is reported. It never crashes or hangs the teacher's program, or edits outside the document.
 5. A recording is small: words that are already there, jumps to likely places, and pasted or retyped text cost little.
 6. A recording that was saved can still be played by later versions.
 

@@ -44,7 +44,9 @@ An action is `:insert(at, text)`, `:delete(from, to)` or `:select(anchor, head)`
 | `player.event_count()`, `end_time()`, `checkpoints()` | Describe the whole recording, for a timeline. |
 | `verify(recording, max_size)` | Plays a whole recording, to check it. |
 
-**Call `verify` when a student submits a recording.** Opening one checks its checksum, which catches accidents. But a student could forge a checkpoint that their edits don't lead to, and only playing up to it shows that. A few bytes can also stand for many thousands of events, so a server should look at `event_count()` first, and limit the time that it spends. Besides the document, a player keeps the text that was typed and pasted, which a forger can make up to 86 times the size of the recording.
+**Call `verify` when a student submits a recording.** Opening one checks its checksum, which catches accidents. But a student could forge a checkpoint that their edits don't lead to, and only playing up to it shows that. A few bytes can also stand for many thousands of events, so a server should look at `event_count()` first, and limit the time that it spends.
+
+**Limit the size of a submission too,** since `max_size` alone doesn't limit a player's memory. A player keeps the text that was typed and pasted, which a forger can make up to 86 times the size of the recording: one of 1.4 MB took 120 MB to open. Besides that, it holds the recording, about 4 MB of decoded events, and a few times `max_size`.
 
 ## Size and speed
 
@@ -75,18 +77,34 @@ bench/class.stet packs, verifies, plays and scrubs a class's submissions: 60 les
 
 ## What's proved
 
-- The packer accepts an event exactly when its positions are in the document and between characters, and a deletion doesn't run backward. A refused event changes nothing in the packer, including its model.
-- Each event changes the packer's text exactly as it says.
-- No input can crash the code that lists a recording's segments and checks its checksum.
+**The packer.** These are about calls that return.
+- It accepts an event exactly when its positions are in the document and between characters, and a deletion doesn't run backward. A refused event changes nothing in the packer, including its model.
+- Each event changes its text and its selection exactly as it says, and the selection is always in the document.
+- Its recording passes the checks of the outer format, such as the checksum. A player that opens it has as many events as were accepted, and the same end time. That they're the same events is only tested.
 
-The first two are about calls that return.
+**The player.** These hold in both formats, for any bytes, however they were forged.
+- No call of a Player or of `verify` panics or runs forever, as long as `seek` is given a position in range. That doesn't limit how long a call takes, or rule out running out of memory.
+- An event that `next` returns fits the document, changes the text and the selection exactly as it says, and adds one to the position. A call that fails or finds the end changes none of them, and nor does `next_time`. It returns none only after the last event.
+- `document()` is that text, and is never larger than `max_size`. `selection()` is that selection, and is always in the document.
+- A `seek` that succeeds is at the position that was asked for. A `seek_time` that succeeds is at the end, or just before an event that's later than the time, and no event that the player remembers before that is later.
+- Seeking equals playing, among the events that a player remembers. Those are the ones that it has decoded since it last jumped to a checkpoint or filled its 4 MB. If that's the whole recording, any seek shows the same text and selection as playing from the start. Stepping back over the event that was just played always undoes it, and it then plays the same again.
+- In format 2, the text that it keeps of what was typed and pasted is at most 86 times the recording's size, plus 33 bytes.
+
+A player that refused every recording would keep all of those, so the tests have to show that good ones play. `stet add` counts guards and loops without using these claims. Those that a player can reach are ruled out by them, and the rest are in the code that writes.
+
+## What's checked at run time
+
+- Playing, and so `verify`, refuses a checkpoint whose text or selection isn't what the events before it lead to, and a segment whose latest time isn't that of its events. A seek that jumps to a checkpoint trusts both.
 
 ## What's only tested
 
-- Replay gives back every event, each of which changes the player's text as it says, and any seek gives the same text and selection as playing from the start. Generated sessions are compared with a plain text, and with the packer of format 1.
-- Cut, flipped and forged recordings don't crash the decoder or play an event outside the document, and `max_size` holds.
+- Replay gives back the events that were packed. No proof says that the decoders undo the packer's coding. Generated sessions are compared with a plain text, and with the packer of format 1.
+- A seek to what the player doesn't remember finds the same events as playing from the start, since that decodes them again from a checkpoint.
+- The packer doesn't panic, and sessions with megabytes of text round-trip.
+- Damage is noticed, and a recording that's within `max_size` isn't refused as too large.
+- A player's decoded events stay within their allowance, plus one block. Its whole memory was only measured by hand.
 - Known words, arrow keys, returns to an edit site, pastes, retyped text and checkpoints take little space.
-- A saved recording in each format still plays, and sessions with megabytes of text round-trip.
+- Saved recordings in each format still play. They include ones that go to the formats' limits, such as the oldest text that can be referred to. tests/saved/extremes.stet makes those, and should be run for any new format.
 
 ## The code
 
@@ -94,4 +112,5 @@ replaypack.stet is the interface, and the rest is in core/.
 
 - container.stet describes the outer format, and format2/segment.stet what's inside it. There, steps.stet codes what the events do, with the help of jumps and pieces. words.stet codes their text, and pauses.stet their times.
 - format1/ has the models that older recordings need.
-- Either format is decoded a block at a time onto tape.stet, which the player plays and seeks in.
+- decoder.stet decodes either format a block at a time onto tape.stet, which the player plays and seeks in. The tape keeps its changes in undo.stet and its pauses in times.stet.
+- frames.stet says what a tape means, for the proofs. proved.stet, at the top, has the rules that take several calls.

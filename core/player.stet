@@ -30,6 +30,7 @@ pub type Player {
 // max_size says how large the document may get.
 pub fn Player.new(recording: [u8], max_size: Size) -> Player fails Unplayable {
   claim if succeeds { result.position == 0 and result.max_size() == max_size }
+  claim if succeeds { result.decoder.recording_size() == recording.size }
   claim if succeeds {
     container.segments(recording) returns found
       and found.last()?.end_event == result.event_count()
