@@ -114,3 +114,23 @@ test "a checkpoint costs about as much as what has changed since the last" {
   session.expect_replay(recording)
   expect recording.size - session.packed().size < 9 * 40
 }
+
+// A text that's been worked on all over, so that it was never typed or pasted in its present order.
+fn much_edited(seed: Int) -> Session {
+  var session = Session(gibberish(3000, seed)), rng = random.new(seed)
+  for round in 1..=100 {
+    session.add(0, :insert(rng.below(session.now().text.size), gibberish(5, seed + round)))
+  }
+
+  session
+}
+
+test "a formatter that replaces the whole text, to add one space, costs a few bytes" {
+  added = cost(much_edited(1), (edit session) => {
+    text = copy session.now().text
+    session.add(0, :delete(0, text.size))
+    session.add(0, :insert(0, "{text[..1000]} {text[1000..]}"))
+  })
+
+  expect added <= 20
+}
