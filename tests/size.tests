@@ -1,6 +1,7 @@
 // Each test measures what something adds to a recording. All times are 0, so that they cost
 // nothing.
 import random
+import replaypack { Action, Selection }
 import ./sessions { Session }
 
 // Random letters take 4.7 bits each, unless they've been seen before.
@@ -133,4 +134,39 @@ test "a formatter that replaces the whole text, to add one space, costs a few by
   })
 
   expect added <= 20
+}
+
+// Each replaces up to 7 bytes of a stretch of 400 with up to 7 new ones.
+type Changes = List<(u8, u8, u8)> where it.size <= 6
+
+test "a new version of a text costs only what has changed, however it's reported" (
+  seed: u16,
+  changes: Changes,
+  margins: (u8, u8),
+  is_pasted_first: Bool,
+  is_echoed: Bool,
+) {
+  start = much_edited(seed)
+  (from, to) = (Int(margins.0), start.now().text.size - Int(margins.1))
+  var text = copy start.now().text[from..to]
+  for stretch, (offset, removed, added) in reverse changes {
+    at = 400 * stretch + 60 + Int(offset)
+    text.replace_range(at, at + Int(removed % 8), gibberish(added % 8, seed + 1000 + stretch))
+  }
+
+  actions: List<Action> = if is_pasted_first {
+    [:insert(to, text), :delete(from, to)]
+  } else {
+    [:delete(from, to), :insert(from, text)]
+  }
+
+  added = cost(start, (edit session) => {
+    for action in actions {
+      session.add(0, action)
+      Selection { anchor, head } = session.now().selection
+      if is_echoed { session.add(0, :select(anchor, head)) }
+    }
+  })
+
+  expect added <= 30 + 20 * changes.size
 }
