@@ -23,4 +23,5 @@
 - Checkpoints are at least as many events apart as half the document's size in bytes, unless one is asked for. Eight bytes of new pasted text count as an event. Text is new unless the whole paste is in the document or was just deleted, or the packer finds a run of 48 bytes or more that it has seen.
 - A checkpoint that's asked for is only saved if there are events both before and after it.
 - When a player meets damage, it stays at the last good event and repeats the failure until a seek takes it elsewhere.
-- The packer writes format 2, which a player from before it refuses as an unknown version.
+- The packer writes format 3, which a player from before it refuses as an unknown version.
+- A paste that's a changed copy costs only its changes if the original was the last thing deleted, or is right beside it. Otherwise it costs a few bytes for each place where the original was ever edited.

@@ -16,7 +16,10 @@ pub fn origins(document_size: Size, used: Size, edits: [Edit]) -> List<Piece> {
     push(edit pieces.before, match piece.source {
       :fresh => Piece { source: :history, size: piece.size, place: next_fresh }
       :history => piece
-      :document | :last_deletion | :itself => Piece { source: :fresh, size: piece.size }
+      :document | :last_deletion | :itself | :within_deletion => Piece {
+        source: :fresh,
+        size: piece.size,
+      }
     })
 
     pieces.position += piece.size

@@ -4,16 +4,17 @@
 // in a paste or a checkpoint.
 import ../document { Document }
 import ../event { Unplayable }
-import ./repeats { Index }
+import ./repeats { Index, Originals }
 import ./symbols { Channel, Shares, code_number, code_signed }
 
 // A shorter deletion is soon typed again, so it isn't kept.
 const min_kept = 25
 
-// Where a piece comes from. A fresh one is the next text in the history.
-pub type Source = fresh | history | document | last_deletion | itself
+// Where a piece comes from. A fresh one is the next text in the history. One from the last deletion
+// starts where that did, unless it's `within_deletion`, which is all that format 3 added.
+pub type Source = fresh | history | document | last_deletion | itself | within_deletion
 
-// `place` is where it starts in the history, the document, or the text so far.
+// `place` is where it starts in the history, the document, the text so far or the deletion.
 pub data Piece { source: Source, size: Size, place: Size = 0 }
 
 pub type Pieces {
@@ -42,6 +43,19 @@ pub fn Pieces.find(self, document: Document, text: [u8]) -> Piece? {
   Piece { source: :document, size: text.size, place: try document.find(text) }
 }
 
+// What a paste may be a new version of. An editor can report it after or before the deletion of the
+// old one. The search takes time, so these are never much larger than the paste.
+pub fn Pieces.originals(self, document: Document, at: Size, size: Size) -> Originals {
+  var originals = Originals { nearby_start: max(at - 2 * size, 0) }
+  if @last_deletion.size <= 16 * size { originals.deleted = @last_deletion }
+  document.copy_to(
+    originals.nearby_start,
+    min(at + 2 * size, document.size()),
+    edit originals.nearby,
+  )
+  originals
+}
+
 // Splits a text into pieces, and adds the fresh ones to the history. `offset` is how much of a
 // longer text comes before it.
 pub fn plan(
@@ -50,18 +64,19 @@ pub fn plan(
   text: [u8],
   offset: Size,
   edit pieces: List<Piece>,
+  originals: Originals = Originals {},
 ) {
   var done = 0
-  for repeat in index.repeats(history, text) {
+  for repeat in index.repeats(history, text, originals) {
     add_fresh(edit history, text[done..repeat.offset], edit pieces)
-    pieces.push(
-      if repeat.is_in_history {
-        Piece { source: :history, size: repeat.size, place: repeat.source }
-      } else {
-        Piece { source: :itself, size: repeat.size, place: offset + repeat.source }
-      }
-    )
+    (source, start) = match repeat.seen {
+      :in_history => (Source.history, 0)
+      :in_deleted => (Source.within_deletion, 0)
+      :in_nearby => (Source.document, Int(originals.nearby_start))
+      :in_itself => (Source.itself, Int(offset))
+    }
 
+    pieces.push(Piece { source, size: repeat.size, place: start + repeat.source })
     done = repeat.offset + repeat.size
   }
 
@@ -133,7 +148,8 @@ pub simd fn Pieces.read(
         used += piece.size
       }
       :history => text.extend(history[..used].slice(piece.place, end) else fail :damaged)
-      :last_deletion => text.extend(@last_deletion.slice(0, end) else fail :damaged)
+      :last_deletion | :within_deletion =>
+        text.extend(@last_deletion.slice(piece.place, end) else fail :damaged)
       :document => {
         if end > document.size() { fail :damaged }
         document.copy_to(piece.place, end, edit text)

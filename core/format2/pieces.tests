@@ -5,19 +5,21 @@ test "a text of every kind of piece reads back" {
   var rng = random.new(1), history = rng.bytes(300), index = Index(), pieces = List<Piece>()
   document = Document("{"a".repeat(30)}the document{"b".repeat(30)}")
   var writing = Pieces(), reading = Pieces(), used = history.size
-  writing.note_deletion(document, 0, 30)
-  reading.note_deletion(document, 0, 30)
+  writing.note_deletion(document, 0, 33)
+  reading.note_deletion(document, 0, 33)
   start = "{"a".repeat(20)}document"
   pieces.push(writing.find(document, start[..20]) else panic("it was deleted"))
   pieces.push(writing.find(document, start[20..]) else panic("it's in the document"))
   rest = history[100..200] + rng.bytes(7).repeat(40)
   plan(edit index, edit history, rest, start.size, edit pieces)
-  expect pieces.map(piece => piece.source) == [:last_deletion, :document, :history, :fresh, :itself]
+  pieces.push(Piece { source: :within_deletion, size: 5, place: 28 })
+  expect pieces.map(piece => piece.source)
+    == [:last_deletion, :document, :history, :fresh, :itself, :within_deletion]
 
   var writer = SymbolWriter()
   writing.write(edit writer, pieces)
   var reader = SymbolReader(writer.symbol_bytes(), writer.digit_bytes())
-  text = concat([start, rest])
+  text = concat([start, rest, "aathe"])
   expect reading.read(edit reader, document, history, edit used, text.size) == text
   expect used == history.size
 }

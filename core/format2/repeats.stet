@@ -7,9 +7,14 @@ const min_repeat = 48
 // backward to its real start.
 const stride = 16
 
-// A run that's also at `source`, either in the history or earlier in the text, where the two may
-// overlap.
-pub data Repeat { offset: Size, size: Size, source: Size, is_in_history: Bool }
+// What a paste may be a new version of: text that was just deleted, or the document around it.
+pub data Originals { deleted: [u8] = [], nearby: List<u8> = [], nearby_start: Size = 0 }
+
+// A run can be seen earlier in the text itself, where the two may overlap.
+pub type Seen = in_history | in_deleted | in_nearby | in_itself
+
+// A run that's also at `source` in another text.
+pub data Repeat { offset: Size, size: Size, source: Size, seen: Seen }
 
 // Where each hash was last seen, counted in strides. What's found is always checked.
 pub type Index { slots: List<u32> = [], indexed: Size = 0 }
@@ -17,19 +22,29 @@ pub type Index { slots: List<u32> = [], indexed: Size = 0 }
 pub fn Index.new() -> Index { Index {} }
 
 // Finds a text's repeats, in order. The history may have grown since the last call.
-pub fn Index.repeats(edit self, history: [u8], text: [u8]) -> List<Repeat> {
+pub fn Index.repeats(
+  edit self,
+  history: [u8],
+  text: [u8],
+  originals: Originals = Originals {},
+) -> List<Repeat> {
   var found = List<Repeat>()
   if text.size < min_repeat { return found }
-  @make_room(history.size)
-  @add_up_to(history, history.size - stride + 1)
-  var own = Index(), at = 0, covered = 0
+  Originals { deleted, nearby, .. } = originals
+  var of_deleted = Index(), of_nearby = Index(), own = Index(), at = 0, covered = 0
+  @add_all(history)
+  of_deleted.add_all(deleted)
+  of_nearby.add_all(nearby)
   own.make_room(text.size)
   while at + stride <= text.size {
     own.add_up_to(text, at)
     hash = hash_at(text, at)
-    repeat = repeat_at(text, covered, at, history, @source_of(hash), history.size, true)
-      else repeat_at(text, covered, at, text, own.source_of(hash), at, false)
-    if repeat is some(run) {
+    var run = Repeat { offset: at, size: 0, source: 0, seen: :in_itself }
+    run.improve(text, covered, at, history, @source_of(hash), history.size, :in_history)
+    run.improve(text, covered, at, deleted, of_deleted.source_of(hash), deleted.size, :in_deleted)
+    run.improve(text, covered, at, nearby, of_nearby.source_of(hash), nearby.size, :in_nearby)
+    run.improve(text, covered, at, text, own.source_of(hash), at, :in_itself)
+    if run.size >= min_repeat {
       found.push(run)
       at = run.offset + run.size
       covered = at
@@ -43,22 +58,29 @@ pub fn Index.repeats(edit self, history: [u8], text: [u8]) -> List<Repeat> {
   found
 }
 
-// The run that `at` shares with `source`, which has to be before `limit`. It starts no earlier than
-// `covered`.
-inline fn repeat_at(
+// Becomes the run that `at` shares with `source`, if that's longer. The source has to be before
+// `limit`, and the run starts no earlier than `covered`.
+inline fn Repeat.improve(
+  edit self,
   text: [u8],
   covered: Size,
   at: Size,
   other: [u8],
   source: Size,
   limit: Size,
-  is_in_history: Bool,
-) -> Repeat? {
-  if source >= limit or other.le64(source) != text.load_le64(at) { return none }
+  seen: Seen,
+) {
+  if source >= limit or other.le64(source) != text.load_le64(at) { return }
   earlier = text[covered..at].common_suffix(other[..source]).size
   size = earlier + text[at..].common_prefix(other[source..]).size
-  if size < min_repeat { return none }
-  Repeat { offset: at - earlier, size, source: source - earlier, is_in_history }
+  if size > @size {
+    self = Repeat { offset: at - earlier, size, source: source - earlier, seen }
+  }
+}
+
+fn Index.add_all(edit self, bytes: [u8]) {
+  @make_room(bytes.size)
+  @add_up_to(bytes, bytes.size - stride + 1)
 }
 
 fn Index.make_room(edit self, size: Size) {

@@ -9,7 +9,7 @@ test "repeats rebuild their text" (seed: u32, texts: List<List<u8>>) {
     for repeat in index.repeats(history, text) {
       rebuilt.extend(text[rebuilt.size..repeat.offset])
       for at in repeat.source..repeat.source + repeat.size {
-        rebuilt.push(if repeat.is_in_history { history[at] } else { rebuilt[at] })
+        rebuilt.push(if repeat.seen is :in_history { history[at] } else { rebuilt[at] })
       }
     }
 
@@ -23,11 +23,11 @@ test "a repeat is found whole, wherever it starts and however much comes before 
   history = rng.bytes(600)
   (from, before) = (each(0..16), each(3, 5000))
   expect index.repeats(history, rng.bytes(before) + history[from..500])
-    == [Repeat { offset: before, size: 500 - from, source: from, is_in_history: true }]
+    == [Repeat { offset: before, size: 500 - from, source: from, seen: :in_history }]
 }
 
 test "a run refers to itself" {
   var index = Index()
   expect index.repeats([], "ab".repeat(500))
-    == [Repeat { offset: 2, size: 998, source: 0, is_in_history: false }]
+    == [Repeat { offset: 2, size: 998, source: 0, seen: :in_itself }]
 }

@@ -1,5 +1,5 @@
-// A segment's stream in format 2. Each sort of thing has a stream of its own inside it, so that a
-// tight loop can read many at once.
+// A segment's stream in format 2, and in format 3, which only adds a kind of piece. Each sort of
+// thing has a stream of its own inside it, so that a tight loop can read many at once.
 //
 //   varint  twice the number of bytes that it adds to the history, plus 1 if it continues a chain
 //   varint  the time that its first pause counts from, zigzag encoded

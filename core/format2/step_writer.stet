@@ -219,7 +219,8 @@ simd fn StepWriter.write_insertion(
     pieces.push(piece)
   } else {
     size_before = history.size
-    plan(edit index, edit history, text, 0, edit pieces)
+    originals = @model.pieces.originals(document, at, text.size)
+    plan(edit index, edit history, text, 0, edit pieces, originals)
     @fresh_size += history.size - size_before
   }
 
