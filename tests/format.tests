@@ -44,14 +44,14 @@ fn recording_of(extreme: Extreme, version: u8) -> [u8] {
 test "a saved recording that goes to a format's limits still plays" {
   extreme = each(Extreme.all)
   session = Session(extreme)
-  var player = Player(recording_of(extreme, each(1, 2)), session.max_size)
+  var player = Player(recording_of(extreme, each(1, 2, 3)), session.max_size)
   for event in session.events { expect player.next() == event }
   expect player.next() is none
 }
 
 test "a saved checkpoint can still be reached past one that's twice as large" {
   session = Session(:large_document)
-  var player = Player(recording_of(:large_document, each(1, 2)), 800_000)
+  var player = Player(recording_of(:large_document, each(1, 2, 3)), 800_000)
   player.seek(session.checkpoints[1])
   expect player.document().size == 800_000
 }

@@ -9,7 +9,14 @@ import io
 import random
 import replaypack { Action, Event, Packer }
 
-pub type Extreme = old_pastes | large_document | long_history | far_jumps | odd_clock | thresholds
+pub type Extreme =
+  | old_pastes
+  | large_document
+  | long_history
+  | far_jumps
+  | odd_clock
+  | thresholds
+  | rewrites
 
 pub type Session {
   pub readonly events: List<Event> = [],
@@ -40,6 +47,7 @@ pub fn Session.new(extreme: Extreme) -> Session {
     :far_jumps => session.jump_around()
     :odd_clock => session.pause_oddly()
     :thresholds => session.cross_thresholds()
+    :rewrites => session.rewrite()
   }
 
   session
@@ -181,6 +189,25 @@ fn Session.cross_thresholds(edit self) {
   }
 
   for _ in 0..100 { @paste_and_cut("0123456789".repeat(300)) }
+}
+
+// Format 3 can refer to any part of the last deletion.
+fn Session.rewrite(edit self) {
+  @insert(0, @word(1000))
+  for round in 0..30 {
+    for _ in 0..5 { @insert(@rng.below(@text.size), @word(3)) }
+    (text, cut) = (copy @text, @rng.below(@text.size))
+    changed = if round % 3 == 0 {
+      "{text[cut..]}{text[..cut]}"
+    } else {
+      "{text[..cut]} {text[cut..]}"
+    }
+
+    if round % 2 == 0 { @insert(text.size, changed) }
+    @delete(0, text.size)
+    if round % 2 == 1 { @insert(0, changed) }
+    if round == 20 { @ask_for_checkpoint() }
+  }
 }
 
 fn Session.word(edit self, size: Size) -> Text { @letters_from(Int('a'), size) }
