@@ -1,7 +1,7 @@
 // Each test measures what something adds to a recording. All times are 0, so that they cost
 // nothing.
 import random
-import replaypack { Action, Selection }
+import replaypack { Action, Event, Packer, Selection }
 import ./sessions { Session }
 
 // Random letters take 4.7 bits each, unless they've been seen before.
@@ -169,4 +169,17 @@ test "a new version of a text costs only what has changed, however it's reported
   })
 
   expect added <= 30 + 20 * changes.size
+}
+
+test "a large file that was pasted in isn't stored again each time that it's reformatted" {
+  var text = gibberish(140_000, 1), packer = Packer()
+  packer.add(Event { time: 0, action: :insert(0, text) })
+  size_before = packer.bytes().size
+  for round in 1..=3 {
+    packer.add(Event { time: 0, action: :delete(0, text.size) })
+    text.insert(1000 * round, " ")
+    packer.add(Event { time: 0, action: :insert(0, text) })
+  }
+
+  expect packer.bytes().size - size_before <= 100
 }
