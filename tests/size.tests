@@ -183,3 +183,31 @@ test "a large file that was pasted in isn't stored again each time that it's ref
 
   expect packer.bytes().size - size_before <= 100
 }
+
+// Each comes after some events that change nothing.
+data Rewrite { wait: u8, is_pasted_first: Bool, echo_count: u8, is_whole: Bool }
+type Rewrites = List<Rewrite> where it.size <= 12
+
+fn size_with(interval: Size, rewrites: [Rewrite]) -> Int {
+  var text = gibberish(3000, 1), actions: List<Action> = [:insert(0, text)]
+  for round, Rewrite { wait, is_pasted_first, echo_count, is_whole } in rewrites {
+    (from, to) = (if is_whole { 0 } else { 200 * round }, text.size)
+    text.insert(2800, " ")
+    actions.grow_by(wait, :select(0, 0))
+    actions.push(if is_pasted_first { :insert(to, text[from..]) } else { :delete(from, to) })
+    actions.grow_by(echo_count % 3, :select(from, from))
+    actions.push(if is_pasted_first { :delete(from, to) } else { :insert(from, text[from..]) })
+  }
+
+  var packer = Packer(checkpoint_interval: interval)
+  for action in actions { packer.add(Event { time: 0, action }) }
+  expect packer.document() == text
+  packer.bytes().size
+}
+
+test "wherever the packer puts its checkpoints, text that stays isn't stored twice" (
+  interval: u16,
+  rewrites: Rewrites,
+) {
+  expect size_with(interval % 2000, rewrites) < size_with(1 << 30, rewrites) * 5 / 4
+}
