@@ -1,7 +1,8 @@
 // Records a session as it happens.
 import ./container { are_closed, events_in }
 import ./document { Document, edited, fits, is_left_by, is_within }
-import ./event { Event, Refusal, Selection }
+import ./event { Action, Event, Refusal, Selection }
+import ./format2/pieces { min_kept }
 import ./format2/segment { SegmentWriter }
 
 // This is about an hour of steady typing.
@@ -114,6 +115,9 @@ type Recording {
   checkpoint_interval: Size,
   is_checkpoint_wanted: Bool = false,
 
+  // How much the last edit deleted, if that was most of the document.
+  cut_size: Int = 0,
+
   // The header, and the segments before the open one.
   closed: container.Draft = container.Draft(),
   segment: SegmentWriter,
@@ -122,18 +126,36 @@ type Recording {
 inline fn Recording.add(edit self, document: Document, event: Event) {
   if @segment.steps.event_count() == 0 {
     @segment.steps.start_at(event.time)
-  } else if @events_before_checkpoint(document.size()) <= 0 {
+  } else if @is_checkpoint_due(document.size(), event.action) {
     (event_count, latest_time) = (@segment.steps.event_count(), @segment.steps.latest_time)
     @closed.add(event_count, latest_time, @segment.finish(document))
   }
 
   @is_checkpoint_wanted = false
   @segment.add(document, event)
+  match event.action {
+    :delete(from, to) if to - from >= max(document.size() / 2, min_kept) => @cut_size = to - from
+    :delete(_, _) | :insert(_, _) => @cut_size = 0
+    :select(_, _) => {}
+  }
 }
 
-// Keys only make the document larger, so they can't bring a checkpoint any sooner than this.
+// A checkpoint would forget a large cut, so it waits to see whether a paste brings that back.
+inline fn Recording.is_checkpoint_due(self, document_size: Size, next: Action) -> Bool {
+  if @events_before_checkpoint(document_size) > 0 { return false }
+  if @is_checkpoint_wanted or @cut_size == 0 { return true }
+  match next {
+    :insert(_, text) => text.size < @cut_size / 2
+    :delete(_, _) => true
+    :select(_, _) => false
+  }
+}
+
+// Keys only make the document larger, so they can't bring a checkpoint any sooner than this. One
+// that follows a cut has to go through `add`, which takes note of it.
 inline fn Recording.allow_keys(edit self, document_size: Size) {
-  @segment.steps.allow_keys(@events_before_checkpoint(document_size), document_size)
+  count = if @cut_size > 0 { 0 } else { @events_before_checkpoint(document_size) }
+  @segment.steps.allow_keys(count, document_size)
 }
 
 // A checkpoint takes longer to read in a larger document, so there they're further apart. Pasted

@@ -8,7 +8,7 @@ import ./repeats { Index, Originals }
 import ./symbols { Channel, Shares, code_number, code_signed }
 
 // A shorter deletion is soon typed again, so it isn't kept.
-const min_kept = 25
+pub const min_kept = 25
 
 // Where a piece comes from. A fresh one is the next text in the history. One from the last deletion
 // starts where that did, unless it's `within_deletion`, which is all that format 3 added.
