@@ -179,3 +179,14 @@ test "a checkpoint can refer to text from far into a long history" {
   player.seek(3)
   session.expect_at(player, 3)
 }
+
+test "an editor that replaces the whole text at each key gets checkpoints often enough" {
+  text = "x".repeat(20_000)
+  var packer = Packer(text, checkpoint_interval: 100)
+  for time in 0..2500 {
+    packer.add(Event { time, action: :delete(0, text.size) })
+    packer.add(Event { time, action: :insert(0, text) })
+  }
+
+  expect Player(packer.bytes(), max_size).checkpoints().size >= 3
+}
