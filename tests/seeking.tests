@@ -1,5 +1,5 @@
 import random
-import replaypack { Event, Packer, Player }
+import replaypack { Action, Event, Packer, Player }
 import ./sessions { Delay, Gesture, Session, max_size, session_of, versions }
 
 // Each number picks one of the session's positions or events.
@@ -189,4 +189,26 @@ test "an editor that replaces the whole text at each key gets checkpoints often 
   }
 
   expect Player(packer.bytes(), max_size).checkpoints().size >= 3
+}
+
+type Chore = cut_and_paste | duplicate | repeat_a_word | edit_both_ends
+
+fn actions_of(chore: Chore, text: Str) -> List<Action> {
+  match chore {
+    :cut_and_paste => [:delete(0, text.size), :insert(0, text)]
+    :duplicate => [:insert(0, text), :delete(0, text.size)]
+    :repeat_a_word => [:insert(0, "word".repeat(text.size / 4)), :delete(0, text.size)]
+    :edit_both_ends => [:insert(0, "x"), :delete(text.size, text.size + 1)]
+  }
+}
+
+test "however the text is edited, a seek goes over it at most a few thousand times" {
+  text = "x".repeat(each(4000, 16_000))
+  actions = actions_of(each(Chore.all), text)
+  var packer = Packer(text, checkpoint_interval: 100)
+  for time in 0..6000 { packer.add(Event { time, action: actions[time % 2] }) }
+
+  // Each event spans the whole text.
+  starts = Player(packer.bytes(), max_size).checkpoints() + [6000]
+  for i in 1..starts.size { expect starts[i] - starts[i - 1] <= 4100 }
 }
