@@ -8,6 +8,10 @@ import ./format2/segment { SegmentWriter }
 // This is about an hour of steady typing.
 const default_checkpoint_interval = 16_384
 
+// For the spacing of checkpoints, an edit counts once more for each time that it moves this many
+// bytes.
+const work_per_event = 4096
+
 pub type Packer { current: Document, recording: Recording }
   // The selection, which the models predict from and a checkpoint saves, is always in the document.
   claim is_within(@current.selection, @current.content())
@@ -118,6 +122,9 @@ type Recording {
   // How much the last edit deleted, if that was most of the document.
   cut_size: Int = 0,
 
+  // How many more events the open segment's large edits count as.
+  work_weight: Int = 0,
+
   // The header, and the segments before the open one.
   closed: container.Draft = container.Draft(),
   segment: SegmentWriter,
@@ -129,10 +136,12 @@ inline fn Recording.add(edit self, document: Document, event: Event) {
   } else if @is_checkpoint_due(document.size(), event.action) {
     (event_count, latest_time) = (@segment.steps.event_count(), @segment.steps.latest_time)
     @closed.add(event_count, latest_time, @segment.finish(document))
+    @work_weight = 0
   }
 
   @is_checkpoint_wanted = false
   @segment.add(document, event)
+  @work_weight += document.work_of(event.action) / work_per_event
   match event.action {
     :delete(from, to) if to - from >= max(document.size() / 2, min_kept) => @cut_size = to - from
     :delete(_, _) | :insert(_, _) => @cut_size = 0
@@ -163,6 +172,6 @@ inline fn Recording.allow_keys(edit self, document_size: Size) {
 // it has been deleted again.
 inline fn Recording.events_before_checkpoint(self, document_size: Size) -> Int {
   if @is_checkpoint_wanted { return 0 }
-  weight = @segment.steps.event_count() + @segment.steps.fresh_size / 8
+  weight = @segment.steps.event_count() + @segment.steps.fresh_size / 8 + @work_weight
   max(@checkpoint_interval, document_size / 2) - weight
 }
