@@ -53,3 +53,13 @@ test "no stream crashes the reader" (stream: List<u8>, size: u16) {
   is_read = reader.read(stream, size)
   expect reader.size == 1 + (if is_read { Int(size) } else { 0 })
 }
+
+test "a stream that asks for one new code after another is refused" {
+  var writer = WordWriter(), reader = WordReader(), text = empty_text() + ['a']
+  for _ in 0..100 {
+    writer.bits.put(u64(writer.code[relearn].bits), Int(writer.code[relearn].width))
+    writer.code = relearned(edit writer.counts)
+  }
+
+  expect not reader.read(writer.finish(edit text), 1)
+}
