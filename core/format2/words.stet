@@ -299,6 +299,9 @@ pub simd fn WordReader.read(edit self, stream: [u8], size: Size) -> Bool {
     size <= max_ratio * stream.size and @size + max_match <= @padded.size
   }
 
+  // A new code takes as long to make as thousands of bytes do to read, so there can't be many.
+  claim table_for.calls.size <= 1 + size / 512 and table_for.calls.size <= 65 + size / 32_768
+
   // The text so far never changes, so a segment can go on using it.
   claim @padded.size >= old @padded.size and @padded[..old @size] == (old @padded)[..old @size]
   claim never panics
