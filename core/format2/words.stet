@@ -87,6 +87,11 @@ fn relearned(edit counts: [Int; token_count]) -> List<Codeword> {
   code
 }
 
+// The writer only reviews its code this often, and a reader refuses a new one any sooner.
+const first_review = 512
+
+fn review_after(at: Size) -> Int { at + min(at, 1 << 15) }
+
 const hash_bits = 14
 
 // The writer waits for this much text, so that it works in long runs.
@@ -103,7 +108,7 @@ pub type WordWriter {
 
   // How much of the text has been written, and how much will have been when the code is reviewed.
   pub readonly written: Size = 1,
-  next_review: Size = 512,
+  next_review: Size = first_review,
 }
 
 pub fn WordWriter.new() -> WordWriter { WordWriter {} }
@@ -232,7 +237,7 @@ fn WordWriter.review_code(edit self) {
     @code = relearned(edit @counts)
   }
 
-  @next_review = @written + min(@written, 1 << 15)
+  @next_review = review_after(@written)
 }
 
 // What the reader needs to know about a token. `width` takes in the rank after it, if any.
@@ -274,8 +279,10 @@ pub type WordReader {
   // The text, and then room to copy a whole match of the largest size from or to its end.
   pub readonly padded: List<u8> = empty_text(),
   pub readonly size: Size = 1,
+  next_review: Int = first_review,
   is_lost: Bool = false,
 }
+  claim @next_review >= first_review
   claim 1 <= @size <= @padded.size and @table.size == 1 << max_width
   claim @is_lost or are_learned_from(@continuations, @counts, @size)
 
@@ -314,10 +321,21 @@ pub simd fn WordReader.read(edit self, stream: [u8], size: Size) -> Bool {
   var bits = BitReader(stream), at = @size
   loop {
     invariant @size <= at <= end and @padded[..@size] == (old @padded)[..@size]
+
+    // The new codes so far have been spread through the text.
+    invariant if table_for.calls.size > 0 {
+      512 * table_for.calls.size <= @next_review - @size
+        and 32_768 * (table_for.calls.size - 64) <= @next_review - @size
+    }
+
+    invariant 512 * (table_for.calls.size - 1) <= at - @size
+    invariant 32_768 * (table_for.calls.size - 65) <= at - @size
     decreases 8 * bits.padded.size - bits.position
 
     at = read_run(edit bits, @table, edit @continuations, edit @counts, edit @padded, at, end)
     if at >= end or bits.has_overrun() { break }
+    if at < @next_review { return false }
+    @next_review = review_after(at)
     bits.skip(Int(@table[Int(bits.peek() >> (64 - max_width))].width))
     @table = table_for(relearned(edit @counts))
   }

@@ -63,3 +63,19 @@ test "a stream that asks for one new code after another is refused" {
 
   expect not reader.read(writer.finish(edit text), 1)
 }
+
+// Saved recordings may have one at each of these places.
+test "a new code can come as soon as any packer has made one, and no sooner" {
+  places = [512, 1024, 2048, 4096, 8192, 16_384, 32_768, 65_536, 98_304]
+  early = each(0..=places.size)
+  var writer = WordWriter { next_review: 1 << 30 }, reader = WordReader(), text = empty_text()
+  text.grow_by(100_000, 'a')
+  for number, place in places {
+    at = place - Int(number == early)
+    writer.write(text, at, at)
+    writer.bits.put(u64(writer.code[relearn].bits), Int(writer.code[relearn].width))
+    writer.code = relearned(edit writer.counts)
+  }
+
+  expect reader.read(writer.finish(edit text), 100_000) == (early == places.size)
+}
