@@ -251,6 +251,13 @@ pub inline fn Document.count_breaks(self, from: Int, to: Int) -> Int {
     + @buffer[max(from, @gap_start) + gap..max(to, @gap_start) + gap].count(byte => byte == '\n')
 }
 
+// Whether a range has an LF.
+pub inline fn Document.has_break(self, from: Int, to: Int) -> Bool {
+  gap = @gap_end - @gap_start
+  @buffer[min(from, @gap_start)..min(to, @gap_start)].find('\n') is not none
+    or @buffer[max(from, @gap_start) + gap..max(to, @gap_start) + gap].find('\n') is not none
+}
+
 // The first position that has the text.
 pub fn Document.find(self, text: [u8]) -> Int? {
   if @buffer[..@gap_start].find_bytes(text) is some(at) { return at }

@@ -57,4 +57,5 @@ test "the nth line break is found as a plain search would" (sizes: List<u8>, gap
   }
 
   expect document.count_breaks(from, text.size) == after.size
+  expect document.has_break(from, text.size) == (after.size > 0)
 }

@@ -131,7 +131,9 @@ inline fn Jumps.plan(self, document: Document, from: Int, to: Int) -> Route {
     if to == document.char_after(from) { return Route { way: :char_right } }
   }
 
-  if distance <= arrow_reach {
+  (low, high) = (min(from, to), max(from, to))
+  can_use_lines = distance <= line_reach and are_line_ends_near(document, low, high)
+  if distance <= arrow_reach and can_use_lines and document.has_break(low, high) {
     way = if to < from { Way.line_up } else { Way.line_down }
     if @destination(document, from, Route { way }) == to { return Route { way } }
   }
@@ -151,14 +153,21 @@ inline fn Jumps.plan(self, document: Document, from: Int, to: Int) -> Route {
     if to > from and to == word_right(document, from) { return Route { way: :word_right } }
   }
 
-  if distance <= line_reach and place_on_line(document, to) is some(way) {
-    lines = document.count_breaks(min(from, to), max(from, to))
+  if can_use_lines and place_on_line(document, to) is some(way) {
+    lines = document.count_breaks(low, high)
     return Route { way, amount: if to < from { -lines } else { lines } }
   }
 
   // Naming a site takes a few bits, so it has to be much closer.
   if 8 * nearest_distance >= distance { return Route { way: :offset, amount: to - from } }
   Route { way: :near_site, site: nearest, amount: to - @sites[nearest] }
+}
+
+// A route by lines has both sides search for their ends, which in a minified file are megabytes
+// away.
+inline fn are_line_ends_near(document: Document, low: Int, high: Int) -> Bool {
+  (low <= line_reach or document.has_break(low - line_reach, low))
+    and (high + line_reach >= document.size() or document.has_break(high, high + line_reach))
 }
 
 // For a position that isn't at either end of the document.
