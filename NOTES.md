@@ -20,7 +20,7 @@
 - An empty insertion or deletion is kept, like any other event.
 - After an insertion the cursor is at the end of the new text, and after a deletion it's where the text was. Either ends the selection.
 - A session starts with the cursor at the start of the document.
-- Checkpoints are at least as many events apart as half the document's size in bytes, unless one is asked for. Eight bytes of new pasted text count as an event, and so does each whole 4 KB that an edit adds, deletes or is away from the last. Text is new unless the whole paste is in the document or was just deleted, or the packer finds a run of 48 bytes or more that it has seen.
+- Checkpoints are at least as many events apart as half the document's size in bytes, unless one is asked for. Eight bytes of new pasted text count as an event, and so does each whole 4 KB that an edit adds, deletes or is away from the last. Text is new unless the whole paste was just deleted or is in the document, within 1,024 times its own size, or the packer finds a run of 48 bytes or more that it has seen.
 - After a deletion of half the document or more, a checkpoint that wasn't asked for waits for the next edit. If that pastes at least half as much back, it waits longer.
 - A checkpoint that's asked for is only saved if there are events both before and after it.
 - When a player meets damage, it stays at the last good event and repeats the failure until a seek takes it elsewhere.

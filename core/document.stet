@@ -258,14 +258,17 @@ pub inline fn Document.has_break(self, from: Int, to: Int) -> Bool {
     or @buffer[max(from, @gap_start) + gap..max(to, @gap_start) + gap].find('\n') is not none
 }
 
-// The first position that has the text.
-pub fn Document.find(self, text: [u8]) -> Int? {
-  if @buffer[..@gap_start].find_bytes(text) is some(at) { return at }
-  seam_start = max(@gap_start - text.size, 0)
+// The first position in a range that has the text.
+pub fn Document.find(self, text: [u8], from: Int, to: Int) -> Int? {
+  require 0 <= from <= to <= @size()
+
+  (split, gap) = (@gap_start.clamp(from, to), @gap_end - @gap_start)
+  if @buffer[from..split].find_bytes(text) is some(at) { return from + at }
+  seam_start = max(split - text.size, from)
   var seam = List<u8>()
-  @copy_to(seam_start, min(@gap_start + text.size, @size()), edit seam)
+  @copy_to(seam_start, min(split + text.size, to), edit seam)
   if seam.find_bytes(text) is some(at) { return seam_start + at }
-  @buffer[@gap_end..].find_bytes(text).map(at => @gap_start + at)
+  @buffer[split + gap..to + gap].find_bytes(text).map(at => split + at)
 }
 
 // Everything outside ASCII counts as part of a word.

@@ -40,7 +40,14 @@ test "lines and text are found on both sides of the gap" {
   document.apply(:delete(gap, gap + 2))
   expect List.filled_by(10, at => document.line_start(at)) == [0, 0, 0, 3, 4, 4, 4, 4, 8, 8]
   expect List.filled_by(10, at => document.line_break(at)) == [2, 2, 2, 3, 7, 7, 7, 7, 9, 9]
-  expect document.find("b\n\ncd") == 1 and document.find("\nf") == 7 and document.find("ba") is none
+  for from in 0..=text.size {
+    for to in from..=text.size {
+      for wanted in ["b\n\ncd", "\nf", "ba", "\n"] {
+        expect document.find(wanted, from, to)
+          == text[from..to].find_bytes(wanted).map(at => from + at)
+      }
+    }
+  }
 }
 
 test "the nth line break is found as a plain search would" (sizes: List<u8>, gap: u16, at: u16) {

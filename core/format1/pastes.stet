@@ -103,7 +103,7 @@ fn Pastes.plan(edit self, document: Document, text: [u8]) -> List<Piece> {
   }
 
   // The document has its text in order, where the history has it as it was typed, typos and all.
-  if document.find(text) is some(place) {
+  if document.find(text, 0, document.size()) is some(place) {
     return [Piece { source: :document, size: text.size, place }]
   }
 

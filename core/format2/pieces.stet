@@ -10,6 +10,9 @@ import ./symbols { Channel, Shares, code_number, code_signed }
 // A shorter deletion is soon typed again, so it isn't kept.
 pub const min_kept = 25
 
+// How far the document is searched on each side of a paste, for each of the paste's bytes.
+const search_reach = 1024
+
 // Where a piece comes from. A fresh one is the next text in the history. One from the last deletion
 // starts where that did, unless it's `within_deletion`, which is all that format 3 added.
 pub type Source = fresh | history | document | last_deletion | itself | within_deletion
@@ -37,10 +40,12 @@ pub inline fn Pieces.note_deletion(edit self, document: Document, from: Int, to:
   document.copy_to(from, to, edit @last_deletion)
 }
 
-// Finds a whole paste in the last deletion or the document.
-pub fn Pieces.find(self, document: Document, text: [u8]) -> Piece? {
+// Finds a whole paste in the last deletion or in the document around it.
+pub fn Pieces.find(self, document: Document, at: Size, text: [u8]) -> Piece? {
   if @last_deletion.starts_with(text) { return Piece { source: :last_deletion, size: text.size } }
-  Piece { source: :document, size: text.size, place: try document.find(text) }
+  reach = search_reach * text.size
+  place = try document.find(text, max(at - reach, 0), min(at + reach, document.size()))
+  Piece { source: :document, size: text.size, place }
 }
 
 // What a paste may be a new version of. An editor can report it after or before the deletion of the

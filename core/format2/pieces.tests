@@ -8,8 +8,8 @@ test "a text of every kind of piece reads back" {
   writing.note_deletion(document, 0, 33)
   reading.note_deletion(document, 0, 33)
   start = "{"a".repeat(20)}document"
-  pieces.push(writing.find(document, start[..20]) else panic("it was deleted"))
-  pieces.push(writing.find(document, start[20..]) else panic("it's in the document"))
+  pieces.push(writing.find(document, 0, start[..20]) else panic("it was deleted"))
+  pieces.push(writing.find(document, 0, start[20..]) else panic("it's in the document"))
   rest = history[100..200] + rng.bytes(7).repeat(40)
   plan(edit index, edit history, rest, start.size, edit pieces)
   pieces.push(Piece { source: :within_deletion, size: 5, place: 28 })

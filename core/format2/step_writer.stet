@@ -215,7 +215,7 @@ simd fn StepWriter.write_insertion(
   }
 
   var pieces = List<Piece>()
-  if text.size > 0 and @model.pieces.find(document, text) is some(piece) {
+  if text.size > 0 and @model.pieces.find(document, at, text) is some(piece) {
     pieces.push(piece)
   } else {
     size_before = history.size
