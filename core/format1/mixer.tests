@@ -19,3 +19,19 @@ test "it learns which context tells the answer" {
 
   expect writer.bytes().size < 10
 }
+
+// Their limit is part of the format, but no saved recording reaches it.
+test "the weights stop where they did when the format was released" {
+  var writer = Writer(), mixer = Mixer<2>.new(), faint = [Odds(); 2]
+  for round in 0..1000 {
+    faint[0].learn(round % 2 == 0 or round > 994)
+    faint[1].learn(round % 2 == 1 and round <= 994)
+  }
+
+  for _ in 0..300_000 {
+    var odds = copy faint
+    _ = mixer.code(edit writer, edit odds, [0, 1], true)
+  }
+
+  expect mixer.weights == [1 << 20, -(1 << 20)]
+}

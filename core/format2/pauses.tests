@@ -69,3 +69,15 @@ test "the fixed codes are those that saved recordings were written with" {
   expect crc.crc32(0, all_codewords.map(each => "{each.bits} {each.width}").join(" "))
     == 0x9be3_9198
 }
+
+// The longest have 35 digits. A block's room is set aside before any of it is written.
+test "a block of the longest codewords fits in an empty buffer" {
+  var writer = PauseWriter(), block = Block { count: block_size }
+  code = Code(63, Spread(each(1..variances.size)))
+  pause = shortest_pause[code.start + span - 1]
+  block.pauses.fill(pause)
+  writer.codes.fill(code)
+  expect writer.write_run(block, classes_of(block), [magnitude_of(pause); block_size], 0)
+    == block_size
+  expect writer.bytes().size == (Int(code.codeword(span - 1).width) + 35) * block_size / 8
+}
