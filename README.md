@@ -2,7 +2,7 @@
 
 Packs a student's editing session into a small recording that a teacher can replay and seek in. Every insertion, deletion, selection and timestamp comes back exactly, including mistakes that were later erased.
 
-Both sides keep a copy of the document. They predict keystrokes from the words it already has, and cursor jumps from its lines and from recent edit sites. Pasted or retyped text refers back to the earlier copy.
+Both sides keep a copy of the document. They predict keystrokes from the words it already has, and cursor jumps from its lines and from recent edit sites. Pasted or retyped text refers back to the earlier copy, so a file that's replaced by a new version costs only what has changed.
 
 ## Using it
 
@@ -44,9 +44,9 @@ An action is `:insert(at, text)`, `:delete(from, to)` or `:select(anchor, head)`
 | `player.event_count()`, `end_time()`, `checkpoints()` | Describe the whole recording, for a timeline. |
 | `verify(recording, max_size)` | Plays a whole recording, to check it. |
 
-**Call `verify` when a student submits a recording.** Opening one checks its checksum, which catches accidents. But a student could forge a checkpoint that their edits don't lead to, and only playing up to it shows that. A few bytes can also stand for many thousands of events, so a server should look at `event_count()` first, and limit the time that it spends.
+**Call `verify` when a student submits a recording.** Opening one checks its checksum, which catches accidents. But a student could forge a checkpoint that their edits don't lead to, and only playing up to it shows that. A few bytes can also stand for many thousands of events, and each event can replace the whole document: 43 KB that replace 1 MB 10,000 times take 3 s to verify. So a server should look at `event_count()` first, and limit the time that it spends.
 
-**Limit the size of a submission too,** since `max_size` alone doesn't limit a player's memory. A player keeps the text that was typed and pasted, which a forger can make up to 86 times the size of the recording: one of 1.4 MB took 120 MB to open. Besides that, it holds the recording, about 4 MB of decoded events, and a few times `max_size`.
+**Limit the size of a submission too,** since `max_size` alone doesn't limit a player's memory. A player keeps the text that was typed and pasted, which a forger can make up to 86 times the size of the recording: one of 1.4 MB took 120 MB to open. Besides that, it holds the recording, about 4 MB of decoded events, and several times `max_size` (8 times, when the whole text kept being replaced).
 
 ## Size and speed
 
@@ -60,9 +60,9 @@ bench/main.stet has a simulated student write out a Python program, with typos, 
 
 About two thirds of a recording is the jitter in its timestamps, which nothing can predict, so a coarser clock makes it much smaller. A checkpoint mostly refers to the one before it, and takes about 100 bytes after 1,000 events of typing.
 
-**Keep one Player for as long as a recording is open.** It remembers the last half a million events or so that it has decoded, and seeks among those without decoding again. A seek anywhere else starts from a checkpoint, which takes a few tenths of a millisecond in a project of 100 KB, and about 15 ms for each MB of a larger one. `document()` copies the text, and repeats up to 256 events on the copy.
+**Keep one Player for as long as a recording is open.** It remembers up to half a million events that it has decoded, or fewer if they're large, and seeks among those without decoding again. A seek anywhere else starts from a checkpoint, which takes a few tenths of a millisecond in a project of 100 KB, and about 15 ms for each MB of a larger one. It then repeats the edits since, which can take half a second for each MB if every key replaces the whole text. `document()` copies the text, and repeats up to 256 events on the copy.
 
-bench/class.stet packs, verifies, plays and scrubs a class's submissions: 60 lessons and 2 projects, with 796,184 events. Format 1 is what this package wrote before it was tuned. Those recordings still play, though decoding them is no faster than it was.
+bench/class.stet packs, verifies, plays and scrubs a class's submissions: 60 lessons and 2 projects, with 796,184 events. Format 1 is what this package wrote before it was tuned. Those recordings still play, though decoding them is no faster than it was. It now writes format 3, which is format 2 with one more way to refer to deleted text. Here that's the same size, and takes about 5% longer to pack.
 
 | | Format 1, before tuning | Format 2 |
 |-|-:|-:|
@@ -82,13 +82,13 @@ bench/class.stet packs, verifies, plays and scrubs a class's submissions: 60 les
 - Each event changes its text and its selection exactly as it says, and the selection is always in the document.
 - Its recording passes the checks of the outer format, such as the checksum. A player that opens it has as many events as were accepted, and the same end time. That they're the same events is only tested.
 
-**The player.** These hold in both formats, for any bytes, however they were forged.
+**The player.** These hold in every format, for any bytes, however they were forged.
 - No call of a Player or of `verify` panics or runs forever, as long as `seek` is given a position in range. That doesn't limit how long a call takes, or rule out running out of memory.
 - An event that `next` returns fits the document, changes the text and the selection exactly as it says, and adds one to the position. A call that fails or finds the end changes none of them, and nor does `next_time`. It returns none only after the last event.
 - `document()` is that text, and is never larger than `max_size`. `selection()` is that selection, and is always in the document.
 - A `seek` that succeeds is at the position that was asked for. A `seek_time` that succeeds is at the end, or just before an event that's later than the time, and no event that the player remembers before that is later.
 - Seeking equals playing, among the events that a player remembers. Those are the ones that it has decoded since it last jumped to a checkpoint or filled its 4 MB. If that's the whole recording, any seek shows the same text and selection as playing from the start. Stepping back over the event that was just played always undoes it, and it then plays the same again.
-- In format 2, the text that it keeps of what was typed and pasted is at most 86 times the recording's size, plus 33 bytes.
+- In formats 2 and 3, the text that it keeps of what was typed and pasted is at most 86 times the recording's size, plus 33 bytes. Reading that text rebuilds a decoding table at most once for each 512 bytes, plus once for each segment.
 
 A player that refused every recording would keep all of those, so the tests have to show that good ones play. `stet add` counts guards and loops without using these claims. Those that a player can reach are ruled out by them, and the rest are in the code that writes.
 
@@ -103,14 +103,15 @@ A player that refused every recording would keep all of those, so the tests have
 - The packer doesn't panic, and sessions with megabytes of text round-trip.
 - Damage is noticed, and a recording that's within `max_size` isn't refused as too large.
 - A player's decoded events stay within their allowance, plus one block. Its whole memory was only measured by hand.
-- Known words, arrow keys, returns to an edit site, pastes, retyped text and checkpoints take little space.
+- Known words, arrow keys, returns to an edit site, pastes, new versions of a text, retyped text and checkpoints take little space.
+- An event near the cursor takes about as long in a large file as in a small one, and large edits bring checkpoints closer.
 - Saved recordings in each format still play. They include ones that go to the formats' limits, such as the oldest text that can be referred to. tests/saved/extremes.stet makes those, and should be run for any new format.
 
 ## The code
 
 replaypack.stet is the interface, and the rest is in core/.
 
-- container.stet describes the outer format, and format2/segment.stet what's inside it. There, steps.stet codes what the events do, with the help of jumps and pieces. words.stet codes their text, and pauses.stet their times.
+- container.stet describes the outer format, and format2/segment.stet what's inside it in formats 2 and 3. There, steps.stet codes what the events do, with the help of jumps and pieces. words.stet codes their text, and pauses.stet their times.
 - format1/ has the models that older recordings need.
 - decoder.stet decodes either format a block at a time onto tape.stet, which the player plays and seeks in. The tape keeps its changes in undo.stet and its pauses in times.stet.
 - frames.stet says what a tape means, for the proofs. proved.stet, at the top, has the rules that take several calls.
