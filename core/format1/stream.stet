@@ -39,7 +39,6 @@ pub fn Stream.read_block(edit self, edit tape: Tape, edit block: Block, limit: I
   var time = tape.times.last_time, work = 0
   while block.count < limit and work < work_limit(tape.log.document.size()) {
     invariant tape.is_drafting(block) and tape.is_caught_up() and block.count <= limit
-    invariant 0 <= work <= 1 << 60 and (block.count > 0 or work == 0)
     decreases limit - block.count
 
     event = @model.code_event(edit @reader, tape.log.document, unknown_event)

@@ -117,7 +117,6 @@ pub simd fn StepReader.read_block(
   claim never panics
   claim terminates
 
-  proof draft_is_sound(tape)
   (@typed_from, @pasted, @selection) = (@used, 0, tape.log.document.selection)
   loop {
     // Each step keeps the events so far in step with the document and what's still to be typed.

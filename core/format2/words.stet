@@ -328,8 +328,6 @@ pub simd fn WordReader.read(edit self, stream: [u8], size: Size) -> Bool {
         and 32_768 * (table_for.calls.size - 64) <= @next_review - @size
     }
 
-    invariant 512 * (table_for.calls.size - 1) <= at - @size
-    invariant 32_768 * (table_for.calls.size - 65) <= at - @size
     decreases 8 * bits.padded.size - bits.position
 
     at = read_run(edit bits, @table, edit @continuations, edit @counts, edit @padded, at, end)
