@@ -71,7 +71,7 @@ pub fn Document.into_text(take self) -> Text {
 
 // A copy whose gap has a given size.
 pub fn Document.copy_with_room(self, room: Size) -> Document {
-  claim result.content() == @content()
+  claim result.content() == @content() and result.selection == @selection
 
   var buffer = List<u8>()
   buffer.reserve_exact(@size() + room)
@@ -79,6 +79,13 @@ pub fn Document.copy_with_room(self, room: Size) -> Document {
   buffer.grow_by(room, 0)
   buffer.extend(@buffer[@gap_end..])
   Document { buffer, gap_start: @gap_start, gap_end: @gap_start + room, selection: @selection }
+}
+
+// Gives up the gap, if that's much larger than the text.
+pub fn Document.trim(edit self) {
+  claim @content() == (old self).content() and @selection == old @selection
+
+  if @gap_end - @gap_start > 2 * @size() + 256 { self = @copy_with_room(0) }
 }
 
 // Whether two documents have the same text and selection.

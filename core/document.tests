@@ -66,3 +66,10 @@ test "the nth line break is found as a plain search would" (sizes: List<u8>, gap
   expect document.count_breaks(from, text.size) == after.size
   expect document.has_break(from, text.size) == (after.size > 0)
 }
+
+test "trimming gives up the room that a large deletion left" {
+  var document = Document("ab".repeat(5000))
+  document.apply(:delete(1, 9999))
+  document.trim()
+  expect document.buffer.size == 2 and document.text() == "ab" and document.selection.head == 1
+}
