@@ -2,10 +2,11 @@
 
 pub module
 
+import ./core/backdrop
 import ./core/event
-import ./core/frames
 import ./core/packer
 import ./core/player
+import ./core/scene
 import ./core/tape
 
 pub type Event = event.Event
@@ -18,8 +19,10 @@ pub type Player = player.Player
 
 // These are only for proofs. The player's claims are stated in terms of them.
 pub type Stop = tape.Stop
-pub type Scene = frames.Scene
-pub type Deed = frames.Deed
+pub type Scene = scene.Scene
+pub type Deed = scene.Deed
+pub type Backdrop = backdrop.Backdrop
+pub type Span = backdrop.Span
 
 // Plays a whole recording, to check that its checkpoints agree with its events. A seek skips the
 // events before a checkpoint, so call this once when a recording is submitted.

@@ -2,7 +2,7 @@
 import ./block { Block, block_size }
 import ./container { Segment, are_in_order }
 import ./event { Unplayable }
-import ./frames { is_sound, scene_of }
+import ./scene { Scene }
 import ./stream { Stream }
 import ./tape { Tape }
 
@@ -25,13 +25,11 @@ pub spec fn Decoder.is_at_end_of(self, tape: Tape) -> Bool {
 }
 
 // Whether it has just moved to its segment.
-pub spec fn Decoder.has_checkpoint(self) -> Bool {
-  is_sound(@stream.checkpoint(), @max_size) and @stream.suits(0)
-}
+pub spec fn Decoder.has_checkpoint(self) -> Bool { @stream.has_checkpoint(@max_size) }
 
 // Whether it can add a block to the tape, unless that has all the events.
 pub spec fn Decoder.can_add_to(self, tape: Tape) -> Bool {
-  tape.is_whole() and @stream.suits(tape.stop_at(tape.end_position()).scene.text.size)
+  tape.is_whole() and @stream.suits(tape.stop_at(tape.end_position()).scene)
 }
 
 pub spec fn Decoder.recording_size(self) -> Int { @recording.size }
@@ -66,7 +64,7 @@ pub fn Decoder.latest_before(self, segment: Size) -> Int {
 // Moves to a segment. If it fails, it can still go on with the one that it was decoding.
 pub fn Decoder.go_to(edit self, segment: Int) fails Unplayable {
   claim if fails {
-    every size: Size { @stream.suits(size) == (old @stream).suits(size) }
+    every scene: Scene { @stream.suits(scene) == (old @stream).suits(scene) }
   }
 
   proved require 0 <= segment < @segments.size
@@ -128,8 +126,7 @@ fn Decoder.enter_next_segment(edit self, edit tape: Tape) fails Unplayable {
   proved require @segment + 1 < @segments.size, tape.is_whole()
   claim tape.is_whole() and @segment == old @segment + if succeeds { 1 } else { 0 }
   claim if succeeds {
-    checkpoint = @stream.checkpoint()
-    scene_of(checkpoint.content(), checkpoint.selection) == tape.stop_at(tape.end_position()).scene
+    @stream.checkpoint().scene() == tape.stop_at(tape.end_position()).scene
   }
 
   claim never panics
@@ -137,6 +134,6 @@ fn Decoder.enter_next_segment(edit self, edit tape: Tape) fails Unplayable {
 
   @stream.go_to(@recording, @segments, @segment + 1, @max_size)
   tape.wind_to_end()
-  if not @stream.checkpoint().matches(tape.log.document) { fail :damaged }
+  if not @stream.checkpoint().matches(tape.log.project) { fail :damaged }
   @segment += 1
 }

@@ -36,18 +36,18 @@ pub spec fn Tape.is_drafting(self, block: Block) -> Bool {
 pub spec fn Tape.drafted(self) -> Scene { last_of(@draft).scene }
 
 // Whether the document has caught up with them.
-pub spec fn Tape.is_caught_up(self) -> Bool {
-  @drafted() == scene_of(@log.document.content(), @log.document.selection)
-}
+pub spec fn Tape.is_caught_up(self) -> Bool { @drafted() == @log.project.scene() }
+
+// Whether there's a file for the next event to edit.
+pub fn Tape.has_open_file(self) -> Bool { @log.project.has_open() }
 
 pub proof fn draft_is_sound(tape: Tape) { claim tape.drafted().is_sound(tape.max_size) }
 
-// Brings the document up to the end of the tape, where a decoder needs it.
+// Brings the project up to the end of the tape, where a decoder needs it.
 pub fn Tape.wind_to_end(edit self) {
   proved require @is_whole()
   claim @is_whole() and @log.applied == @log.count()
-  claim scene_of(@log.document.content(), @log.document.selection)
-    == @stop_at(@end_position()).scene
+  claim @log.project.scene() == @stop_at(@end_position()).scene
 
   @log.wind(@log.count())
 }
@@ -70,7 +70,12 @@ pub fn Tape.forget(edit self) {
   @texts.clear()
   @times.forget()
   @log.forget()
-  @playhead = Cursor { selection: @log.document.selection, clock: @times.end() }
+  @playhead = Cursor {
+    open: @log.project.shelf.open,
+    selection: @log.project.document.selection,
+    clock: @times.end(),
+  }
+
   @starts.clear()
   @starts.push(BlockStart { cursor: @playhead, latest_before: @times.latest_time })
   (@block, @block_end) = (0, 0)
@@ -91,7 +96,8 @@ pub fn Tape.begin_block(edit self, edit block: Block) {
     mark: @marks.size,
     pair: @pairs.size,
     text: @texts.size,
-    selection: @log.document.selection,
+    open: @log.project.shelf.open,
+    selection: @log.project.document.selection,
     clock: @times.end(),
   }
 
@@ -106,7 +112,8 @@ pub inline fn Tape.add_keys(edit self, edit block: Block, count: Int) {
   spec keys = (old block).marks[old block.count..][..count]
 
   proved require @is_drafting(block), 0 <= count <= block_size - block.count
-  proved require before.text.size + count <= @max_size, every key in keys { key < 0x80 }
+  proved require before.has_open(), before.size() + count <= @max_size
+  proved require every key in keys { key < 0x80 }
   claim @is_drafting(block) and block.count == old block.count + count
   claim @drafted()
     == if count == 0 { before } else { before.spliced(before.head, before.head, keys) }
@@ -211,16 +218,16 @@ proof fn event_is_added(tape: Tape, lists: Lists, mark: u8, deed: Deed) {
 
 // These two change the document, and add no event.
 pub fn Tape.select(edit self, selection: Selection) {
-  claim @log.document.selection == selection
+  claim @log.project.document.selection == selection
 
   @log.select(selection)
 }
 
 pub fn Tape.change(edit self, from: Size, to: Size, text: [u8]) {
-  spec before = old @log.document.content()
+  spec before = old @log.project.document.content()
 
   proved require @is_open(), from <= to <= before.size
-  claim @is_open() and @log.document.content() == before[..from] + text + before[to..]
+  claim @is_open() and @log.project.document.content() == before[..from] + text + before[to..]
 
   @log.change(from, to, text)
 }

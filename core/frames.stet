@@ -2,71 +2,14 @@
 //
 // A tape is like a film, with a frame for the start and one after each event.
 import ./block { backspace_mark, deletion_mark, insertion_mark }
-import ./document { Document, is_position }
-import ./event { Action, Selection }
-
-// What a player shows.
-pub spec data Scene { text: List<u8>, anchor: Int, head: Int }
-
-// An action, with its text as bytes.
-pub spec type Deed =
-  | insert(at: Int, text: List<u8>)
-  | delete(from: Int, to: Int)
-  | select(anchor: Int, head: Int)
+import ./backdrop { Backdrop }
+import ./scene { Deed, Scene, scene_stays_sound }
 
 // The event that led to a scene, and where its part of the tape's pairs and texts ends.
 pub spec data Frame { scene: Scene, deed: Deed, mark: u8, pair_end: Int, text_end: Int }
 
 // What the marks refer to, and how large the text may get.
 pub spec data Lists { pairs: List<(Int, Int)>, texts: List<u8>, max_size: Int }
-
-pub spec fn scene_of(text: [u8], selection: Selection) -> Scene {
-  Scene { text, anchor: selection.anchor, head: selection.head }
-}
-
-// Whether a document can be a checkpoint.
-pub spec fn is_sound(document: Document, max_size: Int) -> Bool {
-  scene_of(document.content(), document.selection).is_sound(max_size)
-}
-
-pub spec fn deed_of(action: Action) -> Deed {
-  match action {
-    :insert(at, text) => :insert(at, text.bytes)
-    :delete(from, to) => :delete(from, to)
-    :select(anchor, head) => :select(anchor, head)
-  }
-}
-
-pub spec fn Scene.is_sound(self, max_size: Int) -> Bool {
-  is_utf8(@text)
-    and @text.size <= max_size
-    and is_position(@text, @anchor)
-    and is_position(@text, @head)
-}
-
-pub spec fn Scene.allows(self, deed: Deed, max_size: Int) -> Bool {
-  match deed {
-    :insert(at, text) =>
-      is_position(@text, at) and is_utf8(text) and @text.size + text.size <= max_size
-    :delete(from, to) => from <= to and is_position(@text, from) and is_position(@text, to)
-    :select(anchor, head) => is_position(@text, anchor) and is_position(@text, head)
-  }
-}
-
-pub spec fn Scene.after(self, deed: Deed) -> Scene {
-  match deed {
-    :insert(at, text) => @spliced(at, at, text)
-    :delete(from, to) => @spliced(from, to, [])
-    :select(anchor, head) => Scene { text: @text, anchor, head }
-  }
-}
-
-// Replaces a range, and leaves the cursor after the new text.
-pub spec fn Scene.spliced(self, from: Int, to: Int, added: [u8]) -> Scene {
-  if not (0 <= from <= to <= @text.size) { return self }
-  cursor = from + added.size
-  Scene { text: @text[..from] + added + @text[to..], anchor: cursor, head: cursor }
-}
 
 pub spec fn Frame.first(scene: Scene) -> Frame {
   Frame { scene, deed: :select(scene.anchor, scene.head), mark: 0, pair_end: 0, text_end: 0 }
@@ -110,7 +53,7 @@ pub spec fn is_film(frames: [Frame], lists: Lists) -> Bool {
 }
 
 pub spec fn last_of(frames: [Frame]) -> Frame {
-  frames.last() else Frame.first(Scene { text: [], anchor: 0, head: 0 })
+  frames.last() else Frame.first(Scene { text: [], anchor: 0, head: 0, backdrop: Backdrop.empty() })
 }
 
 pub spec fn with_event(frames: [Frame], mark: u8, deed: Deed) -> [Frame] {
@@ -128,18 +71,6 @@ pub spec fn with_backspaces(frames: [Frame], count: Int) -> [Frame] {
   before = with_backspaces(frames, count - 1)
   head = last_of(before).scene.head
   with_event(before, backspace_mark, :delete(head - 1, head))
-}
-
-pub proof fn scene_stays_sound(scene: Scene, deed: Deed, max_size: Int) {
-  require scene.is_sound(max_size), scene.allows(deed, max_size)
-  claim scene.after(deed).is_sound(max_size)
-
-  if deed is :insert(at, text) { splice_is_utf8(scene.text, at, at, text) }
-}
-
-proof fn splice_is_utf8(text: [u8], from: Int, to: Int, added: [u8]) {
-  require is_utf8(text), is_utf8(added), from <= to, is_position(text, from), is_position(text, to)
-  claim is_utf8(text[..from] + added + text[to..])
 }
 
 pub proof fn frame_is_sound(frames: [Frame], i: Int, lists: Lists) {
@@ -183,7 +114,7 @@ pub proof fn keys_extend_film(frames: [Frame], keys: [u8], lists: Lists) {
   spec longer = with_keys(frames, keys)
 
   require is_film(frames, lists), every key in keys { key < 0x80 }
-  require scene.text.size + keys.size <= lists.max_size
+  require scene.has_open(), scene.size() + keys.size <= lists.max_size
 
   claim is_film(longer, lists) and adds_marks(frames, keys, longer)
   claim last_of(longer).scene
@@ -194,11 +125,6 @@ pub proof fn keys_extend_film(frames: [Frame], keys: [u8], lists: Lists) {
     keys_extend_film(frames, keys[..keys.size - 1], lists)
     event_extends_film(before, key, :insert(last_of(before).scene.head, [key]), lists)
   }
-}
-
-// Whether the cursor has this many characters of one byte each before it.
-pub spec fn Scene.can_backspace(self, count: Int) -> Bool {
-  0 <= count <= @head <= @text.size and every at in @head - count..@head { is_position(@text, at) }
 }
 
 pub proof fn backspaces_extend_film(frames: [Frame], count: Int, lists: Lists) {

@@ -3,7 +3,8 @@ import ./container
 import ./decoder { Decoder }
 import ./document { edited, fits, is_left_by, is_within }
 import ./event { Event, Selection, Unplayable }
-import ./frames { deed_of, scene_of }
+import ./scene { deed_of }
+import ./shelf { span_of }
 import ./tape { Stop, Tape, latest_is_latest }
 
 // The tape starts afresh once it's this much larger than the document, which takes about half a
@@ -84,11 +85,11 @@ pub fn Player.document(self) -> Text {
   claim never panics
   claim terminates
 
-  @tape.text()
+  @tape.text(@tape.open())
 }
 
 pub fn Player.selection(self) -> Selection {
-  claim scene_of(@content(), result) == @stop_at(@position).scene and is_within(result, @content())
+  claim span_of(result) == @stop_at(@position).scene.span() and is_within(result, @content())
   claim never panics
   claim terminates
 
@@ -271,7 +272,7 @@ fn Player.decode_up_to(edit self, position: Int, time: Int) {
     decreases if @failure is none { max(position - @tape.end_position(), 0) } else { 0 }
 
     @tape.wind_to_end()
-    if @tape.footprint() - @tape.log.document.size() > @tape_allowance {
+    if @tape.footprint() - @tape.log.project.size() > @tape_allowance {
       @tape.forget()
       @position = @tape.first_position
     }

@@ -134,6 +134,25 @@ pub fn Shelf.exchange(edit self, slot: Slot, edit document: Document) {
   proof total_size_is_bounded(@backdrop.texts)
 }
 
+// Changes the text in a slot, and leaves its selection alone.
+pub fn Shelf.replace_in(edit self, slot: Slot, from: Size, to: Size, text: [u8]) {
+  spec before = (old @backdrop).texts[slot]
+
+  proved require from <= to <= before.size
+  claim @backdrop == (Backdrop {
+    ..old @backdrop,
+    texts: (old @backdrop).texts.with_item_at(slot, before[..from] + text + before[to..]),
+  })
+
+  claim never panics
+  claim terminates
+
+  var document = Document("")
+  @exchange(slot, edit document)
+  document.replace(from, to, text)
+  @exchange(slot, edit document)
+}
+
 // Whether two shelves have the same files in the same slots, and the same one open.
 pub fn Shelf.matches(self, other: Shelf) -> Bool {
   claim result == (@backdrop == other.backdrop)

@@ -1,11 +1,11 @@
 // A segment that's being decoded, in either format.
 import ./block { Block, block_size }
 import ./container { Segment, are_in_order, version_of }
-import ./document { Document }
 import ./event { Unplayable }
 import ./format1/stream as format1
 import ./format2/segment as format2
-import ./frames { is_sound }
+import ./project { Project }
+import ./scene { Scene }
 import ./tape { Tape }
 
 pub type Stream = format1(Box<format1.Stream>) | format2(Box<format2.SegmentReader>)
@@ -22,9 +22,14 @@ pub spec fn Stream.is_of(self, segments: [Segment], recording_size: Int) -> Bool
   if self is :format2(reader) { reader.is_of(segments, recording_size) } else { true }
 }
 
-// Whether it can go on from a document of this size.
-pub spec fn Stream.suits(self, document_size: Int) -> Bool {
-  if self is :format1(stream) { stream.suits(document_size) } else { true }
+// Whether it can go on from a scene.
+pub spec fn Stream.suits(self, scene: Scene) -> Bool {
+  if self is :format1(stream) { stream.suits(scene) } else { true }
+}
+
+// Whether it can start from its checkpoint.
+pub spec fn Stream.has_checkpoint(self, max_size: Int) -> Bool {
+  @checkpoint().scene().is_sound(max_size) and @suits(@checkpoint().scene())
 }
 
 // How many bytes format 2 holds for the text that was typed and pasted.
@@ -35,9 +40,9 @@ pub spec fn Stream.history_size(self) -> Int {
 pub fn Stream.new(recording: [u8], segments: [Segment], target: Int, max_size: Size) -> Stream
     fails Unplayable {
   proved require are_in_order(segments, recording.size), 0 <= target < segments.size
-  claim if succeeds { result.is_of(segments, recording.size) and result.suits(0) }
+  claim if succeeds { result.is_of(segments, recording.size) }
   claim if succeeds {
-    result.max_size() == max_size and is_sound(result.checkpoint(), max_size)
+    result.max_size() == max_size and result.has_checkpoint(max_size)
   }
 
   claim never panics
@@ -58,13 +63,12 @@ pub fn Stream.go_to(edit self, recording: [u8], segments: [Segment], target: Int
   proved require @is_of(segments, recording.size)
   claim @is_of(segments, recording.size)
   claim if succeeds {
-    @suits(0)
+    @has_checkpoint(max_size)
   } else {
-    every size: Size { @suits(size) == (old self).suits(size) }
+    every scene: Scene { @suits(scene) == (old self).suits(scene) }
   }
 
   claim @max_size() == if succeeds { max_size } else { (old self).max_size() }
-  claim if succeeds { is_sound(@checkpoint(), max_size) }
   claim never panics
   claim terminates
 
@@ -74,8 +78,8 @@ pub fn Stream.go_to(edit self, recording: [u8], segments: [Segment], target: Int
   }
 }
 
-// The document that the segment starts with, just after moving to it.
-pub fn Stream.checkpoint(self) -> read Document {
+// The project that the segment starts with, just after moving to it.
+pub fn Stream.checkpoint(self) -> read Project {
   match self {
     :format1(stream) => stream.checkpoint
     :format2(reader) => reader.checkpoint()
@@ -85,8 +89,8 @@ pub fn Stream.checkpoint(self) -> read Document {
 // Decodes up to `limit` events into an empty block. If it fails, the block has those before that.
 pub fn Stream.read_block(edit self, edit tape: Tape, edit block: Block, limit: Int)
     fails Unplayable {
-  proved require @suits(tape.drafted().text.size)
-  claim if succeeds { @suits(tape.drafted().text.size) }
+  proved require @suits(tape.drafted())
+  claim if succeeds { @suits(tape.drafted()) }
   claim every segments: List<Segment> {
     every size: Size { @is_of(segments, size) == (old self).is_of(segments, size) }
   }

@@ -6,12 +6,13 @@
 //
 // The claims tie both to one list of frames, which frames.stet describes.
 import ./block { backspace_mark, deletion_mark, insertion_mark, is_key, selection_mark }
-import ./document { Document }
 import ./event { Event, Selection }
 import ./frames {
-  Deed, Frame, Lists, Scene, deed_of, frame_follows, frame_is_sound, is_film,
-  keys_are_one_insertion, last_of, scene_of,
+  Frame, Lists, frame_follows, frame_is_sound, is_film, keys_are_one_insertion, last_of,
 }
+import ./project { Project }
+import ./scene { Deed, Scene, deed_of, spliced_in }
+import ./shelf { Slot }
 import ./times { Place, Tick, Times }
 import ./undo { UndoLog }
 
@@ -20,15 +21,22 @@ part drafting
 must only panic explicitly
 
 // A place on the tape: how far each list has been read, and what the events before it left.
-data Cursor { mark: Size = 0, pair: Size = 0, text: Size = 0, selection: Selection, clock: Place }
+data Cursor {
+  mark: Size = 0,
+  pair: Size = 0,
+  text: Size = 0,
+  open: Slot,
+  selection: Selection,
+  clock: Place,
+}
 
 data BlockStart { cursor: Cursor, change: Size = 0, latest_before: Int }
 
 // What an event that isn't a key does. For an insertion, `second` is the size of its text.
 data Step { mark: u8, first: Int, second: Int }
 
-// A range of the text, and what takes its place.
-data Splice { from: Int, to: Int, text: [u8] }
+// A range of the text in a slot, and what takes its place.
+data Splice { slot: Slot, from: Int, to: Int, text: [u8] }
 
 pub type Tape {
   // How many events of the session come before the tape's first.
@@ -39,8 +47,8 @@ pub type Tape {
   pub readonly times: Times,
   starts: List<BlockStart>,
 
-  // Its text is never from before the playhead's block. Its selection is always the one at the end
-  // of the tape.
+  // Its texts are never from before the playhead's block. The rest of its project is always as at
+  // the end of the tape.
   pub readonly log: UndoLog,
   playhead: Cursor,
   block: Size = 0,
@@ -64,7 +72,7 @@ pub type Tape {
       and start.cursor.clock.is_at(@times.ticks[start.cursor.mark])
       and start.latest_before == @times.ticks[start.cursor.mark].latest
       and start.change <= @log.sealed
-      and @log.text_after(start.change) == @frames[start.cursor.mark].scene.text
+      and @log.texts_after(start.change) == @frames[start.cursor.mark].scene.texts()
   }
   claim every i in 1..@starts.size { @starts[i - 1].cursor.mark <= @starts[i].cursor.mark }
 
@@ -79,6 +87,7 @@ spec fn Cursor.is_on(self, frames: [Frame]) -> Bool {
   frames.get(@mark) is some(frame)
     and @pair == frame.pair_end
     and @text == frame.text_end
+    and @open == frame.scene.backdrop.open
     and @selection.anchor == frame.scene.anchor
     and @selection.head == frame.scene.head
 }
@@ -128,17 +137,18 @@ pub spec fn Tape.is_whole(self) -> Bool {
   @times.size() == @marks.size
     and end.pair_end == @pairs.size
     and end.text_end == @texts.size
-    and end.scene == scene_of(@log.text_after(@log.count()), @log.document.selection)
+    and end.scene.texts() == @log.texts_after(@log.count())
+    and end.scene.has_layout_of(@log.project.scene())
 }
 
-// Starts from a checkpoint. The text will never be larger than `max_size`.
+// Starts from a checkpoint. The texts will never be larger than `max_size`.
 pub fn Tape.new(
-  take document: Document,
+  take project: Project,
   first_position: Int,
   latest_time: Int,
   max_size: ProofOnly<Size>,
 ) -> Tape {
-  spec scene = scene_of((old document).content(), (old document).selection)
+  spec scene = (old project).scene()
 
   proved require first_position >= 0, scene.is_sound(max_size)
   claim result.first_position == first_position and result.end_position() == first_position
@@ -146,10 +156,15 @@ pub fn Tape.new(
   claim result.is_whole() and result.max_size == max_size
 
   times = Times(latest_time)
-  playhead = Cursor { selection: document.selection, clock: times.end() }
+  playhead = Cursor {
+    open: project.shelf.open,
+    selection: project.document.selection,
+    clock: times.end(),
+  }
+
   starts: List<BlockStart> = [BlockStart { cursor: playhead, latest_before: latest_time }]
   frames: ProofOnly<List<Frame>> = proof_only([Frame.first(scene)])
-  log = UndoLog(document)
+  log = UndoLog(project)
   Tape { first_position, times, starts, log, playhead, frames, draft: frames, max_size }
 }
 
@@ -163,9 +178,16 @@ pub fn Tape.footprint(self) -> Int {
   @marks.size
     + @texts.size
     + 16 * @pairs.size
-    + 80 * @starts.size
+    + 96 * @starts.size
     + @times.footprint()
     + @log.footprint()
+}
+
+// The slot that's open at the playhead.
+pub fn Tape.open(self) -> Slot {
+  claim result == @scene().backdrop.open
+
+  @playhead.open
 }
 
 pub fn Tape.selection(self) -> Selection {
@@ -295,15 +317,16 @@ inline fn Tape.pass_step(self, edit cursor: Cursor) -> Step {
 // Moves a cursor past a run of keys that stops at `end`, or else past one other event, but leaves
 // its time alone. It returns what they do to the text.
 inline fn Tape.pass_run(self, edit cursor: Cursor, end: Size) -> Splice? {
-  spec before = @frames[old cursor.mark].scene.text
+  spec before = @frames[old cursor.mark].scene.texts()
 
   proved require cursor.is_on(@frames), cursor.mark < end <= @marks.size
   claim old cursor.mark < cursor.mark <= end and cursor.is_on(@frames)
-  claim if result is some(Splice { from, to, text }) {
-    0 <= from <= to <= before.size
-      and @frames[cursor.mark].scene.text == before[..from] + text + before[to..]
+  claim if result is some(Splice { slot, from, to, text }) {
+    slot < before.size
+      and 0 <= from <= to <= before[slot].size
+      and @frames[cursor.mark].scene.texts() == spliced_in(before, slot, from, to, text)
   } else {
-    @frames[cursor.mark].scene.text == before
+    @frames[cursor.mark].scene.texts() == before
   }
 
   proof frame_follows(@frames, cursor.mark, @lists())
@@ -314,13 +337,21 @@ inline fn Tape.pass_run(self, edit cursor: Cursor, end: Size) -> Splice? {
     head = cursor.selection.head
     cursor.selection = Selection { anchor: head + keys.size, head: head + keys.size }
     cursor.mark += keys.size
-    return Splice { from: head, to: head, text: keys }
+    return Splice { slot: cursor.open, from: head, to: head, text: keys }
   }
 
   Step { mark, first, second } = @pass_step(edit cursor)
   if mark >= selection_mark { return none }
-  if mark == deletion_mark { return Splice { from: first, to: second, text: [] } }
-  Splice { from: first, to: first, text: @texts[cursor.text - second..cursor.text] }
+  if mark == deletion_mark {
+    return Splice { slot: cursor.open, from: first, to: second, text: [] }
+  }
+
+  Splice {
+    slot: cursor.open,
+    from: first,
+    to: first,
+    text: @texts[cursor.text - second..cursor.text],
+  }
 }
 
 // Puts the playhead at a position that's on the tape.
@@ -358,19 +389,20 @@ pub fn Tape.position_after(self, limit: Int) -> Int {
   @first_position + min(@times.first_later(start.clock, start.mark, limit), @marks.size)
 }
 
-// The text at the playhead.
-pub simd fn Tape.text(self) -> Text {
-  claim result.bytes == @scene().text
+// The text in a slot at the playhead.
+pub simd fn Tape.text(self, wanted: Slot) -> Text {
+  claim result.bytes == @scene().text_in(wanted)
   claim never panics
   claim terminates
 
   start = @starts[@block]
-  var document = @log.copy_after(start.change), cursor = start.cursor
+  var document = @log.copy_after(start.change, wanted), cursor = start.cursor
   while cursor.mark < @playhead.mark {
-    invariant document.content() == @frames[cursor.mark].scene.text
+    invariant @frames[cursor.mark].scene.texts().get(wanted) == document.content()
     decreases @playhead.mark - cursor.mark
 
-    if @pass_run(edit cursor, @playhead.mark) is some(Splice { from, to, text }) {
+    if @pass_run(edit cursor, @playhead.mark) is some(Splice { slot, from, to, text })
+        and slot == wanted {
       document.replace(from, to, text)
     }
   }

@@ -1,17 +1,21 @@
-// A document with the changes that were made to it, which can be undone and redone.
+// A project with the changes that were made to its texts, which can be undone and redone.
 import ./document { Document }
 import ./event { Selection }
+import ./project { Project }
+import ./scene { spliced_in }
+import ./shelf { Slot }
 
 must only panic explicitly
 
-data Change { at: Size, removed: Size, added: Size }
+data Change { slot: Slot, at: Size, removed: Size, added: Size }
 
-// The text after some changes, what the last of them added, and how many bytes they all removed.
-spec data Version { text: List<u8>, added: List<u8> = [], removed_size: Int = 0 }
+// The texts after some changes, what the last of them added, and how many bytes they all removed.
+spec data Version { texts: List<List<u8>>, added: List<u8> = [], removed_size: Int = 0 }
 
 pub type UndoLog {
-  // The text after the first `applied` changes. Undoing and redoing leave its selection alone.
-  pub readonly document: Document,
+  // It has the texts after the first `applied` changes. Undoing and redoing leave its names, its
+  // selections and which file is open alone.
+  pub readonly project: Project,
   changes: List<Change> = [],
   pub readonly applied: Size = 0,
 
@@ -31,65 +35,68 @@ pub type UndoLog {
     leads_to(@versions[i], @changes[i], @versions[i + 1], @removed)
   }
   claim @versions[@changes.size].removed_size == @removed.size
-  claim @document.content() == @versions[@applied].text
+  claim @project.scene().texts() == @versions[@applied].texts
   claim @removed_size == @versions[@applied].removed_size
   claim @undone == added_by(@versions[@applied + 1..])
 
 spec fn leads_to(before: Version, change: Change, after: Version, removed: [u8]) -> Bool {
+  text = before.texts.get(change.slot) else return false
   end = change.at + change.removed
-  end <= before.text.size
-    and after.text == before.text[..change.at] + after.added + before.text[end..]
+  end <= text.size
+    and after.texts == spliced_in(before.texts, change.slot, change.at, end, after.added)
     and after.added.size == change.added
     and 0 <= before.removed_size
     and after.removed_size == before.removed_size + change.removed
     and after.removed_size <= removed.size
-    and removed[before.removed_size..after.removed_size] == before.text[change.at..end]
+    and removed[before.removed_size..after.removed_size] == text[change.at..end]
 }
 
 spec fn added_by(versions: [Version]) -> [u8] {
   if versions.size == 0 { [] } else { added_by(versions[1..]) + versions[0].added }
 }
 
-// The text that the document had after a number of changes, when they were first made.
-pub spec fn UndoLog.text_after(self, count: Int) -> [u8] { @versions.get(count)?.text else [] }
+// The texts that the project had after a number of changes, when they were first made.
+pub spec fn UndoLog.texts_after(self, count: Int) -> [List<u8>] {
+  @versions.get(count)?.texts else []
+}
 
-pub fn UndoLog.new(take document: Document) -> UndoLog {
-  claim result.count() == 0 and identical(result.document, old document)
+pub fn UndoLog.new(take project: Project) -> UndoLog {
+  claim result.count() == 0 and identical(result.project, old project)
 
-  versions: ProofOnly<List<Version>> = proof_only([Version { text: document.content() }])
-  UndoLog { document, versions }
+  versions: ProofOnly<List<Version>> = proof_only([Version { texts: project.scene().texts() }])
+  UndoLog { project, versions }
 }
 
 pub fn UndoLog.count(self) -> Size { @changes.size }
 
 // About how many bytes the changes take.
-pub fn UndoLog.footprint(self) -> Int { @removed.size + 24 * @changes.size }
+pub fn UndoLog.footprint(self) -> Int { @removed.size + 32 * @changes.size }
 
 pub fn UndoLog.select(edit self, selection: Selection) {
-  claim @document.selection == selection
+  claim @project.document.selection == selection
 
-  @document.select(selection)
+  @project.document.select(selection)
 }
 
-// Replaces a range of the document. An insertion that goes on from the last change joins it.
+// Replaces a range of the open file. An insertion that goes on from the last change joins it.
 pub fn UndoLog.change(edit self, from: Size, to: Size, text: [u8]) {
-  spec before = old @document.content()
+  spec before = old @project.document.content()
 
   proved require @applied == @count(), from <= to <= before.size
-  claim @applied == @count() and @document.content() == before[..from] + text + before[to..]
-  claim every count in 0..=@sealed { @text_after(count) == (old self).text_after(count) }
+  claim @applied == @count() and @project.document.content() == before[..from] + text + before[to..]
+  claim every count in 0..=@sealed { @texts_after(count) == (old self).texts_after(count) }
 
-  @document.copy_to(from, to, edit @removed)
-  @document.replace(from, to, text)
+  @project.document.copy_to(from, to, edit @removed)
+  @project.document.replace(from, to, text)
   @removed_size = @removed.size
   if from == to and @changes.size > @sealed {
     edit last = @changes[@changes.size - 1]
-    if last.at + last.added == from {
+    if last.slot == @project.shelf.open and last.at + last.added == from {
       last.added += text.size
       @versions = proof_only(
         @versions[..@applied] + [
           Version {
-            text: @document.content(),
+            texts: @project.scene().texts(),
             added: @versions[@applied].added + text,
             removed_size: @removed_size,
           },
@@ -99,10 +106,17 @@ pub fn UndoLog.change(edit self, from: Size, to: Size, text: [u8]) {
     }
   }
 
-  @changes.push(Change { at: from, removed: to - from, added: text.size })
+  @changes.push(Change {
+    slot: @project.shelf.open,
+    at: from,
+    removed: to - from,
+    added: text.size,
+  })
+
   @applied = @changes.size
   @versions = proof_only(
-    @versions + [Version { text: @document.content(), added: text, removed_size: @removed_size }]
+    @versions
+      + [Version { texts: @project.scene().texts(), added: text, removed_size: @removed_size }]
   )
 }
 
@@ -113,7 +127,7 @@ pub fn UndoLog.seal(edit self) {
   @sealed = @changes.size
 }
 
-// Keeps the document as it is, and drops the changes.
+// Keeps the project as it is, and drops the changes.
 pub fn UndoLog.forget(edit self) {
   claim @count() == 0
 
@@ -121,13 +135,14 @@ pub fn UndoLog.forget(edit self) {
   @removed.clear()
   @undone.clear()
   (@applied, @sealed, @removed_size) = (0, 0, 0)
-  @versions = proof_only([Version { text: @document.content() }])
+  @versions = proof_only([Version { texts: @project.scene().texts() }])
 }
 
 // Undoes or redoes changes, until the first `count` are applied.
 pub fn UndoLog.wind(edit self, count: Size) {
   proved require count <= @count()
-  claim @applied == count and @document.content() == (old self).text_after(count)
+  claim @applied == count and @project.scene().texts() == (old self).texts_after(count)
+  claim @project.scene().has_layout_of((old @project).scene())
 
   while @applied > count { @undo() }
   while @applied < count { @redo() }
@@ -135,38 +150,41 @@ pub fn UndoLog.wind(edit self, count: Size) {
 
 inline fn UndoLog.undo(edit self) {
   proved require @applied > 0
-  claim @applied == old @applied - 1
+  claim @applied == old @applied - 1 and @project.scene().has_layout_of((old @project).scene())
 
   @applied -= 1
-  Change { at, removed, added } = @changes[@applied]
+  Change { slot, at, removed, added } = @changes[@applied]
   @removed_size -= removed
-  @document.copy_to(at, at + added, edit @undone)
-  @document.replace(at, at + added, @removed[@removed_size..][..removed])
+  @project.document_in(slot).copy_to(at, at + added, edit @undone)
+  @project.replace_in(slot, at, at + added, @removed[@removed_size..][..removed])
 }
 
 inline fn UndoLog.redo(edit self) {
   proved require @applied < @count()
-  claim @applied == old @applied + 1
+  claim @applied == old @applied + 1 and @project.scene().has_layout_of((old @project).scene())
 
-  Change { at, removed, added } = @changes[@applied]
-  @document.replace(at, at + removed, @undone[@undone.size - added..])
+  Change { slot, at, removed, added } = @changes[@applied]
+  @project.replace_in(slot, at, at + removed, @undone[@undone.size - added..])
   @undone.truncate(@undone.size - added)
   @removed_size += removed
   @applied += 1
 }
 
-// A copy of the document, with only the first `count` changes applied.
-pub inline fn UndoLog.copy_after(self, count: Size) -> Document {
+// A copy of the document in a slot, with only the first `count` changes applied.
+pub inline fn UndoLog.copy_after(self, count: Size, wanted: Slot) -> Document {
   proved require count <= @applied
-  claim result.content() == @text_after(count)
+  claim @texts_after(count).get(wanted) == result.content()
 
-  var document = @document.copy_with_room(1024), removed_size = @removed_size
+  var document = @project.document_in(wanted).copy_with_room(1024), removed_size = @removed_size
   for i in reverse count..@applied {
-    invariant document.content() == @versions[i].text and removed_size == @versions[i].removed_size
+    invariant @versions[i].texts.get(wanted) == document.content()
+    invariant removed_size == @versions[i].removed_size
 
-    Change { at, removed, added } = @changes[i]
+    Change { slot, at, removed, added } = @changes[i]
     removed_size -= removed
-    document.replace(at, at + added, @removed[removed_size..][..removed])
+    if slot == wanted {
+      document.replace(at, at + added, @removed[removed_size..][..removed])
+    }
   }
 
   document

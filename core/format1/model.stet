@@ -9,7 +9,7 @@ import ./adaptive { Numbers, Odds }
 import ../coder { Coder }
 import ../document { Document, edited, fits, is_within, is_word_byte }
 import ../event { Action, Event, Selection, Unplayable }
-import ../frames { is_sound }
+import ../scene { is_sound }
 import ./jumps { Jumps }
 import ./keys { Keys, max_burst }
 import ./mixer { Mixer }

@@ -3,32 +3,39 @@ import ../block { Block, block_size, selection_mark, work_limit }
 import ../coder { Reader }
 import ../document { Document }
 import ../event { Action, Selection, Unplayable }
-import ../frames { deed_of, is_sound }
+import ../project { Project }
+import ../scene { Scene, deed_of }
 import ../tape { Tape, draft_is_sound }
 import ./model { Model, unknown_event }
 
-pub type Stream { model: Model, reader: Reader, pub readonly checkpoint: Document }
-  claim is_sound(@checkpoint, @model.max_size)
+pub type Stream { model: Model, reader: Reader, pub readonly checkpoint: Project }
+  claim @checkpoint.scene().is_sound(@model.max_size)
 
 pub spec fn Stream.max_size(self) -> Int { @model.max_size }
 
-pub spec fn Stream.suits(self, document_size: Int) -> Bool { @model.suits(document_size) }
+// This format only knows of one file.
+pub spec fn Stream.suits(self, scene: Scene) -> Bool {
+  scene.has_open() and scene.backdrop.size() == 0 and @model.suits(scene.text.size)
+}
 
 pub fn Stream.new(bytes: [u8], max_size: Size) -> Stream fails Unplayable {
-  claim if succeeds { result.max_size() == max_size and result.suits(0) }
+  claim if succeeds {
+    result.max_size() == max_size and result.suits(result.checkpoint.scene())
+  }
+
   claim never panics
   claim terminates
 
   var model = Model(max_size), reader = Reader(bytes)
-  checkpoint = model.code_checkpoint(edit reader, Document(""))
+  checkpoint = Project.of(model.code_checkpoint(edit reader, Document("")))
   Stream { model, reader, checkpoint }
 }
 
 // Decodes up to `limit` events into an empty block. If it fails, the block has those before that.
 pub fn Stream.read_block(edit self, edit tape: Tape, edit block: Block, limit: Int)
     fails Unplayable {
-  proved require @suits(tape.drafted().text.size)
-  claim if succeeds { @suits(tape.drafted().text.size) }
+  proved require @suits(tape.drafted())
+  claim if succeeds { @suits(tape.drafted()) }
   proved require tape.is_drafting(block) and tape.is_caught_up() and tape.max_size == @max_size()
   proved require block.count == 0, 0 < limit <= block_size
   claim tape.is_drafting(block) and block.count <= limit
@@ -37,12 +44,12 @@ pub fn Stream.read_block(edit self, edit tape: Tape, edit block: Block, limit: I
   claim terminates
 
   var time = tape.times.last_time, work = 0
-  while block.count < limit and work < work_limit(tape.log.document.size()) {
+  while block.count < limit and work < work_limit(tape.log.project.document.size()) {
     invariant tape.is_drafting(block) and tape.is_caught_up() and block.count <= limit
     decreases limit - block.count
 
-    event = @model.code_event(edit @reader, tape.log.document, unknown_event)
-    work += tape.log.document.work_of(event.action)
+    event = @model.code_event(edit @reader, tape.log.project.document, unknown_event)
+    work += tape.log.project.document.work_of(event.action)
     block.pauses[block.count] = u64.wrap(event.time -% time)
     record(edit tape, edit block, event.action)
     time = event.time
@@ -58,7 +65,7 @@ fn record(edit tape: Tape, edit block: Block, action: Action) {
   claim terminates
 
   proof draft_is_sound(tape)
-  head = tape.log.document.selection.head
+  head = tape.log.project.document.selection.head
   match action {
     :insert(at, text) => {
       if at == head and text.size == 1 {

@@ -16,7 +16,7 @@ import ../block { Block, block_size }
 import ../container { Segment, are_in_order }
 import ../document { Document }
 import ../event { Event, Unplayable }
-import ../frames { is_sound }
+import ../project { Project }
 import ../tape { Tape }
 import ./origins { origins }
 import ./pauses { PauseReader }
@@ -202,7 +202,7 @@ type Chain {
 
   // Where each segment's part of the history starts, and where the last that has been read ends.
   history_starts: List<Size> = [1],
-  checkpoint: Document = Document(""),
+  checkpoint: Project = Project.of(Document("")),
   checkpoint_segment: Int? = none,
 }
   claim @history_starts.size > 0 and @history_starts[@history_starts.size - 1] == @words.size
@@ -242,7 +242,7 @@ pub fn SegmentReader.new(
   proved require are_in_order(segments, recording.size), 0 <= target < segments.size
   claim if succeeds { result.is_of(segments, recording.size) }
   claim if succeeds {
-    result.max_size() == max_size and is_sound(result.checkpoint(), max_size)
+    result.max_size() == max_size and result.checkpoint().scene().is_sound(max_size)
   }
 
   claim never panics
@@ -265,7 +265,7 @@ pub fn SegmentReader.go_to(
   proved require @is_of(segments, recording.size)
   claim @is_of(segments, recording.size)
   claim @max_size() == if succeeds { max_size } else { (old self).max_size() }
-  claim if succeeds { is_sound(@checkpoint(), max_size) }
+  claim if succeeds { @checkpoint().scene().is_sound(max_size) }
   claim never panics
   claim terminates
 
@@ -279,8 +279,8 @@ pub fn SegmentReader.go_to(
   (@steps, @pauses, @start_time) = (steps, PauseReader(parts.pauses), parts.start_time)
 }
 
-// The document that the segment starts with.
-pub fn SegmentReader.checkpoint(self) -> read Document { @chain.checkpoint }
+// The project that the segment starts with.
+pub fn SegmentReader.checkpoint(self) -> read Project { @chain.checkpoint }
 
 // The first segment whose checkpoint has to be read on the way to the target's, if `known`'s has
 // been.
@@ -323,13 +323,16 @@ fn Chain.read(
   claim if succeeds {
     can_serve(@words, result.0)
       and result.0.max_size == max_size
-      and is_sound(@checkpoint, max_size)
+      and @checkpoint.scene().is_sound(max_size)
   }
 
   claim never panics
   claim terminates
 
-  if first == @first_segment { (@checkpoint, @checkpoint_segment) = (Document(""), none) }
+  if first == @first_segment {
+    (@checkpoint, @checkpoint_segment) = (Project.of(Document("")), none)
+  }
+
   for segment in first..last {
     // max_size is only about the document that's asked for.
     limit = min(max_shrinking * max_size, Size.largest())
@@ -357,7 +360,7 @@ fn Chain.read_next(
   claim if succeeds {
     can_serve(@words, result.0)
       and result.0.max_size == max_size
-      and is_sound(@checkpoint, max_size)
+      and @checkpoint.scene().is_sound(max_size)
   }
 
   claim never panics
@@ -373,7 +376,7 @@ fn Chain.read_next(
   channel = SymbolReader(parts.symbols, parts.digits)
   (start, end) = (@history_starts[link], @history_starts[link + 1])
   var steps = StepReader(channel, @words.padded, start, end, max_size)
-  @checkpoint = steps.read_checkpoint(@words.padded, @checkpoint)
+  @checkpoint = Project.of(steps.read_checkpoint(@words.padded, @checkpoint.document))
   @checkpoint_segment = segment
   (steps, parts)
 }

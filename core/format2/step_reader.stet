@@ -3,7 +3,7 @@ part of steps
 
 import ../document { is_position }
 import ../event { Unplayable }
-import ../frames { is_sound, scene_of }
+import ../scene { is_sound, scene_of }
 import ../tape { Tape, draft_is_sound }
 import ./symbols { SymbolReader }
 
@@ -37,11 +37,12 @@ pub spec fn StepReader.is_for(self, history: [u8]) -> Bool {
 // Whether the block's events lead to the reader's selection, and to the tape's document with what
 // has been typed put in before the cursor.
 spec fn StepReader.is_in_step(self, tape: Tape, block: Block, history: [u8]) -> Bool {
-  (text, drafted) = (tape.log.document.content(), tape.drafted())
+  (text, drafted) = (tape.log.project.document.content(), tape.drafted())
   at = @selection.head - (@used - @typed_from)
   @is_for(history)
     and tape.is_drafting(block)
     and tape.max_size == @max_size
+    and drafted.backdrop == tape.log.project.shelf.backdrop
     and drafted.anchor == @selection.anchor
     and drafted.head == @selection.head
     and 0 <= at <= text.size
@@ -50,9 +51,10 @@ spec fn StepReader.is_in_step(self, tape: Tape, block: Block, history: [u8]) -> 
 
 // The same, when all that has been typed is in the document.
 spec fn StepReader.is_showing(self, tape: Tape, block: Block) -> Bool {
+  project = tape.log.project
   @typed_from == @used
     and tape.is_drafting(block)
-    and tape.drafted() == scene_of(tape.log.document.content(), @selection)
+    and tape.drafted() == scene_of(project.document.content(), @selection, project.shelf.backdrop)
 }
 
 // The segment's text is the part of the history from `start` up to `end`.
@@ -117,7 +119,7 @@ pub simd fn StepReader.read_block(
   claim never panics
   claim terminates
 
-  (@typed_from, @pasted, @selection) = (@used, 0, tape.log.document.selection)
+  (@typed_from, @pasted, @selection) = (@used, 0, tape.log.project.document.selection)
   loop {
     // Each step keeps the events so far in step with the document and what's still to be typed.
     invariant @is_in_step(tape, block, history) and block.count <= limit
@@ -126,7 +128,7 @@ pub simd fn StepReader.read_block(
     ending = @model.code_ending(edit @channel, :block_end) else fail :damaged
     @read_keys(edit tape, edit block, limit, history, ending)
     if ending is :block_end { break }
-    if block.count == limit { fail :damaged }
+    if block.count == limit or not tape.has_open_file() { fail :damaged }
     proof draft_is_sound(tape)
     match ending {
       :line | :burst => @read_burst(edit tape, edit block, history, @selection.head)
@@ -144,9 +146,9 @@ pub simd fn StepReader.read_block(
   tape.select(@selection)
 }
 
-// How many more bytes the document may take.
+// How many more bytes the texts may take.
 inline fn StepReader.room(self, tape: Tape) -> Int {
-  @max_size - tape.log.document.size() - (@used - @typed_from)
+  @max_size - tape.log.project.size() - (@used - @typed_from)
 }
 
 inline fn StepReader.put_cursor(edit self, at: Int) {
@@ -175,6 +177,7 @@ inline fn StepReader.read_keys(
 
   if @channel.is_lost() or count > min(limit - block.count, text.size) { fail :damaged }
   if count == 0 { return }
+  if not tape.has_open_file() { fail :damaged }
   if not @is_ascii and not text[..count].is_ascii() { fail :damaged }
   for offset in 0..count by 32 {
     block.marks[block.count + offset..][..32].copy_from(history[@used + offset..][..32])
@@ -202,7 +205,7 @@ inline fn StepReader.read_burst(
   history: [u8],
   at: Int,
 ) fails Unplayable {
-  proved require @is_in_step(tape, block, history), block.count < block_size
+  proved require @is_in_step(tape, block, history), block.count < block_size, tape.has_open_file()
   proved require is_position(tape.drafted().text, at), at == @selection.head or @typed_from == @used
   claim @used >= old @used and tape.is_drafting(block)
   claim block.count == old block.count + if succeeds { 1 } else { 0 }
@@ -225,6 +228,7 @@ inline fn StepReader.read_slip(
   history: ProofOnly<List<u8>>,
 ) fails Unplayable {
   proved require @is_in_step(tape, block, history), block.count < limit <= block_size
+  proved require tape.has_open_file()
   claim tape.is_drafting(block) and block.count <= limit
   claim if succeeds {
     @is_in_step(tape, block, history) and block.count > old block.count
@@ -251,7 +255,7 @@ inline fn StepReader.select(
 ) {
   proved require tape.can_add(block, :select(to.anchor, to.head)), mark >= selection_mark
   claim tape.is_drafting(block) and block.count == old block.count + 1 and @selection == to
-  claim tape.drafted() == scene_of((old tape).drafted().text, to)
+  claim tape.drafted() == (old tape).drafted().after(:select(to.anchor, to.head))
 
   tape.add_selection(edit block, to, mark)
   @selection = to
@@ -259,13 +263,13 @@ inline fn StepReader.select(
 
 // Puts what has been typed into the document, as one edit.
 inline fn StepReader.end_typing(edit self, edit tape: Tape, history: [u8]) {
-  spec text = old tape.log.document.content()
+  spec text = old tape.log.project.document.content()
   spec typed = history[old @typed_from..old @used]
   spec at = old @selection.head - typed.size
 
   proved require tape.is_open(), @used <= history.size, 0 <= at <= text.size
   claim tape.is_open() and @typed_from == @used
-  claim tape.log.document.content() == text[..at] + typed + text[at..]
+  claim tape.log.project.document.content() == text[..at] + typed + text[at..]
 
   if @used == @typed_from { return }
   at = @selection.head - (@used - @typed_from)
@@ -276,11 +280,11 @@ simd fn StepReader.replace(edit self, edit tape: Tape, from: Size, to: Size, tex
   claim never panics
   claim terminates
 
-  spec before = old tape.log.document.content()
+  spec before = old tape.log.project.document.content()
 
   proved require tape.is_open(), from <= to <= before.size
   claim tape.is_open() and @typed_from == @used
-  claim tape.log.document.content() == before[..from] + text + before[to..]
+  claim tape.log.project.document.content() == before[..from] + text + before[to..]
 
   tape.change(from, to, text)
   @model.jumps.note_edit(from, to, text.size)
@@ -297,7 +301,7 @@ inline fn StepReader.read_other(
   ending: Ending,
 ) fails Unplayable {
   proved require @is_in_step(tape, block, history), @typed_from == @used
-  proved require block.count < limit <= block_size
+  proved require block.count < limit <= block_size, tape.has_open_file()
   proved require ending is not :line | :burst | :slip | :echo | :block_end
   claim @used >= old @used and tape.is_drafting(block) and block.count <= limit
   claim if succeeds {
@@ -323,7 +327,7 @@ inline fn StepReader.read_other(
       count = @model.code_size(edit @channel, 0)
       if count > min(limit - block.count, head) { fail :damaged }
       for at in head - count..head {
-        if tape.log.document.byte(at) >= 0x80 { fail :damaged }
+        if tape.log.project.document.byte(at) >= 0x80 { fail :damaged }
       }
 
       tape.add_backspaces(edit block, count)
@@ -345,10 +349,10 @@ inline fn StepReader.read_other(
 
 inline fn StepReader.read_jump(edit self, tape: Tape, purpose: Purpose, from: Int) -> Int
     fails Unplayable {
-  proved require is_position(tape.log.document.content(), from)
-  claim if succeeds { is_position(tape.log.document.content(), result) }
+  proved require is_position(tape.log.project.document.content(), from)
+  claim if succeeds { is_position(tape.log.project.document.content(), result) }
 
-  @model.jumps.code(edit @channel, tape.log.document, purpose, from, 0)
+  @model.jumps.code(edit @channel, tape.log.project.document, purpose, from, 0)
 }
 
 // The ends may be in either order.
@@ -356,14 +360,14 @@ fn StepReader.delete(edit self, edit tape: Tape, edit block: Block, one_end: Int
   claim never panics
   claim terminates
 
-  spec text = old tape.log.document.content()
+  spec text = old tape.log.project.document.content()
 
-  proved require @is_showing(tape, block), block.count < block_size
+  proved require @is_showing(tape, block), block.count < block_size, tape.has_open_file()
   proved require is_position(text, one_end), is_position(text, other_end)
   claim @is_showing(tape, block) and block.count == old block.count + 1
 
   (from, to) = (min(one_end, other_end), max(one_end, other_end))
-  @model.pieces.note_deletion(tape.log.document, from, to)
+  @model.pieces.note_deletion(tape.log.project.document, from, to)
   tape.add_deletion(edit block, from, to)
   @replace(edit tape, from, to, [])
   @put_cursor(from)
@@ -371,7 +375,7 @@ fn StepReader.delete(edit self, edit tape: Tape, edit block: Block, one_end: Int
 
 simd fn StepReader.read_paste(edit self, edit tape: Tape, edit block: Block, history: [u8])
     fails Unplayable {
-  proved require @is_showing(tape, block), block.count < block_size
+  proved require @is_showing(tape, block), block.count < block_size, tape.has_open_file()
   proved require tape.max_size == @max_size, history.size == @history_end
   claim @used >= old @used and tape.is_drafting(block)
   claim block.count == old block.count + if succeeds { 1 } else { 0 }
@@ -386,7 +390,7 @@ simd fn StepReader.read_paste(edit self, edit tape: Tape, edit block: Block, his
   if @channel.is_lost() or @pasted >= work_limit(@max_size) { fail :damaged }
   if size > @room(tape) { fail :too_large(@max_size) }
   @pasted += size
-  text = @model.pieces.read(edit @channel, tape.log.document, history, edit @used, size)
+  text = @model.pieces.read(edit @channel, tape.log.project.document, history, edit @used, size)
   if text.utf8() is none { fail :damaged }
   tape.change(at, at, text)
   tape.add_paste(edit block, at, text)

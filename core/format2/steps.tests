@@ -1,4 +1,5 @@
 import ../../tests/sessions { Delay, Gesture, Session, session_of }
+import ../project { Project }
 import ./pauses { PauseReader }
 
 // Writes a session's steps, with its history left as it is, and plays them from a tape.
@@ -15,8 +16,12 @@ fn expect_round_trip(session: Session) {
   writer.end_block(edit history)
   channel = SymbolReader(writer.channel.symbol_bytes(), writer.channel.digit_bytes())
   var reader = StepReader(channel, history, 0, history.size, 1 << 20)
-  var tape =
-    Tape(reader.read_checkpoint(history, Document("")), 0, Int.min_value(), proof_only(1 << 20))
+  var tape = Tape(
+    Project.of(reader.read_checkpoint(history, Document(""))),
+    0,
+    Int.min_value(),
+    proof_only(1 << 20),
+  )
   var pauses = PauseReader(writer.pauses.bytes())
   history.grow_by(32, 0)
   while tape.end_position() < session.events.size {
@@ -29,7 +34,7 @@ fn expect_round_trip(session: Session) {
 
   for position, event in session.events {
     tape.enter_next_block()
-    expect tape.next() == event and tape.text() == session.states[position + 1].text
+    expect tape.next() == event and tape.text(1) == session.states[position + 1].text
   }
 }
 
@@ -65,7 +70,8 @@ test "a block that should have ended is refused before it pastes more" {
   writer.end_block(edit history)
   channel = SymbolReader(writer.channel.symbol_bytes(), writer.channel.digit_bytes())
   var reader = StepReader(channel, history, 0, history.size, text.size), block = Block {}
-  var tape = Tape(reader.read_checkpoint(history, document), 0, 0, proof_only(text.size))
+  var tape =
+    Tape(Project.of(reader.read_checkpoint(history, document)), 0, 0, proof_only(text.size))
   history.grow_by(32, 0)
   tape.begin_block(edit block)
   expect reader.read_block(edit tape, edit block, block_size, history) fails :damaged

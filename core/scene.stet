@@ -1,0 +1,131 @@
+// What a project shows, and what each action does to that. All of this is for proofs, and none of
+// it is built.
+import ./backdrop { Backdrop, Span, with_item }
+import ./document { Document, is_position, is_within }
+import ./event { Action, Selection }
+import ./shelf { max_files, nowhere }
+
+// The open file's text and selection, and the rest of the project.
+pub spec data Scene { text: List<u8>, anchor: Int, head: Int, backdrop: Backdrop }
+
+// An action, with its text as bytes.
+pub spec type Deed =
+  | insert(at: Int, text: List<u8>)
+  | delete(from: Int, to: Int)
+  | select(anchor: Int, head: Int)
+
+pub spec fn scene_of(text: [u8], selection: Selection, backdrop: Backdrop) -> Scene {
+  Scene { text, anchor: selection.anchor, head: selection.head, backdrop }
+}
+
+// Whether a document can be in a checkpoint.
+pub spec fn is_sound(document: Document, max_size: Int) -> Bool {
+  text = document.content()
+  is_utf8(text) and text.size <= max_size and is_within(document.selection, text)
+}
+
+pub spec fn deed_of(action: Action) -> Deed {
+  match action {
+    :insert(at, text) => :insert(at, text.bytes)
+    :delete(from, to) => :delete(from, to)
+    :select(anchor, head) => :select(anchor, head)
+  }
+}
+
+pub spec fn Scene.has_open(self) -> Bool { @backdrop.open != nowhere }
+
+// The size of all the texts together.
+pub spec fn Scene.size(self) -> Int { @text.size + @backdrop.size() }
+
+pub spec fn Scene.span(self) -> Span { Span { anchor: @anchor, head: @head } }
+
+// Each slot's text, including the open one's.
+pub spec fn Scene.texts(self) -> [List<u8>] { with_item(@backdrop.texts, @backdrop.open, @text) }
+
+pub spec fn Scene.text_in(self, slot: Int) -> [u8] {
+  if slot == @backdrop.open { @text } else { @backdrop.text_in(slot) }
+}
+
+pub spec fn Scene.span_in(self, slot: Int) -> Span {
+  if slot == @backdrop.open { @span() } else { @backdrop.span_in(slot) }
+}
+
+// Whether it's the same as another, apart from its `texts`.
+pub spec fn Scene.has_layout_of(self, other: Scene) -> Bool {
+  (ours, theirs) = (@backdrop, other.backdrop)
+  @span() == other.span()
+    and ours.open == theirs.open
+    and ours.names == theirs.names
+    and ours.spans == theirs.spans
+    and ours.text_in(ours.open) == theirs.text_in(ours.open)
+}
+
+pub spec fn Scene.is_valid(self) -> Bool {
+  is_utf8(@text)
+    and is_position(@text, @anchor)
+    and is_position(@text, @head)
+    and @backdrop.is_valid()
+    and (@has_open() or @text.size == 0)
+}
+
+pub spec fn Scene.is_sound(self, max_size: Int) -> Bool { @is_valid() and @size() <= max_size }
+
+// Whether a packer would record a deed.
+pub spec fn Scene.accepts(self, deed: Deed) -> Bool {
+  match deed {
+    :insert(at, text) => @has_open() and is_position(@text, at) and is_utf8(text)
+    :delete(from, to) =>
+      @has_open() and from <= to and is_position(@text, from) and is_position(@text, to)
+    :select(anchor, head) => @has_open() and is_position(@text, anchor) and is_position(@text, head)
+  }
+}
+
+// Whether a player would play it.
+pub spec fn Scene.allows(self, deed: Deed, max_size: Int) -> Bool {
+  @accepts(deed) and if deed is :insert(_, text) { @size() + text.size <= max_size } else { true }
+}
+
+// Whether the cursor has this many characters of one byte each before it.
+pub spec fn Scene.can_backspace(self, count: Int) -> Bool {
+  0 <= count <= @head <= @text.size and every at in @head - count..@head { is_position(@text, at) }
+}
+
+pub spec fn Scene.after(self, deed: Deed) -> Scene {
+  match deed {
+    :insert(at, text) => @spliced(at, at, text)
+    :delete(from, to) => @spliced(from, to, [])
+    :select(anchor, head) => Scene { ..self, anchor, head }
+  }
+}
+
+// Replaces a range, and leaves the cursor after the new text.
+pub spec fn Scene.spliced(self, from: Int, to: Int, added: [u8]) -> Scene {
+  if not (0 <= from <= to <= @text.size) { return self }
+  cursor = from + added.size
+  Scene { ..self, text: @text[..from] + added + @text[to..], anchor: cursor, head: cursor }
+}
+
+// Replaces a range of the text in one slot.
+pub spec fn spliced_in(
+  texts: [List<u8>],
+  slot: Int,
+  from: Int,
+  to: Int,
+  added: [u8],
+) -> [List<u8>] {
+  text = texts.get(slot) else return texts
+  if not (0 <= from <= to <= text.size) { return texts }
+  texts.with_item_at(slot, text[..from] + added + text[to..])
+}
+
+pub proof fn scene_stays_sound(scene: Scene, deed: Deed, max_size: Int) {
+  require scene.is_sound(max_size), scene.allows(deed, max_size)
+  claim scene.after(deed).is_sound(max_size)
+
+  if deed is :insert(at, text) { splice_is_utf8(scene.text, at, at, text) }
+}
+
+proof fn splice_is_utf8(text: [u8], from: Int, to: Int, added: [u8]) {
+  require is_utf8(text), is_utf8(added), from <= to, is_position(text, from), is_position(text, to)
+  claim is_utf8(text[..from] + added + text[to..])
+}
