@@ -11,6 +11,7 @@ import ./core/tape
 
 pub type Event = event.Event
 pub type Action = event.Action
+pub type File = event.File
 pub type Selection = event.Selection
 pub type Refusal = event.Refusal
 pub type Unplayable = event.Unplayable
@@ -20,6 +21,7 @@ pub type Player = player.Player
 // These are only for proofs. The player's claims are stated in terms of them.
 pub type Stop = tape.Stop
 pub type Scene = scene.Scene
+pub type Sheet = scene.Sheet
 pub type Deed = scene.Deed
 pub type Backdrop = backdrop.Backdrop
 pub type Span = backdrop.Span

@@ -1,7 +1,7 @@
 // What a shelf means: all of a project but the open file's text and selection. This is for proofs,
 // and none of it is built.
 import ./document { is_position }
-import ./shelf { max_files, nowhere }
+import ./shelf { max_files, max_name_size, nowhere }
 
 pub spec data Span { anchor: Int = 0, head: Int = 0 }
 
@@ -42,7 +42,7 @@ pub spec fn Backdrop.is_valid(self) -> Bool {
     and are_distinct(@names)
     and every slot in 0..=max_files {
       text = @texts[slot]
-      @names[slot].size <= 255
+      @names[slot].size <= max_name_size
         and is_utf8(text)
         and is_position(text, @spans[slot].anchor)
         and is_position(text, @spans[slot].head)
@@ -89,7 +89,7 @@ pub spec fn Backdrop.vacancy(self) -> Int {
 
 // Whether a file could be given this name.
 pub spec fn Backdrop.is_free(self, name: Text) -> Bool {
-  1 <= name.size <= 255 and not @names.has(name)
+  1 <= name.size <= max_name_size and not @names.has(name)
 }
 
 pub spec fn Backdrop.with_name(self, slot: Int, name: Text) -> Backdrop {

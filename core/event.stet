@@ -1,4 +1,4 @@
-// What an editor reports. Positions count bytes of UTF-8 from the start of the document.
+// What an editor reports. Positions count bytes of UTF-8 from the start of the open file.
 
 pub type Action =
   | insert(at: Int, text: Text)
@@ -11,11 +11,18 @@ pub data Event { time: Int, action: Action }
 // The head is the end that has the cursor. It equals the anchor if nothing is selected.
 pub data Selection { anchor: Int = 0, head: Int = 0 }
 
-// Why an action doesn't fit the document.
+// A file that a session starts with. Its name is only a label, and may not be safe as a path.
+pub data File { name: Text, text: Text = "" }
+
+// Why an action, or a file to start with, doesn't fit the project.
 pub type Refusal =
   | outside_document(position: Int, size: Int)
   | inside_character(position: Int)
   | backward_range(from: Int, to: Int)
+  | bad_name(name: Text)
+  | name_taken(name: Text)
+  | too_many_files
+  | no_file_open
 
 Refusal is Shown {
   fn text(self) -> Text {
@@ -24,6 +31,10 @@ Refusal is Shown {
         "position {position} is outside a document of {size} bytes"
       :inside_character(position) => "position {position} is in the middle of a character"
       :backward_range(from, to) => "the deletion from {from} to {to} ends before it starts"
+      :bad_name(name) => "a name has to have 1 to 255 bytes, and this one has {name.size}"
+      :name_taken(name) => "there's already a file named {name}"
+      :too_many_files => "a project can't have more than 1,000 files"
+      :no_file_open => "no file is open"
     }
   }
 }

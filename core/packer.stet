@@ -1,9 +1,12 @@
 // Records a session as it happens.
 import ./container { are_closed, events_in }
 import ./document { Document, edited, fits, is_left_by, is_within }
-import ./event { Action, Event, Refusal, Selection }
+import ./event { Action, Event, File, Refusal, Selection }
 import ./format2/pieces { min_kept }
 import ./format2/segment { SegmentWriter }
+import ./project { Project }
+import ./scene { Scene }
+import ./shelf { listed, nowhere }
 
 // This is about an hour of steady typing.
 const default_checkpoint_interval = 16_384
@@ -12,9 +15,9 @@ const default_checkpoint_interval = 16_384
 // bytes.
 const work_per_event = 4096
 
-pub type Packer { current: Document, recording: Recording }
-  // The selection, which the models predict from and a checkpoint saves, is always in the document.
-  claim is_within(@current.selection, @current.content())
+pub type Packer { current: Project, recording: Recording }
+  // Its names are good and distinct, and each selection is in its file.
+  claim @current.scene().is_valid()
 
   // No segment is empty unless the session is, and their latest times never go down.
   claim are_closed(@recording.closed.parts)
@@ -22,9 +25,9 @@ pub type Packer { current: Document, recording: Recording }
     @recording.segment.steps.added() > 0 and part.latest_time <= @latest_time()
   }
 
-// Starts a session whose document begins as `text`, with the cursor at its start.
+// Starts a session with one open file, which is named "main" and begins as `text`.
 //
-// A checkpoint is saved about every `checkpoint_interval` events. In a large document they're
+// A checkpoint is saved about every `checkpoint_interval` events. In a large project they're
 // further apart.
 pub fn Packer.new(
   text: Str = "",
@@ -33,7 +36,26 @@ pub fn Packer.new(
   claim result.content() == text.bytes and result.selection() == (Selection {})
   claim result.event_count() == 0 and result.latest_time() == Int.min_value()
 
-  current = Document(text)
+  Packer.of(Project.of(Document(text)), checkpoint_interval)
+}
+
+// Starts a session with any number of files, of which the first is open.
+pub fn Packer.of_files(
+  files: [File],
+  checkpoint_interval: Size = default_checkpoint_interval,
+) -> Packer fails Refusal {
+  claim if succeeds {
+    result.event_count() == 0 and result.latest_time() == Int.min_value()
+  }
+
+  Packer.of(Project.of_files(files), checkpoint_interval)
+}
+
+fn Packer.of(take current: Project, checkpoint_interval: Size) -> Packer {
+  proved require current.scene().is_valid()
+  claim identical(result.current, old current)
+  claim result.event_count() == 0 and result.latest_time() == Int.min_value()
+
   segment = SegmentWriter(current, 0, Int.min_value())
   Packer { recording: Recording { checkpoint_interval, segment }, current }
 }
@@ -52,9 +74,10 @@ pub inline fn Packer.add(edit self, event: Event) fails Refusal {
   // Most events are one key at the cursor, which takes only a few stores.
   if event.action is :insert(at, text)
       and text.size == 1
-      and @current.is_ready_for_key(at)
+      and @current.has_open()
+      and @current.document.is_ready_for_key(at)
       and @recording.segment.steps.add_key(text[0], event.time) {
-    @current.type_key(text[0])
+    @current.document.type_key(text[0])
   } else {
     @add_any(event)
   }
@@ -70,10 +93,11 @@ fn Packer.add_any(edit self, event: Event) fails Refusal {
       and @latest_time() == max((old self).latest_time(), event.time)
   }
 
-  @current.check(event.action)
+  if not @current.has_open() { fail :no_file_open }
+  @current.document.check(event.action)
   @recording.add(@current, event)
-  @current.apply(event.action)
-  @recording.allow_keys(@current.size())
+  @current.document.apply(event.action)
+  @recording.allow_keys(@current)
 }
 
 // Asks for a checkpoint before the next event, for a moment that teachers are likely to seek to.
@@ -82,19 +106,43 @@ pub fn Packer.checkpoint(edit self) {
   claim @event_count() == (old self).event_count() and @latest_time() == (old self).latest_time()
 
   @recording.is_checkpoint_wanted = true
-  @recording.allow_keys(@current.size())
+  @recording.allow_keys(@current)
 }
 
-// The document after the events so far.
+// The open file's text after the events so far. It's empty if none is open.
 pub fn Packer.document(self) -> Text {
   claim result.bytes == @content()
 
-  @current.text()
+  @current.document.text()
 }
 
-pub spec fn Packer.content(self) -> [u8] { @current.content() }
+// The files' names, in byte order.
+pub fn Packer.names(self) -> List<Text> {
+  claim every name: Text { result.has(name) == (@scene().file(name) is not none) }
+  claim result.is_sorted()
 
-pub spec fn Packer.selection(self) -> Selection { @current.selection }
+  listed(@current.shelf.names)
+}
+
+// The open file's name.
+pub fn Packer.open_file(self) -> Text? {
+  claim result == @scene().open_name()
+
+  if @current.has_open() { @current.shelf.name_in(@current.shelf.open) } else { none }
+}
+
+pub fn Packer.text_of(self, name: Str) -> Text? {
+  claim result?.bytes == @scene().file(name)?.text
+
+  slot = @current.shelf.slot_of(name)
+  if slot == nowhere { none } else { @current.document_in(slot).text() }
+}
+
+pub spec fn Packer.scene(self) -> Scene { @current.scene() }
+
+pub spec fn Packer.content(self) -> [u8] { @current.document.content() }
+
+pub spec fn Packer.selection(self) -> Selection { @current.document.selection }
 
 // How many events it has accepted, and the latest of their times.
 pub spec fn Packer.event_count(self) -> Int {
@@ -130,12 +178,13 @@ type Recording {
   segment: SegmentWriter,
 }
 
-inline fn Recording.add(edit self, document: Document, event: Event) {
+inline fn Recording.add(edit self, project: Project, event: Event) {
+  document = project.document
   if @segment.steps.event_count() == 0 {
     @segment.steps.start_at(event.time)
-  } else if @is_checkpoint_due(document.size(), event.action) {
+  } else if @is_checkpoint_due(project.size(), event.action) {
     (event_count, latest_time) = (@segment.steps.event_count(), @segment.steps.latest_time)
-    @closed.add(event_count, latest_time, @segment.finish(document))
+    @closed.add(event_count, latest_time, @segment.finish(project))
     @work_weight = 0
   }
 
@@ -150,8 +199,8 @@ inline fn Recording.add(edit self, document: Document, event: Event) {
 }
 
 // A checkpoint would forget a large cut, so it waits to see whether a paste brings that back.
-inline fn Recording.is_checkpoint_due(self, document_size: Size, next: Action) -> Bool {
-  if @events_before_checkpoint(document_size) > 0 { return false }
+inline fn Recording.is_checkpoint_due(self, project_size: Size, next: Action) -> Bool {
+  if @events_before_checkpoint(project_size) > 0 { return false }
   if @is_checkpoint_wanted or @cut_size == 0 { return true }
   match next {
     :insert(_, text) => text.size < @cut_size / 2
@@ -160,18 +209,18 @@ inline fn Recording.is_checkpoint_due(self, document_size: Size, next: Action) -
   }
 }
 
-// Keys only make the document larger, so they can't bring a checkpoint any sooner than this. One
+// Keys only make the project larger, so they can't bring a checkpoint any sooner than this. One
 // that follows a cut has to go through `add`, which takes note of it.
-inline fn Recording.allow_keys(edit self, document_size: Size) {
-  count = if @cut_size > 0 { 0 } else { @events_before_checkpoint(document_size) }
-  @segment.steps.allow_keys(count, document_size)
+inline fn Recording.allow_keys(edit self, project: Project) {
+  count = if @cut_size > 0 { 0 } else { @events_before_checkpoint(project.size()) }
+  @segment.steps.allow_keys(count, project.document.size())
 }
 
-// A checkpoint takes longer to read in a larger document, so there they're further apart. Pasted
+// A checkpoint takes longer to read in a larger project, so there they're further apart. Pasted
 // text slows a seek too, but it counts for little, since a checkpoint would only repeat it unless
 // it has been deleted again.
-inline fn Recording.events_before_checkpoint(self, document_size: Size) -> Int {
+inline fn Recording.events_before_checkpoint(self, project_size: Size) -> Int {
   if @is_checkpoint_wanted { return 0 }
   weight = @segment.steps.event_count() + @segment.steps.fresh_size / 8 + @work_weight
-  max(@checkpoint_interval, document_size / 2) - weight
+  max(@checkpoint_interval, project_size / 2) - weight
 }

@@ -3,11 +3,11 @@ import ./container
 import ./decoder { Decoder }
 import ./document { edited, fits, is_left_by, is_within }
 import ./event { Event, Selection, Unplayable }
-import ./scene { deed_of }
-import ./shelf { span_of }
+import ./scene { Scene, deed_of }
+import ./shelf { listed, nowhere, span_of }
 import ./tape { Stop, Tape, latest_is_latest }
 
-// The tape starts afresh once it's this much larger than the document, which takes about half a
+// The tape starts afresh once it's this much larger than the project, which takes about half a
 // million events. A seek to before that starts from a checkpoint.
 const default_tape_allowance = 4 << 20
 
@@ -28,7 +28,7 @@ pub type Player {
   claim @tape.first_position > 0 or @tape.latest_before() == Int.min_value()
 
 // Opens a recording, before its first event. A few bytes can stand for gigabytes of text, so
-// max_size says how large the document may get.
+// max_size says how large all the texts together may get.
 pub fn Player.new(recording: [u8], max_size: Size) -> Player fails Unplayable {
   claim if succeeds { result.position == 0 and result.max_size() == max_size }
   claim if succeeds { result.decoder.recording_size() == recording.size }
@@ -79,7 +79,7 @@ pub fn Player.checkpoints(self) -> List<Int> {
   @decoder.segments.map(segment => segment.first_event)
 }
 
-// The document after the events that have been played.
+// The open file's text after the events that have been played. It's empty if none is open.
 pub fn Player.document(self) -> Text {
   claim result.bytes == @content() and result.size <= @max_size()
   claim never panics
@@ -95,6 +95,51 @@ pub fn Player.selection(self) -> Selection {
 
   @tape.selection()
 }
+
+// The files' names, in byte order.
+pub fn Player.names(self) -> List<Text> {
+  claim every name: Text { result.has(name) == (@scene().file(name) is not none) }
+  claim result.is_sorted()
+  claim never panics
+  claim terminates
+
+  listed(@tape.log.project.shelf.names)
+}
+
+// The open file's name.
+pub fn Player.open_file(self) -> Text? {
+  claim result == @scene().open_name()
+  claim never panics
+  claim terminates
+
+  if @tape.open() == nowhere { none } else { @tape.log.project.shelf.name_in(@tape.open()) }
+}
+
+pub fn Player.text_of(self, name: Str) -> Text? {
+  claim result?.bytes == @scene().file(name)?.text
+  claim never panics
+  claim terminates
+
+  slot = @tape.log.project.shelf.slot_of(name)
+  if slot == nowhere { none } else { @tape.text(slot) }
+}
+
+pub fn Player.selection_of(self, name: Str) -> Selection? {
+  claim (result is none) == (@scene().file(name) is none)
+  claim if result is some(selection) { @scene().file(name)?.span == span_of(selection) }
+  claim never panics
+  claim terminates
+
+  slot = @tape.log.project.shelf.slot_of(name)
+  if slot == nowhere { return none }
+  if slot == @tape.open() {
+    @tape.selection()
+  } else {
+    @tape.log.project.document_in(slot).selection
+  }
+}
+
+pub spec fn Player.scene(self) -> Scene { @stop_at(@position).scene }
 
 pub spec fn Player.content(self) -> [u8] { @stop_at(@position).scene.text }
 

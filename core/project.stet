@@ -1,7 +1,8 @@
 // The files that are being edited. The open one is kept apart, so that an edit needn't look for it.
-import ./backdrop { Backdrop }
-import ./document { Document }
-import ./scene { Scene, scene_of, spliced_in }
+import ./backdrop { Span }
+import ./document { Document, is_within }
+import ./event { File, Refusal }
+import ./scene { Scene, file_fits_slot, scene_of, spliced_in, turning_keeps_files }
 import ./shelf { Shelf, Slot, nowhere, span_of }
 
 // When no file is open, the document is empty.
@@ -20,6 +21,20 @@ pub fn Project.of(take document: Document) -> Project {
   shelf.set_name(1, "main")
   shelf.set_open(1)
   Project { document, shelf }
+}
+
+// The first file is open.
+pub fn Project.of_files(files: [File]) -> Project fails Refusal {
+  claim if succeeds { result.scene().is_valid() }
+
+  var project = Project {}
+  for i, file in files {
+    project.shelf.check_free(file.name)
+    project.put(Slot.of(i + 1) else fail :too_many_files, file.name, Document(file.text))
+  }
+
+  if files.size > 0 { project.turn_to(1) }
+  project
 }
 
 pub fn Project.has_open(self) -> Bool { @shelf.open != nowhere }
@@ -53,4 +68,72 @@ pub inline fn Project.replace_in(edit self, slot: Slot, from: Size, to: Size, te
   } else {
     @shelf.replace_in(slot, from, to, text)
   }
+}
+
+// Closes the open file, and opens the one in a slot.
+fn Project.turn_to(edit self, slot: Slot) {
+  proved require @scene().is_valid(), slot == nowhere or @shelf.backdrop.names[slot] != ""
+  claim @scene() == (old self).scene().turned_to(slot) and @scene().is_valid()
+  claim never panics
+  claim terminates
+
+  proof turning_keeps_files(@scene(), slot)
+  @shelf.exchange(@shelf.open, edit @document)
+  @shelf.exchange(slot, edit @document)
+  @shelf.set_open(slot)
+}
+
+// Puts a file in a slot that isn't open, or empties the slot if the name is empty.
+fn Project.put(edit self, slot: Slot, name: Str, take document: Document) {
+  spec text = (old document).content()
+  spec span = span_of(old document.selection)
+
+  proved require @scene().is_valid(), slot != nowhere, slot != @shelf.open
+  proved require is_utf8(text), is_within(document.selection, text)
+  proved require @shelf.backdrop.is_free(name) or (name == "" and text.size == 0)
+  claim @scene() == (old self).scene().with_file(slot, name, text, span) and @scene().is_valid()
+  claim never panics
+  claim terminates
+
+  proof file_fits_slot(@scene(), slot, name, text, span)
+  var exchanged = take document
+  @shelf.set_name(slot, name)
+  @shelf.exchange(slot, edit exchanged)
+}
+
+// What a checkpoint has in a slot. It's vacant if the name is empty.
+pub data Occupant { slot: Slot, name: Text, document: Document }
+
+pub spec fn Occupant.is_valid(self) -> Bool {
+  text = @document.content()
+  @slot != nowhere and is_utf8(text) and is_within(@document.selection, text)
+}
+
+// Replaces what some slots have, and opens one. If a packer couldn't have made the project that
+// results, it stops partway and returns false.
+pub fn Project.revise(edit self, take files: List<Occupant>, open: Slot) -> Bool {
+  proved require @scene().is_valid(), every file in files { file.is_valid() }
+  claim @scene().is_valid()
+  claim never panics
+  claim terminates
+
+  // They're all emptied first, since two files may have swapped names.
+  @turn_to(nowhere)
+  for file in files {
+    invariant @scene().is_valid() and not @has_open()
+
+    @put(file.slot, "", Document(""))
+  }
+
+  for Occupant { slot, name, document } in take files {
+    invariant @scene().is_valid() and not @has_open()
+
+    if name.is_empty() { continue }
+    @shelf.check_free(name) catch _ { return false }
+    @put(slot, name, document)
+  }
+
+  if open != nowhere and @shelf.name_in(open).is_empty() { return false }
+  @turn_to(open)
+  true
 }

@@ -8,6 +8,8 @@ import ./shelf { max_files, nowhere }
 // The open file's text and selection, and the rest of the project.
 pub spec data Scene { text: List<u8>, anchor: Int, head: Int, backdrop: Backdrop }
 
+pub spec data Sheet { text: List<u8>, span: Span }
+
 // An action, with its text as bytes.
 pub spec type Deed =
   | insert(at: Int, text: List<u8>)
@@ -48,6 +50,16 @@ pub spec fn Scene.text_in(self, slot: Int) -> [u8] {
 
 pub spec fn Scene.span_in(self, slot: Int) -> Span {
   if slot == @backdrop.open { @span() } else { @backdrop.span_in(slot) }
+}
+
+// The text and selection of the file with this name.
+pub spec fn Scene.file(self, name: Text) -> Sheet? {
+  slot = @backdrop.slot_of(name)
+  if slot == nowhere { none } else { Sheet { text: @text_in(slot), span: @span_in(slot) } }
+}
+
+pub spec fn Scene.open_name(self) -> Text? {
+  if @has_open() { @backdrop.name_in(@backdrop.open) } else { none }
 }
 
 // Whether it's the same as another, apart from its `texts`.
@@ -105,6 +117,22 @@ pub spec fn Scene.spliced(self, from: Int, to: Int, added: [u8]) -> Scene {
   Scene { ..self, text: @text[..from] + added + @text[to..], anchor: cursor, head: cursor }
 }
 
+// Closes the open file, and opens the one in a slot.
+pub spec fn Scene.turned_to(self, slot: Int) -> Scene {
+  closed = @backdrop.with_text(@backdrop.open, @text, @span())
+  Scene {
+    text: closed.text_in(slot),
+    anchor: closed.span_in(slot).anchor,
+    head: closed.span_in(slot).head,
+    backdrop: Backdrop { ..closed.with_text(slot, [], Span {}), open: slot },
+  }
+}
+
+// Puts a file in a slot that isn't open, or empties the slot if the name is empty.
+pub spec fn Scene.with_file(self, slot: Int, name: Text, text: [u8], span: Span) -> Scene {
+  Scene { ..self, backdrop: @backdrop.with_name(slot, name).with_text(slot, text, span) }
+}
+
 // Replaces a range of the text in one slot.
 pub spec fn spliced_in(
   texts: [List<u8>],
@@ -123,6 +151,28 @@ pub proof fn scene_stays_sound(scene: Scene, deed: Deed, max_size: Int) {
   claim scene.after(deed).is_sound(max_size)
 
   if deed is :insert(at, text) { splice_is_utf8(scene.text, at, at, text) }
+}
+
+pub proof fn turning_keeps_files(scene: Scene, slot: Int) {
+  spec turned = scene.turned_to(slot)
+
+  require scene.is_valid(), slot == nowhere or scene.backdrop.name_in(slot) != ""
+
+  claim turned.is_valid()
+  claim turned.size() == scene.size()
+  claim turned.texts() == scene.texts()
+}
+
+pub proof fn file_fits_slot(scene: Scene, slot: Int, name: Text, text: [u8], span: Span) {
+  spec after = scene.with_file(slot, name, text, span)
+
+  require scene.is_valid(), nowhere < slot <= max_files, slot != scene.backdrop.open
+  require is_utf8(text), is_position(text, span.anchor), is_position(text, span.head)
+  require scene.backdrop.is_free(name) or (name == "" and text.size == 0)
+
+  claim after.is_valid()
+  claim after.size() == scene.size() - scene.text_in(slot).size + text.size
+  claim after.texts() == with_item(scene.texts(), slot, text)
 }
 
 proof fn splice_is_utf8(text: [u8], from: Int, to: Int, added: [u8]) {

@@ -3,9 +3,10 @@
 // A file keeps one numbered slot for as long as it exists, so a recording can refer to it by that.
 import ./backdrop { Backdrop, Span, total_size_is_bounded }
 import ./document { Document }
-import ./event { Selection }
+import ./event { Refusal, Selection }
 
 pub const max_files = 1000
+pub const max_name_size = 255
 
 pub type Slot = Int where 0 <= it <= max_files
 
@@ -17,7 +18,7 @@ const blank = Document("")
 // The lists only go as far as the last slot that has been used.
 pub type Shelf {
   pub readonly open: Slot = nowhere,
-  names: List<Text> = [""],
+  pub readonly names: List<Text> = [""],
   slots: Map<Text, Slot> = Map(),
   documents: List<Document> = [],
 
@@ -94,6 +95,14 @@ pub fn Shelf.vacancy(self) -> Slot {
   if slot <= max_files { slot } else { nowhere }
 }
 
+// Checks that a file could be given this name.
+pub fn Shelf.check_free(self, name: Str) fails Refusal {
+  claim succeeds == @backdrop.is_free(name)
+
+  if not (1 <= name.size <= max_name_size) { fail :bad_name(name) }
+  if @slot_of(name) != nowhere { fail :name_taken(name) }
+}
+
 // An empty name leaves the slot vacant.
 pub fn Shelf.set_name(edit self, slot: Slot, name: Str) {
   proved require slot != nowhere
@@ -165,4 +174,14 @@ pub fn Shelf.matches(self, other: Shelf) -> Bool {
   }
 
   @open == other.open
+}
+
+// The names in some slots, in byte order.
+pub fn listed(names: [Text]) -> List<Text> {
+  claim every name: Text { result.has(name) == (name != "" and names.has(name)) }
+  claim result.is_sorted()
+
+  var used = names.filter(name => name != "")
+  used.sort()
+  used
 }

@@ -135,7 +135,7 @@ test "playing refuses a checkpoint that's made from the last one by other edits"
   start = "a document that's long enough to refer to"
   var other = Session(start)
   for time in 1..=4 { other.add(10 * time, :insert(1, "{time}")) }
-  recording = forged(3, [parts_of(counting(start).packed([2]))[0], parts_of(other.packed([2]))[1]])
+  recording = forged(4, [parts_of(counting(start).packed([2]))[0], parts_of(other.packed([2]))[1]])
   expect verify(recording, max_size) fails :damaged
 
   // A seek trusts it, and doesn't decode the events before it.

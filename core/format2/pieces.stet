@@ -20,6 +20,8 @@ pub type Source = fresh | history | document | last_deletion | itself | within_d
 // `place` is where it starts in the history, the document, the text so far or the deletion.
 pub data Piece { source: Source, size: Size, place: Size = 0 }
 
+pub fn size_of(pieces: [Piece]) -> Int { pieces.sum(piece => Int(piece.size)) }
+
 pub type Pieces {
   last_deletion: List<u8> = [],
   last_source: Source = :fresh,
@@ -96,7 +98,7 @@ fn add_fresh(edit history: List<u8>, text: [u8], edit pieces: List<Piece>) {
 
 // Writes the pieces of a text whose size the reader knows.
 pub simd fn Pieces.write(edit self, edit channel: any Channel, pieces: [Piece]) {
-  var left = pieces.sum(piece => Int(piece.size))
+  var left = size_of(pieces)
   for piece in pieces {
     _ = @code(edit channel, left, piece) catch _ { panic("any piece can be written") }
     left -= piece.size

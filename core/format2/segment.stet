@@ -1,5 +1,6 @@
-// A segment's stream in format 2, and in format 3, which only adds a kind of piece. Each sort of
-// thing has a stream of its own inside it, so that a tight loop can read many at once.
+// A segment's stream in formats 2 to 4. Format 3 only adds a kind of piece, and format 4 only adds
+// ways to speak of other files. Each sort of thing has a stream of its own inside it, so that a
+// tight loop can read many at once.
 //
 //   varint  twice the number of bytes that it adds to the history, plus 1 if it continues a chain
 //   varint  the time that its first pause counts from, zigzag encoded
@@ -17,19 +18,22 @@ import ../container { Segment, are_in_order }
 import ../document { Document }
 import ../event { Event, Unplayable }
 import ../project { Project }
+import ../shelf { Slot, max_files, max_name_size }
 import ../tape { Tape }
+import ./checkpoints { Checkpoint, Outline }
 import ./origins { origins }
 import ./pauses { PauseReader }
-import ./pieces { Piece, plan }
+import ./pieces { Piece, size_of }
 import ./repeats { Index }
 import ./steps { StepReader, StepWriter }
 import ./symbols { SymbolReader }
 import ./words { WordReader, WordWriter, empty_text, max_ratio }
 
-// A document that's smaller than this takes less room than references to its parts would.
+// A project that's smaller than this takes less room than references to its parts would.
 const min_chained_size = 16
 
-// No checkpoint in a chain is more than this many times as large as a later one.
+// The texts of a checkpoint are at most this many times as large as the texts and names of any
+// later one in its chain.
 const max_shrinking = 2
 
 pub type SegmentWriter {
@@ -43,29 +47,43 @@ pub type SegmentWriter {
   history_start: Size = 1,
   first_typed: Size,
 
-  // The size of its checkpoint, and of the largest in the chain.
-  checkpoint_size: Size,
+  // Its checkpoint, and the size of the texts of the largest in the chain.
+  outline: Outline,
   largest_size: Size,
 
   // How many bytes of history would take as long to read as the chain's checkpoints.
   checkpoints_effort: Int = 0,
 }
 
-// Starts a chain with a checkpoint of the whole document.
-pub fn SegmentWriter.new(document: Document, start_time: Int, latest_time: Int) -> SegmentWriter {
+// Starts a chain with a checkpoint of the whole project.
+pub fn SegmentWriter.new(project: Project, start_time: Int, latest_time: Int) -> SegmentWriter {
   claim result.steps.added() == 0 and result.steps.latest_time == latest_time
 
-  var history = empty_text(), index = Index(), words = WordWriter(), pieces = List<Piece>()
-  plan(edit index, edit history, document.text(), 0, edit pieces)
+  var history = empty_text(), index = Index(), words = WordWriter(), outline = Outline()
+  var texts = Map<Slot, List<Piece>>()
+  for slot in 0..project.shelf.end() {
+    size = project.document_in(slot).size()
+    if size > 0 { texts[slot] = [Piece { source: :fresh, size }] }
+  }
+
+  checkpoint = outline.advance(project, texts, edit index, edit history)
   words.catch_up(history)
   SegmentWriter {
     first_typed: history.size,
     history,
     index,
     words,
-    steps: StepWriter(pieces, document.selection, start_time, latest_time),
-    checkpoint_size: document.size(),
-    largest_size: document.size(),
+    steps: StepWriter(checkpoint, project, start_time, latest_time),
+    outline,
+    largest_size: project.size(),
+    checkpoints_effort: effort_of(checkpoint),
+  }
+}
+
+fn effort_of(checkpoint: Checkpoint) -> Int {
+  256 + match checkpoint {
+    :open_file(revision) => size_of(revision.text) / 64
+    :files(_, revisions) => revisions.sum(revision => 32 + size_of(revision.text) / 64)
   }
 }
 
@@ -83,49 +101,39 @@ pub fn SegmentWriter.preview(self) -> List<u8> {
 }
 
 // Returns the stream, and starts the next segment.
-pub fn SegmentWriter.finish(edit self, document: Document) -> List<u8> {
+pub fn SegmentWriter.finish(edit self, project: Project) -> List<u8> {
   claim @steps.added() == 0 and @steps.latest_time == old @steps.latest_time
 
   @steps.end_block(edit @history)
   text = @words.finish(edit @history)
   stream = @stream_of(@history.size, text, @steps)
-  @checkpoints_effort += 256 + @checkpoint_size / 64
-  if @can_chain(document.size()) {
-    @continue_chain(document)
+  if @can_chain(project.size() + Outline().new_names_size(project)) {
+    @continue_chain(project)
   } else {
-    self = SegmentWriter(document, @steps.last_time, @steps.latest_time)
+    self = SegmentWriter(project, @steps.last_time, @steps.latest_time)
   }
 
   stream
 }
 
-// A chain ends before reading it would take much longer than reading the document alone.
+// A chain ends before reading it would take much longer than reading a new one, which would start
+// with `size` bytes of texts and names.
 fn SegmentWriter.can_chain(self, size: Size) -> Bool {
   size >= min_chained_size
     and max_shrinking * size >= @largest_size
     and @history.size + @checkpoints_effort <= 4 * size + (1 << 16)
 }
 
-fn SegmentWriter.continue_chain(edit self, document: Document) {
+fn SegmentWriter.continue_chain(edit self, project: Project) {
   claim @steps.added() == 0 and @steps.latest_time == old @steps.latest_time
 
   @history_start = @history.size
-  var pieces = List<Piece>(), text = List<u8>(), at = 0
-  for piece in origins(@checkpoint_size, @first_typed, @steps.edits) {
-    if piece.source is :fresh {
-      text.clear()
-      document.copy_to(at, at + piece.size, edit text)
-      plan(edit @index, edit @history, text, at, edit pieces)
-    } else {
-      pieces.push(piece)
-    }
-
-    at += piece.size
-  }
-
-  @steps = StepWriter(pieces, document.selection, @steps.last_time, @steps.latest_time)
+  texts = origins(slot => @outline.size_in(slot), @first_typed, @steps.edits)
+  checkpoint = @outline.advance(project, texts, edit @index, edit @history)
+  @steps = StepWriter(checkpoint, project, @steps.last_time, @steps.latest_time)
   (@continues_chain, @first_typed) = (true, @history.size)
-  (@checkpoint_size, @largest_size) = (document.size(), max(@largest_size, document.size()))
+  @largest_size = max(@largest_size, project.size())
+  @checkpoints_effort += effort_of(checkpoint)
 }
 
 fn SegmentWriter.stream_of(self, history_end: Size, text: [u8], steps: StepWriter) -> List<u8> {
@@ -205,6 +213,7 @@ type Chain {
   checkpoint: Project = Project.of(Document("")),
   checkpoint_segment: Int? = none,
 }
+  claim @checkpoint.scene().is_valid()
   claim @history_starts.size > 0 and @history_starts[@history_starts.size - 1] == @words.size
   claim every start in @history_starts { start <= @words.size }
   claim every i in 1..@history_starts.size { @history_starts[i - 1] <= @history_starts[i] }
@@ -334,8 +343,8 @@ fn Chain.read(
   }
 
   for segment in first..last {
-    // max_size is only about the document that's asked for.
-    limit = min(max_shrinking * max_size, Size.largest())
+    // max_size is only about the project that's asked for.
+    limit = min(max_shrinking * (max_size + max_files * max_name_size), Size.largest())
     _ = @read_next(recording, segments, segment, limit) catch :too_large(_) {
       fail :too_large(max_size)
     }
@@ -376,7 +385,10 @@ fn Chain.read_next(
   channel = SymbolReader(parts.symbols, parts.digits)
   (start, end) = (@history_starts[link], @history_starts[link + 1])
   var steps = StepReader(channel, @words.padded, start, end, max_size)
-  @checkpoint = Project.of(steps.read_checkpoint(@words.padded, @checkpoint.document))
+
+  // A failure can leave the checkpoint partly changed.
+  @checkpoint_segment = none
+  steps.read_checkpoint(@words.padded, edit @checkpoint)
   @checkpoint_segment = segment
   (steps, parts)
 }

@@ -77,31 +77,6 @@ pub fn StepReader.new(
   }
 }
 
-// Reads the checkpoint that the steps start from. Its pieces may come from the `previous` one.
-pub simd fn StepReader.read_checkpoint(edit self, history: [u8], previous: Document) -> Document
-    fails Unplayable {
-  require @history_end <= history.size
-  claim if (old self).is_for(history) { @is_for(history) }
-  claim if succeeds { is_sound(result, @max_size) }
-  claim never panics
-  claim terminates
-
-  size = @model.code_paste_size(edit @channel, 0)
-  anchor = @model.code_paste_size(edit @channel, 0)
-  head = @model.code_paste_size(edit @channel, 0)
-  if @channel.is_lost() { fail :damaged }
-  if size > @max_size { fail :too_large(@max_size) }
-  bytes = @model.pieces.read(edit @channel, previous, history[..@history_end], edit @used, size)
-  var document = Document.of(bytes.into_text() else fail :damaged)
-  document.check(:select(anchor, head)) catch _ { fail :damaged }
-  document.select(Selection { anchor, head })
-
-  // Stating the parts makes the proof quicker.
-  prove is_utf8(document.content()) and document.content().size == size
-  prove is_position(document.content(), anchor) and is_position(document.content(), head)
-  document
-}
-
 // Decodes the marks of a block of up to `limit` events. If it fails, the block has those before
 // that. The history has to have 32 bytes after its end.
 pub simd fn StepReader.read_block(

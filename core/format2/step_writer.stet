@@ -31,6 +31,7 @@ pub type StepWriter {
   erased: Int = 0,
 
   // Where the latest stretch of typing began, and how many bytes of it have been written.
+  open: Slot,
   typed_at: Size = 0,
   typed_size: Size = 0,
 
@@ -44,10 +45,10 @@ pub type StepWriter {
   pub readonly fresh_size: Size = 0,
 }
 
-// Starts with a checkpoint, whose text is made of the pieces.
+// Starts with a checkpoint of the project.
 pub fn StepWriter.new(
-  pieces: [Piece],
-  selection: Selection,
+  checkpoint: Checkpoint,
+  project: Project,
   start_time: Int,
   latest_time: Int,
 ) -> StepWriter {
@@ -57,14 +58,11 @@ pub fn StepWriter.new(
     start_time,
     last_time: start_time,
     latest_time,
-    typed_at: selection.head,
+    open: project.shelf.open,
+    typed_at: project.document.selection.head,
   }
 
-  for number in [pieces.sum(piece => Int(piece.size)), selection.anchor, selection.head] {
-    _ = writer.model.code_paste_size(edit writer.channel, number)
-  }
-
-  writer.model.pieces.write(edit writer.channel, pieces)
+  writer.write_checkpoint(checkpoint)
   writer
 }
 
@@ -172,7 +170,7 @@ inline fn StepWriter.end_typing(edit self) {
 
 // Takes note that a range was replaced by `added` bytes that were typed.
 simd fn StepWriter.note_edit(edit self, from: Size, to: Size, added: Size) {
-  @edits.push(Edit { from, to, piece: Piece { source: :fresh, size: added } })
+  @edits.push(Edit { slot: @open, from, to, piece: Piece { source: :fresh, size: added } })
   @model.jumps.note_edit(from, to, added)
   (@typed_at, @typed_size) = (from + added, 0)
 }
@@ -228,7 +226,7 @@ simd fn StepWriter.write_insertion(
   @model.pieces.write(edit @channel, pieces)
   @model.jumps.note_edit(at, at, text.size)
   for piece in pieces {
-    @edits.push(Edit { from: @typed_at, to: @typed_at, piece })
+    @edits.push(Edit { slot: @open, from: @typed_at, to: @typed_at, piece })
     @typed_at += piece.size
   }
 

@@ -2,10 +2,10 @@
 // whatever ends the run. The keys themselves are the next bytes of the history.
 import ../block { block_size }
 import ./jumps { Jumps, Purpose }
-import ./pieces { Pieces }
+import ./pieces { Pieces, size_of }
 import ./symbols { Channel, Shares, code_number, symbol_count }
 
-part step_reader, step_writer
+part checkpoint_steps, step_reader, step_writer
 
 // An insertion of up to this many bytes is a keystroke, or an editor's response to one.
 const max_burst = 24
@@ -35,6 +35,8 @@ type Model {
   endings: [Shares; Ending.all.size] = [Shares(); Ending.all.size],
   key_counts: [Shares; Ending.all.size] = [Shares(); Ending.all.size],
   sizes: [Shares; Ending.all.size] = [Shares(); Ending.all.size],
+  slots: Shares = Shares(),
+  name_sizes: Shares = Shares(),
   jumps: Jumps = Jumps(),
   pieces: Pieces = Pieces(),
 }
@@ -53,6 +55,14 @@ inline fn Model.code_key_count(edit self, edit channel: any Channel, wanted: Int
 
 inline fn Model.code_paste_size(edit self, edit channel: any Channel, wanted: Int) -> Int {
   code_number(edit channel, edit @sizes[Int(Ending.paste)], wanted)
+}
+
+fn Model.code_slot(edit self, edit channel: any Channel, wanted: Int) -> Int {
+  code_number(edit channel, edit @slots, wanted)
+}
+
+fn Model.code_name_size(edit self, edit channel: any Channel, wanted: Int) -> Int {
+  code_number(edit channel, edit @name_sizes, wanted)
 }
 
 // The size of a burst, or how many keys were erased. It's from 1 to block_size.

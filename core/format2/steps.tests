@@ -1,27 +1,32 @@
 import ../../tests/sessions { Delay, Gesture, Session, session_of }
-import ../project { Project }
 import ./pauses { PauseReader }
+
+fn writer_of(project: Project, text: [Piece]) -> StepWriter {
+  revision = Revision { slot: 1, text, selection: Selection {} }
+  StepWriter(:open_file(revision), project, 0, Int.min_value())
+}
+
+fn tape_of(edit reader: StepReader, history: [u8]) -> Tape {
+  var project = Project.of(Document(""))
+  reader.read_checkpoint(history, edit project)
+  Tape(project, 0, Int.min_value(), proof_only(reader.max_size))
+}
 
 // Writes a session's steps, with its history left as it is, and plays them from a tape.
 fn expect_round_trip(session: Session) {
-  var document = Document(session.states[0].text), history = List<u8>(), index = Index()
+  var project = Project.of(Document(session.states[0].text)), history = List<u8>(), index = Index()
   var pieces = List<Piece>()
   plan(edit index, edit history, session.states[0].text, 0, edit pieces)
-  var writer = StepWriter(pieces, document.selection, 0, Int.min_value())
+  var writer = writer_of(project, pieces)
   for event in session.events {
-    writer.add(edit history, edit index, document, event)
-    document.apply(event.action)
+    writer.add(edit history, edit index, project.document, event)
+    project.document.apply(event.action)
   }
 
   writer.end_block(edit history)
   channel = SymbolReader(writer.channel.symbol_bytes(), writer.channel.digit_bytes())
   var reader = StepReader(channel, history, 0, history.size, 1 << 20)
-  var tape = Tape(
-    Project.of(reader.read_checkpoint(history, Document(""))),
-    0,
-    Int.min_value(),
-    proof_only(1 << 20),
-  )
+  var tape = tape_of(edit reader, history)
   var pauses = PauseReader(writer.pauses.bytes())
   history.grow_by(32, 0)
   while tape.end_position() < session.events.size {
@@ -57,21 +62,20 @@ test "keys and backspaces read back, wherever a block ends among them" {
 // A tape keeps all of a block's pastes, so a forger could use one to fill the memory.
 test "a block that should have ended is refused before it pastes more" {
   text = "ab".repeat(5000)
-  var document = Document(""), history = List<u8>(), index = Index()
-  var writer = StepWriter([], document.selection, 0, Int.min_value())
+  var project = Project.of(Document("")), history = List<u8>(), index = Index()
+  var writer = writer_of(project, [])
   for _ in 0..100 {
     for action in [Action.insert(0, text), :delete(0, text.size)] {
       writer.work = 0
-      writer.add(edit history, edit index, document, Event { time: 0, action })
-      document.apply(action)
+      writer.add(edit history, edit index, project.document, Event { time: 0, action })
+      project.document.apply(action)
     }
   }
 
   writer.end_block(edit history)
   channel = SymbolReader(writer.channel.symbol_bytes(), writer.channel.digit_bytes())
   var reader = StepReader(channel, history, 0, history.size, text.size), block = Block {}
-  var tape =
-    Tape(Project.of(reader.read_checkpoint(history, document)), 0, 0, proof_only(text.size))
+  var tape = tape_of(edit reader, history)
   history.grow_by(32, 0)
   tape.begin_block(edit block)
   expect reader.read_block(edit tape, edit block, block_size, history) fails :damaged
