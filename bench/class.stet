@@ -94,6 +94,7 @@ fn Totals.watch(edit self, edit player: Player) {
     seen = match event.action {
       :insert(at, text) => at + text.size + Int(text.get(0) else 0)
       :delete(from, to) | :select(from, to) => from + 2 * to
+      else => panic("the students only edit one file")
     }
 
     @note(event.time +% seen)

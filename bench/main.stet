@@ -66,6 +66,7 @@ fn plain_log(events: [Event]) -> List<u8> {
       :insert(at, text) => (0, at - cursor, text.size, at + text.size)
       :delete(from, to) => (1, to - cursor, to - from, from)
       :select(anchor, head) => (2, head - cursor, head - anchor, head)
+      else => panic("the student only edits one file")
     }
 
     leb128.put_zigzag(edit log, event.time - time)

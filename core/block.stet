@@ -11,12 +11,15 @@ pub const backspace_mark: u8 = 0x80
 // These each come with two numbers, and an insertion comes with its text too.
 pub const insertion_mark: u8 = 0x81
 pub const deletion_mark: u8 = 0x82
-pub const selection_mark: u8 = 0x83
+pub const selection_mark: u8 = 0x84
 
 // These are selections too, but have rhythms of their own: one key moved the cursor, or the editor
 // reported it where it already was.
-pub const arrow_mark: u8 = 0x84
-pub const echo_mark: u8 = 0x85
+pub const arrow_mark: u8 = 0x85
+pub const echo_mark: u8 = 0x86
+
+// A file was created, opened, renamed or removed.
+pub const file_mark: u8 = 0x83
 
 pub type Count = Int where 0 <= it <= block_size
 

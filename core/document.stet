@@ -291,11 +291,13 @@ pub spec fn is_position(text: [u8], at: Int) -> Bool {
   at == text.size or (0 <= at < text.size and (text[at] <= 0x7f or text[at] >= 0xc0))
 }
 
+// Whether an action is an edit that can be made to a text.
 pub spec fn fits(text: [u8], action: Action) -> Bool {
   match action {
     :insert(at, _) => is_position(text, at)
     :delete(from, to) => from <= to and is_position(text, from) and is_position(text, to)
     :select(anchor, head) => is_position(text, anchor) and is_position(text, head)
+    else => false
   }
 }
 
@@ -305,7 +307,7 @@ pub spec fn edited(text: [u8], action: Action) -> [u8] {
   match action {
     :insert(at, added) => text[..at] + added.bytes + text[at..]
     :delete(from, to) => text[..from] + text[to..]
-    :select(_, _) => text
+    else => text
   }
 }
 
@@ -316,6 +318,7 @@ pub spec fn is_left_by(selection: Selection, action: Action) -> Bool {
     :insert(at, added) => selection.anchor == at + added.size and selection.head == at + added.size
     :delete(from, _) => selection.anchor == from and selection.head == from
     :select(anchor, head) => selection.anchor == anchor and selection.head == head
+    else => false
   }
 }
 
@@ -325,6 +328,7 @@ pub spec fn is_within(selection: Selection, text: [u8]) -> Bool {
 }
 
 pub inline fn Document.check(self, action: Action) fails Refusal {
+  proved require action.is_edit()
   claim succeeds == fits(@content(), action)
 
   match action {
@@ -338,6 +342,7 @@ pub inline fn Document.check(self, action: Action) fails Refusal {
       @check_position(anchor)
       @check_position(head)
     }
+    else => never
   }
 }
 
@@ -364,6 +369,7 @@ pub fn Document.apply(edit self, action: Action) {
       @selection = Selection { anchor: from, head: from }
     }
     :select(anchor, head) => @selection = Selection { anchor, head }
+    else => never
   }
 }
 
@@ -397,7 +403,7 @@ pub fn Document.work_of(self, action: Action) -> Int {
   match action {
     :insert(at, text) => (at - @gap_start).abs() + text.size
     :delete(from, to) => (to - @gap_start).abs() + (to - from)
-    :select(_, _) => 0
+    else => 0
   }
 }
 

@@ -5,16 +5,20 @@
 part of tape
 
 import ./block { Block, block_size }
+import ./entry { footprint_of, relabeling }
+import ./event { Action }
 import ./frames {
   backspaces_extend_film, event_extends_film, films_join, keys_extend_film, with_backspaces,
   with_event, with_keys,
 }
+import ./project { file_action_is_splice }
 
 // Whether a block has been begun, and not yet ended.
 pub spec fn Tape.is_open(self) -> Bool {
   @draft[0] == @frames[@marks.size]
     and last_of(@draft).pair_end == @pairs.size
     and last_of(@draft).text_end == @texts.size
+    and last_of(@draft).entry_end == @entries.size
     and @times.size() == @marks.size
     and @log.applied == @log.count()
     and @block + 1 < @starts.size
@@ -68,6 +72,9 @@ pub fn Tape.forget(edit self) {
   @marks.clear()
   @pairs.clear()
   @texts.clear()
+  @entries.clear()
+  @entries_footprint = 0
+  @labels.forget()
   @times.forget()
   @log.forget()
   @playhead = Cursor {
@@ -96,6 +103,7 @@ pub fn Tape.begin_block(edit self, edit block: Block) {
     mark: @marks.size,
     pair: @pairs.size,
     text: @texts.size,
+    entry: @entries.size,
     open: @log.project.shelf.open,
     selection: @log.project.document.selection,
     clock: @times.end(),
@@ -206,9 +214,36 @@ pub inline fn Tape.add_selection(edit self, edit block: Block, to: Selection, ma
   @draft = proof_only(with_event(@draft, mark, deed))
 }
 
+// Unlike the others, this one changes the project too.
+pub fn Tape.add_file_action(edit self, edit block: Block, take action: Action) {
+  spec deed = deed_of(old action)
+
+  proved require @can_add(block, deed), @is_caught_up(), not action.is_edit()
+  claim @is_drafting(block) and block.count == old block.count + 1 and @is_caught_up()
+  claim never panics
+  claim terminates
+
+  proof draft_is_sound(self)
+  proof file_action_is_splice(@log.project, action)
+  project = @log.project
+  (slot, removed) = (project.slot_for(action), project.size_removed_by(action))
+  (relabeled, label) = relabeling(project, action)
+
+  // No memory holds as much as the limit, but a proof can't know that.
+  @entries_footprint = min(@entries_footprint + footprint_of(action, label), Size.largest())
+  @labels.add(relabeled, label)
+  @log.apply(action)
+  (open, selection) = (@log.project.shelf.open, @log.project.document.selection)
+  @entries.push(Entry { action, slot, removed, open, selection })
+  block.add(file_mark)
+  proof event_is_added(old self, @lists(), file_mark, deed)
+  @draft = proof_only(with_event(@draft, file_mark, deed))
+}
+
 // `lists` are the tape's, with what the event needs added to them.
 proof fn event_is_added(tape: Tape, lists: Lists, mark: u8, deed: Deed) {
   require tape.pairs.is_prefix_of(lists.pairs), tape.texts.is_prefix_of(lists.texts)
+  require tape.entries.is_prefix_of(lists.entries), tape.labels.versions.is_prefix_of(lists.labels)
   require lists.max_size == tape.max_size, tape.drafted().allows(deed, tape.max_size)
   require last_of(tape.draft).reads(mark, deed, lists)
   claim is_film(tape.frames, lists) and is_film(with_event(tape.draft, mark, deed), lists)
@@ -250,12 +285,7 @@ pub simd fn Tape.end_block(edit self, block: Block, time_limit: Int) {
 
   @times.add(block.pauses[..block.count], time_limit)
   count = @times.size() - @marks.size
-  proof films_join(@frames, @draft, count, Lists {
-    pairs: @pairs,
-    texts: @texts,
-    max_size: @max_size,
-  })
-
+  proof films_join(@frames, @draft, count, (old self).lists())
   @frames = proof_only(@frames + @draft[1..1 + count])
   @marks.extend(block.marks[..count])
 }

@@ -4,6 +4,13 @@ pub type Action =
   | insert(at: Int, text: Text)
   | delete(from: Int, to: Int)
   | select(anchor: Int, head: Int)
+  | create(name: Text, text: Text)  // This doesn't open the file.
+  | open(name: Text)
+  | rename(from: Text, to: Text)
+  | remove(name: Text)
+
+// Whether it acts on the open file.
+pub fn Action.is_edit(self) -> Bool { self is :insert(_, _) | :delete(_, _) | :select(_, _) }
 
 // The time can be in any unit, and from any starting point.
 pub data Event { time: Int, action: Action }
@@ -21,6 +28,7 @@ pub type Refusal =
   | backward_range(from: Int, to: Int)
   | bad_name(name: Text)
   | name_taken(name: Text)
+  | no_such_file(name: Text)
   | too_many_files
   | no_file_open
 
@@ -33,6 +41,7 @@ Refusal is Shown {
       :backward_range(from, to) => "the deletion from {from} to {to} ends before it starts"
       :bad_name(name) => "a name has to have 1 to 255 bytes, and this one has {name.size}"
       :name_taken(name) => "there's already a file named {name}"
+      :no_such_file(name) => "there's no file named {name}"
       :too_many_files => "a project can't have more than 1,000 files"
       :no_file_open => "no file is open"
     }

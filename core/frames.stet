@@ -1,15 +1,30 @@
 // What a tape's lists mean. All of this is for proofs, and none of it is built.
 //
 // A tape is like a film, with a frame for the start and one after each event.
-import ./block { backspace_mark, deletion_mark, insertion_mark }
+import ./block { backspace_mark, deletion_mark, file_mark, insertion_mark }
+import ./entry { Entry }
+import ./labels { Label, are_labels_of }
 import ./backdrop { Backdrop }
 import ./scene { Deed, Scene, scene_stays_sound }
 
-// The event that led to a scene, and where its part of the tape's pairs and texts ends.
-pub spec data Frame { scene: Scene, deed: Deed, mark: u8, pair_end: Int, text_end: Int }
+// The event that led to a scene, and where its part of the tape's pairs, texts and entries ends.
+pub spec data Frame {
+  scene: Scene,
+  deed: Deed,
+  mark: u8,
+  pair_end: Int,
+  text_end: Int,
+  entry_end: Int = 0,
+}
 
-// What the marks refer to, and how large the text may get.
-pub spec data Lists { pairs: List<(Int, Int)>, texts: List<u8>, max_size: Int }
+// What the marks refer to, and how large the texts may get. labels[n] are those after n entries.
+pub spec data Lists {
+  pairs: List<(Int, Int)>,
+  texts: List<u8>,
+  entries: List<Entry>,
+  labels: List<List<Label>>,
+  max_size: Int,
+}
 
 pub spec fn Frame.first(scene: Scene) -> Frame {
   Frame { scene, deed: :select(scene.anchor, scene.head), mark: 0, pair_end: 0, text_end: 0 }
@@ -20,10 +35,15 @@ pub spec fn Frame.then(self, mark: u8, deed: Deed) -> Frame {
     scene: @scene.after(deed),
     deed,
     mark,
-    pair_end: @pair_end + if mark > backspace_mark { 1 } else { 0 },
+    pair_end: @pair_end + if mark > backspace_mark and mark != file_mark { 1 } else { 0 },
     text_end: @text_end
       + if mark == insertion_mark and deed is :insert(_, text) { text.size } else { 0 },
+    entry_end: @entry_end + if mark == file_mark { 1 } else { 0 },
   }
+}
+
+pub spec fn Frame.is_labeled(self, lists: Lists) -> Bool {
+  lists.labels.get(@entry_end) is some(labels) and are_labels_of(labels, @scene.backdrop)
 }
 
 // Whether a mark that's read at this frame stands for the deed.
@@ -31,6 +51,11 @@ pub spec fn Frame.reads(self, mark: u8, deed: Deed, lists: Lists) -> Bool {
   head = @scene.head
   if mark < backspace_mark { return deed == Deed.insert(head, [mark]) }
   if mark == backspace_mark { return deed == Deed.delete(head - 1, head) }
+  if mark == file_mark {
+    entry = lists.entries.get(@entry_end) else return false
+    return entry.tells(@scene, deed) and @then(mark, deed).is_labeled(lists)
+  }
+
   (first, second) = lists.pairs.get(@pair_end) else return false
   if mark == deletion_mark { return deed == Deed.delete(first, second) }
   if mark != insertion_mark { return deed == Deed.select(first, second) }
@@ -43,7 +68,9 @@ pub spec fn is_film(frames: [Frame], lists: Lists) -> Bool {
   opaque
 
   frames.size > 0
-    and (every frame in frames { frame.scene.is_sound(lists.max_size) })
+    and (every frame in frames {
+      frame.scene.is_sound(lists.max_size) and frame.is_labeled(lists)
+    })
     and every i in 1..frames.size {
       Frame { mark, deed, .. } = frames[i]
       frames[i - 1].reads(mark, deed, lists)
@@ -75,7 +102,7 @@ pub spec fn with_backspaces(frames: [Frame], count: Int) -> [Frame] {
 
 pub proof fn frame_is_sound(frames: [Frame], i: Int, lists: Lists) {
   require is_film(frames, lists), 0 <= i < frames.size
-  claim frames[i].scene.is_sound(lists.max_size)
+  claim frames[i].scene.is_sound(lists.max_size) and frames[i].is_labeled(lists)
 }
 
 pub proof fn frame_follows(frames: [Frame], i: Int, lists: Lists) {
@@ -100,13 +127,14 @@ pub proof fn event_extends_film(frames: [Frame], mark: u8, deed: Deed, lists: Li
   scene_stays_sound(last_of(frames).scene, deed, lists.max_size)
 }
 
-// Whether `longer` is `frames` and then events with these marks, which need no pairs or texts.
+// Whether `longer` is `frames` and then events with these marks, which need nothing more.
 pub spec fn adds_marks(frames: [Frame], marks: [u8], longer: [Frame]) -> Bool {
   frames.is_prefix_of(longer)
     and longer.size == frames.size + marks.size
     and (every i in 0..marks.size { longer[frames.size + i].mark == marks[i] })
     and last_of(longer).pair_end == last_of(frames).pair_end
     and last_of(longer).text_end == last_of(frames).text_end
+    and last_of(longer).entry_end == last_of(frames).entry_end
 }
 
 pub proof fn keys_extend_film(frames: [Frame], keys: [u8], lists: Lists) {
@@ -156,6 +184,7 @@ pub proof fn keys_are_one_insertion(frames: [Frame], from: Int, keys: [u8], list
 
   claim end.scene == start.scene.spliced(start.scene.head, start.scene.head, keys)
   claim end.pair_end == start.pair_end and end.text_end == start.text_end
+  claim end.entry_end == start.entry_end
 
   frame_follows(frames, from + keys.size - 1, lists)
   if keys.size > 1 {

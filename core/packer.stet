@@ -5,7 +5,7 @@ import ./event { Action, Event, File, Refusal, Selection }
 import ./format2/pieces { min_kept }
 import ./format2/segment { SegmentWriter }
 import ./project { Project }
-import ./scene { Scene }
+import ./scene { Scene, deed_of, scene_stays_sound }
 import ./shelf { listed, nowhere }
 
 // This is about an hour of steady typing.
@@ -60,15 +60,20 @@ fn Packer.of(take current: Project, checkpoint_interval: Size) -> Packer {
   Packer { recording: Recording { checkpoint_interval, segment }, current }
 }
 
-// Records an event, unless it doesn't fit the document.
+// Records an event, unless it doesn't fit the project.
 pub inline fn Packer.add(edit self, event: Event) fails Refusal {
-  claim succeeds == fits((old self).content(), event.action)
+  claim succeeds == (old self).scene().accepts(deed_of(event.action))
   claim if fails { identical(self, old self) }
-  claim @content() == edited((old self).content(), event.action)
   claim if succeeds {
-    is_left_by(@selection(), event.action)
+    @scene() == (old self).scene().after(deed_of(event.action))
       and @event_count() == (old self).event_count() + 1
       and @latest_time() == max((old self).latest_time(), event.time)
+  }
+
+  claim if event.action.is_edit() and (old self).scene().has_open() {
+    succeeds == fits((old self).content(), event.action)
+      and @content() == edited((old self).content(), event.action)
+      and (fails or is_left_by(@selection(), event.action))
   }
 
   // Most events are one key at the cursor, which takes only a few stores.
@@ -84,19 +89,18 @@ pub inline fn Packer.add(edit self, event: Event) fails Refusal {
 }
 
 fn Packer.add_any(edit self, event: Event) fails Refusal {
-  claim succeeds == fits((old self).content(), event.action)
+  claim succeeds == (old self).scene().accepts(deed_of(event.action))
   claim if fails { identical(self, old self) }
-  claim @content() == edited((old self).content(), event.action)
   claim if succeeds {
-    is_left_by(@selection(), event.action)
+    @scene() == (old self).scene().after(deed_of(event.action))
       and @event_count() == (old self).event_count() + 1
       and @latest_time() == max((old self).latest_time(), event.time)
   }
 
-  if not @current.has_open() { fail :no_file_open }
-  @current.document.check(event.action)
+  @current.check(event.action)
+  proof scene_stays_sound(@scene(), deed_of(event.action), Int.max_value())
   @recording.add(@current, event)
-  @current.document.apply(event.action)
+  @current.apply(event.action)
   @recording.allow_keys(@current)
 }
 
@@ -189,12 +193,12 @@ inline fn Recording.add(edit self, project: Project, event: Event) {
   }
 
   @is_checkpoint_wanted = false
-  @segment.add(document, event)
-  @work_weight += document.work_of(event.action) / work_per_event
+  @segment.add(project, event)
+  @work_weight += project.work_of(event.action) / work_per_event
   match event.action {
     :delete(from, to) if to - from >= max(document.size() / 2, min_kept) => @cut_size = to - from
     :delete(_, _) | :insert(_, _) => @cut_size = 0
-    :select(_, _) => {}
+    else => {}
   }
 }
 
@@ -205,7 +209,7 @@ inline fn Recording.is_checkpoint_due(self, project_size: Size, next: Action) ->
   match next {
     :insert(_, text) => text.size < @cut_size / 2
     :delete(_, _) => true
-    :select(_, _) => false
+    else => false
   }
 }
 

@@ -5,7 +5,7 @@ import ./document { edited, fits, is_left_by, is_within }
 import ./event { Event, Selection, Unplayable }
 import ./scene { Scene, deed_of }
 import ./shelf { listed, nowhere, span_of }
-import ./tape { Stop, Tape, latest_is_latest }
+import ./tape { Stop, Tape, latest_is_latest, playhead_is_labeled }
 
 // The tape starts afresh once it's this much larger than the project, which takes about half a
 // million events. A seek to before that starts from a checkpoint.
@@ -103,7 +103,8 @@ pub fn Player.names(self) -> List<Text> {
   claim never panics
   claim terminates
 
-  listed(@tape.log.project.shelf.names)
+  proof playhead_is_labeled(@tape)
+  listed(@tape.labels.labels.map(label => label.name))
 }
 
 // The open file's name.
@@ -112,7 +113,8 @@ pub fn Player.open_file(self) -> Text? {
   claim never panics
   claim terminates
 
-  if @tape.open() == nowhere { none } else { @tape.log.project.shelf.name_in(@tape.open()) }
+  proof playhead_is_labeled(@tape)
+  if @tape.open() == nowhere { none } else { @tape.labels.label_in(@tape.open()).name }
 }
 
 pub fn Player.text_of(self, name: Str) -> Text? {
@@ -120,7 +122,7 @@ pub fn Player.text_of(self, name: Str) -> Text? {
   claim never panics
   claim terminates
 
-  slot = @tape.log.project.shelf.slot_of(name)
+  slot = @tape.slot_of(name)
   if slot == nowhere { none } else { @tape.text(slot) }
 }
 
@@ -130,13 +132,10 @@ pub fn Player.selection_of(self, name: Str) -> Selection? {
   claim never panics
   claim terminates
 
-  slot = @tape.log.project.shelf.slot_of(name)
+  proof playhead_is_labeled(@tape)
+  slot = @tape.slot_of(name)
   if slot == nowhere { return none }
-  if slot == @tape.open() {
-    @tape.selection()
-  } else {
-    @tape.log.project.document_in(slot).selection
-  }
+  if slot == @tape.open() { @tape.selection() } else { @tape.labels.label_in(slot).selection }
 }
 
 pub spec fn Player.scene(self) -> Scene { @stop_at(@position).scene }
@@ -160,7 +159,7 @@ pub spec fn Player.has_memory_of(self, other: Player) -> Bool {
   @event_count() == other.event_count() and @tape.has_events_of(other.tape)
 }
 
-// Whether it's at the same position as another, with the same text and selection.
+// Whether it's at the same position as another, and shows the same project.
 pub spec fn Player.is_where(self, other: Player) -> Bool {
   @position == other.position and @stop_at(@position).scene == other.stop_at(@position).scene
 }
@@ -174,15 +173,20 @@ pub proof fn history_is_bounded(player: Player) {
 // Plays one event and returns it, or returns none at the end.
 pub inline fn Player.next(edit self) -> Event? fails Unplayable {
   claim if succeeds and result is some(event) {
-    fits((old self).content(), event.action)
-      and @content() == edited((old self).content(), event.action)
-      and is_left_by(@selection(), event.action)
+    (old self).scene().accepts(deed_of(event.action))
+      and @scene() == (old self).scene().after(deed_of(event.action))
       and @position == old @position + 1
       and @remembers(old @position)
       and @stop_at(@position).time == event.time
       and @stop_at(@position).deed == deed_of(event.action)
   } else {
     @is_where(old self)
+  }
+
+  claim if succeeds and result is some(event) and event.action.is_edit() {
+    fits((old self).content(), event.action)
+      and @content() == edited((old self).content(), event.action)
+      and is_left_by(@selection(), event.action)
   }
 
   claim if succeeds { (result is none) == (old @position == @event_count()) }

@@ -1,8 +1,8 @@
 // The files that are being edited. The open one is kept apart, so that an edit needn't look for it.
 import ./backdrop { Span }
 import ./document { Document, is_within }
-import ./event { File, Refusal }
-import ./scene { Scene, file_fits_slot, scene_of, spliced_in, turning_keeps_files }
+import ./event { Action, File, Refusal }
+import ./scene { Scene, deed_of, file_fits_slot, scene_of, spliced_in, turning_keeps_files }
 import ./shelf { Shelf, Slot, nowhere, span_of }
 
 // When no file is open, the document is empty.
@@ -29,6 +29,9 @@ pub fn Project.of_files(files: [File]) -> Project fails Refusal {
 
   var project = Project {}
   for i, file in files {
+    invariant project.scene().is_valid() and not project.has_open()
+    invariant i == 0 or project.shelf.backdrop.names[1] != ""
+
     project.shelf.check_free(file.name)
     project.put(Slot.of(i + 1) else fail :too_many_files, file.name, Document(file.text))
   }
@@ -53,6 +56,101 @@ pub fn Project.matches(self, other: Project) -> Bool {
   claim result == (@scene() == other.scene())
 
   @document.matches(other.document) and @shelf.matches(other.shelf)
+}
+
+// The slot of the file that an action is about, or else `nowhere`.
+pub fn Project.slot_for(self, action: Action) -> Slot {
+  claim result == @scene().slot_for(deed_of(action))
+
+  match action {
+    :insert(_, _) | :delete(_, _) | :select(_, _) => @shelf.open
+    :create(_, _) => @shelf.vacancy()
+    :open(name) | :rename(name, _) | :remove(name) => @shelf.slot_of(name)
+  }
+}
+
+pub inline fn Project.check(self, action: Action) fails Refusal {
+  claim succeeds == @scene().accepts(deed_of(action))
+
+  match action {
+    :insert(_, _) | :delete(_, _) | :select(_, _) => {
+      if not @has_open() { fail :no_file_open }
+      @document.check(action)
+    }
+    :create(name, _) => {
+      @shelf.check_free(name)
+      if @shelf.vacancy() == nowhere { fail :too_many_files }
+    }
+    :open(name) | :remove(name) => @shelf.check_exists(name)
+    :rename(from, to) => {
+      @shelf.check_exists(from)
+      if to != from { @shelf.check_free(to) }
+    }
+  }
+}
+
+// Carries out an action that has passed `check`.
+pub inline fn Project.apply(edit self, action: Action) {
+  proved require @scene().is_valid() and @scene().accepts(deed_of(action))
+  claim @scene() == (old self).scene().after(deed_of(action))
+
+  if action.is_edit() { @document.apply(action) } else { @apply_to_files(action) }
+}
+
+fn Project.apply_to_files(edit self, action: Action) {
+  proved require @scene().is_valid() and @scene().accepts(deed_of(action)) and not action.is_edit()
+  claim @scene() == (old self).scene().after(deed_of(action))
+  claim never panics
+  claim terminates
+
+  slot = @slot_for(action)
+  match action {
+    :create(name, text) => @put(slot, name, Document(text))
+    :open(_) => @turn_to(slot)
+    :rename(_, name) => @shelf.set_name(slot, name)
+    :remove(_) => {
+      if slot == @shelf.open { @turn_to(nowhere) }
+      @put(slot, "", Document(""))
+    }
+    :insert(_, _) | :delete(_, _) | :select(_, _) => never
+  }
+}
+
+// About how many bytes an action that has passed `check` would move.
+pub inline fn Project.work_of(self, action: Action) -> Int {
+  if action.is_edit() { return @document.work_of(action) }
+  @size_removed_by(action) + text_created_by(action).size
+}
+
+// An action that isn't an edit replaces this many bytes in its slot with `text_created_by` it.
+pub fn Project.size_removed_by(self, action: Action) -> Size {
+  if action is :remove(_) { @document_in(@slot_for(action)).size() } else { 0 }
+}
+
+pub fn text_created_by(action: Action) -> [u8] {
+  if action is :create(_, text) { text.bytes } else { [] }
+}
+
+pub proof fn file_action_is_splice(project: Project, action: Action) {
+  spec scene = project.scene()
+  spec slot = project.slot_for(action)
+  spec removed = project.size_removed_by(action)
+
+  require scene.is_valid(), scene.accepts(deed_of(action)), not action.is_edit()
+
+  claim removed <= scene.texts()[slot].size
+  claim scene.after(deed_of(action)).texts()
+    == spliced_in(scene.texts(), slot, 0, removed, text_created_by(action))
+
+  match action {
+    :create(name, text) => file_fits_slot(scene, slot, name, text.bytes, Span {})
+    :open(_) => turning_keeps_files(scene, slot)
+    :remove(_) => {
+      turning_keeps_files(scene, nowhere)
+      file_fits_slot(scene.away_from(slot), slot, "", [], Span {})
+    }
+    else => {}
+  }
 }
 
 // Changes the text in any slot, and leaves its selection alone.

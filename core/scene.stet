@@ -15,6 +15,10 @@ pub spec type Deed =
   | insert(at: Int, text: List<u8>)
   | delete(from: Int, to: Int)
   | select(anchor: Int, head: Int)
+  | create(name: Text, text: List<u8>)
+  | open(name: Text)
+  | rename(from: Text, to: Text)
+  | remove(name: Text)
 
 pub spec fn scene_of(text: [u8], selection: Selection, backdrop: Backdrop) -> Scene {
   Scene { text, anchor: selection.anchor, head: selection.head, backdrop }
@@ -31,6 +35,10 @@ pub spec fn deed_of(action: Action) -> Deed {
     :insert(at, text) => :insert(at, text.bytes)
     :delete(from, to) => :delete(from, to)
     :select(anchor, head) => :select(anchor, head)
+    :create(name, text) => :create(name, text.bytes)
+    :open(name) => :open(name)
+    :rename(from, to) => :rename(from, to)
+    :remove(name) => :remove(name)
   }
 }
 
@@ -89,12 +97,22 @@ pub spec fn Scene.accepts(self, deed: Deed) -> Bool {
     :delete(from, to) =>
       @has_open() and from <= to and is_position(@text, from) and is_position(@text, to)
     :select(anchor, head) => @has_open() and is_position(@text, anchor) and is_position(@text, head)
+    :create(name, text) =>
+      @backdrop.is_free(name) and @backdrop.vacancy() != nowhere and is_utf8(text)
+    :open(name) | :remove(name) => @backdrop.slot_of(name) != nowhere
+    :rename(from, to) =>
+      @backdrop.slot_of(from) != nowhere and (from == to or @backdrop.is_free(to))
   }
 }
 
 // Whether a player would play it.
 pub spec fn Scene.allows(self, deed: Deed, max_size: Int) -> Bool {
-  @accepts(deed) and if deed is :insert(_, text) { @size() + text.size <= max_size } else { true }
+  @accepts(deed)
+    and if deed is :insert(_, text) | :create(_, text) {
+      @size() + text.size <= max_size
+    } else {
+      true
+    }
 }
 
 // Whether the cursor has this many characters of one byte each before it.
@@ -107,7 +125,34 @@ pub spec fn Scene.after(self, deed: Deed) -> Scene {
     :insert(at, text) => @spliced(at, at, text)
     :delete(from, to) => @spliced(from, to, [])
     :select(anchor, head) => Scene { ..self, anchor, head }
+    else => @after_file_deed(deed)
   }
+}
+
+spec fn Scene.after_file_deed(self, deed: Deed) -> Scene {
+  opaque
+
+  slot = @slot_for(deed)
+  match deed {
+    :create(name, text) => @with_file(slot, name, text, Span {})
+    :open(_) => @turned_to(slot)
+    :rename(_, name) => Scene { ..self, backdrop: @backdrop.with_name(slot, name) }
+    :remove(_) => @away_from(slot).with_file(slot, "", [], Span {})
+    else => self
+  }
+}
+
+// The slot of the file that a deed is about.
+pub spec fn Scene.slot_for(self, deed: Deed) -> Int {
+  match deed {
+    :create(_, _) => @backdrop.vacancy()
+    :open(name) | :rename(name, _) | :remove(name) => @backdrop.slot_of(name)
+    else => @backdrop.open
+  }
+}
+
+pub spec fn Scene.away_from(self, slot: Int) -> Scene {
+  if slot == @backdrop.open { @turned_to(nowhere) } else { self }
 }
 
 // Replaces a range, and leaves the cursor after the new text.
@@ -150,7 +195,17 @@ pub proof fn scene_stays_sound(scene: Scene, deed: Deed, max_size: Int) {
   require scene.is_sound(max_size), scene.allows(deed, max_size)
   claim scene.after(deed).is_sound(max_size)
 
-  if deed is :insert(at, text) { splice_is_utf8(scene.text, at, at, text) }
+  slot = scene.slot_for(deed)
+  match deed {
+    :insert(at, text) => splice_is_utf8(scene.text, at, at, text)
+    :create(name, text) => file_fits_slot(scene, slot, name, text, Span {})
+    :open(_) => turning_keeps_files(scene, slot)
+    :remove(_) => {
+      turning_keeps_files(scene, nowhere)
+      file_fits_slot(scene.away_from(slot), slot, "", [], Span {})
+    }
+    else => {}
+  }
 }
 
 pub proof fn turning_keeps_files(scene: Scene, slot: Int) {

@@ -103,6 +103,12 @@ pub fn Shelf.check_free(self, name: Str) fails Refusal {
   if @slot_of(name) != nowhere { fail :name_taken(name) }
 }
 
+pub fn Shelf.check_exists(self, name: Str) fails Refusal {
+  claim succeeds == (@backdrop.slot_of(name) != nowhere)
+
+  if @slot_of(name) == nowhere { fail :no_such_file(name) }
+}
+
 // An empty name leaves the slot vacant.
 pub fn Shelf.set_name(edit self, slot: Slot, name: Str) {
   proved require slot != nowhere

@@ -2,17 +2,19 @@
 //
 // They're kept twice. The marks give each event, and are only read forward. The changes give what
 // the events did to the text, with a stretch of typing as one change, and can be undone. So a seek
-// winds the document to the start of a block, and playing an event doesn't touch it at all.
+// winds the texts to the start of a block, and playing an event doesn't touch them at all.
 //
 // The claims tie both to one list of frames, which frames.stet describes.
-import ./block { backspace_mark, deletion_mark, insertion_mark, is_key, selection_mark }
+import ./block { backspace_mark, deletion_mark, file_mark, insertion_mark, is_key, selection_mark }
+import ./entry { Entry }
 import ./event { Event, Selection }
 import ./frames {
   Frame, Lists, frame_follows, frame_is_sound, is_film, keys_are_one_insertion, last_of,
 }
-import ./project { Project }
+import ./labels { LabelLog, are_labels_of }
+import ./project { Project, text_created_by }
 import ./scene { Deed, Scene, deed_of, spliced_in }
-import ./shelf { Slot }
+import ./shelf { Slot, nowhere }
 import ./times { Place, Tick, Times }
 import ./undo { UndoLog }
 
@@ -25,6 +27,7 @@ data Cursor {
   mark: Size = 0,
   pair: Size = 0,
   text: Size = 0,
+  entry: Size = 0,
   open: Slot,
   selection: Selection,
   clock: Place,
@@ -32,8 +35,10 @@ data Cursor {
 
 data BlockStart { cursor: Cursor, change: Size = 0, latest_before: Int }
 
-// What an event that isn't a key does. For an insertion, `second` is the size of its text.
+// An edit or a selection that isn't a key. For an insertion, `second` is the size of its text.
 data Step { mark: u8, first: Int, second: Int }
+
+spec fn is_step(mark: u8) -> Bool { not is_key(mark) and mark != file_mark }
 
 // A range of the text in a slot, and what takes its place.
 data Splice { slot: Slot, from: Int, to: Int, text: [u8] }
@@ -44,12 +49,17 @@ pub type Tape {
   marks: List<u8> = [],
   pairs: List<(Int, Int)> = [],
   texts: List<u8> = [],
+  entries: List<Entry> = [],
+  entries_footprint: Size = 0,
   pub readonly times: Times,
   starts: List<BlockStart>,
 
   // Its texts are never from before the playhead's block. The rest of its project is always as at
   // the end of the tape.
   pub readonly log: UndoLog,
+
+  // These are always as at the playhead.
+  pub readonly labels: LabelLog,
   playhead: Cursor,
   block: Size = 0,
   block_end: Size = 0,
@@ -64,6 +74,7 @@ pub type Tape {
   claim @frames.size == @marks.size + 1, @draft.size > 0
   claim every i in 0..@marks.size { @marks[i] == @frames[i + 1].mark }
   claim is_film(@frames, @lists()), is_film(@draft, @lists())
+  claim @labels.versions.size == @entries.size + 1 and @labels.applied == @playhead.entry
 
   // Undoing the changes leads to the text that the marks do, at the start of every block.
   claim @starts.size > 0 and @starts[0].cursor.mark == 0
@@ -87,12 +98,21 @@ spec fn Cursor.is_on(self, frames: [Frame]) -> Bool {
   frames.get(@mark) is some(frame)
     and @pair == frame.pair_end
     and @text == frame.text_end
+    and @entry == frame.entry_end
     and @open == frame.scene.backdrop.open
     and @selection.anchor == frame.scene.anchor
     and @selection.head == frame.scene.head
 }
 
-spec fn Tape.lists(self) -> Lists { Lists { pairs: @pairs, texts: @texts, max_size: @max_size } }
+spec fn Tape.lists(self) -> Lists {
+  Lists {
+    pairs: @pairs,
+    texts: @texts,
+    entries: @entries,
+    labels: @labels.versions,
+    max_size: @max_size,
+  }
+}
 
 // What a position on the tape shows, and the event that led there. `latest` is the latest time of
 // any event up to there.
@@ -137,6 +157,7 @@ pub spec fn Tape.is_whole(self) -> Bool {
   @times.size() == @marks.size
     and end.pair_end == @pairs.size
     and end.text_end == @texts.size
+    and end.entry_end == @entries.size
     and end.scene.texts() == @log.texts_after(@log.count())
     and end.scene.has_layout_of(@log.project.scene())
 }
@@ -164,8 +185,9 @@ pub fn Tape.new(
 
   starts: List<BlockStart> = [BlockStart { cursor: playhead, latest_before: latest_time }]
   frames: ProofOnly<List<Frame>> = proof_only([Frame.first(scene)])
+  labels = LabelLog(project.shelf)
   log = UndoLog(project)
-  Tape { first_position, times, starts, log, playhead, frames, draft: frames, max_size }
+  Tape { first_position, times, starts, log, labels, playhead, frames, draft: frames, max_size }
 }
 
 pub fn Tape.end_position(self) -> Int { @first_position + @marks.size }
@@ -178,7 +200,8 @@ pub fn Tape.footprint(self) -> Int {
   @marks.size
     + @texts.size
     + 16 * @pairs.size
-    + 96 * @starts.size
+    + @entries_footprint
+    + 104 * @starts.size
     + @times.footprint()
     + @log.footprint()
 }
@@ -194,6 +217,21 @@ pub fn Tape.selection(self) -> Selection {
   claim result.anchor == @scene().anchor and result.head == @scene().head
 
   @playhead.selection
+}
+
+// The slot of the file that has this name at the playhead, or else `nowhere`.
+pub fn Tape.slot_of(self, name: Str) -> Slot {
+  claim result == @scene().backdrop.slot_of(name)
+
+  proof playhead_is_labeled(self)
+  @labels.labels.find_where(label => label.name == name) else nowhere
+}
+
+pub proof fn playhead_is_labeled(tape: Tape) {
+  claim tape.scene().is_sound(tape.max_size)
+  claim are_labels_of(tape.labels.versions[tape.labels.applied], tape.scene().backdrop)
+
+  frame_is_sound(tape.frames, tape.playhead.mark, tape.lists())
 }
 
 // Whether `next` can be called without `enter_next_block`.
@@ -231,7 +269,10 @@ pub inline fn Tape.next(edit self) -> Event {
 
   proof frame_follows(@frames, @playhead.mark, @lists())
   mark = @marks[@playhead.mark]
-  if not is_key(mark) { return @next_step() }
+  if not is_key(mark) {
+    return if mark == file_mark { @next_entry() } else { @next_step() }
+  }
+
   @times.pass_one(edit @playhead.clock, @playhead.mark)
   at = @playhead.selection.head
   @playhead.selection = Selection { anchor: at + 1, head: at + 1 }
@@ -257,9 +298,37 @@ pub inline fn Tape.next_time(self) -> Int {
   clock.time
 }
 
-// Plays an event that isn't a key.
+fn Tape.next_entry(edit self) -> Event {
+  proved require @is_ready() and @marks[@playhead.mark] == file_mark
+  claim @position() == (old self).position() + 1 and @is_next((old self).scene(), result)
+  claim never panics
+  claim terminates
+
+  proof frame_follows(@frames, @playhead.mark, @lists())
+  var cursor = @playhead
+  @times.pass_one(edit cursor.clock, cursor.mark)
+  @pass_entry(edit cursor)
+  @labels.wind(cursor.entry)
+  @playhead = cursor
+  Event { time: cursor.clock.time, action: @entries[cursor.entry - 1].action }
+}
+
+// Moves a cursor past an event that has an entry, but leaves its time alone.
+inline fn Tape.pass_entry(self, edit cursor: Cursor) {
+  proved require cursor.is_on(@frames), @marks.get(cursor.mark) == file_mark
+  claim cursor.mark == old cursor.mark + 1 and cursor.is_on(@frames)
+  claim cursor.entry == old cursor.entry + 1 and cursor.entry <= @entries.size
+
+  proof frame_follows(@frames, cursor.mark, @lists())
+  entry = @entries[cursor.entry]
+  (cursor.open, cursor.selection) = (entry.open, entry.selection)
+  cursor.mark += 1
+  cursor.entry += 1
+}
+
+// Plays an edit or a selection that isn't a key.
 fn Tape.next_step(edit self) -> Event {
-  proved require @is_ready() and not is_key(@marks[@playhead.mark])
+  proved require @is_ready() and is_step(@marks[@playhead.mark])
   claim @position() == (old self).position() + 1 and @is_next((old self).scene(), result)
   claim never panics
   claim terminates
@@ -276,10 +345,9 @@ fn Tape.next_step(edit self) -> Event {
   Event { time, action: :insert(first, text) }
 }
 
-// Moves a cursor past an event that isn't a key, but leaves its time alone.
+// Moves a cursor past a step, but leaves its time alone.
 inline fn Tape.pass_step(self, edit cursor: Cursor) -> Step {
-  proved require cursor.is_on(@frames),
-    cursor.mark < @marks.size and not is_key(@marks[cursor.mark])
+  proved require cursor.is_on(@frames), cursor.mark < @marks.size and is_step(@marks[cursor.mark])
   claim cursor.mark == old cursor.mark + 1 and cursor.is_on(@frames)
   claim result.mark >= insertion_mark
     and if result.mark == insertion_mark {
@@ -340,6 +408,12 @@ inline fn Tape.pass_run(self, edit cursor: Cursor, end: Size) -> Splice? {
     return Splice { slot: cursor.open, from: head, to: head, text: keys }
   }
 
+  if rest[0] == file_mark {
+    @pass_entry(edit cursor)
+    Entry { action, slot, removed, .. } = @entries[cursor.entry - 1]
+    return Splice { slot, from: 0, to: removed, text: text_created_by(action) }
+  }
+
   Step { mark, first, second } = @pass_step(edit cursor)
   if mark >= selection_mark { return none }
   if mark == deletion_mark {
@@ -373,7 +447,9 @@ pub simd fn Tape.seek(edit self, position: Int) {
     _ = @pass_run(edit cursor, mark)
   }
 
+  proof frame_is_sound(@frames, cursor.mark, @lists())
   @log.wind(@starts[block].change)
+  @labels.wind(cursor.entry)
   (@playhead, @block, @block_end) = (cursor, block, end_of(@starts, block, @marks.size))
 }
 

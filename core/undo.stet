@@ -1,8 +1,8 @@
 // A project with the changes that were made to its texts, which can be undone and redone.
 import ./document { Document }
-import ./event { Selection }
-import ./project { Project }
-import ./scene { spliced_in }
+import ./event { Action, Selection }
+import ./project { Project, file_action_is_splice, text_created_by }
+import ./scene { deed_of, spliced_in }
 import ./shelf { Slot }
 
 must only panic explicitly
@@ -117,6 +117,29 @@ pub fn UndoLog.change(edit self, from: Size, to: Size, text: [u8]) {
   @versions = proof_only(
     @versions
       + [Version { texts: @project.scene().texts(), added: text, removed_size: @removed_size }]
+  )
+}
+
+// Creates, opens, renames or removes a file. Only what that does to the texts can be undone.
+pub fn UndoLog.apply(edit self, action: Action) {
+  spec before = (old @project).scene()
+
+  proved require @applied == @count(), not action.is_edit()
+  proved require before.is_valid() and before.accepts(deed_of(action))
+  claim @applied == @count() and @project.scene() == before.after(deed_of(action))
+  claim every count in 0..=@sealed { @texts_after(count) == (old self).texts_after(count) }
+  claim never panics
+  claim terminates
+
+  proof file_action_is_splice(@project, action)
+  (slot, removed) = (@project.slot_for(action), @project.size_removed_by(action))
+  added = text_created_by(action)
+  @project.document_in(slot).copy_to(0, removed, edit @removed)
+  @project.apply(action)
+  @changes.push(Change { slot, at: 0, removed, added: added.size })
+  (@applied, @removed_size) = (@changes.size, @removed.size)
+  @versions = proof_only(
+    @versions + [Version { texts: @project.scene().texts(), added, removed_size: @removed_size }]
   )
 }
 

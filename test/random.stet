@@ -96,6 +96,7 @@ fn Editor.apply(edit self, action: Action) {
       Selection { anchor: from, head: from }
     }
     :select(anchor, head) => Selection { anchor, head }
+    else => panic("there's only one file")
   }
 }
 

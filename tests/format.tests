@@ -15,6 +15,7 @@ fn line_of(event: Event) -> Text {
     :insert(at, text) => "{event.time} insert {at} {text}"
     :delete(from, to) => "{event.time} delete {from} {to}"
     :select(anchor, head) => "{event.time} select {anchor} {head}"
+    else => panic("these formats only have one file")
   }
 }
 

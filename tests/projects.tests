@@ -1,4 +1,4 @@
-import replaypack { Event, File, Packer, Player, Selection }
+import replaypack { Action, Event, File, Packer, Player, Selection }
 import ./sessions { max_size }
 
 fn files_of(pairs: [(Str, Str)]) -> List<File> { pairs.map(((name, text)) => File { name, text }) }
@@ -49,4 +49,159 @@ test "a starting list is refused for a bad name, a name that's taken, or too man
   expect Packer.of_files(files_of([("a", ""), ("b", ""), ("a", "")])) fails :name_taken("a")
   expect Packer.of_files(many_files(1001)) fails :too_many_files
   expect Player(Packer.of_files(many_files(1000)).bytes(), 0).names().size == 1000
+}
+
+fn actions_in(recording: [u8], limit: Size = max_size) -> List<Action> {
+  var player = Player(recording, limit), actions = List<Action>()
+  while player.next() is some(event) { actions.push(event.action) }
+  actions
+}
+
+// Its events are 10 apart.
+type Student { packer: Packer, asks_for_checkpoints: Bool, actions: List<Action> = [] }
+
+fn Student.new(files: [File]) -> Student {
+  Student { packer: Packer.of_files(files), asks_for_checkpoints: each(false, true) }
+}
+
+fn Student.act(edit self, actions: [Action]) {
+  for action in actions {
+    if @asks_for_checkpoints { @packer.checkpoint() }
+    @packer.add(Event { time: 10 * (@actions.size + 1), action })
+    @actions.push(action)
+  }
+}
+
+// It has either just been opened, or played every event.
+fn Student.player(self) -> Player {
+  var player = Player(@packer.bytes(), max_size)
+  expect player.event_count() == @actions.size
+  if each(false, true) {
+    for i, action in @actions { expect player.next() == Event { time: 10 * (i + 1), action } }
+  }
+
+  player
+}
+
+fn expect_file(player: Player, name: Str, text: Str, anchor: Int, head: Int) {
+  expect player.text_of(name) == text and player.selection_of(name) == Selection { anchor, head }
+  if player.open_file() == name {
+    expect player.document() == text and player.selection() == Selection { anchor, head }
+  }
+}
+
+test "each file keeps its own selection" {
+  var student = Student(files_of([("main.py", "import util\n"), ("util.py", "x = 1\n")]))
+  student.act([:select(7, 11), :open("util.py"), :insert(5, "0"), :open("main.py")])
+  var player = student.player()
+  expect player.end_time() == 40
+  if each(false, true) {
+    player.seek(4)
+    expect player.open_file() == "main.py"
+    expect_file(player, "main.py", "import util\n", 7, 11)
+    expect_file(player, "util.py", "x = 10\n", 6, 6)
+  }
+
+  player.seek_time(25)
+  expect player.position == 2 and player.open_file() == "util.py"
+  expect_file(player, "main.py", "import util\n", 7, 11)
+  expect_file(player, "util.py", "x = 1\n", 0, 0)
+}
+
+test "positions count from the start of the open file, and end with it" {
+  var student = Student(files_of([("a", "ab"), ("b", "cdef")]))
+  for action in [Action.insert(3, "X"), :delete(1, 4), :select(0, 3)] {
+    expect student.act([action]) fails :outside_document(_, 2)
+  }
+
+  student.act([:insert(2, "X"), :open("b"), :insert(0, "Y"), :delete(0, 5)])
+  var player = student.player()
+  player.seek(3)
+  expect_file(player, "a", "abX", 3, 3)
+  expect_file(player, "b", "Ycdef", 1, 1)
+  player.seek(4)
+  expect_file(player, "b", "", 0, 0)
+  expect player.names() == ["a", "b"] and player.open_file() == "b"
+}
+
+test "two files can swap names, and a name is free once its file is removed" {
+  var student = Student(files_of([("a", "one"), ("b", "two")]))
+  student.act([:select(1, 3), :rename("a", "tmp"), :rename("b", "a"), :rename("tmp", "b")])
+  expect student.act([:remove("b"), :insert(0, "x")]) fails :no_file_open
+  student.act([:create("b", "new")])
+  expect student.packer.open_file() is none and student.packer.text_of("a") == "two"
+
+  var player = student.player()
+  player.seek(4)
+  expect player.open_file() == "b"
+  expect_file(player, "b", "one", 1, 3)
+  expect_file(player, "a", "two", 0, 0)
+  player.seek(5)
+  expect player.names() == ["a"] and player.document() == "" and player.selection() == Selection {}
+  player.seek(6)
+  expect player.open_file() is none and player.event_count() == 6
+  expect_file(player, "b", "new", 0, 0)
+  player.seek(2)
+  expect player.names() == ["b", "tmp"] and player.open_file() == "tmp"
+  expect_file(player, "tmp", "one", 1, 3)
+  expect_file(player, "b", "two", 0, 0)
+  expect player.text_of("a") is none and player.selection_of("a") is none
+}
+
+test "a refused file event leaves no trace, and names are listed in byte order" {
+  var student = Student(files_of([("a", ""), ("b", "")])), careful = copy student
+  for action in [Action.create("a", ""), :rename("a", "b")] {
+    expect student.act([action]) fails :name_taken(_)
+  }
+
+  for name in ["c", ""] {
+    for action in [Action.open(name), :rename(name, "d"), :rename(name, name), :remove(name)] {
+      expect student.act([action]) fails :no_such_file(_)
+    }
+  }
+
+  for action in [Action.create("", ""), :rename("a", "é".repeat(128))] {
+    expect student.act([action]) fails :bad_name(_)
+  }
+
+  expect student.packer.bytes() == careful.packer.bytes()
+  student.act([:open("a"), :rename("a", "a")])
+  student.act(["é", "a/b", "B", "a.py"].map(name => Action.create(name, "")))
+  careful.act(student.actions)
+  expect student.packer.bytes() == careful.packer.bytes()
+
+  var player = student.player()
+  player.seek(6)
+  expect player.names() == ["B", "a", "a.py", "a/b", "b", "é"]
+  expect student.packer.names() == player.names()
+}
+
+test "a project has at most 1,000 files, and their names don't count toward max_size" {
+  var student = Student([])
+  student.act(many_files(1000).map(file => Action.create(file.name, "")))
+  expect student.act([:create("one more", "")]) fails :too_many_files
+  student.act([:remove(500.zero_pad(255)), :create("one more", "")])
+  expect student.actions.size == 1002 and actions_in(student.packer.bytes(), 0) == student.actions
+}
+
+test "max_size covers all the texts together" {
+  var student = Student(files_of([("a", "x".repeat(600)), ("b", "y".repeat(400))]))
+  student.act([each(:create("c", "z"), :insert(0, "z"), :insert(0, "\n"), :insert(9, "z"))])
+  recording = student.packer.bytes()
+  expect actions_in(recording, 1001) == student.actions
+  var player = Player(recording, 1000)
+  expect player.next() fails :too_large(1000)
+  expect player.position == 0 and player.names() == ["a", "b"]
+  expect Player(recording, 999) fails :too_large(999)
+}
+
+test "a session that's started with one text has a file named main" {
+  var student = Student { packer: Packer("hi"), asks_for_checkpoints: each(false, true) }
+  student.act([:create("notes", ""), :rename("main", "hi.py")])
+  var player = student.player()
+  player.seek(0)
+  expect player.names() == ["main"] and player.open_file() == "main"
+  player.seek(2)
+  expect player.names() == ["hi.py", "notes"]
+  expect player.open_file() == "hi.py" and player.document() == "hi"
 }

@@ -25,6 +25,7 @@ pub fn Session.add(edit self, time: Int, action: Action) {
       (from, from)
     }
     :select(from, to) => (from, to)
+    else => panic("there's only one file")
   }
 
   @events.push(Event { time, action })

@@ -102,6 +102,7 @@ pub fn Model.code_event(
   wanted: Event,
 ) -> Event fails Unplayable {
   proved require @suits(document.size()) and is_within(document.selection, document.content())
+  proved require wanted.action.is_edit()
   claim if succeeds { @suits(edited(document.content(), result.action).size) }
   claim if succeeds {
     fits(document.content(), result.action) and @has_room(document, result.action)
@@ -137,7 +138,7 @@ fn Model.remember(edit self, document: Document, kind: Kind, action: Action) {
       @keys.note_deletion(document, from, to)
       @pastes.note_deletion(document, from, to)
     }
-    :select(_, _) => {}
+    else => {}
   }
 }
 
@@ -172,6 +173,7 @@ fn kind_of(document: Document, action: Action) -> Kind {
     :select(from, to) if from == to => :move
     :select(from, _) if from == anchor => :extend_selection
     :select(_, _) => :new_selection
+    else => never
   }
 }
 
@@ -202,7 +204,8 @@ fn Model.code_action(
   wanted: Action,
 ) -> Action fails Unplayable {
   proved require @suits(document.size()) and is_within(document.selection, document.content())
-  claim if succeeds { @has_room(document, result) }
+  proved require wanted.is_edit()
+  claim if succeeds { result.is_edit() and @has_room(document, result) }
   claim never panics
   claim terminates
 
@@ -242,6 +245,7 @@ fn parts_of(action: Action) -> (Int, Int, Str) {
   match action {
     :insert(at, text) => (at, at, text[..])
     :delete(from, to) | :select(from, to) => (from, to, "")
+    else => never
   }
 }
 

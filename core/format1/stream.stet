@@ -59,7 +59,7 @@ pub fn Stream.read_block(edit self, edit tape: Tape, edit block: Block, limit: I
 // Puts an action on the tape.
 fn record(edit tape: Tape, edit block: Block, action: Action) {
   claim tape.drafted() == (old tape).drafted().after(deed_of(action))
-  proved require tape.can_add(block, deed_of(action)) and tape.is_caught_up()
+  proved require action.is_edit() and tape.can_add(block, deed_of(action)) and tape.is_caught_up()
   claim tape.is_drafting(block) and tape.is_caught_up() and block.count == old block.count + 1
   claim never panics
   claim terminates
@@ -92,5 +92,6 @@ fn record(edit tape: Tape, edit block: Block, action: Action) {
       tape.add_selection(edit block, Selection { anchor, head: to }, selection_mark)
       tape.select(Selection { anchor, head: to })
     }
+    else => never
   }
 }

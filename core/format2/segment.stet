@@ -87,9 +87,9 @@ fn effort_of(checkpoint: Checkpoint) -> Int {
   }
 }
 
-// Adds any event that fits the document, which the caller then has to apply.
-pub inline fn SegmentWriter.add(edit self, document: Document, event: Event) {
-  @steps.add(edit @history, edit @index, document, event)
+// Adds any event that fits the project, which the caller then has to apply.
+pub inline fn SegmentWriter.add(edit self, project: Project, event: Event) {
+  @steps.add(edit @history, edit @index, project, event)
   @words.catch_up(@history)
 }
 

@@ -103,12 +103,16 @@ pub simd fn StepReader.read_block(
     ending = @model.code_ending(edit @channel, :block_end) else fail :damaged
     @read_keys(edit tape, edit block, limit, history, ending)
     if ending is :block_end { break }
-    if block.count == limit or not tape.has_open_file() { fail :damaged }
+    if block.count == limit or not (ending is :file or tape.has_open_file()) { fail :damaged }
     proof draft_is_sound(tape)
     match ending {
       :line | :burst => @read_burst(edit tape, edit block, history, @selection.head)
       :slip => @read_slip(edit tape, edit block, limit, proof_only(history))
       :echo => @select(edit tape, edit block, @selection, echo_mark)
+      :file => {
+        @end_typing(edit tape, history)
+        @read_file_step(edit tape, edit block, history[..@history_end])
+      }
       else => {
         @end_typing(edit tape, history)
         @read_other(edit tape, edit block, limit, history, ending)
@@ -277,7 +281,7 @@ inline fn StepReader.read_other(
 ) fails Unplayable {
   proved require @is_in_step(tape, block, history), @typed_from == @used
   proved require block.count < limit <= block_size, tape.has_open_file()
-  proved require ending is not :line | :burst | :slip | :echo | :block_end
+  proved require ending is not :line | :burst | :slip | :echo | :block_end | :file
   claim @used >= old @used and tape.is_drafting(block) and block.count <= limit
   claim if succeeds {
     @is_in_step(tape, block, history) and block.count > old block.count
@@ -318,7 +322,7 @@ inline fn StepReader.read_other(
     :burst_elsewhere =>
       @read_burst(edit tape, edit block, history, @read_jump(tape, :edit_at, head))
     :paste => @read_paste(edit tape, edit block, history[..@history_end])
-    :line | :burst | :slip | :echo | :block_end => never
+    :line | :burst | :slip | :echo | :block_end | :file => never
   }
 }
 
@@ -359,12 +363,7 @@ simd fn StepReader.read_paste(edit self, edit tape: Tape, edit block: Block, his
   claim terminates
 
   at = @read_jump(tape, :edit_at, @selection.head)
-  size = @model.code_paste_size(edit @channel, 0)
-
-  // The tape keeps all of a block's pastes, so one that should have ended could use up the memory.
-  if @channel.is_lost() or @pasted >= work_limit(@max_size) { fail :damaged }
-  if size > @room(tape) { fail :too_large(@max_size) }
-  @pasted += size
+  size = @read_paste_size(@room(tape))
   text = @model.pieces.read(edit @channel, tape.log.project.document, history, edit @used, size)
   if text.utf8() is none { fail :damaged }
   tape.change(at, at, text)
@@ -372,4 +371,17 @@ simd fn StepReader.read_paste(edit self, edit tape: Tape, edit block: Block, his
   @model.jumps.note_edit(at, at, size)
   @typed_from = @used
   @put_cursor(at + size)
+}
+
+inline fn StepReader.read_paste_size(edit self, room: Int) -> Size fails Unplayable {
+  proved require room <= @max_size
+  claim if succeeds { result <= room }
+
+  size = @model.code_paste_size(edit @channel, 0)
+
+  // The tape keeps all of a block's pastes, so one that should have ended could use up the memory.
+  if @channel.is_lost() or @pasted >= work_limit(@max_size) { fail :damaged }
+  if size > room { fail :too_large(@max_size) }
+  @pasted += size
+  size
 }

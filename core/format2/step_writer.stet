@@ -95,19 +95,20 @@ inline fn StepWriter.add_mark(edit self, mark: u8, time: Int) {
   (@last_time, @latest_time) = (time, max(@latest_time, time))
 }
 
-// Adds any event that fits the document, which the caller then has to apply.
+// Adds any event that fits the project, which the caller then has to apply.
 pub simd fn StepWriter.add(
   edit self,
   edit history: List<u8>,
   edit index: Index,
-  document: Document,
+  project: Project,
   event: Event,
 ) {
   claim @added() == (old self).added() + 1
   claim @latest_time == max(old @latest_time, event.time)
 
+  document = project.document
   if @block.count == block_size or @work >= work_limit(document.size()) { @end_block(edit history) }
-  @work += document.work_of(event.action)
+  @work += project.work_of(event.action)
   head = document.selection.head
   if event.action is :delete(from, to) and to == head and from == to - 1 {
     @erased += 1
@@ -126,9 +127,11 @@ pub simd fn StepWriter.add(
       @write_burst(edit history, text)
       insertion_mark
     }
-    :insert(at, text) => @write_insertion(edit history, edit index, document, at, text)
+    :insert(at, text) => @write_insertion(edit history, edit index, project, at, text)
     :delete(from, to) => @write_deletion(edit history, document, from, to)
     :select(anchor, to) => @write_selection(edit history, document, anchor, to)
+    :create(_, _) | :open(_) | :rename(_, _) | :remove(_) =>
+      @write_file_action(edit history, edit index, project, event.action)
   }
 
   @add_mark(mark, event.time)
@@ -198,20 +201,36 @@ simd fn StepWriter.write_insertion(
   edit self,
   edit history: List<u8>,
   edit index: Index,
-  document: Document,
+  project: Project,
   at: Int,
   text: [u8],
 ) -> u8 {
   is_burst = 1 <= text.size <= max_burst
   @end_keys(edit history, if is_burst { :burst_elsewhere } else { :paste }, @block.count)
   @end_typing()
-  @write_jump(document, :edit_at, document.selection.head, at)
+  @write_jump(project.document, :edit_at, project.document.selection.head, at)
   @typed_at = at
   if is_burst {
     @write_burst(edit history, text)
     return insertion_mark
   }
 
+  @note_pieces(@open, at, @write_paste(edit history, edit index, project, at, text))
+  @model.jumps.note_edit(at, at, text.size)
+  @typed_at += text.size
+  insertion_mark
+}
+
+// Writes a text that may be like the open file's around `at`, and returns its pieces.
+simd fn StepWriter.write_paste(
+  edit self,
+  edit history: List<u8>,
+  edit index: Index,
+  project: Project,
+  at: Int,
+  text: [u8],
+) -> List<Piece> {
+  document = project.document
   var pieces = List<Piece>()
   if text.size > 0 and @model.pieces.find(document, at, text) is some(piece) {
     pieces.push(piece)
@@ -224,13 +243,15 @@ simd fn StepWriter.write_insertion(
 
   _ = @model.code_paste_size(edit @channel, text.size)
   @model.pieces.write(edit @channel, pieces)
-  @model.jumps.note_edit(at, at, text.size)
-  for piece in pieces {
-    @edits.push(Edit { slot: @open, from: @typed_at, to: @typed_at, piece })
-    @typed_at += piece.size
-  }
+  pieces
+}
 
-  insertion_mark
+fn StepWriter.note_pieces(edit self, slot: Slot, start: Size, pieces: [Piece]) {
+  var at = start
+  for piece in pieces {
+    @edits.push(Edit { slot, from: at, to: at, piece })
+    at += piece.size
+  }
 }
 
 simd fn StepWriter.write_deletion(

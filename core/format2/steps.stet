@@ -5,7 +5,7 @@ import ./jumps { Jumps, Purpose }
 import ./pieces { Pieces, size_of }
 import ./symbols { Channel, Shares, code_number, symbol_count }
 
-part checkpoint_steps, step_reader, step_writer
+part checkpoint_steps, file_steps, step_reader, step_writer
 
 // An insertion of up to this many bytes is a keystroke, or an editor's response to one.
 const max_burst = 24
@@ -29,12 +29,14 @@ type Ending =
   | delete_elsewhere
   | burst_elsewhere
   | paste
+  | file
 
 type Model {
   last_ending: Ending = :block_end,
   endings: [Shares; Ending.all.size] = [Shares(); Ending.all.size],
   key_counts: [Shares; Ending.all.size] = [Shares(); Ending.all.size],
   sizes: [Shares; Ending.all.size] = [Shares(); Ending.all.size],
+  file_kinds: Shares = Shares(),
   slots: Shares = Shares(),
   name_sizes: Shares = Shares(),
   jumps: Jumps = Jumps(),

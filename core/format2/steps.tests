@@ -19,8 +19,8 @@ fn expect_round_trip(session: Session) {
   plan(edit index, edit history, session.states[0].text, 0, edit pieces)
   var writer = writer_of(project, pieces)
   for event in session.events {
-    writer.add(edit history, edit index, project.document, event)
-    project.document.apply(event.action)
+    writer.add(edit history, edit index, project, event)
+    project.apply(event.action)
   }
 
   writer.end_block(edit history)
@@ -67,8 +67,8 @@ test "a block that should have ended is refused before it pastes more" {
   for _ in 0..100 {
     for action in [Action.insert(0, text), :delete(0, text.size)] {
       writer.work = 0
-      writer.add(edit history, edit index, project.document, Event { time: 0, action })
-      project.document.apply(action)
+      writer.add(edit history, edit index, project, Event { time: 0, action })
+      project.apply(action)
     }
   }
 
