@@ -1,8 +1,11 @@
 // A student can write any bytes, and give them the right checksum.
 import random
-import replaypack { Player, verify }
+import replaypack { Action, File, Player, verify }
 import ../core/container
-import ./sessions { Delay, Gesture, Session, max_size, session_of, versions }
+import ./model { State }
+import ./sessions {
+  Attempt, Delay, Gesture, Session, max_size, project_session_of, session_of, versions,
+}
 
 data Part { event_count: Size, latest_time: Int, stream: List<u8> }
 
@@ -24,17 +27,17 @@ fn forged(version: u8, parts: [Part]) -> List<u8> {
   output
 }
 
-// Plays as far as it can. A plain Text follows along, and panics at an edit that doesn't fit it.
+// Plays as far as it can. A plain project follows along, and panics at an event that doesn't fit
+// it.
 fn expect_safe(recording: [u8]) {
   limit = 2000
   var player = Player(recording, limit) catch _ { return }
-  var session = Session(player.document())
-  session.states[0].selection = player.selection()
+  var session = Session { states: [State.shown_by(player)] }
   while (player.next() catch _ { none }) is some(event) {
     session.add(event.time, event.action)
-    selection = player.selection()
-    expect player.document() == session.now().text and player.document().size <= limit
-    expect [selection.anchor, selection.head].all(at => session.now().text.is_boundary(at))
+    state = State.shown_by(player)
+    expect state == session.now()
+    expect state.text.size + state.closed.values().sum(file => file.text.size) <= limit
   }
 
   // The call that failed, or found the end, changed nothing.
@@ -46,8 +49,20 @@ test "a stream that's been tampered with never edits outside the document" (
   seed: u32,
 ) {
   version = each(versions)
+  tamper_with(session_of("größe = 1\n\nprint(größe)\n", gestures), version, seed)
+}
+
+test "a project that's been tampered with never breaks the rules" (
+  file_count: u8,
+  attempts: List<Attempt>,
+  seed: u32,
+) {
+  tamper_with(project_session_of(file_count, attempts), 4, seed)
+}
+
+fn tamper_with(session: Session, version: u8, seed: u32) {
   var rng = random.new(seed)
-  parts = parts_of(session_of("größe = 1\n\nprint(größe)\n", gestures).packed_as(version))
+  parts = parts_of(session.packed_as(version))
   for _ in 0..8 {
     var part = copy parts[0]
     at = rng.below(part.stream.size)
@@ -142,4 +157,46 @@ test "playing refuses a checkpoint that's made from the last one by other edits"
   var player = Player(recording, max_size)
   player.seek(3)
   other.expect_at(player, 3)
+}
+
+test "playing refuses a checkpoint that differs in any file, or in which is open" {
+  start =
+    Session.of_files([File { name: "a" }, File { name: "b", text: "long enough to refer to" }])
+  var honest = copy start, other = copy start
+  difference: List<Action> = each(
+    [:open("b")],
+    [:rename("b", "c")],
+    [:remove("b")],
+    [:create("c", "")],
+    [:open("b"), :select(0, 1), :open("a")],
+    [:open("b"), :delete(0, 1), :open("a")],
+  )
+
+  for time in 0..4 {
+    honest.add(time, :select(0, 0))
+    other.add(time, difference.get(time) else Action.select(0, 0))
+  }
+
+  recording = forged(4, [parts_of(honest.packed([3]))[0], parts_of(other.packed([3]))[1]])
+  expect verify(recording, max_size) fails :damaged
+}
+
+test "a checkpoint that's refused partway doesn't spoil later seeks" {
+  var session = Session.of_files([File { name: "a", text: "x".repeat(60) }])
+  for action in [
+    Action.select(0, 1),
+    :rename("a", "b"),
+    :select(0, 2),
+    :create("a", "y".repeat(60)),
+  ] {
+    session.add(0, action)
+  }
+
+  for action in [Action.remove("a"), :select(0, 3)] { session.add(0, action) }
+  var player = Player(session.packed([1, 2, 3, 4, 5]), 100)
+  for position in [3, 6, 0, 5, 2] {
+    expect player.seek(4) fails :too_large(100)
+    player.seek(position)
+    session.expect_at(player, position)
+  }
 }

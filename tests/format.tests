@@ -19,10 +19,20 @@ fn line_of(event: Event) -> Text {
   }
 }
 
+fn expect_only_main(player: Player) {
+  expect player.names() == ["main"] and player.open_file() == "main"
+}
+
 // How many events a recording has, and their checksum.
 fn summary_of(recording: [u8]) -> (Int, u32) {
   var player = Player(recording, max_size: 100_000), checksum = u32(0)
-  while player.next() is some(event) { checksum = crc.crc32(checksum, line_of(event)) }
+  expect_only_main(player)
+  while player.next() is some(event) {
+    checksum = crc.crc32(checksum, line_of(event))
+    expect_only_main(player)
+    expect player.text_of("main") == player.document()
+  }
+
   (player.position, checksum)
 }
 
@@ -48,6 +58,7 @@ test "a saved recording that goes to a format's limits still plays" {
   var player = Player(recording_of(extreme, each(1, 2, 3)), session.max_size)
   for event in session.events { expect player.next() == event }
   expect player.next() is none
+  expect_only_main(player)
 }
 
 test "a saved checkpoint can still be reached past one that's twice as large" {

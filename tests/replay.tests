@@ -1,7 +1,7 @@
 import random
 import replaypack { Action, Event, Packer, Player }
 import ./saved/extremes
-import ./sessions { Delay, Gesture, Session, session_of, versions }
+import ./sessions { Attempt, Delay, Gesture, Session, project_session_of, session_of, versions }
 
 test "replay gives back every event and every document" (
   start: Text,
@@ -55,6 +55,25 @@ test "a refused edit leaves no trace in the recording" (gestures: List<(Delay, G
   }
 
   expect packer.bytes() == session.packed()
+}
+
+test "a project refuses just what the rules do, and that leaves no trace" (
+  file_count: u8,
+  attempts: List<Attempt>,
+) {
+  var session = project_session_of(file_count, []), packer = session.new_packer()
+  for time, attempt in attempts {
+    action = session.action_for(attempt)
+    if session.now().accepts(action) {
+      packer.add(Event { time, action })
+      session.add(time, action)
+    } else {
+      expect packer.add(Event { time, action }) fails _
+    }
+  }
+
+  expect packer.bytes() == session.packed()
+  session.expect_replay(packer.bytes())
 }
 
 test "a recording can be saved partway, and then go on" (gestures: List<(Delay, Gesture)>) {

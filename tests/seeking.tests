@@ -1,6 +1,8 @@
 import random
 import replaypack { Action, Event, Packer, Player }
-import ./sessions { Delay, Gesture, Session, max_size, session_of, versions }
+import ./sessions {
+  Attempt, Delay, Gesture, Session, max_size, project_session_of, session_of, versions,
+}
 
 // Each number picks one of the session's positions or events.
 type Request = seek(u8) | seek_time(u8, i8) | next | next_time
@@ -13,8 +15,25 @@ test "seeking gives what playing from the start does" (
   requests: Requests,
 ) {
   session = session_of("def main():\n", gestures + [(Delay.short(1), Gesture.backspace)])
+  checkpoints = picks.map(pick => Int(pick) % session.events.size)
+  expect_seeks(session, session.packed_as(each(versions), checkpoints), requests)
+}
+
+test "seeking in a project gives what playing from the start does" (
+  file_count: u8,
+  attempts: List<Attempt>,
+  picks: Picks,
+  requests: Requests,
+) {
+  var session = project_session_of(file_count, attempts)
+  session.add(5, :create("last", ""))
+  count = session.events.size
+  checkpoints = each(picks.map(pick => Int(pick) % count), List.filled_by(count, at => at))
+  expect_seeks(session, session.packed(checkpoints), requests)
+}
+
+fn expect_seeks(session: Session, recording: [u8], requests: [Request]) {
   events = session.events
-  recording = session.packed_as(each(versions), picks.map(pick => Int(pick) % events.size))
   session.expect_replay(recording)
 
   var player = Player(recording, max_size), position = 0

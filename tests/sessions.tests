@@ -1,35 +1,26 @@
-// Makes sessions for the tests, along with what a plain Text says that each event leads to.
-import replaypack { Action, Event, Packer, Player, Selection }
+// Makes sessions for the tests, along with what a plain project says that each event leads to.
+import replaypack { Action, Event, File, Packer, Player }
+import ./model { State }
 import ./plain { PlainPacker }
 
 pub const max_size = 1 << 20
 
-pub data State { text: Text, selection: Selection = Selection {} }
-
-// states[n] is the state after n events.
-pub data Session { events: List<Event> = [], states: List<State> }
+// states[n] is the state after n events. It has `files` if it started with a list of them.
+pub data Session { events: List<Event> = [], states: List<State>, files: List<File>? = none }
 
 pub fn Session.new(start: Str = "") -> Session { Session { states: [State { text: start }] } }
+
+pub fn Session.of_files(files: [File]) -> Session {
+  Session { states: [State.of_files(files)], files }
+}
 
 pub fn Session.now(self) -> read State { @states[@states.size - 1] }
 
 pub fn Session.add(edit self, time: Int, action: Action) {
-  var text = copy @now().text
-  (anchor, head) = match action {
-    :insert(at, added) => {
-      text.insert(at, added)
-      (at + added.size, at + added.size)
-    }
-    :delete(from, to) => {
-      text.replace_range(from, to, "")
-      (from, from)
-    }
-    :select(from, to) => (from, to)
-    else => panic("there's only one file")
-  }
-
+  var state = copy @now()
+  state.apply(action)
   @events.push(Event { time, action })
-  @states.push(State { text, selection: Selection { anchor, head } })
+  @states.push(state)
 }
 
 // Types a text at the cursor, with an event for each character.
@@ -37,14 +28,20 @@ pub fn Session.type_keys(edit self, text: Str) {
   for key in text.chars { @add(0, :insert(@now().selection.head, "{key}")) }
 }
 
+pub fn Session.new_packer(self) -> Packer {
+  if @files is some(files) { Packer.of_files(files) } else { Packer(@states[0].text) }
+}
+
 pub fn Session.packed(self, checkpoints: [Int] = []) -> List<u8> {
-  var packer = Packer(@states[0].text)
+  var packer = @new_packer()
   for position, event in @events {
     if checkpoints.has(position) { packer.checkpoint() }
     packer.add(event)
   }
 
   expect packer.document() == @now().text
+  expect packer.names() == @now().names() and packer.open_file() == @now().open
+  for name in packer.names() { expect packer.text_of(name) == @now().text_of(name) }
   packer.bytes()
 }
 
@@ -65,7 +62,7 @@ pub fn Session.packed_as(self, version: u8, checkpoints: [Int] = []) -> List<u8>
 
 pub fn Session.expect_at(self, player: Player, position: Int) {
   expect player.position == position
-  expect State { text: player.document(), selection: player.selection() } == @states[position]
+  expect State.shown_by(player) == @states[position]
 }
 
 pub fn Session.expect_replay(self, recording: [u8]) {
@@ -107,6 +104,59 @@ pub fn session_of(start: Str, gestures: [(Delay, Gesture)]) -> Session {
   }
 
   session
+}
+
+pub type Name = a | b | main | longest | too_long | empty
+
+// A `Passage` is a part of some file's text, as it is or as it was a few events ago.
+pub data Passage { name: Name, age: u8, from: u8, size: u16 }
+
+pub type Attempt =
+  | gesture(Gesture)
+  | paste(Place, Passage)
+  | create(Name, Passage)
+  | open(Name)
+  | rename(Name, Name)
+  | remove(Name)
+
+// Those that the rules refuse are left out.
+pub fn project_session_of(file_count: u8, attempts: [Attempt]) -> Session {
+  var session = Session.of_files(List.filled_by((3 + Int(file_count)) % 4, i => {
+    File { name: name_of(Name.all[i]), text: "{i}{text_of(:block).repeat(i)}" }
+  }))
+
+  for time, attempt in attempts {
+    action = session.action_for(attempt)
+    if session.now().accepts(action) { session.add(time, action) }
+  }
+
+  session
+}
+
+pub fn Session.action_for(self, attempt: Attempt) -> Action {
+  match attempt {
+    :gesture(gesture) => action_of(@now(), gesture)
+    :paste(place, passage) => :insert(position_of(@now(), place), @quote(passage))
+    :create(name, passage) => :create(name_of(name), @quote(passage))
+    :open(name) => :open(name_of(name))
+    :rename(from, to) => :rename(name_of(from), name_of(to))
+    :remove(name) => :remove(name_of(name))
+  }
+}
+
+fn Session.quote(self, passage: Passage) -> Text {
+  state = @states[max(@states.size - 1 - passage.age % 4, 0)]
+  text = state.text_of(name_of(passage.name)) else return ""
+  text[text.first_bytes(passage.from % 32).size..].first_bytes(500 - passage.size % 500)
+}
+
+fn name_of(name: Name) -> Text {
+  match name {
+    :longest => "{"é".repeat(127)}!"
+    :too_long => "é".repeat(128)
+    :empty => ""
+    :a | :b | :main => name.name
+  }
 }
 
 fn action_of(state: State, gesture: Gesture) -> Action {

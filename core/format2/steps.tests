@@ -1,4 +1,5 @@
 import ../../tests/sessions { Delay, Gesture, Session, session_of }
+import ../event { File }
 import ./pauses { PauseReader }
 
 fn writer_of(project: Project, text: [Piece]) -> StepWriter {
@@ -80,4 +81,56 @@ test "a block that should have ended is refused before it pastes more" {
   tape.begin_block(edit block)
   expect reader.read_block(edit tape, edit block, block_size, history) fails :damaged
   expect block.count == 2 * work_limit(text.size).ceil_div(text.size)
+}
+
+// Reads what a writer was told, though no packer would have told it that.
+fn read_forgery(take writer: StepWriter, take history: List<u8>) {
+  var (steps, text) = (take writer, take history)
+  steps.end_block(edit text)
+  channel = SymbolReader(steps.channel.symbol_bytes(), steps.channel.digit_bytes())
+  var reader = StepReader(channel, text, 0, text.size, 100), block = Block {}
+  var tape = tape_of(edit reader, text)
+  text.grow_by(32, 0)
+  tape.begin_block(edit block)
+  if steps.event_count() > 0 { reader.read_block(edit tape, edit block, block_size, text) }
+}
+
+// Its name is the next text in the history.
+fn new_file(slot: Slot, name_size: Size) -> Revision {
+  name: List<Piece> = if name_size > 0 { [Piece { source: :fresh, size: name_size }] } else { [] }
+  Revision { slot, name, text: [], selection: Selection {} }
+}
+
+test "a checkpoint is refused for a name that's taken or too long, or a vacant slot that's open" {
+  (open, name, is_good) =
+    each((2, "good", true), (2, "main", false), (2, "x".repeat(256), false), (3, "good", false))
+
+  writer = StepWriter(:files(open, [new_file(2, name.size)]), Project {}, 0, 0)
+  if is_good {
+    read_forgery(writer, name.bytes)
+  } else {
+    expect read_forgery(writer, name.bytes) fails :damaged
+  }
+}
+
+test "an event is refused unless a packer would have accepted it" {
+  action: Action = each(
+    :insert(0, each("x", "\n", "", "x".repeat(30))),
+    :delete(0, 0),
+    :select(0, 0),
+    :create(each("", "main", "x".repeat(256)), ""),
+    :rename("main", each("", "b", "x".repeat(256))),
+    :open("c"),
+    :rename("c", "d"),
+    :remove("c"),
+  )
+
+  // The reader's project has no "c", and no file open.
+  project = Project.of_files(["main", "b", "c"].map(name => File { name }))
+  var history = copy "b".bytes, index = Index()
+  var writer = StepWriter(:files(nowhere, [new_file(2, 1)]), project, 0, 0)
+  writer.add(edit history, edit index, project, Event { time: 0, action: :rename("b", "b") })
+  read_forgery(writer, history)
+  writer.add(edit history, edit index, project, Event { time: 0, action })
+  expect read_forgery(writer, history) fails :damaged
 }
