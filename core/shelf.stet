@@ -18,6 +18,9 @@ const blank = Document("")
 // The lists only go as far as the last slot that has been used.
 pub type Shelf {
   pub readonly open: Slot = nowhere,
+
+  // The slot that was open before that one. It's only a hint, of where pasted text may be from.
+  pub readonly last_open: Slot = nowhere,
   pub readonly names: List<Text> = [""],
   slots: Map<Text, Slot> = Map(),
   documents: List<Document> = [],
@@ -127,6 +130,7 @@ pub fn Shelf.set_name(edit self, slot: Slot, name: Str) {
 pub fn Shelf.set_open(edit self, slot: Slot) {
   claim @backdrop == (Backdrop { ..old @backdrop, open: slot })
 
+  if @open != slot { @last_open = @open }
   @open = slot
   @backdrop = proof_only(Backdrop { ..@backdrop, open: slot })
 }

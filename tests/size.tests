@@ -1,8 +1,11 @@
 // Each test measures what something adds to a recording. All times are 0, so that they cost
 // nothing.
 import random
-import replaypack { Action, Event, Packer, Selection }
+import replaypack { Action, Event, File, Packer, Selection }
 import ./sessions { Session }
+
+const code: Str = embed "saved/extremes.stet"
+const gradebook: Str = embed "../bench/gradebook.py"
 
 // Random letters take 4.7 bits each, unless they've been seen before.
 fn gibberish(size: Size, seed: Int) -> Text {
@@ -210,4 +213,74 @@ test "wherever the packer puts its checkpoints, text that stays isn't stored twi
   rewrites: Rewrites,
 ) {
   expect size_with(interval % 2000, rewrites) < size_with(1 << 30, rewrites) * 5 / 4
+}
+
+fn cost_of(start: Session, actions: [Action]) -> Int {
+  cost(start, (edit session) => {
+    for action in actions { session.add(0, action) }
+  })
+}
+
+test "moving code to another file, copying a file, or bringing one back takes a few bytes" {
+  text = "{gradebook}{code}".first_bytes(8000)
+  start = Session.of_files([File { name: "main.py", text }, File { name: "util.py" }])
+  actions: List<Action> = each(
+    [:delete(2000, 5000), :open("util.py"), :insert(0, text[2000..5000])],
+    [:create("copy.py", text)],
+    [:remove("main.py"), :create("main.py", text)],
+  )
+
+  expect text.size == 8000 and cost_of(start, actions) <= 30
+}
+
+test "opening one of two files takes under two bits, however long the name is" {
+  names = [gibberish(200, 1), gibberish(200, 2)]
+  start = Session.of_files([File { name: names[0], text: code }, File { name: names[1] }])
+  expect cost_of(start, List.filled_by(1000, i => Action.open(names[1 - i % 2]))) < 250
+}
+
+test "a copy of text that was much edited is as cheap in another file, even if it's changed" {
+  var start = much_edited(1)
+  text = copy start.now().text
+  start.add(0, :create("other", ""))
+  pasted = each(text, "{text[500..2500]}", "{text[..1000]} {text[1000..]}", "{text[700..730]}")
+  actions: List<Action> = each(
+    [:open("other"), :insert(0, pasted)],
+    [:create("new", pasted)],
+    [:open("other"), :create("new", pasted)],
+    [:remove("main"), :create("main", pasted)],
+    [:open("other"), :remove("main"), :insert(0, pasted)],
+  )
+
+  expect cost_of(start, actions) <= 30
+}
+
+test "a copy is found in a file that was left long ago, past a much larger one" {
+  var start = much_edited(1)
+  text = copy start.now().text
+  for action in [
+    Action.remove("main"),
+    :create("large", "x".repeat(500_000)),
+    :create("source", text),
+    :create("target", ""),
+    :open("large"),
+    :open("target"),
+  ] {
+    start.add(0, action)
+  }
+
+  expect cost_of(start, [:insert(0, text[1000..1200])]) <= 10
+}
+
+test "a checkpoint costs nothing for the names and the files that haven't changed" {
+  size = each(0, 50)
+  files = List.filled_by(300, i => File { name: gibberish(60, i), text: gibberish(size, -i - 1) })
+  var session = Session.of_files(files)
+  for round in 0..10 {
+    session.add(0, :open(files[29 * round].name))
+    session.add(0, :insert(0, "hello"))
+    session.add(0, :delete(0, 5))
+  }
+
+  expect session.packed(List.filled_by(30, at => at)).size - session.packed().size < 29 * 30
 }

@@ -68,7 +68,7 @@ pub fn StepReader.read_checkpoint(edit self, history: [u8], edit project: Projec
     if not project.revise(files, open) { fail :damaged }
   } else {
     if not project.has_open() { fail :damaged }
-    project.document = @read_document(known, project.document, heading, @max_size)
+    project.document = @read_document(known, project, project.shelf.open, heading, @max_size)
   }
 
   if project.size() > @max_size { fail :too_large(@max_size) }
@@ -97,10 +97,10 @@ fn StepReader.read_revisions(
     name_size = @model.code_name_size(edit @channel, 0) - 1
     var file = Occupant { slot, name: "", document: Document("") }
     if name_size < 0 { file.name = previous.shelf.name_in(slot) }
-    if name_size > 0 { file.name = @read_name(history, name_size) }
+    if name_size > 0 { file.name = @read_name(history, previous, name_size) }
     if name_size != 0 {
       heading = @model.code_heading(edit @channel, Heading {})
-      file.document = @read_document(history, previous.document_in(slot), heading, room)
+      file.document = @read_document(history, previous, slot, heading, room)
       room -= file.document.size()
     }
 
@@ -111,11 +111,12 @@ fn StepReader.read_revisions(
   files
 }
 
-// Its pieces may come from the `previous` document in its slot.
+// Its pieces may come from what its slot had in the `previous` checkpoint.
 fn StepReader.read_document(
   edit self,
   history: [u8],
-  previous: Document,
+  previous: Project,
+  slot: Slot,
   heading: Heading,
   room: Size,
 ) -> Document fails Unplayable {
@@ -128,7 +129,7 @@ fn StepReader.read_document(
   Heading { size, anchor, head } = heading
   if @channel.is_lost() { fail :damaged }
   if size > room { fail :too_large(@max_size) }
-  var document = Document.of(@read_text(history, previous, size))
+  var document = Document.of(@read_text(history, previous, slot, size))
   document.check(:select(anchor, head)) catch _ { fail :damaged }
   document.select(Selection { anchor, head })
 
@@ -138,22 +139,29 @@ fn StepReader.read_document(
   document
 }
 
-fn StepReader.read_name(edit self, history: [u8], size: Int) -> Text fails Unplayable {
+fn StepReader.read_name(edit self, history: [u8], project: Project, size: Int) -> Text
+    fails Unplayable {
   proved require history.size == @history_end, size >= 0
   claim @used >= old @used
 
   if size > max_name_size { fail :damaged }
-  @read_text(history, Document(""), size)
+  @read_text(history, project, nowhere, size)
 }
 
-simd fn StepReader.read_text(edit self, history: [u8], document: Document, size: Size) -> Text
-    fails Unplayable {
+simd fn StepReader.read_text(
+  edit self,
+  history: [u8],
+  project: Project,
+  slot: Slot,
+  size: Size,
+) -> Text fails Unplayable {
   proved require history.size == @history_end
   claim @used >= old @used
   claim if succeeds { result.size == size }
   claim never panics
   claim terminates
 
-  bytes = @model.pieces.read(edit @channel, document, history, edit @used, size)
+  document = project.document_in(slot)
+  bytes = @model.pieces.read(edit @channel, document, project.shelf, history, edit @used, size)
   bytes.into_text() else fail :damaged
 }

@@ -107,14 +107,14 @@ fn StepReader.read_file_action(edit self, history: [u8], project: Project) -> Ac
   kind = @model.code_file_kind(edit @channel, :open) else fail :damaged
   action: Action = match kind {
     :create => {
-      name = @read_name(history, @model.code_name_size(edit @channel, 0))
+      name = @read_name(history, project, @model.code_name_size(edit @channel, 0))
       size = @read_paste_size(@max_size - project.size())
-      :create(name, @read_text(history, project.document, size))
+      :create(name, @read_text(history, project, project.shelf.open, size))
     }
     :open => :open(@read_subject(project))
     :rename => {
       name = @read_subject(project)
-      :rename(name, @read_name(history, @model.code_name_size(edit @channel, 0)))
+      :rename(name, @read_name(history, project, @model.code_name_size(edit @channel, 0)))
     }
     :remove => :remove(@read_subject(project))
   }

@@ -17,7 +17,7 @@ pub fn origins(size_in: fn(Slot) -> Size, used: Size, edits: [Edit]) -> Map<Slot
       push(edit pieces.before, match piece.source {
         :fresh => Piece { source: :history, size: piece.size, place: next_fresh }
         :history => piece
-        :document | :last_deletion | :itself | :within_deletion => Piece {
+        :document | :last_deletion | :itself | :within_deletion | :other_file => Piece {
           source: :fresh,
           size: piece.size,
         }

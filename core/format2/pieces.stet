@@ -3,8 +3,10 @@
 // The history is all the text that words.stet has coded: what was typed and kept, and what was new
 // in a paste or a checkpoint.
 import ../document { Document }
-import ../event { Unplayable }
-import ./repeats { Index, Originals }
+import ../event { Selection, Unplayable }
+import ../project { Project }
+import ../shelf { Shelf, Slot, nowhere }
+import ./repeats { Excerpt, Index, Originals }
 import ./symbols { Channel, Shares, code_number, code_signed }
 
 // A shorter deletion is soon typed again, so it isn't kept.
@@ -13,12 +15,17 @@ pub const min_kept = 25
 // How far the document is searched on each side of a paste, for each of the paste's bytes.
 const search_reach = 1024
 
-// Where a piece comes from. A fresh one is the next text in the history. One from the last deletion
-// starts where that did, unless it's `within_deletion`, which is all that format 3 added.
-pub type Source = fresh | history | document | last_deletion | itself | within_deletion
+// Starting to search a file takes about as long as going through this many bytes.
+const min_search = 1024
 
-// `place` is where it starts in the history, the document, the text so far or the deletion.
-pub data Piece { source: Source, size: Size, place: Size = 0 }
+// Where a piece comes from. A fresh one is the next text in the history. One from the last deletion
+// starts where that did, unless it's `within_deletion`, which is all that format 3 added. Format 4
+// added `other_file`, for one that isn't open.
+pub type Source = fresh | history | document | last_deletion | itself | within_deletion | other_file
+
+// `place` is where it starts in the history, the document, the text so far, the deletion, or the
+// other file that's in `slot`.
+pub data Piece { source: Source, size: Size, place: Size = 0, slot: Slot = nowhere }
 
 pub fn size_of(pieces: [Piece]) -> Int { pieces.sum(piece => Int(piece.size)) }
 
@@ -27,6 +34,7 @@ pub type Pieces {
   last_source: Source = :fresh,
   sources: [Shares; Source.all.size] = [Shares(); Source.all.size],
   sizes: Shares = Shares(),
+  slots: Shares = Shares(),
 
   // A piece often starts near where the last one from its source ended.
   ends: [Size; Source.all.size] = [0; Source.all.size],
@@ -42,25 +50,70 @@ pub inline fn Pieces.note_deletion(edit self, document: Document, from: Int, to:
   document.copy_to(from, to, edit @last_deletion)
 }
 
-// Finds a whole paste in the last deletion or in the document around it.
-pub fn Pieces.find(self, document: Document, at: Size, text: [u8]) -> Piece? {
+// Finds a whole paste in the last deletion, in the open file around it, or in another file.
+pub fn Pieces.find(self, project: Project, at: Size, text: [u8]) -> Piece? {
   if @last_deletion.starts_with(text) { return Piece { source: :last_deletion, size: text.size } }
+  if find_near(project.document, at, text) is some(place) {
+    return Piece { source: :document, size: text.size, place }
+  }
+
+  (slot, place) = try find_on_shelf(project.shelf, text)
+  Piece { source: :other_file, size: text.size, place, slot }
+}
+
+fn find_near(document: Document, at: Size, text: [u8]) -> Size? {
+  if document.size() < text.size { return none }
   reach = search_reach * text.size
-  place = try document.find(text, max(at - reach, 0), min(at + reach, document.size()))
-  Piece { source: :document, size: text.size, place }
+  try document.find(text, max(at - reach, 0), min(at + reach, document.size()))
+}
+
+// A copy is most likely a file's selection or all of it, or else near the cursor in the file that
+// was just left. The others share about as much searching as one file gets.
+fn find_on_shelf(shelf: Shelf, text: [u8]) -> (Slot, Size)? {
+  if shelf.size < text.size { return none }
+  for slot in 0..shelf.end() {
+    document = shelf.document_in(slot)
+    Selection { anchor, head } = document.selection
+    for (place, size) in [(min(anchor, head), (head - anchor).abs()), (0, Int(document.size()))] {
+      if size == text.size and document.has_at(place, text) { return (slot, place) }
+    }
+  }
+
+  if find_in_slot(shelf, shelf.last_open, text) is some(found) { return found }
+  var budget = 2 * search_reach * text.size
+  for slot in 0..shelf.end() {
+    size = shelf.document_in(slot).size()
+    if slot == shelf.last_open or size < text.size or size > budget { continue }
+    if find_in_slot(shelf, slot, text) is some(found) { return found }
+    budget -= max(size, min_search)
+  }
+
+  none
+}
+
+fn find_in_slot(shelf: Shelf, slot: Slot, text: [u8]) -> (Slot, Size)? {
+  document = shelf.document_in(slot)
+  (slot, try find_near(document, document.selection.head, text))
 }
 
 // What a paste may be a new version of. An editor can report it after or before the deletion of the
 // old one. The search takes time, so these are never much larger than the paste.
-pub fn Pieces.originals(self, document: Document, at: Size, size: Size) -> Originals {
-  var originals = Originals { nearby_start: max(at - 2 * size, 0) }
+pub fn Pieces.originals(self, project: Project, at: Size, size: Size) -> Originals {
+  (open, left) = (project.shelf.open, project.shelf.last_open)
+  var originals = Originals {
+    nearby: excerpt_of(project, open, at, size),
+    left: excerpt_of(project, left, project.document_in(left).selection.head, size),
+  }
+
   if @last_deletion.size <= 16 * size { originals.deleted = @last_deletion }
-  document.copy_to(
-    originals.nearby_start,
-    min(at + 2 * size, document.size()),
-    edit originals.nearby,
-  )
   originals
+}
+
+fn excerpt_of(project: Project, slot: Slot, at: Size, size: Size) -> Excerpt {
+  document = project.document_in(slot)
+  var excerpt = Excerpt { slot, start: max(at - 2 * size, 0) }
+  document.copy_to(excerpt.start, min(at + 2 * size, document.size()), edit excerpt.text)
+  excerpt
 }
 
 // Splits a text into pieces, and adds the fresh ones to the history. `offset` is how much of a
@@ -76,14 +129,15 @@ pub fn plan(
   var done = 0
   for repeat in index.repeats(history, text, originals) {
     add_fresh(edit history, text[done..repeat.offset], edit pieces)
-    (source, start) = match repeat.seen {
-      :in_history => (Source.history, 0)
-      :in_deleted => (Source.within_deletion, 0)
-      :in_nearby => (Source.document, Int(originals.nearby_start))
-      :in_itself => (Source.itself, Int(offset))
+    (source, start, slot) = match repeat.seen {
+      :in_history => (Source.history, 0, nowhere)
+      :in_deleted => (Source.within_deletion, 0, nowhere)
+      :in_nearby => (Source.document, Int(originals.nearby.start), nowhere)
+      :in_left => (Source.other_file, Int(originals.left.start), originals.left.slot)
+      :in_itself => (Source.itself, Int(offset), nowhere)
     }
 
-    pieces.push(Piece { source, size: repeat.size, place: start + repeat.source })
+    pieces.push(Piece { source, size: repeat.size, place: start + repeat.source, slot })
     done = repeat.offset + repeat.size
   }
 
@@ -122,6 +176,10 @@ inline fn Pieces.code(edit self, edit channel: any Channel, left: Size, wanted: 
     @ends[rank] = Size.of(piece.place + piece.size) else fail :damaged
   }
 
+  if source is :other_file {
+    piece.slot = Slot.of(code_number(edit channel, edit @slots, wanted.slot)) else fail :damaged
+  }
+
   @last_source = source
   piece
 }
@@ -132,6 +190,7 @@ pub simd fn Pieces.read(
   edit self,
   edit channel: any Channel,
   document: Document,
+  shelf: Shelf,
   history: [u8],
   edit used: Int,
   size: Size,
@@ -157,9 +216,10 @@ pub simd fn Pieces.read(
       :history => text.extend(history[..used].slice(piece.place, end) else fail :damaged)
       :last_deletion | :within_deletion =>
         text.extend(@last_deletion.slice(piece.place, end) else fail :damaged)
-      :document => {
-        if end > document.size() { fail :damaged }
-        document.copy_to(piece.place, end, edit text)
+      :document | :other_file => {
+        source = if piece.source is :document { document } else { shelf.document_in(piece.slot) }
+        if end > source.size() { fail :damaged }
+        source.copy_to(piece.place, end, edit text)
       }
       :itself => {
         if piece.place >= text.size { fail :damaged }

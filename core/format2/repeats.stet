@@ -1,4 +1,5 @@
 // Finds the long runs of a text that have been seen before, so that they can become references.
+import ../shelf { Slot, nowhere }
 
 // A reference takes about as many bits as predicting this much text does.
 const min_repeat = 48
@@ -7,11 +8,15 @@ const min_repeat = 48
 // backward to its real start.
 const stride = 16
 
-// What a paste may be a new version of: text that was just deleted, or the document around it.
-pub data Originals { deleted: [u8] = [], nearby: List<u8> = [], nearby_start: Size = 0 }
+// A part of the file in a slot.
+pub data Excerpt { slot: Slot = nowhere, start: Size = 0, text: List<u8> = [] }
+
+// What a paste may be a new version of: text that was just deleted, the open file around it, or the
+// file that was last left, around its cursor.
+pub data Originals { deleted: [u8] = [], nearby: Excerpt = Excerpt {}, left: Excerpt = Excerpt {} }
 
 // A run can be seen earlier in the text itself, where the two may overlap.
-pub type Seen = in_history | in_deleted | in_nearby | in_itself
+pub type Seen = in_history | in_deleted | in_nearby | in_left | in_itself
 
 // A run that's also at `source` in another text.
 pub data Repeat { offset: Size, size: Size, source: Size, seen: Seen }
@@ -30,11 +35,13 @@ pub fn Index.repeats(
 ) -> List<Repeat> {
   var found = List<Repeat>()
   if text.size < min_repeat { return found }
-  Originals { deleted, nearby, .. } = originals
-  var of_deleted = Index(), of_nearby = Index(), own = Index(), at = 0, covered = 0
+  (deleted, nearby, left) = (originals.deleted, originals.nearby.text[..], originals.left.text[..])
+  var of_deleted = Index(), of_nearby = Index(), of_left = Index(), own = Index()
+  var at = 0, covered = 0
   @add_all(history)
   of_deleted.add_all(deleted)
   of_nearby.add_all(nearby)
+  of_left.add_all(left)
   own.make_room(text.size)
   while at + stride <= text.size {
     own.add_up_to(text, at)
@@ -43,6 +50,7 @@ pub fn Index.repeats(
     run.improve(text, covered, at, history, @source_of(hash), history.size, :in_history)
     run.improve(text, covered, at, deleted, of_deleted.source_of(hash), deleted.size, :in_deleted)
     run.improve(text, covered, at, nearby, of_nearby.source_of(hash), nearby.size, :in_nearby)
+    run.improve(text, covered, at, left, of_left.source_of(hash), left.size, :in_left)
     run.improve(text, covered, at, text, own.source_of(hash), at, :in_itself)
     if run.size >= min_repeat {
       found.push(run)

@@ -230,13 +230,12 @@ simd fn StepWriter.write_paste(
   at: Int,
   text: [u8],
 ) -> List<Piece> {
-  document = project.document
   var pieces = List<Piece>()
-  if text.size > 0 and @model.pieces.find(document, at, text) is some(piece) {
+  if text.size > 0 and @model.pieces.find(project, at, text) is some(piece) {
     pieces.push(piece)
   } else {
     size_before = history.size
-    originals = @model.pieces.originals(document, at, text.size)
+    originals = @model.pieces.originals(project, at, text.size)
     plan(edit index, edit history, text, 0, edit pieces, originals)
     @fresh_size += history.size - size_before
   }
