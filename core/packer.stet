@@ -171,7 +171,7 @@ type Recording {
   checkpoint_interval: Size,
   is_checkpoint_wanted: Bool = false,
 
-  // How much the last edit deleted, if that was most of the document.
+  // How much the last edit or removal deleted, if that was most of a file.
   cut_size: Int = 0,
 
   // How many more events the open segment's large edits count as.
@@ -183,33 +183,40 @@ type Recording {
 }
 
 inline fn Recording.add(edit self, project: Project, event: Event) {
-  document = project.document
   if @segment.steps.event_count() == 0 {
     @segment.steps.start_at(event.time)
   } else if @is_checkpoint_due(project.size(), event.action) {
     (event_count, latest_time) = (@segment.steps.event_count(), @segment.steps.latest_time)
     @closed.add(event_count, latest_time, @segment.finish(project))
-    @work_weight = 0
+    (@work_weight, @cut_size) = (0, 0)
   }
 
   @is_checkpoint_wanted = false
   @segment.add(project, event)
   @work_weight += project.work_of(event.action) / work_per_event
   match event.action {
-    :delete(from, to) if to - from >= max(document.size() / 2, min_kept) => @cut_size = to - from
-    :delete(_, _) | :insert(_, _) => @cut_size = 0
-    else => {}
+    :delete(from, to) if to - from >= max(project.document.size() / 2, min_kept) =>
+      @cut_size = to - from
+    :remove(_) if project.size_removed_by(event.action) >= min_kept =>
+      @cut_size = project.size_removed_by(event.action)
+    :create(_, text) if text.size >= @cut_size / 2 => @cut_size = 0
+    :delete(_, _) | :insert(_, _) | :remove(_) => @cut_size = 0
+    :select(_, _) | :create(_, _) | :open(_) | :rename(_, _) => {}
   }
 }
 
-// A checkpoint would forget a large cut, so it waits to see whether a paste brings that back.
+// A checkpoint would forget a large cut, so it waits to see whether a paste or a new file brings
+// that back. For a small part of the project, it waits no longer than until the next would be due.
 inline fn Recording.is_checkpoint_due(self, project_size: Size, next: Action) -> Bool {
-  if @events_before_checkpoint(project_size) > 0 { return false }
+  overdue = -@events_before_checkpoint(project_size)
+  if overdue < 0 { return false }
   if @is_checkpoint_wanted or @cut_size == 0 { return true }
   match next {
     :insert(_, text) => text.size < @cut_size / 2
-    :delete(_, _) => true
-    else => false
+    :delete(_, _) | :remove(_) => true
+    :create(_, _) => false
+    :select(_, _) | :open(_) | :rename(_, _) =>
+      2 * @cut_size < project_size and overdue >= @spacing(project_size)
   }
 }
 
@@ -226,5 +233,9 @@ inline fn Recording.allow_keys(edit self, project: Project) {
 inline fn Recording.events_before_checkpoint(self, project_size: Size) -> Int {
   if @is_checkpoint_wanted { return 0 }
   weight = @segment.steps.event_count() + @segment.steps.fresh_size / 8 + @work_weight
-  max(@checkpoint_interval, project_size / 2) - weight
+  @spacing(project_size) - weight
+}
+
+inline fn Recording.spacing(self, project_size: Size) -> Int {
+  max(@checkpoint_interval, project_size / 2)
 }

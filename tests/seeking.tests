@@ -1,5 +1,5 @@
 import random
-import replaypack { Action, Event, Packer, Player }
+import replaypack { Action, Event, File, Packer, Player }
 import ./sessions {
   Attempt, Delay, Gesture, Session, max_size, project_session_of, session_of, versions,
 }
@@ -104,6 +104,17 @@ fn checkpoints_in(start: Str, interval: Size) -> List<Int> {
 test "checkpoints come at the interval, or less often in a large document" {
   expect checkpoints_in("x", 100) == [0, 100, 200, 300]
   expect checkpoints_in("x".repeat(320), 100) == [0, 160, 320]
+}
+
+test "checkpoints are spaced by the size of the whole project, even after a small file is removed" {
+  files =
+    [("a", 20), ("b", 300), ("c", 30)].map(((name, size)) => File { name, text: "x".repeat(size) })
+  var packer = Packer.of_files(files, 100)
+  for time in 0..700 {
+    packer.add(Event { time, action: if time == 200 { :remove("c") } else { :open("a") } })
+  }
+
+  expect Player(packer.bytes(), max_size).checkpoints() == [0, 175, 495, 655]
 }
 
 test "asking twice, or at either end, adds no empty segment" {

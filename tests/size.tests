@@ -284,3 +284,24 @@ test "a checkpoint costs nothing for the names and the files that haven't change
 
   expect session.packed(List.filled_by(30, at => at)).size - session.packed().size < 29 * 30
 }
+
+test "no checkpoint of the packer's own falls between a file's removal and its return" {
+  (text, rest) = (gibberish(400, 1), gibberish(each(0, 1000), 2))
+  actions: List<Action> = each(
+    [:remove("a"), :create("a", text)],
+    [:remove("a"), :open("b"), :select(0, 0), :create("c", text)],
+    [:delete(0, 400), :create("c", "#"), :rename("c", "d"), :open("d"), :insert(0, text)],
+  )
+
+  // The text is put together backward, so the history doesn't have it.
+  var packer = Packer.of_files([File { name: "a" }, File { name: "b", text: rest }], 700)
+  for at in reverse 0..400 by 10 {
+    packer.add(Event { time: 0, action: :insert(0, text[at..][..10]) })
+  }
+
+  for _ in 0..each(654..662) { packer.add(Event { time: 0, action: :select(0, 0) }) }
+  packer.add(Event { time: 0, action: actions[0] })
+  size_before = packer.bytes().size
+  for action in actions[1..] { packer.add(Event { time: 0, action }) }
+  expect packer.bytes().size - size_before <= 30
+}
