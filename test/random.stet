@@ -1,47 +1,83 @@
-// Runs long random sessions through the built code, beside a plain Text, and then forges their
+// Runs long random sessions through the built code, beside a plain project, and then forges their
 // recordings. They reach what short ones don't: full blocks, new codes, and the ends of chains.
 //
 //   random [SESSIONS]
 import crc
 import random
-import replaypack { Action, Event, Packer, Player, Selection }
+import replaypack { Action, Event, Packer, Player }
+import ../tests/model { State }
 
 const gradebook: Str = embed "../bench/gradebook.py"
 const max_size = 1 << 22
 
-// A state is the checksum of a text, and its selection.
-type State = (u32, Selection)
+// A checksum of the names, the texts, the selections and which file is open.
+type Digest = u32
 
 type Editor {
   rng: random.Rng,
-  text: Text,
-  selection: Selection = Selection {},
+  state: State,
   time: Int = 0,
   tick: Int,
   events: List<Event> = [],
-  states: List<State>,
+  digests: List<Digest>,
 }
 
 fn main() {
   for seed in 0..(Env.args().first()?.to_int() else 17) {
-    var rng = random.new(seed)
-    start = gradebook.repeat(40).first_bytes(rng.below(1 << (seed % 17)))
-    editor = session(start, seed)
-    recording = pack(start, editor, edit rng)
-    scrub(recording, editor.events, editor.states, edit rng)
-    for _ in 0..30 { try_forgery(recording, edit rng) }
+    for file_chance in [0.0, 0.3] {
+      var rng = random.new(seed)
+      start = gradebook.repeat(40).first_bytes(rng.below(1 << (seed % 17)))
+      editor = session(start, seed, file_chance)
+      recording = pack(start, editor, edit rng)
+      scrub(recording, editor.events, editor.digests, edit rng)
+      for _ in 0..30 { try_forgery(recording, edit rng) }
+    }
   }
 }
 
-fn session(start: Str, seed: Int) -> Editor {
-  states: List<State> = [(crc.crc32(0, start), Selection {})]
-  var editor = Editor { rng: random.new(seed), text: start, tick: [1, 16, 1000][seed % 3], states }
-  for _ in 0..editor.rng.below(600) { editor.gesture() }
+fn session(start: Str, seed: Int, file_chance: F64) -> Editor {
+  state = State { text: start }
+  digests: List<Digest> = [digest_of(state)]
+  var editor = Editor { rng: random.new(seed), state, tick: [1, 16, 1000][seed % 3], digests }
+  for _ in 0..editor.rng.below(600) {
+    if editor.rng.chance(file_chance) or editor.state.open is none {
+      editor.manage_files()
+    } else {
+      editor.gesture()
+    }
+  }
+
   editor
 }
 
+fn Editor.manage_files(edit self) {
+  (name, other) = (@name(), @name())
+  text = copy (@state.text_of(other) else "")
+  part = copy text.last_bytes(@distance()).first_bytes(@distance())
+  actions: List<Action> = match @rng.below(10) {
+    0 | 1 => [:open(name)]
+    2 => [:create(name, part)]
+    3 => [:create(name, "{part}#{text}"), :open(name)]
+    4 => [:rename(name, other)]
+    5 => [:rename(name, "swap"), :rename(other, name), :rename("swap", other)]
+    6 => [:remove(name)]
+    7 => [:remove(other), :create(name, text)]
+    8 => [:open(other), :open(name), :insert(0, "{part}#{part}")]
+    else => [:open(name), :insert(0, part)]
+  }
+
+  for action in actions {
+    if @state.accepts(action) { @add(action) }
+  }
+}
+
+fn Editor.name(edit self) -> Text {
+  number = @rng.below(7)
+  if number == 0 { "main" } else { "{"größe/".repeat(5 * number - 5)}{number}.py" }
+}
+
 fn Editor.gesture(edit self) {
-  head = @selection.head
+  head = @state.selection.head
   (from, to) = (@boundary(head - @distance()), @boundary(head + @distance()))
   match @rng.below(20) {
     0..=4 =>
@@ -49,19 +85,19 @@ fn Editor.gesture(edit self) {
     5 => @type_keys("größe 合計 🐍".first_bytes(@rng.below(20)))
     6..=9 => {
       for _ in 0..(if @rng.chance(0.02) { 300 } else { @rng.below(9) }) {
-        @add(:delete(@boundary(@selection.head - 1), @selection.head))
+        @add(:delete(@boundary(@state.selection.head - 1), @state.selection.head))
       }
     }
     10 => @add(:insert(head, "{["\n", "\r\n", "é"][@rng.below(3)]}{" ".repeat(@rng.below(30))}"))
     11 => @add(:select(from, from))
     12 => @add(:select(to, to))
-    13 => @add(:select(@selection.anchor, [from, head, to][@rng.below(3)]))
+    13 => @add(:select(@state.selection.anchor, [from, head, to][@rng.below(3)]))
     14 => @add(:select(to, from))
     15 => @add(:delete([from, head][@rng.below(2)], to))
-    16 => @add(:delete(min(@selection.anchor, head), max(@selection.anchor, head)))
-    17 => @add(:insert(to, @text[from..to]))
+    16 => @add(:delete(min(@state.selection.anchor, head), max(@state.selection.anchor, head)))
+    17 => @add(:insert(to, @state.text[from..to]))
     18 => {
-      cut = copy @text[from..to]
+      cut = copy @state.text[from..to]
       @add(:delete(from, to))
       @add(:insert(from, if @rng.chance(0.5) { cut } else { "{cut}#{cut}" }))
     }
@@ -71,36 +107,29 @@ fn Editor.gesture(edit self) {
 
 fn Editor.distance(edit self) -> Int { @rng.below(1 << @rng.below(14)) }
 
-fn Editor.boundary(self, rough: Int) -> Int { @text.first_bytes(max(rough, 0)).size }
+fn Editor.boundary(self, rough: Int) -> Int { @state.text.first_bytes(max(rough, 0)).size }
 
 fn Editor.type_keys(edit self, text: Str) {
-  for key in text.chars { @add(:insert(@selection.head, "{key}")) }
+  for key in text.chars { @add(:insert(@state.selection.head, "{key}")) }
 }
 
 fn Editor.add(edit self, take action: Action) {
   @time += @tick * (if @rng.chance(0.01) { @rng.below(200_000) - 20_000 } else { @rng.below(300) })
-  @apply(action)
+  @state.apply(action)
   @events.push(Event { time: @time, action })
-  @states.push((crc.crc32(0, @text), @selection))
+  @digests.push(digest_of(@state))
 }
 
-// It panics at an edit that doesn't fit.
-fn Editor.apply(edit self, action: Action) {
-  @selection = match action {
-    :insert(at, text) => {
-      @text.insert(at, text)
-      Selection { anchor: at + text.size, head: at + text.size }
-    }
-    :delete(from, to) => {
-      @text.replace_range(from, to, "")
-      Selection { anchor: from, head: from }
-    }
-    :select(anchor, head) => Selection { anchor, head }
-    else => panic("there's only one file")
+fn digest_of(state: State) -> Digest {
+  var digest = crc.crc32(crc.crc32(1, state.text), "{state.open else ""} {state.selection}")
+  for name, file in state.closed {
+    digest +%= crc.crc32(crc.crc32(0, file.text), "{name} {file.selection}")
   }
+
+  digest
 }
 
-fn state_of(player: Player) -> State { (crc.crc32(0, player.document()), player.selection()) }
+fn digest_shown(player: Player) -> Digest { digest_of(State.shown_by(player)) }
 
 // Checks some autosaves on the way.
 fn pack(start: Str, editor: Editor, edit rng: random.Rng) -> List<u8> {
@@ -112,7 +141,7 @@ fn pack(start: Str, editor: Editor, edit rng: random.Rng) -> List<u8> {
     if rng.chance(0.002) {
       var player = Player(packer.bytes(), max_size)
       player.seek(position)
-      if player.next() != event or state_of(player) != editor.states[position + 1] {
+      if player.next() != event or digest_shown(player) != editor.digests[position + 1] {
         panic("an autosave changed event {position}")
       }
     }
@@ -121,7 +150,7 @@ fn pack(start: Str, editor: Editor, edit rng: random.Rng) -> List<u8> {
   packer.bytes()
 }
 
-fn scrub(recording: [u8], events: [Event], states: [State], edit rng: random.Rng) {
+fn scrub(recording: [u8], events: [Event], digests: [Digest], edit rng: random.Rng) {
   replaypack.verify(recording, max_size)
   var player = Player(recording, max_size)
   for round in 0..40 {
@@ -134,7 +163,7 @@ fn scrub(recording: [u8], events: [Event], states: [State], edit rng: random.Rng
     }
 
     for event in events[position..].first_items(if round == 20 { events.size } else { 5 }) {
-      if state_of(player) != states[position] { panic("the document differs at {position}") }
+      if digest_shown(player) != digests[position] { panic("the project differs at {position}") }
       if player.next() != event { panic("replay changed event {position}") }
       position += 1
     }
@@ -150,16 +179,16 @@ fn try_forgery(recording: [u8], edit rng: random.Rng) {
   target = rng.below(player.event_count() + 1)
   seeker.seek(target) catch _ {}
 
-  var editor = Editor { rng: random.new(0), text: player.document(), tick: 0, states: [] }
+  var state = State.shown_by(player)
   var is_same = target == 0
   while (player.next() catch _ { none }) is some(event) {
-    editor.apply(event.action)
-    if player.position == target { is_same = state_of(player) == state_of(seeker) }
+    state.apply(event.action)
+    if player.position == target { is_same = digest_shown(player) == digest_shown(seeker) }
   }
 
-  if player.document() != editor.text { panic("a forgery's edits don't give its document") }
+  if State.shown_by(player) != state { panic("a forgery's events don't give its project") }
   replaypack.verify(bytes, max_size) catch _ { return }
   if not is_same {
-    panic("a forgery was verified, but seeks to another document")
+    panic("a forgery was verified, but seeks to another project")
   }
 }

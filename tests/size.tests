@@ -305,3 +305,19 @@ test "no checkpoint of the packer's own falls between a file's removal and its r
   for action in actions[1..] { packer.add(Event { time: 0, action }) }
   expect packer.bytes().size - size_before <= 30
 }
+
+test "going back to a recent edit is as cheap after working in other files" {
+  files = List.filled_by(4, i => File { name: "{i}", text: gibberish(4000, i) })
+  var rng = random.new(1), sites = List.filled_by(4, i => [300 + 400 * i, 3900 - 400 * i])
+  added = cost(Session.of_files(files), (edit session) => {
+    for round in 0..200 {
+      (file, chosen) = (round % 4, rng.below(2))
+      session.add(0, :open("{file}"))
+      session.add(0, :insert(sites[file][chosen], "x"))
+      for later in chosen..2 { sites[file][later] += 1 }
+    }
+  })
+
+  // The openings take about 65 bytes, and the choices are worth 25.
+  expect added < 170
+}

@@ -59,6 +59,14 @@ pub fn Jumps.new() -> Jumps { Jumps {} }
 // Whether the last jump was one that an arrow key makes.
 pub fn Jumps.was_arrow(self) -> Bool { Int(@last_way) <= Int(Way.word_right) }
 
+pub type Sites = [Int; site_count]
+
+// Takes note that another file was opened, which may have sites already. It returns the old file's.
+pub fn Jumps.note_opening(edit self, sites: Sites?) -> Sites {
+  (@goal, @last_way) = (none, :stay)
+  replace(edit @sites, sites else [0; site_count])
+}
+
 // Takes note that a range was replaced by `added` bytes.
 pub inline fn Jumps.note_edit(edit self, from: Size, to: Size, added: Size) {
   // An edit that touches a site continues it. Any other takes the place of the oldest.

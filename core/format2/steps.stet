@@ -1,7 +1,7 @@
 // Codes what events do, a step at a time. A step is a run of keys, which may be empty, and then
 // whatever ends the run. The keys themselves are the next bytes of the history.
 import ../block { block_size }
-import ./jumps { Jumps, Purpose }
+import ./jumps { Jumps, Purpose, Sites }
 import ./pieces { Pieces, size_of }
 import ./symbols { Channel, Shares, code_number, symbol_count }
 
@@ -41,6 +41,9 @@ type Model {
   name_sizes: Shares = Shares(),
   jumps: Jumps = Jumps(),
   pieces: Pieces = Pieces(),
+
+  // Where the latest edits were in each file, when it was last left.
+  sites: Map<Slot, Sites> = Map(),
 }
 
 // A damaged stream may have no ending.
