@@ -8,6 +8,9 @@ import ./saved/extremes { Extreme, Session }
 // Each is a simulated lesson, followed by random events of every kind on a coarse clock.
 const format_1: [u8] = embed "saved/format-1.replay"
 const format_2: [u8] = embed "saved/format-2.replay"
+
+// This has random events in a few files, and then 1,000 files, with checkpoints among them.
+const format_4: [u8] = embed "saved/format-4.replay"
 const saved = embed "saved/extremes/"
 
 fn line_of(event: Event) -> Text {
@@ -15,7 +18,10 @@ fn line_of(event: Event) -> Text {
     :insert(at, text) => "{event.time} insert {at} {text}"
     :delete(from, to) => "{event.time} delete {from} {to}"
     :select(anchor, head) => "{event.time} select {anchor} {head}"
-    else => panic("these formats only have one file")
+    :create(name, text) => "{event.time} create {name} {text}"
+    :open(name) => "{event.time} open {name}"
+    :rename(from, to) => "{event.time} rename {from} {to}"
+    :remove(name) => "{event.time} remove {name}"
   }
 }
 
@@ -45,6 +51,12 @@ test "a recording that was saved in format 2 still plays" {
   expect summary_of(format_2) == (3198, 0xf64b3a37)
 }
 
+test "a project that was saved in format 4 still plays" {
+  var player = Player(format_4, max_size: 100_000), checksum = u32(0)
+  while player.next() is some(event) { checksum = crc.crc32(checksum, line_of(event)) }
+  expect (player.position, checksum) == (4589, 0x9e37af37)
+}
+
 // Those in format 1 were saved by the packer as it was released, before it was tuned.
 fn recording_of(extreme: Extreme, version: u8) -> [u8] {
   (_, bytes) = saved.first_where(((name, _)) => name == "{extreme.name}-{version}.replay")
@@ -55,7 +67,7 @@ fn recording_of(extreme: Extreme, version: u8) -> [u8] {
 test "a saved recording that goes to a format's limits still plays" {
   extreme = each(Extreme.all)
   session = Session(extreme)
-  var player = Player(recording_of(extreme, each(1, 2, 3)), session.max_size)
+  var player = Player(recording_of(extreme, each(1, 2, 3, 4)), session.max_size)
   for event in session.events { expect player.next() == event }
   expect player.next() is none
   expect_only_main(player)
@@ -63,7 +75,7 @@ test "a saved recording that goes to a format's limits still plays" {
 
 test "a saved checkpoint can still be reached past one that's twice as large" {
   session = Session(:large_document)
-  var player = Player(recording_of(:large_document, each(1, 2, 3)), 800_000)
+  var player = Player(recording_of(:large_document, each(1, 2, 3, 4)), 800_000)
   player.seek(session.checkpoints[1])
   expect player.document().size == 800_000
 }

@@ -179,8 +179,13 @@ test "a seek can pass over a document that's larger than max_size" {
 }
 
 test "a seek can reach a document that has shrunk a little at each checkpoint" {
-  var session = Session("x".repeat(400))
-  for size in [250, 150, 90] { session.add(0, :delete(size, session.now().text.size)) }
+  // A player allows 510 KB for names, so only the larger scale comes near its limit.
+  scale = each(1, 5000)
+  var session = Session("x".repeat(400 * scale))
+  for size in [250, 150, 90] {
+    session.add(0, :delete(size * scale, session.now().text.size))
+  }
+
   session.add(0, :select(1, 2))
   position = each(1..=3)
   limit = session.states[position].text.size
