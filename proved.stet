@@ -12,9 +12,22 @@ pub fn no_event_goes_missing(packer: Packer, max_size: Size) -> ProofOnly<Bool> 
   )
 }
 
+// Whether two players show the same open file, and the same for a name. The rules hold for any
+// name.
+fn look_alike(first: Player, second: Player, name: Text) -> Bool {
+  claim if first.scene() == second.scene() { result }
+
+  first.document() == second.document()
+    and first.selection() == second.selection()
+    and first.open_file() == second.open_file()
+    and first.names().has(name) == second.names().has(name)
+    and first.text_of(name) == second.text_of(name)
+    and first.selection_of(name) == second.selection_of(name)
+}
+
 // Once a player has been through a recording and still remembers it, a seek from anywhere shows
-// the same text and selection as playing from the start.
-pub fn seeking_equals_playing_from_the_start(player: Player, position: Size) -> Bool {
+// the same project as playing from the start.
+pub fn seeking_equals_playing_from_the_start(player: Player, position: Size, name: Text) -> Bool {
   proved require player.remembers_all() and position <= player.event_count()
   claim succeeds and result
 
@@ -27,11 +40,11 @@ pub fn seeking_equals_playing_from_the_start(player: Player, position: Size) -> 
     _ = viewer.next()
   }
 
-  seeker.document() == viewer.document() and seeker.selection() == viewer.selection()
+  look_alike(seeker, viewer, name)
 }
 
 // In a longer one, that holds within the stretch that it remembers.
-pub fn seeking_ahead_equals_playing(player: Player, position: Size) -> Bool {
+pub fn seeking_ahead_equals_playing(player: Player, position: Size, name: Text) -> Bool {
   proved require player.position <= position and player.remembers(position + 1)
   claim succeeds and result
 
@@ -43,18 +56,16 @@ pub fn seeking_ahead_equals_playing(player: Player, position: Size) -> Bool {
     _ = viewer.next()
   }
 
-  seeker.document() == viewer.document() and seeker.selection() == viewer.selection()
+  look_alike(seeker, viewer, name)
 }
 
 // Stepping back over an event undoes it, whether or not it had to be decoded, and it then plays
 // again as it did the first time.
-pub fn stepping_back_undoes_an_event(player: Player) -> Bool {
+pub fn stepping_back_undoes_an_event(player: Player, name: Text) -> Bool {
   claim succeeds and result
 
   var viewer = copy player
   event = (viewer.next() catch _ { none }) else return true
   viewer.seek(player.position)
-  viewer.document() == player.document()
-    and viewer.selection() == player.selection()
-    and viewer.next() == event
+  look_alike(viewer, player, name) and viewer.next() == event
 }

@@ -5,7 +5,7 @@ import ./event { Action, Event, File, Refusal, Selection }
 import ./format2/pieces { min_kept }
 import ./format2/segment { SegmentWriter }
 import ./project { Project }
-import ./scene { Scene, deed_of, scene_stays_sound }
+import ./scene { Scene, can_start_with, deed_of, scene_stays_sound }
 import ./shelf { listed, nowhere }
 
 // This is about an hour of steady typing.
@@ -44,6 +44,8 @@ pub fn Packer.of_files(
   files: [File],
   checkpoint_interval: Size = default_checkpoint_interval,
 ) -> Packer fails Refusal {
+  claim succeeds == can_start_with(files)
+  claim if succeeds { result.scene().is_start_of(files) }
   claim if succeeds {
     result.event_count() == 0 and result.latest_time() == Int.min_value()
   }

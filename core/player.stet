@@ -164,6 +164,14 @@ pub spec fn Player.is_where(self, other: Player) -> Bool {
   @position == other.position and @stop_at(@position).scene == other.stop_at(@position).scene
 }
 
+// However a recording was forged, it shows a project that a packer could have, within `max_size`.
+pub proof fn scene_is_sound(player: Player) {
+  claim player.scene().is_sound(player.max_size())
+  claim player.scene().texts().sum(text => text.size) <= player.max_size()
+
+  playhead_is_labeled(player.tape)
+}
+
 // However a recording was forged, format 2 holds at most 86 times its size for the text that was
 // typed and pasted.
 pub proof fn history_is_bounded(player: Player) {

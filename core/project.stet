@@ -2,7 +2,9 @@
 import ./backdrop { Span }
 import ./document { Document, is_within }
 import ./event { Action, File, Refusal }
-import ./scene { Scene, deed_of, file_fits_slot, scene_of, spliced_in, turning_keeps_files }
+import ./scene {
+  Scene, can_start_with, deed_of, file_fits_slot, scene_of, spliced_in, turning_keeps_files,
+}
 import ./shelf { Shelf, Slot, nowhere, span_of }
 
 // When no file is open, the document is empty.
@@ -25,12 +27,15 @@ pub fn Project.of(take document: Document) -> Project {
 
 // The first file is open.
 pub fn Project.of_files(files: [File]) -> Project fails Refusal {
-  claim if succeeds { result.scene().is_valid() }
+  claim succeeds == can_start_with(files)
+  claim if succeeds {
+    result.scene().is_valid() and result.scene().is_start_of(files)
+  }
 
   var project = Project {}
   for i, file in files {
     invariant project.scene().is_valid() and not project.has_open()
-    invariant i == 0 or project.shelf.backdrop.names[1] != ""
+    invariant can_start_with(files[..i]) and project.scene().has_in_order(files[..i])
 
     project.shelf.check_free(file.name)
     project.put(Slot.of(i + 1) else fail :too_many_files, file.name, Document(file.text))

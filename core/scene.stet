@@ -2,8 +2,8 @@
 // it is built.
 import ./backdrop { Backdrop, Span, with_item }
 import ./document { Document, is_position, is_within }
-import ./event { Action, Selection }
-import ./shelf { max_files, nowhere }
+import ./event { Action, File, Selection }
+import ./shelf { max_files, max_name_size, nowhere }
 
 // The open file's text and selection, and the rest of the project.
 pub spec data Scene { text: List<u8>, anchor: Int, head: Int, backdrop: Backdrop }
@@ -89,6 +89,26 @@ pub spec fn Scene.is_valid(self) -> Bool {
 }
 
 pub spec fn Scene.is_sound(self, max_size: Int) -> Bool { @is_valid() and @size() <= max_size }
+
+pub spec fn can_start_with(files: [File]) -> Bool {
+  files.size <= max_files and every j in 0..files.size {
+    1 <= files[j].name.size <= max_name_size and every i in 0..j { files[i].name != files[j].name }
+  }
+}
+
+// Whether it has just these files, with their cursors at 0 and the first one open.
+pub spec fn Scene.is_start_of(self, files: [File]) -> Bool {
+  @has_in_order(files) and @open_name() == files.first()?.name
+}
+
+pub spec fn Scene.has_in_order(self, files: [File]) -> Bool {
+  every slot in 0..=max_files {
+    file = files.get(slot - 1) else File { name: "" }
+    @backdrop.name_in(slot) == file.name
+      and @text_in(slot) == file.text.bytes
+      and @span_in(slot) == (Span {})
+  }
+}
 
 // Whether a packer would record a deed.
 pub spec fn Scene.accepts(self, deed: Deed) -> Bool {

@@ -11,7 +11,7 @@ import ./checkpoints { Checkpoint, Revision }
 
 data Heading { size: Int = 0, anchor: Int = 0, head: Int = 0 }
 
-fn Model.code_heading(edit self, edit channel: any Channel, wanted: Heading) -> Heading {
+inline fn Model.code_heading(edit self, edit channel: any Channel, wanted: Heading) -> Heading {
   claim result.size >= 0 and result.anchor >= 0
 
   size = @code_paste_size(edit channel, wanted.size)

@@ -155,6 +155,7 @@ pub simd fn Pieces.write(edit self, edit channel: any Channel, pieces: [Piece]) 
   var left = size_of(pieces)
   for piece in pieces {
     _ = @code(edit channel, left, piece) catch _ { panic("any piece can be written") }
+    if piece.source is :other_file { _ = code_number(edit channel, edit @slots, piece.slot) }
     left -= piece.size
   }
 }
@@ -176,12 +177,18 @@ inline fn Pieces.code(edit self, edit channel: any Channel, left: Size, wanted: 
     @ends[rank] = Size.of(piece.place + piece.size) else fail :damaged
   }
 
-  if source is :other_file {
-    piece.slot = Slot.of(code_number(edit channel, edit @slots, wanted.slot)) else fail :damaged
-  }
-
   @last_source = source
   piece
+}
+
+// This follows a piece that's from another file.
+fn read_slot(edit channel: any Channel, edit widths: Shares) -> Slot fails Unplayable {
+  claim never panics
+  claim terminates
+
+  slot = Slot.of(code_number(edit channel, edit widths, 0)) else fail :damaged
+  if channel.is_lost() { fail :damaged }
+  slot
 }
 
 // Reads a text of `size` bytes. The history has been used up to `used`, and has fresh text after
@@ -217,7 +224,12 @@ pub simd fn Pieces.read(
       :last_deletion | :within_deletion =>
         text.extend(@last_deletion.slice(piece.place, end) else fail :damaged)
       :document | :other_file => {
-        source = if piece.source is :document { document } else { shelf.document_in(piece.slot) }
+        source = if piece.source is :document {
+          document
+        } else {
+          shelf.document_in(read_slot(edit channel, edit @slots))
+        }
+
         if end > source.size() { fail :damaged }
         source.copy_to(piece.place, end, edit text)
       }

@@ -62,11 +62,11 @@ inline fn Model.code_paste_size(edit self, edit channel: any Channel, wanted: In
   code_number(edit channel, edit @sizes[Int(Ending.paste)], wanted)
 }
 
-fn Model.code_slot(edit self, edit channel: any Channel, wanted: Int) -> Int {
+inline fn Model.code_slot(edit self, edit channel: any Channel, wanted: Int) -> Int {
   code_number(edit channel, edit @slots, wanted)
 }
 
-fn Model.code_name_size(edit self, edit channel: any Channel, wanted: Int) -> Int {
+inline fn Model.code_name_size(edit self, edit channel: any Channel, wanted: Int) -> Int {
   code_number(edit channel, edit @name_sizes, wanted)
 }
 

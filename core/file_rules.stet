@@ -1,0 +1,82 @@
+// What events do to files, by name. The packer and the player both claim that an event is one that
+// their scene `accepts`, and leads to the scene `after` it. Those are defined by slots, and these
+// show that the slots can't get mixed up.
+import ./backdrop { Span }
+import ./scene { Deed, Scene, Sheet, scene_stays_sound }
+import ./shelf { max_files, nowhere }
+
+spec fn is_about(scene: Scene, deed: Deed, name: Text) -> Bool {
+  match deed {
+    :insert(_, _) | :delete(_, _) | :select(_, _) => scene.open_name() == name
+    :create(subject, _) | :remove(subject) => subject == name
+    :rename(from, to) => from == name or to == name
+    :open(_) => false
+  }
+}
+
+// Every other file keeps its name, text and selection, and no other appears.
+pub proof fn other_files_are_left_alone(scene: Scene, deed: Deed, name: Text) {
+  require scene.is_valid(), scene.accepts(deed), not is_about(scene, deed, name)
+  claim scene.after(deed).file(name) == scene.file(name)
+
+  prove scene.after(deed).backdrop.slot_of(name) == scene.backdrop.slot_of(name) by { cases deed }
+}
+
+pub proof fn the_document_is_the_open_file(scene: Scene) {
+  require scene.is_valid()
+  claim if scene.open_name() is some(name) {
+    scene.file(name) == (Sheet { text: scene.text, span: scene.span() })
+  } else {
+    scene.text.size == 0 and scene.span() == (Span {})
+  }
+}
+
+pub proof fn creating_needs_a_free_name_and_room(scene: Scene, name: Text, text: Text) {
+  spec count = scene.backdrop.names.count(each => each != "")
+
+  require scene.is_valid()
+
+  claim count <= 1000
+  claim scene.accepts(:create(name, text.bytes))
+    == (1 <= name.size <= 255 and scene.file(name) is none and count < 1000)
+
+  usable = scene.backdrop.names[1..]
+  prove count == usable.count(each => each != "")
+  prove if not usable.has("") { usable.count(each => each != "") == usable.size }
+  prove if name != "" {
+    (scene.file(name) is none) == not scene.backdrop.names.has(name)
+  }
+}
+
+pub proof fn creating_adds_a_closed_file(scene: Scene, name: Text, text: List<u8>) {
+  spec after = scene.after(:create(name, text))
+
+  require scene.is_valid(), scene.accepts(:create(name, text))
+
+  claim after.file(name) == (Sheet { text, span: Span {} })
+  claim after.open_name() == scene.open_name()
+}
+
+pub proof fn opening_opens_that_file(scene: Scene, name: Text) {
+  require scene.is_valid(), scene.accepts(:open(name))
+  claim scene.after(:open(name)).open_name() == name
+}
+
+pub proof fn renaming_keeps_the_file(scene: Scene, from: Text, to: Text) {
+  spec after = scene.after(:rename(from, to))
+
+  require scene.is_valid(), scene.accepts(:rename(from, to))
+
+  claim after.file(to) == scene.file(from)
+  claim from == to or after.file(from) is none
+  claim after.open_name() == if scene.open_name() == from { some(to) } else { scene.open_name() }
+}
+
+pub proof fn removing_frees_the_name(scene: Scene, name: Text) {
+  spec after = scene.after(:remove(name))
+
+  require scene.is_valid(), scene.accepts(:remove(name))
+
+  claim after.file(name) is none
+  claim after.open_name() == if scene.open_name() == name { none } else { scene.open_name() }
+}
