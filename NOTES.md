@@ -23,7 +23,8 @@ None.
 - Each file starts with the cursor at its start.
 - Checkpoints are at least as many events apart as half the size of all the texts in bytes, unless one is asked for. An edit counts once more for each whole 4 KB of its size plus its distance from the last edit, and for each eight bytes of new text that it pastes. Creating a file counts as pasting its text, and removing one as deleting it.
 - Pasted text is new unless the whole paste was just deleted, or is in the open file no further away than 1,024 times its size, or is found in another file, or the packer finds a run of 48 bytes or more that it has seen.
-- After a deletion of half the open file or more, or a removal, a checkpoint that wasn't asked for waits for the next edit or removal. If that pastes at least half as much back, it waits longer.
+- A whole paste is found in another file if it's that file's selection or all of its text, or is within 1,024 times its size of the cursor in the file that was last left. The remaining files are searched up to a total of 2,048 times its size.
+- After a deletion of half the open file or more, or a removal, a checkpoint that wasn't asked for waits for the next edit or removal. If that pastes at least half as much back, it waits longer. If what went was under half of what's left, it waits only until a second checkpoint would be due.
 - A checkpoint that's asked for is only saved if there are events both before and after it.
 - When a player meets damage, it stays at the last good event and repeats the failure until a seek takes it elsewhere.
 - The packer writes format 4, even for one file, which a player from before it refuses as an unknown version.

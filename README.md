@@ -1,8 +1,8 @@
 # replaypack
 
-Packs a student's editing session into a small recording that a teacher can replay and seek in. Every insertion, deletion, selection and timestamp comes back exactly, including mistakes that were later erased.
+Packs a student's editing session into a small recording that a teacher can replay and seek in. A session can have one file or a whole project. Every event and timestamp comes back exactly, including mistakes that were later erased.
 
-Both sides keep a copy of the document. They predict keystrokes from the words it already has, and cursor jumps from its lines and from recent edit sites. Pasted or retyped text refers back to the earlier copy, so a file that's replaced by a new version costs only what has changed.
+Both sides keep a copy of the files. They predict keystrokes from the words that are already there, and cursor jumps from the lines and from recent edit sites. Pasted or retyped text refers back to the earlier copy, even in another file, so a file that's replaced by a new version costs only what has changed.
 
 ## Using it
 
@@ -27,26 +27,78 @@ fn main() {
 }
 ```
 
-An action is `:insert(at, text)`, `:delete(from, to)` or `:select(anchor, head)`. Positions count bytes of UTF-8. A time is any Int, in any unit. `stet run demo/main.stet` records a lesson, and finds where the student got stuck.
+An edit is `:insert(at, text)`, `:delete(from, to)` or `:select(anchor, head)`. It acts on the open file, and its positions count bytes of UTF-8 from that file's start. A time is any Int, in any unit. `stet run demo/main.stet` records a lesson, and finds where the student got stuck.
+
+### Several files
+
+A session that starts with one text has one open file, named `main`. It can also start with a list of files, of which the first is open:
+
+```stet
+import school/replaypack { Event, File, Packer, Player }
+
+fn main() {
+  var packer = Packer.of_files([File { name: "main.py", text: "import util\n" }])
+  packer.add(Event { time: 10, action: :create("utils.py", "x = 1\n") })
+  packer.add(Event { time: 20, action: :open("utils.py") })
+  packer.add(Event { time: 30, action: :insert(5, "0") })
+  packer.add(Event { time: 40, action: :rename("utils.py", "util.py") })
+
+  var player = Player(packer.bytes(), max_size: 1_000_000)
+  player.seek(4)
+  Console.print(player.names().join(" "))  // main.py util.py
+  if player.text_of("util.py") is some(text) { Console.print(text) }  // x = 10
+}
+```
+
+| Action | What it does |
+|-|-|
+| `:create(name, text)` | Adds a file with its cursor at 0, and doesn't open it. |
+| `:open(name)` | Makes it the one open file. Each file keeps its own selection. |
+| `:rename(from, to)` | Keeps its text and selection, and leaves it open if it was. |
+| `:remove(name)` | Removes it. If it was open, none is open afterward. |
+
+A name is any text of 1 to 255 bytes, compared exactly, and a project has at most 1,000 files at once. Besides those for a bad position, a `Refusal` can be `:bad_name`, `:name_taken`, `:no_such_file`, `:too_many_files` or `:no_file_open`.
+
+**Never trust a name as a path.** It's only a label, which the student chose. It can be `../../.bashrc` or `/etc/passwd`, hold a NUL or a line break, or differ from another only by case. To write a project to disk, choose the paths yourself, and escape a name before you show it.
+
+### The calls
 
 | Call | What it does |
 |-|-|
 | `Packer(text, checkpoint_interval)` | Starts a session. By default the text is empty, and checkpoints are about 16,384 events apart. |
+| `Packer.of_files(files, checkpoint_interval)` | Starts one with a list of files, which may be empty, or fails with a `Refusal`. |
 | `packer.add(event)` | Records an event, or fails with a `Refusal` and changes nothing. |
 | `packer.checkpoint()` | Asks for a checkpoint here, such as when the student runs their code. |
-| `packer.document()` | Returns the text so far. |
+| `packer.document()` | Returns the open file's text so far, which is empty if none is open. |
+| `packer.names()`, `open_file()`, `text_of(name)` | Return the names in byte order, the open file's name or none, and a file's text or none. |
 | `packer.bytes()` | Returns the recording so far. You can go on adding events. |
-| `Player(recording, max_size)` | Opens a recording. This and the calls that move fail with `Unplayable` if it's damaged, or if the document would pass `max_size` bytes. |
+| `Player(recording, max_size)` | Opens a recording. This and the calls that move fail with `Unplayable` if it's damaged, or if all the texts together would pass `max_size` bytes. Names don't count. |
 | `player.next()`, `player.next_time()` | Plays the next event, or says when it's due. Both return none at the end. |
 | `player.seek(n)` | Goes to just after the first n events. n must be from 0 to `event_count()`. |
 | `player.seek_time(time)` | Goes to just before the first event that's later than the time. |
-| `player.document()`, `selection()`, `position` | Say where the player is. |
+| `player.document()`, `selection()`, `position` | Say where the player is. If no file is open, the text is empty and the cursor is at 0. |
+| `player.names()`, `open_file()`, `text_of(name)`, `selection_of(name)` | Show the whole project there, as the packer's do. |
 | `player.event_count()`, `end_time()`, `checkpoints()` | Describe the whole recording, for a timeline. |
 | `verify(recording, max_size)` | Plays a whole recording, to check it. |
 
-**Call `verify` when a student submits a recording.** Opening one checks its checksum, which catches accidents. But a student could forge a checkpoint that their edits don't lead to, and only playing up to it shows that. A few bytes can also stand for many thousands of events, and each event can replace the whole document: 43 KB that replace 1 MB 10,000 times take 3 s to verify. So a server should look at `event_count()` first, and limit the time that it spends.
+**Call `verify` when a student submits a recording.** Opening one checks its checksum, which catches accidents. But a student could forge a checkpoint that their edits don't lead to, and only playing up to it shows that. A few bytes can also stand for many thousands of events, and each event can replace the whole document: 43 KB that replace 1 MB 10,000 times take 3 s to verify. So a server should look at `event_count()` first, and limit the time that it spends. Playing every event checks all that `verify` does, and can give up at a deadline:
 
-**Limit the size of a submission too,** since `max_size` alone doesn't limit a player's memory. A player keeps the text that was typed and pasted, which a forger can make up to 86 times the size of the recording: one of 1.4 MB took 120 MB to open. Besides that, it holds the recording, about 4 MB of decoded events, and several times `max_size` (8 times, when the whole text kept being replaced).
+```stet
+import school/replaypack { Player, Unplayable }
+
+pub type OutOfTime { events_checked: Int }
+
+pub fn check_submission(recording: [u8], deadline: MonotonicTime) fails Unplayable | OutOfTime {
+  var player = Player(recording, max_size: 1_000_000)
+  while player.next() is not none {
+    if Clock.monotonic() >= deadline { fail OutOfTime { events_checked: player.position } }
+  }
+}
+```
+
+It can overrun by one call: opening the recording, or a `next` that reads a checkpoint and decodes up to 256 events.
+
+**Limit the size of a submission too,** since `max_size` alone doesn't limit a player's memory. A player keeps the text that was typed and pasted, which a forger can make up to 86 times the size of the recording: one of 1.4 MB took 120 MB to open. Besides that, it holds the recording, about 4 MB of decoded events, and several times `max_size` (8 times, when the whole text kept being replaced). A project of 1,000 long names can add a few MB.
 
 ## Size and speed
 
@@ -60,9 +112,9 @@ bench/main.stet has a simulated student write out a Python program, with typos, 
 
 About two thirds of a recording is the jitter in its timestamps, which nothing can predict, so a coarser clock makes it much smaller. A checkpoint mostly refers to the one before it, and takes about 100 bytes after 1,000 events of typing.
 
-**Keep one Player for as long as a recording is open.** It remembers up to half a million events that it has decoded, or fewer if they're large, and seeks among those without decoding again. A seek anywhere else starts from a checkpoint, which takes a few tenths of a millisecond in a project of 100 KB, and about 15 ms for each MB of a larger one. It then repeats the edits since, which can take half a second for each MB if every key replaces the whole text. `document()` copies the text, and repeats up to 256 events on the copy.
+**Keep one Player for as long as a recording is open.** It remembers up to half a million events that it has decoded, or fewer if they're large, and seeks among those without decoding again. A seek anywhere else starts from a checkpoint, which takes a few tenths of a millisecond in a project of 100 KB, and about 15 ms for each MB of a larger one. It then repeats the edits since, which can take half a second for each MB if every key replaces the whole text. `document()` or `text_of` copies that one file's text, and repeats up to 256 events on the copy.
 
-bench/class.stet packs, verifies, plays and scrubs a class's submissions: 60 lessons and 2 projects, with 796,184 events. Format 1 is what this package wrote before it was tuned. Those recordings still play, though decoding them is no faster than it was. It now writes format 3, which is format 2 with one more way to refer to deleted text. Here that's the same size, and takes about 5% longer to pack.
+bench/class.stet packs, verifies, plays and scrubs a class's submissions: 60 lessons and 2 projects, with 796,184 events. Format 1 is what this package wrote before it was tuned. Those recordings still play, though decoding them is no faster than it was. It now writes format 4, which is format 2 with one more way to refer to deleted text, and with files. Here that's the same size, and takes about 12% longer to pack. An older player refuses it as an unknown version, so update players before packers.
 
 | | Format 1, before tuning | Format 2 |
 |-|-:|-:|
@@ -75,35 +127,44 @@ bench/class.stet packs, verifies, plays and scrubs a class's submissions: 60 les
 | Peak memory to play a lesson | 2.6 MB | 0.6 MB |
 | Peak memory to play a project | 5.9 MB | 2.1 MB |
 
+**A project costs about what one file of the same size does.** Moving 3 KB of code to another file, copying a file, or removing one and creating it again each add at most 30 bytes. Opening one of two files takes under two bits, and one of 1,000 under two bytes, besides its time. A checkpoint only lists the files that have changed. test/projects.stet does the same 100,000 events both ways, with a checkpoint every 500:
+
+| Project, against one file | Bytes that the events add | Pack | Play | Seeks from checkpoints |
+|-|-:|-:|-:|-:|
+| 2 files of 1 MB | 104% | 54% | 70% | 97% |
+| 20 files of 5 KB | 112% | 81% | 94% | 120% |
+| 1,000 files of 100 bytes, with names of 255 | 109% | 108% | 191% | 176% |
+
 ## What's proved
 
 **The packer.** These are about calls that return.
-- It accepts an event exactly when its positions are in the document and between characters, and a deletion doesn't run backward. A refused event changes nothing in the packer, including its model.
-- Each event changes its text and its selection exactly as it says, and the selection is always in the document.
+- It accepts an edit exactly when a file is open, its positions are in that file and between characters, and a deletion doesn't run backward. It accepts any other event, or a starting list, exactly when the rules above for names and files allow. A refused event changes nothing in the packer, including its model.
+- It starts with just the files that it was given. Each event changes the file that it's about exactly as it says, and every other file keeps its name, text and selection. Each selection is always in its file.
 - Its recording passes the checks of the outer format, such as the checksum. A player that opens it has as many events as were accepted, and the same end time. That they're the same events is only tested.
 
 **The player.** These hold in every format, for any bytes, however they were forged.
 - No call of a Player or of `verify` panics or runs forever, as long as `seek` is given a position in range. That doesn't limit how long a call takes, or rule out running out of memory.
-- An event that `next` returns fits the document, changes the text and the selection exactly as it says, and adds one to the position. A call that fails or finds the end changes none of them, and nor does `next_time`. It returns none only after the last event.
-- `document()` is that text, and is never larger than `max_size`. `selection()` is that selection, and is always in the document.
+- An event that `next` returns is one that the packer would accept there, changes the project just as it would in the packer, and adds one to the position. A call that fails or finds the end changes neither, and nor does `next_time`. It returns none only after the last event.
+- `names`, `open_file`, `text_of`, `selection_of`, `document` and `selection` show that project. It always has at most 1,000 files with distinct names of 1 to 255 bytes, each selection is in its file, and its texts together are never larger than `max_size`.
 - A `seek` that succeeds is at the position that was asked for. A `seek_time` that succeeds is at the end, or just before an event that's later than the time, and no event that the player remembers before that is later.
-- Seeking equals playing, among the events that a player remembers. Those are the ones that it has decoded since it last jumped to a checkpoint or filled its 4 MB. If that's the whole recording, any seek shows the same text and selection as playing from the start. Stepping back over the event that was just played always undoes it, and it then plays the same again.
-- In formats 2 and 3, the text that it keeps of what was typed and pasted is at most 86 times the recording's size, plus 33 bytes. Reading that text rebuilds a decoding table at most once for each 512 bytes, plus once for each segment.
+- Seeking equals playing, among the events that a player remembers. Those are the ones that it has decoded since it last jumped to a checkpoint or filled its 4 MB. If that's the whole recording, any seek shows the same names, texts, selections and open file as playing from the start. Stepping back over the event that was just played always undoes it, and it then plays the same again.
+- In formats 2 to 4, the text that it keeps of what was typed and pasted is at most 86 times the recording's size, plus 33 bytes. Reading that text rebuilds a decoding table at most once for each 512 bytes, plus once for each segment.
 
 A player that refused every recording would keep all of those, so the tests have to show that good ones play. `stet add` counts guards and loops without using these claims. Those that a player can reach are ruled out by them, and the rest are in the code that writes.
 
 ## What's checked at run time
 
-- Playing, and so `verify`, refuses a checkpoint whose text or selection isn't what the events before it lead to, and a segment whose latest time isn't that of its events. A seek that jumps to a checkpoint trusts both.
+- Playing, and so `verify`, refuses a checkpoint whose names, texts, selections or open file aren't what the events before it lead to, and a segment whose latest time isn't that of its events. A seek that jumps to a checkpoint trusts both.
 
 ## What's only tested
 
-- Replay gives back the events that were packed. No proof says that the decoders undo the packer's coding. Generated sessions are compared with a plain text, and with the packer of format 1.
+- Replay gives back the events that were packed. No proof says that the decoders undo the packer's coding. Generated sessions are compared with a plain project (tests/model.stet), and with the packer of format 1.
 - A seek to what the player doesn't remember finds the same events as playing from the start, since that decodes them again from a checkpoint.
+- A refusal gives the right reason, and `names` lists no name twice.
 - The packer doesn't panic, and sessions with megabytes of text round-trip.
 - Damage is noticed, and a recording that's within `max_size` isn't refused as too large.
 - A player's decoded events stay within their allowance, plus one block. Its whole memory was only measured by hand.
-- Known words, arrow keys, returns to an edit site, pastes, new versions of a text, retyped text and checkpoints take little space.
+- Known words, arrow keys, returns to an edit site, pastes, new versions of a text, retyped text, text from other files, openings and checkpoints take little space.
 - An event near the cursor takes about as long in a large file as in a small one, and large edits bring checkpoints closer.
 - Saved recordings in each format still play. They include ones that go to the formats' limits, such as the oldest text that can be referred to. tests/saved/extremes.stet makes those, and should be run for any new format.
 
@@ -111,7 +172,8 @@ A player that refused every recording would keep all of those, so the tests have
 
 replaypack.stet is the interface, and the rest is in core/.
 
-- container.stet describes the outer format, and format2/segment.stet what's inside it in formats 2 and 3. There, steps.stet codes what the events do, with the help of jumps and pieces. words.stet codes their text, and pauses.stet their times.
+- project.stet checks and carries out actions, for both the packer and the player. It has the open file in document.stet, and the names and the other files in shelf.stet.
+- container.stet describes the outer format, and format2/segment.stet what's inside it in formats 2 to 4. There, checkpoints.stet finds what has changed since the last checkpoint, and steps.stet codes that and what the events do, with the help of jumps and pieces. words.stet codes their text, and pauses.stet their times.
 - format1/ has the models that older recordings need.
-- decoder.stet decodes either format a block at a time onto tape.stet, which the player plays and seeks in. The tape keeps its changes in undo.stet and its pauses in times.stet.
-- frames.stet says what a tape means, for the proofs. proved.stet, at the top, has the rules that take several calls.
+- decoder.stet decodes either format a block at a time onto tape.stet, which the player plays and seeks in. The tape keeps its changes in undo.stet, its pauses in times.stet, its file events in entry.stet, and the names and selections in labels.stet.
+- For the proofs, scene.stet and backdrop.stet say what a project means, and frames.stet what a tape does. file_rules.stet shows what each event does to the files. proved.stet, at the top, has the rules that take several calls.
