@@ -34,6 +34,7 @@ pub fn Packer.new(
   checkpoint_interval: Size = default_checkpoint_interval,
 ) -> Packer {
   claim result.content() == text.bytes and result.selection() == (Selection {})
+  claim result.scene().is_start_of([File { name: "main", text }])
   claim result.event_count() == 0 and result.latest_time() == Int.min_value()
 
   Packer.of(Project.of(Document(text)), checkpoint_interval)
@@ -108,7 +109,7 @@ fn Packer.add_any(edit self, event: Event) fails Refusal {
 
 // Asks for a checkpoint before the next event, for a moment that teachers are likely to seek to.
 pub fn Packer.checkpoint(edit self) {
-  claim @content() == (old self).content() and @selection() == (old self).selection()
+  claim @scene() == (old self).scene()
   claim @event_count() == (old self).event_count() and @latest_time() == (old self).latest_time()
 
   @recording.is_checkpoint_wanted = true

@@ -1,5 +1,5 @@
 // The files that are being edited. The open one is kept apart, so that an edit needn't look for it.
-import ./backdrop { Span }
+import ./backdrop { Backdrop, Span }
 import ./document { Document, is_within }
 import ./event { Action, File, Refusal }
 import ./scene {
@@ -18,6 +18,7 @@ pub spec fn Project.scene(self) -> Scene {
 pub fn Project.of(take document: Document) -> Project {
   claim identical(result.document, old document) and result.has_open()
   claim result.shelf.backdrop.is_valid() and result.shelf.size == 0
+  claim result.shelf.backdrop == (Backdrop { ..Backdrop.empty().with_name(1, "main"), open: 1 })
 
   var shelf = Shelf()
   shelf.set_name(1, "main")
