@@ -223,7 +223,6 @@ pub fn Tape.add_file_action(edit self, edit block: Block, take action: Action) {
   claim never panics
   claim terminates
 
-  proof draft_is_sound(self)
   proof file_action_is_splice(@log.project, action)
   project = @log.project
   (slot, removed) = (project.slot_for(action), project.size_removed_by(action))
@@ -285,6 +284,8 @@ pub simd fn Tape.end_block(edit self, block: Block, time_limit: Int) {
 
   @times.add(block.pauses[..block.count], time_limit)
   count = @times.size() - @marks.size
+
+  // The draft starts with the tape's last frame, so any start of it can go on from there.
   proof films_join(@frames, @draft, count, (old self).lists())
   @frames = proof_only(@frames + @draft[1..1 + count])
   @marks.extend(block.marks[..count])

@@ -42,10 +42,6 @@ pub proof fn creating_needs_a_free_name_and_room(scene: Scene, name: Text, text:
 
   usable = scene.backdrop.names[1..]
   prove count == usable.count(each => each != "")
-  prove if not usable.has("") { usable.count(each => each != "") == usable.size }
-  prove if name != "" {
-    (scene.file(name) is none) == not scene.backdrop.names.has(name)
-  }
 }
 
 pub proof fn creating_adds_a_closed_file(scene: Scene, name: Text, text: List<u8>) {

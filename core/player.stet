@@ -168,8 +168,6 @@ pub spec fn Player.is_where(self, other: Player) -> Bool {
 pub proof fn scene_is_sound(player: Player) {
   claim player.scene().is_sound(player.max_size())
   claim player.scene().texts().sum(text => text.size) <= player.max_size()
-
-  playhead_is_labeled(player.tape)
 }
 
 // However a recording was forged, format 2 holds at most 86 times its size for the text that was

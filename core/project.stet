@@ -149,8 +149,6 @@ pub proof fn file_action_is_splice(project: Project, action: Action) {
     == spliced_in(scene.texts(), slot, 0, removed, text_created_by(action))
 
   match action {
-    :create(name, text) => file_fits_slot(scene, slot, name, text.bytes, Span {})
-    :open(_) => turning_keeps_files(scene, slot)
     :remove(_) => {
       turning_keeps_files(scene, nowhere)
       file_fits_slot(scene.away_from(slot), slot, "", [], Span {})
@@ -223,15 +221,9 @@ pub fn Project.revise(edit self, take files: List<Occupant>, open: Slot) -> Bool
 
   // They're all emptied first, since two files may have swapped names.
   @turn_to(nowhere)
-  for file in files {
-    invariant @scene().is_valid() and not @has_open()
-
-    @put(file.slot, "", Document(""))
-  }
+  for file in files { @put(file.slot, "", Document("")) }
 
   for Occupant { slot, name, document } in take files {
-    invariant @scene().is_valid() and not @has_open()
-
     if name.is_empty() { continue }
     @shelf.check_free(name) catch _ { return false }
     @put(slot, name, document)

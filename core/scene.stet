@@ -220,10 +220,7 @@ pub proof fn scene_stays_sound(scene: Scene, deed: Deed, max_size: Int) {
     :insert(at, text) => splice_is_utf8(scene.text, at, at, text)
     :create(name, text) => file_fits_slot(scene, slot, name, text, Span {})
     :open(_) => turning_keeps_files(scene, slot)
-    :remove(_) => {
-      turning_keeps_files(scene, nowhere)
-      file_fits_slot(scene.away_from(slot), slot, "", [], Span {})
-    }
+    :remove(_) => file_fits_slot(scene.away_from(slot), slot, "", [], Span {})
     else => {}
   }
 }

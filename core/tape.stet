@@ -230,8 +230,6 @@ pub fn Tape.slot_of(self, name: Str) -> Slot {
 pub proof fn playhead_is_labeled(tape: Tape) {
   claim tape.scene().is_sound(tape.max_size)
   claim are_labels_of(tape.labels.versions[tape.labels.applied], tape.scene().backdrop)
-
-  frame_is_sound(tape.frames, tape.playhead.mark, tape.lists())
 }
 
 // Whether `next` can be called without `enter_next_block`.
@@ -304,7 +302,6 @@ fn Tape.next_entry(edit self) -> Event {
   claim never panics
   claim terminates
 
-  proof frame_follows(@frames, @playhead.mark, @lists())
   var cursor = @playhead
   @times.pass_one(edit cursor.clock, cursor.mark)
   @pass_entry(edit cursor)
@@ -319,7 +316,6 @@ inline fn Tape.pass_entry(self, edit cursor: Cursor) {
   claim cursor.mark == old cursor.mark + 1 and cursor.is_on(@frames)
   claim cursor.entry == old cursor.entry + 1 and cursor.entry <= @entries.size
 
-  proof frame_follows(@frames, cursor.mark, @lists())
   entry = @entries[cursor.entry]
   (cursor.open, cursor.selection) = (entry.open, entry.selection)
   cursor.mark += 1

@@ -64,7 +64,6 @@ fn record(edit tape: Tape, edit block: Block, action: Action) {
   claim never panics
   claim terminates
 
-  proof draft_is_sound(tape)
   head = tape.log.project.document.selection.head
   match action {
     :insert(at, text) => {

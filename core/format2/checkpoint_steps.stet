@@ -91,8 +91,6 @@ fn StepReader.read_revisions(
 
   var files = List<Occupant>(), slot = nowhere, room: Size = @max_size
   for _ in 0..count {
-    invariant @used >= old @used and every file in files { file.is_valid() }
-
     slot = Slot.of(slot + 1 + @model.code_slot(edit @channel, 0)) else fail :damaged
     name_size = @model.code_name_size(edit @channel, 0) - 1
     var file = Occupant { slot, name: "", document: Document("") }
@@ -133,9 +131,8 @@ fn StepReader.read_document(
   document.check(:select(anchor, head)) catch _ { fail :damaged }
   document.select(Selection { anchor, head })
 
-  // Stating the parts makes the proof quicker.
+  // Stating this makes the proof quicker.
   prove is_utf8(document.content()) and document.content().size == size
-  prove is_position(document.content(), anchor) and is_position(document.content(), head)
   document
 }
 

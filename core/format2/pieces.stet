@@ -209,7 +209,6 @@ pub simd fn Pieces.read(
   var text = List<u8>()
   text.reserve_exact(min(size, document.size() + history.size))
   while text.size < size {
-    invariant old used <= used <= history.size and text.size <= size
     decreases size - text.size
 
     piece = @code(edit channel, size - text.size, Piece { source: :fresh, size: 0 })
