@@ -1,7 +1,9 @@
 # Notes
 
 ## Open questions about the spec
-None.
+**What should a join do if the later recording doesn't start where the earlier one ends?** A student can change a file, or have another one open, between two recordings. The ticket doesn't say. Bridging that would take events that the student never made, which rule 8 forbids, or a checkpoint that the events don't lead to, which a player refuses as forged. So for now the join fails, and says what differs:
+- The names and texts have to be the same, even if either recording has no events.
+- So does the open file, unless that makes no difference to what the later one's events leave, as when it starts by opening a file or has no events.
 
 ## Rules that must always hold
 1. Replay gives back every event and timestamp exactly, including mistakes that were later erased.
@@ -11,6 +13,7 @@ None.
 5. A recording is small: words that are already there, jumps to likely places, and pasted or retyped text cost little, even from one file to another.
 6. A recording that was saved can still be played by later versions.
 7. An event changes only the file that it's about. Every other file keeps its name, text and selection.
+8. A joined recording has just the events of the two, in order, each with its own time. Each leaves the same names, texts and open file as it did in its own recording.
 
 ## Other rules
 - A clock may go back, and its times are kept as given.
@@ -21,7 +24,7 @@ None.
 - An empty insertion or deletion is kept, like any other event.
 - After an insertion the cursor is at the end of the new text, and after a deletion it's where the text was. Either ends the selection.
 - Each file starts with the cursor at its start.
-- Checkpoints are at least as many events apart as half the size of all the texts in bytes, unless one is asked for. An edit counts once more for each whole 4 KB of its size plus its distance from the last edit, and for each eight bytes of new text that it pastes. Creating a file counts as pasting its text, and removing one as deleting it.
+- Checkpoints are at least as many events apart as half the size of all the texts in bytes, unless one is asked for or comes from a join. An edit counts once more for each whole 4 KB of its size plus its distance from the last edit, and for each eight bytes of new text that it pastes. Creating a file counts as pasting its text, and removing one as deleting it.
 - Pasted text is new unless the whole paste was just deleted, or is in the open file no further away than 1,024 times its size, or is found in another file, or the packer finds a run of 48 bytes or more that it has seen.
 - A whole paste is found in another file if it's that file's selection or all of its text, or is within 1,024 times its size of the cursor in the file that was last left. The remaining files are searched up to a total of 2,048 times its size.
 - After a deletion of half the open file or more, or a removal, a checkpoint that wasn't asked for waits for the next edit or removal. If that pastes at least half as much back, it waits longer. If what went was under half of what's left, it waits only until a second checkpoint would be due.
@@ -29,3 +32,6 @@ None.
 - When a player meets damage, it stays at the last good event and repeats the failure until a seek takes it elsewhere.
 - The packer writes format 4, even for one file, which a player from before it refuses as an unknown version.
 - A paste that's a changed copy costs only its changes if the original is right beside it or beside the cursor in the file that was last left, or was the last thing deleted or removed since the last checkpoint. Otherwise it costs a few bytes for each place where the original was ever edited, or a full copy if the packer has forgotten it.
+- A joined recording has the checkpoints of both, one at the join if there are events on both sides of it, and no others. It's in format 4, whatever the two were in.
+- Across a join each file keeps the selection that the earlier recording left it, until an event moves it.
+- A join reports a recording that can't be played before it reports that the two don't match, and the earlier one before the later.
