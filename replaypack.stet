@@ -4,6 +4,7 @@ pub module
 
 import ./core/backdrop
 import ./core/event
+import ./core/join as joining
 import ./core/packer
 import ./core/player
 import ./core/scene
@@ -15,6 +16,7 @@ pub type File = event.File
 pub type Selection = event.Selection
 pub type Refusal = event.Refusal
 pub type Unplayable = event.Unplayable
+pub type Unjoinable = event.Unjoinable
 pub type Packer = packer.Packer
 pub type Player = player.Player
 
@@ -33,4 +35,10 @@ pub fn verify(recording: [u8], max_size: Size) fails Unplayable {
   claim terminates
 
   player.verify(recording, max_size)
+}
+
+// Makes one recording that plays the earlier one's events and then the later one's. The later one
+// has to start with the files that the earlier one ends with. `max_size` is as for a Player.
+pub fn join(earlier: [u8], later: [u8], max_size: Size) -> List<u8> fails Unjoinable {
+  joining.join(earlier, later, max_size)
 }

@@ -61,3 +61,24 @@ Unplayable is Shown {
     }
   }
 }
+
+// Why two recordings can't be joined.
+pub type Unjoinable =
+  // That one can't be played to its end.
+  | earlier(Unplayable)
+  | later(Unplayable)
+
+  // The later one doesn't start as the earlier one ends. A file differs if only one of them has it.
+  | file_differs(name: Text)
+  | open_file_differs
+
+Unjoinable is Shown {
+  fn text(self) -> Text {
+    match self {
+      :earlier(reason) => "the earlier recording can't be played: {reason}"
+      :later(reason) => "the later recording can't be played: {reason}"
+      :file_differs(name) => "the file {name} changed between the two recordings"
+      :open_file_differs => "the open file changed between the two recordings"
+    }
+  }
+}

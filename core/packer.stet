@@ -54,7 +54,7 @@ pub fn Packer.of_files(
   Packer.of(Project.of_files(files), checkpoint_interval)
 }
 
-fn Packer.of(take current: Project, checkpoint_interval: Size) -> Packer {
+internal fn Packer.of(take current: Project, checkpoint_interval: Size) -> Packer {
   proved require current.scene().is_valid()
   claim identical(result.current, old current)
   claim result.event_count() == 0 and result.latest_time() == Int.min_value()

@@ -3,6 +3,7 @@ import ./container
 import ./decoder { Decoder }
 import ./document { edited, fits, is_left_by, is_within }
 import ./event { Event, Selection, Unplayable }
+import ./project { Project }
 import ./scene { Scene, deed_of }
 import ./shelf { listed, nowhere, span_of }
 import ./tape { Stop, Tape, latest_is_latest, playhead_is_labeled }
@@ -54,6 +55,13 @@ pub fn verify(recording: [u8], max_size: Size) fails Unplayable {
   player.tape_allowance = Int.min_value()
   player.decode_up_to(player.event_count(), Int.max_value())
   if player.failure is some(failure) { fail failure }
+}
+
+// The project that the recording starts with, from a player that has only just been opened.
+internal fn Player.first_project(self) -> read Project {
+  proved require @tape.end_position() == 0
+
+  @tape.log.project
 }
 
 pub fn Player.event_count(self) -> Int {

@@ -2,7 +2,7 @@
 // same predictions that the packer did. If this fails, saved recordings no longer play. Undo the
 // change, or give it a new version in container.stet, and keep a way to play the old one.
 import crc
-import replaypack { Event, Player }
+import replaypack { Event, Packer, Player, join }
 import ./saved/extremes { Extreme, Session }
 
 // Each is a simulated lesson, followed by random events of every kind on a coarse clock.
@@ -78,4 +78,27 @@ test "a saved checkpoint can still be reached past one that's twice as large" {
   var player = Player(recording_of(:large_document, each(1, 2, 3, 4)), 800_000)
   player.seek(session.checkpoints[1])
   expect player.document().size == 800_000
+}
+
+test "a saved recording in any format can be joined to a new one" {
+  extreme = each(Extreme.rewrites, :odd_clock)
+  (session, recording) = (Session(extreme), recording_of(extreme, each(1, 2, 3, 4)))
+  var player = Player(recording, session.max_size)
+  player.seek(session.events.size)
+  var packer = Packer(player.document()), before = Packer()
+  insertion = Event { time: 7, action: :insert(0, "x") }
+  packer.add(insertion)
+
+  limit = session.max_size + 1
+  var joined = Player(join(recording, packer.bytes(), limit), limit)
+  for event in session.events + [insertion] { expect joined.next() == event }
+  expect joined.next() is none and joined.document() == packer.document()
+  expect joined.checkpoints() == player.checkpoints() + [session.events.size]
+
+  // It can be the later one too.
+  selection = Event { time: 7, action: :select(0, 0) }
+  before.add(selection)
+  joined = Player(join(before.bytes(), recording, limit), limit)
+  for event in [selection] + session.events { expect joined.next() == event }
+  expect joined.next() is none
 }

@@ -1,0 +1,163 @@
+import replaypack { Action, Event, File, Packer, Player, Selection, join }
+import ./sessions { Session, max_size }
+
+fn played(take start: Session, events: [(Int, Action)]) -> Session {
+  var session = take start
+  for (time, action) in events { session.add(time, action) }
+  session
+}
+
+fn project(pairs: [(Str, Str)]) -> Session {
+  Session.of_files(pairs.map(((name, text)) => File { name, text }))
+}
+
+fn monday() -> Session {
+  played(Session("ab"), [(10, :insert(2, "c")), (20, :select(0, 2))])
+}
+
+fn tuesday(first_time: Int = 1000) -> Session {
+  played(Session("abc"), [(first_time, :insert(3, "d")), (first_time + 10, :delete(0, 1))])
+}
+
+// Joins two sessions, and checks the result against one session that has the events of both. The
+// player has either just been opened, or played every event.
+fn joined(earlier: Session, later: Session) -> Player {
+  recording = join(earlier.packed(), later.packed(), max_size)
+  played(earlier, later.events.map(event => (event.time, event.action))).expect_replay(recording)
+  var player = Player(recording, max_size)
+  if each(false, true) {
+    while player.next() is not none {}
+  }
+
+  player
+}
+
+test "a joined recording plays the earlier one's events and then the later one's" {
+  var player = joined(monday(), tuesday())
+  expect player.event_count() == 4 and player.end_time() == 1010 and player.checkpoints() == [0, 2]
+  player.seek_time(500)
+  expect player.position == 2 and player.document() == "abc"
+  expect player.selection() == Selection { anchor: 0, head: 2 }
+  player.seek(0)
+  expect player.document() == "ab"
+  player.seek(4)
+  expect player.document() == "bcd" and player.selection() == Selection {}
+}
+
+test "the files may be listed in another order, and each keeps its selection" {
+  earlier = played(project([("main.py", "import util\n"), ("util.py", "x = 1\n")]), [
+    (1, :select(7, 11)),
+    (2, :open("util.py")),
+    (3, :insert(5, "0")),
+  ])
+  later = played(project([("util.py", "x = 10\n"), ("main.py", "import util\n")]), [
+    (4, :insert(7, "y = 2\n")),
+    (5, :rename("util.py", "utils.py")),
+    (6, :open("main.py")),
+  ])
+
+  var player = joined(earlier, later)
+  player.seek(6)
+  expect player.event_count() == 6 and player.open_file() == "main.py"
+  expect player.selection() == Selection { anchor: 7, head: 11 }
+  expect player.text_of("utils.py") == "x = 10\ny = 2\n"
+  expect player.selection_of("utils.py") == Selection { anchor: 13, head: 13 }
+}
+
+test "the later recording's times are kept, even if they're earlier" {
+  var player = joined(monday(), tuesday(first_time: 5))
+  expect player.end_time() == 20
+  player.seek_time(15)
+  expect player.position == 1
+  player.seek_time(20)
+  expect player.position == 4
+}
+
+test "a recording with no events adds no checkpoint" {
+  idle = Session("abc")
+  player = if each(false, true) { joined(monday(), idle) } else { joined(idle, tuesday()) }
+  expect player.event_count() == 2 and player.checkpoints() == [0]
+}
+
+test "two recordings with no events make one with none" {
+  player = joined(Session("abc"), Session("abc"))
+  expect player.event_count() == 0 and player.end_time() is none and player.document() == "abc"
+}
+
+fn typing(start: Str, keys: Str, checkpoints: [Int]) -> List<u8> {
+  var session = Session(start)
+  for key in keys.chars { session.add(0, :insert(session.now().text.size, "{key}")) }
+  session.packed(checkpoints)
+}
+
+test "a joined recording keeps the checkpoints of both, and can be joined again" {
+  (first, second) = (typing("", "abcd", [2]), typing("abcd", "ef", [1]))
+  (two, third) = (join(first, second, max_size), typing("abcdef", "g", []))
+  expect Player(two, max_size).checkpoints() == [0, 2, 4, 5]
+
+  three = join(two, third, max_size)
+  var player = Player(three, max_size)
+  player.seek(7)
+  expect player.event_count() == 7 and player.checkpoints() == [0, 2, 4, 5, 6]
+  expect player.document() == "abcdefg"
+  expect join(first, join(second, third, max_size), max_size) == three
+}
+
+test "a join adds no checkpoints of the packer's own" {
+  var packer = Packer(checkpoint_interval: 1 << 30)
+  for time in 0..17_000 { packer.add(Event { time, action: :select(0, 0) }) }
+  expect Player(join(packer.bytes(), packer.bytes(), 0), 0).checkpoints() == [0, 17_000]
+}
+
+fn damaged(recording: [u8]) -> List<u8> {
+  var bytes = copy recording
+  bytes[bytes.size - 1] ^= 1
+  bytes
+}
+
+test "a join says which recording can't be played, and names the earlier if neither can" {
+  (earlier, later) = (monday().packed(), tuesday().packed())
+  expect join(earlier, later, 4) succeeds
+  expect join(earlier, later, 3) fails :later(:too_large(3))
+  expect join(earlier, later, 2) fails :earlier(:too_large(2))
+  expect join(damaged(earlier), later, 4) fails :earlier(:damaged)
+  expect join(earlier, damaged(later), 4) fails :later(:damaged)
+  expect join(earlier, damaged(later), 2) fails :earlier(:too_large(2))
+  expect join(earlier, "notes", 4) fails :later(:not_a_recording)
+}
+
+test "a join is refused if a file changed between the recordings, even if they have no events" {
+  var earlier = project([("a", "one"), ("b", "")])
+  var (later, name) = each(
+    (project([("a", "onE"), ("b", "")]), "a"),
+    (project([("a", "one"), ("b", " ")]), "b"),
+    (project([("a", "one")]), "b"),
+    (project([("a", "one"), ("B", "")]), "b"),
+    (project([("a", "one"), ("b", ""), ("c", "")]), "c"),
+  )
+
+  if each(false, true) { earlier.add(1, :select(0, 0)) }
+  if each(false, true) { later.add(2, :insert(0, "x")) }
+  expect join(earlier.packed(), later.packed(), max_size) fails :file_differs(found)
+    and found == name
+}
+
+test "a join is refused if the later events would act on another file, or leave it open" {
+  earlier = project([("a", "same"), ("b", "same")])
+  first: Action = each(
+    :insert(0, "x"),
+    :select(0, 0),
+    :create("c", ""),
+    :rename("b", "c"),
+    :remove("a"),
+    :remove("b"),
+  )
+  later = played(project([("b", "same"), ("a", "same")]), [(1, first)])
+  expect join(earlier.packed(), later.packed(), max_size) fails :open_file_differs
+}
+
+test "a recording that can't be played to its end is reported before a mismatch" {
+  (earlier, later) = (Session("xyz").packed(), tuesday().packed())
+  expect join(earlier, later, 4) fails :file_differs("main")
+  expect join(earlier, later, 3) fails :later(:too_large(3))
+}
