@@ -20,7 +20,7 @@ fn repacked(recording: [u8], max_size: Size) -> Packer fails Unplayable {
 
 fn append(edit packer: Packer, recording: [u8], max_size: Size) fails Unplayable | Unjoinable {
   var player = Player(recording, max_size)
-  check_start(packer, player) catch mismatch {
+  if mismatch_of(packer, player) is some(mismatch) {
     // If it can't be played either, that's what to report.
     verify(recording, max_size)
     fail mismatch
@@ -31,12 +31,24 @@ fn append(edit packer: Packer, recording: [u8], max_size: Size) fails Unplayable
 
 // Only events can change a project, and a join may add none. So the later recording has to start
 // with the files that the earlier one left.
-fn check_start(packer: Packer, player: Player) fails Unjoinable {
+fn mismatch_of(packer: Packer, player: Player) -> Unjoinable? fails Unplayable {
   for name in packer.names() + player.names() {
-    if packer.text_of(name) != player.text_of(name) { fail :file_differs(name) }
+    if packer.text_of(name) != player.text_of(name) { return :file_differs(name) }
   }
 
-  if packer.open_file() != player.open_file() { fail :open_file_differs }
+  if can_start_in(packer.open_file(), player) { none } else { :open_file_differs }
+}
+
+// Whether a player's events would leave the same project if they started with this file open.
+fn can_start_in(open: Text?, player: Player) -> Bool fails Unplayable {
+  if open == player.open_file() { return true }
+  var ahead = copy player
+  first = ahead.next() else return true
+  match first.action {
+    :open(_) => true
+    :remove(name) => open is none and name == player.open_file()
+    :insert(_, _) | :delete(_, _) | :select(_, _) | :create(_, _) | :rename(_, _) => false
+  }
 }
 
 // The checkpoint that a recording starts with becomes the one at the join.

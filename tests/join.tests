@@ -156,6 +156,26 @@ test "a join is refused if the later events would act on another file, or leave 
   expect join(earlier.packed(), later.packed(), max_size) fails :open_file_differs
 }
 
+test "another file may be open at the join, if the later recording opens one first or is empty" {
+  files = [("a", "one"), ("b", "two"), ("c", "")]
+  earlier = played(project(files), [(1, :select(1, 2)), (2, each(:open("b"), :open("c")))])
+  var later = project(files)
+  if each(false, true) {
+    later = played(later, [(3, :open(each("a", "b"))), (4, :insert(3, "!"))])
+  }
+
+  expect joined(earlier, later).event_count() == 2 + later.events.size
+}
+
+test "a recording that ends with no file open can be followed by one that opens or removes its own" {
+  earlier = played(project([("gone", ""), ("a", "one"), ("b", "two")]), [(1, :remove("gone"))])
+  start = project([("a", "one"), ("b", "two")])
+  _ = joined(earlier, played(start, [(2, each(:open("a"), :open("b"), :remove("a")))]))
+
+  later = played(start, [(2, each(:insert(0, "x"), :remove("b")))])
+  expect join(earlier.packed(), later.packed(), max_size) fails :open_file_differs
+}
+
 test "a recording that can't be played to its end is reported before a mismatch" {
   (earlier, later) = (Session("xyz").packed(), tuesday().packed())
   expect join(earlier, later, 4) fails :file_differs("main")
