@@ -1,6 +1,6 @@
 // A student can write any bytes, and give them the right checksum.
 import random
-import replaypack { Action, File, Player, verify }
+import replaypack { Action, File, Player, join, verify }
 import ../core/container
 import ./model { State }
 import ./sessions {
@@ -179,6 +179,34 @@ test "playing refuses a checkpoint that differs in any file, or in which is open
 
   recording = forged(4, [parts_of(honest.packed([3]))[0], parts_of(other.packed([3]))[1]])
   expect verify(recording, max_size) fails :damaged
+}
+
+test "a join refuses a forgery that only playing shows" {
+  version = each(versions)
+  honest = counting("mine").packed_as(version, [2])
+  var parts = parts_of(honest)
+  if each(false, true) {
+    parts[0].latest_time += 1
+  } else {
+    parts[1] = parts_of(counting("ours").packed_as(version, [2]))[1]
+  }
+
+  recording = forged(version, parts)
+  expect join(recording, Session("4321mine").packed(), max_size) fails :earlier(:damaged)
+  expect join(Session(each("mine", "other")).packed(), recording, max_size) fails :later(:damaged)
+}
+
+// No packer starts with a selection, or with files of which none is open.
+test "a join starts as the earlier recording does, even one that was cut from a longer one" {
+  var session = Session.of_files([File { name: "a", text: "one" }, File { name: "b", text: "two" }])
+  for action in [Action.select(1, 2), :open("b"), each(:select(3, 0), :remove("b")), :open("a")] {
+    session.add(0, action)
+  }
+
+  tail = forged(4, parts_of(session.packed([3]))[1..])
+  next = Session.of_files(session.now().files()).packed()
+  expected = Session { events: session.events[3..], states: session.states[3..] }
+  expected.expect_replay(join(tail, next, max_size))
 }
 
 test "a checkpoint that's refused partway doesn't spoil later seeks" {

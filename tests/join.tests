@@ -1,5 +1,7 @@
 import replaypack { Action, Event, File, Packer, Player, Selection, join }
-import ./sessions { Session, max_size }
+import ./sessions {
+  Attempt, Delay, Gesture, Session, max_size, project_session_of, session_of, versions,
+}
 
 fn played(take start: Session, events: [(Int, Action)]) -> Session {
   var session = take start
@@ -180,4 +182,76 @@ test "a recording that can't be played to its end is reported before a mismatch"
   (earlier, later) = (Session("xyz").packed(), tuesday().packed())
   expect join(earlier, later, 4) fails :file_differs("main")
   expect join(earlier, later, 3) fails :later(:too_large(3))
+}
+
+// One session with the events of both, unless a later event wouldn't leave the same names, texts
+// and open file there as in its own.
+fn as_one(earlier: Session, later: Session) -> Session? {
+  var whole = copy earlier
+  for position, event in later.events {
+    if not whole.now().accepts(event.action) { return none }
+    whole.add(event.time, event.action)
+    (now, own) = (whole.now(), later.states[position + 1])
+    if now.files() != own.files() or now.open != own.open { return none }
+  }
+
+  whole
+}
+
+fn expect_join(whole: Session, earlier: [u8], later: [u8]) {
+  recording = join(earlier, later, max_size)
+  whole.expect_replay(recording)
+
+  (first, second) = (Player(earlier, max_size), Player(later, max_size))
+  both = first.checkpoints() + second.checkpoints().map(at => first.event_count() + at)
+  var wanted = both.filter(at => at == 0 or at < whole.events.size)
+  wanted.dedup()
+
+  // Going backward, a seek has to start from each checkpoint.
+  var player = Player(recording, max_size)
+  expect player.checkpoints() == wanted
+  expect player.end_time() == whole.events.map(event => event.time).max()
+  for position in reverse 0..=whole.events.size {
+    player.seek(position)
+    whole.expect_at(player, position)
+  }
+}
+
+test "generated sessions in any format join as one session" (
+  start: Text,
+  gestures: List<(Delay, Gesture)>,
+  more: List<(Delay, Gesture)>,
+  asked: List<u8>,
+) {
+  earlier = session_of(start, gestures)
+  later = session_of(earlier.now().text, more)
+  checkpoints = asked.map(at => Int(at) % 32)
+  expect_join(
+    as_one(earlier, later) else panic("they have one file"),
+    earlier.packed_as(each(versions), checkpoints),
+    later.packed_as(each(versions), checkpoints),
+  )
+}
+
+test "generated projects join just when the later events can leave what they did" (
+  file_count: u8,
+  attempts: List<Attempt>,
+  first_file: u8,
+  start_time: Int,
+  more: List<Attempt>,
+  asked: List<u8>,
+) {
+  earlier = project_session_of(file_count, attempts)
+  var files = earlier.now().files()
+  if files.size > 0 and each(false, true) { files.swap(0, first_file % files.size) }
+  var later = Session.of_files(files)
+  later.attempt(more, start_time)
+
+  checkpoints = asked.map(at => Int(at) % 16)
+  (first, second) = (earlier.packed(checkpoints), later.packed(checkpoints))
+  if as_one(earlier, later) is some(whole) {
+    expect_join(whole, first, second)
+  } else {
+    expect join(first, second, max_size) fails :open_file_differs
+  }
 }

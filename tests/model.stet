@@ -44,6 +44,14 @@ pub fn State.names(self) -> List<Text> {
   names.sorted()
 }
 
+// The names and texts, with the open file first.
+pub fn State.files(self) -> List<File> {
+  var files = @closed.map((name, file) => File { name, text: file.text })
+  files.sort_by(file => file.name[..])
+  if @open is some(name) { files.insert(0, File { name, text: @text }) }
+  files
+}
+
 pub fn State.text_of(self, name: Str) -> Str? {
   if @open == name { @text[..] } else { (try @closed.get(name)).text[..] }
 }

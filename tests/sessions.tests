@@ -119,18 +119,21 @@ pub type Attempt =
   | rename(Name, Name)
   | remove(Name)
 
-// Those that the rules refuse are left out.
 pub fn project_session_of(file_count: u8, attempts: [Attempt]) -> Session {
   var session = Session.of_files(List.filled_by((3 + Int(file_count)) % 4, i => {
     File { name: name_of(Name.all[i]), text: "{i}{text_of(:block).repeat(i)}" }
   }))
 
-  for time, attempt in attempts {
-    action = session.action_for(attempt)
-    if session.now().accepts(action) { session.add(time, action) }
-  }
-
+  session.attempt(attempts)
   session
+}
+
+// Those that the rules refuse are left out.
+pub fn Session.attempt(edit self, attempts: [Attempt], start_time: Int = 0) {
+  for number, attempt in attempts {
+    action = @action_for(attempt)
+    if @now().accepts(action) { @add(start_time +% number, action) }
+  }
 }
 
 pub fn Session.action_for(self, attempt: Attempt) -> Action {
