@@ -1,5 +1,6 @@
-// Runs long random sessions through the built code, beside a plain project, and then forges their
-// recordings. They reach what short ones don't: full blocks, new codes, and the ends of chains.
+// Runs long random sessions through the built code, beside a plain project, and then joins and
+// forges their recordings. They reach what short ones don't: full blocks, new codes, and the ends
+// of chains.
 //
 //   random [SESSIONS]
 import crc
@@ -30,6 +31,12 @@ fn main() {
       editor = session(start, seed, file_chance)
       recording = pack(start, editor, edit rng)
       scrub(recording, editor.events, editor.digests, edit rng)
+      scrub(
+        joined_from_parts(start, editor.events, edit rng),
+        editor.events,
+        editor.digests,
+        edit rng,
+      )
       for _ in 0..30 { try_forgery(recording, edit rng) }
     }
   }
@@ -150,6 +157,22 @@ fn pack(start: Str, editor: Editor, edit rng: random.Rng) -> List<u8> {
   packer.bytes()
 }
 
+// Starts a new recording here and there, and joins each to those before.
+fn joined_from_parts(start: Str, events: [Event], edit rng: random.Rng) -> List<u8> {
+  var state = State { text: start }, packer = Packer(start), joined = packer.bytes()
+  for event in events {
+    if state.open is not none and rng.below(events.size) < 8 {
+      joined = replaypack.join(joined, packer.bytes(), max_size)
+      packer = Packer.of_files(state.files(), rng.below(20_000))
+    }
+
+    packer.add(event)
+    state.apply(event.action)
+  }
+
+  replaypack.join(joined, packer.bytes(), max_size)
+}
+
 fn scrub(recording: [u8], events: [Event], digests: [Digest], edit rng: random.Rng) {
   replaypack.verify(recording, max_size)
   var player = Player(recording, max_size)
@@ -170,7 +193,7 @@ fn scrub(recording: [u8], events: [Event], digests: [Digest], edit rng: random.R
   }
 }
 
-// Whatever plays has to fit the document, and whatever verifies has to seek as it plays.
+// Whatever plays has to fit the document, and whatever verifies has to seek as it plays, and join.
 fn try_forgery(recording: [u8], edit rng: random.Rng) {
   var bytes = copy recording[..recording.size - 4]
   bytes[5 + rng.below(bytes.size - 5)] ^= u8(1) << rng.below(8)
@@ -187,8 +210,21 @@ fn try_forgery(recording: [u8], edit rng: random.Rng) {
   }
 
   if State.shown_by(player) != state { panic("a forgery's events don't give its project") }
-  replaypack.verify(bytes, max_size) catch _ { return }
+  ending = Packer.of_files(state.files()).bytes()
+  replaypack.verify(bytes, max_size) catch reason {
+    _ = replaypack.join(bytes, ending, max_size) catch failure {
+      if failure == :earlier(reason) { return }
+      []
+    }
+
+    panic("a join didn't give the player's reason")
+  }
+
   if not is_same {
     panic("a forgery was verified, but seeks to another project")
   }
+
+  var joined = Player(replaypack.join(bytes, ending, max_size), max_size)
+  joined.seek(player.event_count())
+  if State.shown_by(joined) != state { panic("a join changed a forgery's project") }
 }

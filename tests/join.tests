@@ -255,3 +255,13 @@ test "generated projects join just when the later events can leave what they did
     expect join(first, second, max_size) fails :open_file_differs
   }
 }
+
+const gradebook: Str = embed "../bench/gradebook.py"
+const more_code: Str = embed "saved/extremes.stet"
+
+test "a join doesn't store the text again" {
+  text = "{gradebook}{more_code}".first_bytes(8000)
+  earlier = played(Session(text), [(10, :insert(0, "x"))]).packed()
+  later = played(Session("x{text}"), [(20, :insert(0, "y"))]).packed()
+  expect text.size == 8000 and join(earlier, later, max_size).size < earlier.size + 100
+}

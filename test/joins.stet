@@ -1,0 +1,91 @@
+// Records an assignment a day at a time, joins the days, and compares that with one session.
+import random
+import replaypack { Action, Event, File, Packer, Player }
+import ../bench/student
+
+const gradebook: Str = embed "../bench/gradebook.py"
+const max_size = 1 << 25
+const day_length = 24 * 60 * 60 * 1000
+
+data Assignment { file_count: Size, file_size: Size, day_count: Size, events_a_day: Size }
+
+fn main() {
+  for (file_count, file_size, day_count, events_a_day) in [
+    (4, 9000, 5, 1000),
+    (4, 9000, 60, 300),
+    (1000, 1000, 5, 1000),
+    (2, 1_000_000, 3, 100_000),
+  ] {
+    compare(Assignment { file_count, file_size, day_count, events_a_day })
+  }
+}
+
+fn compare(assignment: Assignment) {
+  Assignment { file_count, file_size, day_count, events_a_day } = assignment
+  var rng = random.new(1)
+  files =
+    List.filled_by(file_count, i => File { name: "{i}.py", text: numbers(edit rng, file_size) })
+  var whole = Packer.of_files(files), joined = whole.bytes(), apart = 0, joining = 0s
+  for day in 0..day_count {
+    var today = Packer.of_files(files_of(whole))
+    for event in work_on(whole, files[rng.below(file_count)].name, day, events_a_day) {
+      today.add(event)
+      whole.add(event)
+    }
+
+    (recording, start) = (today.bytes(), Clock.monotonic())
+    joined = replaypack.join(joined, recording, max_size)
+    (apart, joining) = (apart + recording.size, Clock.monotonic() - start)
+  }
+
+  single = whole.bytes()
+  expect_same(joined, single)
+  Console.print("{day_count} days of {events_a_day} events, in {file_count} files of {file_size}")
+  Console.print("  {joined.size} bytes, against {apart} apart and {single.size} as one session")
+  Console.print("  the last join took {joining}")
+
+  // Each join has a checkpoint, which one session needn't.
+  if joined.size > single.size * 21 / 20 + 100 * day_count { panic("the join is too large") }
+}
+
+fn numbers(edit rng: random.Rng, size: Size) -> Text {
+  var text = ""
+  while text.size < size {
+    text.add("item_{rng.below(1000)} = {rng.below(1_000_000)}\n")
+  }
+
+  text[..size]
+}
+
+// The editor lists them by name, whichever was open the day before.
+fn files_of(packer: Packer) -> List<File> {
+  packer.names().map(name => File { name, text: packer.text_of(name) else panic("it's listed") })
+}
+
+fn work_on(packer: Packer, name: Str, day: Int, event_count: Size) -> List<Event> {
+  text = packer.text_of(name) else panic("no file is removed")
+  program = gradebook.repeat(event_count / 1000 + 2)[day * 500 % gradebook.size..]
+  var events = student.build_on(text, program, event_count, day)
+  events.insert(0, Event { time: events[0].time, action: :open(name) })
+  for edit event in events { event.time += day * day_length }
+  events
+}
+
+fn expect_same(joined: [u8], single: [u8]) {
+  var player = Player(joined, max_size), other = Player(single, max_size)
+  while other.next() is some(event) {
+    if player.next() != event { panic("a join changed event {other.position}") }
+  }
+
+  if player.next() is not none { panic("a join added an event") }
+
+  // A fresh player has to trust the last checkpoint.
+  player = Player(joined, max_size)
+  player.seek(player.event_count())
+  for name in other.names() {
+    if player.text_of(name) != other.text_of(name)
+        or player.selection_of(name) != other.selection_of(name) {
+      panic("a join changed {name}")
+    }
+  }
+}
