@@ -11,9 +11,7 @@ pub fn join(earlier: [u8], later: [u8], max_size: Size) -> List<u8> fails Unjoin
 
 fn repacked(recording: [u8], max_size: Size) -> Packer fails Unplayable {
   var player = Player(recording, max_size)
-
-  // The recordings have their checkpoints already, so the packer adds none of its own.
-  var packer = Packer.of(player.first_project(), checkpoint_interval: Size.largest())
+  var packer = Packer.for_join(player.first_project())
   play_into(edit packer, edit player)
   packer
 }

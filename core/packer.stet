@@ -54,7 +54,19 @@ pub fn Packer.of_files(
   Packer.of(Project.of_files(files), checkpoint_interval)
 }
 
-internal fn Packer.of(take current: Project, checkpoint_interval: Size) -> Packer {
+// Starts a session that's given its checkpoints. It adds none of its own, and since it can't have
+// one wait until a cut is pasted back, it remembers text past them for as long as it can.
+internal fn Packer.for_join(take start: Project) -> Packer {
+  proved require start.scene().is_valid()
+  claim result.scene() == (old start).scene()
+  claim result.event_count() == 0 and result.latest_time() == Int.min_value()
+
+  var packer = Packer.of(start, checkpoint_interval: Size.largest())
+  packer.recording.stretches_chains = true
+  packer
+}
+
+fn Packer.of(take current: Project, checkpoint_interval: Size) -> Packer {
   proved require current.scene().is_valid()
   claim identical(result.current, old current)
   claim result.event_count() == 0 and result.latest_time() == Int.min_value()
@@ -173,6 +185,7 @@ pub fn Packer.bytes(self) -> List<u8> {
 type Recording {
   checkpoint_interval: Size,
   is_checkpoint_wanted: Bool = false,
+  stretches_chains: Bool = false,
 
   // How much the last edit or removal deleted, if that was most of a file.
   cut_size: Int = 0,
@@ -190,7 +203,7 @@ inline fn Recording.add(edit self, project: Project, event: Event) {
     @segment.steps.start_at(event.time)
   } else if @is_checkpoint_due(project.size(), event.action) {
     (event_count, latest_time) = (@segment.steps.event_count(), @segment.steps.latest_time)
-    @closed.add(event_count, latest_time, @segment.finish(project))
+    @closed.add(event_count, latest_time, @segment.finish(project, @stretches_chains))
     (@work_weight, @cut_size) = (0, 0)
   }
 

@@ -1,3 +1,4 @@
+import random
 import replaypack { Action, Event, File, Packer, Player, Selection, join }
 import ./sessions {
   Attempt, Delay, Gesture, Session, max_size, project_session_of, session_of, versions,
@@ -264,4 +265,39 @@ test "a join doesn't store the text again" {
   earlier = played(Session(text), [(10, :insert(0, "x"))]).packed()
   later = played(Session("x{text}"), [(20, :insert(0, "y"))]).packed()
   expect text.size == 8000 and join(earlier, later, max_size).size < earlier.size + 100
+}
+
+// How much larger two days are when they're joined than as one session.
+fn cost_of_join(start: Session, first_day: [Action], second_day: [Action]) -> Int {
+  earlier = played(start, first_day.map(action => (0, action)))
+  later = played(Session.of_files(earlier.now().files()), second_day.map(action => (0, action)))
+  (first, second) = (earlier.packed(), later.packed())
+  whole = as_one(earlier, later) else panic("the same file is open")
+  expect_join(whole, first, second)
+  join(first, second, max_size).size - whole.packed().size
+}
+
+test "text that's cut on one day and pasted on the next isn't stored again" {
+  text = "{gradebook}{more_code}".first_bytes(8000)
+  kept = each(0, 10, 3000)
+  (cut, paste) = (Action.delete(kept, 8000), Action.insert(kept, text[kept..]))
+  expect cost_of_join(Session(text), [cut], [paste]) < 100
+  expect cost_of_join(Session(), [:insert(0, text), cut], [paste]) < 100
+}
+
+test "what's left isn't stored again when most of the project has been removed" {
+  var rng = random.new(1)
+  table = List.filled_by(each(3000, 30_000), _ => "{rng.below(100_000)}").join(",")
+  start = project([("main.py", more_code), ("data.csv", table)])
+  expect cost_of_join(start, [:remove("data.csv")], [:insert(0, "x")]) < 100
+}
+
+test "a seek in a joined recording passes over a project that was far above max_size" {
+  size = each(500_000, 510_002, 510_003, 1_000_000)
+  earlier = played(Session("x".repeat(size)), [(1, :delete(1, size))]).packed()
+  first = played(Session(), [(0, :insert(0, "x".repeat(size)))]).packed()
+  later = played(Session("x"), [(2, :select(0, 1))]).packed()
+  var player = Player(join(join(first, earlier, max_size), later, max_size), 1)
+  player.seek(3)
+  expect player.document() == "x"
 }

@@ -32,9 +32,10 @@ import ./words { WordReader, WordWriter, empty_text, max_ratio }
 // A project that's smaller than this takes less room than references to its parts would.
 const min_chained_size = 16
 
-// The texts of a checkpoint are at most this many times as large as the texts and names of any
-// later one in its chain.
+// The texts of a checkpoint are at most this many times as large as the texts of any later one in
+// its chain, plus the most that its names could take.
 const max_shrinking = 2
+const max_names_size = max_files * max_name_size
 
 pub type SegmentWriter {
   history: List<u8>,
@@ -100,14 +101,16 @@ pub fn SegmentWriter.preview(self) -> List<u8> {
   @stream_of(@history.size + more.size, @words.preview(@history, more).bytes(), steps)
 }
 
-// Returns the stream, and starts the next segment.
-pub fn SegmentWriter.finish(edit self, project: Project) -> List<u8> {
+// Returns the stream, and starts the next segment. With `stretches_chain`, a project that has
+// shrunk isn't stored again, though a seek to it is then as slow as when it was large.
+pub fn SegmentWriter.finish(edit self, project: Project, stretches_chain: Bool) -> List<u8> {
   claim @steps.added() == 0 and @steps.latest_time == old @steps.latest_time
 
   @steps.end_block(edit @history)
   text = @words.finish(edit @history)
   stream = @stream_of(@history.size, text, @steps)
-  if @can_chain(project.size() + Outline().new_names_size(project)) {
+  size = project.size() + Outline().new_names_size(project)
+  if @can_chain(size) or (stretches_chain and @can_stretch_chain(project)) {
     @continue_chain(project)
   } else {
     self = SegmentWriter(project, @steps.last_time, @steps.latest_time)
@@ -116,12 +119,19 @@ pub fn SegmentWriter.finish(edit self, project: Project) -> List<u8> {
   stream
 }
 
-// A chain ends before reading it would take much longer than reading a new one, which would start
-// with `size` bytes of texts and names.
+// A new chain would start with `size` bytes of texts and names.
 fn SegmentWriter.can_chain(self, size: Size) -> Bool {
-  size >= min_chained_size
-    and max_shrinking * size >= @largest_size
-    and @history.size + @checkpoints_effort <= 4 * size + (1 << 16)
+  size >= min_chained_size and max_shrinking * size >= @largest_size and @is_quick_for(size)
+}
+
+fn SegmentWriter.can_stretch_chain(self, project: Project) -> Bool {
+  max_shrinking * (project.size() + max_names_size) >= @largest_size
+    and @is_quick_for(@largest_size)
+}
+
+// Whether reading the chain takes not much longer than reading a new one of this size.
+fn SegmentWriter.is_quick_for(self, size: Size) -> Bool {
+  @history.size + @checkpoints_effort <= 4 * size + (1 << 16)
 }
 
 fn SegmentWriter.continue_chain(edit self, project: Project) {
@@ -344,7 +354,7 @@ fn Chain.read(
 
   for segment in first..last {
     // max_size is only about the project that's asked for.
-    limit = min(max_shrinking * (max_size + max_files * max_name_size), Size.largest())
+    limit = min(max_shrinking * (max_size + max_names_size), Size.largest())
     _ = @read_next(recording, segments, segment, limit) catch :too_large(_) {
       fail :too_large(max_size)
     }
