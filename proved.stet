@@ -1,5 +1,5 @@
 // Rules that take several calls. Each function makes the real calls, and is proved to return true.
-import ./replaypack { Packer, Player }
+import ./replaypack { Packer, Player, join }
 
 // A player that opens a recording has as many events as the packer accepted, and the same end time.
 pub fn no_event_goes_missing(packer: Packer, max_size: Size) -> ProofOnly<Bool> {
@@ -10,6 +10,15 @@ pub fn no_event_goes_missing(packer: Packer, max_size: Size) -> ProofOnly<Bool> 
   proof_only(
     player.event_count() == packer.event_count() and player.end_time() == packer.latest_time()
   )
+}
+
+// A joined recording has as many events as the two that it was made from.
+pub fn a_join_has_the_events_of_both(earlier: [u8], later: [u8], max_size: Size) -> Bool {
+  claim if succeeds { result }
+
+  (first, second) = (Player(earlier, max_size), Player(later, max_size))
+  joined = Player(join(earlier, later, max_size), max_size)
+  joined.event_count() == first.event_count() + second.event_count()
 }
 
 // Whether two players show the same open file, and the same for a name. The rules hold for any

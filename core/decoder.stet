@@ -82,6 +82,7 @@ pub fn Decoder.new_tape(self) -> Tape {
   claim result.first_position == @segments[@segment].first_event
   claim result.end_position() == result.first_position and @can_add_to(result)
   claim result.latest_before() == @latest_before(@segment) and result.max_size == @max_size
+  claim result.log.project.scene() == result.scene()
 
   first_event = @segments[@segment].first_event
   Tape(@stream.checkpoint(), first_event, @latest_before(@segment), proof_only(@max_size))

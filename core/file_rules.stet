@@ -76,3 +76,78 @@ pub proof fn removing_frees_the_name(scene: Scene, name: Text) {
   claim after.file(name) is none
   claim after.open_name() == if scene.open_name() == name { none } else { scene.open_name() }
 }
+
+// Whether a deed does the same in two scenes, as far as their open files go.
+pub spec fn can_share(ours: Scene, theirs: Scene, deed: Deed) -> Bool {
+  ours.open_name() == theirs.open_name()
+    or deed is :open(_)
+    or (deed is :remove(name) and ours.open_name() is none and theirs.open_name() == name)
+}
+
+// A deed goes by names and positions, whatever slots and selections the files have.
+pub proof fn same_deed_keeps_files_alike(ours: Scene, theirs: Scene, deed: Deed) {
+  require ours.is_valid(), theirs.is_valid(), ours.accepts(deed), theirs.accepts(deed)
+  require ours.has_texts_of(theirs), can_share(ours, theirs, deed)
+  claim ours.after(deed).has_texts_of(theirs.after(deed))
+  claim ours.after(deed).open_name() == theirs.after(deed).open_name()
+
+  prove every name: Text {
+    ours.after(deed).file(name)?.text == theirs.after(deed).file(name)?.text
+  } by {
+    text_follows_from_texts(ours, deed, name)
+    text_follows_from_texts(theirs, deed, name)
+  }
+
+  open_name_follows(ours, deed)
+  open_name_follows(theirs, deed)
+}
+
+proof fn text_follows_from_texts(scene: Scene, deed: Deed, name: Text) {
+  spec after = scene.after(deed).file(name)?.text
+
+  require scene.is_valid(), scene.accepts(deed)
+
+  claim if is_about(scene, deed, name) {
+    match deed {
+      :create(_, text) => after == text
+      :rename(from, to) => if name == to { after == scene.file(from)?.text } else { after is none }
+      :remove(_) => after is none
+      else => scene.file(name)?.text == scene.text and after == scene.after(deed).text
+    }
+  } else {
+    after == scene.file(name)?.text
+  }
+
+  if not is_about(scene, deed, name) {
+    other_files_are_left_alone(scene, deed, name)
+  } else {
+    match deed {
+      :create(subject, text) => creating_adds_a_closed_file(scene, subject, text)
+      :rename(from, to) => renaming_keeps_the_file(scene, from, to)
+      :remove(subject) => removing_frees_the_name(scene, subject)
+      else => the_document_is_the_open_file(scene)
+    }
+  }
+}
+
+proof fn open_name_follows(scene: Scene, deed: Deed) {
+  spec before = scene.open_name()
+  spec after = scene.after(deed).open_name()
+
+  require scene.is_valid(), scene.accepts(deed)
+
+  claim match deed {
+    :open(name) => after == name
+    :rename(from, to) => after == if before == from { some(to) } else { before }
+    :remove(name) => after == if before == name { none } else { before }
+    else => after == before
+  }
+
+  match deed {
+    :create(name, text) => creating_adds_a_closed_file(scene, name, text)
+    :open(name) => opening_opens_that_file(scene, name)
+    :rename(from, to) => renaming_keeps_the_file(scene, from, to)
+    :remove(name) => removing_frees_the_name(scene, name)
+    else => {}
+  }
+}

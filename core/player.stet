@@ -32,6 +32,7 @@ pub type Player {
 // max_size says how large all the texts together may get.
 pub fn Player.new(recording: [u8], max_size: Size) -> Player fails Unplayable {
   claim if succeeds { result.position == 0 and result.max_size() == max_size }
+  claim if succeeds { result.tape.log.project.scene() == result.scene() }
   claim if succeeds { result.decoder.recording_size() == recording.size }
   claim if succeeds {
     container.segments(recording) returns found
@@ -59,7 +60,7 @@ pub fn verify(recording: [u8], max_size: Size) fails Unplayable {
 
 // The project that the recording starts with, from a player that has only just been opened.
 internal fn Player.first_project(self) -> read Project {
-  proved require @tape.end_position() == 0
+  proved require @position == 0 and @tape.log.project.scene() == @scene()
 
   @tape.log.project
 }

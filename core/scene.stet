@@ -70,6 +70,11 @@ pub spec fn Scene.open_name(self) -> Text? {
   if @has_open() { @backdrop.name_in(@backdrop.open) } else { none }
 }
 
+// Whether it has the same names as another, with the same texts.
+pub spec fn Scene.has_texts_of(self, other: Scene) -> Bool {
+  every name: Text { @file(name)?.text == other.file(name)?.text }
+}
+
 // Whether it's the same as another, apart from its `texts`.
 pub spec fn Scene.has_layout_of(self, other: Scene) -> Bool {
   (ours, theirs) = (@backdrop, other.backdrop)

@@ -174,7 +174,7 @@ pub fn Tape.new(
   proved require first_position >= 0, scene.is_sound(max_size)
   claim result.first_position == first_position and result.end_position() == first_position
   claim result.scene() == scene and result.latest_before() == latest_time
-  claim result.is_whole() and result.max_size == max_size
+  claim result.is_whole() and result.max_size == max_size and result.log.project.scene() == scene
 
   times = Times(latest_time)
   playhead = Cursor {
