@@ -97,9 +97,6 @@ pub proof fn same_deed_keeps_files_alike(ours: Scene, theirs: Scene, deed: Deed)
     text_follows_from_texts(ours, deed, name)
     text_follows_from_texts(theirs, deed, name)
   }
-
-  open_name_follows(ours, deed)
-  open_name_follows(theirs, deed)
 }
 
 proof fn text_follows_from_texts(scene: Scene, deed: Deed, name: Text) {
@@ -121,33 +118,6 @@ proof fn text_follows_from_texts(scene: Scene, deed: Deed, name: Text) {
   if not is_about(scene, deed, name) {
     other_files_are_left_alone(scene, deed, name)
   } else {
-    match deed {
-      :create(subject, text) => creating_adds_a_closed_file(scene, subject, text)
-      :rename(from, to) => renaming_keeps_the_file(scene, from, to)
-      :remove(subject) => removing_frees_the_name(scene, subject)
-      else => the_document_is_the_open_file(scene)
-    }
-  }
-}
-
-proof fn open_name_follows(scene: Scene, deed: Deed) {
-  spec before = scene.open_name()
-  spec after = scene.after(deed).open_name()
-
-  require scene.is_valid(), scene.accepts(deed)
-
-  claim match deed {
-    :open(name) => after == name
-    :rename(from, to) => after == if before == from { some(to) } else { before }
-    :remove(name) => after == if before == name { none } else { before }
-    else => after == before
-  }
-
-  match deed {
-    :create(name, text) => creating_adds_a_closed_file(scene, name, text)
-    :open(name) => opening_opens_that_file(scene, name)
-    :rename(from, to) => renaming_keeps_the_file(scene, from, to)
-    :remove(name) => removing_frees_the_name(scene, name)
-    else => {}
+    the_document_is_the_open_file(scene)
   }
 }

@@ -92,11 +92,15 @@ fn play_into(edit packer: Packer, edit player: Player) fails Unplayable {
     packer.event_count() == (old packer).event_count() + (old player).event_count()
   }
 
+  claim if succeeds and player.position > 0 {
+    (ours, theirs) = (packer.scene(), player.scene())
+    ours.has_texts_of(theirs) and ours.open_name() == theirs.open_name()
+  }
+
   checkpoints = player.checkpoints()
   var passed = 0
   loop {
     invariant packer.event_count() == (old packer).event_count() + player.position
-    invariant player.event_count() == (old player).event_count()
 
     // Each event leaves the same names, texts and open file as in its own recording.
     invariant can_go_on(packer, player)
