@@ -32,7 +32,7 @@
 - When a player meets damage, it stays at the last good event and repeats the failure until a seek takes it elsewhere.
 - The packer writes format 4, even for one file, which a player from before it refuses as an unknown version.
 - A paste that's a changed copy costs only its changes if the original is right beside it or beside the cursor in the file that was last left, or was the last thing deleted or removed since the last checkpoint. Otherwise it costs a few bytes for each place where the original was ever edited, or a full copy if the packer has forgotten it.
-- A joined recording has the checkpoints of both, one at the join if there are events on both sides of it, and no others. It's in format 4, whatever the two were in.
+- A joined recording has the checkpoints of both, and one at the join if there are events on both sides of it. It only adds others as a packer with an interval of 262,144 would, which limits the memory that joining takes. It's in format 4, whatever the two were in.
 - Across a join each file keeps the selection that the earlier recording left it, until an event moves it.
 - A joined recording doesn't store the project again just because it has shrunk, unless it was over twice its size plus 510 KB. So a seek there can take as long as it did when the project was large.
 - A join reports a recording that can't be played before it reports that the two don't match, and the earlier one before the later.

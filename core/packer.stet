@@ -11,6 +11,10 @@ import ./shelf { listed, nowhere }
 // This is about an hour of steady typing.
 const default_checkpoint_interval = 16_384
 
+// A join's recordings have their checkpoints already. But a packer holds every edit since its last
+// one, and a small forged recording could have millions with none among them.
+const join_checkpoint_interval = 16 * default_checkpoint_interval
+
 // For the spacing of checkpoints, an edit counts once more for each time that it moves this many
 // bytes.
 const work_per_event = 4096
@@ -54,14 +58,14 @@ pub fn Packer.of_files(
   Packer.of(Project.of_files(files), checkpoint_interval)
 }
 
-// Starts a session that's given its checkpoints. It adds none of its own, and since it can't have
-// one wait until a cut is pasted back, it remembers text past them for as long as it can.
+// Starts a session that's given its checkpoints. Since it can't have one wait until a cut is pasted
+// back, it remembers text past them for as long as it can.
 internal fn Packer.for_join(take start: Project) -> Packer {
   proved require start.scene().is_valid()
   claim result.scene() == (old start).scene()
   claim result.event_count() == 0 and result.latest_time() == Int.min_value()
 
-  var packer = Packer.of(start, checkpoint_interval: Size.largest())
+  var packer = Packer.of(start, join_checkpoint_interval)
   packer.recording.stretches_chains = true
   packer
 }

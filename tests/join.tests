@@ -106,10 +106,16 @@ test "a joined recording keeps the checkpoints of both, and can be joined again"
   expect join(first, join(second, third, max_size), max_size) == three
 }
 
-test "a join adds no checkpoints of the packer's own" {
+test "a join doesn't add checkpoints at the packer's usual interval" {
   var packer = Packer(checkpoint_interval: 1 << 30)
   for time in 0..17_000 { packer.add(Event { time, action: :select(0, 0) }) }
   expect Player(join(packer.bytes(), packer.bytes(), 0), 0).checkpoints() == [0, 17_000]
+}
+
+test "a join breaks up a very long stretch with no checkpoint, so that it needn't hold it all" {
+  var packer = Packer(checkpoint_interval: 1 << 30)
+  for time in 0..=262_144 { packer.add(Event { time, action: :select(0, 0) }) }
+  expect Player(join(packer.bytes(), Packer().bytes(), 0), 0).checkpoints() == [0, 262_144]
 }
 
 fn damaged(recording: [u8]) -> List<u8> {
