@@ -61,6 +61,38 @@ A name is any text of 1 to 255 bytes, compared exactly, and a project has at mos
 
 **Never trust a name as a path.** It's only a label, which the student chose. It can be `../../.bashrc` or `/etc/passwd`, hold a NUL or a line break, or differ from another only by case. To write a project to disk, choose the paths yourself, and escape a name before you show it.
 
+### Joining recordings
+
+If the editor starts a new recording each day, `join` makes one of two, so that a teacher can scrub through the whole assignment:
+
+```stet
+import school/replaypack { Event, Packer, Player }
+
+fn main() {
+  var monday = Packer("ab")
+  monday.add(Event { time: 10, action: :insert(2, "c") })
+  var tuesday = Packer("abc")
+  tuesday.add(Event { time: 1000, action: :insert(3, "d") })
+
+  both = replaypack.join(monday.bytes(), tuesday.bytes(), max_size: 1_000_000)
+  var player = Player(both, max_size: 1_000_000)
+  player.seek_time(500)
+  Console.print(player.document())  // abc
+}
+```
+
+The result starts as the earlier one does, and has the events of both with their times as given. Each file's selection carries on. It keeps the checkpoints of both, and has one at the join if there are events on both sides. Either recording may be in any format, or be a join itself.
+
+**The later one has to start with the names and texts that the earlier one ends with,** in any order, since a join never makes up an event. It has to start in the same open file too, unless that makes no difference, as when its first event is an `:open`. So have the editor list the last open file first, or begin each day with an `:open`. A join that fails gives an `Unjoinable`:
+
+| Failure | Why |
+|-|-|
+| `:earlier(reason)`, `:later(reason)` | That recording can't be played to its end, and the reason is the player's `Unplayable`. If neither can, it names the earlier. |
+| `:file_differs(name)` | Both play, but that file has another text, or only one of them has it. |
+| `:open_file_differs` | The files are the same, but another one is open. |
+
+A join plays both recordings and packs them again, with no deadline, so check each submission first, as below.
+
 ### The calls
 
 | Call | What it does |
@@ -80,6 +112,7 @@ A name is any text of 1 to 255 bytes, compared exactly, and a project has at mos
 | `player.names()`, `open_file()`, `text_of(name)`, `selection_of(name)` | Show the whole project there, as the packer's do. |
 | `player.event_count()`, `end_time()`, `checkpoints()` | Describe the whole recording, for a timeline. |
 | `verify(recording, max_size)` | Plays a whole recording, to check it. |
+| `join(earlier, later, max_size)` | Makes one recording of two, or fails with an `Unjoinable`. `max_size` is as for a player. |
 
 **Call `verify` when a student submits a recording.** Opening one checks its checksum, which catches accidents. But a student could forge a checkpoint that their edits don't lead to, and only playing up to it shows that. A few bytes can also stand for many thousands of events, and each event can replace the whole document: 43 KB that replace 1 MB 10,000 times take 3 s to verify. So a server should look at `event_count()` first, and limit the time that it spends. Playing every event checks all that `verify` does, and can give up at a deadline:
 
@@ -135,6 +168,14 @@ bench/class.stet packs, verifies, plays and scrubs a class's submissions: 60 les
 | 20 files of 5 KB | 112% | 81% | 94% | 120% |
 | 1,000 files of 100 bytes, with names of 255 | 109% | 108% | 191% | 176% |
 
+**A join is about as small as one session,** plus about 100 bytes for its checkpoint. It takes about three times as long as verifying both recordings: 0.2 s and 55 MB for two million events. test/joins.stet joins an assignment a day at a time:
+
+| Assignment | Apart | Joined | As one session |
+|-|-:|-:|-:|
+| 5 days of 1,000 events, in 36 KB | 78.6 KB | 21.7 KB | 21.2 KB |
+| 60 days of 300 events, in 36 KB | 912 KB | 46.1 KB | 41.2 KB |
+| 3 days of 100,000 events, in 2 MB | 2,499 KB | 1,112 KB | 1,102 KB |
+
 ## What's proved
 
 **The packer.** These are about calls that return.
@@ -150,7 +191,11 @@ bench/class.stet packs, verifies, plays and scrubs a class's submissions: 60 les
 - Seeking equals playing, among the events that a player remembers. Those are the ones that it has decoded since it last jumped to a checkpoint or filled its 4 MB. If that's the whole recording, any seek shows the same names, texts, selections and open file as playing from the start. Stepping back over the event that was just played always undoes it, and it then plays the same again.
 - In formats 2 to 4, the text that it keeps of what was typed and pasted is at most 86 times the recording's size, plus 33 bytes. Reading that text rebuilds a decoding table at most once for each 512 bytes, plus once for each segment.
 
-A player that refused every recording would keep all of those, so the tests have to show that good ones play. `stet add` counts guards and loops without using these claims. Those that a player can reach are ruled out by them, and the rest are in the code that writes.
+**A join.** These are about one that succeeds, with any bytes as its recordings.
+- It has as many events as the two together.
+- Its packer is given each event that a recording plays, once, in order and with its time. Each leaves the same names, texts and open file in the packer as in that recording's player. That the result then plays those events, with the earlier recording's first, is only tested.
+
+A player or a join that refused every recording would keep all of those, so the tests have to show that good ones play and join. `stet add` counts guards and loops without using these claims. Those that a player can reach are ruled out by them, and the rest are in the code that writes.
 
 ## What's checked at run time
 
@@ -160,6 +205,7 @@ A player that refused every recording would keep all of those, so the tests have
 
 - Replay gives back the events that were packed. No proof says that the decoders undo the packer's coding. Generated sessions are compared with a plain project (tests/model.stet), and with the packer of format 1.
 - A seek to what the player doesn't remember finds the same events as playing from the start, since that decodes them again from a checkpoint.
+- A join plays and seeks as one session of the same events does, has the right checkpoints, and is about as small. It doesn't panic, even on a forgery, and it fails just when it should, with the right reason.
 - A refusal gives the right reason, and `names` lists no name twice.
 - The packer doesn't panic, and sessions with megabytes of text round-trip.
 - Damage is noticed, and a recording that's within `max_size` isn't refused as too large.
@@ -176,4 +222,5 @@ replaypack.stet is the interface, and the rest is in core/.
 - container.stet describes the outer format, and format2/segment.stet what's inside it in formats 2 to 4. There, checkpoints.stet finds what has changed since the last checkpoint, and steps.stet codes that and what the events do, with the help of jumps and pieces. words.stet codes their text, and pauses.stet their times.
 - format1/ has the models that older recordings need.
 - decoder.stet decodes either format a block at a time onto tape.stet, which the player plays and seeks in. The tape keeps its changes in undo.stet, its pauses in times.stet, its file events in entry.stet, and the names and selections in labels.stet.
+- join.stet plays two recordings into one packer.
 - For the proofs, scene.stet and backdrop.stet say what a project means, and frames.stet what a tape does. file_rules.stet shows what each event does to the files. proved.stet, at the top, has the rules that take several calls.
