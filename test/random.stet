@@ -31,12 +31,7 @@ fn main() {
       editor = session(start, seed, file_chance)
       recording = pack(start, editor, edit rng)
       scrub(recording, editor.events, editor.digests, edit rng)
-      scrub(
-        joined_from_parts(start, editor.events, edit rng),
-        editor.events,
-        editor.digests,
-        edit rng,
-      )
+      check_join(joined_from_parts(start, editor.events, edit rng), editor)
       for _ in 0..30 { try_forgery(recording, edit rng) }
     }
   }
@@ -171,6 +166,22 @@ fn joined_from_parts(start: Str, events: [Event], edit rng: random.Rng) -> List<
   }
 
   replaypack.join(joined, packer.bytes(), max_size)
+}
+
+// Going backward, each seek has to trust its checkpoint.
+fn check_join(recording: [u8], editor: Editor) {
+  var player = Player(recording, max_size)
+  for position in reverse player.checkpoints() + [editor.events.size] {
+    player.seek(position)
+    if digest_shown(player) != editor.digests[position] { panic("a join differs at {position}") }
+  }
+
+  player.seek(0)
+  for position, event in editor.events {
+    if player.next() != event { panic("a join changed event {position}") }
+  }
+
+  if player.next() is not none { panic("a join added an event") }
 }
 
 fn scrub(recording: [u8], events: [Event], digests: [Digest], edit rng: random.Rng) {
