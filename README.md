@@ -178,24 +178,28 @@ bench/class.stet packs, verifies, plays and scrubs a class's submissions: 60 les
 
 ## What's proved
 
+The proofs cover the packer and the player separately. **That a recording, joined or not, plays back the files, events and times that went into it is only tested.** So is that a good recording plays or joins at all.
+
 **The packer.** These are about calls that return.
-- It accepts an edit exactly when a file is open, its positions are in that file and between characters, and a deletion doesn't run backward. It accepts any other event, or a starting list, exactly when the rules above for names and files allow. A refused event changes nothing in the packer, including its model.
+- It accepts an edit exactly when a file is open, the positions are in that file and between characters, and a deletion doesn't run backward. It accepts any other event, or a starting list, exactly when the rules above for names and files allow. A refused event changes nothing in the packer, not even its predictions.
 - It starts with just the files that it was given. Each event changes the file that it's about exactly as it says, and every other file keeps its name, text and selection. Each selection is always in its file.
-- Its recording passes the checks of the outer format, such as the checksum. A player that opens it has as many events as were accepted, and the same end time. That they're the same events is only tested.
+- Its recording has a valid header and checksum. If a player opens it, it has as many events as were accepted, and the same end time.
 
-**The player.** These hold in every format, for any bytes, however they were forged.
-- No call of a Player or of `verify` panics or runs forever, as long as `seek` is given a position in range. That doesn't limit how long a call takes, or rule out running out of memory.
-- An event that `next` returns is one that the packer would accept there, changes the project just as it would in the packer, and adds one to the position. A call that fails or finds the end changes neither, and nor does `next_time`. It returns none only after the last event.
-- `names`, `open_file`, `text_of`, `selection_of`, `document` and `selection` show that project. It always has at most 1,000 files with distinct names of 1 to 255 bytes, each selection is in its file, and its texts together are never larger than `max_size`.
-- A `seek` that succeeds is at the position that was asked for. A `seek_time` that succeeds is at the end, or just before an event that's later than the time, and no event that the player remembers before that is later.
-- Seeking equals playing, among the events that a player remembers. Those are the ones that it has decoded since it last jumped to a checkpoint or filled its 4 MB. If that's the whole recording, any seek shows the same names, texts, selections and open file as playing from the start. Stepping back over the event that was just played always undoes it, and it then plays the same again.
-- In formats 2 to 4, the text that it keeps of what was typed and pasted is at most 86 times the recording's size, plus 33 bytes. Reading that text rebuilds a decoding table at most once for each 512 bytes, plus once for each segment.
+**The player.** These hold in every format, for any bytes, however they were forged. A player *remembers* the events that it has decoded since it last jumped to a checkpoint or filled its 4 MB.
+- No call of a Player or of `verify` panics or runs forever, as long as `seek` is given a position in range. A call may still be slow, or run out of memory.
+- An event that `next` returns is one that the packer would accept there, changes the project just as it would in the packer, and adds one to the position. `next` returns none only after the last event.
+- `next_time` leaves the position and the project as they were, and so does a `next` that fails or finds the end. A seek that fails may have moved the player.
+- `names`, `open_file`, `text_of`, `selection_of`, `document` and `selection` all show the project at the player's position. It has at most 1,000 files, with distinct names of 1 to 255 bytes. Each selection is in its file, and the texts together are never larger than `max_size`.
+- A `seek` that succeeds is at the position that was asked for. A `seek_time` that succeeds is at the end, or just before an event that's later than the time. It's never past such an event that the player remembers.
+- If a player remembers the whole recording, any seek shows the same names, texts, selections and open file as playing from the start. If it remembers a part, seeking agrees with playing anywhere in that part but its very end.
+- Stepping back over the event that was just played always undoes it, and it then plays the same again.
+- In formats 2 to 4, its store of the text that was typed or newly pasted is at most 86 times the recording's size, plus 33 bytes. That doesn't count its files or the events that it remembers. A forger can't make it rebuild that text's decoding table more than once for each 512 bytes that it reads, plus once for each checkpoint.
 
-**A join.** These are about one that succeeds, with any bytes as its recordings.
-- It has as many events as the two together.
-- Its packer is given each event that a recording plays, once, in order and with its time. Each leaves the same names, texts and open file in the packer as in that recording's player. That the result then plays those events, with the earlier recording's first, is only tested.
+**A join.** It plays both recordings into a new packer. These are about a join that succeeds, whatever bytes it was given.
+- The result has as many events as the two together.
+- Each recording's events go into the new packer once each, in order and with their times. Each leaves the same names, texts and open file there as it did in its own recording.
 
-A player or a join that refused every recording would keep all of those, so the tests have to show that good ones play and join. `stet add` counts guards and loops without using these claims. Those that a player can reach are ruled out by them, and the rest are in the code that writes.
+`stet add` reports unproved guards and loops, since it counts them without using these proofs. None of them can crash or hang a player.
 
 ## What's checked at run time
 
@@ -205,7 +209,7 @@ A player or a join that refused every recording would keep all of those, so the 
 
 - Replay gives back the events that were packed. No proof says that the decoders undo the packer's coding. Generated sessions are compared with a plain project (tests/model.stet), and with the packer of format 1.
 - A seek to what the player doesn't remember finds the same events as playing from the start, since that decodes them again from a checkpoint.
-- A join plays and seeks as one session of the same events does, has the right checkpoints, and is about as small. It doesn't panic, even on a forgery, and it fails just when it should, with the right reason.
+- A join starts as the earlier recording does, has that one's events first, and carries each selection on. It plays and seeks as one session of the same events does, has the right checkpoints, and is about as small (REVIEWS.md has cases where it isn't). It doesn't panic, even on a forgery, and it fails just when it should, with the right reason.
 - A refusal gives the right reason, and `names` lists no name twice.
 - The packer doesn't panic, and sessions with megabytes of text round-trip.
 - Damage is noticed, and a recording that's within `max_size` isn't refused as too large.
