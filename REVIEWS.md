@@ -50,3 +50,35 @@ I read each sentence against its claims, and corrected these:
 - Seeking equals playing leaves out the last position that a player remembers, unless it remembers them all. The forgery above shows the difference.
 - The bound of 86 times is on one store of text. It leaves out the decoded events, which hold whole pastes, and the files.
 - No claim says that a join's result starts as the earlier recording does, or that its selections carry on. README.md now lists those as only tested.
+
+## 2027-01-07, at 089fd55
+
+The review above was mostly about joins, so this one looked at the packer, seeking and older recordings. Its two bugs are still open. I found one more, a small one of size, and no wrong event, time, text or selection, and no panic.
+
+Below, *the code* is core/*.stet joined in the order of their names (170 KB), and every packer has the default interval.
+
+### Bug
+
+**Retyped text can cost as much as new text, in a project of about 70 KB or more.** SPEC.md says that retyped text becomes a reference, and that keys are predicted from words already present. README.md and rule 5 in NOTES.md say so too, and give no limit.
+
+Start with `a` holding bench/gradebook.py (1,747 bytes), and then `b` holding the first 70,000 bytes of the code. Open `a`, delete all its text, and type that again a key at a time, all at time 0. The typing should add about 200 bytes, as it does if `b` is empty (196) or is listed first (201). It adds **688**. Typing it into a project that never had it adds 689.
+
+It happens in one file too. tests/size.tests expects 200 random letters that are erased and retyped to take under 20 bytes. At the top of 200 KB of Python they take **170**, the same as new letters. The packer of format 1 took 52.
+
+### For the owner to decide
+
+README.md or NOTES.md names the first three gaps, and neither names the last two.
+
+- **Typing over "select all" and undoing it can store the whole file again.** Start with the code, and add `student.build_on(code, gradebook.repeat(100), 20_000, 1)`, which makes 76,080 bytes. Delete everything, insert "x", delete it, and insert the old text. That adds **49,193** bytes, where after 10,000 events it adds 21. It needs no unlucky timing: texts of 50 KB and 100 KB did the same.
+- **Two submissions of under 0.7 MB can join to 72 MB.** The earlier starts empty, and inserts 64 random letters at 0, 15,000 times. The later starts with that text, and does this 5,000 times: `:delete(0, 480_000)` twice, and then inserts the text again. With a `max_size` of 1,000,000, both verify in 1.2 s and 13 MB. Joining took 29 s and 271 MB, and the result grows by 14 KB for each round. One session of those events is as large, as NOTES.md allows for a paste. But a server that follows README.md, by limiting each submission's size and time, isn't protected.
+- **The package's own messages show a student's file name unescaped.** With the name `"a\u{1b}[2J\nverified: ok"`, `Console.print("{failure}")` for `:file_differs` prints the code that clears a terminal, and a line of the student's choosing. README.md says to escape a name, but not that a failure's text has one. `Log.line` does escape it.
+- **Now and then a checkpoint stores the whole project again.** README.md says that one takes about 100 bytes. With the code, 300,000 events of `build_on(code, gradebook.repeat(1000), …, 1)` and a checkpoint asked for every 1,000, the 290th took 55,523. With 900 KB of Python they averaged 1.2 KB.
+- **Keeping one Player, as README.md advises, can make a seek over 100 times slower.** Start with the code four times over, and insert "a" near the top and at the end in turn, 15,000 times each. After playing it all, `seek(100)` took 0.5 s, where opening a new player and seeking took 3 ms.
+
+### What else I tried
+
+- 2,500 random sessions (37 million events), packed by this version and by the packers of formats 1, 2 and 3 from the history (9e11ef9, 5b9dade and f794c2d). Today's player gave back every event, and each seek matched a plain project. They had texts of up to several MB, random bytes, Cyrillic, long runs of one character, clocks that stand still, run backward or overflow, and intervals from 0 to 2^56.
+- 3,000 random projects (311 million events), with up to a million events and 1,000 files each, and 100,000 autosaves on the way. They had swapped names, and whole projects removed and brought back. Playing, `seek` and `seek_time` were all right.
+- Both sets with `max_size` at the exact peak, and at a random size below it. A seek failed just when the project was too large between its checkpoint and its target, and the player went on correctly after each failure.
+- An editor that reports the whole text for each key, and changing every line ending, indent or use of a name, in real Python of up to 900 KB. All were quick. New line endings or indents took about half as much as a new copy.
+- Adding the package to a new project with `stet add`, and running README.md's four examples there. They do what it says.
