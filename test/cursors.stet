@@ -1,18 +1,28 @@
 // Checks that typing with several cursors takes not much longer to pack, or to join, than to
 // verify. A server checks a submission by verifying it, so a slower join would stall the server.
+import random
 import replaypack { Action, Event, File, Packer }
 
 const max_size = 1_000_000
 
+// The order in which an editor reports what its cursors did for one key.
+type Order = downward | upward | shuffled
+
 fn main() -> u8 {
-  var is_in_step = true
+  var slow_count = 0
   for rounds in [10, 20] {
     if not keeps_up("{rounds} rounds with two cursors", rounds_of_typing(rounds)) {
-      is_in_step = false
+      slow_count += 1
     }
   }
 
-  if is_in_step { 0 } else { 1 }
+  for count in [2, 3, 70, 5000] {
+    for order in Order.all {
+      if not keeps_up("{count} cursors, {order}", drawn_typing(count, order)) { slow_count += 1 }
+    }
+  }
+
+  if slow_count == 0 { 0 } else { 1 }
 }
 
 data Session { files: List<File>, actions: List<Action> = [] }
@@ -35,6 +45,26 @@ fn rounds_of_typing(rounds: Int) -> Session {
   session
 }
 
+// There's a cursor on each line. Most keys are letters, and a few are backspaces.
+fn drawn_typing(count: Size, order: Order) -> Session {
+  var session = session_from("\n".repeat(count)), rng = random.new(count), width = 0
+  var lines = List.filled_by(count, line => line)
+  if order is :upward { lines.reverse() }
+  for _ in 0..60_000 / count {
+    if order is :shuffled { rng.shuffle(edit lines) }
+    step = if width > 0 and rng.chance(0.1) { -1 } else { 1 }
+    key = "{Char(u8(97 + rng.below(26)))}"
+    for done, line in lines {
+      at = line * (width + 1) + width + step * lines[..done].count(other => other < line)
+      session.actions.push(if step > 0 { :insert(at, key) } else { :delete(at - 1, at) })
+    }
+
+    width += step
+  }
+
+  session
+}
+
 // Each time is the best of up to three, since the machine may be busy.
 fn keeps_up(name: Str, session: Session) -> Bool {
   var best = [1h, 1h, 1h]
@@ -52,6 +82,10 @@ fn times_of(session: Session) -> [Duration; 3] {
   packing = Clock.monotonic()
   var packer = Packer.of_files(session.files)
   for action in session.actions { packer.add(Event { time: 0, action }) }
+
+  // A checkpoint has to sum up all the typing since the one before.
+  packer.checkpoint()
+  packer.add(Event { time: 0, action: :select(0, 0) })
   earlier = packer.bytes()
 
   verifying = Clock.monotonic()
