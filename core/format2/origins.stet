@@ -1,6 +1,6 @@
 // Works out where each part of a text came from, so that a checkpoint can refer to it.
 import ../shelf { Slot }
-import ./pieces { Piece }
+import ./pieces { Piece, size_of }
 
 // A range of the text in a slot was replaced by a piece, which may be empty.
 pub data Edit { slot: Slot, from: Size, to: Size, piece: Piece }
@@ -8,71 +8,74 @@ pub data Edit { slot: Slot, from: Size, to: Size, piece: Piece }
 // Describes each text that was edited as pieces of the history, and of the `document` that its slot
 // started with. Any other part is `fresh`. The edits' fresh text is in the history from `used` on.
 pub fn origins(size_in: fn(Slot) -> Size, used: Size, edits: [Edit]) -> Map<Slot, List<Piece>> {
-  var splits = Map<Slot, Split>(), next_fresh = used
+  var edits_in = Map<Slot, List<Edit>>(), next_fresh = used
   for run in edits.chunks_by(each => each.slot) {
-    edit pieces = splits.get_or_insert_by(run[0].slot, () => Split(size_in(run[0].slot)))
-    for Edit { from, to, piece, .. } in run {
-      pieces.move_to(from)
-      pieces.remove(to - from)
-      push(edit pieces.before, match piece.source {
-        :fresh => Piece { source: :history, size: piece.size, place: next_fresh }
-        :history => piece
+    edit own = edits_in.get_or_insert(run[0].slot, [])
+    for each in run {
+      Piece { source, size, .. } = each.piece
+      piece = match source {
+        :fresh => Piece { source: :history, size, place: next_fresh }
+        :history => each.piece
         :document | :last_deletion | :itself | :within_deletion | :other_file => Piece {
           source: :fresh,
-          size: piece.size,
+          size,
         }
-      })
+      }
 
-      pieces.position += piece.size
-      if piece.source is :fresh { next_fresh += piece.size }
+      own.push(Edit { ..each, piece })
+      if source is :fresh { next_fresh += size }
     }
   }
 
   var texts = Map<Slot, List<Piece>>()
-  for slot, edit pieces in splits {
-    for piece in reverse pieces.after { push(edit pieces.before, piece) }
-    texts[slot] = pieces.before.take()
-  }
-
+  for slot, own in edits_in { texts[slot] = pieces_after(size_in(slot), own) }
   texts
 }
 
-// Like a gap buffer, it's split where the last edit was. `after` runs backward.
-type Split { before: List<Piece> = [], after: List<Piece> = [], position: Int = 0 }
+// Each half of the edits is worked out alone, and one pass then puts the two together. Making them
+// one at a time would mean passing all the pieces between one cursor and the next, for every key.
+fn pieces_after(document_size: Size, edits: [Edit]) -> List<Piece> {
+  require edits.size > 0
+  decreases edits.size
 
-fn Split.new(document_size: Size) -> Split {
-  var pieces = Split { position: document_size }
-  push(edit pieces.before, Piece { source: :document, size: document_size })
+  var pieces = List<Piece>()
+  if edits is [Edit { from, to, piece, .. }] {
+    push(edit pieces, Piece { source: :document, size: from })
+    push(edit pieces, piece)
+    push(edit pieces, Piece { source: :document, size: document_size - to, place: to })
+    return pieces
+  }
+
+  earlier = pieces_after(document_size, edits[..edits.size / 2])
+  later = pieces_after(size_of(earlier), edits[edits.size / 2..])
+  var walk = Walk { pieces: earlier }
+  pieces.reserve(earlier.size + later.size)
+  for piece in later {
+    if piece.source is :document {
+      walk.copy_to(piece.place, piece.place + piece.size, edit pieces)
+    } else {
+      push(edit pieces, piece)
+    }
+  }
+
   pieces
 }
 
-fn Split.move_to(edit self, to: Int) {
-  while @position > to {
-    piece = @before.pop() else panic("the position is the size of what's before it")
-    @position -= piece.size
-    @after.push(piece)
-  }
+// Goes forward through a text's pieces. The first of those that are left is at `position`.
+type Walk { pieces: [Piece], position: Size = 0 }
 
+// Appends the pieces of a range, which can't start before the last range ended.
+inline fn Walk.copy_to(edit self, from: Size, to: Size, edit out: List<Piece>) {
   while @position < to {
-    piece = @take_next(to - @position)
-    push(edit @before, piece)
-    @position += piece.size
+    piece = @pieces[0]
+    (start, end) = (max(from, @position), min(to, @position + piece.size))
+    if start < end {
+      push(edit out, Piece { ..piece, size: end - start, place: piece.place + start - @position })
+    }
+
+    if @position + piece.size > to { return }
+    (@pieces, @position) = (@pieces[1..], @position + piece.size)
   }
-}
-
-fn Split.remove(edit self, size: Int) {
-  var left = size
-  while left > 0 { left -= @take_next(left).size }
-}
-
-// Takes up to `limit` bytes from the piece after the split.
-inline fn Split.take_next(edit self, limit: Size) -> Piece {
-  edit next = @after[@after.size - 1]
-  taken = Piece { ..next, size: min(next.size, limit) }
-  next.size -= taken.size
-  next.place += taken.size
-  if next.size == 0 { @after.pop() }
-  taken
 }
 
 // Joins the piece to the last one if it can.
