@@ -2,16 +2,10 @@
 // nothing.
 import random
 import replaypack { Action, Event, File, Packer, Selection }
+import ./samples { gibberish, gradebook }
 import ./sessions { Session }
 
 const code: Str = embed "saved/extremes.stet"
-const gradebook: Str = embed "../bench/gradebook.py"
-
-// Random letters take 4.7 bits each, unless they've been seen before.
-fn gibberish(size: Size, seed: Int) -> Text {
-  var rng = random.new(seed)
-  Text.from_chars(List.filled_by(size, _ => Char(u8(97 + rng.below(26)))))
-}
 
 // Checks the session's replay too, since a small recording that's wrong is no use.
 fn cost(take start: Session, go_on: fn(edit Session)) -> Int {

@@ -1,0 +1,55 @@
+// Records long sessions, whose every state would be too much to keep, and measures them.
+import replaypack { Action, Event, File, Packer, Player }
+import ./model { State }
+import ./sessions { max_size }
+
+pub type Editor {
+  pub packer: Packer,
+  pub time: Int = 0,
+  pub readonly state: State,
+  pub readonly events: List<Event> = [],
+}
+
+pub fn Editor.new(text: Str) -> Editor { Editor.of_files([File { name: "main", text }]) }
+
+pub fn Editor.of_files(files: [File]) -> Editor {
+  Editor { packer: Packer.of_files(files), state: State.of_files(files) }
+}
+
+pub fn Editor.add(edit self, action: Action) {
+  event = Event { time: @time, action }
+  @packer.add(event)
+  @state.apply(action)
+  @events.push(event)
+}
+
+// Types a text from a position on, with an event for each character.
+pub fn Editor.type_keys(edit self, start: Int, text: Str) {
+  var at = start
+  for key in text.chars {
+    @add(:insert(at, "{key}"))
+    at += key.utf8_size()
+  }
+}
+
+pub fn Editor.size(self) -> Int { @packer.bytes().size }
+
+// A small recording that's wrong is no use. A seek starts from the last checkpoint, and playing
+// checks each one.
+pub fn Editor.expect_replay(self, recording: [u8]) {
+  var player = Player(recording, max_size)
+  player.seek(@events.size)
+  expect State.shown_by(player) == @state
+  player = Player(recording, max_size)
+  for event in @events { expect player.next() == event }
+  expect player.next() is none
+}
+
+// What some more events add to the recording.
+pub fn Editor.cost_of(edit self, go_on: fn(edit Editor)) -> Int {
+  size_before = @size()
+  go_on(edit self)
+  recording = @packer.bytes()
+  @expect_replay(recording)
+  recording.size - size_before
+}

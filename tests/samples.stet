@@ -1,0 +1,33 @@
+// Texts for tests and scripts to edit.
+import random
+
+pub const gradebook: Str = embed "../bench/gradebook.py"
+
+// Random letters take 4.7 bits each, unless they've been seen before.
+pub fn gibberish(size: Size, seed: Int) -> Text {
+  var rng = random.new(seed)
+  Text.from_chars(List.filled_by(size, _ => Char(u8(97 + rng.below(26)))))
+}
+
+// Lines of Python. As in real code, the names come up again and again, and so do a few passages.
+pub fn python(size: Size, seed: Int) -> Text {
+  var rng = random.new(seed), text = ""
+  names = List.filled_by(200, i => gibberish(3 + i % 8, 1000 * seed + i))
+  while text.size < size {
+    if rng.chance(0.05) {
+      text.add(copy text[rng.below(text.size + 1)..].first_bytes(80))
+    }
+
+    [a, b, c] = List.filled_by(3, _ => names[rng.below(1 + rng.below(names.size))]) else never
+    text.add(match rng.below(6) {
+      0 => "\ndef {a}({b}, {c}):\n"
+      1 => "    for {a} in {b}.{c}():\n"
+      2 => "        if {a} > {rng.below(100)}:\n"
+      3 => "            {a}.append({b}[{c}])\n"
+      4 => "    {a} = {b}({c}, {rng.below(1000)})\n"
+      else => "    return {a}\n"
+    })
+  }
+
+  text[..size]
+}
