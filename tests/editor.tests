@@ -1,6 +1,8 @@
 // Records long sessions, whose every state would be too much to keep, and measures them.
+import random
 import replaypack { Action, Event, File, Packer, Player }
 import ./model { State }
+import ./samples { gibberish }
 import ./sessions { max_size }
 
 pub type Editor {
@@ -29,6 +31,21 @@ pub fn Editor.type_keys(edit self, start: Int, text: Str) {
   for key in text.chars {
     @add(:insert(at, "{key}"))
     at += key.utf8_size()
+  }
+}
+
+// A checkpoint is only saved once an event follows it, so this adds one that changes nothing.
+pub fn Editor.add_checkpoint(edit self) {
+  @packer.checkpoint()
+  @add(:select(@state.selection.anchor, @state.selection.head))
+}
+
+// Adds short words here and there, so that the text was never typed or pasted in its present order.
+pub fn Editor.work_all_over(edit self, seed: Int) {
+  var rng = random.new(seed)
+  for round in 0..@state.text.size / 50 {
+    at = @state.text.first_bytes(rng.below(@state.text.size)).size
+    @add(:insert(at, gibberish(3, seed + round)))
   }
 }
 
