@@ -14,6 +14,7 @@
 6. A recording that was saved can still be played by later versions.
 7. An event changes only the file that it's about. Every other file keeps its name, text and selection.
 8. A joined recording has just the events of the two, in order, each with its own time. Each leaves the same names, texts and open file as it did in its own recording.
+9. Packing or joining a long run of typing takes time about in step with its length, however many cursors typed it.
 
 ## Other rules
 - A clock may go back, and its times are kept as given.
@@ -28,11 +29,13 @@
 - Pasted text is new unless the whole paste was just deleted, or is in the open file no further away than 1,024 times its size, or is found in another file, or the packer finds a run of 48 bytes or more that it has seen.
 - A whole paste is found in another file if it's that file's selection or all of its text, or is within 1,024 times its size of the cursor in the file that was last left. The remaining files are searched up to a total of 2,048 times its size.
 - After a deletion of half the open file or more, or a removal, a checkpoint that wasn't asked for waits for the next edit or removal. If that pastes at least half as much back, it waits longer. If what went was under half of what's left, it waits only until a second checkpoint would be due.
+- A checkpoint costs about what has changed in the texts since the last one, however the editor reported it. Text that has moved, even to another file, isn't a change if it's in runs of 48 bytes or more.
+- Now and then a checkpoint stores the whole project again, to keep seeks quick. That's once the project has halved, or once the text and checkpoints that a seek would read come to four times its size plus 64 KB.
 - A checkpoint that's asked for is only saved if there are events both before and after it.
 - When a player meets damage, it stays at the last good event and repeats the failure until a seek takes it elsewhere.
-- The packer writes format 4, even for one file, which a player from before it refuses as an unknown version.
+- The packer writes format 5, even for one file, which a player from before it refuses as an unknown version.
 - A paste that's a changed copy costs only its changes if the original is right beside it or beside the cursor in the file that was last left, or was the last thing deleted or removed since the last checkpoint. Otherwise it costs a few bytes for each place where the original was ever edited, or a full copy if the packer has forgotten it.
-- A joined recording has the checkpoints of both, and one at the join if there are events on both sides of it. It only adds others as a packer with an interval of 262,144 would, which limits the memory that joining takes. It's in format 4, whatever the two were in.
+- A joined recording has the checkpoints of both, and one at the join if there are events on both sides of it. It only adds others as a packer with an interval of 262,144 would, which limits the memory that joining takes. It's in format 5, whatever the two were in.
 - Across a join each file keeps the selection that the earlier recording left it, until an event moves it.
 - A joined recording doesn't store the project again just because it has shrunk, unless it was over twice its size plus 510 KB. So a seek there can take as long as it did when the project was large.
 - A join reports a recording that can't be played before it reports that the two don't match, and the earlier one before the later.

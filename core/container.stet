@@ -17,7 +17,7 @@ part container_proofs
 must not panic
 
 const magic = "RPLY"
-const latest_version: u8 = 4
+const latest_version: u8 = 5
 const header_size = 5
 const checksum_size = 4
 

@@ -10,7 +10,7 @@ fn recording(parts: [(Size, Int, Str)]) -> List<u8> {
 
 test "segments are found where they were written" {
   bytes = recording([(3, -1, "ab"), (200, 7, "c")])
-  expect bytes[..bytes.size - 4] == concat(["RPLY", [4, 3, 1, 2], "ab", [0xc8, 1, 14, 1], "c"])
+  expect bytes[..bytes.size - 4] == concat(["RPLY", [5, 3, 1, 2], "ab", [0xc8, 1, 14, 1], "c"])
   expect segments(bytes) == [
     Segment { first_event: 0, end_event: 3, latest_time: -1, start: 8, end: 10 },
     Segment { first_event: 3, end_event: 203, latest_time: 7, start: 14, end: 15 },
@@ -38,9 +38,9 @@ test "a cut or a flipped bit is noticed anywhere" {
 test "another kind of file, or a later format, is named as such" {
   expect segments("") fails :not_a_recording
   expect segments("print('hello')") fails :not_a_recording
-  var later = concat(["RPLY", [5, 0]])
+  var later = concat(["RPLY", [6, 0]])
   finish(edit later)
-  expect segments(later) fails :unknown_version(5)
+  expect segments(later) fails :unknown_version(6)
 }
 
 test "impossible headers are refused, even with the right checksum" {

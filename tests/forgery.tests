@@ -57,7 +57,7 @@ test "a project that's been tampered with never breaks the rules" (
   attempts: List<Attempt>,
   seed: u32,
 ) {
-  tamper_with(project_session_of(file_count, attempts), 4, seed)
+  tamper_with(project_session_of(file_count, attempts), 5, seed)
 }
 
 fn tamper_with(session: Session, version: u8, seed: u32) {
@@ -150,7 +150,7 @@ test "playing refuses a checkpoint that's made from the last one by other edits"
   start = "a document that's long enough to refer to"
   var other = Session(start)
   for time in 1..=4 { other.add(10 * time, :insert(1, "{time}")) }
-  recording = forged(4, [parts_of(counting(start).packed([2]))[0], parts_of(other.packed([2]))[1]])
+  recording = forged(5, [parts_of(counting(start).packed([2]))[0], parts_of(other.packed([2]))[1]])
   expect verify(recording, max_size) fails :damaged
 
   // A seek trusts it, and doesn't decode the events before it.
@@ -177,7 +177,7 @@ test "playing refuses a checkpoint that differs in any file, or in which is open
     other.add(time, difference.get(time) else Action.select(0, 0))
   }
 
-  recording = forged(4, [parts_of(honest.packed([3]))[0], parts_of(other.packed([3]))[1]])
+  recording = forged(5, [parts_of(honest.packed([3]))[0], parts_of(other.packed([3]))[1]])
   expect verify(recording, max_size) fails :damaged
 }
 
@@ -203,7 +203,7 @@ test "a join starts as the earlier recording does, even one that was cut from a 
     session.add(0, action)
   }
 
-  tail = forged(4, parts_of(session.packed([3]))[1..])
+  tail = forged(5, parts_of(session.packed([3]))[1..])
   next = Session.of_files(session.now().files()).packed()
   expected = Session { events: session.events[3..], states: session.states[3..] }
   expected.expect_replay(join(tail, next, max_size))

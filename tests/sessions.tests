@@ -45,12 +45,12 @@ pub fn Session.packed(self, checkpoints: [Int] = []) -> List<u8> {
   packer.bytes()
 }
 
-// Old recordings have to keep every rule too, so many tests try each of these. Formats 2 and 3 are
-// parts of format 4, and are read by the same code.
-pub const versions: [u8; 2] = [1, 4]
+// Old recordings have to keep every rule too, so many tests try each of these. Formats 2 to 4 are
+// parts of format 5, and are read by the same code.
+pub const versions: [u8; 2] = [1, 5]
 
 pub fn Session.packed_as(self, version: u8, checkpoints: [Int] = []) -> List<u8> {
-  if version == 4 { return @packed(checkpoints) }
+  if version == 5 { return @packed(checkpoints) }
   var packer = PlainPacker(@states[0].text)
   for position, event in @events {
     if checkpoints.has(position) { packer.checkpoint() }

@@ -159,6 +159,6 @@ simd fn StepReader.read_text(
   claim terminates
 
   document = project.document_in(slot)
-  bytes = @model.pieces.read(edit @channel, document, project.shelf, history, edit @used, size)
+  bytes = @model.pieces.read(edit @channel, document, project, history, edit @used, size)
   bytes.into_text() else fail :damaged
 }

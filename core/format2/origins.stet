@@ -62,10 +62,10 @@ fn pieces_after(document_size: Size, edits: [Edit]) -> List<Piece> {
 }
 
 // Goes forward through a text's pieces. The first of those that are left is at `position`.
-type Walk { pieces: [Piece], position: Size = 0 }
+pub data Walk { pieces: [Piece], position: Size = 0 }
 
 // Appends the pieces of a range, which can't start before the last range ended.
-inline fn Walk.copy_to(edit self, from: Size, to: Size, edit out: List<Piece>) {
+pub inline fn Walk.copy_to(edit self, from: Size, to: Size, edit out: List<Piece>) {
   while @position < to {
     piece = @pieces[0]
     (start, end) = (max(from, @position), min(to, @position + piece.size))
@@ -79,9 +79,9 @@ inline fn Walk.copy_to(edit self, from: Size, to: Size, edit out: List<Piece>) {
 }
 
 // Joins the piece to the last one if it can.
-inline fn push(edit pieces: List<Piece>, piece: Piece) {
+pub inline fn push(edit pieces: List<Piece>, piece: Piece) {
   if piece.size == 0 { return }
-  if edit pieces.last() is some(last) and last.source == piece.source {
+  if edit pieces.last() is some(last) and last.source == piece.source and last.slot == piece.slot {
     if piece.source is :fresh or last.place + last.size == piece.place {
       last.size += piece.size
       return

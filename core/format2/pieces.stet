@@ -20,7 +20,8 @@ const min_search = 1024
 
 // Where a piece comes from. A fresh one is the next text in the history. One from the last deletion
 // starts where that did, unless it's `within_deletion`, which is all that format 3 added. Format 4
-// added `other_file`, for one that isn't open.
+// added `other_file`, for one that isn't open. Since format 5 it can be the one that was open at
+// the last checkpoint.
 pub type Source = fresh | history | document | last_deletion | itself | within_deletion | other_file
 
 // `place` is where it starts in the history, the document, the text so far, the deletion, or the
@@ -197,7 +198,7 @@ pub simd fn Pieces.read(
   edit self,
   edit channel: any Channel,
   document: Document,
-  shelf: Shelf,
+  project: Project,
   history: [u8],
   edit used: Int,
   size: Size,
@@ -226,7 +227,7 @@ pub simd fn Pieces.read(
         source = if piece.source is :document {
           document
         } else {
-          shelf.document_in(read_slot(edit channel, edit @slots))
+          project.document_in(read_slot(edit channel, edit @slots))
         }
 
         if end > source.size() { fail :damaged }

@@ -23,7 +23,7 @@ test "a text of every kind of piece reads back" {
   writing.write(edit writer, pieces)
   var reader = SymbolReader(writer.symbol_bytes(), writer.digit_bytes())
   text = concat([start, rest, "aathefile"])
-  expect reading.read(edit reader, document, project.shelf, history, edit used, text.size) == text
+  expect reading.read(edit reader, document, project, history, edit used, text.size) == text
   expect used == history.size
 }
 
@@ -31,5 +31,5 @@ test "a piece that's outside its source is refused" {
   var writer = SymbolWriter(), writing = Pieces(), reading = Pieces(), used = 2
   writing.write(edit writer, [Piece { source: each(Source.all), size: 3 }])
   var reader = SymbolReader(writer.symbol_bytes(), writer.digit_bytes())
-  expect reading.read(edit reader, Document("ab"), Shelf(), "cdef", edit used, 3) fails :damaged
+  expect reading.read(edit reader, Document("ab"), Project {}, "cdef", edit used, 3) fails :damaged
 }

@@ -2,7 +2,7 @@
 import ../shelf { Slot, nowhere }
 
 // A reference takes about as many bits as predicting this much text does.
-const min_repeat = 48
+pub const min_repeat = 48
 
 // Only every sixteenth position is indexed, by the bytes up to the next. A repeat is then extended
 // backward to its real start.

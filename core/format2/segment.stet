@@ -1,6 +1,6 @@
-// A segment's stream in formats 2 to 4. Format 3 only adds a kind of piece, and format 4 only adds
-// ways to speak of other files. Each sort of thing has a stream of its own inside it, so that a
-// tight loop can read many at once.
+// A segment's stream in formats 2 to 5. Format 3 only adds a kind of piece, format 4 only adds
+// ways to speak of other files, and format 5 only adds ways to refer to text that has gone. Each
+// sort of thing has a stream of its own inside it, so that a tight loop can read many at once.
 //
 //   varint  twice the number of bytes that it adds to the history, plus 1 if it continues a chain
 //   varint  the time that its first pause counts from, zigzag encoded
@@ -20,6 +20,7 @@ import ../event { Event, Unplayable }
 import ../project { Project }
 import ../shelf { Slot, max_files, max_name_size }
 import ../tape { Tape }
+import ./baseline { Baseline }
 import ./checkpoints { Checkpoint, Outline }
 import ./origins { origins }
 import ./pauses { PauseReader }
@@ -50,6 +51,7 @@ pub type SegmentWriter {
 
   // Its checkpoint, and the size of the texts of the largest in the chain.
   outline: Outline,
+  baseline: Baseline,
   largest_size: Size,
 
   // How many bytes of history would take as long to read as the chain's checkpoints.
@@ -76,6 +78,7 @@ pub fn SegmentWriter.new(project: Project, start_time: Int, latest_time: Int) ->
     words,
     steps: StepWriter(checkpoint, project, start_time, latest_time),
     outline,
+    baseline: Baseline(project),
     largest_size: project.size(),
     checkpoints_effort: effort_of(checkpoint),
   }
@@ -138,7 +141,8 @@ fn SegmentWriter.continue_chain(edit self, project: Project) {
   claim @steps.added() == 0 and @steps.latest_time == old @steps.latest_time
 
   @history_start = @history.size
-  texts = origins(slot => @outline.size_in(slot), @first_typed, @steps.edits)
+  var texts = origins(slot => @outline.size_in(slot), @first_typed, @steps.edits)
+  @baseline.advance(project, edit texts)
   checkpoint = @outline.advance(project, texts, edit @index, edit @history)
   @steps = StepWriter(checkpoint, project, @steps.last_time, @steps.latest_time)
   (@continues_chain, @first_typed) = (true, @history.size)

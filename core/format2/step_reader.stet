@@ -364,8 +364,8 @@ simd fn StepReader.read_paste(edit self, edit tape: Tape, edit block: Block, his
 
   at = @read_jump(tape, :edit_at, @selection.head)
   size = @read_paste_size(@room(tape))
-  Project { document, shelf } = tape.log.project
-  text = @model.pieces.read(edit @channel, document, shelf, history, edit @used, size)
+  project = tape.log.project
+  text = @model.pieces.read(edit @channel, project.document, project, history, edit @used, size)
   if text.utf8() is none { fail :damaged }
   tape.change(at, at, text)
   tape.add_paste(edit block, at, text)
