@@ -90,8 +90,9 @@ test "a checkpoint costs about what has changed in the text, however that was re
 
   splices = List.filled_by(changes.size, stretch => {
     Change { offset, removed, added } = changes[stretch]
-    from = 500 * stretch + Int(offset)
-    Splice { from, to: from + Int(removed % 32), word: gibberish(added % 32, seed + stretch) }
+    from = editor.state.text.first_bytes(500 * stretch + Int(offset)).size
+    to = editor.state.text.first_bytes(from + Int(removed % 32)).size
+    Splice { from, to, word: gibberish(added % 32, seed + stretch) }
   })
 
   editor.report(splices, each(Report.all))
