@@ -8,17 +8,30 @@ import ./sessions { max_size }
 pub type Editor {
   pub packer: Packer,
   pub time: Int = 0,
+
+  // Whether it reports the cursor again after each edit.
+  pub is_echoing: Bool = false,
   pub readonly state: State,
   pub readonly events: List<Event> = [],
 }
 
 pub fn Editor.new(text: Str) -> Editor { Editor.of_files([File { name: "main", text }]) }
 
-pub fn Editor.of_files(files: [File]) -> Editor {
-  Editor { packer: Packer.of_files(files), state: State.of_files(files) }
+pub fn Editor.of_files(files: [File], checkpoint_interval: Size = 16_384) -> Editor {
+  Editor { packer: Packer.of_files(files, checkpoint_interval), state: State.of_files(files) }
 }
 
 pub fn Editor.add(edit self, action: Action) {
+  @record(action)
+  if @is_echoing and action is :insert(_, _) | :delete(_, _) { @wait(1) }
+}
+
+// Adds events that change nothing.
+pub fn Editor.wait(edit self, count: Size) {
+  for _ in 0..count { @record(:select(@state.selection.anchor, @state.selection.head)) }
+}
+
+fn Editor.record(edit self, action: Action) {
   event = Event { time: @time, action }
   @packer.add(event)
   @state.apply(action)
@@ -34,10 +47,33 @@ pub fn Editor.type_keys(edit self, start: Int, text: Str) {
   }
 }
 
-// A checkpoint is only saved once an event follows it, so this adds one that changes nothing.
+pub type Erasure = at_once | backspaces | forward_deletes | lines_upward
+
+pub fn Editor.erase(edit self, from: Int, to: Int, way: Erasure) {
+  text = copy @state.text[from..to]
+  var end = to
+  match way {
+    :at_once => @add(:delete(from, to))
+    :forward_deletes => for key in text.chars { @add(:delete(from, from + key.utf8_size())) }
+    :backspaces | :lines_upward => {
+      sizes = if way is :backspaces {
+        text.char_list().map(key => Int(key.utf8_size()))
+      } else {
+        text.split_inclusive('\n').map(line => Int(line.size))
+      }
+
+      for size in reverse sizes {
+        @add(:delete(end - size, end))
+        end -= size
+      }
+    }
+  }
+}
+
+// A checkpoint is only saved once an event follows it.
 pub fn Editor.add_checkpoint(edit self) {
   @packer.checkpoint()
-  @add(:select(@state.selection.anchor, @state.selection.head))
+  @wait(1)
 }
 
 // Adds short words here and there, so that the text was never typed or pasted in its present order.

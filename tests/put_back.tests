@@ -1,6 +1,6 @@
 // Text that's erased and then put back costs little.
-import replaypack { Action }
-import ./editor { Editor }
+import replaypack { File }
+import ./editor { Editor, Erasure }
 import ./samples { python }
 
 test "typing over all of a file and undoing that costs little, late in a session as well as early" {
@@ -19,4 +19,52 @@ test "typing over all of a file and undoing that costs little, late in a session
 
     expect added < 100
   }
+}
+
+table Key | text: Str {
+  letter  | "x"
+  accent  | "é"
+  emoji   | "🐍"
+  enter   | "\n"
+}
+
+// It has up to 20 keys, of two kinds in turn.
+data Accident { count: u8, keys: (Key, Key), erasure: Erasure, is_deleted_last: Bool }
+
+test "typing over all of a file and undoing that costs little, whenever and however it's done" (
+  seed: u16,
+  interval: u16,
+  wait: u16,
+  has_other_file: Bool,
+  is_echoing: Bool,
+  accident: Accident,
+) {
+  other = File { name: "other", text: python(if has_other_file { 5000 } else { 0 }, 1) }
+  var editor =
+    Editor.of_files([File { name: "main", text: python(3000, seed) }, other], interval % 5000)
+  editor.work_all_over(seed)
+  editor.wait(wait % 5000)
+  editor.is_echoing = is_echoing
+
+  // Both end with a checkpoint, in case the cost is only put off until then.
+  var careful = copy editor
+  careful.add_checkpoint()
+  text = copy editor.state.text
+  keys = List
+    .filled_by(20 - accident.count % 21, i => {
+      (if i % 2 == 0 { accident.keys.0 } else { accident.keys.1 }).text
+    })
+    .join("")
+
+  editor.add(:select(0, text.size))
+  editor.add(:delete(0, text.size))
+  editor.type_keys(0, keys)
+  if accident.is_deleted_last { editor.add(:insert(keys.size, text)) }
+  editor.erase(0, keys.size, accident.erasure)
+  if not accident.is_deleted_last { editor.add(:insert(0, text)) }
+  editor.add_checkpoint()
+  editor.expect_replay(editor.packer.bytes())
+
+  // That allows for the keys, and for a checkpoint that was due anyway.
+  expect editor.size() - careful.size() < 150
 }
