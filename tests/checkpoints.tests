@@ -1,6 +1,6 @@
 // A checkpoint, whether it's asked for or comes from a join, costs about what has changed.
 import random
-import replaypack { Action, Event, Packer, Player, join }
+import replaypack { Action, Event, File, Packer, Player, join }
 import ./editor { Editor }
 import ./samples { gibberish, gradebook, python }
 import ./sessions { max_size }
@@ -99,6 +99,22 @@ test "a checkpoint costs about what has changed in the text, however that was re
 
   added = editor.cost_of((edit it) => it.add_checkpoint())
   expect added <= 50 + splices.sum(splice => 15 + splice.word.size)
+}
+
+test "that holds for a change on every line too, if the whole text is then replaced" (seed: u16) {
+  // The other file is large enough that the packer has forgotten the first one's words.
+  files = [
+    File { name: "main", text: python(3000, seed) },
+    File { name: "b", text: gibberish(70_000, 1) },
+  ]
+  var editor = Editor.of_files(files)
+  for at in reverse 0..3000 {
+    if editor.state.text[at] == '\n' { editor.add(:insert(at, ";")) }
+  }
+
+  editor.report([], each(:each_change, :whole_text, :file_made_again, :temporary_file))
+  added = editor.cost_of((edit it) => it.add_checkpoint())
+  expect added <= 50 + 4 * editor.state.text.count(";")
 }
 
 data Splice { from: Int, to: Int, word: Text }
