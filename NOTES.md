@@ -29,7 +29,7 @@
 - Pasted text is new unless the whole paste was just deleted, or is in the open file no further away than 1,024 times its size, or is found in another file, or the packer finds a run of 48 bytes or more that it has seen.
 - A whole paste is found in another file if it's that file's selection or all of its text, or is within 1,024 times its size of the cursor in the file that was last left. The remaining files are searched up to a total of 2,048 times its size.
 - After a deletion of half the open file or more, or a removal, a checkpoint that wasn't asked for waits for the next edit or removal. If that pastes at least half as much back, it waits longer. If what went was under half of what's left, it waits only until a second checkpoint would be due.
-- A checkpoint costs about what has changed in the texts since the last one, however the editor reported it. Text that has moved, even to another file, isn't a change if it's in runs of 48 bytes or more.
+- A checkpoint costs about what has changed in the texts since the last one, however the editor reported it. Moving 48 bytes or more, even to another file, counts as a small change.
 - Now and then a checkpoint stores the whole project again, to keep seeks quick. That's once the project has halved, or once the text and checkpoints that a seek would read come to four times its size plus 64 KB.
 - A checkpoint that's asked for is only saved if there are events both before and after it.
 - When a player meets damage, it stays at the last good event and repeats the failure until a seek takes it elsewhere.

@@ -28,7 +28,9 @@ pub fn Editor.add(edit self, action: Action) {
 
 // Adds events that change nothing.
 pub fn Editor.wait(edit self, count: Size) {
-  for _ in 0..count { @record(:select(@state.selection.anchor, @state.selection.head)) }
+  for _ in 0..count {
+    @record(:select(@state.selection.anchor, @state.selection.head))
+  }
 }
 
 fn Editor.record(edit self, action: Action) {

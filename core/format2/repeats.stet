@@ -6,7 +6,7 @@ pub const min_repeat = 48
 
 // Only every sixteenth position is indexed, by the bytes up to the next. A repeat is then extended
 // backward to its real start.
-const stride = 16
+pub const stride = 16
 
 // A part of the file in a slot.
 pub data Excerpt { slot: Slot = nowhere, start: Size = 0, text: List<u8> = [] }
@@ -64,6 +64,19 @@ pub fn Index.repeats(
   }
 
   found
+}
+
+// The longest run in the history that the stride of text from `at` leads to, which may be empty. It
+// starts no earlier than `covered`.
+pub fn Index.longest_run(edit self, history: [u8], text: [u8], covered: Size, at: Size) -> Repeat {
+  var run = Repeat { offset: at, size: 0, source: 0, seen: :in_history }
+  @add_all(history)
+  for start in at..min(at + stride, text.size - stride + 1) {
+    source = @source_of(hash_at(text, start))
+    run.improve(text, covered, start, history, source, history.size, :in_history)
+  }
+
+  run
 }
 
 // Becomes the run that `at` shares with `source`, if that's longer. The source has to be before

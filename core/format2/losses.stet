@@ -1,0 +1,113 @@
+// Finds where text that the last checkpoint had, and that edits then took out, has turned up again.
+import ../document { Document }
+import ../shelf { Slot, nowhere }
+import ./origins { Walk, push }
+import ./pieces { Piece, size_of }
+import ./repeats { Index, Repeat, min_repeat, stride }
+
+// A run that's this long is found anywhere, though not always.
+const min_far = 20
+
+// After a small change, a shorter one is found too, if it's within reach of where the last ended.
+const min_nearby = 10
+const max_change = 32
+const nearby_reach = 256
+
+pub type Losses {
+  // All that was lost, from any file. Each of its pieces is at the position that `starts` has.
+  text: List<u8> = [],
+  pieces: List<Piece> = [],
+  starts: List<Size> = [],
+  index: Index = Index(),
+}
+
+pub fn Losses.new() -> Losses { Losses {} }
+
+// Adds a text that was at a place in a slot.
+pub fn Losses.add(edit self, slot: Slot, place: Size, text: [u8]) {
+  if text.size < min_repeat { return }
+  @pieces.push(Piece { source: :other_file, size: text.size, place, slot })
+  @starts.push(@text.size)
+  @text.extend(text)
+}
+
+// Looks for lost text in each run of a document's parts that are fresh or short, and refers to it.
+pub fn Losses.recovered(edit self, slot: Slot, document: Document, parts: [Piece]) -> List<Piece> {
+  var fewer = List<Piece>(), text = List<u8>(), start = 0
+  for run in parts.chunks_by(is_settled) {
+    end = start + size_of(run)
+    var walk = Walk { pieces: run }, done = 0
+    if not is_settled(run[0]) and end - start >= min_far and not @text.is_empty() {
+      text.clear()
+      document.copy_to(start, end, edit text)
+      for Repeat { offset, size, source, .. } in @runs_in(text) {
+        walk.copy_to(done, offset, edit fewer)
+        @copy_to(slot, source, source + size, edit fewer)
+        done = offset + size
+      }
+    }
+
+    walk.copy_to(done, end - start, edit fewer)
+    start = end
+  }
+
+  fewer
+}
+
+// Whether a search is unlikely to find anything better.
+fn is_settled(part: Piece) -> Bool {
+  part.source is not :fresh
+    and part.size >= if part.source is :document { min_nearby } else { min_repeat }
+}
+
+// Finds the runs of a text that are in what was lost, in order.
+fn Losses.runs_in(edit self, text: [u8]) -> List<Repeat> {
+  var found = List<Repeat>(), at = 0, done = 0
+  while at + min_nearby <= text.size {
+    var run = @index.longest_run(@text, text, done, at)
+    if run.size < min_far { run.size = 0 }
+    if found.last() is some(last) and at - done < max_change {
+      near = @run_near(last.source + last.size, text, at)
+      if near.size >= run.size { run = near }
+    }
+
+    if run.size == 0 {
+      at += stride
+    } else {
+      found.push(run)
+      done = run.offset + run.size
+      at = done
+    }
+  }
+
+  found
+}
+
+// The first run that starts within a stride of `at` and is near a place, or else an empty one.
+fn Losses.run_near(self, place: Size, text: [u8], at: Size) -> Repeat {
+  var best = Repeat { offset: at, size: 0, source: 0, seen: :in_history }
+  end = min(place + nearby_reach, @text.size)
+  for offset in at..min(at + stride, text.size - min_nearby + 1) {
+    var from = max(place - nearby_reach, 0)
+    while @text[from..end].find_bytes(text[offset..][..min_nearby]) is some(skip) {
+      size = text[offset..].common_prefix(@text[from + skip..]).size
+      if size > best.size { best = Repeat { ..best, offset, size, source: from + skip } }
+      from = min(from + skip + size, end)
+    }
+
+    if best.size > 0 { break }
+  }
+
+  best
+}
+
+// Appends the pieces of a range, as the text in a slot would refer to them.
+fn Losses.copy_to(self, slot: Slot, from: Size, to: Size, edit out: List<Piece>) {
+  first = @starts.partition_point(start => start <= from) - 1
+  var walk = Walk { pieces: @pieces[first..], position: @starts[first] }, found = List<Piece>()
+  walk.copy_to(from, to, edit found)
+  for piece in found {
+    own = Piece { ..piece, source: :document, slot: nowhere }
+    push(edit out, if piece.slot == slot { own } else { piece })
+  }
+}
