@@ -26,9 +26,9 @@
 - After an insertion the cursor is at the end of the new text, and after a deletion it's where the text was. Either ends the selection.
 - Each file starts with the cursor at its start.
 - Checkpoints are at least as many events apart as half the size of all the texts in bytes, unless one is asked for or comes from a join. An edit counts once more for each whole 4 KB of its size plus its distance from the last edit, and for each eight bytes of new text that it pastes. Creating a file counts as pasting its text, and removing one as deleting it.
-- Pasted text is new unless the whole paste was just deleted, or is in the open file no further away than 1,024 times its size, or is found in another file, or the packer finds a run of 48 bytes or more that it has seen.
+- Pasted text is new unless the whole paste was just deleted (perhaps before some deletions of at most 80 bytes), or is in the open file no further away than 1,024 times its size, or is found in another file, or the packer finds a run of 48 bytes or more that it has seen.
 - A whole paste is found in another file if it's that file's selection or all of its text, or is within 1,024 times its size of the cursor in the file that was last left. The remaining files are searched up to a total of 2,048 times its size.
-- After a deletion of half the open file or more, or a removal, a checkpoint that wasn't asked for waits for the next edit or removal. If that pastes at least half as much back, it waits longer. If what went was under half of what's left, it waits only until a second checkpoint would be due.
+- After a deletion of half the open file or more, or a removal, a checkpoint that wasn't asked for waits out up to 80 edits of at most 80 bytes each, and then for the next edit or removal. If that pastes at least half as much back, it waits longer. If what went was under half of what's left, it waits only until a second checkpoint would be due.
 - A checkpoint costs about what has changed in the texts since the last one, however the editor reported it. Moving 48 bytes or more, even to another file, counts as a small change.
 - Now and then a checkpoint stores the whole project again, to keep seeks quick. That's once the project has halved, or once the text and checkpoints that a seek would read come to four times its size plus 64 KB.
 - A checkpoint that's asked for is only saved if there are events both before and after it.

@@ -2,7 +2,7 @@
 import ./container { are_closed, events_in }
 import ./document { Document, edited, fits, is_left_by, is_within }
 import ./event { Action, Event, File, Refusal, Selection }
-import ./format2/pieces { min_kept }
+import ./format2/pieces { max_stray_size, min_kept }
 import ./format2/segment { SegmentWriter }
 import ./project { Project }
 import ./scene { Scene, can_start_with, deed_of, scene_stays_sound }
@@ -18,6 +18,9 @@ const join_checkpoint_interval = 16 * default_checkpoint_interval
 // For the spacing of checkpoints, an edit counts once more for each time that it moves this many
 // bytes.
 const work_per_event = 4096
+
+// This is enough to type and erase 20 keys, even if an editor reports each as two edits.
+const max_stray_edits = 80
 
 pub type Packer { current: Project, recording: Recording }
   // Its names are good and distinct, and each selection is in its file.
@@ -191,8 +194,10 @@ type Recording {
   is_checkpoint_wanted: Bool = false,
   stretches_chains: Bool = false,
 
-  // How much the last edit or removal deleted, if that was most of a file.
+  // How much the last edit or removal deleted, if that was most of a file. A few small edits after
+  // it are only counted, since they may be undone along with it.
   cut_size: Int = 0,
+  stray_edits: Int = 0,
 
   // How many more events the open segment's large edits count as.
   work_weight: Int = 0,
@@ -214,14 +219,27 @@ inline fn Recording.add(edit self, project: Project, event: Event) {
   @is_checkpoint_wanted = false
   @segment.add(project, event)
   @work_weight += project.work_of(event.action) / work_per_event
+  if @is_stray(event.action) {
+    @stray_edits += 1
+    return
+  }
+
   match event.action {
     :delete(from, to) if to - from >= max(project.document.size() / 2, min_kept) =>
-      @cut_size = to - from
+      (@cut_size, @stray_edits) = (to - from, 0)
     :remove(_) if project.size_removed_by(event.action) >= min_kept =>
-      @cut_size = project.size_removed_by(event.action)
+      (@cut_size, @stray_edits) = (project.size_removed_by(event.action), 0)
     :create(_, text) if text.size >= @cut_size / 2 => @cut_size = 0
     :delete(_, _) | :insert(_, _) | :remove(_) => @cut_size = 0
     :select(_, _) | :create(_, _) | :open(_) | :rename(_, _) => {}
+  }
+}
+
+inline fn Recording.is_stray(self, action: Action) -> Bool {
+  @cut_size > 0 and @stray_edits < max_stray_edits and match action {
+    :insert(_, text) => text.size <= max_stray_size and text.size < @cut_size / 2
+    :delete(from, to) => to - from <= max_stray_size
+    else => false
   }
 }
 
@@ -231,6 +249,7 @@ inline fn Recording.is_checkpoint_due(self, project_size: Size, next: Action) ->
   overdue = -@events_before_checkpoint(project_size)
   if overdue < 0 { return false }
   if @is_checkpoint_wanted or @cut_size == 0 { return true }
+  if @is_stray(next) { return false }
   match next {
     :insert(_, text) => text.size < @cut_size / 2
     :delete(_, _) | :remove(_) => true

@@ -43,6 +43,7 @@ test "typing over all of a file and undoing that costs little, whenever and howe
   var editor =
     Editor.of_files([File { name: "main", text: python(3000, seed) }, other], interval % 5000)
   editor.work_all_over(seed)
+  editor.add_checkpoint()
   editor.wait(wait % 5000)
   editor.is_echoing = is_echoing
 

@@ -134,8 +134,12 @@ test "a large paste brings on a checkpoint only once it's gone" {
   text = List.filled_by(100, number => "{number}").join(" ")
   packer.add(Event { time: 0, action: :insert(0, text) })
   packer.add(Event { time: 1, action: :delete(0, text.size) })
-  packer.add(Event { time: 2, action: :insert(0, "x") })
-  expect Player(packer.bytes(), max_size).checkpoints() == [0, 2]
+
+  // It waits out 80 small edits, in case they're undone.
+  (key_count, last_size, wanted) = each((0, 81, 2), (80, 1, 82), (79, 80, 0))
+  for _ in 0..key_count { packer.add(Event { time: 2, action: :insert(0, "x") }) }
+  packer.add(Event { time: 3, action: :insert(0, "y".repeat(last_size)) })
+  expect Player(packer.bytes(), max_size).checkpoints().last() == wanted
 }
 
 test "any checkpoint can be reached from any other, as the document grows and shrinks" {

@@ -16,10 +16,7 @@ pub fn origins(size_in: fn(Slot) -> Size, used: Size, edits: [Edit]) -> Map<Slot
       piece = match source {
         :fresh => Piece { source: :history, size, place: next_fresh }
         :history => each.piece
-        :document | :last_deletion | :itself | :within_deletion | :other_file => Piece {
-          source: :fresh,
-          size,
-        }
+        else => Piece { source: :fresh, size }
       }
 
       own.push(Edit { ..each, piece })

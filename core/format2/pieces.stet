@@ -12,6 +12,10 @@ import ./symbols { Channel, Shares, code_number, code_signed }
 // A shorter deletion is soon typed again, so it isn't kept.
 pub const min_kept = 25
 
+// An edit of up to this many bytes may be keys that were typed over a selection by accident. It's
+// what 20 of the largest characters take.
+pub const max_stray_size = 80
+
 // How far the document is searched on each side of a paste, for each of the paste's bytes.
 const search_reach = 1024
 
@@ -20,9 +24,17 @@ const min_search = 1024
 
 // Where a piece comes from. A fresh one is the next text in the history. One from the last deletion
 // starts where that did, unless it's `within_deletion`, which is all that format 3 added. Format 4
-// added `other_file`, for one that isn't open. Since format 5 it can be the one that was open at
-// the last checkpoint.
-pub type Source = fresh | history | document | last_deletion | itself | within_deletion | other_file
+// added `other_file`, for one that isn't open. Format 5 added `earlier_deletion`, and lets a
+// checkpoint's `other_file` be the one that was open before.
+pub type Source =
+  | fresh
+  | history
+  | document
+  | last_deletion
+  | itself
+  | within_deletion
+  | other_file
+  | earlier_deletion
 
 // `place` is where it starts in the history, the document, the text so far, the deletion, or the
 // other file that's in `slot`.
@@ -32,6 +44,9 @@ pub fn size_of(pieces: [Piece]) -> Int { pieces.sum(piece => Int(piece.size)) }
 
 pub type Pieces {
   last_deletion: List<u8> = [],
+
+  // The last long deletion, if only short ones have come since.
+  earlier_deletion: List<u8> = [],
   last_source: Source = :fresh,
   sources: [Shares; Source.all.size] = [Shares(); Source.all.size],
   sizes: Shares = Shares(),
@@ -47,13 +62,23 @@ pub fn Pieces.new() -> Pieces { Pieces {} }
 // Takes note of a deletion, before the document changes.
 pub inline fn Pieces.note_deletion(edit self, document: Document, from: Int, to: Int) {
   if to - from < min_kept { return }
+  if to - from > max_stray_size {
+    @earlier_deletion = []
+  } else if @last_deletion.size > max_stray_size {
+    @earlier_deletion = @last_deletion.take()
+  }
+
   @last_deletion.clear()
   document.copy_to(from, to, edit @last_deletion)
 }
 
-// Finds a whole paste in the last deletion, in the open file around it, or in another file.
+// Finds a whole paste in a deletion, in the open file around it, or in another file.
 pub fn Pieces.find(self, project: Project, at: Size, text: [u8]) -> Piece? {
   if @last_deletion.starts_with(text) { return Piece { source: :last_deletion, size: text.size } }
+  if @earlier_deletion.starts_with(text) {
+    return Piece { source: :earlier_deletion, size: text.size }
+  }
+
   if find_near(project.document, at, text) is some(place) {
     return Piece { source: :document, size: text.size, place }
   }
@@ -223,6 +248,7 @@ pub simd fn Pieces.read(
       :history => text.extend(history[..used].slice(piece.place, end) else fail :damaged)
       :last_deletion | :within_deletion =>
         text.extend(@last_deletion.slice(piece.place, end) else fail :damaged)
+      :earlier_deletion => text.extend(@earlier_deletion.slice(piece.place, end) else fail :damaged)
       :document | :other_file => {
         source = if piece.source is :document {
           document
