@@ -1,5 +1,5 @@
 // A student chooses the names, and a teacher prints the messages.
-import replaypack { Event, File, Packer, Refusal, Unjoinable, join }
+import replaypack { Event, File, Packer, Refusal, Unjoinable, Unplayable, join }
 
 // The messages for joining two versions of a file, creating it again, and opening it once it's
 // gone.
@@ -50,4 +50,24 @@ test "a message shows a name's control characters as escapes, and the failure ha
 test "a message shows an ordinary name as it is" {
   name = each("данные 1.py", "合計.py", "größe 🐍", `src\new "a".py`, "نامه\u{200c}ها")
   expect messages_about(name) == messages_showing(name)
+}
+
+fn expect_safe(message: Str) {
+  expect message.chars.all(character => not character.is_unsafe_to_print())
+}
+
+// The failures are drawn by their types, so this covers a case that's added later too.
+test "every message is one line, with nothing in it that could control a terminal" (
+  refusal: Refusal,
+  unplayable: Unplayable,
+  unjoinable: Unjoinable,
+) {
+  for message in ["{refusal}", "{unplayable}", "{unjoinable}"] { expect_safe(message) }
+}
+
+test "no character of a name can control a terminal, start a line or turn one around" {
+  for code in 0..0x2100 {
+    character = Char.of(u32(code)) else panic("the surrogates are further on")
+    expect_safe("{Unjoinable.file_differs("a{character}b")}")
+  }
 }
