@@ -15,6 +15,7 @@
 7. An event changes only the file that it's about. Every other file keeps its name, text and selection.
 8. A joined recording has just the events of the two, in order, each with its own time. Each leaves the same names, texts and open file as it did in its own recording.
 9. Packing or joining a long run of typing takes time about in step with its length, however many cursors typed it.
+10. Printing a failure never lets a student's file name control the terminal or start a line.
 
 ## Other rules
 - A clock may go back, and its times are kept as given.

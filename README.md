@@ -59,7 +59,7 @@ fn main() {
 
 A name is any text of 1 to 255 bytes, compared exactly, and a project has at most 1,000 files at once. Besides those for a bad position, a `Refusal` can be `:bad_name`, `:name_taken`, `:no_such_file`, `:too_many_files` or `:no_file_open`.
 
-**Never trust a name as a path.** It's only a label, which the student chose. It can be `../../.bashrc` or `/etc/passwd`, hold a NUL or a line break, or differ from another only by case. To write a project to disk, choose the paths yourself, and escape a name before you show it.
+**Never trust a name as a path.** It's only a label, which the student chose. It can be `../../.bashrc` or `/etc/passwd`, hold a NUL or a line break, or differ from another only by case. To write a project to disk, choose the paths yourself, and escape a name before you show it. A failure's message does that for you: it's one line, and shows a control character, a line separator or a mark that changes the text's direction as an escape, such as `\u{1b}`. The failure itself holds the exact name.
 
 ### Joining recordings
 

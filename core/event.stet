@@ -40,12 +40,27 @@ Refusal is Shown {
       :inside_character(position) => "position {position} is in the middle of a character"
       :backward_range(from, to) => "the deletion from {from} to {to} ends before it starts"
       :bad_name(name) => "a name has to have 1 to 255 bytes, and this one has {name.size}"
-      :name_taken(name) => "there's already a file named {name}"
-      :no_such_file(name) => "there's no file named {name}"
+      :name_taken(name) => "there's already a file named {escaped(name)}"
+      :no_such_file(name) => "there's no file named {escaped(name)}"
       :too_many_files => "a project can't have more than 1,000 files"
       :no_file_open => "no file is open"
     }
   }
+}
+
+// A student chooses a name, so a message mustn't let it control a terminal or start a line. A
+// backslash is left alone, since ordinary names have them.
+fn escaped(name: Str) -> Text {
+  var shown = ""
+  for character in name.chars {
+    if character.is_unsafe_to_print() {
+      shown.add("\\u\{{Int(character).hex(1)}\}")
+    } else {
+      shown.push_char(character)
+    }
+  }
+
+  shown
 }
 
 // Why a recording can't be played.
@@ -77,7 +92,7 @@ Unjoinable is Shown {
     match self {
       :earlier(reason) => "the earlier recording can't be played: {reason}"
       :later(reason) => "the later recording can't be played: {reason}"
-      :file_differs(name) => "the file {name} changed between the two recordings"
+      :file_differs(name) => "the file {escaped(name)} changed between the two recordings"
       :open_file_differs => "the open file changed between the two recordings"
     }
   }
