@@ -1,9 +1,7 @@
 # Notes
 
 ## Open questions about the spec
-**What should a join do if the later recording doesn't start where the earlier one ends?** A student can change a file, or have another one open, between two recordings. The ticket doesn't say. Bridging that would take events that the student never made, which rule 8 forbids, or a checkpoint that the events don't lead to, which a player refuses as forged. So for now the join fails, and says what differs:
-- The names and texts have to be the same, even if either recording has no events.
-- So does the open file, unless that makes no difference to what the later one's events leave, as when it starts by opening a file or has no events.
+None.
 
 ## Rules that must always hold
 1. Replay gives back every event and timestamp exactly, including mistakes that were later erased.
@@ -16,6 +14,7 @@
 8. A joined recording has just the events of the two, in order, each with its own time. Each leaves the same names, texts and open file as it did in its own recording.
 9. Packing or joining a long run of typing takes time about in step with its length, however many cursors typed it.
 10. Printing a failure never lets a student's file name control the terminal or start a line.
+11. A join fails if the later recording doesn't start with the names and texts that the earlier one ends with, even if either has no events. It fails if the open file differs too, unless that makes no difference to what the later one's events leave, as when it starts by opening a file or has no events.
 
 ## Other rules
 - A clock may go back, and its times are kept as given.

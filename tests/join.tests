@@ -151,6 +151,12 @@ test "a join is refused if a file changed between the recordings, even if they h
     and found == name
 }
 
+test "a join is refused even if only a last line break was added" {
+  expect join(Session("abcd").packed(), Session("abcd\n").packed(), max_size) fails :file_differs(
+    "main"
+  )
+}
+
 test "a join is refused if the later events would act on another file, or leave it open" {
   earlier = project([("a", "same"), ("b", "same")])
   first: Action = each(
