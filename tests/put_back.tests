@@ -1,7 +1,7 @@
 // Text that's erased and then put back costs little.
 import replaypack { File }
 import ./editor { Editor, Erasure }
-import ./samples { python }
+import ./samples { gibberish, gradebook, python }
 
 test "typing over all of a file and undoing that costs little, late in a session as well as early" {
   (size, event_count) = (each(170_000, 50_000), each(11_000, 22_000, 110_000))
@@ -68,4 +68,20 @@ test "typing over all of a file and undoing that costs little, whenever and howe
 
   // That allows for the keys, and for a checkpoint that was due anyway.
   expect editor.size() - careful.size() < 150
+}
+
+test "a program that's erased and typed again costs little, however large another file is" {
+  (size, is_other_first) = each((0, false), (70_000, false), (200_000, false), (200_000, true))
+  files = [File { name: "a", text: gradebook }, File { name: "b", text: python(size, 1) }]
+  var editor = Editor.of_files(if is_other_first { files.reversed() } else { copy files[..] })
+  if is_other_first { editor.add(:open("a")) }
+  editor.add(:delete(0, gradebook.size))
+  expect editor.cost_of((edit it) => it.type_keys(0, gradebook)) < 350
+}
+
+test "letters that are erased and typed again cost little, at the top of a large file" {
+  letters = gibberish(200, 1)
+  var editor = Editor("{letters}{python(200_000, 1)}")
+  editor.add(:delete(0, 200))
+  expect editor.cost_of((edit it) => it.type_keys(0, letters)) < 60
 }
