@@ -85,3 +85,83 @@ test "letters that are erased and typed again cost little, at the top of a large
   editor.add(:delete(0, 200))
   expect editor.cost_of((edit it) => it.type_keys(0, letters)) < 60
 }
+
+type Sample = code | letters | cyrillic | much_edited
+
+// The file starts with the sample, and has enough after it for the packer to forget its words.
+fn editor_with(sample: Sample, size: Size, seed: Int) -> (Editor, Text) {
+  text = match sample {
+    :code | :much_edited => python(size, seed)
+    :letters => gibberish(size, seed)
+    :cyrillic => Text.from_chars(gibberish(size / 2, seed).char_list().map(letter => {
+      Char.of(u32(0x3cf + Int(letter))) else panic("it's a letter")
+    }))
+  }
+
+  var editor = Editor(text)
+  if sample is :much_edited { editor.work_all_over(seed) }
+  erased = copy editor.state.text.first_bytes(4096)
+  editor.add(:insert(editor.state.text.size, gibberish(70_000, -1)))
+  editor.add_checkpoint()
+  (editor, erased)
+}
+
+test "text of up to 4 KB costs under a bit a byte to type again, however it was erased" (
+  seed: u16,
+  shortfall: u16,
+  sample: Sample,
+  erasure: Erasure,
+  is_echoing: Bool,
+  indents: Bool,
+  typo_count: u8,
+) {
+  var (editor, text) = editor_with(sample, 4096 - shortfall % 4096, seed)
+  editor.is_echoing = is_echoing
+  editor.erase(0, text.size, erasure)
+  typos = List.filled_by(typo_count % 8, i => text.first_bytes(text.size * i / 8).size)
+  added = editor.cost_of((edit it) => {
+    var at = 0
+    while at < text.size {
+      for _ in 0..typos.count(typo => typo == at) {
+        it.type_keys(at, "??")
+        it.erase(at, at + 2, :backspaces)
+      }
+
+      // Some editors indent a new line in the same event.
+      end = if indents and text[at] == '\n' {
+        text.bytes.skip(at + 1, " ")
+      } else {
+        at + (text.bytes.decode_char(at)?.1 else panic("it's a character"))
+      }
+
+      it.add(:insert(at, text[at..end]))
+      at = end
+    }
+  })
+
+  expect added < 60 + text.size / 8 + 20 * typos.size
+}
+
+test "a checkpoint doesn't forget text that's being erased or typed again" (
+  seed: u16,
+  erased_count: u16,
+  typed_count: u16,
+) {
+  // Alone in its project, the text takes most of that with it.
+  text = gibberish(4096, seed)
+  var editor = if each(false, true) { Editor(text) } else { editor_with(:letters, 4096, seed).0 }
+  (kept, typed) = (4095 - erased_count % 4096, Int(typed_count % 4096))
+  added = editor.cost_of((edit it) => {
+    it.erase(kept, 4096, each(:at_once, :backspaces))
+    it.add_checkpoint()
+    it.erase(0, kept, :backspaces)
+    it.add_checkpoint()
+    it.type_keys(0, text[..typed])
+    it.add_checkpoint()
+    it.type_keys(typed, text[typed..])
+    it.add_checkpoint()
+  })
+
+  // As new text it would take 2,500.
+  expect added < 500
+}
