@@ -19,7 +19,7 @@ fn Model.note_file_action(edit self, project: Project, action: Action) {
 
   slot = project.slot_for(action)
   document = project.document_in(slot)
-  if action is :remove(_) { @pieces.note_deletion(document, 0, document.size()) }
+  if action is :remove(_) { @note_deletion(document, 0, document.size()) }
   if action is :open(_) and slot != project.shelf.open {
     @sites[project.shelf.open] = @jumps.note_opening(@sites.swap_remove(slot))
   }

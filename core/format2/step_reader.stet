@@ -309,6 +309,7 @@ inline fn StepReader.read_other(
         if tape.log.project.document.byte(at) >= 0x80 { fail :damaged }
       }
 
+      @model.erasures.note_deletion(tape.log.project.document, head - count, head)
       tape.add_backspaces(edit block, count)
       @replace(edit tape, head - count, head, [])
       @put_cursor(head - count)
@@ -322,6 +323,7 @@ inline fn StepReader.read_other(
     :burst_elsewhere =>
       @read_burst(edit tape, edit block, history, @read_jump(tape, :edit_at, head))
     :paste => @read_paste(edit tape, edit block, history[..@history_end])
+    :retype => @read_retyping(edit tape, edit block)
     :line | :burst | :slip | :echo | :block_end | :file => never
   }
 }
@@ -346,10 +348,36 @@ fn StepReader.delete(edit self, edit tape: Tape, edit block: Block, one_end: Int
   claim @is_showing(tape, block) and block.count == old block.count + 1
 
   (from, to) = (min(one_end, other_end), max(one_end, other_end))
-  @model.pieces.note_deletion(tape.log.project.document, from, to)
+  @model.note_deletion(tape.log.project.document, from, to)
   tape.add_deletion(edit block, from, to)
   @replace(edit tape, from, to, [])
   @put_cursor(from)
+}
+
+simd fn StepReader.read_retyping(edit self, edit tape: Tape, edit block: Block) fails Unplayable {
+  proved require @is_showing(tape, block), block.count < block_size, tape.has_open_file()
+  proved require tape.max_size == @max_size
+  claim @used == old @used and tape.is_drafting(block)
+  claim block.count == old block.count + if succeeds { 1 } else { 0 }
+  claim if succeeds { @is_showing(tape, block) }
+  claim never panics
+  claim terminates
+
+  size = @model.code_size(edit @channel, 0)
+  text = @model.erasures.code(edit @channel, size, 0) else fail :damaged
+  if @channel.is_lost() or text.utf8() is none { fail :damaged }
+  if size > @room(tape) { fail :too_large(@max_size) }
+  at = @selection.head
+  proof draft_is_sound(tape)
+  if is_one_key(text) {
+    block.marks[block.count] = text[0]
+    tape.add_keys(edit block, 1)
+  } else {
+    tape.add_insertion(edit block, at, text)
+  }
+
+  @replace(edit tape, at, at, text)
+  @put_cursor(at + size)
 }
 
 simd fn StepReader.read_paste(edit self, edit tape: Tape, edit block: Block, history: [u8])

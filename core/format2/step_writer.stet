@@ -30,6 +30,9 @@ pub type StepWriter {
   step_start: Int = 0,
   erased: Int = 0,
 
+  // This ends with the bytes that those erased.
+  erased_keys: [u8; block_size] = [0; block_size],
+
   // Where the latest stretch of typing began, and how many bytes of it have been written.
   open: Slot,
   typed_at: Size = 0,
@@ -76,7 +79,7 @@ pub fn StepWriter.start_at(edit self, time: Int) { (@start_time, @last_time) = (
 
 // Lets up to `count` keys go through `add_key`, until the next call of `add`.
 pub fn StepWriter.allow_keys(edit self, count: Int, document_size: Size) {
-  is_open = @erased == 0 and @work < work_limit(document_size)
+  is_open = @erased == 0 and @work < work_limit(document_size) and not @model.erasures.is_watching()
   @key_limit = if is_open { min(@block.count + count, block_size) } else { 0 }
 }
 
@@ -112,13 +115,21 @@ pub simd fn StepWriter.add(
   head = document.selection.head
   if event.action is :delete(from, to) and to == head and from == to - 1 {
     @erased += 1
+    @erased_keys[block_size - @erased] = document.byte(from)
     @add_mark(backspace_mark, event.time)
     return
   }
 
   if @erased > 0 { @end_erasing(edit history) }
   mark = match event.action {
-    :insert(at, text) if at == head and text.size == 1 and text[0] != '\n' => {
+    :insert(at, text)
+      if @model.erasures.is_watching()
+        and @write_retyping(edit history, document, at, text) => if is_one_key(text) {
+          text[0]
+        } else {
+          insertion_mark
+        }
+    :insert(at, text) if at == head and is_one_key(text) => {
       @add_mark(text[0], event.time)
       return
     }
@@ -190,10 +201,35 @@ simd fn StepWriter.end_erasing(edit self, edit history: List<u8>) {
     @end_keys(edit history, :backspaces, keys_end)
     _ = @model.code_size(edit @channel, @erased)
     @end_typing()
+    @model.erasures.note(@typed_at - @erased, @erased_keys[block_size - @erased..])
     @note_edit(@typed_at - @erased, @typed_at, 0)
   }
 
   (@step_start, @erased) = (@block.count, 0)
+}
+
+// Writes a whole step and returns true, if an insertion types something that was lately erased.
+simd fn StepWriter.write_retyping(
+  edit self,
+  edit history: List<u8>,
+  document: Document,
+  at: Int,
+  text: [u8],
+) -> Bool {
+  is_typed = at == document.selection.head and 1 <= text.size <= max_burst
+  place = (if is_typed { @model.erasures.find(document, text) } else { none }) else {
+    @model.erasures.note_miss(text.size)
+    return false
+  }
+
+  @end_keys(edit history, :retype, @block.count)
+  @end_typing()
+  _ = @model.code_size(edit @channel, text.size)
+  _ = @model.erasures.code(edit @channel, text.size, place)
+  @note_pieces(@open, at, [Piece { source: :within_deletion, size: text.size }])
+  @model.jumps.note_edit(at, at, text.size)
+  @typed_at = at + text.size
+  true
 }
 
 // These three write a whole step, and return its last event's mark.
@@ -278,7 +314,7 @@ simd fn StepWriter.write_deletion(
     @write_jump(document, :other_end, to, from)
   }
 
-  @model.pieces.note_deletion(document, from, to)
+  @model.note_deletion(document, from, to)
   @note_edit(from, to, 0)
   deletion_mark
 }

@@ -1,6 +1,7 @@
 // Codes what events do, a step at a time. A step is a run of keys, which may be empty, and then
 // whatever ends the run. The keys themselves are the next bytes of the history.
 import ../block { block_size }
+import ./erasures { Erasures }
 import ./jumps { Jumps, Purpose, Sites }
 import ./pieces { Pieces, size_of }
 import ./symbols { Channel, Shares, code_number, symbol_count }
@@ -30,6 +31,7 @@ type Ending =
   | burst_elsewhere
   | paste
   | file
+  | retype  // A key or a burst that was lately erased, and so stays out of the history.
 
 type Model {
   last_ending: Ending = :block_end,
@@ -41,10 +43,20 @@ type Model {
   name_sizes: Shares = Shares(),
   jumps: Jumps = Jumps(),
   pieces: Pieces = Pieces(),
+  erasures: Erasures = Erasures(),
 
   // Where the latest edits were in each file, when it was last left.
   sites: Map<Slot, Sites> = Map(),
 }
+
+// Takes note of a deletion, before the document changes.
+inline fn Model.note_deletion(edit self, document: Document, from: Size, to: Size) {
+  @pieces.note_deletion(document, from, to)
+  @erasures.note_deletion(document, from, to)
+}
+
+// Whether an insertion at the cursor has a key's mark. A line break has a rhythm of its own.
+fn is_one_key(text: [u8]) -> Bool { text.size == 1 and text[0] != '\n' }
 
 // A damaged stream may have no ending.
 inline fn Model.code_ending(edit self, edit channel: any Channel, wanted: Ending) -> Ending? {

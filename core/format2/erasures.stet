@@ -1,0 +1,93 @@
+// Remembers what has lately been erased, so that a key which types it again can refer to it.
+//
+// words.stet only predicts from the end of the history, which may never have had the text in one
+// piece.
+import ../document { Document }
+import ./pieces { min_kept }
+import ./symbols { Channel, Shares, code_signed }
+
+// A longer deletion isn't remembered.
+pub const max_erasure = 4096
+
+// A key is only referred to if this many bytes before it match too, since it takes a few bytes to
+// say where a new match is.
+const context_size = 16
+
+// The writer stops looking once this many bytes have been inserted since an erasure or a match.
+const max_patience = 64
+
+pub type Erasures {
+  // The latest is last. It ends with a run of deletions that were side by side, which are in the
+  // order that they had in the document, and left a gap at `run_at`.
+  text: List<u8> = [],
+  run_size: Size = 0,
+  run_at: Size = 0,
+
+  // Where the last reference ended.
+  next: Size = 0,
+  places: Shares = Shares(),
+
+  // Only a writer uses these. It looks in this much of the end of the text, while it has patience.
+  watched_size: Size = 0,
+  patience: Int = 0,
+} where run_size <= text.size
+
+pub fn Erasures.new() -> Erasures { Erasures {} }
+
+// Takes note of a deletion, before the document changes.
+pub fn Erasures.note_deletion(edit self, document: Document, from: Size, to: Size) {
+  require from <= to <= document.size()
+  claim never panics
+  claim terminates
+
+  if to - from > max_erasure { return }
+  var erased = List<u8>()
+  document.copy_to(from, to, edit erased)
+  @note(from, erased)
+}
+
+// Takes note of a text that was erased from a position on.
+pub fn Erasures.note(edit self, from: Size, erased: [u8]) {
+  claim never panics
+  claim terminates
+
+  is_before = from + erased.size == @run_at
+  if not (is_before or from == @run_at) or @run_size + erased.size > max_erasure { @run_size = 0 }
+  if @run_size == 0 and @text.size > 4 * max_erasure {
+    @text.remove_range(0, @text.size - 2 * max_erasure)
+  }
+
+  place = @text.size - if is_before { @run_size } else { 0 }
+  @text.replace_range(place, place, erased)
+  (@run_size, @run_at) = (@run_size + erased.size, from)
+  earlier_size = if @is_watching() { @watched_size + erased.size } else { 0 }
+  @watched_size = min(max(earlier_size, @run_size), @text.size)
+  if @run_size >= min_kept { @patience = max_patience }
+}
+
+// Whether the next insertion may be retyping something.
+pub fn Erasures.is_watching(self) -> Bool { @patience > 0 }
+
+// Takes note of an insertion that wasn't found.
+pub fn Erasures.note_miss(edit self, size: Size) { @patience = max(@patience - size, 0) }
+
+// Finds a text that's typed at the cursor.
+pub fn Erasures.find(self, document: Document, text: [u8]) -> Size? {
+  at = document.selection.head
+  if at < context_size { return none }
+  var wanted = List<u8>()
+  wanted.reserve(context_size + text.size)
+  document.copy_to(at - context_size, at, edit wanted)
+  wanted.extend(text)
+  if @text.slice(@next - context_size, @next + text.size) == wanted { return @next }
+  start = @text.size - @watched_size
+  start + context_size + try @text[start..].find_bytes(wanted)
+}
+
+// Codes the place of a text of `size` bytes, and returns the text. A damaged stream may have none.
+pub fn Erasures.code(edit self, edit channel: any Channel, size: Size, wanted: Size) -> List<u8>? {
+  place = @next + code_signed(edit channel, edit @places, wanted - @next)
+  text = copy try @text.slice(place, place + size)
+  (@next, @patience) = (place + size, max_patience)
+  text
+}
