@@ -25,8 +25,12 @@ pub fn Baseline.new(project: Project) -> Baseline {
 }
 
 // Moves on to the project's texts. `origins` has the parts of each that has been edited, which it
-// swaps for fewer where it can.
-pub fn Baseline.advance(edit self, project: Project, edit origins: Map<Slot, List<Piece>>) {
+// swaps for fewer where it can. It returns what the edits took out.
+pub fn Baseline.advance(
+  edit self,
+  project: Project,
+  edit origins: Map<Slot, List<Piece>>,
+) -> Losses {
   // Names are noted as edits to this slot, but are in no text.
   origins.swap_remove(nowhere)
   @documents.grow_to(project.shelf.end(), Document(""))
@@ -38,6 +42,8 @@ pub fn Baseline.advance(edit self, project: Project, edit origins: Map<Slot, Lis
   for slot, edit parts in origins {
     parts = merged(losses.recovered(slot, project.document_in(slot), parts))
   }
+
+  losses
 }
 
 // Has each hunk refer to the old text for as far as its two ends are unchanged. The rest of the old

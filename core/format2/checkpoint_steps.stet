@@ -3,11 +3,15 @@
 // A document is a heading and then its pieces. Before format 4, that was the whole checkpoint, and
 // it still is if only the open file has changed. Any other starts with a heading that no document
 // could have: a size of 0, one more than the number of revisions, and the slot that's open.
+//
+// Since format 5, erased text that may be typed again can come before either. Its heading has a
+// size and an anchor of 0, and its own size as the head.
 part of steps
 
 import ../project { Occupant, Project }
 import ../shelf { Slot, max_name_size, nowhere }
 import ./checkpoints { Checkpoint, Revision }
+import ./erasures { max_recalled }
 
 data Heading { size: Int = 0, anchor: Int = 0, head: Int = 0 }
 
@@ -19,7 +23,12 @@ inline fn Model.code_heading(edit self, edit channel: any Channel, wanted: Headi
   Heading { size, anchor, head: @code_paste_size(edit channel, wanted.head) }
 }
 
-fn StepWriter.write_checkpoint(edit self, checkpoint: Checkpoint) {
+fn StepWriter.write_checkpoint(edit self, checkpoint: Checkpoint, recalled: [Piece]) {
+  if not recalled.is_empty() {
+    _ = @model.code_heading(edit @channel, Heading { head: size_of(recalled) })
+    @model.pieces.write(edit @channel, recalled)
+  }
+
   match checkpoint {
     :open_file(revision) => @write_document(revision)
     :files(open, revisions) => {
@@ -61,7 +70,12 @@ pub fn StepReader.read_checkpoint(edit self, history: [u8], edit project: Projec
   claim terminates
 
   known = history[..@history_end]
-  heading = @model.code_heading(edit @channel, Heading {})
+  var heading = @model.code_heading(edit @channel, Heading {}), recalled = List<u8>()
+  if heading.size == 0 and heading.anchor == 0 and heading.head > 0 {
+    recalled = @read_recalled(known, project, heading.head)
+    heading = @model.code_heading(edit @channel, Heading {})
+  }
+
   if heading.size == 0 and heading.anchor > 0 {
     open = Slot.of(heading.head) else fail :damaged
     files = @read_revisions(known, project, heading.anchor - 1)
@@ -72,6 +86,18 @@ pub fn StepReader.read_checkpoint(edit self, history: [u8], edit project: Projec
   }
 
   if project.size() > @max_size { fail :too_large(@max_size) }
+  @model.erasures.note(project.document.selection.head, recalled)
+}
+
+simd fn StepReader.read_recalled(edit self, history: [u8], previous: Project, size: Int) -> List<u8>
+    fails Unplayable {
+  proved require history.size == @history_end, size >= 0
+  claim @used >= old @used
+  claim never panics
+  claim terminates
+
+  if size > max_recalled { fail :damaged }
+  @model.pieces.read(edit @channel, previous.document, previous, history, edit @used, size)
 }
 
 fn StepReader.read_revisions(

@@ -16,6 +16,12 @@ const context_size = 16
 // The writer stops looking once this many bytes have been inserted since an erasure or a match.
 const max_patience = 64
 
+// A checkpoint counts as this many, since it takes some bytes to pass the text on.
+const checkpoint_weight = 12
+
+// It passes on no more than this, which leaves room for typos.
+pub const max_recalled = 2 * max_erasure
+
 pub type Erasures {
   // The latest is last. It ends with a run of deletions that were side by side, which are in the
   // order that they had in the document, and left a gap at `run_at`.
@@ -65,11 +71,30 @@ pub fn Erasures.note(edit self, from: Size, erased: [u8]) {
   if @run_size >= min_kept { @patience = max_patience }
 }
 
+// After an insertion, the next deletion starts a new run even if it's in the same place.
+pub fn Erasures.end_run(edit self) { @run_size = 0 }
+
 // Whether the next insertion may be retyping something.
 pub fn Erasures.is_watching(self) -> Bool { @patience > 0 }
 
-// Takes note of an insertion that wasn't found.
-pub fn Erasures.note_miss(edit self, size: Size) { @patience = max(@patience - size, 0) }
+// Takes note of an insertion that wasn't found. One that's about as large as the erased text has
+// taken its place.
+pub fn Erasures.note_miss(edit self, size: Size) {
+  @patience = if size >= @watched_size / 2 { 0 } else { max(@patience - size, 0) }
+}
+
+// The text that's worth passing on at a checkpoint.
+pub fn Erasures.watched(self) -> [u8] {
+  @text.last_items(if @patience > checkpoint_weight { min(@watched_size, max_recalled) } else { 0 })
+}
+
+// Starts a segment with as much of the last one's `watched` text as its checkpoint could recall.
+pub fn Erasures.after_checkpoint(self, cursor: Size, recalled: [u8]) -> Erasures {
+  var erasures = Erasures()
+  erasures.note(cursor, recalled)
+  erasures.patience = min(erasures.patience, @patience - checkpoint_weight)
+  erasures
+}
 
 // Finds a text that's typed at the cursor.
 pub fn Erasures.find(self, document: Document, text: [u8]) -> Size? {

@@ -54,6 +54,32 @@ pub fn Losses.recovered(edit self, slot: Slot, document: Document, parts: [Piece
   fewer
 }
 
+// As much of an erased text as there's a reference for, and its pieces.
+pub data Recalled { text: List<u8> = [], pieces: List<Piece> = [] }
+
+// Finds the parts of an erased text that are in what was lost, or else in the history. The rest is
+// left out, since it may never be typed again.
+pub fn Losses.recall(edit self, erased: [u8], edit index: Index, history: [u8]) -> Recalled {
+  var recalled = Recalled {}, done = 0
+  for Repeat { offset, size, source, .. } in @runs_in(erased) {
+    recalled.add_from_history(erased[done..offset], edit index, history)
+    @copy_to(nowhere, source, source + size, edit recalled.pieces)
+    recalled.text.extend(erased[offset..][..size])
+    done = offset + size
+  }
+
+  recalled.add_from_history(erased[done..], edit index, history)
+  recalled
+}
+
+fn Recalled.add_from_history(edit self, erased: [u8], edit index: Index, history: [u8]) {
+  for Repeat { offset, size, source, seen } in index.repeats(history, erased) {
+    if seen is not :in_history { continue }
+    @pieces.push(Piece { source: :history, size, place: source })
+    @text.extend(erased[offset..][..size])
+  }
+}
+
 // Whether a search is unlikely to find anything better.
 fn is_settled(part: Piece) -> Bool {
   part.source is not :fresh

@@ -112,7 +112,10 @@ pub fn SegmentWriter.finish(edit self, project: Project, stretches_chain: Bool) 
   @steps.end_block(edit @history)
   text = @words.finish(edit @history)
   stream = @stream_of(@history.size, text, @steps)
-  size = project.size() + Outline().new_names_size(project)
+
+  // A new chain would forget erased text, so that still counts, as far as a player allows.
+  extra_size = Outline().new_names_size(project) + @steps.erased_text().size
+  size = project.size() + min(extra_size, max_names_size)
   if @can_chain(size) or (stretches_chain and @can_stretch_chain(project)) {
     @continue_chain(project)
   } else {
@@ -142,12 +145,13 @@ fn SegmentWriter.continue_chain(edit self, project: Project) {
 
   @history_start = @history.size
   var texts = origins(slot => @outline.size_in(slot), @first_typed, @steps.edits)
-  @baseline.advance(project, edit texts)
+  var losses = @baseline.advance(project, edit texts)
+  recalled = losses.recall(@steps.erased_text(), edit @index, @history)
   checkpoint = @outline.advance(project, texts, edit @index, edit @history)
-  @steps = StepWriter(checkpoint, project, @steps.last_time, @steps.latest_time)
+  @steps = @steps.after_checkpoint(checkpoint, project, recalled)
   (@continues_chain, @first_typed) = (true, @history.size)
   @largest_size = max(@largest_size, project.size())
-  @checkpoints_effort += effort_of(checkpoint)
+  @checkpoints_effort += effort_of(checkpoint) + recalled.text.size / 64
 }
 
 fn SegmentWriter.stream_of(self, history_end: Size, text: [u8], steps: StepWriter) -> List<u8> {

@@ -266,7 +266,7 @@ simd fn StepReader.replace(edit self, edit tape: Tape, from: Size, to: Size, tex
   claim tape.log.project.document.content() == before[..from] + text + before[to..]
 
   tape.change(from, to, text)
-  @model.jumps.note_edit(from, to, text.size)
+  @model.note_edit(from, to, text.size)
   @typed_from = @used
 }
 
@@ -397,7 +397,7 @@ simd fn StepReader.read_paste(edit self, edit tape: Tape, edit block: Block, his
   if text.utf8() is none { fail :damaged }
   tape.change(at, at, text)
   tape.add_paste(edit block, at, text)
-  @model.jumps.note_edit(at, at, size)
+  @model.note_edit(at, at, size)
   @typed_from = @used
   @put_cursor(at + size)
 }

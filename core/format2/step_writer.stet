@@ -7,6 +7,7 @@ import ../block {
 }
 import ../document { Document }
 import ../event { Action, Event, Selection }
+import ./losses { Recalled }
 import ./origins { Edit }
 import ./pauses { PauseWriter }
 import ./pieces { Piece, plan }
@@ -54,6 +55,7 @@ pub fn StepWriter.new(
   project: Project,
   start_time: Int,
   latest_time: Int,
+  recalled: [Piece] = [],
 ) -> StepWriter {
   claim result.added() == 0 and result.latest_time == latest_time
 
@@ -65,9 +67,26 @@ pub fn StepWriter.new(
     typed_at: project.document.selection.head,
   }
 
-  writer.write_checkpoint(checkpoint)
+  writer.write_checkpoint(checkpoint, recalled)
   writer
 }
+
+// Starts the next segment of a chain, whose checkpoint recalls some of `erased_text`.
+pub fn StepWriter.after_checkpoint(
+  self,
+  checkpoint: Checkpoint,
+  project: Project,
+  recalled: Recalled,
+) -> StepWriter {
+  claim result.added() == 0 and result.latest_time == @latest_time
+
+  var writer = StepWriter(checkpoint, project, @last_time, @latest_time, recalled.pieces)
+  writer.model.erasures = @model.erasures.after_checkpoint(writer.typed_at, recalled.text)
+  writer
+}
+
+// What the student may be in the middle of erasing or typing again.
+pub fn StepWriter.erased_text(self) -> [u8] { @model.erasures.watched() }
 
 pub fn StepWriter.event_count(self) -> Size { @closed_count + @block.count }
 
@@ -185,7 +204,7 @@ inline fn StepWriter.end_typing(edit self) {
 // Takes note that a range was replaced by `added` bytes that were typed.
 simd fn StepWriter.note_edit(edit self, from: Size, to: Size, added: Size) {
   @edits.push(Edit { slot: @open, from, to, piece: Piece { source: :fresh, size: added } })
-  @model.jumps.note_edit(from, to, added)
+  @model.note_edit(from, to, added)
   (@typed_at, @typed_size) = (from + added, 0)
 }
 
@@ -227,7 +246,7 @@ simd fn StepWriter.write_retyping(
   _ = @model.code_size(edit @channel, text.size)
   _ = @model.erasures.code(edit @channel, text.size, place)
   @note_pieces(@open, at, [Piece { source: :within_deletion, size: text.size }])
-  @model.jumps.note_edit(at, at, text.size)
+  @model.note_edit(at, at, text.size)
   @typed_at = at + text.size
   true
 }
@@ -252,7 +271,7 @@ simd fn StepWriter.write_insertion(
   }
 
   @note_pieces(@open, at, @write_paste(edit history, edit index, project, at, text))
-  @model.jumps.note_edit(at, at, text.size)
+  @model.note_edit(at, at, text.size)
   @typed_at += text.size
   insertion_mark
 }

@@ -49,6 +49,12 @@ type Model {
   sites: Map<Slot, Sites> = Map(),
 }
 
+// Takes note that a range was replaced by `added` bytes.
+inline fn Model.note_edit(edit self, from: Size, to: Size, added: Size) {
+  @jumps.note_edit(from, to, added)
+  if added > 0 { @erasures.end_run() }
+}
+
 // Takes note of a deletion, before the document changes.
 inline fn Model.note_deletion(edit self, document: Document, from: Size, to: Size) {
   @pieces.note_deletion(document, from, to)
