@@ -31,8 +31,8 @@ None.
 - After a deletion of half the open file or more, or a removal, a checkpoint that wasn't asked for waits out up to 80 edits of at most 80 bytes each, and then for the next edit or removal. If that pastes at least half as much back, it waits longer. If what went was under half of what's left, it waits only until a second checkpoint would be due.
 - A checkpoint costs about what has changed in the texts since the last one, however the editor reported it. Moving 48 bytes or more, even to another file, counts as a small change.
 - Now and then a checkpoint stores the whole project again, to keep seeks quick. That's once the project has halved, counting any text that may be retyped, or once the text and checkpoints that a seek would read come to four times its size plus 64 KB.
-- Retyped text is cheap if it was erased in deletions of up to 4 KB, of which at least 25 bytes were side by side, and is among the last 8 KB erased. Its first 16 bytes cost what other typing does. The packer stops looking once 64 bytes in a row, or one insertion of half its size, have been something else.
-- A checkpoint passes such text on, as far as the checkpoint before had it, or it was typed or pasted in runs of 48 bytes or more. It counts as 12 of those 64 bytes. One that stores the whole project again forgets it.
+- Retyped text is cheap if it was erased in deletions of up to 4 KB, of which at least 25 bytes were side by side, and is among the last 8 KB erased. Its first 16 bytes cost what other typing does. The packer stops looking once 64 more bytes have been something else than have matched, or after another insertion of half its size. A skip to another part of it counts as 16 of those bytes.
+- A checkpoint passes such text on, as far as the checkpoint before had it, or it was typed or pasted in runs of 48 bytes or more. It counts as 8 of those bytes. One that stores the whole project again forgets it.
 - A checkpoint that's asked for is only saved if there are events both before and after it.
 - When a player meets damage, it stays at the last good event and repeats the failure until a seek takes it elsewhere.
 - The packer writes format 5, even for one file, which a player from before it refuses as an unknown version.

@@ -1,4 +1,5 @@
 // Text that's erased and then put back costs little.
+import random
 import replaypack { File }
 import ./editor { Editor, Erasure }
 import ./samples { gibberish, gradebook, python }
@@ -164,4 +165,16 @@ test "a checkpoint doesn't forget text that's being erased or typed again" (
 
   // As new text it would take 2,500.
   expect added < 500
+}
+
+test "text that only looks like what was erased costs little more than it would have" (seed: u16) {
+  var rng = random.new(seed)
+  [erased, typed] = List.filled_by(2, _ => {
+    List.filled_by(4000, _ => if rng.chance(0.05) { "#" } else { "." }).join("")
+  }) else never
+
+  var editor = Editor(erased), other = Editor(erased)
+  editor.add(:delete(0, erased.size))
+  added = editor.cost_of((edit it) => it.type_keys(0, typed))
+  expect added < other.cost_of((edit it) => it.type_keys(0, typed)) + 150
 }

@@ -13,13 +13,16 @@ pub const max_erasure = 4096
 // say where a new match is.
 const context_size = 16
 
-// The writer stops looking once this many bytes have been inserted since an erasure or a match.
+// An erasure gives the writer this much patience. Each byte that's inserted takes one away, or
+// gives one back if it's found.
 const max_patience = 64
 
-// A checkpoint counts as this many, since it takes some bytes to pass the text on.
-const checkpoint_weight = 12
+// A match that isn't where the last one ended takes more, and so does a checkpoint, since each
+// costs some bytes.
+const jump_weight = 16
+const checkpoint_weight = 8
 
-// It passes on no more than this, which leaves room for typos.
+// A checkpoint passes on no more than this, which leaves room for typos.
 pub const max_recalled = 2 * max_erasure
 
 pub type Erasures {
@@ -29,7 +32,7 @@ pub type Erasures {
   run_size: Size = 0,
   run_at: Size = 0,
 
-  // Where the last reference ended.
+  // Where the last reference ended, or 0 if the segment has had none.
   next: Size = 0,
   places: Shares = Shares(),
 
@@ -113,6 +116,8 @@ pub fn Erasures.find(self, document: Document, text: [u8]) -> Size? {
 pub fn Erasures.code(edit self, edit channel: any Channel, size: Size, wanted: Size) -> List<u8>? {
   place = @next + code_signed(edit channel, edit @places, wanted - @next)
   text = copy try @text.slice(place, place + size)
-  (@next, @patience) = (place + size, max_patience)
+  is_jump = @next > 0 and place != @next
+  @patience = (@patience + size - if is_jump { jump_weight } else { 0 }).clamp(0, max_patience)
+  @next = place + size
   text
 }
