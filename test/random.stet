@@ -81,7 +81,7 @@ fn Editor.name(edit self) -> Text {
 fn Editor.gesture(edit self) {
   head = @state.selection.head
   (from, to) = (@boundary(head - @distance()), @boundary(head + @distance()))
-  match @rng.below(20) {
+  match @rng.below(22) {
     0..=4 =>
       @type_keys(gradebook.last_bytes(@rng.below(gradebook.size)).first_bytes(@distance() % 400))
     5 => @type_keys("größe 合計 🐍".first_bytes(@rng.below(20)))
@@ -103,7 +103,36 @@ fn Editor.gesture(edit self) {
       @add(:delete(from, to))
       @add(:insert(from, if @rng.chance(0.5) { cut } else { "{cut}#{cut}" }))
     }
+    19 => @retype(from, @boundary(min(to, from + 200)))
+    20 => {
+      text = copy @state.text
+      @add(:delete(0, text.size))
+      @type_keys("🐍".repeat(@rng.below(10)))
+      @add(:delete(0, @state.text.size))
+      @add(:insert(0, text))
+    }
     else => @add(:insert(from, @rng.bytes(@distance()).utf8_lossy()))
+  }
+}
+
+// Erases a range in deletions of any size, and types it again with a few slips.
+fn Editor.retype(edit self, from: Int, to: Int) {
+  text = copy @state.text[from..to]
+  var end = to
+  while end > from {
+    start = max(@boundary(end - 1 - @distance() % 50), from)
+    @add(:delete(start, end))
+    end = start
+  }
+
+  for key in text.chars {
+    head = @state.selection.head
+    if @rng.chance(0.02) {
+      @add(:insert(head, "?"))
+      @add(:delete(head, head + 1))
+    }
+
+    @add(:insert(head, "{key}"))
   }
 }
 

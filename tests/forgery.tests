@@ -60,6 +60,17 @@ test "a project that's been tampered with never breaks the rules" (
   tamper_with(project_session_of(file_count, attempts), 5, seed)
 }
 
+fn retyping(text: Str) -> Session {
+  var session = Session(text)
+  session.add(0, :delete(0, text.size))
+  session.type_keys(text)
+  session
+}
+
+test "retyped text that's been tampered with never breaks the rules" (seed: u32) {
+  tamper_with(retyping("for größe in sizes:\n  total += größe  # 合計\n"), 5, seed)
+}
+
 fn tamper_with(session: Session, version: u8, seed: u32) {
   var rng = random.new(seed)
   parts = parts_of(session.packed_as(version))
@@ -144,6 +155,16 @@ test "max_size is exact in a run of keys, even of those that are erased at once"
   var player = Player(session.packed_as(each(versions)), limit)
   expect player.seek(session.events.size) fails :too_large(_)
   session.expect_at(player, if limit < 6 { limit - 1 } else { 7 })
+}
+
+test "max_size is exact for a key that's typed again" {
+  text = "a line that's long enough to be remembered"
+  var session = Session(text)
+  session.add(0, :delete(0, text.size))
+  session.type_keys("#{text}")
+  var player = Player(session.packed(), text.size)
+  expect player.seek(session.events.size) fails :too_large(_)
+  session.expect_at(player, session.events.size - 1)
 }
 
 test "playing refuses a checkpoint that's made from the last one by other edits" {

@@ -134,3 +134,37 @@ test "an event is refused unless a packer would have accepted it" {
   writer.add(edit history, edit index, project, Event { time: 0, action })
   expect read_forgery(writer, history) fails :damaged
 }
+
+test "a retyped key is refused unless it's a whole character that was erased" {
+  var project = Project.of(Document("")), history = List<u8>(), index = Index()
+  var writer = writer_of(project, [])
+  for action in [Action.insert(0, "aé"), :delete(0, 3)] {
+    writer.add(edit history, edit index, project, Event { time: 0, action })
+    project.apply(action)
+  }
+
+  (place, is_good) = each((0, true), (1, false), (2, false), (3, false))
+  writer.end_keys(edit history, :retype, writer.block.count)
+  _ = writer.model.code_size(edit writer.channel, 1)
+  _ = writer.model.erasures.code(edit writer.channel, 1, place)
+  writer.add_mark('a', 0)
+  writer.step_start = writer.block.count
+  if is_good {
+    read_forgery(writer, history)
+  } else {
+    expect read_forgery(writer, history) fails :damaged
+  }
+}
+
+// A few bytes can stand for a text of any size, and this one doesn't count toward max_size.
+test "a checkpoint is refused if it recalls more erased text than a packer would" {
+  size = each(max_recalled, max_recalled + 1)
+  recalled = [Piece { source: :fresh, size: 1 }, Piece { source: :itself, size: size - 1 }]
+  revision = Revision { slot: 1, text: [], selection: Selection {} }
+  writer = StepWriter(:open_file(revision), Project {}, 0, 0, recalled)
+  if size == max_recalled {
+    read_forgery(writer, ['x'])
+  } else {
+    expect read_forgery(writer, ['x']) fails :damaged
+  }
+}
