@@ -2,7 +2,7 @@
 // same predictions that the packer did. If this fails, saved recordings no longer play. Undo the
 // change, or give it a new version in container.stet, and keep a way to play the old one.
 import crc
-import replaypack { Event, Packer, Player, join }
+import replaypack { Event, Packer, Player, join, verify }
 import ./saved/extremes { Extreme, Session }
 
 // Each is a simulated lesson, followed by random events of every kind on a coarse clock.
@@ -11,6 +11,9 @@ const format_2: [u8] = embed "saved/format-2.replay"
 
 // This has random events in a few files, and then 1,000 files, with checkpoints among them.
 const format_4: [u8] = embed "saved/format-4.replay"
+
+// This saves a file through a temporary one, so its checkpoint refers to the file that was open.
+const format_5: [u8] = embed "saved/format-5.replay"
 const saved = embed "saved/extremes/"
 
 fn line_of(event: Event) -> Text {
@@ -57,6 +60,14 @@ test "a project that was saved in format 4 still plays" {
   expect (player.position, checksum) == (4589, 0x9e37af37)
 }
 
+test "a project that was saved in format 5 still plays" {
+  var player = Player(format_5, max_size: 1000)
+  player.seek(5)
+  expect player.checkpoints() == [0, 4] and player.names() == ["main"]
+  expect player.document() == List.filled_by(40, number => "{number}").join(" ")
+  expect verify(format_5, max_size: 1000) succeeds
+}
+
 // Those in format 1 were saved by the packer as it was released, before it was tuned.
 fn recording_of(extreme: Extreme, version: u8) -> [u8] {
   (_, bytes) = saved.first_where(((name, _)) => name == "{extreme.name}-{version}.replay")
@@ -67,7 +78,7 @@ fn recording_of(extreme: Extreme, version: u8) -> [u8] {
 test "a saved recording that goes to a format's limits still plays" {
   extreme = each(Extreme.all)
   session = Session(extreme)
-  var player = Player(recording_of(extreme, each(1, 2, 3, 4)), session.max_size)
+  var player = Player(recording_of(extreme, each(1, 2, 3, 4, 5)), session.max_size)
   for event in session.events { expect player.next() == event }
   expect player.next() is none
   expect_only_main(player)
@@ -75,14 +86,14 @@ test "a saved recording that goes to a format's limits still plays" {
 
 test "a saved checkpoint can still be reached past one that's twice as large" {
   session = Session(:large_document)
-  var player = Player(recording_of(:large_document, each(1, 2, 3, 4)), 800_000)
+  var player = Player(recording_of(:large_document, each(1, 2, 3, 4, 5)), 800_000)
   player.seek(session.checkpoints[1])
   expect player.document().size == 800_000
 }
 
 test "a saved recording in any format can be joined to a new one" {
   extreme = each(Extreme.rewrites, :odd_clock)
-  (session, recording) = (Session(extreme), recording_of(extreme, each(1, 2, 3, 4)))
+  (session, recording) = (Session(extreme), recording_of(extreme, each(1, 2, 3, 4, 5)))
   var player = Player(recording, session.max_size)
   player.seek(session.events.size)
   var packer = Packer(player.document()), before = Packer()

@@ -17,6 +17,7 @@ pub type Extreme =
   | odd_clock
   | thresholds
   | rewrites
+  | second_thoughts
 
 pub type Session {
   pub readonly events: List<Event> = [],
@@ -48,6 +49,7 @@ pub fn Session.new(extreme: Extreme) -> Session {
     :odd_clock => session.pause_oddly()
     :thresholds => session.cross_thresholds()
     :rewrites => session.rewrite()
+    :second_thoughts => session.have_second_thoughts()
   }
 
   session
@@ -207,6 +209,39 @@ fn Session.rewrite(edit self) {
     @delete(0, text.size)
     if round % 2 == 1 { @insert(0, changed) }
     if round == 20 { @ask_for_checkpoint() }
+  }
+}
+
+// Format 5 remembers a long deletion past those of up to 80 bytes. It also keeps up to 16 KB of
+// those of up to 4 KB, in the document's order, and a checkpoint can pass them on.
+fn Session.have_second_thoughts(edit self) {
+  for size in [80, 81] {
+    cut = @word(size + 100)
+    @paste_and_cut(cut)
+    @paste_and_cut(@word(size))
+    @paste_and_cut(cut)
+  }
+
+  start = "{@word(40)}\n{@letters_from(0x430, 10)}"
+  for size in [4096, 4097, 4095, 4000, 3000, 2000, 1000, 500] {
+    text = "{start}{@word(20).repeat(205)}".first_bytes(size)
+    @insert(0, text)
+    if size < 4096 {
+      for end in reverse 20..=30 { @delete(end - 1, end) }
+      for _ in 0..3 { @delete(19, 20) }
+    }
+
+    if size == 3000 { @ask_for_checkpoint() }
+    @delete(0, @text.size)
+    if size <= 1000 { @ask_for_checkpoint() }
+    for key in text.first_bytes(100).chars { @insert(@head, "{key}") }
+    @delete(0, @text.size)
+  }
+
+  for _ in 0..6 {
+    text = @word(40).repeat(100)
+    @paste_and_cut(text)
+    for key in text[..30].chars { @insert(@head, "{key}") }
   }
 }
 
