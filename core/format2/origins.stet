@@ -32,20 +32,12 @@ pub fn origins(size_in: fn(Slot) -> Size, used: Size, edits: [Edit]) -> Map<Slot
 // Each half of the edits is worked out alone, and one pass then puts the two together. Making them
 // one at a time would mean passing all the pieces between one cursor and the next, for every key.
 fn pieces_after(document_size: Size, edits: [Edit]) -> List<Piece> {
-  require edits.size > 0
   decreases edits.size
 
-  var pieces = List<Piece>()
-  if edits is [Edit { from, to, piece, .. }] {
-    push(edit pieces, Piece { source: :document, size: from })
-    push(edit pieces, piece)
-    push(edit pieces, Piece { source: :document, size: document_size - to, place: to })
-    return pieces
-  }
-
+  if swept(document_size, edits) is some(pieces) { return pieces }
   earlier = pieces_after(document_size, edits[..edits.size / 2])
   later = pieces_after(size_of(earlier), edits[edits.size / 2..])
-  var walk = Walk { pieces: earlier }
+  var walk = Walk { pieces: earlier }, pieces = List<Piece>()
   pieces.reserve(earlier.size + later.size)
   for piece in later {
     if piece.source is :document {
@@ -55,6 +47,30 @@ fn pieces_after(document_size: Size, edits: [Edit]) -> List<Piece> {
     }
   }
 
+  pieces
+}
+
+// Edits that go down the text or up it take one pass. That's how an editor reports its cursors.
+fn swept(document_size: Size, edits: [Edit]) -> List<Piece>? {
+  var is_downward = true, is_upward = true
+  for i in 1..edits.size {
+    (last, next) = (edits[i - 1], edits[i])
+    is_downward = is_downward and next.from >= last.from + last.piece.size
+    is_upward = is_upward and next.to <= last.from
+    if not (is_downward or is_upward) { return none }
+  }
+
+  var pieces = List<Piece>(), done = 0, growth = 0
+  pieces.reserve(2 * edits.size + 1)
+  for i in 0..edits.size {
+    Edit { from, to, piece, .. } = edits[if is_downward { i } else { edits.size - 1 - i }]
+    push(edit pieces, Piece { source: :document, size: from - growth - done, place: done })
+    push(edit pieces, piece)
+    done = to - growth
+    if is_downward { growth += piece.size - (to - from) }
+  }
+
+  push(edit pieces, Piece { source: :document, size: document_size - done, place: done })
   pieces
 }
 
