@@ -38,7 +38,7 @@ pub type Erasures {
 
   // Only a writer uses these. It looks in this much of the end of the text, while it has patience.
   watched_size: Size = 0,
-  patience: Int = 0,
+  patience: Size = 0,
 } where run_size <= text.size
 
 pub fn Erasures.new() -> Erasures { Erasures {} }
@@ -95,7 +95,7 @@ pub fn Erasures.watched(self) -> [u8] {
 pub fn Erasures.after_checkpoint(self, cursor: Size, recalled: [u8]) -> Erasures {
   var erasures = Erasures()
   erasures.note(cursor, recalled)
-  erasures.patience = min(erasures.patience, @patience - checkpoint_weight)
+  erasures.patience = min(erasures.patience, max(@patience - checkpoint_weight, 0))
   erasures
 }
 

@@ -32,6 +32,7 @@ pub fn origins(size_in: fn(Slot) -> Size, used: Size, edits: [Edit]) -> Map<Slot
 // Each half of the edits is worked out alone, and one pass then puts the two together. Making them
 // one at a time would mean passing all the pieces between one cursor and the next, for every key.
 fn pieces_after(document_size: Size, edits: [Edit]) -> List<Piece> {
+  claim terminates
   decreases edits.size
 
   if swept(document_size, edits) is some(pieces) { return pieces }
@@ -52,6 +53,8 @@ fn pieces_after(document_size: Size, edits: [Edit]) -> List<Piece> {
 
 // Edits that go down the text or up it take one pass. That's how an editor reports its cursors.
 fn swept(document_size: Size, edits: [Edit]) -> List<Piece>? {
+  claim edits.size > 1 or result is not none
+
   var is_downward = true, is_upward = true
   for i in 1..edits.size {
     (last, next) = (edits[i - 1], edits[i])
