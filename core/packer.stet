@@ -235,6 +235,7 @@ inline fn Recording.add(edit self, project: Project, event: Event) {
   }
 }
 
+// Whether an action is one of the few small edits that a cut is remembered through.
 inline fn Recording.is_stray(self, action: Action) -> Bool {
   @cut_size > 0 and @stray_edits < max_stray_edits and match action {
     :insert(_, text) => text.size <= max_stray_size and text.size < @cut_size / 2

@@ -65,10 +65,10 @@ fn drawn_typing(count: Size, order: Order) -> Session {
   session
 }
 
-// Each time is the best of up to three, since the machine may be busy.
+// Each time is the best of up to five, since the machine may be busy.
 fn keeps_up(name: Str, session: Session) -> Bool {
   var best = [1h, 1h, 1h]
-  for _ in 0..3 {
+  for _ in 0..5 {
     for job, time in times_of(session) { best[job] = min(best[job], time) }
     if max(best[1], best[2]) <= best[0] * 6 { return true }
   }

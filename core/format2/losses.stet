@@ -5,10 +5,10 @@ import ./origins { Walk, push }
 import ./pieces { Piece, size_of }
 import ./repeats { Index, Repeat, min_repeat, stride }
 
-// A run that's this long is found anywhere, though not always.
+// A run that may be anywhere has to be this long.
 const min_far = 20
 
-// After a small change, a shorter one is found too, if it's within reach of where the last ended.
+// After a small change, a shorter one will do, if it's within reach of where the last ended.
 const min_nearby = 10
 const max_change = 32
 const nearby_reach = 256

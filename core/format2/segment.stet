@@ -49,7 +49,7 @@ pub type SegmentWriter {
   history_start: Size = 1,
   first_typed: Size,
 
-  // Its checkpoint, and the size of the texts of the largest in the chain.
+  // Its checkpoint, that checkpoint's texts, and the size of those of the largest in the chain.
   outline: Outline,
   baseline: Baseline,
   largest_size: Size,

@@ -140,14 +140,11 @@ pub simd fn StepWriter.add(
   }
 
   if @erased > 0 { @end_erasing(edit history) }
+  is_retyped = @model.erasures.is_watching()
+    and event.action is :insert(at, text)
+    and @write_retyping(edit history, document, at, text)
   mark = match event.action {
-    :insert(at, text)
-      if @model.erasures.is_watching()
-        and @write_retyping(edit history, document, at, text) => if is_one_key(text) {
-          text[0]
-        } else {
-          insertion_mark
-        }
+    :insert(_, text) if is_retyped => if is_one_key(text) { text[0] } else { insertion_mark }
     :insert(at, text) if at == head and is_one_key(text) => {
       @add_mark(text[0], event.time)
       return
