@@ -1,7 +1,7 @@
 # Notes
 
 ## Open questions about the spec
-None.
+**Does rule 9 cover the cost of the distance between cursors?** The ticket measures packing and joining against verifying, and takes one run's time as it is. So for now each edit still moves the text between it and the edit before, in a packer and a player alike. A run whose cursors keep drawing apart therefore takes time by the square of its length, in all three: two cursors that type 40,000 keys each pack in 26 ms, and 320,000 each in 2.3 s. Ending that would mean replacing the gap buffer that every edit and most of the proofs go through.
 
 ## Rules that must always hold
 1. Replay gives back every event and timestamp exactly, including mistakes that were later erased.
@@ -29,10 +29,9 @@ None.
 - Pasted text is new unless the whole paste was just deleted (perhaps before some deletions of at most 80 bytes), or is in the open file no further away than 1,024 times its size, or is found in another file, or the packer finds a run of 48 bytes or more that it has seen.
 - A whole paste is found in another file if it's that file's selection or all of its text, or is within 1,024 times its size of the cursor in the file that was last left. The remaining files are searched up to a total of 2,048 times its size.
 - After a deletion of half the open file or more, or a removal, a checkpoint that wasn't asked for waits out up to 80 edits of at most 80 bytes each, and then for the next edit or removal. If that pastes at least half as much back, it waits longer. If what went was under half of what's left, it waits only until a second checkpoint would be due.
-- A checkpoint costs about what has changed in the texts since the last one, however the editor reported it. Moving 48 bytes or more, even to another file, counts as a small change.
-- Now and then a checkpoint stores the whole project again, to keep seeks quick. That's once the project has halved, counting any text that may be retyped, or once the text and checkpoints that a seek would read come to four times its size plus 64 KB.
-- Retyped text is cheap if it was erased in deletions of up to 4 KB, of which at least 25 bytes were side by side, and is among the last 8 KB erased. Its first 16 bytes cost what other typing does. The packer stops looking once 64 more bytes have been something else than have matched, or after another insertion of half its size. A skip to another part of it counts as 16 of those bytes.
-- A checkpoint passes such text on, as far as the checkpoint before had it, or it was typed or pasted in runs of 48 bytes or more. It counts as 8 of those bytes. One that stores the whole project again forgets it.
+- A checkpoint counts a move of 48 bytes or more, even to another file, as a small change.
+- A checkpoint stores the whole project again once that has halved, counting any text that may be retyped, or once the text and checkpoints that a seek would read come to four times its size plus 64 KB.
+- Erased text is only looked for if at least 25 bytes of it were side by side. Of the 64 other bytes that may then be inserted, each byte that matches gives one back, a skip to another part of the text takes 16, and a checkpoint takes 8. Another insertion of half its size ends the search at once.
 - A checkpoint that's asked for is only saved if there are events both before and after it.
 - When a player meets damage, it stays at the last good event and repeats the failure until a seek takes it elsewhere.
 - The packer writes format 5, even for one file, which a player from before it refuses as an unknown version.

@@ -143,11 +143,17 @@ bench/main.stet has a simulated student write out a Python program, with typos, 
 | 20 KB | 20,149 | 109 KB | 43 KB | 32 KB | 1.2 ms | 1.5 ms | 4 µs |
 | 2 MB | 1,910,325 | 10.3 MB | 3.8 MB | 3.0 MB | 160 ms | 70 ms | 0.8 ms |
 
-About two thirds of a recording is the jitter in its timestamps, which nothing can predict, so a coarser clock makes it much smaller. A checkpoint mostly refers to the one before it, and takes about 100 bytes after 1,000 events of typing.
+About two thirds of a recording is the jitter in its timestamps, which nothing can predict, so a coarser clock makes it much smaller.
+
+**A checkpoint costs about what has changed in the texts since the one before,** however the editor reported it: with several cursors, by replacing the whole text, or through a temporary file. That's about 100 bytes after 1,000 events of typing. To keep seeks quick, one now and then stores the whole project again: when that has halved, and otherwise once in a few hundred. A packer keeps a copy of the last checkpoint's texts to compare with.
+
+**Text that's put back costs little, within these limits:**
+- **Undoing a deletion,** as after typing over "select all", takes about 20 bytes for a text of any size. If one deletion took half the file or more, it's remembered through up to 80 edits of at most 80 bytes each. A checkpoint that's asked for in between may cost a copy.
+- **Typing erased text again** takes under a bit a byte after the first 16, whatever else the project holds: 48 bytes for a program of 1,747. That's for up to 4 KB, erased at once or bit by bit, until 64 bytes of something else have been inserted. A longer deletion isn't remembered for retyping. A checkpoint in between may forget the parts that were put together from scraps of under 48 bytes, and one that stores the whole project forgets it all.
 
 **Keep one Player for as long as a recording is open.** It remembers up to half a million events that it has decoded, or fewer if they're large, and seeks among those without decoding again. A seek anywhere else starts from a checkpoint, which takes a few tenths of a millisecond in a project of 100 KB, and about 15 ms for each MB of a larger one. It then repeats the edits since, which can take half a second for each MB if every key replaces the whole text. `document()` or `text_of` copies that one file's text, and repeats up to 256 events on the copy.
 
-bench/class.stet packs, verifies, plays and scrubs a class's submissions: 60 lessons and 2 projects, with 796,184 events. Format 1 is what this package wrote before it was tuned. Those recordings still play, though decoding them is no faster than it was. It now writes format 4, which is format 2 with one more way to refer to deleted text, and with files. Here that's the same size, and takes about 12% longer to pack. An older player refuses it as an unknown version, so update players before packers.
+bench/class.stet packs, verifies, plays and scrubs a class's submissions: 60 lessons and 2 projects, with 796,184 events. Format 1 is what this package wrote before it was tuned. Those recordings still play, though decoding them is no faster than it was. It now writes format 5, which is format 2 with files, and with more ways to refer to text that has gone. Here that's the same size, and takes about 20% longer to pack. An older player refuses it as an unknown version, so update players before packers.
 
 | | Format 1, before tuning | Format 2 |
 |-|-:|-:|
@@ -168,13 +174,13 @@ bench/class.stet packs, verifies, plays and scrubs a class's submissions: 60 les
 | 20 files of 5 KB | 112% | 81% | 94% | 120% |
 | 1,000 files of 100 bytes, with names of 255 | 109% | 108% | 191% | 176% |
 
-**A join is about as small as one session,** plus about 100 bytes for its checkpoint. It takes about three times as long as verifying both recordings: 0.2 s and 55 MB for two million events. test/joins.stet joins an assignment a day at a time:
+**A join is about as small as one session,** plus about 100 bytes for its checkpoint. It takes three or four times as long as verifying both recordings, however many cursors typed them: 0.2 s and 55 MB for two million events. Both take longer when the cursors are far apart, since each edit moves the text between it and the one before. test/joins.stet joins an assignment a day at a time:
 
 | Assignment | Apart | Joined | As one session |
 |-|-:|-:|-:|
-| 5 days of 1,000 events, in 36 KB | 78.6 KB | 21.7 KB | 21.2 KB |
-| 60 days of 300 events, in 36 KB | 912 KB | 46.1 KB | 41.2 KB |
-| 3 days of 100,000 events, in 2 MB | 2,499 KB | 1,112 KB | 1,102 KB |
+| 5 days of 1,000 events, in 36 KB | 78.6 KB | 21.6 KB | 21.2 KB |
+| 60 days of 300 events, in 36 KB | 912 KB | 45.8 KB | 41.2 KB |
+| 3 days of 100,000 events, in 2 MB | 2,499 KB | 1,110 KB | 1,102 KB |
 
 ## What's proved
 
@@ -193,7 +199,7 @@ The proofs cover the packer and the player separately. **That a recording, joine
 - A `seek` that succeeds is at the position that was asked for. A `seek_time` that succeeds is at the end, or just before an event that's later than the time. It's never past such an event that the player remembers.
 - If a player remembers the whole recording, any seek shows the same names, texts, selections and open file as playing from the start. If it remembers a part, seeking agrees with playing anywhere in that part but its very end.
 - Stepping back over the event that was just played always undoes it, and it then plays the same again.
-- In formats 2 to 4, its store of the text that was typed or newly pasted is at most 86 times the recording's size, plus 33 bytes. That doesn't count its files or the events that it remembers. A forger can't make it rebuild that text's decoding table more than once for each 512 bytes that it reads, plus once for each checkpoint.
+- In formats 2 to 5, its store of the text that was typed or newly pasted is at most 86 times the recording's size, plus 33 bytes. That doesn't count its files, or the events and deletions that it remembers. A forger can't make it rebuild that text's decoding table more than once for each 512 bytes that it reads, plus once for each checkpoint.
 
 **A join.** It plays both recordings into a new packer. These are about a join that succeeds, whatever bytes it was given.
 - The result has as many events as the two together.
@@ -210,12 +216,12 @@ The proofs cover the packer and the player separately. **That a recording, joine
 - Replay gives back the events that were packed. No proof says that the decoders undo the packer's coding. Generated sessions are compared with a plain project (tests/model.stet), and with the packer of format 1.
 - A seek to what the player doesn't remember finds the same events as playing from the start, since that decodes them again from a checkpoint.
 - A join starts as the earlier recording does, has that one's events first, and carries each selection on. It plays and seeks as one session of the same events does, has the right checkpoints, and is about as small (REVIEWS.md has cases where it isn't). It doesn't panic, even on a forgery, and it fails just when it should, with the right reason.
-- A refusal gives the right reason, and `names` lists no name twice.
+- A refusal gives the right reason, and `names` lists no name twice. No failure's message has a control character.
 - The packer doesn't panic, and sessions with megabytes of text round-trip.
 - Damage is noticed, and a recording that's within `max_size` isn't refused as too large.
 - A player's decoded events stay within their allowance, plus one block. Its whole memory was only measured by hand.
-- Known words, arrow keys, returns to an edit site, pastes, new versions of a text, retyped text, text from other files, openings and checkpoints take little space.
-- An event near the cursor takes about as long in a large file as in a small one, and large edits bring checkpoints closer.
+- Known words, arrow keys, returns to an edit site, pastes, new versions of a text, undone deletions, retyped text, text from other files, openings and checkpoints take little space.
+- An event near the cursor takes about as long in a large file as in a small one, and large edits bring checkpoints closer. Typing with any number of cursors takes at most six times as long to pack or join as to verify.
 - Saved recordings in each format still play. They include ones that go to the formats' limits, such as the oldest text that can be referred to. tests/saved/extremes.stet makes those, and should be run for any new format.
 
 ## The code
@@ -223,7 +229,7 @@ The proofs cover the packer and the player separately. **That a recording, joine
 replaypack.stet is the interface, and the rest is in core/.
 
 - project.stet checks and carries out actions, for both the packer and the player. It has the open file in document.stet, and the names and the other files in shelf.stet.
-- container.stet describes the outer format, and format2/segment.stet what's inside it in formats 2 to 4. There, checkpoints.stet finds what has changed since the last checkpoint, and steps.stet codes that and what the events do, with the help of jumps and pieces. words.stet codes their text, and pauses.stet their times.
+- container.stet describes the outer format, and format2/segment.stet what's inside it in formats 2 to 4. There, checkpoints.stet says what has changed since the last checkpoint, which origins.stet works out from the edits, and baseline.stet and losses.stet from the texts. steps.stet codes that and what the events do, with the help of jumps, pieces and erasures. words.stet codes their text, and pauses.stet their times.
 - format1/ has the models that older recordings need.
 - decoder.stet decodes either format a block at a time onto tape.stet, which the player plays and seeks in. The tape keeps its changes in undo.stet, its pauses in times.stet, its file events in entry.stet, and the names and selections in labels.stet.
 - join.stet plays two recordings into one packer.
