@@ -115,9 +115,5 @@ proof fn text_follows_from_texts(scene: Scene, deed: Deed, name: Text) {
     after == scene.file(name)?.text
   }
 
-  if not is_about(scene, deed, name) {
-    other_files_are_left_alone(scene, deed, name)
-  } else {
-    the_document_is_the_open_file(scene)
-  }
+  if not is_about(scene, deed, name) { other_files_are_left_alone(scene, deed, name) }
 }

@@ -148,13 +148,7 @@ pub proof fn file_action_is_splice(project: Project, action: Action) {
   claim scene.after(deed_of(action)).texts()
     == spliced_in(scene.texts(), slot, 0, removed, text_created_by(action))
 
-  match action {
-    :remove(_) => {
-      turning_keeps_files(scene, nowhere)
-      file_fits_slot(scene.away_from(slot), slot, "", [], Span {})
-    }
-    else => {}
-  }
+  if action is :remove(_) { turning_keeps_files(scene, nowhere) }
 }
 
 // Changes the text in any slot, and leaves its selection alone.

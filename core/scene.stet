@@ -220,6 +220,7 @@ pub proof fn scene_stays_sound(scene: Scene, deed: Deed, max_size: Int) {
   require scene.is_sound(max_size), scene.allows(deed, max_size)
   claim scene.after(deed).is_sound(max_size)
 
+  // These say why each kind of deed keeps it sound.
   slot = scene.slot_for(deed)
   match deed {
     :insert(at, text) => splice_is_utf8(scene.text, at, at, text)
