@@ -112,10 +112,14 @@ pub simd fn StepReader.read_block(
       :file => {
         @end_typing(edit tape, history)
         @read_file_step(edit tape, edit block, history[..@history_end])
+
+        // Stating this here and below makes the proof quicker.
+        prove @is_in_step(tape, block, history)
       }
       else => {
         @end_typing(edit tape, history)
         @read_other(edit tape, edit block, limit, history, ending)
+        prove @is_in_step(tape, block, history)
       }
     }
   }
