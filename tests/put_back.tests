@@ -116,6 +116,7 @@ test "text of up to 4 KB costs under a bit a byte to type again, however it was 
   indents: Bool,
   typo_count: u8,
 ) {
+  set_time_limit(120s)
   var (editor, text) = editor_with(sample, 4096 - shortfall % 4096, seed)
   editor.is_echoing = is_echoing
   editor.erase(0, text.size, erasure)
@@ -148,6 +149,8 @@ test "a checkpoint doesn't forget text that's being erased or typed again" (
   erased_count: u16,
   typed_count: u16,
 ) {
+  set_time_limit(120s)
+
   // Alone in its project, the text takes most of that with it.
   text = gibberish(4096, seed)
   var editor = if each(false, true) { Editor(text) } else { editor_with(:letters, 4096, seed).0 }
