@@ -215,7 +215,7 @@ The proofs cover the packer and the player separately. **That a recording, joine
 
 - Replay gives back the events that were packed. No proof says that the decoders undo the packer's coding. Generated sessions are compared with a plain project (tests/model.stet), and with the packer of format 1.
 - A seek to what the player doesn't remember finds the same events as playing from the start, since that decodes them again from a checkpoint.
-- A join starts as the earlier recording does, has that one's events first, and carries each selection on. It plays and seeks as one session of the same events does, has the right checkpoints, and is about as small (REVIEWS.md has cases where it isn't). It doesn't panic, even on a forgery, and it fails just when it should, with the right reason.
+- A join starts as the earlier recording does, has that one's events first, and carries each selection on. It plays and seeks as one session of the same events does, has the right checkpoints, and is about as small. It doesn't panic, even on a forgery, and it fails just when it should, with the right reason.
 - A refusal gives the right reason, and `names` lists no name twice. No failure's message has a control character.
 - The packer doesn't panic, and sessions with megabytes of text round-trip.
 - Damage is noticed, and a recording that's within `max_size` isn't refused as too large.
