@@ -1,6 +1,5 @@
 import replaypack { Packer, Player }
-
-const gradebook: Str = embed "gradebook.py"
+import ../tests/samples { gradebook }
 
 test "a simulated lesson is replayed exactly, and ends with the program" {
   events = write_out(gradebook, each(0..3))

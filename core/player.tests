@@ -1,11 +1,10 @@
 import leb128
 import random
 import ../bench/student
+import ../tests/samples { gradebook }
 import ../tests/sessions { Session, max_size, versions }
 import ./block { work_limit }
 import ./format2/words { WordWriter, empty_text }
-
-const gradebook: Str = embed "../bench/gradebook.py"
 
 // It's several blocks long, and has pauses of every length.
 fn lesson() -> Session {

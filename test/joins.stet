@@ -2,7 +2,7 @@
 import random
 import replaypack { Action, Event, File, Packer, Player }
 import ../bench/student
-import ../tests/samples { gradebook, python }
+import ../tests/samples { gradebook, numbers, python }
 
 const max_size = 1 << 25
 const day_length = 24 * 60 * 60 * 1000
@@ -79,15 +79,6 @@ fn compare(assignment: Assignment) {
 
   // Each join has a checkpoint, which one session needn't.
   if joined.size > single.size * 21 / 20 + 100 * day_count { panic("the join is too large") }
-}
-
-fn numbers(edit rng: random.Rng, size: Size) -> Text {
-  var text = ""
-  while text.size < size {
-    text.add("item_{rng.below(1000)} = {rng.below(1_000_000)}\n")
-  }
-
-  text[..size]
 }
 
 // The editor lists them by name, whichever was open the day before.

@@ -2,15 +2,15 @@
 import random
 import replaypack { Action, Event, Packer, Player }
 import ../bench/student
+import ../tests/samples { gradebook, numbers }
 
-const gradebook: Str = embed "../bench/gradebook.py"
 const max_size = 1 << 25
 
 fn main() {
   round_trip("a long lesson", "", student.write_out(gradebook.repeat(150), 1), 400_000)
 
   var rng = random.new(1)
-  text = numbers(edit rng, 1 << 20, "\n")
+  text = numbers(edit rng, 1 << 20)
   round_trip("edits all over a large file", text, scattered_edits(edit rng, text.size), 600_000)
   line = text.replace("\n", " ")
   round_trip("edits all over one long line", line, scattered_edits(edit rng, line.size), 600_000)
@@ -46,15 +46,6 @@ fn round_trip(name: Str, start: Str, events: [Event], size_limit: Size) {
     "  pack {playing - packing}, play {seeking - playing}, seek {Clock.monotonic() - seeking}"
   )
   if recording.size > size_limit { panic("{name}: the recording is over {size_limit} bytes") }
-}
-
-fn numbers(edit rng: random.Rng, size: Size, separator: Str) -> Text {
-  var text = ""
-  while text.size < size {
-    text.add("item_{rng.below(1000)} = {rng.below(1_000_000)}{separator}")
-  }
-
-  text
 }
 
 fn scattered_edits(edit rng: random.Rng, size: Size) -> List<Event> {

@@ -1,6 +1,7 @@
 // Runs the same work in a project and in one file of the same total size, and compares the costs.
 import random
 import replaypack { Action, Event, File, Packer, Player }
+import ../tests/samples { numbers }
 
 const max_size = 1 << 24
 
@@ -27,15 +28,6 @@ fn main() -> u8 {
   }
 
   if is_close { 0 } else { 1 }
-}
-
-fn numbers(edit rng: random.Rng, size: Size) -> Text {
-  var text = ""
-  while text.size < size {
-    text.add("item_{rng.below(1000)} = {rng.below(1_000_000)}\n")
-  }
-
-  text[..size]
 }
 
 // Each visit types in some file, and pastes a part of the one before. It returns the actions for

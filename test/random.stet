@@ -7,8 +7,8 @@ import crc
 import random
 import replaypack { Action, Event, Packer, Player }
 import ../tests/model { State }
+import ../tests/samples { gradebook }
 
-const gradebook: Str = embed "../bench/gradebook.py"
 const max_size = 1 << 22
 
 // A checksum of the names, the texts, the selections and which file is open.

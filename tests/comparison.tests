@@ -2,9 +2,8 @@
 import replaypack { Event, Packer, Player }
 import ../bench/student
 import ./plain { PlainPacker }
+import ./samples { gradebook }
 import ./sessions { Delay, Gesture, max_size, session_of }
-
-const gradebook: Str = embed "../bench/gradebook.py"
 
 // Returns the sizes of the recording and of the plain one.
 fn compare(start: Str, events: [Event], interval: Size, asked_every: Int) -> (Int, Int) {

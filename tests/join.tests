@@ -1,5 +1,6 @@
 import random
 import replaypack { Action, Event, File, Packer, Player, Selection, join }
+import ./samples { program, python }
 import ./sessions {
   Attempt, Delay, Gesture, Session, max_size, project_session_of, session_of, versions,
 }
@@ -269,11 +270,8 @@ test "generated projects join just when the later events can leave what they did
   }
 }
 
-const gradebook: Str = embed "../bench/gradebook.py"
-const more_code: Str = embed "saved/extremes.stet"
-
 test "a join doesn't store the text again" {
-  text = "{gradebook}{more_code}".first_bytes(8000)
+  text = program(8000)
   earlier = played(Session(text), [(10, :insert(0, "x"))]).packed()
   later = played(Session("x{text}"), [(20, :insert(0, "y"))]).packed()
   expect text.size == 8000 and join(earlier, later, max_size).size < earlier.size + 100
@@ -290,7 +288,7 @@ fn cost_of_join(start: Session, first_day: [Action], second_day: [Action]) -> In
 }
 
 test "text that's cut on one day and pasted on the next isn't stored again" {
-  text = "{gradebook}{more_code}".first_bytes(8000)
+  text = program(8000)
   kept = each(0, 10, 3000)
   (cut, paste) = (Action.delete(kept, 8000), Action.insert(kept, text[kept..]))
   expect cost_of_join(Session(text), [cut], [paste]) < 100
@@ -300,7 +298,7 @@ test "text that's cut on one day and pasted on the next isn't stored again" {
 test "what's left isn't stored again when most of the project has been removed" {
   var rng = random.new(1)
   table = List.filled_by(each(3000, 30_000), _ => "{rng.below(100_000)}").join(",")
-  start = project([("main.py", more_code), ("data.csv", table)])
+  start = project([("main.py", python(10_000, 1)), ("data.csv", table)])
   expect cost_of_join(start, [:remove("data.csv")], [:insert(0, "x")]) < 100
 }
 

@@ -31,3 +31,16 @@ pub fn python(size: Size, seed: Int) -> Text {
 
   text[..size]
 }
+
+// The gradebook, and then more Python.
+pub fn program(size: Size) -> Text { "{gradebook}{python(size, 1)}".first_bytes(size) }
+
+// Lines that each give a name a random number.
+pub fn numbers(edit rng: random.Rng, size: Size) -> Text {
+  var text = ""
+  while text.size < size {
+    text.add("item_{rng.below(1000)} = {rng.below(1_000_000)}\n")
+  }
+
+  text[..size]
+}

@@ -2,10 +2,8 @@
 // nothing.
 import random
 import replaypack { Action, Event, File, Packer, Selection }
-import ./samples { gibberish, gradebook }
+import ./samples { gibberish, program, python }
 import ./sessions { Session }
-
-const code: Str = embed "saved/extremes.stet"
 
 // Checks the session's replay too, since a small recording that's wrong is no use.
 fn cost(take start: Session, go_on: fn(edit Session)) -> Int {
@@ -216,7 +214,7 @@ fn cost_of(start: Session, actions: [Action]) -> Int {
 }
 
 test "moving code to another file, copying a file, or bringing one back takes a few bytes" {
-  text = "{gradebook}{code}".first_bytes(8000)
+  text = program(8000)
   start = Session.of_files([File { name: "main.py", text }, File { name: "util.py" }])
   actions: List<Action> = each(
     [:delete(2000, 5000), :open("util.py"), :insert(0, text[2000..5000])],
@@ -229,7 +227,8 @@ test "moving code to another file, copying a file, or bringing one back takes a 
 
 test "opening one of two files takes under two bits, however long the name is" {
   names = [gibberish(200, 1), gibberish(200, 2)]
-  start = Session.of_files([File { name: names[0], text: code }, File { name: names[1] }])
+  start =
+    Session.of_files([File { name: names[0], text: python(10_000, 1) }, File { name: names[1] }])
   expect cost_of(start, List.filled_by(1000, i => Action.open(names[1 - i % 2]))) < 250
 }
 

@@ -1,6 +1,5 @@
 import random
-
-const gradebook: Str = embed "../../bench/gradebook.py"
+import ../../tests/samples { gradebook }
 
 // Writes each part as a stream, checks that it reads back, and returns the streams' sizes. Halfway
 // through each, it checks a preview of the rest too.
