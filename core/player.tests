@@ -1,22 +1,23 @@
 import leb128
 import random
 import ../bench/student
+import ../tests/checks { expect_at, max_size, packed_as, versions }
 import ../tests/samples { gradebook }
-import ../tests/sessions { Session, max_size, versions }
+import ../tests/session { Session }
 import ./block { work_limit }
 import ./format2/words { WordWriter, empty_text }
 
 // It's several blocks long, and has pauses of every length.
 fn lesson() -> Session {
   var session = Session("größe = 1\n"), delay = 0
-  for number, event in student.build_on(session.now().text, gradebook, 1200, 1) {
+  for number, event in student.build_on(session.now.text, gradebook, 1200, 1) {
     delay += match number % 400 {
       100 => 70_000
       300 => -5000
       else => 0
     }
 
-    session.add(event.time + delay, event.action)
+    session.add_at(event.time + delay, event.action)
   }
 
   session
@@ -37,13 +38,13 @@ test "scrubbing agrees with a plain text, however little the tape keeps" {
       player.seek_time(time)
     }
 
-    session.expect_at(player, position)
+    expect_at(session, player, position)
     for event in events[position..].first_items(if round % 10 == 0 { 600 } else { 3 }) {
       expect player.next_time() == event.time and player.next() == event
       position += 1
     }
 
-    session.expect_at(player, position)
+    expect_at(session, player, position)
   }
 }
 
@@ -52,7 +53,7 @@ test "stepping back goes through every event" {
   var player = Player(session.packed([500]), max_size)
   for position in reverse 0..=session.events.size {
     player.seek(position)
-    session.expect_at(player, position)
+    expect_at(session, player, position)
   }
 }
 
@@ -90,11 +91,11 @@ test "a recording that claims more text than it could hold is refused before roo
 test "scrubbing over large pastes keeps no more than the allowance and one block" {
   var session = Session()
   for round in 0..60 {
-    session.add(round, :insert(0, "{round % 10}".repeat(20_000)))
-    session.add(round, :delete(0, 20_000))
+    session.add_at(round, :insert(0, "{round % 10}".repeat(20_000)))
+    session.add_at(round, :delete(0, 20_000))
   }
 
-  var player = Player(session.packed_as(each(versions)), 20_000)
+  var player = Player(packed_as(session, each(versions)), 20_000)
   player.tape_allowance = 100_000
   for position in 0..=session.events.size {
     player.seek(position)

@@ -1,30 +1,30 @@
 // A checkpoint, whether it's asked for or comes from a join, costs about what has changed.
 import random
 import replaypack { Action, Event, File, Packer, Player, join }
-import ./editor { Editor }
+import ./checks { cost_of, expect_replay, max_size }
 import ./samples { gibberish, gradebook, python }
-import ./sessions { max_size }
+import ./session { Session }
 
 test "a checkpoint is small after typing with a cursor on every line" {
-  var editor = Editor(gradebook)
+  var session = Session(gradebook, is_long: true)
   for k, key in "  # TODO: check this".char_list() {
-    editor.time = 200 * k
+    session.time = 200 * k
     var start = 0
-    for line in editor.state.text.lines().map(line => Int(line.size)) {
-      editor.add(:insert(start + line, "{key}"))
+    for line in session.now.text.lines().map(line => Int(line.size)) {
+      session.add(:insert(start + line, "{key}"))
       start += line + 2
     }
   }
 
-  earlier = editor.packer.bytes()
-  editor.time = 86_400_000
-  var later = Packer(editor.state.text)
-  later.add(Event { time: editor.time, action: :insert(0, "x") })
-  editor.packer.checkpoint()
-  editor.add(:insert(0, "x"))
+  earlier = session.recording()
+  session.time = 86_400_000
+  var later = Packer(session.now.text)
+  later.add(Event { time: session.time, action: :insert(0, "x") })
+  session.packer.checkpoint()
+  session.add(:insert(0, "x"))
 
-  recording = each(join(earlier, later.bytes(), max_size), editor.packer.bytes())
-  editor.expect_replay(recording)
+  recording = each(join(earlier, later.bytes(), max_size), session.recording())
+  expect_replay(session, recording)
   player = Player(recording, max_size)
   expect player.event_count() == 1361 and player.checkpoints() == [0, 1360]
   expect recording.size < 1800
@@ -35,25 +35,25 @@ type Save = unreported | unchanged | with_a_space
 // Each day types 100 keys at the end, and then saves. test/joins.stet joins such days.
 fn size_of_days(day_count: Size, save: Save) -> Int {
   code = python(18_000 + 100 * day_count, 1)
-  var editor = Editor(code[..18_000]), rng = random.new(1)
+  var session = Session(code[..18_000], is_long: true), rng = random.new(1)
   for day in 0..day_count {
     for key in code[18_000 + 100 * day..][..100].chars {
-      editor.time += 60 + rng.below(341)
-      editor.add(:insert(editor.state.text.size, "{key}"))
+      session.time += 60 + rng.below(341)
+      session.add(:insert(session.now.text.size, "{key}"))
     }
 
     if save is not :unreported {
-      var text = copy editor.state.text
-      editor.add(:delete(0, text.size))
+      var text = copy session.now.text
+      session.add(:delete(0, text.size))
       if save is :with_a_space { text.insert(text.size - 50, " ") }
-      editor.add(:insert(0, text))
+      session.add(:insert(0, text))
     }
 
-    editor.packer.checkpoint()
+    session.packer.checkpoint()
   }
 
-  editor.expect_replay(editor.packer.bytes())
-  editor.size()
+  expect_replay(session, session.recording())
+  session.size()
 }
 
 test "a checkpoint is small after each save that replaces the whole text" {
@@ -84,20 +84,20 @@ test "a checkpoint costs about what has changed in the text, however that was re
   changes: Changes,
 ) {
   text = if is_repetitive { gradebook.repeat(3) } else { python(5000, seed) }
-  var editor = Editor(text)
-  editor.work_all_over(seed)
-  editor.add_checkpoint()
+  var session = Session(text, is_long: true)
+  session.work_all_over(seed)
+  session.add_checkpoint()
 
   splices = List.filled_by(changes.size, stretch => {
     Change { offset, removed, added } = changes[stretch]
-    from = editor.state.text.first_bytes(500 * stretch + Int(offset)).size
-    to = editor.state.text.first_bytes(from + Int(removed % 32)).size
+    from = session.now.text.first_bytes(500 * stretch + Int(offset)).size
+    to = session.now.text.first_bytes(from + Int(removed % 32)).size
     Splice { from, to, word: gibberish(added % 32, seed + stretch) }
   })
 
-  editor.report(splices, each(Report.all))
+  session.report(splices, each(Report.all))
 
-  added = editor.cost_of((edit it) => it.add_checkpoint())
+  added = cost_of(session, (edit it) => it.add_checkpoint())
   expect added <= 50 + splices.sum(splice => 15 + splice.word.size)
 }
 
@@ -107,27 +107,27 @@ test "that holds for a change on every line too, if the whole text is then repla
     File { name: "main", text: python(3000, seed) },
     File { name: "b", text: gibberish(70_000, 1) },
   ]
-  var editor = Editor.of_files(files)
+  var session = Session.of_files(files, is_long: true)
   for at in reverse 0..3000 {
-    if editor.state.text[at] == '\n' { editor.add(:insert(at, ";")) }
+    if session.now.text[at] == '\n' { session.add(:insert(at, ";")) }
   }
 
-  editor.report([], each(:each_change, :whole_text, :file_made_again, :temporary_file))
-  added = editor.cost_of((edit it) => it.add_checkpoint())
-  expect added <= 50 + 4 * editor.state.text.count(";")
+  session.report([], each(:each_change, :whole_text, :file_made_again, :temporary_file))
+  added = cost_of(session, (edit it) => it.add_checkpoint())
+  expect added <= 50 + 4 * session.now.text.count(";")
 }
 
 data Splice { from: Int, to: Int, word: Text }
 
-fn Editor.report(edit self, splices: [Splice], report: Report) {
-  var text = copy @state.text
+fn Session.report(edit self, splices: [Splice], report: Report) {
+  var text = copy @now.text
   old_size = text.size
   for Splice { from, to, word } in reverse splices {
     text.replace_range(from, to, word)
     match report {
       :each_change => @replace(from, to, word)
       :a_cursor_at_each_change => @add(:delete(from, to))
-      :whole_text_for_each_change => @replace(0, @state.text.size, text)
+      :whole_text_for_each_change => @replace(0, @now.text.size, text)
       else => {}
     }
   }
@@ -143,41 +143,31 @@ fn Editor.report(edit self, splices: [Splice], report: Report) {
     :every_line => {
       var at = 0
       for line in text.split_inclusive('\n') {
-        @replace(at, at + (@state.text[at..].split_inclusive('\n').first()?.size else 0), line)
+        @replace(at, at + (@now.text[at..].split_inclusive('\n').first()?.size else 0), line)
         at += line.size
       }
 
-      @add(:delete(at, @state.text.size))
+      @add(:delete(at, @now.text.size))
     }
     :retyped => {
       @add(:delete(0, old_size))
-      @type_keys(0, text)
+      @type_at(0, text)
     }
-    :file_made_again => {
-      for action in [Action.remove("main"), :create("main", text), :open("main")] { @add(action) }
-    }
-    :temporary_file => {
-      for action in [
-        Action.create("~", text),
-        :remove("main"),
-        :rename("~", "main"),
-        :open("main"),
-      ] {
-        @add(action)
-      }
-    }
+    :file_made_again => @add_all([:remove("main"), :create("main", text), :open("main")])
+    :temporary_file =>
+      @add_all([:create("~", text), :remove("main"), :rename("~", "main"), :open("main")])
   }
 
-  expect @state.text == text
+  expect @now.text == text
 }
 
-fn Editor.replace(edit self, from: Int, to: Int, text: Str) {
+fn Session.replace(edit self, from: Int, to: Int, text: Str) {
   @add(:delete(from, to))
   @add(:insert(from, text))
 }
 
 // Types all the words at once, a key of each in turn, where their ranges have been deleted.
-fn Editor.type_at_each(edit self, splices: [Splice]) {
+fn Session.type_at_each(edit self, splices: [Splice]) {
   for k in 0..32 {
     var shift = 0
     for Splice { from, to, word } in splices {

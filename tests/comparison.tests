@@ -1,9 +1,10 @@
 // Compares the packer with the plain one that it replaced.
 import replaypack { Event, Packer, Player }
 import ../bench/student
+import ./checks { max_size }
+import ./gestures { Delay, Gesture, session_of }
 import ./plain { PlainPacker }
 import ./samples { gradebook }
-import ./sessions { Delay, Gesture, max_size, session_of }
 
 // Returns the sizes of the recording and of the plain one.
 fn compare(start: Str, events: [Event], interval: Size, asked_every: Int) -> (Int, Int) {

@@ -1,13 +1,13 @@
 import random
 import replaypack { Action, Event, File, Packer, Player, Selection, join }
+import ./checks { expect_at, expect_replay, max_size, packed_as, versions }
+import ./gestures { Attempt, Delay, Gesture, add_attempts, project_session_of, session_of }
 import ./samples { program, python }
-import ./sessions {
-  Attempt, Delay, Gesture, Session, max_size, project_session_of, session_of, versions,
-}
+import ./session { Session }
 
 fn played(take start: Session, events: [(Int, Action)]) -> Session {
   var session = take start
-  for (time, action) in events { session.add(time, action) }
+  for (time, action) in events { session.add_at(time, action) }
   session
 }
 
@@ -27,7 +27,7 @@ fn tuesday(first_time: Int = 1000) -> Session {
 // player has either just been opened, or played every event.
 fn joined(earlier: Session, later: Session) -> Player {
   recording = join(earlier.packed(), later.packed(), max_size)
-  played(earlier, later.events.map(event => (event.time, event.action))).expect_replay(recording)
+  expect_replay(played(earlier, later.events.map(event => (event.time, event.action))), recording)
   var player = Player(recording, max_size)
   if each(false, true) {
     while player.next() is not none {}
@@ -90,7 +90,7 @@ test "two recordings with no events make one with none" {
 
 fn typing(start: Str, keys: Str, checkpoints: [Int]) -> List<u8> {
   var session = Session(start)
-  for key in keys.chars { session.add(0, :insert(session.now().text.size, "{key}")) }
+  for key in keys.chars { session.add(:insert(session.now.text.size, "{key}")) }
   session.packed(checkpoints)
 }
 
@@ -146,8 +146,8 @@ test "a join is refused if a file changed between the recordings, even if they h
     (project([("a", "one"), ("b", ""), ("c", "")]), "c"),
   )
 
-  if each(false, true) { earlier.add(1, :select(0, 0)) }
-  if each(false, true) { later.add(2, :insert(0, "x")) }
+  if each(false, true) { earlier.add_at(1, :select(0, 0)) }
+  if each(false, true) { later.add_at(2, :insert(0, "x")) }
   expect join(earlier.packed(), later.packed(), max_size) fails :file_differs(found)
     and found == name
 }
@@ -203,9 +203,9 @@ test "a recording that can't be played to its end is reported before a mismatch"
 fn as_one(earlier: Session, later: Session) -> Session? {
   var whole = copy earlier
   for position, event in later.events {
-    if not whole.now().accepts(event.action) { return none }
-    whole.add(event.time, event.action)
-    (now, own) = (whole.now(), later.states[position + 1])
+    if not whole.now.accepts(event.action) { return none }
+    whole.add_at(event.time, event.action)
+    (now, own) = (whole.now, later.states[position + 1])
     if now.files() != own.files() or now.open != own.open { return none }
   }
 
@@ -214,7 +214,7 @@ fn as_one(earlier: Session, later: Session) -> Session? {
 
 fn expect_join(whole: Session, earlier: [u8], later: [u8]) {
   recording = join(earlier, later, max_size)
-  whole.expect_replay(recording)
+  expect_replay(whole, recording)
 
   (first, second) = (Player(earlier, max_size), Player(later, max_size))
   both = first.checkpoints() + second.checkpoints().map(at => first.event_count() + at)
@@ -227,7 +227,7 @@ fn expect_join(whole: Session, earlier: [u8], later: [u8]) {
   expect player.end_time() == whole.events.map(event => event.time).max()
   for position in reverse 0..=whole.events.size {
     player.seek(position)
-    whole.expect_at(player, position)
+    expect_at(whole, player, position)
   }
 }
 
@@ -238,12 +238,12 @@ test "generated sessions in any format join as one session" (
   asked: List<u8>,
 ) {
   earlier = session_of(start, gestures)
-  later = session_of(earlier.now().text, more)
+  later = session_of(earlier.now.text, more)
   checkpoints = asked.map(at => Int(at) % 32)
   expect_join(
     as_one(earlier, later) else panic("they have one file"),
-    earlier.packed_as(each(versions), checkpoints),
-    later.packed_as(each(versions), checkpoints),
+    packed_as(earlier, each(versions), checkpoints),
+    packed_as(later, each(versions), checkpoints),
   )
 }
 
@@ -256,10 +256,10 @@ test "generated projects join just when the later events can leave what they did
   asked: List<u8>,
 ) {
   earlier = project_session_of(file_count, attempts)
-  var files = earlier.now().files()
+  var files = earlier.now.files()
   if files.size > 0 and each(false, true) { files.swap(0, first_file % files.size) }
   var later = Session.of_files(files)
-  later.attempt(more, start_time)
+  add_attempts(edit later, more, start_time)
 
   checkpoints = asked.map(at => Int(at) % 16)
   (first, second) = (earlier.packed(checkpoints), later.packed(checkpoints))
@@ -280,7 +280,7 @@ test "a join doesn't store the text again" {
 // How much larger two days are when they're joined than as one session.
 fn cost_of_join(start: Session, first_day: [Action], second_day: [Action]) -> Int {
   earlier = played(start, first_day.map(action => (0, action)))
-  later = played(Session.of_files(earlier.now().files()), second_day.map(action => (0, action)))
+  later = played(Session.of_files(earlier.now.files()), second_day.map(action => (0, action)))
   (first, second) = (earlier.packed(), later.packed())
   whole = as_one(earlier, later) else panic("the same file is open")
   expect_join(whole, first, second)

@@ -1,5 +1,5 @@
 import replaypack { Action, Event, File, Packer, Player, Selection }
-import ./sessions { max_size }
+import ./checks { max_size }
 
 fn files_of(pairs: [(Str, Str)]) -> List<File> { pairs.map(((name, text)) => File { name, text }) }
 

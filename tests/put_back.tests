@@ -1,19 +1,19 @@
 // Text that's erased and then put back costs little.
 import random
 import replaypack { File }
-import ./editor { Editor, Erasure }
+import ./checks { cost_of, expect_replay }
 import ./samples { gibberish, gradebook, python }
+import ./session { Erasure, Session }
 
 test "typing over all of a file and undoing that costs little, late in a session as well as early" {
   (size, event_count) = (each(170_000, 50_000), each(11_000, 22_000, 110_000))
   code = python(size + event_count, 1)
-  var start = Editor(code[..size])
-  start.type_keys(size, code[size..])
+  var start = Session(code[..size], is_long: true)
+  start.type_at(size, code[size..])
   for keys in ["x", "hello"] {
-    var editor = copy start
-    added = editor.cost_of((edit it) => {
+    added = cost_of(start, (edit it) => {
       it.add(:delete(0, code.size))
-      it.type_keys(0, keys)
+      it.type_at(0, keys)
       it.add(:delete(0, keys.size))
       it.add(:insert(0, code))
     })
@@ -41,56 +41,57 @@ test "typing over all of a file and undoing that costs little, whenever and howe
   accident: Accident,
 ) {
   other = File { name: "other", text: python(if has_other_file { 5000 } else { 0 }, 1) }
-  var editor =
-    Editor.of_files([File { name: "main", text: python(3000, seed) }, other], interval % 5000)
-  editor.work_all_over(seed)
-  editor.add_checkpoint()
-  editor.wait(wait % 5000)
-  editor.is_echoing = is_echoing
+  files = [File { name: "main", text: python(3000, seed) }, other]
+  var session = Session.of_files(files, is_long: true, checkpoint_interval: interval % 5000)
+  session.work_all_over(seed)
+  session.add_checkpoint()
+  session.wait(wait % 5000)
+  session.is_echoing = is_echoing
 
   // Both end with a checkpoint, in case the cost is only put off until then.
-  var careful = copy editor
+  var careful = copy session
   careful.add_checkpoint()
-  text = copy editor.state.text
+  text = copy session.now.text
   keys = List
     .filled_by(20 - accident.count % 21, i => {
       (if i % 2 == 0 { accident.keys.0 } else { accident.keys.1 }).text
     })
     .join("")
 
-  editor.add(:select(0, text.size))
-  editor.add(:delete(0, text.size))
-  editor.type_keys(0, keys)
-  if accident.is_deleted_last { editor.add(:insert(keys.size, text)) }
-  editor.erase(0, keys.size, accident.erasure)
-  if not accident.is_deleted_last { editor.add(:insert(0, text)) }
-  editor.add_checkpoint()
-  editor.expect_replay(editor.packer.bytes())
+  session.add(:select(0, text.size))
+  session.add(:delete(0, text.size))
+  session.type_at(0, keys)
+  if accident.is_deleted_last { session.add(:insert(keys.size, text)) }
+  session.erase(0, keys.size, accident.erasure)
+  if not accident.is_deleted_last { session.add(:insert(0, text)) }
+  session.add_checkpoint()
+  expect_replay(session, session.recording())
 
   // That allows for the keys, and for a checkpoint that was due anyway.
-  expect editor.size() - careful.size() < 150
+  expect session.size() - careful.size() < 150
 }
 
 test "a program that's erased and typed again costs little, however large another file is" {
   (size, is_other_first) = each((0, false), (70_000, false), (200_000, false), (200_000, true))
   files = [File { name: "a", text: gradebook }, File { name: "b", text: python(size, 1) }]
-  var editor = Editor.of_files(if is_other_first { files.reversed() } else { copy files[..] })
-  if is_other_first { editor.add(:open("a")) }
-  editor.add(:delete(0, gradebook.size))
-  expect editor.cost_of((edit it) => it.type_keys(0, gradebook)) < 350
+  listed = if is_other_first { files.reversed() } else { copy files[..] }
+  var session = Session.of_files(listed, is_long: true)
+  if is_other_first { session.add(:open("a")) }
+  session.add(:delete(0, gradebook.size))
+  expect cost_of(session, (edit it) => it.type_at(0, gradebook)) < 350
 }
 
 test "letters that are erased and typed again cost little, at the top of a large file" {
   letters = gibberish(200, 1)
-  var editor = Editor("{letters}{python(200_000, 1)}")
-  editor.add(:delete(0, 200))
-  expect editor.cost_of((edit it) => it.type_keys(0, letters)) < 60
+  var session = Session("{letters}{python(200_000, 1)}", is_long: true)
+  session.add(:delete(0, 200))
+  expect cost_of(session, (edit it) => it.type_at(0, letters)) < 60
 }
 
 type Sample = code | letters | cyrillic | much_edited
 
 // The file starts with the sample, and has enough after it for the packer to forget its words.
-fn editor_with(sample: Sample, size: Size, seed: Int) -> (Editor, Text) {
+fn session_with(sample: Sample, size: Size, seed: Int) -> (Session, Text) {
   text = match sample {
     :code | :much_edited => python(size, seed)
     :letters => gibberish(size, seed)
@@ -99,12 +100,12 @@ fn editor_with(sample: Sample, size: Size, seed: Int) -> (Editor, Text) {
     }))
   }
 
-  var editor = Editor(text)
-  if sample is :much_edited { editor.work_all_over(seed) }
-  erased = copy editor.state.text.first_bytes(4096)
-  editor.add(:insert(editor.state.text.size, gibberish(70_000, -1)))
-  editor.add_checkpoint()
-  (editor, erased)
+  var session = Session(text, is_long: true)
+  if sample is :much_edited { session.work_all_over(seed) }
+  erased = copy session.now.text.first_bytes(4096)
+  session.add(:insert(session.now.text.size, gibberish(70_000, -1)))
+  session.add_checkpoint()
+  (session, erased)
 }
 
 test "text of up to 4 KB costs under a bit a byte to type again, however it was erased" (
@@ -117,15 +118,15 @@ test "text of up to 4 KB costs under a bit a byte to type again, however it was 
   typo_count: u8,
 ) {
   set_time_limit(120s)
-  var (editor, text) = editor_with(sample, 4096 - shortfall % 4096, seed)
-  editor.is_echoing = is_echoing
-  editor.erase(0, text.size, erasure)
+  var (session, text) = session_with(sample, 4096 - shortfall % 4096, seed)
+  session.is_echoing = is_echoing
+  session.erase(0, text.size, erasure)
   typos = List.filled_by(typo_count % 8, i => text.first_bytes(text.size * i / 8).size)
-  added = editor.cost_of((edit it) => {
+  added = cost_of(session, (edit it) => {
     var at = 0
     while at < text.size {
       for _ in 0..typos.count(typo => typo == at) {
-        it.type_keys(at, "??")
+        it.type_at(at, "??")
         it.erase(at, at + 2, :backspaces)
       }
 
@@ -153,16 +154,21 @@ test "a checkpoint doesn't forget text that's being erased or typed again" (
 
   // Alone in its project, the text takes most of that with it.
   text = gibberish(4096, seed)
-  var editor = if each(false, true) { Editor(text) } else { editor_with(:letters, 4096, seed).0 }
+  session = if each(false, true) {
+    Session(text, is_long: true)
+  } else {
+    session_with(:letters, 4096, seed).0
+  }
+
   (kept, typed) = (4095 - erased_count % 4096, Int(typed_count % 4096))
-  added = editor.cost_of((edit it) => {
+  added = cost_of(session, (edit it) => {
     it.erase(kept, 4096, each(:at_once, :backspaces))
     it.add_checkpoint()
     it.erase(0, kept, :backspaces)
     it.add_checkpoint()
-    it.type_keys(0, text[..typed])
+    it.type_at(0, text[..typed])
     it.add_checkpoint()
-    it.type_keys(typed, text[typed..])
+    it.type_at(typed, text[typed..])
     it.add_checkpoint()
   })
 
@@ -176,8 +182,9 @@ test "text that only looks like what was erased costs little more than it would 
     List.filled_by(4000, _ => if rng.chance(0.05) { "#" } else { "." }).join("")
   }) else never
 
-  var editor = Editor(erased), other = Editor(erased)
-  editor.add(:delete(0, erased.size))
-  added = editor.cost_of((edit it) => it.type_keys(0, typed))
-  expect added < other.cost_of((edit it) => it.type_keys(0, typed)) + 150
+  other = Session(erased, is_long: true)
+  var session = copy other
+  session.add(:delete(0, erased.size))
+  added = cost_of(session, (edit it) => it.type_at(0, typed))
+  expect added < cost_of(other, (edit it) => it.type_at(0, typed)) + 150
 }

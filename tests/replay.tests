@@ -1,35 +1,37 @@
 import random
 import replaypack { Action, Event, Packer, Player }
+import ./checks { expect_replay, max_size, packed_as, versions }
+import ./gestures { Attempt, Delay, Gesture, action_for, project_session_of, session_of }
 import ./saved/extremes
-import ./sessions { Attempt, Delay, Gesture, Session, project_session_of, session_of, versions }
+import ./session { Session }
 
 test "replay gives back every event and every document" (
   start: Text,
   gestures: List<(Delay, Gesture)>,
 ) {
   session = session_of(start, gestures)
-  session.expect_replay(session.packed_as(each(versions)))
+  expect_replay(session, packed_as(session, each(versions)))
 }
 
 test "a mistake that was erased is still replayed" {
   var session = Session()
   session.type_keys("pritn")
-  session.add(900, :delete(4, 5))
-  session.add(1050, :delete(3, 4))
+  session.add_at(900, :delete(4, 5))
+  session.add_at(1050, :delete(3, 4))
   session.type_keys("nt")
-  expect session.states[5].text == "pritn" and session.now().text == "print"
-  session.expect_replay(session.packed())
+  expect session.states[5].text == "pritn" and session.now.text == "print"
+  expect_replay(session, session.packed())
 }
 
 test "a session may have no events, empty edits, and any times" {
   var session = Session(each("", "é"))
-  session.expect_replay(session.packed())
+  expect_replay(session, session.packed())
   for time in [Int.max_value(), Int.min_value(), 0, Int.min_value(), -1, -1, Int.max_value()] {
-    session.add(time, :insert(0, ""))
-    session.add(time, :delete(0, 0))
+    session.add_at(time, :insert(0, ""))
+    session.add_at(time, :delete(0, 0))
   }
 
-  session.expect_replay(session.packed())
+  expect_replay(session, session.packed())
 }
 
 test "a refused edit leaves no trace in the recording" (gestures: List<(Delay, Gesture)>) {
@@ -61,19 +63,18 @@ test "a project refuses just what the rules do, and that leaves no trace" (
   file_count: u8,
   attempts: List<Attempt>,
 ) {
-  var session = project_session_of(file_count, []), packer = session.new_packer()
+  var session = project_session_of(file_count, [])
   for time, attempt in attempts {
-    action = session.action_for(attempt)
-    if session.now().accepts(action) {
-      packer.add(Event { time, action })
-      session.add(time, action)
+    action = action_for(session, attempt)
+    if session.now.accepts(action) {
+      session.add_at(time, action)
     } else {
-      expect packer.add(Event { time, action }) fails _
+      expect session.packer.add(Event { time, action }) fails _
     }
   }
 
-  expect packer.bytes() == session.packed()
-  session.expect_replay(packer.bytes())
+  expect session.recording() == session.packed()
+  expect_replay(session, session.recording())
 }
 
 test "a recording can be saved partway, and then go on" (gestures: List<(Delay, Gesture)>) {
@@ -81,9 +82,9 @@ test "a recording can be saved partway, and then go on" (gestures: List<(Delay, 
   var packer = Packer()
   half = gestures.size / 2
   for event in session.events[..half] { packer.add(event) }
-  session_of("", gestures[..half]).expect_replay(packer.bytes())
+  expect_replay(session_of("", gestures[..half]), packer.bytes())
   for event in session.events[half..] { packer.add(event) }
-  session.expect_replay(packer.bytes())
+  expect_replay(session, packer.bytes())
 }
 
 test "a whole block of very long pauses comes back" {
@@ -91,10 +92,10 @@ test "a whole block of very long pauses comes back" {
   width = each(24..44)
   for _ in 0..300 {
     time += (1 << width) + rng.below(7 << width)
-    session.add(time, :select(0, 0))
+    session.add_at(time, :select(0, 0))
   }
 
-  session.expect_replay(session.packed())
+  expect_replay(session, session.packed())
 }
 
 test "sessions that go to the formats' limits come back" {

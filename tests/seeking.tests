@@ -1,8 +1,8 @@
 import random
 import replaypack { Action, Event, File, Packer, Player }
-import ./sessions {
-  Attempt, Delay, Gesture, Session, max_size, project_session_of, session_of, versions,
-}
+import ./checks { expect_at, expect_replay, max_size, packed_as, versions }
+import ./gestures { Attempt, Delay, Gesture, project_session_of, session_of }
+import ./session { Session }
 
 // Each number picks one of the session's positions or events.
 type Request = seek(u8) | seek_time(u8, i8) | next | next_time
@@ -16,7 +16,7 @@ test "seeking gives what playing from the start does" (
 ) {
   session = session_of("def main():\n", gestures + [(Delay.short(1), Gesture.backspace)])
   checkpoints = picks.map(pick => Int(pick) % session.events.size)
-  expect_seeks(session, session.packed_as(each(versions), checkpoints), requests)
+  expect_seeks(session, packed_as(session, each(versions), checkpoints), requests)
 }
 
 test "seeking in a project gives what playing from the start does" (
@@ -26,7 +26,7 @@ test "seeking in a project gives what playing from the start does" (
   requests: Requests,
 ) {
   var session = project_session_of(file_count, attempts)
-  session.add(5, :create("last", ""))
+  session.add_at(5, :create("last", ""))
   count = session.events.size
   checkpoints = each(picks.map(pick => Int(pick) % count), List.filled_by(count, at => at))
   expect_seeks(session, session.packed(checkpoints), requests)
@@ -34,7 +34,7 @@ test "seeking in a project gives what playing from the start does" (
 
 fn expect_seeks(session: Session, recording: [u8], requests: [Request]) {
   events = session.events
-  session.expect_replay(recording)
+  expect_replay(session, recording)
 
   var player = Player(recording, max_size), position = 0
   expect player.end_time() == events.map(event => event.time).max()
@@ -56,20 +56,20 @@ fn expect_seeks(session: Session, recording: [u8], requests: [Request]) {
       :next_time => expect player.next_time() == events.get(position)?.time
     }
 
-    session.expect_at(player, position)
+    expect_at(session, player, position)
   }
 }
 
 test "every seek from every position, with ties and a clock that goes back" {
   var session = Session()
-  for time in [10, 20, 20, 20, 50, 5, 30, 60] { session.add(time, :insert(0, "{time} ")) }
-  var player = Player(session.packed_as(each(versions), [2, 5, 7]), max_size)
+  for time in [10, 20, 20, 20, 50, 5, 30, 60] { session.add_at(time, :insert(0, "{time} ")) }
+  var player = Player(packed_as(session, each(versions), [2, 5, 7]), max_size)
   expect player.checkpoints() == [0, 2, 5, 7]
   from = each(0..=8)
   for to in 0..=8 {
     player.seek(from)
     player.seek(to)
-    session.expect_at(player, to)
+    expect_at(session, player, to)
   }
 
   for (time, to) in [
@@ -84,7 +84,7 @@ test "every seek from every position, with ties and a clock that goes back" {
   ] {
     player.seek(from)
     player.seek_time(time)
-    session.expect_at(player, to)
+    expect_at(session, player, to)
   }
 }
 
@@ -145,8 +145,8 @@ test "a large paste brings on a checkpoint only once it's gone" {
 test "any checkpoint can be reached from any other, as the document grows and shrinks" {
   var session = Session("def main():\n    pass\n")
   for round in 0..12 {
-    text = copy session.now().text
-    session.add(round, match round % 4 {
+    text = copy session.now.text
+    session.add_at(round, match round % 4 {
       0 => :insert(4, "step_{round}_".repeat(9))
       1 => :insert(text.size, text[3..])
       2 => :insert(2, "#")
@@ -159,7 +159,7 @@ test "any checkpoint can be reached from any other, as the document grows and sh
   for to in 0..=12 {
     for position in [from, to] {
       player.seek(position)
-      session.expect_at(player, position)
+      expect_at(session, player, position)
     }
   }
 }
@@ -167,17 +167,17 @@ test "any checkpoint can be reached from any other, as the document grows and sh
 test "a seek can pass over a document that's larger than max_size" {
   var session = Session("x".repeat(100))
   added = each(50, 100, 101, 1000)
-  session.add(1, :insert(0, "y".repeat(added)))
-  session.add(2, :delete(0, added))
-  session.add(3, :select(1, 2))
-  var player = Player(session.packed_as(each(versions), [1, 2]), 100)
+  session.add_at(1, :insert(0, "y".repeat(added)))
+  session.add_at(2, :delete(0, added))
+  session.add_at(3, :select(1, 2))
+  var player = Player(packed_as(session, each(versions), [1, 2]), 100)
   expect player.seek(1) fails :too_large(100)
-  session.expect_at(player, 0)
+  expect_at(session, player, 0)
   player.seek(3)
-  session.expect_at(player, 3)
+  expect_at(session, player, 3)
 
-  session.add(4, :insert(0, "y".repeat(400)))
-  for time in 5..7 { session.add(time, :insert(0, "z")) }
+  session.add_at(4, :insert(0, "y".repeat(400)))
+  for time in 5..7 { session.add_at(time, :insert(0, "z")) }
   player = Player(session.packed([4, 5]), 100)
   expect player.seek(6) fails :too_large(100)
 }
@@ -186,11 +186,9 @@ test "a seek can reach a document that has shrunk a little at each checkpoint" {
   // A player allows 510 KB for names, so only the larger scale comes near its limit.
   scale = each(1, 5000)
   var session = Session("x".repeat(400 * scale))
-  for size in [250, 150, 90] {
-    session.add(0, :delete(size * scale, session.now().text.size))
-  }
+  for size in [250, 150, 90] { session.add(:delete(size * scale, session.now.text.size)) }
 
-  session.add(0, :select(1, 2))
+  session.add(:select(1, 2))
   position = each(1..=3)
   limit = session.states[position].text.size
   var packer = Packer()
@@ -208,15 +206,15 @@ test "a seek can reach a document that has shrunk a little at each checkpoint" {
 test "a checkpoint can refer to text from far into a long history" {
   var rng = random.new(1), session = Session()
   text = Text.from_chars(List.filled_by(100_000, _ => Char(u8(97 + rng.below(26)))))
-  session.add(1, :insert(0, text))
-  session.add(2, :delete(60_000, 100_000))
-  session.add(3, :insert(10, text[90_000..95_000]))
-  session.add(4, :select(1, 2))
+  session.add_at(1, :insert(0, text))
+  session.add_at(2, :delete(60_000, 100_000))
+  session.add_at(3, :insert(10, text[90_000..95_000]))
+  session.add_at(4, :select(1, 2))
   recording = session.packed([1, 3])
-  session.expect_replay(recording)
+  expect_replay(session, recording)
   var player = Player(recording, max_size)
   player.seek(3)
-  session.expect_at(player, 3)
+  expect_at(session, player, 3)
 }
 
 test "an editor that replaces the whole text at each key gets checkpoints often enough" {

@@ -1,19 +1,10 @@
 // Each test measures what something adds to a recording. All times are 0, so that they cost
 // nothing.
 import random
-import replaypack { Action, Event, File, Packer, Selection }
+import replaypack { Action, Event, File, Packer }
+import ./checks { cost_of, expect_replay }
 import ./samples { gibberish, program, python }
-import ./sessions { Session }
-
-// Checks the session's replay too, since a small recording that's wrong is no use.
-fn cost(take start: Session, go_on: fn(edit Session)) -> Int {
-  var session = take start
-  size_before = session.packed().size
-  go_on(edit session)
-  recording = session.packed()
-  session.expect_replay(recording)
-  recording.size - size_before
-}
+import ./session { Session }
 
 fn words(seed: Int) -> List<Text> {
   List.filled_by(20, number => gibberish(12, 100 * seed + number))
@@ -21,8 +12,8 @@ fn words(seed: Int) -> List<Text> {
 
 test "words that the document has cost less than half as much to type" {
   start = Session(words(1).join("\n"))
-  known = cost(start, (edit session) => session.type_keys(words(1).reversed().join(" ")))
-  unknown = cost(start, (edit session) => session.type_keys(words(2).join(" ")))
+  known = cost_of(start, (edit it) => it.type_keys(words(1).reversed().join(" ")))
+  unknown = cost_of(start, (edit it) => it.type_keys(words(2).join(" ")))
   expect unknown > 140 and known < unknown / 2
 }
 
@@ -30,13 +21,8 @@ test "text that's erased and typed again costs under a bit a key" {
   text = gibberish(200, 1)
   var start = Session()
   start.type_keys(text)
-  if each(true, false) {
-    start.add(0, :delete(0, 200))
-  } else {
-    for at in reverse 0..200 { start.add(0, :delete(at, at + 1)) }
-  }
-
-  expect cost(start, (edit session) => session.type_keys(text)) < 20
+  start.erase(0, 200, each(:at_once, :backspaces))
+  expect cost_of(start, (edit it) => it.type_keys(text)) < 20
 }
 
 fn ragged_lines() -> List<Text> {
@@ -45,11 +31,11 @@ fn ragged_lines() -> List<Text> {
 
 test "an arrow key that's held down is nearly free, through long lines and short" {
   lines = ragged_lines()
-  added = cost(Session(lines.join("\n")), (edit session) => {
+  added = cost_of(Session(lines.join("\n")), (edit session) => {
     var start = 0
     for line in lines {
       at = start + min(line.size, 20)
-      session.add(0, :select(at, at))
+      session.add(:select(at, at))
       start += line.size + 1
     }
   })
@@ -59,10 +45,10 @@ test "an arrow key that's held down is nearly free, through long lines and short
 
 test "going back to a recent edit takes a few bits, however far away it is" {
   var rng = random.new(1), sites: List<Int> = [300, 1900, 2500, 4000]
-  added = cost(Session(ragged_lines().join("\n")), (edit session) => {
+  added = cost_of(Session(ragged_lines().join("\n")), (edit session) => {
     for _ in 0..200 {
       chosen = rng.below(4)
-      session.add(0, :insert(sites[chosen], "x"))
+      session.add(:insert(sites[chosen], "x"))
       for later in chosen..4 { sites[later] += 1 }
     }
   })
@@ -75,57 +61,53 @@ test "pasting a part of the document takes a few bytes, even where it was typed 
   var start = Session()
   for word in words(1) {
     start.type_keys("{word}?")
-    start.add(0, :delete(start.now().text.size - 1, start.now().text.size))
+    start.add(:delete(start.now.text.size - 1, start.now.text.size))
   }
 
-  start.add(0, :insert(100, "!"))
-  expect cost(start, (edit session) => session.add(0, :insert(101, start.now().text[20..220]))) <= 9
+  start.add(:insert(100, "!"))
+  expect cost_of(start, (edit it) => it.add(:insert(101, start.now.text[20..220]))) <= 9
 }
 
 test "pasting what was cut takes a few bytes, even after other cuts" {
   text = gibberish(3000, 1)
   var start = Session(text)
-  start.add(0, :delete(1000, 3000))
-  expect cost(start, (edit session) => session.add(0, :insert(1000, text[1000..]))) <= 6
-  start.add(0, :delete(0, 1000))
-  expect cost(start, (edit session) => session.add(0, :insert(0, text[1000..]))) <= 9
+  start.add(:delete(1000, 3000))
+  expect cost_of(start, (edit it) => it.add(:insert(1000, text[1000..]))) <= 6
+  start.add(:delete(0, 1000))
+  expect cost_of(start, (edit it) => it.add(:insert(0, text[1000..]))) <= 9
 }
 
 test "a paste that changes a little costs little" {
   text = gibberish(3000, 1)
   var start = Session(text)
-  start.add(0, :delete(0, 3000))
+  start.add(:delete(0, 3000))
   changed = "{text[..1000]} é {text[2000..]}\n{text[1000..2000]}"
-  expect cost(start, (edit session) => session.add(0, :insert(0, changed))) <= 35
+  expect cost_of(start, (edit it) => it.add(:insert(0, changed))) <= 35
 }
 
 test "a checkpoint costs about as much as what has changed since the last" {
   var session = Session(gibberish(3000, 1))
   for round in 0..10 {
-    session.add(0, :select(250 * round, 250 * round))
+    session.add(:select(250 * round, 250 * round))
     session.type_keys(gibberish(40, round + 2))
   }
 
   recording = session.packed(List.filled_by(10, round => 41 * round))
-  session.expect_replay(recording)
+  expect_replay(session, recording)
   expect recording.size - session.packed().size < 9 * 40
 }
 
-// A text that's been worked on all over, so that it was never typed or pasted in its present order.
 fn much_edited(seed: Int) -> Session {
-  var session = Session(gibberish(3000, seed)), rng = random.new(seed)
-  for round in 1..=100 {
-    session.add(0, :insert(rng.below(session.now().text.size), gibberish(5, seed + round)))
-  }
-
+  var session = Session(gibberish(3000, seed))
+  session.work_all_over(seed, spacing: 30, word_size: 5)
   session
 }
 
 test "a formatter that replaces the whole text, to add one space, costs a few bytes" {
-  added = cost(much_edited(1), (edit session) => {
-    text = copy session.now().text
-    session.add(0, :delete(0, text.size))
-    session.add(0, :insert(0, "{text[..1000]} {text[1000..]}"))
+  added = cost_of(much_edited(1), (edit session) => {
+    text = copy session.now.text
+    session.add(:delete(0, text.size))
+    session.add(:insert(0, "{text[..1000]} {text[1000..]}"))
   })
 
   expect added <= 20
@@ -141,9 +123,9 @@ test "a new version of a text costs only what has changed, however it's reported
   is_pasted_first: Bool,
   is_echoed: Bool,
 ) {
-  start = much_edited(seed)
-  (from, to) = (Int(margins.0), start.now().text.size - Int(margins.1))
-  var text = copy start.now().text[from..to]
+  var start = much_edited(seed)
+  (from, to) = (Int(margins.0), start.now.text.size - Int(margins.1))
+  var text = copy start.now.text[from..to]
   for stretch, (offset, removed, added) in reverse changes {
     at = 400 * stretch + 60 + Int(offset)
     text.replace_range(at, at + Int(removed % 8), gibberish(added % 8, seed + 1000 + stretch))
@@ -155,15 +137,8 @@ test "a new version of a text costs only what has changed, however it's reported
     [:delete(from, to), :insert(from, text)]
   }
 
-  added = cost(start, (edit session) => {
-    for action in actions {
-      session.add(0, action)
-      Selection { anchor, head } = session.now().selection
-      if is_echoed { session.add(0, :select(anchor, head)) }
-    }
-  })
-
-  expect added <= 30 + 20 * changes.size
+  start.is_echoing = is_echoed
+  expect cost_of(start, (edit it) => it.add_all(actions)) <= 30 + 20 * changes.size
 }
 
 test "a large file that was pasted in isn't stored again each time that it's reformatted" {
@@ -207,12 +182,6 @@ test "wherever the packer puts its checkpoints, text that stays isn't stored twi
   expect size_with(interval % 2000, rewrites) < size_with(1 << 30, rewrites) * 5 / 4
 }
 
-fn cost_of(start: Session, actions: [Action]) -> Int {
-  cost(start, (edit session) => {
-    for action in actions { session.add(0, action) }
-  })
-}
-
 test "moving code to another file, copying a file, or bringing one back takes a few bytes" {
   text = program(8000)
   start = Session.of_files([File { name: "main.py", text }, File { name: "util.py" }])
@@ -222,20 +191,23 @@ test "moving code to another file, copying a file, or bringing one back takes a 
     [:remove("main.py"), :create("main.py", text)],
   )
 
-  expect text.size == 8000 and cost_of(start, actions) <= 30
+  expect text.size == 8000 and cost_of(start, (edit it) => it.add_all(actions)) <= 30
 }
 
 test "opening one of two files takes under two bits, however long the name is" {
   names = [gibberish(200, 1), gibberish(200, 2)]
   start =
     Session.of_files([File { name: names[0], text: python(10_000, 1) }, File { name: names[1] }])
-  expect cost_of(start, List.filled_by(1000, i => Action.open(names[1 - i % 2]))) < 250
+  expect cost_of(
+    start,
+    (edit it) => it.add_all(List.filled_by(1000, i => Action.open(names[1 - i % 2]))),
+  ) < 250
 }
 
 test "a copy of text that was much edited is as cheap in another file, even if it's changed" {
   var start = much_edited(1)
-  text = copy start.now().text
-  start.add(0, :create("other", ""))
+  text = copy start.now.text
+  start.add(:create("other", ""))
   pasted = each(text, "{text[500..2500]}", "{text[..1000]} {text[1000..]}", "{text[700..730]}")
   actions: List<Action> = each(
     [:open("other"), :insert(0, pasted)],
@@ -245,24 +217,22 @@ test "a copy of text that was much edited is as cheap in another file, even if i
     [:open("other"), :remove("main"), :insert(0, pasted)],
   )
 
-  expect cost_of(start, actions) <= 30
+  expect cost_of(start, (edit it) => it.add_all(actions)) <= 30
 }
 
 test "a copy is found in a file that was left long ago, past a much larger one" {
   var start = much_edited(1)
-  text = copy start.now().text
-  for action in [
-    Action.remove("main"),
+  text = copy start.now.text
+  start.add_all([
+    :remove("main"),
     :create("large", "x".repeat(500_000)),
     :create("source", text),
     :create("target", ""),
     :open("large"),
     :open("target"),
-  ] {
-    start.add(0, action)
-  }
+  ])
 
-  expect cost_of(start, [:insert(0, text[1000..1200])]) <= 10
+  expect cost_of(start, (edit it) => it.add_all([:insert(0, text[1000..1200])])) <= 10
 }
 
 test "a checkpoint costs nothing for the names and the files that haven't changed" {
@@ -270,9 +240,9 @@ test "a checkpoint costs nothing for the names and the files that haven't change
   files = List.filled_by(300, i => File { name: gibberish(60, i), text: gibberish(size, -i - 1) })
   var session = Session.of_files(files)
   for round in 0..10 {
-    session.add(0, :open(files[29 * round].name))
-    session.add(0, :insert(0, "hello"))
-    session.add(0, :delete(0, 5))
+    session.add(:open(files[29 * round].name))
+    session.add(:insert(0, "hello"))
+    session.add(:delete(0, 5))
   }
 
   expect session.packed(List.filled_by(30, at => at)).size - session.packed().size < 29 * 30
@@ -302,11 +272,11 @@ test "no checkpoint of the packer's own falls between a file's removal and its r
 test "going back to a recent edit is as cheap after working in other files" {
   files = List.filled_by(4, i => File { name: "{i}", text: gibberish(4000, i) })
   var rng = random.new(1), sites = List.filled_by(4, i => [300 + 400 * i, 3900 - 400 * i])
-  added = cost(Session.of_files(files), (edit session) => {
+  added = cost_of(Session.of_files(files), (edit session) => {
     for round in 0..200 {
       (file, chosen) = (round % 4, rng.below(2))
-      session.add(0, :open("{file}"))
-      session.add(0, :insert(sites[file][chosen], "x"))
+      session.add(:open("{file}"))
+      session.add(:insert(sites[file][chosen], "x"))
       for later in chosen..2 { sites[file][later] += 1 }
     }
   })

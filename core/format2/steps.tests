@@ -1,4 +1,5 @@
-import ../../tests/sessions { Delay, Gesture, Session, session_of }
+import ../../tests/gestures { Delay, Gesture, session_of }
+import ../../tests/session { Session }
 import ../event { File }
 import ./pauses { PauseReader }
 
@@ -50,10 +51,10 @@ test "any steps read back" (start: Text, gestures: List<(Delay, Gesture)>) {
 
 test "keys and backspaces read back, wherever a block ends among them" {
   var session = Session("ab")
-  session.add(0, :select(0, 2))
+  session.add(:select(0, 2))
   session.type_keys("x".repeat(each(0, 2, 247, 252, 255, 256)) + "Wr0ng")
-  for _ in 0..min(each(1, 5, 7, 300), session.now().text.size) {
-    session.add(0, :delete(session.now().text.size - 1, session.now().text.size))
+  for _ in 0..min(each(1, 5, 7, 300), session.now.text.size) {
+    session.add(:delete(session.now.text.size - 1, session.now.text.size))
   }
 
   session.type_keys("right\n")

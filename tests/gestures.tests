@@ -1,81 +1,7 @@
-// Makes sessions for the tests, along with what a plain project says that each event leads to.
-import replaypack { Action, Event, File, Packer, Player }
+// Makes sessions from generated values.
+import replaypack { Action, File }
 import ./model { State }
-import ./plain { PlainPacker }
-
-pub const max_size = 1 << 20
-
-// states[n] is the state after n events. It has `files` if it started with a list of them.
-pub data Session { events: List<Event> = [], states: List<State>, files: List<File>? = none }
-
-pub fn Session.new(start: Str = "") -> Session { Session { states: [State { text: start }] } }
-
-pub fn Session.of_files(files: [File]) -> Session {
-  Session { states: [State.of_files(files)], files }
-}
-
-pub fn Session.now(self) -> read State { @states[@states.size - 1] }
-
-pub fn Session.add(edit self, time: Int, action: Action) {
-  var state = copy @now()
-  state.apply(action)
-  @events.push(Event { time, action })
-  @states.push(state)
-}
-
-// Types a text at the cursor, with an event for each character.
-pub fn Session.type_keys(edit self, text: Str) {
-  for key in text.chars { @add(0, :insert(@now().selection.head, "{key}")) }
-}
-
-pub fn Session.new_packer(self) -> Packer {
-  if @files is some(files) { Packer.of_files(files) } else { Packer(@states[0].text) }
-}
-
-pub fn Session.packed(self, checkpoints: [Int] = []) -> List<u8> {
-  var packer = @new_packer()
-  for position, event in @events {
-    if checkpoints.has(position) { packer.checkpoint() }
-    packer.add(event)
-  }
-
-  expect packer.document() == @now().text
-  expect packer.names() == @now().names() and packer.open_file() == @now().open
-  for name in packer.names() { expect packer.text_of(name) == @now().text_of(name) }
-  packer.bytes()
-}
-
-// Old recordings have to keep every rule too, so many tests try each of these. Formats 2 to 4 are
-// parts of format 5, and are read by the same code.
-pub const versions: [u8; 2] = [1, 5]
-
-pub fn Session.packed_as(self, version: u8, checkpoints: [Int] = []) -> List<u8> {
-  if version == 5 { return @packed(checkpoints) }
-  var packer = PlainPacker(@states[0].text)
-  for position, event in @events {
-    if checkpoints.has(position) { packer.checkpoint() }
-    packer.add(event)
-  }
-
-  packer.bytes()
-}
-
-pub fn Session.expect_at(self, player: Player, position: Int) {
-  expect player.position == position
-  expect State.shown_by(player) == @states[position]
-}
-
-pub fn Session.expect_replay(self, recording: [u8]) {
-  var player = Player(recording, max_size)
-  expect player.event_count() == @events.size
-  for position, event in @events {
-    @expect_at(player, position)
-    expect player.next() == event
-  }
-
-  expect player.next() is none
-  @expect_at(player, @events.size)
-}
+import ./session { Session }
 
 pub type Place = cursor | anchor | near(i8) | anywhere(u16) | end
 pub type Snippet = letter | accent | emoji | newline | word | block | other(Text)
@@ -100,7 +26,7 @@ pub fn session_of(start: Str, gestures: [(Delay, Gesture)]) -> Session {
       :reset(to) => to
     }
 
-    session.add(time, action_of(session.now(), gesture))
+    session.add_at(time, action_of(session.now, gesture))
   }
 
   session
@@ -124,31 +50,31 @@ pub fn project_session_of(file_count: u8, attempts: [Attempt]) -> Session {
     File { name: name_of(Name.all[i]), text: "{i}{text_of(:block).repeat(i)}" }
   }))
 
-  session.attempt(attempts)
+  add_attempts(edit session, attempts)
   session
 }
 
 // Those that the rules refuse are left out.
-pub fn Session.attempt(edit self, attempts: [Attempt], start_time: Int = 0) {
+pub fn add_attempts(edit session: Session, attempts: [Attempt], start_time: Int = 0) {
   for number, attempt in attempts {
-    action = @action_for(attempt)
-    if @now().accepts(action) { @add(start_time +% number, action) }
+    action = action_for(session, attempt)
+    if session.now.accepts(action) { session.add_at(start_time +% number, action) }
   }
 }
 
-pub fn Session.action_for(self, attempt: Attempt) -> Action {
+pub fn action_for(session: Session, attempt: Attempt) -> Action {
   match attempt {
-    :gesture(gesture) => action_of(@now(), gesture)
-    :paste(place, passage) => :insert(position_of(@now(), place), @quote(passage))
-    :create(name, passage) => :create(name_of(name), @quote(passage))
+    :gesture(gesture) => action_of(session.now, gesture)
+    :paste(place, passage) => :insert(position_of(session.now, place), quote(session, passage))
+    :create(name, passage) => :create(name_of(name), quote(session, passage))
     :open(name) => :open(name_of(name))
     :rename(from, to) => :rename(name_of(from), name_of(to))
     :remove(name) => :remove(name_of(name))
   }
 }
 
-fn Session.quote(self, passage: Passage) -> Text {
-  state = @states[max(@states.size - 1 - passage.age % 4, 0)]
+fn quote(session: Session, passage: Passage) -> Text {
+  state = session.states[max(session.states.size - 1 - passage.age % 4, 0)]
   text = state.text_of(name_of(passage.name)) else return ""
   text[text.first_bytes(passage.from % 32).size..].first_bytes(500 - passage.size % 500)
 }
