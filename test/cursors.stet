@@ -2,6 +2,7 @@
 // verify. A server checks a submission by verifying it, so a slower join would stall the server.
 import random
 import replaypack { Action, Event, File, Packer }
+import ../tests/samples { files_in }
 
 const max_size = 1_000_000
 
@@ -25,29 +26,29 @@ fn main() -> u8 {
   if slow_count == 0 { 0 } else { 1 }
 }
 
-data Session { files: List<File>, actions: List<Action> = [] }
+data Workload { files: List<File>, actions: List<Action> = [] }
 
 // The second file keeps the packer's checkpoints far apart.
-fn session_from(text: Str) -> Session {
-  Session { files: [File { name: "a", text }, File { name: "b", text: "x".repeat(900_000) }] }
+fn workload_from(text: Str) -> Workload {
+  Workload { files: [File { name: "a", text }, File { name: "b", text: "x".repeat(900_000) }] }
 }
 
-fn rounds_of_typing(rounds: Int) -> Session {
-  var session = session_from("\n")
+fn rounds_of_typing(rounds: Int) -> Workload {
+  var workload = workload_from("\n")
   for _ in 0..rounds {
     for k in 0..40_000 {
-      session.actions.append([:insert(k, "a"), :insert(2 * k + 2, "a")])
+      workload.actions.append([:insert(k, "a"), :insert(2 * k + 2, "a")])
     }
 
-    session.actions.push(:delete(1, 80_001))
+    workload.actions.push(:delete(1, 80_001))
   }
 
-  session
+  workload
 }
 
 // There's a cursor on each line. Most keys are letters, and a few are backspaces.
-fn drawn_typing(count: Size, order: Order) -> Session {
-  var session = session_from("\n".repeat(count)), rng = random.new(count), width = 0
+fn drawn_typing(count: Size, order: Order) -> Workload {
+  var workload = workload_from("\n".repeat(count)), rng = random.new(count), width = 0
   var lines = List.filled_by(count, line => line)
   if order is :upward { lines.reverse() }
   for _ in 0..60_000 / count {
@@ -56,20 +57,20 @@ fn drawn_typing(count: Size, order: Order) -> Session {
     key = "{Char(u8(97 + rng.below(26)))}"
     for done, line in lines {
       at = line * (width + 1) + width + step * lines[..done].count(other => other < line)
-      session.actions.push(if step > 0 { :insert(at, key) } else { :delete(at - 1, at) })
+      workload.actions.push(if step > 0 { :insert(at, key) } else { :delete(at - 1, at) })
     }
 
     width += step
   }
 
-  session
+  workload
 }
 
 // Each time is the best of up to five, since the machine may be busy.
-fn keeps_up(name: Str, session: Session) -> Bool {
+fn keeps_up(name: Str, workload: Workload) -> Bool {
   var best = [1h, 1h, 1h]
   for _ in 0..5 {
-    for job, time in times_of(session) { best[job] = min(best[job], time) }
+    for job, time in times_of(workload) { best[job] = min(best[job], time) }
     if max(best[1], best[2]) <= best[0] * 6 { return true }
   }
 
@@ -78,10 +79,10 @@ fn keeps_up(name: Str, session: Session) -> Bool {
 }
 
 // How long it takes to verify, to pack and to join.
-fn times_of(session: Session) -> [Duration; 3] {
+fn times_of(workload: Workload) -> [Duration; 3] {
   packing = Clock.monotonic()
-  var packer = Packer.of_files(session.files)
-  for action in session.actions { packer.add(Event { time: 0, action }) }
+  var packer = Packer.of_files(workload.files)
+  for action in workload.actions { packer.add(Event { time: 0, action }) }
 
   // A checkpoint has to sum up all the typing since the one before.
   packer.checkpoint()
@@ -92,9 +93,7 @@ fn times_of(session: Session) -> [Duration; 3] {
   replaypack.verify(earlier, max_size)
   verified = Clock.monotonic()
 
-  files =
-    packer.names().map(name => File { name, text: packer.text_of(name) else panic("it's listed") })
-  later = Packer.of_files(files).bytes()
+  later = Packer.of_files(files_in(packer)).bytes()
   joining = Clock.monotonic()
   _ = replaypack.join(earlier, later, max_size)
   [verified - verifying, verifying - packing, Clock.monotonic() - joining]

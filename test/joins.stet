@@ -2,7 +2,7 @@
 import random
 import replaypack { Action, Event, File, Packer, Player }
 import ../bench/student
-import ../tests/samples { gradebook, numbers, python }
+import ../tests/samples { files_in, gradebook, numbers, python }
 
 const max_size = 1 << 25
 const day_length = 24 * 60 * 60 * 1000
@@ -60,7 +60,7 @@ fn compare(assignment: Assignment) {
     List.filled_by(file_count, i => File { name: "{i}.py", text: numbers(edit rng, file_size) })
   var whole = Packer.of_files(files), joined = whole.bytes(), apart = 0, joining = 0s
   for day in 0..day_count {
-    var today = Packer.of_files(files_of(whole))
+    var today = Packer.of_files(files_in(whole))
     for event in work_on(whole, files[rng.below(file_count)].name, day, events_a_day) {
       today.add(event)
       whole.add(event)
@@ -79,11 +79,6 @@ fn compare(assignment: Assignment) {
 
   // Each join has a checkpoint, which one session needn't.
   if joined.size > single.size * 21 / 20 + 100 * day_count { panic("the join is too large") }
-}
-
-// The editor lists them by name, whichever was open the day before.
-fn files_of(packer: Packer) -> List<File> {
-  packer.names().map(name => File { name, text: packer.text_of(name) else panic("it's listed") })
 }
 
 fn work_on(packer: Packer, name: Str, day: Int, event_count: Size) -> List<Event> {

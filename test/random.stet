@@ -8,53 +8,48 @@ import random
 import replaypack { Action, Event, Packer, Player }
 import ../tests/model { State }
 import ../tests/samples { gradebook }
+import ../tests/session { Session }
 
 const max_size = 1 << 22
 
 // A checksum of the names, the texts, the selections and which file is open.
 type Digest = u32
 
-type Editor {
-  rng: random.Rng,
-  state: State,
-  time: Int = 0,
-  tick: Int,
-  events: List<Event> = [],
-  digests: List<Digest>,
-}
+// Makes up a session's events.
+type Typist { rng: random.Rng, session: Session, tick: Int }
 
 fn main() {
   for seed in 0..(Env.args().first()?.to_int() else 17) {
     for file_chance in [0.0, 0.3] {
       var rng = random.new(seed)
       start = gradebook.repeat(40).first_bytes(rng.below(1 << (seed % 17)))
-      editor = session(start, seed, file_chance)
-      recording = pack(start, editor, edit rng)
-      scrub(recording, editor.events, editor.digests, edit rng)
-      check_join(joined_from_parts(start, editor.events, edit rng), editor)
+      events = random_session(start, seed, file_chance).events
+      digests = digests_of(start, events)
+      recording = pack(start, events, digests, edit rng)
+      scrub(recording, events, digests, edit rng)
+      check_join(joined_from_parts(start, events, edit rng), events, digests)
       for _ in 0..30 { try_forgery(recording, edit rng) }
     }
   }
 }
 
-fn session(start: Str, seed: Int, file_chance: F64) -> Editor {
-  state = State { text: start }
-  digests: List<Digest> = [digest_of(state)]
-  var editor = Editor { rng: random.new(seed), state, tick: [1, 16, 1000][seed % 3], digests }
-  for _ in 0..editor.rng.below(600) {
-    if editor.rng.chance(file_chance) or editor.state.open is none {
-      editor.manage_files()
+fn random_session(start: Str, seed: Int, file_chance: F64) -> Session {
+  session = Session(start, is_long: true)
+  var typist = Typist { rng: random.new(seed), session, tick: [1, 16, 1000][seed % 3] }
+  for _ in 0..typist.rng.below(600) {
+    if typist.rng.chance(file_chance) or typist.session.now.open is none {
+      typist.manage_files()
     } else {
-      editor.gesture()
+      typist.gesture()
     }
   }
 
-  editor
+  typist.session
 }
 
-fn Editor.manage_files(edit self) {
+fn Typist.manage_files(edit self) {
   (name, other) = (@name(), @name())
-  text = copy (@state.text_of(other) else "")
+  text = copy (@session.now.text_of(other) else "")
   part = copy text.last_bytes(@distance()).first_bytes(@distance())
   actions: List<Action> = match @rng.below(10) {
     0 | 1 => [:open(name)]
@@ -69,17 +64,17 @@ fn Editor.manage_files(edit self) {
   }
 
   for action in actions {
-    if @state.accepts(action) { @add(action) }
+    if @session.now.accepts(action) { @add(action) }
   }
 }
 
-fn Editor.name(edit self) -> Text {
+fn Typist.name(edit self) -> Text {
   number = @rng.below(7)
   if number == 0 { "main" } else { "{"größe/".repeat(5 * number - 5)}{number}.py" }
 }
 
-fn Editor.gesture(edit self) {
-  head = @state.selection.head
+fn Typist.gesture(edit self) {
+  head = @session.now.selection.head
   (from, to) = (@boundary(head - @distance()), @boundary(head + @distance()))
   match @rng.below(22) {
     0..=4 =>
@@ -87,28 +82,30 @@ fn Editor.gesture(edit self) {
     5 => @type_keys("größe 合計 🐍".first_bytes(@rng.below(20)))
     6..=9 => {
       for _ in 0..(if @rng.chance(0.02) { 300 } else { @rng.below(9) }) {
-        @add(:delete(@boundary(@state.selection.head - 1), @state.selection.head))
+        @add(:delete(@boundary(@session.now.selection.head - 1), @session.now.selection.head))
       }
     }
     10 => @add(:insert(head, "{["\n", "\r\n", "é"][@rng.below(3)]}{" ".repeat(@rng.below(30))}"))
     11 => @add(:select(from, from))
     12 => @add(:select(to, to))
-    13 => @add(:select(@state.selection.anchor, [from, head, to][@rng.below(3)]))
+    13 => @add(:select(@session.now.selection.anchor, [from, head, to][@rng.below(3)]))
     14 => @add(:select(to, from))
     15 => @add(:delete([from, head][@rng.below(2)], to))
-    16 => @add(:delete(min(@state.selection.anchor, head), max(@state.selection.anchor, head)))
-    17 => @add(:insert(to, @state.text[from..to]))
+    16 => @add(
+      :delete(min(@session.now.selection.anchor, head), max(@session.now.selection.anchor, head))
+    )
+    17 => @add(:insert(to, @session.now.text[from..to]))
     18 => {
-      cut = copy @state.text[from..to]
+      cut = copy @session.now.text[from..to]
       @add(:delete(from, to))
       @add(:insert(from, if @rng.chance(0.5) { cut } else { "{cut}#{cut}" }))
     }
     19 => @retype(from, @boundary(min(to, from + 200)))
     20 => {
-      text = copy @state.text
+      text = copy @session.now.text
       @add(:delete(0, text.size))
       @type_keys("🐍".repeat(@rng.below(10)))
-      @add(:delete(0, @state.text.size))
+      @add(:delete(0, @session.now.text.size))
       @add(:insert(0, text))
     }
     else => @add(:insert(from, @rng.bytes(@distance()).utf8_lossy()))
@@ -116,8 +113,8 @@ fn Editor.gesture(edit self) {
 }
 
 // Erases a range in deletions of any size, and types it again with a few slips.
-fn Editor.retype(edit self, from: Int, to: Int) {
-  text = copy @state.text[from..to]
+fn Typist.retype(edit self, from: Int, to: Int) {
+  text = copy @session.now.text[from..to]
   var end = to
   while end > from {
     start = max(@boundary(end - 1 - @distance() % 50), from)
@@ -126,7 +123,7 @@ fn Editor.retype(edit self, from: Int, to: Int) {
   }
 
   for key in text.chars {
-    head = @state.selection.head
+    head = @session.now.selection.head
     if @rng.chance(0.02) {
       @add(:insert(head, "?"))
       @add(:delete(head, head + 1))
@@ -136,19 +133,29 @@ fn Editor.retype(edit self, from: Int, to: Int) {
   }
 }
 
-fn Editor.distance(edit self) -> Int { @rng.below(1 << @rng.below(14)) }
+fn Typist.distance(edit self) -> Int { @rng.below(1 << @rng.below(14)) }
 
-fn Editor.boundary(self, rough: Int) -> Int { @state.text.first_bytes(max(rough, 0)).size }
+fn Typist.boundary(self, rough: Int) -> Int { @session.now.text.first_bytes(max(rough, 0)).size }
 
-fn Editor.type_keys(edit self, text: Str) {
-  for key in text.chars { @add(:insert(@state.selection.head, "{key}")) }
+fn Typist.type_keys(edit self, text: Str) {
+  for key in text.chars { @add(:insert(@session.now.selection.head, "{key}")) }
 }
 
-fn Editor.add(edit self, take action: Action) {
-  @time += @tick * (if @rng.chance(0.01) { @rng.below(200_000) - 20_000 } else { @rng.below(300) })
-  @state.apply(action)
-  @events.push(Event { time: @time, action })
-  @digests.push(digest_of(@state))
+fn Typist.add(edit self, take action: Action) {
+  pause = if @rng.chance(0.01) { @rng.below(200_000) - 20_000 } else { @rng.below(300) }
+  @session.time += @tick * pause
+  @session.add(action)
+}
+
+// There's one for each position, since the states themselves would be too much to keep.
+fn digests_of(start: Str, events: [Event]) -> List<Digest> {
+  var state = State { text: start }, digests: List<Digest> = [digest_of(state)]
+  for event in events {
+    state.apply(event.action)
+    digests.push(digest_of(state))
+  }
+
+  digests
 }
 
 fn digest_of(state: State) -> Digest {
@@ -163,16 +170,16 @@ fn digest_of(state: State) -> Digest {
 fn digest_shown(player: Player) -> Digest { digest_of(State.shown_by(player)) }
 
 // Checks some autosaves on the way.
-fn pack(start: Str, editor: Editor, edit rng: random.Rng) -> List<u8> {
+fn pack(start: Str, events: [Event], digests: [Digest], edit rng: random.Rng) -> List<u8> {
   var packer = Packer(start, rng.below(20_000))
   checkpoint_chance = [0.0, 0.001, 0.05][rng.below(3)]
-  for position, event in editor.events {
+  for position, event in events {
     packer.add(event)
     if rng.chance(checkpoint_chance) { packer.checkpoint() }
     if rng.chance(0.002) {
       var player = Player(packer.bytes(), max_size)
       player.seek(position)
-      if player.next() != event or digest_shown(player) != editor.digests[position + 1] {
+      if player.next() != event or digest_shown(player) != digests[position + 1] {
         panic("an autosave changed event {position}")
       }
     }
@@ -198,15 +205,15 @@ fn joined_from_parts(start: Str, events: [Event], edit rng: random.Rng) -> List<
 }
 
 // Going backward, each seek has to trust its checkpoint.
-fn check_join(recording: [u8], editor: Editor) {
+fn check_join(recording: [u8], events: [Event], digests: [Digest]) {
   var player = Player(recording, max_size)
-  for position in reverse player.checkpoints() + [editor.events.size] {
+  for position in reverse player.checkpoints() + [events.size] {
     player.seek(position)
-    if digest_shown(player) != editor.digests[position] { panic("a join differs at {position}") }
+    if digest_shown(player) != digests[position] { panic("a join differs at {position}") }
   }
 
   player.seek(0)
-  for position, event in editor.events {
+  for position, event in events {
     if player.next() != event { panic("a join changed event {position}") }
   }
 

@@ -51,3 +51,15 @@ pub fn cost_of(start: Session, go_on: fn(edit Session)) -> Int {
   expect_replay(session, recording)
   recording.size - start.size()
 }
+
+// Checks a recording's replay, and returns a player that has either just been opened, or played
+// every event.
+pub fn player_of(session: Session, recording: [u8]) -> Player {
+  expect_replay(session, recording)
+  var player = Player(recording, max_size)
+  if each(false, true) {
+    while player.next() is not none {}
+  }
+
+  player
+}

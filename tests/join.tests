@@ -1,8 +1,8 @@
 import random
 import replaypack { Action, Event, File, Packer, Player, Selection, join }
-import ./checks { expect_at, expect_replay, max_size, packed_as, versions }
+import ./checks { expect_at, expect_replay, max_size, packed_as, player_of, versions }
 import ./gestures { Attempt, Delay, Gesture, add_attempts, project_session_of, session_of }
-import ./samples { program, python }
+import ./samples { files_of, program, python }
 import ./session { Session }
 
 fn played(take start: Session, events: [(Int, Action)]) -> Session {
@@ -11,9 +11,7 @@ fn played(take start: Session, events: [(Int, Action)]) -> Session {
   session
 }
 
-fn project(pairs: [(Str, Str)]) -> Session {
-  Session.of_files(pairs.map(((name, text)) => File { name, text }))
-}
+fn project(pairs: [(Str, Str)]) -> Session { Session.of_files(files_of(pairs)) }
 
 fn monday() -> Session {
   played(Session("ab"), [(10, :insert(2, "c")), (20, :select(0, 2))])
@@ -23,17 +21,10 @@ fn tuesday(first_time: Int = 1000) -> Session {
   played(Session("abc"), [(first_time, :insert(3, "d")), (first_time + 10, :delete(0, 1))])
 }
 
-// Joins two sessions, and checks the result against one session that has the events of both. The
-// player has either just been opened, or played every event.
+// Joins two sessions, and checks the result against one session that has the events of both.
 fn joined(earlier: Session, later: Session) -> Player {
-  recording = join(earlier.packed(), later.packed(), max_size)
-  expect_replay(played(earlier, later.events.map(event => (event.time, event.action))), recording)
-  var player = Player(recording, max_size)
-  if each(false, true) {
-    while player.next() is not none {}
-  }
-
-  player
+  whole = played(earlier, later.events.map(event => (event.time, event.action)))
+  player_of(whole, join(earlier.packed(), later.packed(), max_size))
 }
 
 test "a joined recording plays the earlier one's events and then the later one's" {
@@ -90,7 +81,7 @@ test "two recordings with no events make one with none" {
 
 fn typing(start: Str, keys: Str, checkpoints: [Int]) -> List<u8> {
   var session = Session(start)
-  for key in keys.chars { session.add(:insert(session.now.text.size, "{key}")) }
+  session.type_at(start.size, keys)
   session.packed(checkpoints)
 }
 

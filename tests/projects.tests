@@ -1,7 +1,7 @@
 import replaypack { Action, Event, File, Packer, Player, Selection }
-import ./checks { max_size }
-
-fn files_of(pairs: [(Str, Str)]) -> List<File> { pairs.map(((name, text)) => File { name, text }) }
+import ./checks { max_size, player_of }
+import ./samples { files_of }
+import ./session { Session }
 
 // Each has a name of 255 bytes.
 fn many_files(count: Size) -> List<File> {
@@ -51,36 +51,25 @@ test "a starting list is refused for a bad name, a name that's taken, or too man
   expect Player(Packer.of_files(many_files(1000)).bytes(), 0).names().size == 1000
 }
 
-fn actions_in(recording: [u8], limit: Size = max_size) -> List<Action> {
-  var player = Player(recording, limit), actions = List<Action>()
-  while player.next() is some(event) { actions.push(event.action) }
-  actions
+fn events_in(recording: [u8], limit: Size) -> List<Event> {
+  var player = Player(recording, limit), events = List<Event>()
+  while player.next() is some(event) { events.push(event) }
+  events
 }
 
-// Its events are 10 apart.
-type Student { packer: Packer, asks_for_checkpoints: Bool, actions: List<Action> = [] }
-
-fn Student.new(files: [File]) -> Student {
-  Student { packer: Packer.of_files(files), asks_for_checkpoints: each(false, true) }
+// The test is run both with a checkpoint before every event, and with none.
+fn project(files: [File], is_long: Bool = false) -> Session {
+  var session = Session.of_files(files, is_long)
+  session.asks_for_checkpoints = each(false, true)
+  session
 }
 
-fn Student.act(edit self, actions: [Action]) {
+// The events are 10 apart.
+fn Session.act(edit self, actions: [Action]) {
   for action in actions {
-    if @asks_for_checkpoints { @packer.checkpoint() }
-    @packer.add(Event { time: 10 * (@actions.size + 1), action })
-    @actions.push(action)
+    @time = 10 * (@events.size + 1)
+    @add(action)
   }
-}
-
-// It has either just been opened, or played every event.
-fn Student.player(self) -> Player {
-  var player = Player(@packer.bytes(), max_size)
-  expect player.event_count() == @actions.size
-  if each(false, true) {
-    for i, action in @actions { expect player.next() == Event { time: 10 * (i + 1), action } }
-  }
-
-  player
 }
 
 fn expect_file(player: Player, name: Str, text: Str, anchor: Int, head: Int) {
@@ -91,9 +80,9 @@ fn expect_file(player: Player, name: Str, text: Str, anchor: Int, head: Int) {
 }
 
 test "each file keeps its own selection" {
-  var student = Student(files_of([("main.py", "import util\n"), ("util.py", "x = 1\n")]))
-  student.act([:select(7, 11), :open("util.py"), :insert(5, "0"), :open("main.py")])
-  var player = student.player()
+  var session = project(files_of([("main.py", "import util\n"), ("util.py", "x = 1\n")]))
+  session.act([:select(7, 11), :open("util.py"), :insert(5, "0"), :open("main.py")])
+  var player = player_of(session, session.recording())
   expect player.end_time() == 40
   if each(false, true) {
     player.seek(4)
@@ -109,13 +98,13 @@ test "each file keeps its own selection" {
 }
 
 test "positions count from the start of the open file, and end with it" {
-  var student = Student(files_of([("a", "ab"), ("b", "cdef")]))
+  var session = project(files_of([("a", "ab"), ("b", "cdef")]))
   for action in [Action.insert(3, "X"), :delete(1, 4), :select(0, 3)] {
-    expect student.act([action]) fails :outside_document(_, 2)
+    expect session.act([action]) fails :outside_document(_, 2)
   }
 
-  student.act([:insert(2, "X"), :open("b"), :insert(0, "Y"), :delete(0, 5)])
-  var player = student.player()
+  session.act([:insert(2, "X"), :open("b"), :insert(0, "Y"), :delete(0, 5)])
+  var player = player_of(session, session.recording())
   player.seek(3)
   expect_file(player, "a", "abX", 3, 3)
   expect_file(player, "b", "Ycdef", 1, 1)
@@ -125,13 +114,13 @@ test "positions count from the start of the open file, and end with it" {
 }
 
 test "two files can swap names, and a name is free once its file is removed" {
-  var student = Student(files_of([("a", "one"), ("b", "two")]))
-  student.act([:select(1, 3), :rename("a", "tmp"), :rename("b", "a"), :rename("tmp", "b")])
-  expect student.act([:remove("b"), :insert(0, "x")]) fails :no_file_open
-  student.act([:create("b", "new")])
-  expect student.packer.open_file() is none and student.packer.text_of("a") == "two"
+  var session = project(files_of([("a", "one"), ("b", "two")]))
+  session.act([:select(1, 3), :rename("a", "tmp"), :rename("b", "a"), :rename("tmp", "b")])
+  expect session.act([:remove("b"), :insert(0, "x")]) fails :no_file_open
+  session.act([:create("b", "new")])
+  expect session.packer.open_file() is none and session.packer.text_of("a") == "two"
 
-  var player = student.player()
+  var player = player_of(session, session.recording())
   player.seek(4)
   expect player.open_file() == "b"
   expect_file(player, "b", "one", 1, 3)
@@ -149,46 +138,46 @@ test "two files can swap names, and a name is free once its file is removed" {
 }
 
 test "a refused file event leaves no trace, and names are listed in byte order" {
-  var student = Student(files_of([("a", ""), ("b", "")])), careful = copy student
+  var session = project(files_of([("a", ""), ("b", "")])), careful = copy session
   for action in [Action.create("a", ""), :rename("a", "b")] {
-    expect student.act([action]) fails :name_taken(_)
+    expect session.act([action]) fails :name_taken(_)
   }
 
   for name in ["c", ""] {
     for action in [Action.open(name), :rename(name, "d"), :rename(name, name), :remove(name)] {
-      expect student.act([action]) fails :no_such_file(_)
+      expect session.act([action]) fails :no_such_file(_)
     }
   }
 
   for action in [Action.create("", ""), :rename("a", "é".repeat(128))] {
-    expect student.act([action]) fails :bad_name(_)
+    expect session.act([action]) fails :bad_name(_)
   }
 
-  expect student.packer.bytes() == careful.packer.bytes()
-  student.act([:open("a"), :rename("a", "a")])
-  student.act(["é", "a/b", "B", "a.py"].map(name => Action.create(name, "")))
-  careful.act(student.actions)
-  expect student.packer.bytes() == careful.packer.bytes()
+  expect session.recording() == careful.recording()
+  session.act([:open("a"), :rename("a", "a")])
+  session.act(["é", "a/b", "B", "a.py"].map(name => Action.create(name, "")))
+  careful.act(session.events.map(event => event.action))
+  expect session.recording() == careful.recording()
 
-  var player = student.player()
+  var player = player_of(session, session.recording())
   player.seek(6)
   expect player.names() == ["B", "a", "a.py", "a/b", "b", "é"]
-  expect student.packer.names() == player.names()
+  expect session.packer.names() == player.names()
 }
 
 test "a project has at most 1,000 files, and their names don't count toward max_size" {
-  var student = Student([])
-  student.act(many_files(1000).map(file => Action.create(file.name, "")))
-  expect student.act([:create("one more", "")]) fails :too_many_files
-  student.act([:remove(500.zero_pad(255)), :create("one more", "")])
-  expect student.actions.size == 1002 and actions_in(student.packer.bytes(), 0) == student.actions
+  var session = project([], is_long: true)
+  session.act(many_files(1000).map(file => Action.create(file.name, "")))
+  expect session.act([:create("one more", "")]) fails :too_many_files
+  session.act([:remove(500.zero_pad(255)), :create("one more", "")])
+  expect session.events.size == 1002 and events_in(session.recording(), 0) == session.events
 }
 
 test "max_size covers all the texts together" {
-  var student = Student(files_of([("a", "x".repeat(600)), ("b", "y".repeat(400))]))
-  student.act([each(:create("c", "z"), :insert(0, "z"), :insert(0, "\n"), :insert(9, "z"))])
-  recording = student.packer.bytes()
-  expect actions_in(recording, 1001) == student.actions
+  var session = project(files_of([("a", "x".repeat(600)), ("b", "y".repeat(400))]))
+  session.act([each(:create("c", "z"), :insert(0, "z"), :insert(0, "\n"), :insert(9, "z"))])
+  recording = session.recording()
+  expect events_in(recording, 1001) == session.events
   var player = Player(recording, 1000)
   expect player.next() fails :too_large(1000)
   expect player.position == 0 and player.names() == ["a", "b"]
@@ -196,9 +185,10 @@ test "max_size covers all the texts together" {
 }
 
 test "a session that's started with one text has a file named main" {
-  var student = Student { packer: Packer("hi"), asks_for_checkpoints: each(false, true) }
-  student.act([:create("notes", ""), :rename("main", "hi.py")])
-  var player = student.player()
+  var session = Session("hi")
+  session.asks_for_checkpoints = each(false, true)
+  session.act([:create("notes", ""), :rename("main", "hi.py")])
+  var player = player_of(session, session.recording())
   player.seek(0)
   expect player.names() == ["main"] and player.open_file() == "main"
   player.seek(2)

@@ -1,5 +1,6 @@
-// Texts for tests and scripts to edit.
+// Texts and files for tests and scripts to edit.
 import random
+import replaypack { File, Packer }
 
 pub const gradebook: Str = embed "../bench/gradebook.py"
 
@@ -43,4 +44,14 @@ pub fn numbers(edit rng: random.Rng, size: Size) -> Text {
   }
 
   text[..size]
+}
+
+// Each pair is a name and a text.
+pub fn files_of(pairs: [(Str, Str)]) -> List<File> {
+  pairs.map(((name, text)) => File { name, text })
+}
+
+// What a packer has now, in the order of the names, whichever file is open.
+pub fn files_in(packer: Packer) -> List<File> {
+  packer.names().map(name => File { name, text: packer.text_of(name) else panic("it's listed") })
 }

@@ -198,10 +198,8 @@ test "opening one of two files takes under two bits, however long the name is" {
   names = [gibberish(200, 1), gibberish(200, 2)]
   start =
     Session.of_files([File { name: names[0], text: python(10_000, 1) }, File { name: names[1] }])
-  expect cost_of(
-    start,
-    (edit it) => it.add_all(List.filled_by(1000, i => Action.open(names[1 - i % 2]))),
-  ) < 250
+  openings = List.filled_by(1000, i => Action.open(names[1 - i % 2]))
+  expect cost_of(start, (edit it) => it.add_all(openings)) < 250
 }
 
 test "a copy of text that was much edited is as cheap in another file, even if it's changed" {
