@@ -2,11 +2,11 @@
 import random
 import replaypack { Action, Event, File, Packer, Player }
 import ../bench/student
-import ../tests/samples { files_in, gradebook, numbers, python }
+import ../tests/samples { files_in, gradebook, numbers }
+import ../tests/saves { Save }
 
 const max_size = 1 << 25
 const day_length = 24 * 60 * 60 * 1000
-const save_count = 180
 
 data Assignment { file_count: Size, file_size: Size, day_count: Size, events_a_day: Size }
 
@@ -20,34 +20,21 @@ fn main() {
     compare(Assignment { file_count, file_size, day_count, events_a_day })
   }
 
-  without_saves = size_with_saves(none)
-  for (added, allowance) in [("", 25), (" ", 60)] {
-    cost = size_with_saves(added) - without_saves
-    Console.print("{save_count} saves that add {added.size} bytes take {cost}")
-    if cost > allowance * save_count { panic("the saves make the join too large") }
+  without_saves = size_of_joined_days(none)
+  for save in Save.all {
+    cost = size_of_joined_days(save) - without_saves
+    Console.print("{saves.day_count} saves that add {save.added.size} bytes take {cost}")
+    if cost > save.allowance * saves.day_count { panic("the saves make the join too large") }
   }
 }
 
-// Each recording types 100 keys at the end. Its save, if any, replaces the whole text with one that
-// has `added` 50 bytes before the end.
-fn size_with_saves(added: Str?) -> Int {
-  code = python(18_000 + 100 * save_count, 1)
-  var text = copy code[..18_000], rng = random.new(1), time = 0, joined = Packer(text).bytes()
-  for day in 0..save_count {
+fn size_of_joined_days(save: Save?) -> Int {
+  (start, days) = saves.days_of_typing(save)
+  var text = copy start, joined = Packer(start).bytes()
+  for events in days {
     var today = Packer(text)
-    for key in code[18_000 + 100 * day..][..100].chars {
-      time += 60 + rng.below(341)
-      today.add(Event { time, action: :insert(text.size, "{key}") })
-      text.push_char(key)
-    }
-
-    if added is some(more) {
-      today.add(Event { time, action: :delete(0, text.size) })
-      text.insert(text.size - 50, more)
-      today.add(Event { time, action: :insert(0, text) })
-    }
-
-    joined = replaypack.join(joined, today.bytes(), max_size)
+    for event in events { today.add(event) }
+    (text, joined) = (today.document(), replaypack.join(joined, today.bytes(), max_size))
   }
 
   joined.size

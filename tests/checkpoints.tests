@@ -1,8 +1,8 @@
 // A checkpoint, whether it's asked for or comes from a join, costs about what has changed.
-import random
-import replaypack { Action, Event, File, Packer, Player, join }
+import replaypack { Event, File, Packer, Player, join }
 import ./checks { cost_of, expect_replay, max_size }
 import ./samples { gibberish, gradebook, python }
+import ./saves { Save, day_count, days_of_typing }
 import ./session { Session }
 
 test "a checkpoint is small after typing with a cursor on every line" {
@@ -30,25 +30,12 @@ test "a checkpoint is small after typing with a cursor on every line" {
   expect recording.size < 1800
 }
 
-type Save = unreported | unchanged | with_a_space
-
-// Each day types 100 keys at the end, and then saves. test/joins.stet joins such days.
-fn size_of_days(day_count: Size, save: Save) -> Int {
-  code = python(18_000 + 100 * day_count, 1)
-  var session = Session(code[..18_000], is_long: true), rng = random.new(1)
-  for day in 0..day_count {
-    for key in code[18_000 + 100 * day..][..100].chars {
-      session.time += 60 + rng.below(341)
-      session.add(:insert(session.now.text.size, "{key}"))
-    }
-
-    if save is not :unreported {
-      var text = copy session.now.text
-      session.add(:delete(0, text.size))
-      if save is :with_a_space { text.insert(text.size - 50, " ") }
-      session.add(:insert(0, text))
-    }
-
+// test/joins.stet joins the same days.
+fn size_with_checkpoints(save: Save?) -> Int {
+  (start, days) = days_of_typing(save)
+  var session = Session(start, is_long: true)
+  for events in days {
+    for event in events { session.add_at(event.time, event.action) }
     session.packer.checkpoint()
   }
 
@@ -57,9 +44,10 @@ fn size_of_days(day_count: Size, save: Save) -> Int {
 }
 
 test "a checkpoint is small after each save that replaces the whole text" {
-  without_saves = size_of_days(180, :unreported)
-  expect size_of_days(180, :unchanged) - without_saves <= 25 * 180
-  expect size_of_days(180, :with_a_space) - without_saves <= 60 * 180
+  without_saves = size_with_checkpoints(none)
+  for save in Save.all {
+    expect size_with_checkpoints(save) - without_saves <= save.allowance * day_count
+  }
 }
 
 // From an offset in one of the text's stretches of 500 bytes, it replaces a few bytes with a word.
