@@ -1,8 +1,8 @@
 // Text that's erased and then put back costs little.
 import random
-import replaypack { File }
-import ./checks { cost_of, expect_replay }
-import ./samples { gibberish, gradebook, python }
+import replaypack { File, Player, Selection, join }
+import ./checks { cost_of, expect_replay, max_size }
+import ./samples { files_of, gibberish, gradebook, python }
 import ./session { Erasure, Session }
 
 test "typing over all of a file and undoing that costs little, late in a session as well as early" {
@@ -79,6 +79,64 @@ test "a program that's erased and typed again costs little, however large anothe
   if is_other_first { session.add(:open("a")) }
   session.add(:delete(0, gradebook.size))
   expect cost_of(session, (edit it) => it.type_at(0, gradebook)) < 350
+}
+
+test "a program that's erased in one file costs little to type in another" {
+  files = files_of([("a", gradebook), ("b", ""), ("c", python(200_000, 1))])
+  var session = Session.of_files(files, is_long: true)
+  session.add_all([:delete(0, 1747), :open("b")])
+  size_before = session.size()
+  session.type_at(0, gradebook)
+  expect session.size() - size_before < 100
+
+  var player = Player(session.recording(), max_size)
+  for event in session.events { expect player.next() == event }
+  expect player.position == 1745 and player.next() is none and player.text_of("a") == ""
+  expect player.open_file() == "b" and player.document() == gradebook
+  expect player.selection() == Selection { anchor: 1747, head: 1747 }
+}
+
+test "a program that's erased on one day and typed on the next costs little in their join" {
+  files = files_of([("a", gradebook), ("b", python(200_000, 1))])
+  var earlier = Session.of_files(files)
+  earlier.add(:delete(0, 1747))
+  var later = Session.of_files(earlier.now.files(), is_long: true)
+  later.type_at(0, gradebook)
+  recording = join(earlier.recording(), later.recording(), max_size)
+  expect recording.size - earlier.size() < 150
+
+  var player = Player(recording, max_size)
+  expect player.event_count() == 1744 and player.checkpoints() == [0, 1]
+  for (position, text) in [(1, ""), (1744, gradebook)] {
+    player.seek(position)
+    expect player.text_of("a") == text
+  }
+}
+
+test "saving before every key that's typed again doesn't change the recording" {
+  var unsaved = Session(gradebook, is_long: true)
+  unsaved.add(:delete(0, gradebook.size))
+  var saved = copy unsaved
+  unsaved.type_keys(gradebook)
+  for key in gradebook.chars {
+    _ = saved.recording()
+    saved.type_keys("{key}")
+  }
+
+  expect saved.recording() == unsaved.recording()
+}
+
+test "a seek finds each step of typing over a file and undoing that, with checkpoints between" {
+  var session = Session(gradebook)
+  session.add_all([:delete(0, 1747), :insert(0, "x"), :delete(0, 1), :insert(0, gradebook)])
+  var player = Player(session.packed([1, 2, 3]), 1747)
+  expect player.checkpoints() == [0, 1, 2, 3]
+
+  (position, text, cursor) =
+    each((0, gradebook, 0), (1, "", 0), (2, "x", 1), (3, "", 0), (4, gradebook, 1747))
+  player.seek(position)
+  expect player.document() == text
+  expect player.selection() == Selection { anchor: cursor, head: cursor }
 }
 
 test "letters that are erased and typed again cost little, at the top of a large file" {
