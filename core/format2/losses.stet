@@ -3,7 +3,7 @@ import ../document { Document }
 import ../shelf { Slot, nowhere }
 import ./origins { Walk, push }
 import ./pieces { Piece, size_of }
-import ./repeats { Index, Repeat, min_repeat, stride }
+import ./repeats { Index, Repeat, Run, min_repeat, stride }
 
 // A run that may be anywhere has to be this long.
 const min_far = 20
@@ -40,7 +40,7 @@ pub fn Losses.recovered(edit self, slot: Slot, document: Document, parts: [Piece
     if not is_settled(run[0]) and end - start >= min_far and not @text.is_empty() {
       text.clear()
       document.copy_to(start, end, edit text)
-      for Repeat { offset, size, source, .. } in @runs_in(text) {
+      for Run { offset, size, source } in @runs_in(text) {
         walk.copy_to(done, offset, edit fewer)
         @copy_to(slot, source, source + size, edit fewer)
         done = offset + size
@@ -61,7 +61,7 @@ pub data Recalled { text: List<u8> = [], pieces: List<Piece> = [] }
 // left out, since it may never be typed again.
 pub fn Losses.recall(edit self, erased: [u8], edit index: Index, history: [u8]) -> Recalled {
   var recalled = Recalled {}, done = 0
-  for Repeat { offset, size, source, .. } in @runs_in(erased) {
+  for Run { offset, size, source } in @runs_in(erased) {
     recalled.add_from_history(erased[done..offset], edit index, history)
     @copy_to(nowhere, source, source + size, edit recalled.pieces)
     recalled.text.extend(erased[offset..][..size])
@@ -87,8 +87,8 @@ fn is_settled(part: Piece) -> Bool {
 }
 
 // Finds the runs of a text that are in what was lost, in order.
-fn Losses.runs_in(edit self, text: [u8]) -> List<Repeat> {
-  var found = List<Repeat>(), at = 0, done = 0
+fn Losses.runs_in(edit self, text: [u8]) -> List<Run> {
+  var found = List<Run>(), at = 0, done = 0
   while at + min_nearby <= text.size {
     var run = @index.longest_run(@text, text, done, at)
     if run.size < min_far { run.size = 0 }
@@ -110,14 +110,14 @@ fn Losses.runs_in(edit self, text: [u8]) -> List<Repeat> {
 }
 
 // The first run that starts within a stride of `at` and is near a place, or else an empty one.
-fn Losses.run_near(self, place: Size, text: [u8], at: Size) -> Repeat {
-  var best = Repeat { offset: at, size: 0, source: 0, seen: :in_history }
+fn Losses.run_near(self, place: Size, text: [u8], at: Size) -> Run {
+  var best = Run { offset: at }
   end = min(place + nearby_reach, @text.size)
   for offset in at..min(at + stride, text.size - min_nearby + 1) {
     var from = max(place - nearby_reach, 0)
     while @text[from..end].find_bytes(text[offset..][..min_nearby]) is some(skip) {
       size = text[offset..].common_prefix(@text[from + skip..]).size
-      if size > best.size { best = Repeat { ..best, offset, size, source: from + skip } }
+      if size > best.size { best = Run { offset, size, source: from + skip } }
       from = min(from + skip + size, end)
     }
 

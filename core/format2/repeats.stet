@@ -18,7 +18,10 @@ pub data Originals { deleted: [u8] = [], nearby: Excerpt = Excerpt {}, left: Exc
 // A run can be seen earlier in the text itself, where the two may overlap.
 pub type Seen = in_history | in_deleted | in_nearby | in_left | in_itself
 
-// A run that's also at `source` in another text.
+// A part of a text that's also at `source` in another.
+pub data Run { offset: Size, size: Size = 0, source: Size = 0 }
+
+// A run, and which text that other one is.
 pub data Repeat { offset: Size, size: Size, source: Size, seen: Seen }
 
 // Where each hash was last seen, counted in strides. What's found is always checked.
@@ -66,21 +69,23 @@ pub fn Index.repeats(
   found
 }
 
-// The longest run in the history that the stride of text from `at` leads to, which may be empty. It
-// starts no earlier than `covered`.
-pub fn Index.longest_run(edit self, history: [u8], text: [u8], covered: Size, at: Size) -> Repeat {
-  var run = Repeat { offset: at, size: 0, source: 0, seen: :in_history }
-  @add_all(history)
+// The longest run in `other` that the stride of text from `at` leads to, which may be empty. It
+// starts no earlier than `covered`. The other text may have grown since the last call.
+pub fn Index.longest_run(edit self, other: [u8], text: [u8], covered: Size, at: Size) -> Run {
+  var longest = Run { offset: at }
+  @add_all(other)
   for start in at..min(at + stride, text.size - stride + 1) {
     source = @source_of(hash_at(text, start))
-    run.improve(text, covered, start, history, source, history.size, :in_history)
+    if run_through(text, covered, start, other, source, other.size) is some(run)
+        and run.size > longest.size {
+      longest = run
+    }
   }
 
-  run
+  longest
 }
 
-// Becomes the run that `at` shares with `source`, if that's longer. The source has to be before
-// `limit`, and the run starts no earlier than `covered`.
+// Becomes the run that `at` shares with `source`, if that's longer.
 inline fn Repeat.improve(
   edit self,
   text: [u8],
@@ -91,12 +96,25 @@ inline fn Repeat.improve(
   limit: Size,
   seen: Seen,
 ) {
-  if source >= limit or other.le64(source) != text.load_le64(at) { return }
+  if run_through(text, covered, at, other, source, limit) is some(run) and run.size > @size {
+    self = Repeat { offset: run.offset, size: run.size, source: run.source, seen }
+  }
+}
+
+// The run that `at` shares with `source`. The source has to be before `limit`, and the run starts
+// no earlier than `covered`.
+inline fn run_through(
+  text: [u8],
+  covered: Size,
+  at: Size,
+  other: [u8],
+  source: Size,
+  limit: Size,
+) -> Run? {
+  if source >= limit or other.le64(source) != text.load_le64(at) { return none }
   earlier = text[covered..at].common_suffix(other[..source]).size
   size = earlier + text[at..].common_prefix(other[source..]).size
-  if size > @size {
-    self = Repeat { offset: at - earlier, size, source: source - earlier, seen }
-  }
+  Run { offset: at - earlier, size, source: source - earlier }
 }
 
 fn Index.add_all(edit self, bytes: [u8]) {
