@@ -4,14 +4,13 @@
 // with several cursors leaves a piece for each key.
 import ../document { Document }
 import ../project { Project }
-import ../shelf { Slot, nowhere }
+import ../shelf { Slot }
 import ./losses { Losses }
-import ./origins { Walk, push }
-import ./pieces { Piece, size_of }
+import ./origins { EditedText, Part, Walk, push, size_of }
 import ./repeats { min_repeat }
 
 // A reference takes about as many bits as spelling out this much new text does.
-const min_piece = 6
+const min_part = 6
 
 // The text that each slot had at the last checkpoint.
 pub type Baseline { documents: List<Document> }
@@ -24,23 +23,17 @@ pub fn Baseline.new(project: Project) -> Baseline {
   }
 }
 
-// Moves on to the project's texts. `origins` has the parts of each that has been edited, which it
-// swaps for fewer where it can. It returns what the edits took out.
-pub fn Baseline.advance(
-  edit self,
-  project: Project,
-  edit origins: Map<Slot, List<Piece>>,
-) -> Losses {
-  // Names are noted as edits to this slot, but are in no text.
-  origins.swap_remove(nowhere)
+// Moves on to the project's texts. It swaps the parts of each that has been edited for fewer where
+// it can, and returns what the edits took out.
+pub fn Baseline.advance(edit self, project: Project, edit texts: List<EditedText>) -> Losses {
   @documents.grow_to(project.shelf.end(), Document(""))
   var losses = Losses()
-  for slot, edit parts in origins {
-    parts = @advance_slot(slot, project.document_in(slot), parts, edit losses)
+  for edit text in texts {
+    text.parts = @advance_slot(text.slot, project.document_in(text.slot), text.parts, edit losses)
   }
 
-  for slot, edit parts in origins {
-    parts = merged(losses.recovered(slot, project.document_in(slot), parts))
+  for edit text in texts {
+    text.parts = merged(losses.recovered(project.document_in(text.slot), text.parts))
   }
 
   losses
@@ -52,11 +45,11 @@ fn Baseline.advance_slot(
   edit self,
   slot: Slot,
   document: Document,
-  parts: [Piece],
+  parts: [Part],
   edit losses: Losses,
-) -> List<Piece> {
+) -> List<Part> {
   edit baseline = @documents[slot]
-  var fewer = List<Piece>(), walk = Walk { pieces: parts }, done = 0
+  var fewer = List<Part>(), walk = Walk { parts }, done = 0
   var text = List<u8>(), old_text = List<u8>()
   for Hunk { from, to, old_from, old_to } in hunks_of(parts, baseline.size()) {
     text.clear()
@@ -69,9 +62,9 @@ fn Baseline.advance_slot(
     losses.add(slot, old_from + same_start, old_text[same_start..old_text.size - same_end])
 
     walk.copy_to(done, from, edit fewer)
-    push(edit fewer, Piece { source: :document, size: same_start, place: old_from })
+    push(edit fewer, Part { origin: :old_text(slot), size: same_start, place: old_from })
     walk.copy_to(from + same_start, to - same_end, edit fewer)
-    push(edit fewer, Piece { source: :document, size: same_end, place: old_to - same_end })
+    push(edit fewer, Part { origin: :old_text(slot), size: same_end, place: old_to - same_end })
     done = to
   }
 
@@ -83,10 +76,10 @@ fn Baseline.advance_slot(
 data Hunk { from: Size, to: Size, old_from: Size, old_to: Size }
 
 // Finds what's before, between and after the long parts that no edit has touched.
-fn hunks_of(parts: [Piece], old_size: Size) -> List<Hunk> {
+fn hunks_of(parts: [Part], old_size: Size) -> List<Hunk> {
   var hunks = List<Hunk>(), from = 0, to = 0, old_from = 0
   for part in parts {
-    if part.source is :document and part.size >= min_repeat {
+    if part.origin is :old_text(_) and part.size >= min_repeat {
       hunks.push(Hunk { from, to, old_from, old_to: part.place })
       (from, old_from) = (to + part.size, part.place + part.size)
     }
@@ -98,12 +91,12 @@ fn hunks_of(parts: [Piece], old_size: Size) -> List<Hunk> {
   hunks.filter(hunk => hunk.from < hunk.to or hunk.old_from < hunk.old_to)
 }
 
-// Makes one fresh part of each run of tiny ones.
-fn merged(parts: [Piece]) -> List<Piece> {
-  var fewer = List<Piece>()
-  for run in parts.chunks_by(part => part.size < min_piece) {
-    if run[0].size < min_piece and run.size > 2 {
-      push(edit fewer, Piece { source: :fresh, size: size_of(run) })
+// Makes one unknown part of each run of tiny ones.
+fn merged(parts: [Part]) -> List<Part> {
+  var fewer = List<Part>()
+  for run in parts.chunks_by(part => part.size < min_part) {
+    if run[0].size < min_part and run.size > 2 {
+      push(edit fewer, Part { origin: :unknown, size: size_of(run) })
     } else {
       for part in run { push(edit fewer, part) }
     }

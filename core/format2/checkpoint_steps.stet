@@ -10,7 +10,7 @@ part of steps
 
 import ../project { Occupant, Project }
 import ../shelf { Slot, max_name_size, nowhere }
-import ./checkpoints { Checkpoint, Revision }
+import ./checkpoints { Checkpoint, Revision, reference_to }
 import ./erasures { max_recalled }
 
 data Heading { size: Int = 0, anchor: Int = 0, head: Int = 0 }

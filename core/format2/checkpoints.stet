@@ -5,6 +5,7 @@ import ../document { Document }
 import ../event { Selection }
 import ../project { Project }
 import ../shelf { Slot, nowhere }
+import ./origins { Part }
 import ./pieces { Piece, plan }
 import ./repeats { Index }
 
@@ -47,7 +48,7 @@ pub fn Outline.new_names_size(self, project: Project) -> Int {
 pub fn Outline.advance(
   edit self,
   project: Project,
-  origins: Map<Slot, List<Piece>>,
+  origins: Map<Slot, List<Part>>,
   edit index: Index,
   edit history: List<u8>,
 ) -> Checkpoint {
@@ -57,9 +58,9 @@ pub fn Outline.advance(
   for slot in nowhere + 1..@files.size {
     edit file = @files[slot]
     (name, document) = (project.shelf.name_in(slot), project.document_in(slot))
-    whole = [Piece { source: :document, size: file.size }]
+    whole = [Part { origin: :old_text(slot), size: file.size }]
     unedited = whole[..min(file.size, 1)]
-    parts: [Piece] = origins.get(slot) else unedited
+    parts: [Part] = origins.get(slot) else unedited
     is_same = parts == unedited and name == file.name and document.selection == file.selection
     if is_same and slot != open { continue }
 
@@ -70,7 +71,7 @@ pub fn Outline.advance(
       (revision.name, file.name) = (pieces, name)
     }
 
-    revision.text = pieces_of(document, parts, edit index, edit history)
+    revision.text = pieces_of(slot, document, parts, edit index, edit history)
     revisions.push(revision)
     (file.size, file.selection) = (document.size(), document.selection)
   }
@@ -82,24 +83,37 @@ pub fn Outline.advance(
   :files(open, revisions)
 }
 
+// Those of unknown origin are planned anew.
 fn pieces_of(
+  slot: Slot,
   document: Document,
-  parts: [Piece],
+  parts: [Part],
   edit index: Index,
   edit history: List<u8>,
 ) -> List<Piece> {
   var pieces = List<Piece>(), text = List<u8>(), at = 0
   for part in parts {
-    if part.source is :fresh {
+    if reference_to(part, slot) is some(piece) {
+      pieces.push(piece)
+    } else {
       text.clear()
       document.copy_to(at, at + part.size, edit text)
       plan(edit index, edit history, text, at, edit pieces)
-    } else {
-      pieces.push(part)
     }
 
     at += part.size
   }
 
   pieces
+}
+
+// How the text in a slot refers to a part, if its origin is known.
+pub fn reference_to(part: Part, slot: Slot) -> Piece? {
+  Part { origin, size, place } = part
+  match origin {
+    :old_text(own) if own == slot => Piece { source: :document, size, place }
+    :old_text(other) => Piece { source: :other_file, size, place, slot: other }
+    :history => Piece { source: :history, size, place }
+    :unknown => none
+  }
 }

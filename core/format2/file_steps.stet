@@ -41,7 +41,7 @@ fn StepWriter.write_file_action(
       _ = @model.code_file_kind(edit @channel, :create)
       @write_name(edit history, edit index, name)
       cursor = project.document.selection.head
-      @note_pieces(slot, 0, @write_paste(edit history, edit index, project, cursor, text))
+      @note_paste(slot, 0, @write_paste(edit history, edit index, project, cursor, text))
     }
     :open(_) => {
       @write_subject(:open, slot)
@@ -53,8 +53,7 @@ fn StepWriter.write_file_action(
     }
     :remove(_) => {
       @write_subject(:remove, slot)
-      to = project.document_in(slot).size()
-      @edits.push(Edit { slot, from: 0, to, piece: Piece { source: :fresh, size: 0 } })
+      @edits.add(Edit { slot, from: 0, to: project.document_in(slot).size() })
     }
     :insert(_, _) | :delete(_, _) | :select(_, _) => never
   }
@@ -75,9 +74,8 @@ fn StepWriter.write_name(edit self, edit history: List<u8>, edit index: Index, n
   if name.size > max_burst { @fresh_size += history.size - size_before }
   _ = @model.code_name_size(edit @channel, name.size)
   @model.pieces.write(edit @channel, pieces)
-
-  // It's in no file, but the edits have to account for all of the history.
-  @note_pieces(nowhere, 0, pieces)
+  @edits.note_naming()
+  @typed_from = history.size
 }
 
 fn StepReader.read_file_step(edit self, edit tape: Tape, edit block: Block, history: [u8])

@@ -1,8 +1,7 @@
 // Finds where text that the last checkpoint had, and that edits then took out, has turned up again.
 import ../document { Document }
-import ../shelf { Slot, nowhere }
-import ./origins { Walk, push }
-import ./pieces { Piece, size_of }
+import ../shelf { Slot }
+import ./origins { Part, Walk, push, size_of }
 import ./repeats { Index, Repeat, Run, min_repeat, stride }
 
 // A run that may be anywhere has to be this long.
@@ -14,9 +13,9 @@ const max_change = 32
 const nearby_reach = 256
 
 pub type Losses {
-  // All that was lost, from any file. Each of its pieces is at the position that `starts` has.
+  // All that was lost, from any file. Each of its parts is at the position that `starts` has.
   text: List<u8> = [],
-  pieces: List<Piece> = [],
+  parts: List<Part> = [],
   starts: List<Size> = [],
   index: Index = Index(),
 }
@@ -26,23 +25,24 @@ pub fn Losses.new() -> Losses { Losses {} }
 // Adds a text that was at a place in a slot.
 pub fn Losses.add(edit self, slot: Slot, place: Size, text: [u8]) {
   if text.size < min_repeat { return }
-  @pieces.push(Piece { source: :other_file, size: text.size, place, slot })
+  @parts.push(Part { origin: :old_text(slot), size: text.size, place })
   @starts.push(@text.size)
   @text.extend(text)
 }
 
-// Looks for lost text in each run of a document's parts that are fresh or short, and refers to it.
-pub fn Losses.recovered(edit self, slot: Slot, document: Document, parts: [Piece]) -> List<Piece> {
-  var fewer = List<Piece>(), text = List<u8>(), start = 0
+// Looks for lost text in each run of a document's parts that are unknown or short, and refers to
+// it.
+pub fn Losses.recovered(edit self, document: Document, parts: [Part]) -> List<Part> {
+  var fewer = List<Part>(), text = List<u8>(), start = 0
   for run in parts.chunks_by(is_settled) {
     end = start + size_of(run)
-    var walk = Walk { pieces: run }, done = 0
+    var walk = Walk { parts: run }, done = 0
     if not is_settled(run[0]) and end - start >= min_far and not @text.is_empty() {
       text.clear()
       document.copy_to(start, end, edit text)
       for Run { offset, size, source } in @runs_in(text) {
         walk.copy_to(done, offset, edit fewer)
-        @copy_to(slot, source, source + size, edit fewer)
+        @copy_to(source, source + size, edit fewer)
         done = offset + size
       }
     }
@@ -54,8 +54,8 @@ pub fn Losses.recovered(edit self, slot: Slot, document: Document, parts: [Piece
   fewer
 }
 
-// As much of an erased text as there's a reference for, and its pieces.
-pub data Recalled { text: List<u8> = [], pieces: List<Piece> = [] }
+// As much of an erased text as there's a reference for, and its parts.
+pub data Recalled { text: List<u8> = [], parts: List<Part> = [] }
 
 // Finds the parts of an erased text that are in what was lost, or else in the history. The rest is
 // left out, since it may never be typed again.
@@ -63,7 +63,7 @@ pub fn Losses.recall(edit self, erased: [u8], edit index: Index, history: [u8]) 
   var recalled = Recalled {}, done = 0
   for Run { offset, size, source } in @runs_in(erased) {
     recalled.add_from_history(erased[done..offset], edit index, history)
-    @copy_to(nowhere, source, source + size, edit recalled.pieces)
+    @copy_to(source, source + size, edit recalled.parts)
     recalled.text.extend(erased[offset..][..size])
     done = offset + size
   }
@@ -75,15 +75,18 @@ pub fn Losses.recall(edit self, erased: [u8], edit index: Index, history: [u8]) 
 fn Recalled.add_from_history(edit self, erased: [u8], edit index: Index, history: [u8]) {
   for Repeat { offset, size, source, seen } in index.repeats(history, erased) {
     if seen is not :in_history { continue }
-    @pieces.push(Piece { source: :history, size, place: source })
+    @parts.push(Part { origin: :history, size, place: source })
     @text.extend(erased[offset..][..size])
   }
 }
 
 // Whether a search is unlikely to find anything better.
-fn is_settled(part: Piece) -> Bool {
-  part.source is not :fresh
-    and part.size >= if part.source is :document { min_nearby } else { min_repeat }
+fn is_settled(part: Part) -> Bool {
+  match part.origin {
+    :old_text(_) => part.size >= min_nearby
+    :history => part.size >= min_repeat
+    :unknown => false
+  }
 }
 
 // Finds the runs of a text that are in what was lost, in order.
@@ -127,13 +130,9 @@ fn Losses.run_near(self, place: Size, text: [u8], at: Size) -> Run {
   best
 }
 
-// Appends the pieces of a range, as the text in a slot would refer to them.
-fn Losses.copy_to(self, slot: Slot, from: Size, to: Size, edit out: List<Piece>) {
+// Appends the parts of a range of what was lost.
+fn Losses.copy_to(self, from: Size, to: Size, edit out: List<Part>) {
   first = @starts.partition_point(start => start <= from) - 1
-  var walk = Walk { pieces: @pieces[first..], position: @starts[first] }, found = List<Piece>()
-  walk.copy_to(from, to, edit found)
-  for piece in found {
-    own = Piece { ..piece, source: :document, slot: nowhere }
-    push(edit out, if piece.slot == slot { own } else { piece })
-  }
+  var walk = Walk { parts: @parts[first..], position: @starts[first] }
+  walk.copy_to(from, to, edit out)
 }

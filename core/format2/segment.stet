@@ -22,9 +22,9 @@ import ../shelf { Slot, max_files, max_name_size }
 import ../tape { Tape }
 import ./baseline { Baseline }
 import ./checkpoints { Checkpoint, Outline }
-import ./origins { origins }
+import ./origins { Part }
 import ./pauses { PauseReader }
-import ./pieces { Piece, size_of }
+import ./pieces { size_of }
 import ./repeats { Index }
 import ./steps { StepReader, StepWriter }
 import ./symbols { SymbolReader }
@@ -45,9 +45,8 @@ pub type SegmentWriter {
   pub steps: StepWriter,
   continues_chain: Bool = false,
 
-  // The history's size before this segment, and after its checkpoint.
+  // The history's size before this segment.
   history_start: Size = 1,
-  first_typed: Size,
 
   // Its checkpoint, that checkpoint's texts, and the size of those of the largest in the chain.
   outline: Outline,
@@ -63,20 +62,19 @@ pub fn SegmentWriter.new(project: Project, start_time: Int, latest_time: Int) ->
   claim result.steps.added() == 0 and result.steps.latest_time == latest_time
 
   var history = empty_text(), index = Index(), words = WordWriter(), outline = Outline()
-  var texts = Map<Slot, List<Piece>>()
+  var texts = Map<Slot, List<Part>>()
   for slot in 0..project.shelf.end() {
     size = project.document_in(slot).size()
-    if size > 0 { texts[slot] = [Piece { source: :fresh, size }] }
+    if size > 0 { texts[slot] = [Part { origin: :unknown, size }] }
   }
 
   checkpoint = outline.advance(project, texts, edit index, edit history)
   words.catch_up(history)
   SegmentWriter {
-    first_typed: history.size,
+    steps: StepWriter(checkpoint, project, history.size, start_time, latest_time),
     history,
     index,
     words,
-    steps: StepWriter(checkpoint, project, start_time, latest_time),
     outline,
     baseline: Baseline(project),
     largest_size: project.size(),
@@ -144,12 +142,13 @@ fn SegmentWriter.continue_chain(edit self, project: Project) {
   claim @steps.added() == 0 and @steps.latest_time == old @steps.latest_time
 
   @history_start = @history.size
-  var texts = origins(slot => @outline.size_in(slot), @first_typed, @steps.edits)
+  var texts = @steps.edits.texts(slot => @outline.size_in(slot))
   var losses = @baseline.advance(project, edit texts)
   recalled = losses.recall(@steps.erased_text(), edit @index, @history)
-  checkpoint = @outline.advance(project, texts, edit @index, edit @history)
-  @steps = @steps.after_checkpoint(checkpoint, project, recalled)
-  (@continues_chain, @first_typed) = (true, @history.size)
+  parts = Map.of(texts, text => (text.slot, text.parts))
+  checkpoint = @outline.advance(project, parts, edit @index, edit @history)
+  @steps = @steps.after_checkpoint(checkpoint, project, @history.size, recalled)
+  @continues_chain = true
   @largest_size = max(@largest_size, project.size())
   @checkpoints_effort += effort_of(checkpoint) + recalled.text.size / 64
 }

@@ -8,7 +8,7 @@ import ../block {
 import ../document { Document }
 import ../event { Action, Event, Selection }
 import ./losses { Recalled }
-import ./origins { Edit }
+import ./origins { Edit, EditLog, Part }
 import ./pauses { PauseWriter }
 import ./pieces { Piece, plan }
 import ./repeats { Index }
@@ -34,9 +34,11 @@ pub type StepWriter {
   // This ends with the bytes that those erased.
   erased_keys: [u8; block_size] = [0; block_size],
 
-  // Where the latest stretch of typing began, and how many bytes of it have been written.
+  // Where the latest stretch of typing began, in the open file and in the history, and how many
+  // bytes of it have been written.
   open: Slot,
-  typed_at: Size = 0,
+  typed_at: Size,
+  typed_from: Size,
   typed_size: Size = 0,
 
   // The time that the first pause counts from, the last event's time, and the latest of any.
@@ -45,14 +47,15 @@ pub type StepWriter {
   pub readonly latest_time: Int,
 
   // The edits since the checkpoint, and how many pasted bytes weren't references.
-  pub readonly edits: List<Edit> = [],
+  pub readonly edits: EditLog = EditLog(),
   pub readonly fresh_size: Size = 0,
 }
 
-// Starts with a checkpoint of the project.
+// Starts with a checkpoint of the project, whose fresh text ends the history.
 pub fn StepWriter.new(
   checkpoint: Checkpoint,
   project: Project,
+  history_size: Size,
   start_time: Int,
   latest_time: Int,
   recalled: [Piece] = [],
@@ -65,6 +68,7 @@ pub fn StepWriter.new(
     latest_time,
     open: project.shelf.open,
     typed_at: project.document.selection.head,
+    typed_from: history_size,
   }
 
   writer.write_checkpoint(checkpoint, recalled)
@@ -76,11 +80,13 @@ pub fn StepWriter.after_checkpoint(
   self,
   checkpoint: Checkpoint,
   project: Project,
+  history_size: Size,
   recalled: Recalled,
 ) -> StepWriter {
   claim result.added() == 0 and result.latest_time == @latest_time
 
-  var writer = StepWriter(checkpoint, project, @last_time, @latest_time, recalled.pieces)
+  pieces = recalled.parts.filter_map(part => reference_to(part, nowhere))
+  var writer = StepWriter(checkpoint, project, history_size, @last_time, @latest_time, pieces)
   writer.model.erasures = @model.erasures.after_checkpoint(writer.typed_at, recalled.text)
   writer
 }
@@ -200,9 +206,10 @@ inline fn StepWriter.end_typing(edit self) {
 
 // Takes note that a range was replaced by `added` bytes that were typed.
 simd fn StepWriter.note_edit(edit self, from: Size, to: Size, added: Size) {
-  @edits.push(Edit { slot: @open, from, to, piece: Piece { source: :fresh, size: added } })
+  typed = Part { origin: :history, size: added, place: @typed_from }
+  @edits.add(Edit { slot: @open, from, to, added: typed })
   @model.note_edit(from, to, added)
-  (@typed_at, @typed_size) = (from + added, 0)
+  (@typed_at, @typed_from, @typed_size) = (from + added, @typed_from + added, 0)
 }
 
 simd fn StepWriter.end_erasing(edit self, edit history: List<u8>) {
@@ -242,7 +249,13 @@ simd fn StepWriter.write_retyping(
   @end_typing()
   _ = @model.code_size(edit @channel, text.size)
   _ = @model.erasures.code(edit @channel, text.size, place)
-  @note_pieces(@open, at, [Piece { source: :within_deletion, size: text.size }])
+  @edits.add(Edit {
+    slot: @open,
+    from: at,
+    to: at,
+    added: Part { origin: :unknown, size: text.size },
+  })
+
   @model.note_edit(at, at, text.size)
   @typed_at = at + text.size
   true
@@ -267,7 +280,7 @@ simd fn StepWriter.write_insertion(
     return insertion_mark
   }
 
-  @note_pieces(@open, at, @write_paste(edit history, edit index, project, at, text))
+  @note_paste(@open, at, @write_paste(edit history, edit index, project, at, text))
   @model.note_edit(at, at, text.size)
   @typed_at += text.size
   insertion_mark
@@ -297,11 +310,20 @@ simd fn StepWriter.write_paste(
   pieces
 }
 
-fn StepWriter.note_pieces(edit self, slot: Slot, start: Size, pieces: [Piece]) {
+// Takes note of an edit for each piece. One that's from a file or a deletion has no known origin,
+// since those have changed since the checkpoint.
+fn StepWriter.note_paste(edit self, slot: Slot, start: Size, pieces: [Piece]) {
   var at = start
-  for piece in pieces {
-    @edits.push(Edit { slot, from: at, to: at, piece })
-    at += piece.size
+  for Piece { source, size, place, .. } in pieces {
+    added = match source {
+      :fresh => Part { origin: :history, size, place: @typed_from }
+      :history => Part { origin: :history, size, place }
+      else => Part { origin: :unknown, size }
+    }
+
+    @edits.add(Edit { slot, from: at, to: at, added })
+    at += size
+    if source is :fresh { @typed_from += size }
   }
 }
 

@@ -3,9 +3,9 @@ import ../../tests/session { Session }
 import ../event { File }
 import ./pauses { PauseReader }
 
-fn writer_of(project: Project, text: [Piece]) -> StepWriter {
+fn writer_of(project: Project, text: [Piece], history_size: Size = 0) -> StepWriter {
   revision = Revision { slot: 1, text, selection: Selection {} }
-  StepWriter(:open_file(revision), project, 0, Int.min_value())
+  StepWriter(:open_file(revision), project, history_size, 0, Int.min_value())
 }
 
 fn tape_of(edit reader: StepReader, history: [u8]) -> Tape {
@@ -19,7 +19,7 @@ fn expect_round_trip(session: Session) {
   var project = Project.of(Document(session.states[0].text)), history = List<u8>(), index = Index()
   var pieces = List<Piece>()
   plan(edit index, edit history, session.states[0].text, 0, edit pieces)
-  var writer = writer_of(project, pieces)
+  var writer = writer_of(project, pieces, history.size)
   for event in session.events {
     writer.add(edit history, edit index, project, event)
     project.apply(event.action)
@@ -106,7 +106,7 @@ test "a checkpoint is refused for a name that's taken or too long, or a vacant s
   (open, name, is_good) =
     each((2, "good", true), (2, "main", false), (2, "x".repeat(256), false), (3, "good", false))
 
-  writer = StepWriter(:files(open, [new_file(2, name.size)]), Project {}, 0, 0)
+  writer = StepWriter(:files(open, [new_file(2, name.size)]), Project {}, name.size, 0, 0)
   if is_good {
     read_forgery(writer, name.bytes)
   } else {
@@ -129,7 +129,7 @@ test "an event is refused unless a packer would have accepted it" {
   // The reader's project has no "c", and no file open.
   project = Project.of_files(["main", "b", "c"].map(name => File { name }))
   var history = copy "b".bytes, index = Index()
-  var writer = StepWriter(:files(nowhere, [new_file(2, 1)]), project, 0, 0)
+  var writer = StepWriter(:files(nowhere, [new_file(2, 1)]), project, history.size, 0, 0)
   writer.add(edit history, edit index, project, Event { time: 0, action: :rename("b", "b") })
   read_forgery(writer, history)
   writer.add(edit history, edit index, project, Event { time: 0, action })
@@ -162,7 +162,7 @@ test "a checkpoint is refused if it recalls more erased text than a packer would
   size = each(max_recalled, max_recalled + 1)
   recalled = [Piece { source: :fresh, size: 1 }, Piece { source: :itself, size: size - 1 }]
   revision = Revision { slot: 1, text: [], selection: Selection {} }
-  writer = StepWriter(:open_file(revision), Project {}, 0, 0, recalled)
+  writer = StepWriter(:open_file(revision), Project {}, 1, 0, 0, recalled)
   if size == max_recalled {
     read_forgery(writer, ['x'])
   } else {
