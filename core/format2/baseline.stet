@@ -1,106 +1,164 @@
-// Compares the texts with those of the last checkpoint, so that the next costs what has changed.
-//
-// The edits don't always show that. An editor may replace a whole text to add one space, and typing
-// with several cursors leaves a piece for each key.
+// Remembers the project as it was at a writer's last checkpoint, and works out the next from that.
 import ../document { Document }
 import ../project { Project }
-import ../shelf { Slot }
+import ../shelf { Slot, nowhere }
+import ./checkpoints { Changes, Checkpoint, Revision }
+import ./hunks { catch_up, merged }
 import ./losses { Losses }
-import ./origins { EditedText, Part, Walk, push, size_of }
-import ./repeats { min_repeat }
+import ./origins { EditLog, EditedText, Origin, Part }
+import ./pieces { Piece, plan }
+import ./repeats { Index }
 
-// A reference takes about as many bits as spelling out this much new text does.
-const min_part = 6
+data KeptFile { name: Text = "", document: Document = Document("") }
 
-// The text that each slot had at the last checkpoint.
-pub type Baseline { documents: List<Document> }
+// It has a file for each slot.
+pub type Baseline { open: Slot, files: List<KeptFile> }
 
-pub fn Baseline.new(project: Project) -> Baseline {
-  Baseline {
-    documents: List.filled_by(project.shelf.end(), slot => {
-      project.document_in(slot).copy_with_room(0)
-    }),
-  }
+// What the first checkpoint of a chain is compared with.
+pub fn Baseline.new() -> Baseline {
+  shelf = Project.of(Document("")).shelf
+  files = List.filled_by(shelf.end(), slot => KeptFile { name: shelf.name_in(slot) })
+  Baseline { open: shelf.open, files }
 }
 
-// Moves on to the project's texts. It swaps the parts of each that has been edited for fewer where
-// it can, and returns what the edits took out.
-pub fn Baseline.advance(edit self, project: Project, edit texts: List<EditedText>) -> Losses {
-  @documents.grow_to(project.shelf.end(), Document(""))
-  var losses = Losses()
-  for edit text in texts {
-    text.parts = @advance_slot(text.slot, project.document_in(text.slot), text.parts, edit losses)
+// The size of the names that the next checkpoint would have to spell out.
+pub fn Baseline.new_names_size(self, project: Project) -> Int {
+  var size = 0
+  for slot in 0..project.shelf.end() {
+    name = project.shelf.name_in(slot)
+    if @files.get(slot)?.name != name { size += name.size }
   }
 
-  for edit text in texts {
-    text.parts = merged(losses.recovered(project.document_in(text.slot), text.parts))
-  }
-
-  losses
+  size
 }
 
-// Has each hunk refer to the old text for as far as its two ends are unchanged. The rest of the old
-// text is lost.
-fn Baseline.advance_slot(
+// Moves a new baseline to the first checkpoint of a chain, which has no older text to refer to.
+pub fn Baseline.start(
   edit self,
+  project: Project,
+  edit index: Index,
+  edit history: List<u8>,
+) -> Checkpoint {
+  @files.grow_to(project.shelf.end(), KeptFile {})
+  var changed = Map<Slot, List<Part>>()
+  for slot in 0..project.shelf.end() {
+    document = project.document_in(slot)
+    if document.size() == 0 { continue }
+    @files[slot].document = document.copy_with_room(0)
+    changed[slot] = whole(:unknown, document.size())
+  }
+
+  Checkpoint { changes: @revise(project, changed, edit index, edit history) }
+}
+
+// Moves on to the next checkpoint, which the edits lead to. It recalls what it can of an erased
+// text.
+pub fn Baseline.advance(
+  edit self,
+  project: Project,
+  edits: EditLog,
+  erased: [u8],
+  edit index: Index,
+  edit history: List<u8>,
+) -> Checkpoint {
+  @files.grow_to(project.shelf.end(), KeptFile {})
+  var texts = edits.texts(slot => @files[slot].document.size()), losses = Losses()
+  for edit text in texts {
+    (slot, document) = (text.slot, project.document_in(text.slot))
+    text.parts = catch_up(edit @files[slot].document, slot, document, text.parts, edit losses)
+  }
+
+  // Text may have moved between files, so none is looked for until all the losses are known.
+  var changed = Map<Slot, List<Part>>()
+  for EditedText { slot, old_size, parts } in texts {
+    fewer = merged(losses.recovered(project.document_in(slot), parts))
+    if fewer != whole(:old_text(slot), old_size) { changed[slot] = fewer }
+  }
+
+  // A reader meets the recalled text first, so that can't refer to what the revisions then add to
+  // the history.
+  recalled = losses.recall(erased, edit index, history)
+  Checkpoint {
+    changes: @revise(project, changed, edit index, edit history),
+    recalled_pieces: recalled.parts.filter_map(part => reference_to(part, nowhere)),
+    recalled: recalled.text,
+  }
+}
+
+fn whole(origin: Origin, size: Size) -> List<Part> {
+  if size == 0 { [] } else { [Part { origin, size }] }
+}
+
+// Brings the names and selections up to date, and lists the files that differ. `changed` has the
+// parts of each text that does. What can't be referred to is added to the history.
+fn Baseline.revise(
+  edit self,
+  project: Project,
+  changed: Map<Slot, List<Part>>,
+  edit index: Index,
+  edit history: List<u8>,
+) -> Changes {
+  var revisions = List<Revision>()
+  (open, was_open) = (project.shelf.open, replace(edit @open, project.shelf.open))
+  for slot in nowhere + 1..@files.size {
+    edit file = @files[slot]
+    (name, document) = (project.shelf.name_in(slot), project.document_in(slot))
+    is_same =
+      not changed.has(slot) and name == file.name and document.selection == file.document.selection
+    if is_same and slot != open { continue }
+
+    var revision = Revision { slot, text: [], selection: document.selection }
+    if name != file.name {
+      var pieces = List<Piece>()
+      plan(edit index, edit history, name, 0, edit pieces)
+      (revision.name, file.name) = (pieces, name)
+    }
+
+    unchanged = whole(:old_text(slot), document.size())
+    parts: [Part] = changed.get(slot) else unchanged
+    revision.text = pieces_of(slot, document, parts, edit index, edit history)
+    revisions.push(revision)
+    file.document.select(document.selection)
+  }
+
+  if open == was_open and revisions is [only] and only.slot == open and only.name is none {
+    return :open_file(revisions.remove(0))
+  }
+
+  :files(open, revisions)
+}
+
+// Those of unknown origin are planned anew.
+fn pieces_of(
   slot: Slot,
   document: Document,
   parts: [Part],
-  edit losses: Losses,
-) -> List<Part> {
-  edit baseline = @documents[slot]
-  var fewer = List<Part>(), walk = Walk { parts }, done = 0
-  var text = List<u8>(), old_text = List<u8>()
-  for Hunk { from, to, old_from, old_to } in hunks_of(parts, baseline.size()) {
-    text.clear()
-    old_text.clear()
-    document.copy_to(from, to, edit text)
-    baseline.copy_to(from, from + (old_to - old_from), edit old_text)
-    baseline.replace(from, from + old_text.size, text)
-    same_start = text.common_prefix(old_text).size
-    same_end = text[same_start..].common_suffix(old_text[same_start..]).size
-    losses.add(slot, old_from + same_start, old_text[same_start..old_text.size - same_end])
-
-    walk.copy_to(done, from, edit fewer)
-    push(edit fewer, Part { origin: :old_text(slot), size: same_start, place: old_from })
-    walk.copy_to(from + same_start, to - same_end, edit fewer)
-    push(edit fewer, Part { origin: :old_text(slot), size: same_end, place: old_to - same_end })
-    done = to
-  }
-
-  walk.copy_to(done, document.size(), edit fewer)
-  fewer
-}
-
-// A range of a text, and the range of the old text that it took the place of.
-data Hunk { from: Size, to: Size, old_from: Size, old_to: Size }
-
-// Finds what's before, between and after the long parts that no edit has touched.
-fn hunks_of(parts: [Part], old_size: Size) -> List<Hunk> {
-  var hunks = List<Hunk>(), from = 0, to = 0, old_from = 0
+  edit index: Index,
+  edit history: List<u8>,
+) -> List<Piece> {
+  var pieces = List<Piece>(), text = List<u8>(), at = 0
   for part in parts {
-    if part.origin is :old_text(_) and part.size >= min_repeat {
-      hunks.push(Hunk { from, to, old_from, old_to: part.place })
-      (from, old_from) = (to + part.size, part.place + part.size)
+    if reference_to(part, slot) is some(piece) {
+      pieces.push(piece)
+    } else {
+      text.clear()
+      document.copy_to(at, at + part.size, edit text)
+      plan(edit index, edit history, text, at, edit pieces)
     }
 
-    to += part.size
+    at += part.size
   }
 
-  hunks.push(Hunk { from, to, old_from, old_to: old_size })
-  hunks.filter(hunk => hunk.from < hunk.to or hunk.old_from < hunk.old_to)
+  pieces
 }
 
-// Makes one unknown part of each run of tiny ones.
-fn merged(parts: [Part]) -> List<Part> {
-  var fewer = List<Part>()
-  for run in parts.chunks_by(part => part.size < min_part) {
-    if run[0].size < min_part and run.size > 2 {
-      push(edit fewer, Part { origin: :unknown, size: size_of(run) })
-    } else {
-      for part in run { push(edit fewer, part) }
-    }
+// How the text in a slot refers to a part, if its origin is known.
+fn reference_to(part: Part, slot: Slot) -> Piece? {
+  Part { origin, size, place } = part
+  match origin {
+    :old_text(own) if own == slot => Piece { source: :document, size, place }
+    :old_text(other) => Piece { source: :other_file, size, place, slot: other }
+    :history => Piece { source: :history, size, place }
+    :unknown => none
   }
-
-  fewer
 }

@@ -10,7 +10,7 @@ part of steps
 
 import ../project { Occupant, Project }
 import ../shelf { Slot, max_name_size, nowhere }
-import ./checkpoints { Checkpoint, Revision, reference_to }
+import ./checkpoints { Checkpoint, Revision }
 import ./erasures { max_recalled }
 
 data Heading { size: Int = 0, anchor: Int = 0, head: Int = 0 }
@@ -23,13 +23,14 @@ inline fn Model.code_heading(edit self, edit channel: any Channel, wanted: Headi
   Heading { size, anchor, head: @code_paste_size(edit channel, wanted.head) }
 }
 
-fn StepWriter.write_checkpoint(edit self, checkpoint: Checkpoint, recalled: [Piece]) {
+fn StepWriter.write_checkpoint(edit self, checkpoint: Checkpoint) {
+  recalled = checkpoint.recalled_pieces
   if not recalled.is_empty() {
     _ = @model.code_heading(edit @channel, Heading { head: size_of(recalled) })
     @model.pieces.write(edit @channel, recalled)
   }
 
-  match checkpoint {
+  match checkpoint.changes {
     :open_file(revision) => @write_document(revision)
     :files(open, revisions) => {
       _ = @model.code_heading(edit @channel, Heading { anchor: revisions.size + 1, head: open })

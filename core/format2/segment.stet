@@ -18,11 +18,10 @@ import ../container { Segment, are_in_order }
 import ../document { Document }
 import ../event { Event, Unplayable }
 import ../project { Project }
-import ../shelf { Slot, max_files, max_name_size }
+import ../shelf { max_files, max_name_size }
 import ../tape { Tape }
 import ./baseline { Baseline }
-import ./checkpoints { Checkpoint, Outline }
-import ./origins { Part }
+import ./checkpoints { Checkpoint }
 import ./pauses { PauseReader }
 import ./pieces { size_of }
 import ./repeats { Index }
@@ -48,8 +47,7 @@ pub type SegmentWriter {
   // The history's size before this segment.
   history_start: Size = 1,
 
-  // Its checkpoint, that checkpoint's texts, and the size of those of the largest in the chain.
-  outline: Outline,
+  // The project at its checkpoint, and the size of the texts at the largest in the chain.
   baseline: Baseline,
   largest_size: Size,
 
@@ -61,29 +59,22 @@ pub type SegmentWriter {
 pub fn SegmentWriter.new(project: Project, start_time: Int, latest_time: Int) -> SegmentWriter {
   claim result.steps.added() == 0 and result.steps.latest_time == latest_time
 
-  var history = empty_text(), index = Index(), words = WordWriter(), outline = Outline()
-  var texts = Map<Slot, List<Part>>()
-  for slot in 0..project.shelf.end() {
-    size = project.document_in(slot).size()
-    if size > 0 { texts[slot] = [Part { origin: :unknown, size }] }
-  }
-
-  checkpoint = outline.advance(project, texts, edit index, edit history)
+  var history = empty_text(), index = Index(), words = WordWriter(), baseline = Baseline()
+  checkpoint = baseline.start(project, edit index, edit history)
   words.catch_up(history)
   SegmentWriter {
     steps: StepWriter(checkpoint, project, history.size, start_time, latest_time),
     history,
     index,
     words,
-    outline,
-    baseline: Baseline(project),
+    baseline,
     largest_size: project.size(),
     checkpoints_effort: effort_of(checkpoint),
   }
 }
 
 fn effort_of(checkpoint: Checkpoint) -> Int {
-  256 + match checkpoint {
+  256 + checkpoint.recalled.size / 64 + match checkpoint.changes {
     :open_file(revision) => size_of(revision.text) / 64
     :files(_, revisions) => revisions.sum(revision => 32 + size_of(revision.text) / 64)
   }
@@ -112,7 +103,7 @@ pub fn SegmentWriter.finish(edit self, project: Project, stretches_chain: Bool) 
   stream = @stream_of(@history.size, text, @steps)
 
   // A new chain would forget erased text, so that still counts, as far as a player allows.
-  extra_size = Outline().new_names_size(project) + @steps.erased_text().size
+  extra_size = Baseline().new_names_size(project) + @steps.erased_text().size
   size = project.size() + min(extra_size, max_names_size)
   if @can_chain(size) or (stretches_chain and @can_stretch_chain(project)) {
     @continue_chain(project)
@@ -142,15 +133,12 @@ fn SegmentWriter.continue_chain(edit self, project: Project) {
   claim @steps.added() == 0 and @steps.latest_time == old @steps.latest_time
 
   @history_start = @history.size
-  var texts = @steps.edits.texts(slot => @outline.size_in(slot))
-  var losses = @baseline.advance(project, edit texts)
-  recalled = losses.recall(@steps.erased_text(), edit @index, @history)
-  parts = Map.of(texts, text => (text.slot, text.parts))
-  checkpoint = @outline.advance(project, parts, edit @index, edit @history)
-  @steps = @steps.after_checkpoint(checkpoint, project, @history.size, recalled)
+  checkpoint =
+    @baseline.advance(project, @steps.edits, @steps.erased_text(), edit @index, edit @history)
+  @steps = @steps.after_checkpoint(checkpoint, project, @history.size)
   @continues_chain = true
   @largest_size = max(@largest_size, project.size())
-  @checkpoints_effort += effort_of(checkpoint) + recalled.text.size / 64
+  @checkpoints_effort += effort_of(checkpoint)
 }
 
 fn SegmentWriter.stream_of(self, history_end: Size, text: [u8], steps: StepWriter) -> List<u8> {

@@ -7,7 +7,6 @@ import ../block {
 }
 import ../document { Document }
 import ../event { Action, Event, Selection }
-import ./losses { Recalled }
 import ./origins { Edit, EditLog, Part }
 import ./pauses { PauseWriter }
 import ./pieces { Piece, plan }
@@ -58,7 +57,6 @@ pub fn StepWriter.new(
   history_size: Size,
   start_time: Int,
   latest_time: Int,
-  recalled: [Piece] = [],
 ) -> StepWriter {
   claim result.added() == 0 and result.latest_time == latest_time
 
@@ -71,7 +69,7 @@ pub fn StepWriter.new(
     typed_from: history_size,
   }
 
-  writer.write_checkpoint(checkpoint, recalled)
+  writer.write_checkpoint(checkpoint)
   writer
 }
 
@@ -81,13 +79,11 @@ pub fn StepWriter.after_checkpoint(
   checkpoint: Checkpoint,
   project: Project,
   history_size: Size,
-  recalled: Recalled,
 ) -> StepWriter {
   claim result.added() == 0 and result.latest_time == @latest_time
 
-  pieces = recalled.parts.filter_map(part => reference_to(part, nowhere))
-  var writer = StepWriter(checkpoint, project, history_size, @last_time, @latest_time, pieces)
-  writer.model.erasures = @model.erasures.after_checkpoint(writer.typed_at, recalled.text)
+  var writer = StepWriter(checkpoint, project, history_size, @last_time, @latest_time)
+  writer.model.erasures = @model.erasures.after_checkpoint(writer.typed_at, checkpoint.recalled)
   writer
 }
 

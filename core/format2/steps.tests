@@ -5,7 +5,13 @@ import ./pauses { PauseReader }
 
 fn writer_of(project: Project, text: [Piece], history_size: Size = 0) -> StepWriter {
   revision = Revision { slot: 1, text, selection: Selection {} }
-  StepWriter(:open_file(revision), project, history_size, 0, Int.min_value())
+  StepWriter(
+    Checkpoint { changes: :open_file(revision) },
+    project,
+    history_size,
+    0,
+    Int.min_value(),
+  )
 }
 
 fn tape_of(edit reader: StepReader, history: [u8]) -> Tape {
@@ -106,7 +112,8 @@ test "a checkpoint is refused for a name that's taken or too long, or a vacant s
   (open, name, is_good) =
     each((2, "good", true), (2, "main", false), (2, "x".repeat(256), false), (3, "good", false))
 
-  writer = StepWriter(:files(open, [new_file(2, name.size)]), Project {}, name.size, 0, 0)
+  checkpoint = Checkpoint { changes: :files(open, [new_file(2, name.size)]) }
+  writer = StepWriter(checkpoint, Project {}, name.size, 0, 0)
   if is_good {
     read_forgery(writer, name.bytes)
   } else {
@@ -129,7 +136,8 @@ test "an event is refused unless a packer would have accepted it" {
   // The reader's project has no "c", and no file open.
   project = Project.of_files(["main", "b", "c"].map(name => File { name }))
   var history = copy "b".bytes, index = Index()
-  var writer = StepWriter(:files(nowhere, [new_file(2, 1)]), project, history.size, 0, 0)
+  checkpoint = Checkpoint { changes: :files(nowhere, [new_file(2, 1)]) }
+  var writer = StepWriter(checkpoint, project, history.size, 0, 0)
   writer.add(edit history, edit index, project, Event { time: 0, action: :rename("b", "b") })
   read_forgery(writer, history)
   writer.add(edit history, edit index, project, Event { time: 0, action })
@@ -160,9 +168,10 @@ test "a retyped key is refused unless it's a whole character that was erased" {
 // A few bytes can stand for a text of any size, and this one doesn't count toward max_size.
 test "a checkpoint is refused if it recalls more erased text than a packer would" {
   size = each(max_recalled, max_recalled + 1)
-  recalled = [Piece { source: :fresh, size: 1 }, Piece { source: :itself, size: size - 1 }]
+  pieces = [Piece { source: :fresh, size: 1 }, Piece { source: :itself, size: size - 1 }]
   revision = Revision { slot: 1, text: [], selection: Selection {} }
-  writer = StepWriter(:open_file(revision), Project {}, 1, 0, 0, recalled)
+  checkpoint = Checkpoint { changes: :open_file(revision), recalled_pieces: pieces }
+  writer = StepWriter(checkpoint, Project {}, 1, 0, 0)
   if size == max_recalled {
     read_forgery(writer, ['x'])
   } else {
