@@ -2,10 +2,10 @@
 import ./container { are_closed, events_in }
 import ./document { Document, edited, fits, is_left_by, is_within }
 import ./event { Action, Event, File, Refusal, Selection }
-import ./format2/pieces { max_stray_size, min_kept }
 import ./format2/segment { SegmentWriter }
 import ./project { Project }
 import ./scene { Scene, can_start_with, deed_of, scene_stays_sound }
+import ./schedule { Schedule }
 import ./shelf { listed, nowhere }
 
 // This is about an hour of steady typing.
@@ -14,13 +14,6 @@ const default_checkpoint_interval = 16_384
 // A join's recordings have their checkpoints already. But a packer holds every edit since its last
 // one, and a small forged recording could have millions with none among them.
 const join_checkpoint_interval = 16 * default_checkpoint_interval
-
-// For the spacing of checkpoints, an edit counts once more for each time that it moves this many
-// bytes.
-const work_per_event = 4096
-
-// This is enough to type and erase 20 keys, even if an editor reports each as two edits.
-const max_stray_edits = 80
 
 pub type Packer { current: Project, recording: Recording }
   // Its names are good and distinct, and each selection is in its file.
@@ -68,18 +61,20 @@ internal fn Packer.for_join(take start: Project) -> Packer {
   claim result.scene() == (old start).scene()
   claim result.event_count() == 0 and result.latest_time() == Int.min_value()
 
-  var packer = Packer.of(start, join_checkpoint_interval)
-  packer.recording.stretches_chains = true
-  packer
+  Packer.of(start, join_checkpoint_interval, stretches_chains: true)
 }
 
-fn Packer.of(take current: Project, checkpoint_interval: Size) -> Packer {
+fn Packer.of(
+  take current: Project,
+  checkpoint_interval: Size,
+  stretches_chains: Bool = false,
+) -> Packer {
   proved require current.scene().is_valid()
   claim identical(result.current, old current)
   claim result.event_count() == 0 and result.latest_time() == Int.min_value()
 
-  segment = SegmentWriter(current, 0, Int.min_value())
-  Packer { recording: Recording { checkpoint_interval, segment }, current }
+  segment = SegmentWriter(current, stretches_chains, 0, Int.min_value())
+  Packer { recording: Recording { schedule: Schedule(checkpoint_interval), segment }, current }
 }
 
 // Records an event, unless it doesn't fit the project.
@@ -131,7 +126,7 @@ pub fn Packer.checkpoint(edit self) {
   claim @scene() == (old self).scene()
   claim @event_count() == (old self).event_count() and @latest_time() == (old self).latest_time()
 
-  @recording.is_checkpoint_wanted = true
+  @recording.schedule.ask()
   @recording.allow_keys(@current)
 }
 
@@ -190,17 +185,7 @@ pub fn Packer.bytes(self) -> List<u8> {
 }
 
 type Recording {
-  checkpoint_interval: Size,
-  is_checkpoint_wanted: Bool = false,
-  stretches_chains: Bool = false,
-
-  // How much the last edit or removal deleted, if that was most of a file. A few small edits after
-  // it are only counted, since they may be undone along with it.
-  cut_size: Int = 0,
-  stray_edits: Int = 0,
-
-  // How many more events the open segment's large edits count as.
-  work_weight: Int = 0,
+  schedule: Schedule,
 
   // The header, and the segments before the open one.
   closed: container.Draft = container.Draft(),
@@ -210,72 +195,17 @@ type Recording {
 inline fn Recording.add(edit self, project: Project, event: Event) {
   if @segment.steps.event_count() == 0 {
     @segment.steps.start_at(event.time)
-  } else if @is_checkpoint_due(project.size(), event.action) {
+  } else if @schedule.is_due(@segment.steps, project, event.action) {
     (event_count, latest_time) = (@segment.steps.event_count(), @segment.steps.latest_time)
-    @closed.add(event_count, latest_time, @segment.finish(project, @stretches_chains))
-    (@work_weight, @cut_size) = (0, 0)
+    @closed.add(event_count, latest_time, @segment.finish(project))
+    @schedule.note_checkpoint()
   }
 
-  @is_checkpoint_wanted = false
   @segment.add(project, event)
-  @work_weight += project.work_of(event.action) / work_per_event
-  if @is_stray(event.action) {
-    @stray_edits += 1
-    return
-  }
-
-  match event.action {
-    :delete(from, to) if to - from >= max(project.document.size() / 2, min_kept) =>
-      (@cut_size, @stray_edits) = (to - from, 0)
-    :remove(_) if project.size_removed_by(event.action) >= min_kept =>
-      (@cut_size, @stray_edits) = (project.size_removed_by(event.action), 0)
-    :create(_, text) if text.size >= @cut_size / 2 => @cut_size = 0
-    :delete(_, _) | :insert(_, _) | :remove(_) => @cut_size = 0
-    :select(_, _) | :create(_, _) | :open(_) | :rename(_, _) => {}
-  }
+  @schedule.note(project, event.action)
 }
 
-// Whether an action is one of the few small edits that a cut is remembered through.
-inline fn Recording.is_stray(self, action: Action) -> Bool {
-  @cut_size > 0 and @stray_edits < max_stray_edits and match action {
-    :insert(_, text) => text.size <= max_stray_size and text.size < @cut_size / 2
-    :delete(from, to) => to - from <= max_stray_size
-    else => false
-  }
-}
-
-// A checkpoint would forget a large cut, so it waits to see whether a paste or a new file brings
-// that back. For a small part of the project, it waits no longer than until the next would be due.
-inline fn Recording.is_checkpoint_due(self, project_size: Size, next: Action) -> Bool {
-  overdue = -@events_before_checkpoint(project_size)
-  if overdue < 0 { return false }
-  if @is_checkpoint_wanted or @cut_size == 0 { return true }
-  if @is_stray(next) { return false }
-  match next {
-    :insert(_, text) => text.size < @cut_size / 2
-    :delete(_, _) | :remove(_) => true
-    :create(_, _) => false
-    :select(_, _) | :open(_) | :rename(_, _) =>
-      2 * @cut_size < project_size and overdue >= @spacing(project_size)
-  }
-}
-
-// Keys only make the project larger, so they can't bring a checkpoint any sooner than this. One
-// that follows a cut has to go through `add`, which takes note of it.
+// Lets keys take the quick way, for as long as the schedule needn't see them.
 inline fn Recording.allow_keys(edit self, project: Project) {
-  count = if @cut_size > 0 { 0 } else { @events_before_checkpoint(project.size()) }
-  @segment.steps.allow_keys(count, project.document.size())
-}
-
-// A checkpoint takes longer to read in a larger project, so there they're further apart. Pasted
-// text slows a seek too, but it counts for little, since a checkpoint would only repeat it unless
-// it has been deleted again.
-inline fn Recording.events_before_checkpoint(self, project_size: Size) -> Int {
-  if @is_checkpoint_wanted { return 0 }
-  weight = @segment.steps.event_count() + @segment.steps.fresh_size / 8 + @work_weight
-  @spacing(project_size) - weight
-}
-
-inline fn Recording.spacing(self, project_size: Size) -> Int {
-  max(@checkpoint_interval, project_size / 2)
+  @segment.steps.allow_keys(@schedule.free_keys(@segment.steps, project), project.document.size())
 }

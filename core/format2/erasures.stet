@@ -3,7 +3,7 @@
 // words.stet only predicts from the end of the history, which may never have had the text in one
 // piece.
 import ../document { Document }
-import ./pieces { min_kept }
+import ./cuts { min_kept }
 import ./symbols { Channel, Shares, code_signed }
 
 // A longer deletion isn't remembered.

@@ -6,15 +6,9 @@ import ../document { Document }
 import ../event { Selection, Unplayable }
 import ../project { Project }
 import ../shelf { Shelf, Slot, nowhere }
+import ./cuts { Deletions }
 import ./repeats { Excerpt, Index, Originals }
 import ./symbols { Channel, Shares, code_number, code_signed }
-
-// A shorter deletion is soon typed again, so it isn't kept.
-pub const min_kept = 25
-
-// An edit of up to this many bytes may be keys that were typed over a selection by accident. It's
-// what 20 of the largest characters take.
-pub const max_stray_size = 80
 
 // How far the document is searched on each side of a paste, for each of the paste's bytes.
 const search_reach = 1024
@@ -43,10 +37,7 @@ pub data Piece { source: Source, size: Size, place: Size = 0, slot: Slot = nowhe
 pub fn size_of(pieces: [Piece]) -> Int { pieces.sum(piece => Int(piece.size)) }
 
 pub type Pieces {
-  last_deletion: List<u8> = [],
-
-  // The last long deletion, if only short ones have come since.
-  earlier_deletion: List<u8> = [],
+  pub deletions: Deletions = Deletions(),
   last_source: Source = :fresh,
   sources: [Shares; Source.all.size] = [Shares(); Source.all.size],
   sizes: Shares = Shares(),
@@ -59,23 +50,10 @@ pub type Pieces {
 
 pub fn Pieces.new() -> Pieces { Pieces {} }
 
-// Takes note of a deletion, before the document changes.
-pub inline fn Pieces.note_deletion(edit self, document: Document, from: Int, to: Int) {
-  if to - from < min_kept { return }
-  if to - from > max_stray_size {
-    @earlier_deletion = []
-  } else if @last_deletion.size > max_stray_size {
-    @earlier_deletion = @last_deletion.take()
-  }
-
-  @last_deletion.clear()
-  document.copy_to(from, to, edit @last_deletion)
-}
-
 // Finds a whole paste in a deletion, in the open file around it, or in another file.
 pub fn Pieces.find(self, project: Project, at: Size, text: [u8]) -> Piece? {
-  if @last_deletion.starts_with(text) { return Piece { source: :last_deletion, size: text.size } }
-  if @earlier_deletion.starts_with(text) {
+  if @deletions.last.starts_with(text) { return Piece { source: :last_deletion, size: text.size } }
+  if @deletions.earlier.starts_with(text) {
     return Piece { source: :earlier_deletion, size: text.size }
   }
 
@@ -131,7 +109,7 @@ pub fn Pieces.originals(self, project: Project, at: Size, size: Size) -> Origina
     left: excerpt_of(project, left, project.document_in(left).selection.head, size),
   }
 
-  if @last_deletion.size <= 16 * size { originals.deleted = @last_deletion }
+  if @deletions.last.size <= 16 * size { originals.deleted = @deletions.last }
   originals
 }
 
@@ -247,8 +225,9 @@ pub simd fn Pieces.read(
       }
       :history => text.extend(history[..used].slice(piece.place, end) else fail :damaged)
       :last_deletion | :within_deletion =>
-        text.extend(@last_deletion.slice(piece.place, end) else fail :damaged)
-      :earlier_deletion => text.extend(@earlier_deletion.slice(piece.place, end) else fail :damaged)
+        text.extend(@deletions.last.slice(piece.place, end) else fail :damaged)
+      :earlier_deletion =>
+        text.extend(@deletions.earlier.slice(piece.place, end) else fail :damaged)
       :document | :other_file => {
         source = if piece.source is :document {
           document

@@ -7,8 +7,8 @@ test "a text of every kind of piece reads back" {
   var project = Project.of(document)
   project.apply(:create("other", "another file"))
   var writing = Pieces(), reading = Pieces(), used = history.size
-  writing.note_deletion(document, 0, 33)
-  reading.note_deletion(document, 0, 33)
+  writing.deletions.note(document, 0, 33)
+  reading.deletions.note(document, 0, 33)
   start = "{"a".repeat(20)}document"
   pieces.push(writing.find(project, 0, start[..20]) else panic("it was deleted"))
   pieces.push(writing.find(project, 0, start[20..]) else panic("it's in the document"))

@@ -38,6 +38,9 @@ const max_shrinking = 2
 const max_names_size = max_files * max_name_size
 
 pub type SegmentWriter {
+  // Whether a project that has shrunk stays in its chain, and so isn't stored again. A seek to it
+  // is then as slow as when it was large.
+  stretches_chains: Bool,
   history: List<u8>,
   index: Index,
   words: WordWriter,
@@ -56,13 +59,19 @@ pub type SegmentWriter {
 }
 
 // Starts a chain with a checkpoint of the whole project.
-pub fn SegmentWriter.new(project: Project, start_time: Int, latest_time: Int) -> SegmentWriter {
+pub fn SegmentWriter.new(
+  project: Project,
+  stretches_chains: Bool,
+  start_time: Int,
+  latest_time: Int,
+) -> SegmentWriter {
   claim result.steps.added() == 0 and result.steps.latest_time == latest_time
 
   var history = empty_text(), index = Index(), words = WordWriter(), baseline = Baseline()
   checkpoint = baseline.start(project, edit index, edit history)
   words.catch_up(history)
   SegmentWriter {
+    stretches_chains,
     steps: StepWriter(checkpoint, project, history.size, start_time, latest_time),
     history,
     index,
@@ -93,9 +102,8 @@ pub fn SegmentWriter.preview(self) -> List<u8> {
   @stream_of(@history.size + more.size, @words.preview(@history, more).bytes(), steps)
 }
 
-// Returns the stream, and starts the next segment. With `stretches_chain`, a project that has
-// shrunk isn't stored again, though a seek to it is then as slow as when it was large.
-pub fn SegmentWriter.finish(edit self, project: Project, stretches_chain: Bool) -> List<u8> {
+// Returns the stream, and starts the next segment.
+pub fn SegmentWriter.finish(edit self, project: Project) -> List<u8> {
   claim @steps.added() == 0 and @steps.latest_time == old @steps.latest_time
 
   @steps.end_block(edit @history)
@@ -105,10 +113,10 @@ pub fn SegmentWriter.finish(edit self, project: Project, stretches_chain: Bool) 
   // A new chain would forget erased text, so that still counts, as far as a player allows.
   extra_size = Baseline().new_names_size(project) + @steps.erased_text().size
   size = project.size() + min(extra_size, max_names_size)
-  if @can_chain(size) or (stretches_chain and @can_stretch_chain(project)) {
+  if @can_chain(size) or (@stretches_chains and @can_stretch_chain(project)) {
     @continue_chain(project)
   } else {
-    self = SegmentWriter(project, @steps.last_time, @steps.latest_time)
+    self = SegmentWriter(project, @stretches_chains, @steps.last_time, @steps.latest_time)
   }
 
   stream

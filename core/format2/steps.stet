@@ -57,7 +57,7 @@ inline fn Model.note_edit(edit self, from: Size, to: Size, added: Size) {
 
 // Takes note of a deletion, before the document changes.
 inline fn Model.note_deletion(edit self, document: Document, from: Size, to: Size) {
-  @pieces.note_deletion(document, from, to)
+  @pieces.deletions.note(document, from, to)
   @erasures.note_deletion(document, from, to)
 }
 
