@@ -99,10 +99,10 @@ pub fn Erasures.after_checkpoint(self, cursor: Size, recalled: [u8]) -> Erasures
   erasures
 }
 
-// Finds a text that's typed at the cursor.
+// Finds a text that's typed at the cursor, if it's watching.
 pub fn Erasures.find(self, document: Document, text: [u8]) -> Size? {
   at = document.selection.head
-  if at < context_size { return none }
+  if not @is_watching() or at < context_size { return none }
   var wanted = List<u8>()
   wanted.reserve(context_size + text.size)
   document.copy_to(at - context_size, at, edit wanted)

@@ -33,7 +33,7 @@ fn StepWriter.write_file_action(
   project: Project,
   action: Action,
 ) -> u8 {
-  @end_keys(edit history, :file, @block.count)
+  @end_step(edit history, :file)
   @end_typing()
   slot = project.slot_for(action)
   match action {

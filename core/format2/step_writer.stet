@@ -133,39 +133,55 @@ pub simd fn StepWriter.add(
   document = project.document
   if @block.count == block_size or @work >= work_limit(document.size()) { @end_block(edit history) }
   @work += project.work_of(event.action)
-  head = document.selection.head
-  if event.action is :delete(from, to) and to == head and from == to - 1 {
-    @erased += 1
-    @erased_keys[block_size - @erased] = document.byte(from)
-    @add_mark(backspace_mark, event.time)
-    return
-  }
-
-  if @erased > 0 { @end_erasing(edit history) }
-  is_retyped = @model.erasures.is_watching()
-    and event.action is :insert(at, text)
-    and @write_retyping(edit history, document, at, text)
-  mark = match event.action {
-    :insert(_, text) if is_retyped => if is_one_key(text) { text[0] } else { insertion_mark }
-    :insert(at, text) if at == head and is_one_key(text) => {
-      @add_mark(text[0], event.time)
-      return
+  mark = if event.action is :delete(from, to) and to == document.selection.head and from == to - 1 {
+    @hold_backspace(document.byte(from))
+  } else {
+    if @erased > 0 { @end_erasing(edit history) }
+    match event.action {
+      :insert(at, text) => @add_insertion(edit history, edit index, project, at, text)
+      :delete(from, to) => @write_deletion(edit history, document, from, to)
+      :select(anchor, head) => @write_selection(edit history, document, anchor, head)
+      :create(_, _) | :open(_) | :rename(_, _) | :remove(_) =>
+        @write_file_action(edit history, edit index, project, event.action)
     }
-    :insert(at, text) if at == head and 1 <= text.size <= max_burst => {
-      @end_keys(edit history, if text[0] == '\n' { :line } else { :burst }, @block.count)
-      @write_burst(edit history, text)
-      insertion_mark
-    }
-    :insert(at, text) => @write_insertion(edit history, edit index, project, at, text)
-    :delete(from, to) => @write_deletion(edit history, document, from, to)
-    :select(anchor, to) => @write_selection(edit history, document, anchor, to)
-    :create(_, _) | :open(_) | :rename(_, _) | :remove(_) =>
-      @write_file_action(edit history, edit index, project, event.action)
   }
 
   @add_mark(mark, event.time)
-  @step_start = @block.count
 }
+
+// A backspace waits in the open step, since how it's written depends on how many more follow.
+inline fn StepWriter.hold_backspace(edit self, key: u8) -> u8 {
+  @erased += 1
+  @erased_keys[block_size - @erased] = key
+  backspace_mark
+}
+
+// A plain key waits in the open step, and any other insertion ends it. Returns the event's mark.
+inline fn StepWriter.add_insertion(
+  edit self,
+  edit history: List<u8>,
+  edit index: Index,
+  project: Project,
+  at: Int,
+  text: [u8],
+) -> u8 {
+  is_typed = at == project.document.selection.head and is_burst(text)
+  if is_typed and @model.erasures.find(project.document, text) is some(place) {
+    @write_retyping(edit history, at, text.size, place)
+  } else {
+    @model.erasures.note_miss(text.size)
+    if not is_typed {
+      @write_insertion(edit history, edit index, project, at, text)
+    } else if not is_one_key(text) {
+      @end_step(edit history, if text[0] == '\n' { :line } else { :burst })
+      @write_burst(edit history, text)
+    }
+  }
+
+  if is_typed and is_one_key(text) { text[0] } else { insertion_mark }
+}
+
+fn is_burst(text: [u8]) -> Bool { 1 <= text.size <= max_burst }
 
 // Writes all the events that are waiting.
 pub simd fn StepWriter.end_block(edit self, edit history: List<u8>) {
@@ -178,6 +194,12 @@ pub simd fn StepWriter.end_block(edit self, edit history: List<u8>) {
   @pauses.write(edit @block)
   @closed_count += @block.count
   (@block.count, @step_start, @work, @key_limit) = (0, 0, 0, 0)
+}
+
+// Writes the start of a step that ends with the event that's being added. The next begins after it.
+inline fn StepWriter.end_step(edit self, edit history: List<u8>, ending: Ending) {
+  @end_keys(edit history, ending, @block.count)
+  @step_start = @block.count + 1
 }
 
 // Writes the start of a step, whose keys go up to `end` in the block.
@@ -227,37 +249,24 @@ simd fn StepWriter.end_erasing(edit self, edit history: List<u8>) {
   (@step_start, @erased) = (@block.count, 0)
 }
 
-// Writes a whole step and returns true, if an insertion types something that was lately erased.
+// Writes a step that ends by typing what's at a place in the erasures.
 simd fn StepWriter.write_retyping(
   edit self,
   edit history: List<u8>,
-  document: Document,
-  at: Int,
-  text: [u8],
-) -> Bool {
-  is_typed = at == document.selection.head and 1 <= text.size <= max_burst
-  place = (if is_typed { @model.erasures.find(document, text) } else { none }) else {
-    @model.erasures.note_miss(text.size)
-    return false
-  }
-
-  @end_keys(edit history, :retype, @block.count)
+  at: Size,
+  size: Size,
+  place: Size,
+) {
+  @end_step(edit history, :retype)
   @end_typing()
-  _ = @model.code_size(edit @channel, text.size)
-  _ = @model.erasures.code(edit @channel, text.size, place)
-  @edits.add(Edit {
-    slot: @open,
-    from: at,
-    to: at,
-    added: Part { origin: :unknown, size: text.size },
-  })
-
-  @model.note_edit(at, at, text.size)
-  @typed_at = at + text.size
-  true
+  _ = @model.code_size(edit @channel, size)
+  _ = @model.erasures.code(edit @channel, size, place)
+  @edits.add(Edit { slot: @open, from: at, to: at, added: Part { origin: :unknown, size } })
+  @model.note_edit(at, at, size)
+  @typed_at = at + size
 }
 
-// These three write a whole step, and return its last event's mark.
+// Writes a step that ends with a paste, or with a burst away from the cursor.
 simd fn StepWriter.write_insertion(
   edit self,
   edit history: List<u8>,
@@ -265,21 +274,18 @@ simd fn StepWriter.write_insertion(
   project: Project,
   at: Int,
   text: [u8],
-) -> u8 {
-  is_burst = 1 <= text.size <= max_burst
-  @end_keys(edit history, if is_burst { :burst_elsewhere } else { :paste }, @block.count)
+) {
+  @end_step(edit history, if is_burst(text) { :burst_elsewhere } else { :paste })
   @end_typing()
   @write_jump(project.document, :edit_at, project.document.selection.head, at)
   @typed_at = at
-  if is_burst {
+  if is_burst(text) {
     @write_burst(edit history, text)
-    return insertion_mark
+  } else {
+    @note_paste(@open, at, @write_paste(edit history, edit index, project, at, text))
+    @model.note_edit(at, at, text.size)
+    @typed_at += text.size
   }
-
-  @note_paste(@open, at, @write_paste(edit history, edit index, project, at, text))
-  @model.note_edit(at, at, text.size)
-  @typed_at += text.size
-  insertion_mark
 }
 
 // Writes a text that may be like the open file's around `at`, and returns its pieces.
@@ -323,6 +329,7 @@ fn StepWriter.note_paste(edit self, slot: Slot, start: Size, pieces: [Piece]) {
   }
 }
 
+// These two write a whole step, and return its last event's mark.
 simd fn StepWriter.write_deletion(
   edit self,
   edit history: List<u8>,
@@ -339,7 +346,7 @@ simd fn StepWriter.write_deletion(
     :delete_elsewhere
   }
 
-  @end_keys(edit history, ending, @block.count)
+  @end_step(edit history, ending)
   @end_typing()
   if ending is :delete_from_cursor {
     @write_jump(document, :other_end, head, if to == head { from } else { to })
@@ -371,7 +378,7 @@ inline fn StepWriter.write_selection(
     :new_selection
   }
 
-  @end_keys(edit history, ending, @block.count)
+  @end_step(edit history, ending)
   if ending is :echo { return echo_mark }
   @end_typing()
   if ending is :new_selection {

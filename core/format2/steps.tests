@@ -153,11 +153,10 @@ test "a retyped key is refused unless it's a whole character that was erased" {
   }
 
   (place, is_good) = each((0, true), (1, false), (2, false), (3, false))
-  writer.end_keys(edit history, :retype, writer.block.count)
+  writer.end_step(edit history, :retype)
   _ = writer.model.code_size(edit writer.channel, 1)
   _ = writer.model.erasures.code(edit writer.channel, 1, place)
   writer.add_mark('a', 0)
-  writer.step_start = writer.block.count
   if is_good {
     read_forgery(writer, history)
   } else {
