@@ -1,11 +1,7 @@
 // Codes the checkpoint that a segment's steps start from.
 //
-// A document is a heading and then its pieces. Before format 4, that was the whole checkpoint, and
-// it still is if only the open file has changed. Any other starts with a heading that no document
-// could have: a size of 0, one more than the number of revisions, and the slot that's open.
-//
-// Since format 5, erased text that may be typed again can come before either. Its heading has a
-// size and an anchor of 0, and its own size as the head.
+// It's a document, or else a list of files that each have one. Erased text that may be typed again
+// can come before either. Each of those three starts with a heading, and a text's pieces follow.
 part of steps
 
 import ../project { Occupant, Project }
@@ -13,27 +9,47 @@ import ../shelf { Slot, max_name_size, nowhere }
 import ./checkpoints { Checkpoint, Revision }
 import ./erasures { max_recalled }
 
-data Heading { size: Int = 0, anchor: Int = 0, head: Int = 0 }
+type Heading =
+  | document(size: Int, selection: Selection)
+  | files(revision_count: Int, open: Int)  // Format 4 added this.
+  | recalled(size: Int)                    // Format 5 added this.
 
-inline fn Model.code_heading(edit self, edit channel: any Channel, wanted: Heading) -> Heading {
-  claim result.size >= 0 and result.anchor >= 0
+// A heading is three numbers. The later kinds are coded as an empty document with a selection that
+// none could have.
+fn StepWriter.write_heading(edit self, heading: Heading) {
+  numbers: [Int; 3] = match heading {
+    :document(size, Selection { anchor, head }) => [size, anchor, head]
+    :files(revision_count, open) => [0, revision_count + 1, open]
+    :recalled(size) => [0, 0, size]
+  }
 
-  size = @code_paste_size(edit channel, wanted.size)
-  anchor = @code_paste_size(edit channel, wanted.anchor)
-  Heading { size, anchor, head: @code_paste_size(edit channel, wanted.head) }
+  for number in numbers { _ = @model.code_paste_size(edit @channel, number) }
+}
+
+fn StepReader.read_heading(edit self) -> Heading {
+  claim if result is :document(size, _) | :recalled(size) { size >= 0 }
+  claim never panics
+  claim terminates
+
+  first = @model.code_paste_size(edit @channel, 0)
+  second = @model.code_paste_size(edit @channel, 0)
+  third = @model.code_paste_size(edit @channel, 0)
+  if first == 0 and second > 0 { return :files(second - 1, third) }
+  if first == 0 and third > 0 { return :recalled(third) }
+  :document(first, Selection { anchor: second, head: third })
 }
 
 fn StepWriter.write_checkpoint(edit self, checkpoint: Checkpoint) {
   recalled = checkpoint.recalled_pieces
   if not recalled.is_empty() {
-    _ = @model.code_heading(edit @channel, Heading { head: size_of(recalled) })
+    @write_heading(:recalled(size_of(recalled)))
     @model.pieces.write(edit @channel, recalled)
   }
 
   match checkpoint.changes {
     :open_file(revision) => @write_document(revision)
     :files(open, revisions) => {
-      _ = @model.code_heading(edit @channel, Heading { anchor: revisions.size + 1, head: open })
+      @write_heading(:files(revisions.size, open))
       for i, revision in revisions {
         @write_revision(revision, revisions.get(i - 1)?.slot else nowhere)
       }
@@ -54,8 +70,7 @@ fn StepWriter.write_revision(edit self, revision: Revision, last_slot: Slot) {
 }
 
 fn StepWriter.write_document(edit self, revision: Revision) {
-  Selection { anchor, head } = revision.selection
-  _ = @model.code_heading(edit @channel, Heading { size: size_of(revision.text), anchor, head })
+  @write_heading(:document(size_of(revision.text), revision.selection))
   @model.pieces.write(edit @channel, revision.text)
 }
 
@@ -71,19 +86,24 @@ pub fn StepReader.read_checkpoint(edit self, history: [u8], edit project: Projec
   claim terminates
 
   known = history[..@history_end]
-  var heading = @model.code_heading(edit @channel, Heading {}), recalled = List<u8>()
-  if heading.size == 0 and heading.anchor == 0 and heading.head > 0 {
-    recalled = @read_recalled(known, project, heading.head)
-    heading = @model.code_heading(edit @channel, Heading {})
+  var heading = @read_heading(), recalled = List<u8>()
+  if heading is :recalled(size) {
+    recalled = @read_recalled(known, project, size)
+    heading = @read_heading()
   }
 
-  if heading.size == 0 and heading.anchor > 0 {
-    open = Slot.of(heading.head) else fail :damaged
-    files = @read_revisions(known, project, heading.anchor - 1)
-    if not project.revise(files, open) { fail :damaged }
-  } else {
-    if not project.has_open() { fail :damaged }
-    project.document = @read_document(known, project, project.shelf.open, heading, @max_size)
+  match heading {
+    :document(size, selection) => {
+      if not project.has_open() { fail :damaged }
+      project.document =
+        @read_document(known, project, project.shelf.open, size, selection, @max_size)
+    }
+    :files(revision_count, open) => {
+      slot = Slot.of(open) else fail :damaged
+      files = @read_revisions(known, project, revision_count)
+      if not project.revise(files, slot) { fail :damaged }
+    }
+    :recalled(_) => fail :damaged
   }
 
   if project.size() > @max_size { fail :too_large(@max_size) }
@@ -124,8 +144,8 @@ fn StepReader.read_revisions(
     if name_size < 0 { file.name = previous.shelf.name_in(slot) }
     if name_size > 0 { file.name = @read_name(history, previous, name_size) }
     if name_size != 0 {
-      heading = @model.code_heading(edit @channel, Heading {})
-      file.document = @read_document(history, previous, slot, heading, room)
+      :document(size, selection) = @read_heading() else fail :damaged
+      file.document = @read_document(history, previous, slot, size, selection, room)
       room -= file.document.size()
     }
 
@@ -142,21 +162,21 @@ fn StepReader.read_document(
   history: [u8],
   previous: Project,
   slot: Slot,
-  heading: Heading,
+  size: Int,
+  selection: Selection,
   room: Size,
 ) -> Document fails Unplayable {
-  proved require history.size == @history_end, heading.size >= 0
+  proved require history.size == @history_end, size >= 0
   claim @used >= old @used
   claim if succeeds { is_sound(result, room) }
   claim never panics
   claim terminates
 
-  Heading { size, anchor, head } = heading
   if @channel.is_lost() { fail :damaged }
   if size > room { fail :too_large(@max_size) }
   var document = Document.of(@read_text(history, previous, slot, size))
-  document.check(:select(anchor, head)) catch _ { fail :damaged }
-  document.select(Selection { anchor, head })
+  document.check(:select(selection.anchor, selection.head)) catch _ { fail :damaged }
+  document.select(selection)
 
   // Stating this makes the proof quicker.
   prove is_utf8(document.content()) and document.content().size == size
