@@ -313,7 +313,9 @@ inline fn StepReader.read_other(
         if tape.log.project.document.byte(at) >= 0x80 { fail :damaged }
       }
 
-      @model.erasures.note_deletion(tape.log.project.document, head - count, head)
+      var erased = List<u8>()
+      tape.log.project.document.copy_to(head - count, head, edit erased)
+      @model.note_backspaces(head - count, erased)
       tape.add_backspaces(edit block, count)
       @replace(edit tape, head - count, head, [])
       @put_cursor(head - count)

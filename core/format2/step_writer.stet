@@ -242,7 +242,7 @@ simd fn StepWriter.end_erasing(edit self, edit history: List<u8>) {
     @end_keys(edit history, :backspaces, keys_end)
     _ = @model.code_size(edit @channel, @erased)
     @end_typing()
-    @model.erasures.note(@typed_at - @erased, @erased_keys[block_size - @erased..])
+    @model.note_backspaces(@typed_at - @erased, @erased_keys[block_size - @erased..])
     @note_edit(@typed_at - @erased, @typed_at, 0)
   }
 

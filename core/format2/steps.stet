@@ -1,5 +1,15 @@
 // Codes what events do, a step at a time. A step is a run of keys, which may be empty, and then
 // whatever ends the run. The keys themselves are the next bytes of the history.
+//
+// Text that has gone is kept in four places, each for its own way of coming back:
+// - `Deletions`, in cuts.stet, is for pastes. Both sides keep the last long deletion or two,
+//   whole, until the next checkpoint.
+// - `Erasures` is for keys. Both sides keep the last few KB of short deletions and backspaces, in
+//   the document's order, and a checkpoint can pass them on.
+// - `erased_keys` is only the writer's, and lasts for one step. A run of backspaces has already
+//   left its document when the step is written, so this holds their bytes for the erasures.
+// - `Losses` is for checkpoints, and only lasts while a writer makes one. It's what the texts had
+//   at the checkpoint before, however that went, which a reader still has in that checkpoint.
 import ../block { block_size }
 import ./erasures { Erasures }
 import ./jumps { Jumps, Purpose, Sites }
@@ -59,6 +69,12 @@ inline fn Model.note_edit(edit self, from: Size, to: Size, added: Size) {
 inline fn Model.note_deletion(edit self, document: Document, from: Size, to: Size) {
   @pieces.deletions.note(document, from, to)
   @erasures.note_deletion(document, from, to)
+}
+
+// Takes note of a run of backspaces. Unlike a deletion, it isn't kept for a paste, since it would
+// take the place of a cut. Saved recordings rely on that, as they refer to such a cut.
+inline fn Model.note_backspaces(edit self, from: Size, erased: [u8]) {
+  @erasures.note(from, erased)
 }
 
 // Whether an insertion at the cursor has a key's mark. A line break has a rhythm of its own.
