@@ -229,7 +229,7 @@ The proofs cover the packer and the player separately. **That a recording, joine
 replaypack.stet is the interface, and the rest is in core/.
 
 - project.stet checks and carries out actions, for both the packer and the player. It has the open file in document.stet, and the names and the other files in shelf.stet.
-- container.stet describes the outer format, and format2/segment.stet what's inside it in formats 2 to 5. There, checkpoints.stet says what has changed since the last checkpoint, which origins.stet works out from the edits, and baseline.stet and losses.stet from the texts. steps.stet codes that and what the events do, with the help of jumps, pieces and erasures. words.stet codes their text, and pauses.stet their times.
+- container.stet describes the outer format, and chained/segment.stet what's inside it in formats 2 to 5. There, checkpoints.stet says what has changed since the last checkpoint, which origins.stet works out from the edits, and baseline.stet and losses.stet from the texts. steps.stet codes that and what the events do, with the help of jumps, pieces and erasures. words.stet codes their text, and pauses.stet their times.
 - format1/ has the models that older recordings need.
 - decoder.stet decodes either format a block at a time onto tape.stet, which the player plays and seeks in. The tape keeps its changes in undo.stet, its pauses in times.stet, its file events in entry.stet, and the names and selections in labels.stet.
 - join.stet plays two recordings into one packer.

@@ -6,7 +6,7 @@
 //     varint  how many events it has, which is 0 only if the whole session has none
 //     varint  the latest time of any event in it or before it, zigzag encoded
 //     varint  the size of its stream
-//     bytes   its stream, as format1/model.stet or format2/segment.stet describes
+//     bytes   its stream, as format1/model.stet or chained/segment.stet describes
 //   4 bytes   the CRC-32 of all the above, lowest byte first
 import crc
 import leb128

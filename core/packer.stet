@@ -2,7 +2,7 @@
 import ./container { are_closed, events_in }
 import ./document { Document, edited, fits, is_left_by, is_within }
 import ./event { Action, Event, File, Refusal, Selection }
-import ./format2/segment { SegmentWriter }
+import ./chained/segment { SegmentWriter }
 import ./project { Project }
 import ./scene { Scene, can_start_with, deed_of, scene_stays_sound }
 import ./schedule { Schedule }

@@ -179,8 +179,8 @@ pub proof fn scene_is_sound(player: Player) {
   claim player.scene().texts().sum(text => text.size) <= player.max_size()
 }
 
-// However a recording was forged, format 2 holds at most 86 times its size for the text that was
-// typed and pasted.
+// However a recording was forged, the text that was typed and pasted in formats 2 to 5 takes at
+// most 86 times its size.
 pub proof fn history_is_bounded(player: Player) {
   claim player.decoder.history_size() <= 86 * player.decoder.recording_size() + 33
 }

@@ -5,7 +5,7 @@ import ../tests/checks { expect_at, max_size, packed_as, versions }
 import ../tests/samples { gradebook }
 import ../tests/session { Session }
 import ./block { work_limit }
-import ./format2/words { WordWriter, empty_text }
+import ./chained/words { WordWriter, empty_text }
 
 // It's several blocks long, and has pauses of every length.
 fn lesson() -> Session {

@@ -1,7 +1,7 @@
 // Decides when a packer saves a checkpoint.
 import ./event { Action }
-import ./format2/cuts { Cut, cut_after }
-import ./format2/steps { StepWriter }
+import ./chained/cuts { Cut, cut_after }
+import ./chained/steps { StepWriter }
 import ./project { Project }
 
 // An edit counts as one more event for each time that it moves this many bytes.

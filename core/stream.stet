@@ -1,25 +1,26 @@
-// A segment that's being decoded, in either format.
+// A segment that's being decoded. It's in format 1, or in one of the later formats, whose segments
+// form chains.
 import ./block { Block, block_size }
 import ./container { Segment, are_in_order, version_of }
 import ./event { Unplayable }
 import ./format1/stream as format1
-import ./format2/segment as format2
+import ./chained/segment as chained
 import ./project { Project }
 import ./scene { Scene }
 import ./tape { Tape }
 
-pub type Stream = format1(Box<format1.Stream>) | format2(Box<format2.SegmentReader>)
+pub type Stream = format1(Box<format1.Stream>) | chained(Box<chained.SegmentReader>)
 
 pub spec fn Stream.max_size(self) -> Int {
   match self {
     :format1(stream) => stream.max_size()
-    :format2(reader) => reader.max_size()
+    :chained(reader) => reader.max_size()
   }
 }
 
 // Whether it's decoding one of these segments.
 pub spec fn Stream.is_of(self, segments: [Segment], recording_size: Int) -> Bool {
-  if self is :format2(reader) { reader.is_of(segments, recording_size) } else { true }
+  if self is :chained(reader) { reader.is_of(segments, recording_size) } else { true }
 }
 
 // Whether it can go on from a scene.
@@ -32,9 +33,9 @@ pub spec fn Stream.has_checkpoint(self, max_size: Int) -> Bool {
   @checkpoint().scene().is_sound(max_size) and @suits(@checkpoint().scene())
 }
 
-// How many bytes format 2 holds for the text that was typed and pasted.
+// How many bytes a chain holds for the text that was typed and pasted.
 pub spec fn Stream.history_size(self) -> Int {
-  if self is :format2(reader) { reader.history_size() } else { 0 }
+  if self is :chained(reader) { reader.history_size() } else { 0 }
 }
 
 pub fn Stream.new(recording: [u8], segments: [Segment], target: Int, max_size: Size) -> Stream
@@ -53,7 +54,7 @@ pub fn Stream.new(recording: [u8], segments: [Segment], target: Int, max_size: S
     return :format1(Box.of(format1.Stream(recording[start..end], max_size)))
   }
 
-  :format2(Box.of(format2.SegmentReader(recording, segments, target, max_size)))
+  :chained(Box.of(chained.SegmentReader(recording, segments, target, max_size)))
 }
 
 // Moves to another segment. If it fails, it can still go on with the one that it was decoding.
@@ -74,7 +75,7 @@ pub fn Stream.go_to(edit self, recording: [u8], segments: [Segment], target: Int
 
   match edit self {
     :format1(_) => self = Stream(recording, segments, target, max_size)
-    :format2(reader) => reader.go_to(recording, segments, target, max_size)
+    :chained(reader) => reader.go_to(recording, segments, target, max_size)
   }
 }
 
@@ -82,7 +83,7 @@ pub fn Stream.go_to(edit self, recording: [u8], segments: [Segment], target: Int
 pub fn Stream.checkpoint(self) -> read Project {
   match self {
     :format1(stream) => stream.checkpoint
-    :format2(reader) => reader.checkpoint()
+    :chained(reader) => reader.checkpoint()
   }
 }
 
@@ -107,6 +108,6 @@ pub fn Stream.read_block(edit self, edit tape: Tape, edit block: Block, limit: I
 
   match edit self {
     :format1(stream) => stream.read_block(edit tape, edit block, limit)
-    :format2(reader) => reader.read_block(edit tape, edit block, limit)
+    :chained(reader) => reader.read_block(edit tape, edit block, limit)
   }
 }

@@ -72,7 +72,7 @@ inline fn Model.note_deletion(edit self, document: Document, from: Size, to: Siz
 }
 
 // Takes note of a run of backspaces. Unlike a deletion, it isn't kept for a paste, since it would
-// take the place of a cut. Saved recordings rely on that, as they refer to such a cut.
+// take the place of a cut. Saved recordings rely on that, as they may refer to such a cut.
 inline fn Model.note_backspaces(edit self, from: Size, erased: [u8]) {
   @erasures.note(from, erased)
 }
