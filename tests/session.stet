@@ -61,7 +61,9 @@ pub fn Session.add_all(edit self, actions: [Action]) {
 
 // Adds events that change nothing.
 pub fn Session.wait(edit self, count: Size) {
-  for _ in 0..count { @add(:select(@now.selection.anchor, @now.selection.head)) }
+  for _ in 0..count {
+    @add_at(@time, :select(@now.selection.anchor, @now.selection.head))
+  }
 }
 
 // A checkpoint is only saved once an event follows it.
