@@ -1,12 +1,13 @@
 // Predicts where the cursor goes: by a key, to a place on some line, or back to where an edit was.
 import ../document { Document, is_position }
 import ../event { Unplayable }
-import ../routes { indent_end, line_from, word_left, word_right }
+import ../motions { column_of, indent_end, line_from, word_left, word_reach, word_right }
 import ./symbols { Channel, Shares, code_signed }
 
 // What a position is wanted for. Each purpose has its own habits.
 pub type Purpose = move | extend | anchor | edit_at | other_end
 
+// A way is coded as its position here, so format 1 has its own list, in format1/routes.stet.
 type Way =
   // One key makes each of these jumps.
   | char_left
@@ -32,10 +33,9 @@ data Route { way: Way, site: Int = 0, amount: Int = 0 }
 
 const site_count = 8
 
-// Past these many bytes, looking at lines or words takes time and saves little.
+// Past these many bytes, looking at lines takes time and saves little.
 const arrow_reach = 512
 const line_reach = 4096
-const word_reach = 64
 
 pub type Jumps {
   // Where the latest edits ended, newest first. Each moves along with the text around it. They're
@@ -122,7 +122,7 @@ pub simd fn Jumps.code(
     route.amount = code_signed(edit channel, edit widths, route.amount)
   }
 
-  @goal = if route.way is :line_up | :line_down { @column(document, from) } else { none }
+  @goal = if route.way is :line_up | :line_down { column_of(document, from, @goal) } else { none }
   @last_way = route.way
   if channel.is_writing() { return wanted }
   position = @destination(document, from, route) else fail :damaged
@@ -205,7 +205,7 @@ inline fn Jumps.destination(self, document: Document, from: Int, route: Route) -
     :char_right => document.char_after(from)
     :line_up | :line_down => {
       line = try line_from(document, from, if route.way is :line_up { -1 } else { 1 })
-      min(line.start + @column(document, from), line.end)
+      min(line.start + column_of(document, from, @goal), line.end)
     }
     :word_left => word_left(document, from)
     :word_right => word_right(document, from)
@@ -219,8 +219,4 @@ inline fn Jumps.destination(self, document: Document, from: Int, route: Route) -
     :near_site => @sites[route.site] +% route.amount
     :offset => from + route.amount
   }
-}
-
-inline fn Jumps.column(self, document: Document, at: Int) -> Size {
-  @goal else (at - document.line_start(at))
 }

@@ -4,7 +4,8 @@ import ../coder { Coder, Count }
 import ../document { Document }
 import ../event { Unplayable }
 import ./mixer { Mixer }
-import ../routes { Route, Way, column_of, destination, line_from, route_between }
+import ../motions { column_of, line_from }
+import ./routes { Route, Way, destination, route_between }
 
 // What a position is wanted for. Each purpose has its own habits.
 pub type Purpose = move | extend | anchor | head | edit_at | delete_onward | delete_back | from_site

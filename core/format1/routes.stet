@@ -1,6 +1,8 @@
 // Describes a jump the way that a person would make it, such as "two lines up, at the end".
-import ./document { Document, is_word_byte }
+import ../document { Document }
+import ../motions { column_of, indent_end, line_at, line_from, word_left, word_right }
 
+// A way is coded as its position here, so the later formats have their own list.
 pub type Way =
   | stay
   | char_left
@@ -23,12 +25,8 @@ pub type Way =
 // `amount` is the number of bytes for the ways `column` and `offset`.
 pub data Route { way: Way, lines: Int = 0, amount: Int = 0 }
 
-// `end` is before the line's LF or CR LF.
-pub data Line { start: Int, end: Int }
-
 // Past this many bytes, counting lines takes time and saves little.
 const line_reach = 8192
-const word_reach = 64
 
 pub fn Way.moves_by_lines(self) -> Bool {
   self is :same_column | :line_end | :line_start | :line_indent | :column
@@ -92,68 +90,4 @@ pub fn destination(document: Document, from: Int, route: Route, goal: Size?) -> 
     :column => (try line_from(document, from, route.lines)).start.checked_add(route.amount)
     :offset => from.checked_add(route.amount)
   }
-}
-
-// The line that's a number of lines below a position, or above it if the number is negative.
-pub inline fn line_from(document: Document, from: Int, lines: Int) -> Line? {
-  require 0 <= from <= document.size()
-  claim if result is some(line) { 0 <= line.start <= line.end <= document.size() }
-  claim never panics
-  claim terminates
-
-  if lines > 0 {
-    return line_at(document, 1 + try document.break_after(from, lines))
-  }
-
-  if lines == 0 { return line_at(document, document.line_start(from)) }
-  if lines < -from { return none }
-  end = try document.break_before(from, -lines)
-  if end < 0 { none } else { line_between(document, document.line_start(end), end) }
-}
-
-pub fn column_of(document: Document, at: Int, goal: Size?) -> Size {
-  goal else (at - document.line_start(at))
-}
-
-fn line_at(document: Document, start: Int) -> Line {
-  line_between(document, start, document.line_break(start))
-}
-
-inline fn line_between(document: Document, start: Int, end: Int) -> Line {
-  Line { start, end: if end > start and document.byte(end - 1) == '\r' { end - 1 } else { end } }
-}
-
-pub fn indent_end(document: Document, line: Line) -> Int {
-  require 0 <= line.start <= line.end <= document.size()
-  claim never panics
-  claim terminates
-
-  var at = line.start
-  while at < line.end and document.byte(at) is ' ' | '\t' { at += 1 }
-  at
-}
-
-// These pass over whatever isn't a word, and then over a word, as Ctrl and an arrow do.
-pub fn word_left(document: Document, from: Int) -> Int {
-  require 0 <= from <= document.size()
-  claim never panics
-  claim terminates
-
-  limit = max(from - word_reach, 0)
-  var at = from
-  while at > limit and not is_word_byte(document.byte(at - 1)) { at -= 1 }
-  while at > limit and is_word_byte(document.byte(at - 1)) { at -= 1 }
-  at
-}
-
-pub fn word_right(document: Document, from: Int) -> Int {
-  require 0 <= from <= document.size()
-  claim never panics
-  claim terminates
-
-  limit = min(from + word_reach, document.size())
-  var at = from
-  while at < limit and not is_word_byte(document.byte(at)) { at += 1 }
-  while at < limit and is_word_byte(document.byte(at)) { at += 1 }
-  at
 }

@@ -27,7 +27,3 @@ test "a far jump, or one into a very long line, is an offset" {
   expect route_between(document, 0, 500, none) == Route { way: :offset, amount: 500 }
   expect route_between(document, 60_000, 1, none) == Route { way: :offset, amount: -59_999 }
 }
-
-test "there's no line past either end" {
-  expect line_from(Document("a\nb"), 0, each(-1, 2, Int.min_value(), Int.max_value())) is none
-}
