@@ -36,9 +36,9 @@ data Cursor {
 data BlockStart { cursor: Cursor, change: Size = 0, latest_before: Int }
 
 // An edit or a selection that isn't a key. For an insertion, `second` is the size of its text.
-data Step { mark: u8, first: Int, second: Int }
+data Command { mark: u8, first: Int, second: Int }
 
-spec fn is_step(mark: u8) -> Bool { not is_key(mark) and mark != file_mark }
+spec fn is_command(mark: u8) -> Bool { not is_key(mark) and mark != file_mark }
 
 // A range of the text in a slot, and what takes its place.
 data Splice { slot: Slot, from: Int, to: Int, text: [u8] }
@@ -268,7 +268,7 @@ pub inline fn Tape.next(edit self) -> Event {
   proof frame_follows(@frames, @playhead.mark, @lists())
   mark = @marks[@playhead.mark]
   if not is_key(mark) {
-    return if mark == file_mark { @next_entry() } else { @next_step() }
+    return if mark == file_mark { @next_entry() } else { @next_command() }
   }
 
   @times.pass_one(edit @playhead.clock, @playhead.mark)
@@ -323,8 +323,8 @@ inline fn Tape.pass_entry(self, edit cursor: Cursor) {
 }
 
 // Plays an edit or a selection that isn't a key.
-fn Tape.next_step(edit self) -> Event {
-  proved require @is_ready() and is_step(@marks[@playhead.mark])
+fn Tape.next_command(edit self) -> Event {
+  proved require @is_ready() and is_command(@marks[@playhead.mark])
   claim @position() == (old self).position() + 1 and @is_next((old self).scene(), result)
   claim never panics
   claim terminates
@@ -332,7 +332,7 @@ fn Tape.next_step(edit self) -> Event {
   proof frame_follows(@frames, @playhead.mark, @lists())
   var cursor = @playhead
   @times.pass_one(edit cursor.clock, cursor.mark)
-  Step { mark, first, second } = @pass_step(edit cursor)
+  Command { mark, first, second } = @pass_command(edit cursor)
   @playhead = cursor
   time = cursor.clock.time
   if mark == deletion_mark { return Event { time, action: :delete(first, second) } }
@@ -341,9 +341,10 @@ fn Tape.next_step(edit self) -> Event {
   Event { time, action: :insert(first, text) }
 }
 
-// Moves a cursor past a step, but leaves its time alone.
-inline fn Tape.pass_step(self, edit cursor: Cursor) -> Step {
-  proved require cursor.is_on(@frames), cursor.mark < @marks.size and is_step(@marks[cursor.mark])
+// Moves a cursor past a command, but leaves its time alone.
+inline fn Tape.pass_command(self, edit cursor: Cursor) -> Command {
+  proved require cursor.is_on(@frames),
+    cursor.mark < @marks.size and is_command(@marks[cursor.mark])
   claim cursor.mark == old cursor.mark + 1 and cursor.is_on(@frames)
   claim result.mark >= insertion_mark
     and if result.mark == insertion_mark {
@@ -360,22 +361,22 @@ inline fn Tape.pass_step(self, edit cursor: Cursor) -> Step {
   mark = @marks[cursor.mark]
   head = cursor.selection.head
   cursor.mark += 1
-  var step = Step { mark: deletion_mark, first: head - 1, second: head }
+  var command = Command { mark: deletion_mark, first: head - 1, second: head }
   if mark != backspace_mark {
     (first, second) = @pairs[cursor.pair]
     cursor.pair += 1
-    step = Step { mark, first, second }
+    command = Command { mark, first, second }
   }
 
-  if step.mark >= selection_mark {
-    cursor.selection = Selection { anchor: step.first, head: step.second }
+  if command.mark >= selection_mark {
+    cursor.selection = Selection { anchor: command.first, head: command.second }
   } else {
-    added = if step.mark == insertion_mark { step.second } else { 0 }
+    added = if command.mark == insertion_mark { command.second } else { 0 }
     cursor.text += added
-    cursor.selection = Selection { anchor: step.first + added, head: step.first + added }
+    cursor.selection = Selection { anchor: command.first + added, head: command.first + added }
   }
 
-  step
+  command
 }
 
 // Moves a cursor past a run of keys that stops at `end`, or else past one other event, but leaves
@@ -410,7 +411,7 @@ inline fn Tape.pass_run(self, edit cursor: Cursor, end: Size) -> Splice? {
     return Splice { slot, from: 0, to: removed, text: text_created_by(action) }
   }
 
-  Step { mark, first, second } = @pass_step(edit cursor)
+  Command { mark, first, second } = @pass_command(edit cursor)
   if mark >= selection_mark { return none }
   if mark == deletion_mark {
     return Splice { slot: cursor.open, from: first, to: second, text: [] }
