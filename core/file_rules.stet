@@ -2,8 +2,10 @@
 // their scene `accepts`, and leads to the scene `after` it. Those are defined by slots, and these
 // show that the slots can't get mixed up.
 import ./backdrop { Span }
-import ./scene { Deed, Scene, Sheet, scene_stays_sound }
-import ./shelf { max_files, nowhere }
+import ./document { edited, fits, is_left_by }
+import ./event { Action, Selection }
+import ./scene { Deed, Scene, Sheet, deed_of, scene_stays_sound }
+import ./shelf { max_files, nowhere, span_of }
 
 spec fn is_about(scene: Scene, deed: Deed, name: Text) -> Bool {
   match deed {
@@ -28,6 +30,19 @@ pub proof fn the_document_is_the_open_file(scene: Scene) {
     scene.file(name) == (Sheet { text: scene.text, span: scene.span() })
   } else {
     scene.text.size == 0 and scene.span() == (Span {})
+  }
+}
+
+// An edit is to the open file just what document.stet says that it is to a lone text.
+pub proof fn editing_changes_the_document(scene: Scene, action: Action, selection: Selection) {
+  spec after = scene.after(deed_of(action))
+
+  require action.is_edit(), scene.has_open()
+
+  claim scene.accepts(deed_of(action)) == fits(scene.text, action)
+  claim if fits(scene.text, action) {
+    after.text == edited(scene.text, action)
+      and is_left_by(selection, action) == (after.span() == span_of(selection))
   }
 }
 

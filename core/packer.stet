@@ -1,6 +1,6 @@
 // Records a session as it happens.
 import ./container { are_closed, events_in }
-import ./document { Document, edited, fits, is_left_by, is_within }
+import ./document { Document }
 import ./event { Action, Event, File, Refusal, Selection }
 import ./chained/segment { SegmentWriter }
 import ./project { Project }
@@ -33,7 +33,6 @@ pub fn Packer.new(
   text: Str = "",
   checkpoint_interval: Size = default_checkpoint_interval,
 ) -> Packer {
-  claim result.content() == text.bytes and result.selection() == (Selection {})
   claim result.scene().is_start_of([File { name: "main", text }])
   claim result.event_count() == 0 and result.latest_time() == Int.min_value()
 
@@ -85,12 +84,6 @@ pub inline fn Packer.add(edit self, event: Event) fails Refusal {
     @scene() == (old self).scene().after(deed_of(event.action))
       and @event_count() == (old self).event_count() + 1
       and @latest_time() == max((old self).latest_time(), event.time)
-  }
-
-  claim if event.action.is_edit() and (old self).scene().has_open() {
-    succeeds == fits((old self).content(), event.action)
-      and @content() == edited((old self).content(), event.action)
-      and (fails or is_left_by(@selection(), event.action))
   }
 
   // Most events are one key at the cursor, which takes only a few stores.

@@ -1,7 +1,7 @@
 // Plays a recording back, and seeks in it.
 import ./container
 import ./decoder { Decoder }
-import ./document { edited, fits, is_left_by, is_within }
+import ./document { is_within }
 import ./event { Event, Selection, Unplayable }
 import ./project { Project }
 import ./scene { Scene, deed_of }
@@ -196,12 +196,6 @@ pub inline fn Player.next(edit self) -> Event? fails Unplayable {
       and @stop_at(@position).deed == deed_of(event.action)
   } else {
     @is_where(old self)
-  }
-
-  claim if succeeds and result is some(event) and event.action.is_edit() {
-    fits((old self).content(), event.action)
-      and @content() == edited((old self).content(), event.action)
-      and is_left_by(@selection(), event.action)
   }
 
   claim if succeeds { (result is none) == (old @position == @event_count()) }
