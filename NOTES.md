@@ -16,8 +16,7 @@
 ### Events
 - A clock may go back, and its times are kept as given.
 - A file has one selection, which starts as a cursor at its start. After an insertion the cursor is at the end of the new text, and after a deletion it's where the text was. Either ends the selection. Typing with several cursors is recorded as one edit for each.
-- A position in the middle of a character is refused, like one outside the document.
-- An event that changes nothing is kept like any other: an empty insertion or deletion, opening the open file, or renaming a file to its own name.
+- These are kept as events like any other: an empty insertion or deletion, opening the open file, or renaming a file to its own name.
 - A name that no file could have, such as an empty one, is refused as no such file when it's opened, removed or renamed from.
 
 ### Pastes and retyped text
